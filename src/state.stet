@@ -7,7 +7,7 @@ import server/store
 import ./roles { Role }
 
 // A form shows the message that follows each `where`.
-pub type UserName = Text
+pub type FullName = Text
   where not it.is_blank() and it.char_count() <= 100, "Enter a name of up to 100 characters."
 
 pub type AreaName = Text
@@ -22,7 +22,7 @@ pub AreaIndexes is store.Indexes<Text, Area> {
 }
 
 pub type State {
-  pub names: store.Table<Text, UserName> = store.Table(),                           // by user id
+  pub names: store.Table<Text, FullName> = store.Table(),                           // by user id
   pub areas: store.Table<Text, Area, store.InMemory, AreaIndexes> = store.Table(),  // by id
 }
 
@@ -30,13 +30,14 @@ pub State is store.Tables
 
 pub const database = saved_state.Database<State>.new()
 
-// Users sign in with an email address that they've shown is theirs. Their session is in a cookie.
+// Users sign in with a username, which for a miner is their mine number. Their session is in a
+// cookie.
 pub const store_options: saved_state.Options = saved_state.Options {
   members: members.Options {
     token_transport: :cookie,
-    names: :confirmed_emails,
+    names: :words,
     // So that an admin who leaves can be removed by another. Any admin can then demote or disable
-    // the rest, so say that in your README.
+    // the rest.
     top_role: Role.admin.rank(),
   },
 }

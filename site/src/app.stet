@@ -7,7 +7,7 @@ import ./account_screen
 import ./areas_screen
 import ./home_screen
 import ./people_screen
-import ./reset_screens
+import ./welcome_screen
 import ./sign_in { SignInForm }
 
 // The page's settings, which an ordinary app leaves as they are.
@@ -16,11 +16,15 @@ const config = site.Config {}
 // This takes a screen's place if there's no such address, or if a query that the screen awaits is
 // refused.
 view ErrorPage(error: CallError) at else in Layout {
-  // If a session has just ended, the layout is already offering a sign-in.
-  if error.kind is :signed_out and not Server.session_ended {
-    <SignInForm/>
-  } else {
-    <h1>{error.message}</h1>
-    <a href="/">"Go to the surveys"</a>
-  }
+  <main class="sign-in-page">
+    // If a session has just ended, the layout is already offering a sign-in.
+    if error.kind is :signed_out and not Server.session_ended {
+      <SignInForm/>
+    } else {
+      <div class="stack">
+        <h1>{error.message}</h1>
+        <a href="/">"Go to the surveys"</a>
+      </div>
+    }
+  </main>
 }
