@@ -1,11 +1,52 @@
 // Who may see and do what. Queries and mutations ask these functions, and don't test the user
 // themselves.
 import calls
-import server/backend { User }
+import server/backend { Staff, Tx }
+import server/members { Member }
+import ./roles
 import ./roles { Role }
 
-pub fn permit_keeping_areas(user: User) {
-  if user.role < Role.staff.rank() {
-    fail calls.forbidden("Only staff can keep the list of work areas.")
+pub type Action = keep_roster | give_roles | run_surveys | predict | visit | answer
+
+pub table may(role: Role, action: Action) -> Bool {
+  :admin             | :give_roles                  => true
+  :officer or :admin | :keep_roster or :run_surveys => true
+  :engineer          | :predict or :visit           => true
+  :miner             | :answer                      => true
+  _                  | _                            => false
+}
+
+table refusal(action: Action) -> Str {
+  :keep_roster => "Only a safety officer can manage people and work areas."
+  :give_roles  => "Only an admin can give roles, or change an account that isn't a miner's."
+  :run_surveys => "Only a safety officer can write or run a survey."
+  :predict     => "Only a ventilation engineer can predict."
+  :visit       => "Only a ventilation engineer can take on or record a visit."
+  :answer      => "Only a miner can answer."
+}
+
+pub fn allows(rank: Int, action: Action) -> Bool { may(roles.with_rank(rank), action) }
+
+pub fn permit(rank: Int, action: Action) {
+  if not allows(rank, action) { fail calls.forbidden(refusal(action)) }
+}
+
+// Whoever hands out a slip could use it, so only an admin may do that for an engineer or an
+// officer.
+pub fn action_to_manage(role: Role) -> Action {
+  if role is :miner { :keep_roster } else { :give_roles }
+}
+
+pub fn may_manage(staff: Staff, member: Member) -> Bool {
+  member.id != staff.id and allows(staff.role, action_to_manage(roles.with_rank(member.role)))
+}
+
+pub fn member_to_manage(staff: Staff, tx: Tx, id: Str) -> Member {
+  member = tx.members.get(id) else fail calls.not_found("That account has been deleted.")
+  if id == staff.id {
+    fail calls.forbidden("Ask another admin to change your own account.")
   }
+
+  if not may_manage(staff, member) { fail calls.forbidden(refusal(:give_roles)) }
+  member
 }

@@ -23,8 +23,8 @@ test "only staff can tell what a member's username is" with scenarios {
     _ = worlds.secretly_either(
       owner: admin,
       outsiders: [bo, anonymous()],
-      () => admin.post_call(Server.people.add("Ann", "ann", :member)),
-      () => admin.post_call(Server.people.add("Ann", "amy", :member)),
+      () => admin.post_call(Server.people.add("Ann", "ann", :miner)),
+      () => admin.post_call(Server.people.add("Ann", "amy", :miner)),
     )
   })
 }
@@ -40,12 +40,13 @@ const only_for_admins = """
 fn set_up_users(name: Str) -> Customer {
   (user, signed_out, admin) = (added(name).0, added("old-{name}").0, signed_in("admin"))
   expect signed_out.post("/_calls/sign_out", "").status() == 204
-  ((clerk, _), (leaver, leaver_id)) = (added("clerk-{name}", :staff), added("left-{name}", :staff))
+  ((clerk, _), (leaver, leaver_id)) =
+    (added("clerk-{name}", :officer), added("left-{name}", :officer))
   Customer {
     people: [user],
     staff: [copy admin, copy clerk],  // They may see every user's data.
     staff_only: ["/_calls/people/*", "/_calls/areas/*"],
-    refused: [(signed_out, "/_calls/account/my_name"), (clerk, only_for_admins)],
+    refused: [(signed_out, "/_calls/account/me"), (clerk, only_for_admins)],
     leavers: [(leaver, admin.new_call(Server.people.set_disabled(leaver_id, true)))],
   }
 }

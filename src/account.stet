@@ -2,15 +2,24 @@
 import calls
 import server/backend { Password, Session, User }
 import server/backend_password_reset
+import ./access
+import ./access { Action }
+import ./roles
 import ./roles { Role }
 import ./state { database, State }
 
 pub fn name_of(db: State, user_id: Str) -> Text { db.names.get(user_id) else "" }
 
-export query my_name(user: User, db: State) -> Text { name_of(db, user.id) }
+// The page offers only what's `allowed`, and doesn't test the role itself.
+pub data Me { name: Text, role: Role, allowed: List<Action> }
 
-export query is_staff(user: User) -> Bool { user.role >= Role.staff.rank() }
-export query is_admin(user: User) -> Bool { user.role >= Role.admin.rank() }
+export query me(user: User, db: State) -> Me {
+  Me {
+    name: name_of(db, user.id),
+    role: roles.with_rank(user.role),
+    allowed: Action.all.filter(action => access.allows(user.role, action)),
+  }
+}
 
 export mutation sign_in(edit session: Session, username: Text, password: Password) by anyone {
   safe to repeat

@@ -33,7 +33,7 @@ test "a new slip replaces a forgotten password, and works once" with scenarios, 
   play(() => {
     ((old_session, ann_id), tab) = (added("ann"), open_tab("/"))
     code = signed_in("admin").send(Server.people.new_slip(ann_id))
-    expect old_session.send(Server.account.my_name()) fails e and e.kind is :signed_out
+    expect old_session.send(Server.account.me()) fails e and e.kind is :signed_out
 
     tab.click("I have a sign-in slip")
     tab.type("Code on your slip", "aaaa-bbbb-cccc-dddd")

@@ -1,6 +1,5 @@
-// What staff and admins do to other people's accounts. Each can change those of a lower rank, and
-// admins can also demote or disable each other. Nobody can change their own, so an admin is always
-// left.
+// Other people's accounts. A safety officer looks after the miners', and an admin after everyone's.
+// Nobody can change their own, so an admin is always left.
 //
 // Few miners have email, so a person is handed a slip with a code on it, and uses that to choose
 // their own password.
@@ -8,6 +7,7 @@ import calls
 import server/backend { ShownOnce, Staff, Tx }
 import server/members
 import server/password_reset
+import ./access
 import ./account
 import ./roles
 import ./roles { Role }
@@ -15,8 +15,8 @@ import ./state { database, State }
 
 pub type FullName = state.FullName
 
-// If the role went to whoever joined first, a stranger could take over a new server. If no admin
-// can sign in, a new ADMIN_USERNAME adds another, who can then disable the old ones.
+// If the role went to whoever came first, a stranger could take over a new server. If no admin can
+// sign in, a new ADMIN_USERNAME adds another, who can then disable the old ones.
 pub fn add_first_admin() {
   members.add_admin_from_env_with(
     "ADMIN_USERNAME",
@@ -45,8 +45,7 @@ export query list(staff: Staff) -> List<Person> {
     role: roles.with_rank(member.role),
     is_invited: member.invited,
     is_disabled: member.disabled,
-    may_change: member.role < staff.role
-      or (member.role == staff.role and staff.role >= Role.admin.rank() and member.id != staff.id),
+    may_change: access.may_manage(staff, member),
   })
 }
 
@@ -59,7 +58,7 @@ export mutation add(
   username: Text,
   role: Role,
 ) -> ShownOnce {
-  if role is not :member { roles.check_at_least(staff.role, :admin) }
+  access.permit(staff.role, access.action_to_manage(role))
   if tx.members.any_by_name(username.trim()) is not none {
     fail calls.invalid("Someone already signs in as {username.trim()}.", field: "username")
   }
@@ -73,7 +72,7 @@ export mutation add(
 
 // For someone who has lost their slip or their password. The old one stops working.
 export mutation new_slip(staff: Staff, edit _db: State, edit tx: Tx, id: Text) -> ShownOnce {
-  member = tx.members.get(id) else fail calls.not_found("That account has been deleted.")
+  member = access.member_to_manage(staff, tx, id)
   permission = members.as_staff(staff)
   if not member.invited {
     members.set_password(edit tx, id, members.no_password(), permission, database)
@@ -85,12 +84,14 @@ export mutation new_slip(staff: Staff, edit _db: State, edit tx: Tx, id: Text) -
 
 // Removes someone who has never used their slip, which frees their username.
 export mutation withdraw(staff: Staff, edit db: State, edit tx: Tx, id: Text) {
+  _ = access.member_to_manage(staff, tx, id)
   members.withdraw_invitation(edit tx, id, members.as_staff(staff), database)
   db.names.remove(id)
 }
 
 export mutation set_role(staff: Staff, edit _db: State, edit tx: Tx, id: Text, role: Role) {
-  roles.check_at_least(staff.role, :admin)
+  access.permit(staff.role, :give_roles)
+  _ = access.member_to_manage(staff, tx, id)
   members.set_role(edit tx, id, role.rank(), members.as_staff(staff), database)
 }
 
@@ -102,6 +103,7 @@ export mutation set_disabled(
   id: Text,
   is_disabled: Bool,
 ) {
+  _ = access.member_to_manage(staff, tx, id)
   if is_disabled {
     members.disable(edit tx, id, members.as_staff(staff), database)
   } else {

@@ -5,7 +5,7 @@ import ./main { play }
 import ./roles { Role }
 
 // Returns someone whom the admin has added, and their account's id.
-pub fn added(name: Str, role: Role = :member) -> (TestClient, Text) {
+pub fn added(name: Str, role: Role = :miner) -> (TestClient, Text) {
   admin = signed_in("admin")
   code = admin.send(Server.people.add(name, name, role))
   anonymous().send(Server.account.use_slip(code, "a-password"))
@@ -17,13 +17,13 @@ fn id_of(staff: TestClient, name: Str) -> Text {
   copy (everyone.first_where(it => it.username == name) else panic("not listed")).id
 }
 
-test "an admin adds someone as staff, demotes them, and disables them" with scenarios, test_tabs {
+test "an admin adds a safety officer, demotes them, and disables them" with scenarios, test_tabs {
   play(() => {
     office = signed_in("admin").open_tab("/")
     office.click("People")
     office.type("Their name", "ann")
     office.type("Mine number or username", "ann")
-    office.type("Their role", "staff")
+    office.type("Their role", "officer")
     office.click("Add")
     expect office.has_text(css(".slip"), "/welcome within a week")
     anonymous().send(Server.account.use_slip(office.texts(css(".slip code"))[0], "a-password"))
@@ -31,17 +31,18 @@ test "an admin adds someone as staff, demotes them, and disables them" with scen
 
     ann = signed_in("ann")
     expect ann.send(Server.people.list()).size == 2
-    office.click("Make ann member")
+    office.click("Make ann miner")
     expect ann.send(Server.people.list()) fails e and e.kind is :forbidden
     office.click("Disable ann")
     expect ann.send(Server.people.list()) fails e and e.kind is :signed_out
   })
 }
 
-test "staff can't give a role, or change their equals or an admin" with scenarios {
+test "a safety officer can't give a role, or change an account that isn't a miner's"
+    with scenarios {
   play(() => {
-    ((ann, _), _) = (added("ann", :staff), added("bo", :staff))
-    adding = Server.people.add("cy", "cy", :staff)
+    ((ann, _), _, _) = (added("ann", :officer), added("bo", :officer), added("eve", :engineer))
+    adding = Server.people.add("cy", "cy", each(Role.engineer, Role.officer))
     expect ann.send(adding) fails e and e.kind is :forbidden
     for person in ann.send(Server.people.list()) {
       expect ann.send(Server.people.set_disabled(person.id, true)) fails e and e.kind is :forbidden

@@ -12,13 +12,13 @@ fn is_allowed(user_id: Str, role: Int = 0, make_edit: fn(edit State)) -> Bool {
   tx.broken_rule is none  // It's an Error, whose text() is the rule's message, or else its name.
 }
 
-test "only staff can set someone else's name" {
+test "only a safety officer can set someone else's name" {
   expect is_allowed("ann", current => current.names.put("ann", "Ann"))
   expect not is_allowed("bo", current => current.names.put("ann", "Ann"))
-  expect is_allowed("bo", Role.staff.rank(), current => current.names.put("ann", "Ann"))
+  expect is_allowed("bo", Role.officer.rank(), current => current.names.put("ann", "Ann"))
 }
 
-test "only staff keep the list of work areas" {
-  expect is_allowed("ann", Role.staff.rank(), current => current.areas.remove("1"))
+test "only a safety officer keeps the list of work areas" {
+  expect is_allowed("ann", Role.officer.rank(), current => current.areas.remove("1"))
   expect not is_allowed("bo", current => current.areas.remove("1"))
 }

@@ -23,8 +23,7 @@ pub view Layout(children: view()) {
 
 // Goes around the screens that need an account.
 pub view Shell(children: view()) in Layout {
-  live name = await Server.account.my_name()
-  live is_staff = await Server.account.is_staff()
+  live me = await Server.account.me()
   live section = Text(router.segments().first() else "surveys")
 
   task live { await Server.follow_changes() }
@@ -36,7 +35,7 @@ pub view Shell(children: view()) in Layout {
         <a href="/" aria-current={if @section == "surveys" { "page" }}>
           <Icon name={icons.clipboard_list}/>"Surveys"
         </a>
-        if @is_staff {
+        if @me.allowed.has(:keep_roster) {
           <a href="/areas" aria-current={if @section == "areas" { "page" }}>
             <Icon name={icons.map_pin}/>"Work areas"
           </a>
@@ -49,8 +48,8 @@ pub view Shell(children: view()) in Layout {
         </a>
       </nav>
       <div class="row">
-        <Avatar name={@name}/>
-        <span class="wide-only">{@name}</span>
+        <Avatar name={@me.name}/>
+        <span class="wide-only">{@me.name}</span>
         <button class="ghost small" on.click={Server.sign_out("/")}>"Sign out"</button>
       </div>
     </header>

@@ -7,7 +7,8 @@ import ./slips { Slip, SlipsDialog }
 
 view PeopleScreen() at "/people" in Shell {
   live everyone = await Server.people.list()
-  live is_admin = await Server.account.is_admin()
+  live me = await Server.account.me()
+  live is_admin = @me.allowed.has(:give_roles)
   var slips: List<Slip> = []
 
   fn add(name: people.FullName, username: Text, role: Role) {
@@ -34,7 +35,7 @@ view PeopleScreen() at "/people" in Shell {
     <label>
       "Their role"
       <select name="role">
-        for role in Role.all.filter(it => @is_admin or it is :member) key role {
+        for role in Role.all.filter(it => @is_admin or it is :miner) key role {
           <option value={role}>{role.name}</option>
         }
       </select>
