@@ -20,20 +20,15 @@ test "only staff can tell what a member's username is" with scenarios {
   set_time_limit(5m)
   two_worlds.run(play, worlds => {
     (admin, (bo, _)) = (signed_in("admin"), added("bo"))
+    newcomer = people.Details { name: "Ann", role: :miner }
     _ = worlds.secretly_either(
       owner: admin,
       outsiders: [bo, anonymous()],
-      () => admin.post_call(Server.people.add("Ann", "ann", :miner)),
-      () => admin.post_call(Server.people.add("Ann", "amy", :miner)),
+      () => admin.post_call(Server.people.add("ann", newcomer)),
+      () => admin.post_call(Server.people.add("amy", newcomer)),
     )
   })
 }
-
-// List what a lower role may use after `except`, so that a route that's added later is refused too.
-const only_for_admins = """
-  /_calls/people/* except /_calls/people/list /_calls/people/add /_calls/people/withdraw
-  /_calls/people/set_disabled /_calls/people/new_slip
-  """
 
 // This is called for each of two users, on one server. If the test can't make an export work, it
 // prints a line to add here, and a release waits for that.
@@ -46,7 +41,7 @@ fn set_up_users(name: Str) -> Customer {
     people: [user],
     staff: [copy admin, copy clerk],  // They may see every user's data.
     staff_only: ["/_calls/people/*", "/_calls/areas/*"],
-    refused: [(signed_out, "/_calls/account/me"), (clerk, only_for_admins)],
+    refused: [(signed_out, "/_calls/account/me")],
     leavers: [(leaver, admin.new_call(Server.people.set_disabled(leaver_id, true)))],
   }
 }

@@ -4,6 +4,7 @@ import server/backend { Password, Session, User }
 import server/backend_password_reset
 import ./access
 import ./access { Action }
+import ./areas
 import ./roles
 import ./roles { Role }
 import ./state { database, State }
@@ -11,12 +12,13 @@ import ./state { database, State }
 pub fn name_of(db: State, user_id: Str) -> Text { db.names.get(user_id) else "" }
 
 // The page offers only what's `allowed`, and doesn't test the role itself.
-pub data Me { name: Text, role: Role, allowed: List<Action> }
+pub data Me { name: Text, role: Role, area: Text?, allowed: List<Action> }
 
 export query me(user: User, db: State) -> Me {
   Me {
     name: name_of(db, user.id),
     role: roles.with_rank(user.role),
+    area: areas.workplace_of(db, user.id),
     allowed: Action.all.filter(action => access.allows(user.role, action)),
   }
 }

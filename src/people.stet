@@ -3,15 +3,17 @@
 //
 // Few miners have email, so a person is handed a slip with a code on it, and uses that to choose
 // their own password.
-import calls
+import calls { Edit }
+import fields
 import server/backend { ShownOnce, Staff, Tx }
-import server/members
+import server/members { Member }
 import server/password_reset
 import ./access
 import ./account
+import ./areas
 import ./roles
 import ./roles { Role }
-import ./state { database, State }
+import ./state { database, Posting, State }
 
 pub type FullName = state.FullName
 
@@ -27,24 +29,38 @@ pub fn add_first_admin() {
   )
 }
 
+// Only a miner has an area.
+pub data Details { name: FullName, role: Role, area_id: Text? = none }
+
+pub type Status = active | invited | disabled
+
 pub data Person {
   key id: Text,
-  name: Text,
   username: Text,
-  role: Role,
-  is_invited: Bool,
-  is_disabled: Bool,
+  details: Details,
+  area: Text,
+  status: Status,
   may_change: Bool,
 }
 
+pub Person is fields.Fields
+
+fn details_of(db: State, member: Member) -> Details {
+  Details {
+    name: db.names.get(member.id) else panic("every account is added with a name"),
+    role: roles.with_rank(member.role),
+    area_id: db.postings.get(member.id)?.area_id,
+  }
+}
+
 export query list(staff: Staff) -> List<Person> {
+  db = database.state()
   database.members().list().items.map(member => Person {
     id: member.id,
-    name: account.name_of(database.state(), member.id),
     username: member.name,
-    role: roles.with_rank(member.role),
-    is_invited: member.invited,
-    is_disabled: member.disabled,
+    details: details_of(db, member),
+    area: areas.workplace_of(db, member.id) else "",
+    status: if member.disabled { :disabled } else if member.invited { :invited } else { :active },
     may_change: access.may_manage(staff, member),
   })
 }
@@ -54,20 +70,61 @@ export mutation add(
   staff: Staff,
   edit db: State,
   edit tx: Tx,
-  name: FullName,
   username: Text,
-  role: Role,
+  details: Details,
 ) -> ShownOnce {
-  access.permit(staff.role, access.action_to_manage(role))
+  access.permit(staff.role, access.action_to_manage(details.role))
   if tx.members.any_by_name(username.trim()) is not none {
     fail calls.invalid("Someone already signs in as {username.trim()}.", field: "username")
   }
 
   permission = members.as_staff(staff)
   (member, code) = password_reset.invite_by_hand(edit tx, username.trim(), permission, database)
-  members.set_role(edit tx, member.id, role.rank(), permission, database)
-  db.names.put(member.id, name)
+  members.set_role(edit tx, member.id, details.role.rank(), permission, database)
+  db.names.put(member.id, details.name)
+  post(edit db, member.id, if details.role is :miner { details.area_id } else { none })
   backend.show_once(code)
+}
+
+export mutation update(
+  staff: Staff,
+  edit db: State,
+  edit tx: Tx,
+  id: Text,
+  change: Edit<Details>,
+) -> Details {
+  member = access.member_to_manage(staff, tx, id)
+  var details = change.over(details_of(db, member))
+  if details.role != roles.with_rank(member.role) {
+    access.permit(staff.role, :give_roles)
+    members.set_role(edit tx, id, details.role.rank(), members.as_staff(staff), database)
+  }
+
+  if details.role is not :miner or member.disabled { details.area_id = none }
+  db.names.put(id, details.name)
+  post(edit db, id, details.area_id)
+  details
+}
+
+// Moves several miners at once, as when a crew goes on to a new face.
+export mutation move(staff: Staff, edit db: State, edit tx: Tx, ids: List<Text>, area_id: Text) {
+  for id in ids {
+    member = access.member_to_manage(staff, tx, id)
+    if roles.with_rank(member.role) is not :miner or member.disabled {
+      fail calls.invalid("{account.name_of(db, id)} isn't a working miner, so nobody was moved.")
+    }
+
+    post(edit db, id, area_id)
+  }
+}
+
+fn post(edit db: State, miner_id: Str, area_id: Text?) {
+  if area_id is some(id) {
+    areas.check_in_use(db, id)
+    db.postings.put(miner_id, Posting { area_id: id })
+  } else {
+    db.postings.remove(miner_id)
+  }
 }
 
 // For someone who has lost their slip or their password. The old one stops working.
@@ -87,18 +144,13 @@ export mutation withdraw(staff: Staff, edit db: State, edit tx: Tx, id: Text) {
   _ = access.member_to_manage(staff, tx, id)
   members.withdraw_invitation(edit tx, id, members.as_staff(staff), database)
   db.names.remove(id)
+  db.postings.remove(id)
 }
 
-export mutation set_role(staff: Staff, edit _db: State, edit tx: Tx, id: Text, role: Role) {
-  access.permit(staff.role, :give_roles)
-  _ = access.member_to_manage(staff, tx, id)
-  members.set_role(edit tx, id, role.rank(), members.as_staff(staff), database)
-}
-
-// For someone who has left. They're signed out and can't sign in, and their rows stay.
+// For someone who has left. They're signed out, can't sign in, and no longer count in a crew.
 export mutation set_disabled(
   staff: Staff,
-  edit _db: State,
+  edit db: State,
   edit tx: Tx,
   id: Text,
   is_disabled: Bool,
@@ -106,6 +158,7 @@ export mutation set_disabled(
   _ = access.member_to_manage(staff, tx, id)
   if is_disabled {
     members.disable(edit tx, id, members.as_staff(staff), database)
+    db.postings.remove(id)
   } else {
     members.enable(edit tx, id, members.as_staff(staff), database)
   }

@@ -5,9 +5,9 @@ import ./main { play }
 import ./roles { Role }
 
 // Returns someone whom the admin has added, and their account's id.
-pub fn added(name: Str, role: Role = :miner) -> (TestClient, Text) {
+pub fn added(name: Str, role: Role = :miner, area_id: Text? = none) -> (TestClient, Text) {
   admin = signed_in("admin")
-  code = admin.send(Server.people.add(name, name, role))
+  code = admin.send(Server.people.add(name, Details { name, role, area_id }))
   anonymous().send(Server.account.use_slip(code, "a-password"))
   (signed_in(name), id_of(admin, name))
 }
@@ -21,19 +21,23 @@ test "an admin adds a safety officer, demotes them, and disables them" with scen
   play(() => {
     office = signed_in("admin").open_tab("/")
     office.click("People")
-    office.type("Their name", "ann")
+    office.click("Add a person")
+    office.type("Full name", "Ann Banda")
     office.type("Mine number or username", "ann")
-    office.type("Their role", "officer")
-    office.click("Add")
+    office.type("Role", "officer")
+    office.click("Add and make a slip")
     expect office.has_text(css(".slip"), "/welcome within a week")
     anonymous().send(Server.account.use_slip(office.texts(css(".slip code"))[0], "a-password"))
     office.click("Done")
 
     ann = signed_in("ann")
     expect ann.send(Server.people.list()).size == 2
-    office.click("Make ann miner")
+    office.click("Edit Ann Banda")
+    office.type("Role", "miner")
+    office.click("Save")
     expect ann.send(Server.people.list()) fails e and e.kind is :forbidden
-    office.click("Disable ann")
+    office.click("Edit Ann Banda")
+    office.click("Disable account")
     expect ann.send(Server.people.list()) fails e and e.kind is :signed_out
   })
 }
@@ -42,12 +46,18 @@ test "a safety officer can't give a role, or change an account that isn't a mine
     with scenarios {
   play(() => {
     ((ann, _), _, _) = (added("ann", :officer), added("bo", :officer), added("eve", :engineer))
-    adding = Server.people.add("cy", "cy", each(Role.engineer, Role.officer))
+    adding =
+      Server.people.add("cy", Details { name: "Cy", role: each(Role.engineer, Role.officer) })
     expect ann.send(adding) fails e and e.kind is :forbidden
     for person in ann.send(Server.people.list()) {
       expect ann.send(Server.people.set_disabled(person.id, true)) fails e and e.kind is :forbidden
       expect ann.send(Server.people.new_slip(person.id)) fails e and e.kind is :forbidden
     }
+
+    miner = Details { name: "mo", role: :miner }
+    promoting =
+      Server.people.update(added("mo").1, Edit.of(miner, Details { ..miner, role: :engineer }))
+    expect ann.send(promoting) fails e and e.kind is :forbidden
   })
 }
 
@@ -57,5 +67,26 @@ test "an admin can disable another, even the first, but not themselves" with sce
     ann.send(Server.people.set_disabled(id_of(ann, "admin"), true))
     expect first.send(Server.people.list()) fails e and e.kind is :signed_out
     expect ann.send(Server.people.set_disabled(ann_id, true)) fails e and e.kind is :forbidden
+  })
+}
+
+test "a safety officer moves several miners, and nobody else, to another area"
+    with scenarios, test_tabs {
+  play(() => {
+    (olive, _) = added("olive", :officer)
+    (north, _) = (olive.send(Server.areas.add("North")), olive.send(Server.areas.add("South")))
+    (mo, _) = added("mo", area_id: north)
+    _ = (added("max", area_id: north), added("meg"))
+    tab = olive.open_tab("/people")
+    for name in ["mo", "meg", "olive"] { tab.click("Select {name}") }
+    tab.click("Move to…")
+    tab.click(css("[role=menuitem]", text: "South"))
+    expect mo.send(Server.account.me()).area == "North"
+
+    tab.click("Select olive")
+    tab.click("Move to…")
+    tab.click(css("[role=menuitem]", text: "South"))
+    expect tab.texts(css("td:nth-child(5)")) == ["", "North", "South", "South", ""]
+    expect mo.send(Server.account.me()).area == "South"
   })
 }

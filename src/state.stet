@@ -13,7 +13,8 @@ pub type FullName = Text
 pub type AreaName = Text
   where not it.is_blank() and it.char_count() <= 60, "Enter a name of up to 60 characters."
 
-pub data Area { name: AreaName }
+// An area is retired and never removed, since past surveys name it.
+pub data Area { name: AreaName, is_retired: Bool = false }
 
 pub data AreaIndexes { name: store.Index<Text> }
 
@@ -21,9 +22,20 @@ pub AreaIndexes is store.Indexes<Text, Area> {
   fn add_keys(edit self, _id: Text, area: Area) { @name.add_unique(unicode.name_key(area.name)) }
 }
 
+// Where a miner works.
+pub data Posting { area_id: Text }
+
+pub data PostingIndexes { area: store.Index<Text> }
+
+pub PostingIndexes is store.Indexes<Text, Posting> {
+  fn add_keys(edit self, _miner_id: Text, posting: Posting) { @area.add(posting.area_id) }
+}
+
 pub type State {
   pub names: store.Table<Text, FullName> = store.Table(),                           // by user id
   pub areas: store.Table<Text, Area, store.InMemory, AreaIndexes> = store.Table(),  // by id
+  // by miner
+  pub postings: store.Table<Text, Posting, store.InMemory, PostingIndexes> = store.Table(),
 }
 
 pub State is store.Tables
@@ -48,20 +60,23 @@ pub State is saved_state.Stored {
   staff_role = Role.officer.rank()  // The lowest rank for an export that takes `Staff`.
 
   // This runs after every change, whichever mutation, job or sign-up made it. If a rule is broken,
-  // nothing is saved. To add a rule, copy one of these, and test it in state.tests.
+  // nothing is saved. `stet prove` also shows that no mutation can break one.
   fn rules(before: State, after: State, edit tx: saved_state.Tx) {
-    // A new table won't compile until it's listed here. Give it a rule, or write `name: _`.
-    State { names, areas } = after
+    // A new table won't compile until it's listed here.
+    State { names, areas, postings } = after
+    is_officer = tx.role >= Role.officer.rank()
 
-    only_own_name = names.all_changes(before.names, (member_id, _, _) => member_id == tx.user_id)
-    tx.guard_rule(
-      "only a safety officer can set someone else's name",
-      only_own_name or tx.role >= Role.officer.rank(),
+    is_same_roster = names.all_changes(before.names, (_, _, _) => false)
+      and areas.all_changes(before.areas, (_, _, _) => false)
+      and postings.all_changes(before.postings, (_, _, _) => false)
+    kept_roster = tx.keeps_rule(
+      "only a safety officer changes names, work areas or who works where",
+      is_officer or is_same_roster,
     )
+    proved require kept_roster
 
-    only_officers = areas.all_changes(before.areas, (_, _, _) => tx.role >= Role.officer.rank())
-    kept_only_officers =
-      tx.keeps_rule("only a safety officer keeps the list of work areas", only_officers)
-    proved require kept_only_officers
+    areas_stay = areas.all_changes(before.areas, (_, _, area) => area is not none)
+    kept_areas = tx.keeps_rule("a work area is never removed", areas_stay)
+    proved require kept_areas
   }
 }

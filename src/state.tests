@@ -1,24 +1,38 @@
 // These tests break each rule in `State.rules` on purpose. The mutations never do, so nothing else
-// would notice if a rule were weakened or removed. The same works for a rule that you add.
+// would notice if a rule were weakened or removed.
 
-// Returns whether the rules let `user_id` make this edit, starting from a State that has one
-// work area.
-fn is_allowed(user_id: Str, role: Int = 0, make_edit: fn(edit State)) -> Bool {
-  var before = State {}
-  before.areas.insert("1", Area { name: "North" })
-  var after = copy before, tx = saved_state.fake_tx(user_id, Moment.epoch(), role)
+// Mo is a miner in the north area.
+fn mine() -> State {
+  var sample = State {}
+  for id in ["north", "south"] { sample.areas.insert(id, Area { name: id }) }
+  sample.postings.insert("mo", Posting { area_id: "north" })
+  sample
+}
+
+table role_of(user_id: Str) -> Role {
+  "olive"       => :officer
+  "eve" or "ed" => :engineer
+  else          => :miner
+}
+
+// Returns whether the rules let `user_id` make this edit.
+fn is_allowed(before: State, user_id: Str, make_edit: fn(edit State)) -> Bool {
+  var after = copy before
+  var tx = saved_state.fake_tx(user_id, Moment.epoch(), role_of(user_id).rank())
   make_edit(edit after)
   saved_state.run_rules(before, after, edit tx)
-  tx.broken_rule is none  // It's an Error, whose text() is the rule's message, or else its name.
+  tx.broken_rule is none
 }
 
-test "only a safety officer can set someone else's name" {
-  expect is_allowed("ann", current => current.names.put("ann", "Ann"))
-  expect not is_allowed("bo", current => current.names.put("ann", "Ann"))
-  expect is_allowed("bo", Role.officer.rank(), current => current.names.put("ann", "Ann"))
+test "only a safety officer changes names, work areas or who works where" {
+  user = each("olive", "eve", "mo")
+  is_officer = user == "olive"
+  expect is_allowed(mine(), user, db => db.names.put("mo", "Mo")) == is_officer
+  expect is_allowed(mine(), user, db => db.areas.put("east", Area { name: "East" })) == is_officer
+  expect is_allowed(mine(), user, db => db.postings.put("mo", Posting { area_id: "south" }))
+    == is_officer
 }
 
-test "only a safety officer keeps the list of work areas" {
-  expect is_allowed("ann", Role.officer.rank(), current => current.areas.remove("1"))
-  expect not is_allowed("bo", current => current.areas.remove("1"))
+test "a work area is never removed" {
+  expect not is_allowed(mine(), "olive", db => db.areas.remove("south"))
 }

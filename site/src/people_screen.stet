@@ -1,85 +1,121 @@
-// The staff's list of accounts. For anyone else the query is refused, and they get the error page.
-import ../../src/account
-import ../../src/people { Person }
+// The list of accounts, for safety officers and admins.
+import icons { Icon }
+import extra/data_table { DataTable, FilterOption }
+import widgets/menus
+import widgets/toasts
+import ../../src/areas { ListedArea }
+import ../../src/people { Person, Status }
 import ../../src/roles { Role }
-import ./layout { Field, Shell }
+import ./layout { Shell }
+import ./person_forms { Choices, NewPersonDialog, PersonDialog }
 import ./slips { Slip, SlipsDialog }
+import ./words { role_title }
+import ../../src/account
+
+type Popup = closed | new_person | person(id: Text) | slips(List<Slip>)
+
+table status_title(status: Status) -> Str {
+  :active   => "Active"
+  :invited  => "Slip not used yet"
+  :disabled => "Disabled"
+}
+
+fn columns() -> List<data_table.Column> {
+  role_options = Role.all.map(role => FilterOption { value: role.name, label: role_title(role) })
+  status_options = Status.all.map(it => FilterOption { value: it.name, label: status_title(it) })
+  [
+    data_table.column("details.name", "Name"),
+    data_table.column("username", "Signs in as"),
+    data_table.column("details.role", "Role", options: role_options),
+    data_table.column("area", "Work area", filter: true),
+    data_table.column("status", "Status", options: status_options),
+    data_table.actions_column("Actions", width: 80),
+  ]
+}
 
 view PeopleScreen() at "/people" in Shell {
   live everyone = await Server.people.list()
+  live all_areas = await Server.areas.list()
   live me = await Server.account.me()
-  live is_admin = @me.allowed.has(:give_roles)
-  var slips: List<Slip> = []
+  live choices = Choices {
+    areas: @all_areas.filter(area => not area.is_retired),
+    may_give_roles: @me.allowed.has(:give_roles),
+  }
 
-  fn add(name: people.FullName, username: Text, role: Role) {
-    code = await Server.people.add(name, username, role)
-    @slips = [Slip { name, username, code }]
+  live table = data_table.table(
+    @everyone,
+    person => person.id,
+    columns(),
+    default_sort: "details.name",
+    selectable: true,
+  )
+  var popup = Popup.closed
+
+  fn move_selected(area: ListedArea) {
+    ids = @table.rows_when_selected().map(person => copy person.id)
+    await Server.people.move(ids, area.id)
+    @table.clear_selection()
+    toasts.show("Moved {ids.size.with_noun("miner", "miners")} to {area.name}.", kind: :success)
   }
 
   <title>"People"</title>
-  <h1>"People"</h1>
-  <ul class="list">
-    for person in @everyone { <PersonRow person={person} is_admin={@is_admin}/> }
-  </ul>
-  if not @slips.is_empty() { <SlipsDialog slips={@slips} on.close={@slips = []}/> }
-  <h2>"Add someone"</h2>
-  <form
-    class="card"
-    on.submit={
-      await add(form)
-      form.reset()
-    }
-  >
-    <Field label="Their name" name="name" required autocomplete="off"/>
-    <Field label="Mine number or username" name="username" required autocomplete="off"/>
-    <label>
-      "Their role"
-      <select name="role">
-        for role in Role.all.filter(it => @is_admin or it is :miner) key role {
-          <option value={role}>{role.name}</option>
+  <header>
+    <hgroup>
+      <h1>"People"</h1>
+      <p>"Each miner answers for the work area that's given here."</p>
+    </hgroup>
+    <button class="primary" on.click={@popup = :new_person}>
+      <Icon name={icons.user_plus}/>"Add a person"
+    </button>
+  </header>
+  <DataTable table={@table} label="People">
+    view cell(person, field) {
+      match field {
+        "actions" => if person.may_change {
+          <button
+            class="ghost small"
+            aria-label="Edit {person.details.name}"
+            on.click={@popup = :person(person.id)}
+          >
+            "Edit"
+          </button>
         }
-      </select>
-    </label>
-    if @is_admin {
-      <p class="muted">"An admin can demote or disable any other admin, including you."</p>
+        "area" if needs_area(person) => <span class="badge warning">"None yet"</span>
+        else => "{@table.cell_text(person, field)}"
+      }
     }
-    <button class="primary">"Add"</button>
-  </form>
+    view buttons() {
+      if not @table.selected.is_empty() {
+        <menus.Menu>
+          view label() { "Move to…" }
+          for area in @choices.areas {
+            <menus.MenuItem on.click={await move_selected(area)}>{area.name}</menus.MenuItem>
+          }
+        </menus.Menu>
+      }
+    }
+  </DataTable>
+  match @popup {
+    :closed => {}
+    :new_person => <NewPersonDialog
+      choices={@choices}
+      on.slip={@popup = :slips([value])}
+      on.close={@popup = :closed}
+    />
+    :person(id) => if @everyone.first_where(it => it.id == id) is some(person) {
+      <PersonDialog
+        person={person}
+        choices={@choices}
+        on.slip={@popup = :slips([value])}
+        on.close={@popup = :closed}
+      />
+    }
+    :slips(slips) => <SlipsDialog slips={slips} on.close={@popup = :closed}/>
+  }
 }
 
-view PersonRow(person: Person, is_admin: Bool) {
-  <li tabindex="-1">
-    <div>
-      "{person.name} ({person.username})"
-      <small>
-        {person.role.name}
-        if person.is_invited { ", invited" }
-      </small>
-    </div>
-    if person.may_change {
-      for role in Role.all.filter(it => is_admin and it != person.role) key role {
-        <button
-          aria-label="Make {person.username} {role.name}"
-          on.click={await Server.people.set_role(person.id, role)}
-        >
-          "Make {role.name}"
-        </button>
-      }
-      verb = if person.is_disabled { "Enable" } else { "Disable" }
-      <button
-        aria-label="{verb} {person.username}"
-        on.click={await Server.people.set_disabled(person.id, not person.is_disabled)}
-      >
-        {verb}
-      </button>
-      if person.is_invited {
-        <button
-          aria-label="Delete {person.username}"
-          on.click={await Server.people.withdraw(person.id)}
-        >
-          "Delete"
-        </button>
-      }
-    }
-  </li>
+fn needs_area(person: Person) -> Bool {
+  person.details.role is :miner
+    and person.details.area_id is none
+    and person.status is not :disabled
 }

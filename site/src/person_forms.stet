@@ -1,0 +1,118 @@
+// The dialogs that add a person and change their account.
+import editing { Draft }
+import widgets/dialog
+import ../../src/areas { ListedArea }
+import ../../src/people { Details, Person }
+import ../../src/roles { Role }
+import ./layout { Field }
+import ./slips { Slip }
+import ./words { role_title }
+
+// What the forms may offer.
+pub data Choices { areas: List<ListedArea>, may_give_roles: Bool }
+
+pub view NewPersonDialog(choices: Choices, on.slip: Slip, on.close) {
+  var draft = Draft<Details>.blank().preset((edit new) => new.role.set(:miner))
+
+  fn add(username: Text, details: Details) {
+    code = await Server.people.add(username, details)
+    await on.slip(Slip { name: details.name, username: username.trim(), code })
+  }
+
+  <dialog.Dialog aria-label="Add a person" on.close={on.close()}>
+    <form
+      edits={edit @draft}
+      key={1}
+      on.submit={
+        await add(form)
+        form.reset()
+      }
+    >
+      <h2>"Add a person"</h2>
+      <Field label="Mine number or username" name="username" required autocomplete="off"/>
+      <DetailFields details={edit @draft} choices={choices}/>
+      <footer>
+        <button type="button" on.click={on.close()}>"Cancel"</button>
+        <button class="primary">"Add and make a slip"</button>
+      </footer>
+    </form>
+  </dialog.Dialog>
+}
+
+pub view PersonDialog(person: Person, choices: Choices, on.slip: Slip, on.close) {
+  var draft = Draft.of(person.details)
+
+  <dialog.Dialog aria-label="Edit a person" on.close={on.close()}>
+    <form
+      edits={edit @draft}
+      key={person.id}
+      on.submit={
+        await Server.people.update(person.id, form)
+        on.close()
+      }
+    >
+      <hgroup><h2>{person.details.name}</h2><p>"Signs in as {person.username}"</p></hgroup>
+      <DetailFields details={edit @draft} choices={choices}/>
+      <AccountButtons person={person} on.slip={on.slip(value)}/>
+      <footer>
+        <button type="button" on.click={on.close()}>"Cancel"</button>
+        <button class="primary">"Save"</button>
+      </footer>
+    </form>
+  </dialog.Dialog>
+}
+
+view DetailFields(edit details: Draft<Details>, choices: Choices) {
+  <Field label="Full name" value={edit @details.name} required autocomplete="off"/>
+  if choices.may_give_roles {
+    <label>
+      "Role"
+      <select value={edit @details.role}>
+        for role in Role.all key role { <option value={role}>{role_title(role)}</option> }
+      </select>
+    </label>
+  }
+  if @details.role.value() is some(:miner) {
+    <label>
+      "Works in"
+      <select value={edit @details.area_id}>
+        <option value="">"No area yet"</option>
+        for area in choices.areas { <option value={area.id}>{area.name}</option> }
+      </select>
+    </label>
+  }
+}
+
+view AccountButtons(person: Person, on.slip: Slip) {
+  live is_disabled = person.status is :disabled
+
+  fn make_slip() {
+    detail = "Their password, and any earlier slip, will stop working."
+    if await dialog.confirm(
+      "Make a new slip for {person.details.name}?",
+      detail: detail,
+      accept: "Make a slip",
+    ) {
+      code = await Server.people.new_slip(person.id)
+      await on.slip(Slip { name: person.details.name, username: person.username, code })
+    }
+  }
+
+  <div class="row">
+    if not @is_disabled {
+      <button type="button" class="small" on.click={await make_slip()}>"New slip"</button>
+    }
+    <button
+      type="button"
+      class="small"
+      on.click={await Server.people.set_disabled(person.id, not @is_disabled)}
+    >
+      if @is_disabled { "Enable account" } else { "Disable account" }
+    </button>
+    if person.status is :invited {
+      <button type="button" class="small danger" on.click={await Server.people.withdraw(person.id)}>
+        "Delete account"
+      </button>
+    }
+  </div>
+}
