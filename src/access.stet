@@ -1,10 +1,12 @@
 // Who may see and do what. Queries and mutations ask these functions, and don't test the user
 // themselves.
 import calls
-import server/backend { Staff, Tx }
+import server/backend { Staff, Tx, User }
 import server/members { Member }
 import ./roles
 import ./roles { Role }
+import ./state { State }
+import ./survey { Stage, Survey }
 
 pub type Action = keep_roster | give_roles | run_surveys | predict | visit | answer
 
@@ -31,6 +33,8 @@ pub fn permit(rank: Int, action: Action) {
   if not allows(rank, action) { fail calls.forbidden(refusal(action)) }
 }
 
+// ## Accounts
+
 // Whoever hands out a slip could use it, so only an admin may do that for an engineer or an
 // officer.
 pub fn action_to_manage(role: Role) -> Action {
@@ -49,4 +53,43 @@ pub fn member_to_manage(staff: Staff, tx: Tx, id: Str) -> Member {
 
   if not may_manage(staff, member) { fail calls.forbidden(refusal(:give_roles)) }
   member
+}
+
+// ## Surveys
+
+table may_see(role: Role, stage: Stage) -> Bool {
+  :officer or :admin | _                           => true
+  :engineer          | :predicting                 => true
+  _                  | :answering(_) or :closed(_) => true
+  _                  | _                           => false
+}
+
+// Returns the surveys that the user may see, with their ids, newest first.
+pub fn surveys(db: State, user: User) -> List<(Text, Survey)> {
+  role = roles.with_rank(user.role)
+  db.surveys.all().reversed().to_list().filter(((_, survey)) => may_see(role, survey.stage))
+}
+
+pub fn survey(db: State, user: User, id: Str) -> Survey {
+  if db.surveys.get(id) is some(found) and may_see(roles.with_rank(user.role), found.stage) {
+    return found
+  }
+
+  fail calls.not_found("That survey has been deleted, or isn't open to you yet.")
+}
+
+pub fn survey_to(db: State, user: User, id: Str, action: Action) -> Survey {
+  permit(user.role, action)
+  survey(db, user, id)
+}
+
+pub fn draft_to_edit(db: State, user: User, id: Str) -> Survey {
+  found = survey_to(db, user, id, :run_surveys)
+  if found.stage is not :draft {
+    fail calls.invalid(
+      "This survey has gone to the engineers, so it can't be changed. Make a copy instead."
+    )
+  }
+
+  found
 }

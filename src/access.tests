@@ -4,19 +4,19 @@ import server/two_worlds
 import ./account { signed_in }
 import ./main { play }
 import ./people { added }
+import ./areas
+import ./drafts
 
-// This fails if a user can see or change what's another's, or use what's only for staff. It finds
-// each export by itself, so keep it when you replace the example. If the app is meant to share
-// something, list that here.
-test "each route keeps users apart" with scenarios {
+// Everyone works on the same mine's data, so this tests the roles. It finds each export by itself,
+// and each role is refused whatever isn't listed for it, including what's added later.
+test "each role is refused what isn't its work" with scenarios {
   set_time_limit(5m)
-  access_test.run(play, set_up_users, [:shared("/_calls/account/use_slip")])
+  access_test.run(play, set_up_users, [:shared("/*")])
 }
 
-// The test above lets a `:shared` route send anything. This one plays a scene twice, changing only
-// a secret, and fails if any route then sends an outsider something different. Copy it for each
-// thing that your app hides, such as a private title or a bid.
-test "only staff can tell what a member's username is" with scenarios {
+// This plays a scene twice, changing only a secret, and fails if any route then sends an outsider
+// something different.
+test "only a safety officer can tell what someone's username is" with scenarios {
   set_time_limit(5m)
   two_worlds.run(play, worlds => {
     (admin, (bo, _)) = (signed_in("admin"), added("bo"))
@@ -30,18 +30,45 @@ test "only staff can tell what a member's username is" with scenarios {
   })
 }
 
-// This is called for each of two users, on one server. If the test can't make an export work, it
-// prints a line to add here, and a release waits for that.
+const all_but_reading = "/_calls/* except /_calls/account/* /_calls/surveys/* /_calls/session /_calls/sign_out /_calls/changes"
+
+// This is called twice, on one server, and gives the test an example of each call.
 fn set_up_users(name: Str) -> Customer {
-  (user, signed_out, admin) = (added(name).0, added("old-{name}").0, signed_in("admin"))
+  admin = signed_in("admin")
+  area_id = admin.send(Server.areas.add("Level {name}"))
+  (miner, miner_id) = added(name)
+  details = people.Details { name, role: :miner }
+  _ = admin.send(Server.people.update(miner_id, calls.Edit.of(details, people.Details {
+    ..details,
+    area_id,
+  })))
+
+  (engineer, _) = added("engineer-{name}", :engineer)
+  (officer, _) = added("officer-{name}", :officer)
+  (leaver, leaver_id) = added("left-{name}", :officer)
+  admin.send(Server.people.set_disabled(leaver_id, true))
+  (signed_out, _) = added("old-{name}")
   expect signed_out.post("/_calls/sign_out", "").status() == 204
-  ((clerk, _), (leaver, leaver_id)) =
-    (added("clerk-{name}", :officer), added("left-{name}", :officer))
+
+  id = officer.send(Server.drafts.create(survey.Setup {
+    title: "Survey {name}",
+    area_ids: [area_id],
+  }))
+
+  officer.send(Server.drafts.add_question(id, survey.Wording {
+    topic: :heat,
+    text: "Hot, {name}?",
+  }))
+
   Customer {
-    people: [user],
-    staff: [copy admin, copy clerk],  // They may see every user's data.
-    staff_only: ["/_calls/people/*", "/_calls/areas/*"],
-    refused: [(signed_out, "/_calls/account/me")],
-    leavers: [(leaver, admin.new_call(Server.people.set_disabled(leaver_id, true)))],
+    people: [copy miner, copy engineer],
+    staff: [admin, officer],
+    staff_only: ["/_calls/people/*", "/_calls/areas/*", "/_calls/drafts/*"],
+    refused: [
+      (signed_out, "/_calls/account/me /_calls/surveys/*"),
+      (leaver, "/_calls/account/me /_calls/surveys/* /_calls/people/*"),
+      (miner, all_but_reading),
+      (engineer, all_but_reading),
+    ],
   }
 }

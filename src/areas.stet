@@ -13,6 +13,17 @@ pub data ListedArea { key id: Text, name: AreaName, crew_size: Int, is_retired: 
 
 pub ListedArea is fields.Fields
 
+pub fn describe(db: State, id: Str) -> ListedArea {
+  area = db.areas.get(id) else panic("a work area is never removed")
+  ListedArea { id, name: area.name, crew_size: crew_size(db, id), is_retired: area.is_retired }
+}
+
+pub fn describe_in_order(db: State, ids: [Text]) -> List<ListedArea> {
+  var listed = ids.map(id => describe(db, id))
+  text_order.sort_by(edit listed, area => area.name)
+  listed
+}
+
 pub fn name_of(db: State, id: Str) -> Text {
   db.areas.get(id)?.name else panic("a work area is never removed")
 }
@@ -41,15 +52,7 @@ fn check_name_is_free(db: State, id: Str, name: Str) {
 
 export query list(user: User, db: State) -> List<ListedArea> {
   access.permit(user.role, :keep_roster)
-  var listed = db.areas.all().to_list().map(((id, area)) => ListedArea {
-    id,
-    name: area.name,
-    crew_size: crew_size(db, id),
-    is_retired: area.is_retired,
-  })
-
-  text_order.sort_by(edit listed, area => area.name)
-  listed
+  describe_in_order(db, db.areas.all().keys())
 }
 
 export mutation add(user: User, edit db: State, edit tx: Tx, name: AreaName) -> Text {

@@ -3,7 +3,9 @@ import server/backend
 import server/http
 import ./account
 import ./areas
+import ./drafts
 import ./people
+import ./surveys
 import ./state { database }
 
 // To keep one user from filling the server, add `calls_per_tenant` (`stet doc OVERLOAD`).
@@ -17,7 +19,9 @@ pub fn config() -> http.Config {
 pub fn add(edit router: backend.Router) {
   account.add_routes(edit router)
   areas.add_routes(edit router)
+  drafts.add_routes(edit router)
   people.add_routes(edit router)
+  surveys.add_routes(edit router)
   backend.add_sign_out(edit router, database)
 }
 

@@ -5,6 +5,8 @@ import server/members
 import server/saved_state
 import server/store
 import ./roles { Role }
+import ./rules
+import ./survey { Survey }
 
 // A form shows the message that follows each `where`.
 pub type FullName = Text
@@ -36,6 +38,7 @@ pub type State {
   pub areas: store.Table<Text, Area, store.InMemory, AreaIndexes> = store.Table(),  // by id
   // by miner
   pub postings: store.Table<Text, Posting, store.InMemory, PostingIndexes> = store.Table(),
+  pub surveys: store.Table<Text, Survey> = store.Table(),  // by id
 }
 
 pub State is store.Tables
@@ -62,21 +65,32 @@ pub State is saved_state.Stored {
   // This runs after every change, whichever mutation, job or sign-up made it. If a rule is broken,
   // nothing is saved. `stet prove` also shows that no mutation can break one.
   fn rules(before: State, after: State, edit tx: saved_state.Tx) {
-    // A new table won't compile until it's listed here.
-    State { names, areas, postings } = after
-    is_officer = tx.role >= Role.officer.rank()
+    // A new table won't compile until it's listed here. Give it a rule in rules.stet.
+    State { names: _, areas: _, postings: _, surveys: _ } = after
 
-    is_same_roster = names.all_changes(before.names, (_, _, _) => false)
-      and areas.all_changes(before.areas, (_, _, _) => false)
-      and postings.all_changes(before.postings, (_, _, _) => false)
     kept_roster = tx.keeps_rule(
       "only a safety officer changes names, work areas or who works where",
-      is_officer or is_same_roster,
+      rules.only_officers_keep_roster(before, after, tx),
     )
     proved require kept_roster
 
-    areas_stay = areas.all_changes(before.areas, (_, _, area) => area is not none)
-    kept_areas = tx.keeps_rule("a work area is never removed", areas_stay)
+    kept_areas = tx.keeps_rule("a work area is never removed", rules.areas_stay(before, after))
     proved require kept_areas
+
+    kept_officers = tx.keeps_rule(
+      "only a safety officer writes or runs a survey",
+      rules.only_officers_run_surveys(before, after, tx),
+    )
+    proved require kept_officers
+
+    kept_stages = tx.keeps_rule(
+      "a survey goes through its stages in order",
+      rules.stages_go_in_order(before, after),
+    )
+    proved require kept_stages
+
+    kept_questions =
+      tx.keeps_rule("only a draft is edited", rules.only_drafts_are_edited(before, after))
+    proved require kept_questions
   }
 }

@@ -1,0 +1,104 @@
+import json
+import server/scenarios
+import ./main { play }
+import ./mine { body_for, new_mine }
+import ./people { added }
+import ./roles { Role }
+import ./surveys
+
+with scenarios
+
+test "only a safety officer sees or writes a draft" {
+  play(() => {
+    mine = new_mine()
+    (id, (other, _)) = (mine.draft(), added("other", each(Role.miner, Role.engineer)))
+    expect other.send(Server.surveys.list()).is_empty()
+    expect other.send(Server.surveys.one(id)) fails e and e.kind is :not_found
+    expect other.send(Server.drafts.add_question(id, Wording {
+      topic: :heat,
+      text: "Hot?",
+    })) fails e and e.message == "Only a safety officer can write or run a survey."
+  })
+}
+
+test "questions are kept in order of topic, and none is asked twice" {
+  play(() => {
+    mine = new_mine()
+    id = mine.draft()
+    texts = mine.saved_draft(id).questions.map(it => Text(it.wording.text))
+    expect texts == ["Is it too hot?", "Is it dusty?", "Is the fan off?"]
+    again = Server.drafts.add_question(id, Wording { topic: :dust, text: "is it DUSTY? " })
+    expect mine.olive.send(again) fails e and e.message == "This survey already has that question."
+  })
+}
+
+test "a survey has at most 40 questions" {
+  play(() => {
+    mine = new_mine()
+    id = mine.draft()
+    for number in 4..=41 {
+      adding = Server.drafts.add_question(id, Wording { topic: :heat, text: "Question {number}?" })
+      expect (mine.olive.send(adding) fails _) == (number == 41)
+    }
+  })
+}
+
+test "a survey's areas have to be real, and its minimum can't give a miner away" {
+  play(() => {
+    mine = new_mine()
+    bad_lists: List<List<Text>> = [[], ["nowhere"], [mine.north, mine.north]]
+    for area_ids in bad_lists {
+      expect mine.olive.send(Server.drafts.create(Setup { title: "March", area_ids })) fails e
+        and e.kind is :invalid | :not_found
+    }
+
+    for minimum in [2, 3] {
+      setup = json.fill(
+        `{"setup": {"title": "March", "area_ids": [?], "min_replies": ?}}`,
+        mine.north,
+        minimum,
+      )
+      expect (mine.olive.post("/_calls/drafts/create", setup).status() == 200) == (minimum == 3)
+    }
+  })
+}
+
+test "taking an area out never widens a question to the other areas" {
+  play(() => {
+    mine = new_mine()
+    id = mine.draft()
+    setup = mine.saved_draft(id).setup
+    without_north = Edit.of(setup, Setup { ..setup, area_ids: [mine.south] })
+    expect mine.olive.send(Server.drafts.update_setup(id, without_north)) fails e
+      and e.message == "“Is the fan off?” would be asked nowhere. Change or remove it first."
+  })
+}
+
+test "a question that another officer has reworded isn't removed or overwritten unread" {
+  play(() => {
+    mine = new_mine()
+    (id, (oscar, _)) = (mine.draft(), added("oscar", :officer))
+    seen = mine.saved_draft(id).questions[0]
+    rewording = Edit.of(seen.wording, Wording { topic: :heat, text: "Is it very hot?" })
+    _ = oscar.send(Server.drafts.update_question(id, seen.id, rewording))
+
+    expect mine.olive.send(Server.drafts.remove_question(id, Seen.of(seen))) fails e
+      and e.code == "changed_elsewhere"
+    stale = Edit.of(seen.wording, Wording { topic: :heat, text: "Is it warm?" })
+    expect mine.olive.send(Server.drafts.update_question(id, seen.id, stale)) fails _
+    expect mine.saved_draft(id).questions[0].wording.text == "Is it very hot?"
+  })
+}
+
+test "a copy has the same questions, and says if one of its areas has been retired" {
+  play(() => {
+    mine = new_mine()
+    id = mine.draft()
+    mine.olive.send(Server.areas.set_retired(mine.south, true))
+    :editor(copied) =
+      body_for(mine.olive, mine.olive.send(Server.drafts.make_copy(id))) else panic("a draft")
+    expect copied.plan.setup.title == "Copy of March"
+    expect copied.plan.questions == mine.saved_draft(id).questions
+    expect copied.problem == "South has been retired. Take it out of this survey."
+  })
+}

@@ -1,0 +1,33 @@
+// The list of surveys, and each one's screen.
+import server/backend { User }
+import ./access
+import ./drafts { Editor }
+import ./state { State }
+import ./survey { Stage, Survey }
+
+pub data Summary { key id: Text, title: Text, stage: Stage, question_count: Int, area_count: Int }
+
+// What a survey's screen has for this person, at this stage.
+pub type Body = editor(Editor) | waiting
+
+pub data SurveyPage { summary: Summary, body: Body }
+
+export query list(user: User, db: State) -> List<Summary> {
+  access.surveys(db, user).map(((id, survey)) => summarize(id, survey))
+}
+
+export query one(user: User, db: State, id: Text) -> SurveyPage {
+  survey = access.survey(db, user, id)
+  body: Body = if survey.stage is :draft { :editor(drafts.editor(db, survey)) } else { :waiting }
+  SurveyPage { summary: summarize(id, survey), body }
+}
+
+fn summarize(id: Str, survey: Survey) -> Summary {
+  Summary {
+    id,
+    title: survey.setup.title,
+    stage: survey.stage,
+    question_count: survey.questions.size,
+    area_count: survey.setup.area_ids.size,
+  }
+}
