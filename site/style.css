@@ -10,3 +10,4 @@
 .sign-in-again > .row { order: -1 }
 .sign-in-again::backdrop { background: var(--background) }
 .sign-in-page { display: grid; place-items: center; min-height: 100dvh; padding: 1rem }
+.short-form { max-width: 36rem }

@@ -1,4 +1,5 @@
 import json
+import test_tabs { css, role }
 import server/scenarios
 import ./main { play }
 import ./mine { body_for, new_mine }
@@ -100,5 +101,47 @@ test "a copy has the same questions, and says if one of its areas has been retir
     expect copied.plan.setup.title == "Copy of March"
     expect copied.plan.questions == mine.saved_draft(id).questions
     expect copied.problem == "South has been retired. Take it out of this survey."
+  })
+}
+
+// ## Through the page
+
+test "an officer sets up a survey, and writes, edits and removes questions" with test_tabs {
+  play(() => {
+    mine = new_mine()
+    for name in ["mo", "max", "meg"] { _ = added(name, area_id: mine.north) }
+    tab = mine.olive.open_tab("/")
+    tab.click("New survey")
+    tab.type("Title", "April")
+    expect tab.value("Fewest replies from an area") == "5"
+    tab.type("Fewest replies from an area", "3")
+    tab.click("Write the questions")
+    expect tab.texts(css(".survey-areas small")) == ["3 miners", "0 miners"]
+    expect tab.count(css(".survey-areas .badge")) == 1
+      and tab.has_text(css(".survey-areas li:last-child"), "Crew too small")
+
+    tab.click("Add Does the air feel still where you work?")
+    tab.click("Write a question")
+    tab.type("Question", "Is the tip dusty?")
+    tab.type("Topic", "dust")
+    tab.type("Only ask in", "sou")
+    tab.click(role(:option, "South"))
+    tab.click("Save question")
+    expect tab.texts(css(".questions p"))
+      == ["Is the tip dusty?", "Does the air feel still where you work?"]
+    expect tab.texts(css(".questions small")) == ["Only in South"]
+    expect tab.is_visible("2 questions in 2 work areas")
+
+    tab.click("Edit Is the tip dusty?")
+    tab.type("Question", "Is the ore pass dusty?")
+    tab.click("Save question")
+    tab.click("Remove Does the air feel still where you work?")
+    expect tab.texts(css(".questions p")) == ["Is the ore pass dusty?"]
+    expect tab.texts(css(".questions small")) == ["Only in South"]
+
+    tab.click("Settings")
+    tab.click("Remove: North")
+    tab.click("Save")
+    expect tab.is_visible("1 question in 1 work area")
   })
 }

@@ -7,6 +7,8 @@ import ./account_screen
 import ./areas_screen
 import ./home_screen
 import ./people_screen
+import ./setup_forms
+import ./survey_screen
 import ./welcome_screen
 import ./sign_in { SignInForm }
 

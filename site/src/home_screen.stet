@@ -1,8 +1,64 @@
-// The first screen.
+// The list of surveys.
+import icons { Icon }
+import ../../src/account { Me }
+import ../../src/surveys { Summary }
 import ./layout { Shell }
+import ./parts { StageTrack }
+import ./words { describe_survey, role_title }
 
 view HomeScreen() at "/" in Shell {
+  live me = await Server.account.me()
+  live summaries = await Server.surveys.list()
+
   <title>"Surveys"</title>
-  <h1>"Surveys"</h1>
-  <p class="empty">"There are no surveys yet."</p>
+  <header>
+    <hgroup>
+      <h1>"Ventilation surveys"</h1>
+      <p>
+        "{@me.name} · {role_title(@me.role)}"
+        if @me.area is some(area) { " · {area}" }
+      </p>
+    </hgroup>
+    if @me.allowed.has(:run_surveys) {
+      <a class="button primary" href="/new-survey"><Icon name={icons.plus}/>"New survey"</a>
+    }
+  </header>
+  if @summaries.is_empty() { <NoSurveys me={@me}/> }
+  <ul class="surveys">
+    for summary in @summaries { <SurveyCard summary={summary}/> }
+  </ul>
+}
+
+view NoSurveys(me: Me) {
+  if me.allowed.has(:run_surveys) {
+    <div class="card stack">
+      <h2>"Find out what the office doesn't know"</h2>
+      <ol>
+        <li>"List the mine's " <a href="/areas">"work areas"</a> "."</li>
+        <li>
+          "Add the "
+          <a href="/people">"miners and ventilation engineers"</a>
+          ", and hand out their slips."
+        </li>
+        <li>"Write a survey. The engineers predict the answers, and then the crews give them."</li>
+        <li>"Close it, and send the engineers where they most underestimated trouble."</li>
+      </ol>
+    </div>
+  } else {
+    <p class="empty">
+      "There's no survey for you yet. It'll be here when your safety officer opens one."
+    </p>
+  }
+}
+
+view SurveyCard(summary: Summary) {
+  <li>
+    <a class="card survey" href="/surveys/{summary.id}" aria-label="Open {summary.title}">
+      <div>
+        <h2>{summary.title}</h2>
+        <p class="muted">{describe_survey(summary)}</p>
+      </div>
+      <StageTrack stage={summary.stage}/>
+    </a>
+  </li>
 }
