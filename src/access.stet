@@ -3,10 +3,11 @@
 import calls
 import server/backend { Staff, Tx, User }
 import server/members { Member }
+import server/private_rows
 import ./roles
 import ./roles { Role }
 import ./state { State }
-import ./survey { Stage, Survey }
+import ./survey { Prediction, Stage, Survey }
 
 pub type Action = keep_roster | give_roles | run_surveys | predict | visit | answer
 
@@ -92,4 +93,15 @@ pub fn draft_to_edit(db: State, user: User, id: Str) -> Survey {
   }
 
   found
+}
+
+// ## Predictions
+
+pub fn own_prediction(db: State, user: User, survey_id: Str, area_id: Str) -> Prediction? {
+  claim if result is not none {
+    db.predictions.row((survey_id, area_id, user.id))?.owner == user.id
+  }
+
+  stored = try db.predictions.get((survey_id, area_id, user.id))
+  copy try stored.read(private_rows.read_as(user.id))
 }

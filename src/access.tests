@@ -6,6 +6,8 @@ import ./main { play }
 import ./people { added }
 import ./areas
 import ./drafts
+import ./stages
+import ./mine
 
 // Everyone works on the same mine's data, so this tests the roles. It finds each export by itself,
 // and each role is refused whatever isn't listed for it, including what's added later.
@@ -60,15 +62,18 @@ fn set_up_users(name: Str) -> Customer {
     text: "Hot, {name}?",
   }))
 
+  officer.send(Server.stages.ask_engineers(id, calls.Seen.of(mine.plan_for(officer, id))))
+  mine.predict(engineer, id, area_id, [30])
   Customer {
     people: [copy miner, copy engineer],
-    staff: [admin, officer],
-    staff_only: ["/_calls/people/*", "/_calls/areas/*", "/_calls/drafts/*"],
+    staff: [admin, copy officer],
+    staff_only: ["/_calls/people/*", "/_calls/areas/*", "/_calls/drafts/*", "/_calls/stages/*"],
     refused: [
       (signed_out, "/_calls/account/me /_calls/surveys/*"),
       (leaver, "/_calls/account/me /_calls/surveys/* /_calls/people/*"),
       (miner, all_but_reading),
-      (engineer, all_but_reading),
+      (engineer, "{all_but_reading} /_calls/predictions/*"),
+      (officer, "/_calls/predictions/*"),
     ],
   }
 }

@@ -1,10 +1,13 @@
 // A small mine for the scenes to share.
+import calls { Edit, ExportCall, Seen }
 import server/scenarios { TestClient }
 import ./people { added }
-import ./survey { Setup, Wording }
+import ./predictions { Guess, Sheet }
+import ./survey { Percent, Setup, Wording }
 import ./surveys { Body }
 import ./areas
 import ./drafts
+import ./stages
 
 // Olive is its safety officer, and `north` and `south` are the ids of its work areas.
 pub data Mine { olive: TestClient, north: Text, south: Text }
@@ -32,9 +35,40 @@ pub fn Mine.draft(self) -> Text {
   id
 }
 
-pub fn Mine.saved_draft(self, id: Str) -> drafts.Plan {
-  :editor(editor) = body_for(@olive, id) else panic("it isn't a draft")
+// Returns the id of that survey, once it has gone to the engineers.
+pub fn Mine.predicting(self) -> Text {
+  id = @draft()
+  @olive.send(Server.stages.ask_engineers(id, Seen.of(@saved_draft(id))))
+  id
+}
+
+pub fn Mine.saved_draft(self, id: Str) -> drafts.Plan { plan_for(@olive, id) }
+
+pub fn plan_for(officer: TestClient, id: Str) -> drafts.Plan {
+  :editor(editor) = body_for(officer, id) else panic("it isn't a draft")
   editor.plan
 }
 
 pub fn body_for(person: TestClient, id: Str) -> Body { person.send(Server.surveys.one(id)).body }
+
+pub fn sheet_for(engineer: TestClient, id: Str, area_id: Str) -> Sheet {
+  :sheets(sheets) = body_for(engineer, id) else panic("they aren't being asked to predict")
+  sheets.first_where(sheet => sheet.area_id == area_id) else panic("that area isn't surveyed")
+}
+
+// Returns the call that would save these figures over what the engineer sees now.
+pub fn prediction(
+  engineer: TestClient,
+  id: Str,
+  area_id: Str,
+  percents: [Percent],
+) -> ExportCall<List<Guess>> {
+  seen = sheet_for(engineer, id, area_id).guesses
+  var guesses = copy seen
+  for i, percent in percents { guesses[i].percent = percent }
+  Server.predictions.save(id, area_id, Edit.of(seen, guesses))
+}
+
+pub fn predict(engineer: TestClient, id: Str, area_id: Str, percents: [Percent]) {
+  _ = engineer.send(prediction(engineer, id, area_id, percents))
+}

@@ -5,6 +5,8 @@ import ./account
 import ./areas
 import ./drafts
 import ./people
+import ./predictions
+import ./stages
 import ./surveys
 import ./state { database }
 
@@ -21,6 +23,8 @@ pub fn add(edit router: backend.Router) {
   areas.add_routes(edit router)
   drafts.add_routes(edit router)
   people.add_routes(edit router)
+  predictions.add_routes(edit router)
+  stages.add_routes(edit router)
   surveys.add_routes(edit router)
   backend.add_sign_out(edit router, database)
 }

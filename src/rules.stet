@@ -44,3 +44,17 @@ pub fn only_drafts_are_edited(before: State, after: State) -> Bool {
     was.stage is :draft or (now.setup == was.setup and now.questions == was.questions)
   })
 }
+
+// A survey's predictions go with it when it's deleted, whoever made them.
+pub fn predictions_are_own(before: State, after: State, tx: Tx) -> Bool {
+  after.predictions.all_changes(before.predictions, ((survey_id, _, engineer_id), _, row) => {
+    saved = row else return not after.surveys.has(survey_id)
+    tx.role == Role.engineer.rank() and engineer_id == tx.user_id and saved.owner == tx.user_id
+  })
+}
+
+pub fn predictions_lock(before: State, after: State) -> Bool {
+  after.predictions.all_changes(before.predictions, ((survey_id, _, _), _, _) => {
+    before.surveys.get(survey_id)?.stage is some(:draft) | some(:predicting)
+  })
+}

@@ -2,11 +2,12 @@
 // synced to a log on disk before the reply is sent.
 import unicode
 import server/members
+import server/private_rows { Private }
 import server/saved_state
 import server/store
 import ./roles { Role }
 import ./rules
-import ./survey { Survey }
+import ./survey { Prediction, Survey }
 
 // A form shows the message that follows each `where`.
 pub type FullName = Text
@@ -39,6 +40,9 @@ pub type State {
   // by miner
   pub postings: store.Table<Text, Posting, store.InMemory, PostingIndexes> = store.Table(),
   pub surveys: store.Table<Text, Survey> = store.Table(),  // by id
+
+  // By survey, area and engineer. Each is owned by its engineer.
+  pub predictions: store.Table<(Text, Text, Text), Private<Prediction>> = store.Table(),
 }
 
 pub State is store.Tables
@@ -66,7 +70,7 @@ pub State is saved_state.Stored {
   // nothing is saved. `stet prove` also shows that no mutation can break one.
   fn rules(before: State, after: State, edit tx: saved_state.Tx) {
     // A new table won't compile until it's listed here. Give it a rule in rules.stet.
-    State { names: _, areas: _, postings: _, surveys: _ } = after
+    State { names: _, areas: _, postings: _, surveys: _, predictions: _ } = after
 
     kept_roster = tx.keeps_rule(
       "only a safety officer changes names, work areas or who works where",
@@ -92,5 +96,17 @@ pub State is saved_state.Stored {
     kept_questions =
       tx.keeps_rule("only a draft is edited", rules.only_drafts_are_edited(before, after))
     proved require kept_questions
+
+    kept_own = tx.keeps_rule(
+      "only an engineer predicts, and in their own name",
+      rules.predictions_are_own(before, after, tx),
+    )
+    proved require kept_own
+
+    kept_locked = tx.keeps_rule(
+      "predictions lock when the crews are asked",
+      rules.predictions_lock(before, after),
+    )
+    proved require kept_locked
   }
 }

@@ -1,7 +1,7 @@
 // These tests break each rule in `State.rules` on purpose. The mutations never do, so nothing else
 // would notice if a rule were weakened or removed.
 import time
-import ./survey { Question, Setup, Stage, Wording }
+import ./survey { Percent, Question, Setup, Stage, Wording }
 
 const last_day = time.Date { year: 2027, month: 3, day: 5 }
 const stages: List<Stage> = [:draft, :predicting, :answering(last_day), :closed(last_day)]
@@ -74,4 +74,28 @@ test "only a draft is edited" {
   if each(true, false) { edited.setup.min_replies = 3 } else { edited.questions.clear() }
   expect is_allowed(mine(stage: stage), "olive", db => db.surveys.put("march", edited))
     == (stage is :draft)
+}
+
+fn predict(edit db: State, engineer_id: Str, percent: Percent, owner: Str? = none) {
+  row = Private(owner else engineer_id, Prediction { percents: [percent] })
+  db.predictions.put(("march", "north", engineer_id), row)
+}
+
+test "only an engineer predicts, and in their own name" {
+  var before = mine(stage: :predicting)
+  predict(edit before, "eve", 10)
+  expect is_allowed(before, "eve", db => predict(edit db, "eve", 20))
+  expect not is_allowed(before, "ed", db => predict(edit db, "eve", 20, owner: "ed"))
+  expect not is_allowed(before, "ed", db => predict(edit db, "ed", 20, owner: "eve"))
+  other = each("olive", "mo")
+  expect not is_allowed(before, other, db => predict(edit db, other, 20))
+  expect not is_allowed(before, other, db => db.predictions.remove(("march", "north", "eve")))
+}
+
+test "predictions lock when the crews are asked" {
+  var before = mine(stage: stages[each(2, 3)])
+  predict(edit before, "eve", 10)
+  engineer = each("eve", "ed")
+  expect not is_allowed(before, engineer, db => predict(edit db, engineer, 90))
+  expect not is_allowed(before, "eve", db => db.predictions.remove(("march", "north", "eve")))
 }

@@ -27,3 +27,8 @@ pub data Survey { setup: Setup, questions: List<Question> = [], stage: Stage = :
 pub fn Survey.questions_in(self, area_id: Str) -> List<Question> {
   @questions.filter(it => it.wording.only_in.is_empty() or it.wording.only_in.has(area_id))
 }
+
+pub type Percent = Int where 0 <= it <= 100, "Enter a whole number from 0 to 100."
+
+// One engineer's figures for one area, in the order of `questions_in`.
+pub data Prediction { percents: List<Percent> }

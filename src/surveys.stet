@@ -2,13 +2,15 @@
 import server/backend { User }
 import ./access
 import ./drafts { Editor }
+import ./predictions { Sheet }
+import ./stages { Progress }
 import ./state { State }
 import ./survey { Stage, Survey }
 
 pub data Summary { key id: Text, title: Text, stage: Stage, question_count: Int, area_count: Int }
 
 // What a survey's screen has for this person, at this stage.
-pub type Body = editor(Editor) | waiting
+pub type Body = editor(Editor) | progress(Progress) | sheets(List<Sheet>)
 
 pub data SurveyPage { summary: Summary, body: Body }
 
@@ -18,11 +20,18 @@ export query list(user: User, db: State) -> List<Summary> {
 
 export query one(user: User, db: State, id: Text) -> SurveyPage {
   survey = access.survey(db, user, id)
-  body: Body = if survey.stage is :draft { :editor(drafts.editor(db, survey)) } else { :waiting }
-  SurveyPage { summary: summarize(id, survey), body }
+  SurveyPage { summary: summarize(id, survey), body: body(db, user, id, survey) }
 }
 
-fn summarize(id: Str, survey: Survey) -> Summary {
+fn body(db: State, user: User, id: Str, survey: Survey) -> Body {
+  match survey.stage {
+    :draft => :editor(drafts.editor(db, survey))
+    _ if access.allows(user.role, :run_surveys) => :progress(stages.progress(db, id, survey))
+    else => :sheets(predictions.sheets(db, user, id, survey))
+  }
+}
+
+pub fn summarize(id: Str, survey: Survey) -> Summary {
   Summary {
     id,
     title: survey.setup.title,

@@ -19,6 +19,6 @@ view SurveyScreen(id: Text) at "/surveys/{id}" in Shell {
   <StageTrack stage={@summary.stage}/>
   match @page.body {
     :editor(editor) => <DraftEditor id={id} editor={editor}/>
-    :waiting => {}
+    else => {}
   }
 }

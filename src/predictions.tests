@@ -1,0 +1,85 @@
+import calls { Seen }
+import server/scenarios
+import ./main { play }
+import ./mine { body_for, new_mine, predict, prediction, sheet_for }
+import ./people { added }
+import ./drafts
+import ./stages
+import ./surveys
+
+with scenarios
+
+test "an engineer sees and revises their own prediction, and nobody else's" {
+  play(() => {
+    mine = new_mine()
+    (id, (eve, _), (ed, _)) = (mine.predicting(), added("eve", :engineer), added("ed", :engineer))
+    predict(eve, id, mine.north, [10, 20, 30])
+    predict(eve, id, mine.north, [0, 20, 100])
+    expect sheet_for(eve, id, mine.north).guesses.map(it => it.percent else -1) == [0, 20, 100]
+    expect sheet_for(eve, id, mine.south).guesses.map(it => it.percent else -1) == [-1, -1]
+    expect sheet_for(ed, id, mine.north).guesses.all(it => it.percent is none)
+  })
+}
+
+test "a prediction has a figure for each of its area's questions, and no others" {
+  play(() => {
+    mine = new_mine()
+    (id, (eve, _)) = (mine.predicting(), added("eve", :engineer))
+    expect eve.send(prediction(eve, id, mine.north, [10, 20])) fails e
+      and e.message == "Give a percentage for every question."
+
+    seen = sheet_for(eve, id, mine.south).guesses
+    filled = seen.map(guess => Guess { ..guess, percent: 5 })
+    for guesses in [filled + filled, filled.reversed(), []] {
+      expect eve.send(Server.predictions.save(id, mine.south, Edit.of(seen, guesses))) fails e
+        and e.kind is :invalid
+    }
+
+    expect eve.send(Server.predictions.save(id, "nowhere", Edit.of(seen, filled))) fails e
+      and e.kind is :not_found
+  })
+}
+
+test "a draft only goes to the engineers as it was seen, and if each area has a question" {
+  play(() => {
+    mine = new_mine()
+    id = mine.draft()
+    seen = mine.saved_draft(id)
+    for question in seen.questions[..2] {
+      mine.olive.send(Server.drafts.remove_question(id, Seen.of(question)))
+    }
+
+    expect mine.olive.send(Server.stages.ask_engineers(id, Seen.of(seen))) fails e
+      and e.code == "changed_elsewhere"
+    expect mine.olive.send(Server.stages.ask_engineers(id, Seen.of(mine.saved_draft(id)))) fails e
+      and e.message == "South has no questions. Add one, or take it out of this survey."
+  })
+}
+
+test "once the engineers are asked, the questions are fixed, and miners still can't see them" {
+  play(() => {
+    mine = new_mine()
+    id = mine.predicting()
+    expect mine.olive.send(Server.drafts.add_question(id, survey.Wording {
+      topic: :heat,
+      text: "Late?",
+    })) fails e and e.message.contains("can't be changed")
+
+    expect body_for(added("mo", area_id: mine.north).0, id) fails e and e.kind is :not_found
+  })
+}
+
+test "deleting a survey deletes its predictions, and no other survey's" {
+  play(() => {
+    mine = new_mine()
+    (first, second, (eve, _)) = (mine.predicting(), mine.predicting(), added("eve", :engineer))
+    for id in [copy first, copy second] { predict(eve, id, mine.south, [10, 20]) }
+    late = prediction(eve, first, mine.north, [1, 2, 3])
+    mine.olive.send(
+      Server.stages.delete(Seen.of(mine.olive.send(Server.surveys.one(first)).summary))
+    )
+    expect eve.send(late) fails e and e.message.contains("has been deleted")
+    expect scenarios.stored_rows("predictions").size == 1
+      and sheet_for(eve, second, mine.south).is_saved
+  })
+}
