@@ -11,3 +11,8 @@
 .sign-in-again::backdrop { background: var(--background) }
 .sign-in-page { display: grid; place-items: center; min-height: 100dvh; padding: 1rem }
 .short-form { max-width: 36rem }
+
+/* A card that says where a survey stands, with the button that moves it on. */
+.next-step { display: flex; flex-wrap: wrap; align-items: center; gap: 1rem 2rem; border-inline-start: 4px solid var(--primary) }
+.next-step > :first-child { display: grid; flex: 1 1 20rem; gap: .25rem }
+.next-step p { color: var(--muted-foreground) }

@@ -1,5 +1,6 @@
 import calls { Seen }
-import server/scenarios
+import test_tabs { css }
+import server/scenarios { becomes_true }
 import ./main { play }
 import ./mine { body_for, new_mine, predict, prediction, sheet_for }
 import ./people { added }
@@ -81,5 +82,52 @@ test "deleting a survey deletes its predictions, and no other survey's" {
     expect eve.send(late) fails e and e.message.contains("has been deleted")
     expect scenarios.stored_rows("predictions").size == 1
       and sheet_for(eve, second, mine.south).is_saved
+  })
+}
+
+// ## Through the page
+
+test "an engineer predicts area by area, and the officer sees who has" with test_tabs {
+  play(() => {
+    mine = new_mine()
+    (id, (eve, _)) = (mine.draft(), added("eve", :engineer))
+    office = mine.olive.open_tab("/surveys/{id}")
+    office.click("Ask the engineers")
+    office.click("Ask them")
+
+    tab = eve.open_tab("/")
+    tab.click("Open March")
+    tab.type("North: Is it too hot?", "10")
+    tab.type("Slider for North: Is it dusty?", "35")
+    tab.type("North: Is the fan off?", "101")
+    tab.click("Save North")
+    expect tab.is_visible("Enter a whole number from 0 to 100.")
+
+    tab.click("South")
+    tab.click("North")
+    tab.type("North: Is the fan off?", "0")
+    tab.click("Save North")
+    expect sheet_for(eve, id, mine.north).guesses.map(it => it.percent else -1) == [10, 35, 0]
+    expect tab.is_visible("Save South")
+      and tab.has_text(css(".next-step"), "You've predicted 1 of 2 areas.")
+    expect becomes_true(
+      15s,
+      () => office.texts(css(".progress .badge")) == ["1 engineer", "Nobody yet"],
+    )
+    expect office.texts(css(".progress li:first-child small")) == ["eve"]
+  })
+}
+
+test "an officer copies a survey, and deletes the copy" with test_tabs {
+  play(() => {
+    mine = new_mine()
+    tab = mine.olive.open_tab("/surveys/{mine.predicting()}")
+    tab.click("More")
+    tab.click("Copy as a new draft")
+    expect tab.texts(css("h1")) == ["Copy of March"]
+    tab.click("More")
+    tab.click("Delete survey")
+    tab.click("Delete")
+    expect tab.address() == "/" and tab.texts(css(".survey h2")) == ["March"]
   })
 }

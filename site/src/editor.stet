@@ -10,11 +10,13 @@ import ./parts { TopicTag }
 import ./setup_forms { AreaPicker, SetupDialog }
 import ./suggestions { suggestions }
 import ./words { topic_title }
+import ../../src/stages
 
 pub view DraftEditor(id: Str, editor: Editor) {
   live questions = editor.plan.questions
   var is_adding = false
 
+  <AskEngineers id={id} editor={editor}/>
   <div class="columns">
     <section class="wide">
       <header>
@@ -36,6 +38,32 @@ pub view DraftEditor(id: Str, editor: Editor) {
   if @is_adding {
     <NewQuestionDialog id={id} survey_areas={editor.areas} on.close={@is_adding = false}/>
   }
+}
+
+view AskEngineers(id: Str, editor: Editor) {
+  live decision = calls.deciding_on(editor.plan)
+
+  fn ask() {
+    detail = "The questions, the work areas and the minimum of replies can't be changed after this."
+    if await dialog.confirm("Ask the engineers to predict?", detail: detail, accept: "Ask them") {
+      await Server.stages.ask_engineers(id, @decision.seen)
+    }
+  }
+
+  <div class="card next-step">
+    <div>
+      <h2>"Only safety officers can see this draft"</h2>
+      <p>
+        {
+          editor.problem
+            else "When the questions are right, the engineers predict what the crews will say."
+        }
+      </p>
+    </div>
+    <button class="primary" disabled={editor.problem is not none} on.click={await ask()}>
+      "Ask the engineers"
+    </button>
+  </div>
 }
 
 view QuestionRow(id: Str, question: Question, survey_areas: List<ListedArea>) {

@@ -1,12 +1,23 @@
 // One survey. The server says what this person does with it at this stage.
-import ../../src/surveys
+import calls
+import icons { Icon }
+import router
+import widgets/dialog
+import widgets/menus
+import ../../src/surveys { Summary }
 import ./editor { DraftEditor }
 import ./layout { Shell }
 import ./parts { StageTrack }
+import ./prediction_forms { PredictionSheets }
+import ./progress { PredictionProgress }
 import ./words { describe_survey }
+import ../../src/account
+import ../../src/drafts
+import ../../src/stages
 
 view SurveyScreen(id: Text) at "/surveys/{id}" in Shell {
   live page = await Server.surveys.one(id)
+  live me = await Server.account.me()
   live summary = @page.summary
 
   <title>{@summary.title}</title>
@@ -15,10 +26,42 @@ view SurveyScreen(id: Text) at "/surveys/{id}" in Shell {
       <h1>{@summary.title}</h1>
       <p>{describe_survey(@summary)}</p>
     </hgroup>
+    if @me.allowed.has(:run_surveys) { <SurveyMenu summary={@summary}/> }
   </header>
   <StageTrack stage={@summary.stage}/>
   match @page.body {
     :editor(editor) => <DraftEditor id={id} editor={editor}/>
-    else => {}
+    :progress(progress) => <PredictionProgress progress={progress}/>
+    :sheets(sheets) => <PredictionSheets id={id} sheets={sheets}/>
   }
+}
+
+view SurveyMenu(summary: Summary) {
+  live decision = calls.deciding_on(summary)
+
+  fn make_copy() {
+    copy_id = await Server.drafts.make_copy(summary.id)
+    router.push("/surveys/{copy_id}")
+  }
+
+  fn delete() {
+    detail = "Its questions, and any predictions, will be gone for good."
+    if await dialog.confirm(
+      "Delete {summary.title}?",
+      detail: detail,
+      accept: "Delete",
+      is_destructive: true,
+    ) {
+      await Server.stages.delete(@decision.seen)
+      router.replace("/")
+    }
+  }
+
+  <menus.Menu aria-label="More" class="ghost icon">
+    view label() { <Icon name={icons.ellipsis}/> }
+    <menus.MenuItem on.click={await make_copy()}>"Copy as a new draft"</menus.MenuItem>
+    if summary.stage is :draft | :predicting {
+      <menus.MenuItem on.click={await delete()}>"Delete survey"</menus.MenuItem>
+    }
+  </menus.Menu>
 }

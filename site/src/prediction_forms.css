@@ -1,0 +1,20 @@
+.sheets { display: grid; grid-template-columns: 16rem minmax(0, 1fr); align-items: start; gap: 2.5rem; scroll-margin-top: 5rem }
+.sheets :global([role=tab]) { justify-content: start; text-align: start; white-space: normal }
+
+.guess {
+  display: grid;
+  grid-template-columns: minmax(0, 1fr) 14rem 5.5rem;
+  align-items: center;
+  gap: .5rem 1.25rem;
+  padding-top: 1rem;
+  border-top: 1px solid var(--border);
+}
+
+.guess .input input { text-align: end }
+.guess .unset { opacity: .45 }
+
+@media (max-width: 60rem) {
+  .sheets { grid-template-columns: minmax(0, 1fr); gap: 1.5rem }
+  .guess { grid-template-columns: minmax(0, 1fr) 5.5rem }
+  .question { grid-column: 1 / -1 }
+}

@@ -1,0 +1,107 @@
+// Where an engineer predicts, one area at a time.
+import editing { Draft }
+import icons { Icon }
+import widgets/tabs
+import widgets/toasts
+import ../../src/predictions { Sheet }
+import ../../src/survey { Percent, Question }
+import ./parts { TopicTag }
+
+pub view PredictionSheets(id: Str, sheets: List<Sheet>) {
+  live area_ids = sheets.map(sheet => copy sheet.area_id)
+  live saved_count = sheets.count(sheet => sheet.is_saved)
+  var selected = Text(sheets.min_by(sheet => sheet.is_saved)?.area_id else "")
+
+  fn go_on_from(saved: Sheet) {
+    toasts.show("Your predictions for {saved.area} are saved.", kind: :success)
+    if sheets.first_where(it => not it.is_saved and it.area_id != saved.area_id) is some(next) {
+      @selected = next.area_id
+      Window.scroll_into_view("sheets")
+    }
+  }
+
+  <div class="card next-step">
+    <div>
+      <h2>"What percentage of each crew will say yes?"</h2>
+      <p>
+        "You've predicted {@saved_count} of {sheets.size.with_noun("area", "areas")}. Nobody else is shown your figures, only the median. You can change them until the crews are asked."
+      </p>
+    </div>
+  </div>
+  <div class="sheets" id="sheets">
+    <tabs.Tabs
+      id="areas"
+      aria-label="Work areas"
+      items={@area_ids}
+      selected={@selected}
+      on.select={@selected = value}
+      is_vertical={true}
+    >
+      view label(area_id) {
+        sheet = sheets.first_where(it => it.area_id == area_id) else return
+        if sheet.is_saved {
+          <Icon name={icons.circle_check} class="success"/>
+        } else {
+          <Icon name={icons.circle_dashed}/>
+        }
+        {sheet.area}
+      }
+    </tabs.Tabs>
+    // Every form stays drawn, so that looking at another area doesn't lose what was entered.
+    <tabs.Panel id="areas">
+      for sheet in sheets {
+        <div hidden={sheet.area_id != @selected}>
+          <SheetForm id={id} sheet={sheet} on.save={go_on_from(sheet)}/>
+        </div>
+      }
+    </tabs.Panel>
+  </div>
+}
+
+view SheetForm(id: Str, sheet: Sheet, on.save) {
+  var draft = Draft.of(sheet.guesses)
+
+  <form
+    edits={edit @draft}
+    key={sheet.area_id}
+    on.submit={
+      await Server.predictions.save(id, sheet.area_id, form)
+      on.save()
+    }
+  >
+    <hgroup>
+      <h2>{sheet.area}</h2>
+      <p>"A crew of {sheet.crew_size}"</p>
+    </hgroup>
+    for i, question in sheet.questions {
+      <GuessField question={question} area={sheet.area} percent={edit @draft[i].percent}/>
+    }
+    <footer><button class="primary">"Save {sheet.area}"</button></footer>
+  </form>
+}
+
+// The field starts blank, since a default would pull every engineer toward it.
+view GuessField(question: Question, area: Str, edit percent: Draft<Percent?>) {
+  live given: Percent? = @percent.value() else none
+  live label = "{area}: {question.wording.text}"
+
+  <div class="guess">
+    <div class="question">
+      <TopicTag topic={question.wording.topic}/><p>{question.wording.text}</p>
+    </div>
+    <input
+      type="range"
+      min="0"
+      max="100"
+      aria-label="Slider for {@label}"
+      tabindex="-1"
+      class.unset={@given is none}
+      value={Int(@given else 0)}
+      on.input={@percent.set(Percent.of(value))}
+    />
+    <div class="input">
+      <input inputmode="numeric" aria-label={@label} value={edit @percent} required/>
+      <span>"%"</span>
+    </div>
+  </div>
+}
