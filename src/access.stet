@@ -3,11 +3,12 @@
 import calls
 import server/backend { Staff, Tx, User }
 import server/members { Member }
-import server/private_rows
+import server/private_rows { Private }
 import ./roles
 import ./roles { Role }
 import ./state { State }
 import ./survey { Prediction, Stage, Survey }
+import ./tally
 
 pub type Action = keep_roster | give_roles | run_surveys | predict | visit | answer
 
@@ -104,4 +105,17 @@ pub fn own_prediction(db: State, user: User, survey_id: Str, area_id: Str) -> Pr
 
   stored = try db.predictions.get((survey_id, area_id, user.id))
   copy try stored.read(private_rows.read_as(user.id))
+}
+
+// ## Replies
+
+pub fn has_replied(db: State, user: User, survey_id: Str) -> Bool {
+  db.receipts.has((survey_id, user.id))
+}
+
+// This looks inside a tally, but returns nothing of it.
+pub fn add_to_tally(edit db: State, survey_id: Str, area_id: Str, answers: [Bool]) {
+  stored = db.tallies.get((survey_id, area_id)) else Private(area_id, tally.empty(answers.size))
+  so_far = stored.read(private_rows.read_as(area_id)) else panic("a tally is owned by its area")
+  db.tallies.put((survey_id, area_id), Private(area_id, so_far.with_reply(answers)))
 }

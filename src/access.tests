@@ -8,6 +8,7 @@ import ./areas
 import ./drafts
 import ./stages
 import ./mine
+import ./replies
 
 // Everyone works on the same mine's data, so this tests the roles. It finds each export by itself,
 // and each role is refused whatever isn't listed for it, including what's added later.
@@ -64,6 +65,8 @@ fn set_up_users(name: Str) -> Customer {
 
   officer.send(Server.stages.ask_engineers(id, calls.Seen.of(mine.plan_for(officer, id))))
   mine.predict(engineer, id, area_id, [30])
+  officer.send(Server.stages.ask_crews(id, mine.friday))
+  miner.send(Server.replies.send(id, area_id, [true]))
   Customer {
     people: [copy miner, copy engineer],
     staff: [admin, copy officer],
@@ -71,9 +74,9 @@ fn set_up_users(name: Str) -> Customer {
     refused: [
       (signed_out, "/_calls/account/me /_calls/surveys/*"),
       (leaver, "/_calls/account/me /_calls/surveys/* /_calls/people/*"),
-      (miner, all_but_reading),
+      (miner, "{all_but_reading} /_calls/replies/*"),
       (engineer, "{all_but_reading} /_calls/predictions/*"),
-      (officer, "/_calls/predictions/*"),
+      (officer, "/_calls/predictions/* /_calls/replies/*"),
     ],
   }
 }

@@ -18,7 +18,11 @@ import ./routes
 import ./state { database }
 
 // Only these can look inside a private row, and each claims when it does.
-claim never uses private_rows.read_as except [access.own_prediction]
+claim never uses private_rows.read_as except [
+  access.own_prediction,
+  access.add_to_tally,
+  state.State.rules,
+]
 
 fn main() {
   system.private_file_modes()  // so that this machine's other users can't read what it saves

@@ -1,5 +1,6 @@
 // A small mine for the scenes to share.
 import calls { Edit, ExportCall, Seen }
+import time
 import server/scenarios { TestClient }
 import ./people { added }
 import ./predictions { Guess, Sheet }
@@ -8,6 +9,9 @@ import ./surveys { Body }
 import ./areas
 import ./drafts
 import ./stages
+
+// A scene begins on the Monday before.
+pub const friday = time.Date { year: 2027, month: 3, day: 5 }
 
 // Olive is its safety officer, and `north` and `south` are the ids of its work areas.
 pub data Mine { olive: TestClient, north: Text, south: Text }
@@ -40,6 +44,21 @@ pub fn Mine.predicting(self) -> Text {
   id = @draft()
   @olive.send(Server.stages.ask_engineers(id, Seen.of(@saved_draft(id))))
   id
+}
+
+// Returns the id of that survey once the crews have been asked. Eve has predicted 10% for
+// everything.
+pub fn Mine.answering(self) -> Text {
+  (id, (eve, _)) = (@predicting(), added("eve", :engineer))
+  predict(eve, id, @north, [10, 10, 10])
+  predict(eve, id, @south, [10, 10])
+  @olive.send(Server.stages.ask_crews(id, friday))
+  id
+}
+
+pub fn Mine.reply_counts(self, id: Str) -> List<Int> {
+  :progress(progress) = body_for(@olive, id) else panic("it isn't under way")
+  progress.areas.map(area => area.replies)
 }
 
 pub fn Mine.saved_draft(self, id: Str) -> drafts.Plan { plan_for(@olive, id) }

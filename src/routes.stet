@@ -6,6 +6,7 @@ import ./areas
 import ./drafts
 import ./people
 import ./predictions
+import ./replies
 import ./stages
 import ./surveys
 import ./state { database }
@@ -24,6 +25,7 @@ pub fn add(edit router: backend.Router) {
   drafts.add_routes(edit router)
   people.add_routes(edit router)
   predictions.add_routes(edit router)
+  replies.add_routes(edit router)
   stages.add_routes(edit router)
   surveys.add_routes(edit router)
   backend.add_sign_out(edit router, database)

@@ -1,9 +1,12 @@
 // The tests behind `State.rules`. Each says whether a change from `before` to `after` keeps one
 // rule.
+import server/private_rows
 import server/saved_state { Tx }
+import ../share/mine_time
 import ./roles { Role }
 import ./state { State }
 import ./survey { Stage }
+import ./tally { Tally }
 
 // These don't ask access.stet, or a mistake there would change the rules along with the code.
 fn is_officer(tx: Tx) -> Bool { tx.role >= Role.officer.rank() }
@@ -57,4 +60,48 @@ pub fn predictions_lock(before: State, after: State) -> Bool {
   after.predictions.all_changes(before.predictions, ((survey_id, _, _), _, _) => {
     before.surveys.get(survey_id)?.stage is some(:draft) | some(:predicting)
   })
+}
+
+pub fn miners_answer_once(before: State, after: State, tx: Tx) -> Bool {
+  after.receipts.all_changes(before.receipts, ((survey_id, miner_id), old_receipt, new_receipt) => {
+    (none, some(receipt)) = (old_receipt, new_receipt) else return false
+    survey = before.surveys.get(survey_id) else return false
+    :answering(last_day) = survey.stage else return false
+    tx.role == Role.miner.rank()
+      and miner_id == tx.user_id
+      and tx.now < mine_time.end_of(last_day)
+      and before.postings.get(miner_id)?.area_id == receipt.area_id
+      and survey.setup.area_ids.has(receipt.area_id)
+  })
+}
+
+// A tally only changes along with the caller's new receipt, and each such receipt adds one reply.
+pub fn replies_count_once(before: State, after: State, tx: Tx) -> Bool {
+  has_receipt = after.tallies.all_changes(before.tallies, ((survey_id, area_id), _, _) => {
+    not before.receipts.has((survey_id, tx.user_id))
+      and after.receipts.get((survey_id, tx.user_id))?.area_id == area_id
+  })
+
+  is_counted = after.receipts.all_changes(before.receipts, ((survey_id, _), _, new_receipt) => {
+    receipt = new_receipt else return false
+    new_tally = tally_in(after, survey_id, receipt.area_id) else return false
+    old_tally = tally_in(before, survey_id, receipt.area_id) else return new_tally.replies == 1
+    has_one_more_reply(old_tally, new_tally)
+  })
+
+  has_receipt and is_counted
+}
+
+fn tally_in(db: State, survey_id: Str, area_id: Str) -> Tally? {
+  stored = try db.tallies.get((survey_id, area_id))
+  copy try stored.read(private_rows.read_as(stored.owner))
+}
+
+fn has_one_more_reply(was: Tally, now: Tally) -> Bool {
+  if now.replies != was.replies + 1 or now.yes_counts.size != was.yes_counts.size { return false }
+  for i, count in was.yes_counts {
+    if not (count <= now.yes_counts[i] <= count + 1) { return false }
+  }
+
+  true
 }

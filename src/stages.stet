@@ -1,16 +1,26 @@
 // How a safety officer moves a survey on.
-import calls { Seen }
-import server/backend { User }
+import calls { Edit, Seen }
+import time
+import server/backend { Tx, User }
+import ../share/mine_time
 import ./access
 import ./account
 import ./areas
 import ./drafts { Plan }
+import ./replies
 import ./state { State }
 import ./survey { Survey }
 import ./surveys { Summary }
 
-// Who has taken part in one area. It has nothing of what they said.
-pub data AreaProgress { key id: Text, name: Text, crew_size: Int, predicted_by: List<Text> }
+// Which engineers have taken part in one area, and how many miners. It has nothing of what they
+// said.
+pub data AreaProgress {
+  key id: Text,
+  name: Text,
+  crew_size: Int,
+  predicted_by: List<Text>,
+  replies: Int,
+}
 
 pub data Progress { min_replies: Int, areas: List<AreaProgress>, questions: List<survey.Question> }
 
@@ -23,6 +33,7 @@ pub fn progress(db: State, id: Str, survey: Survey) -> Progress {
       .under((id, area.id))
       .keys()
       .map(key => account.name_of(db, key.2)),
+    replies: replies.count(db, id, area.id),
   })
 
   Progress { min_replies: survey.setup.min_replies, areas: listed, questions: survey.questions }
@@ -33,6 +44,48 @@ export mutation ask_engineers(user: User, edit db: State, id: Text, seen: Seen<P
   seen.check_unchanged(drafts.plan_of(draft))
   if drafts.problem(db, draft) is some(problem) { fail calls.invalid(problem) }
   db.surveys.put(id, Survey { ..draft, stage: :predicting })
+}
+
+// This locks the predictions.
+export mutation ask_crews(user: User, edit db: State, edit tx: Tx, id: Text, last_day: time.Date) {
+  survey = access.survey_to(db, user, id, :run_surveys)
+  if survey.stage is :draft { fail calls.invalid("Ask the engineers first.") }
+  if survey.stage is not :predicting { fail calls.invalid("The crews have already been asked.") }
+  for area_id in survey.setup.area_ids {
+    if db.predictions.count_under((id, area_id)) == 0 {
+      fail calls.invalid("No engineer has predicted {areas.name_of(db, area_id)} yet.")
+    }
+  }
+
+  check_last_day(last_day, tx.now)
+  db.surveys.put(id, Survey { ..survey, stage: :answering(last_day) })
+}
+
+export mutation set_last_day(
+  user: User,
+  edit db: State,
+  edit tx: Tx,
+  id: Text,
+  change: Edit<time.Date>,
+) -> time.Date {
+  survey = access.survey_to(db, user, id, :run_surveys)
+  :answering(saved_day) = survey.stage else fail calls.invalid("The crews aren't being asked now.")
+  last_day = change.over(saved_day)
+  check_last_day(last_day, tx.now)
+  db.surveys.put(id, Survey { ..survey, stage: :answering(last_day) })
+  last_day
+}
+
+// The upper limit catches a mistyped year.
+fn check_last_day(last_day: time.Date, now: Moment) {
+  days_left = time.days_between(mine_time.date_at(now), last_day)
+  if days_left < 0 {
+    fail calls.invalid("That day has already passed.", field: "last_day")
+  }
+
+  if days_left > 365 {
+    fail calls.invalid("Choose a day within a year.", field: "last_day")
+  }
 }
 
 export mutation delete(user: User, edit db: State, seen: Seen<Summary>) {

@@ -8,6 +8,7 @@ import server/store
 import ./roles { Role }
 import ./rules
 import ./survey { Prediction, Survey }
+import ./tally { Tally }
 
 // A form shows the message that follows each `where`.
 pub type FullName = Text
@@ -34,6 +35,17 @@ pub PostingIndexes is store.Indexes<Text, Posting> {
   fn add_keys(edit self, _miner_id: Text, posting: Posting) { @area.add(posting.area_id) }
 }
 
+// This shows that a miner has replied, and has nothing of what they said.
+pub data Receipt { area_id: Text }
+
+pub data ReceiptIndexes { area: store.Index<(Text, Text)> }
+
+pub ReceiptIndexes is store.Indexes<(Text, Text), Receipt> {
+  fn add_keys(edit self, key: (Text, Text), receipt: Receipt) {
+    @area.add((key.0, receipt.area_id))
+  }
+}
+
 pub type State {
   pub names: store.Table<Text, FullName> = store.Table(),                           // by user id
   pub areas: store.Table<Text, Area, store.InMemory, AreaIndexes> = store.Table(),  // by id
@@ -43,6 +55,12 @@ pub type State {
 
   // By survey, area and engineer. Each is owned by its engineer.
   pub predictions: store.Table<(Text, Text, Text), Private<Prediction>> = store.Table(),
+
+  // By survey and miner.
+  pub receipts: store.Table<(Text, Text), Receipt, store.InMemory, ReceiptIndexes> = store.Table(),
+
+  // By survey and area. Each is owned by its area, and so by no person.
+  pub tallies: store.Table<(Text, Text), Private<Tally>> = store.Table(),
 }
 
 pub State is store.Tables
@@ -70,7 +88,8 @@ pub State is saved_state.Stored {
   // nothing is saved. `stet prove` also shows that no mutation can break one.
   fn rules(before: State, after: State, edit tx: saved_state.Tx) {
     // A new table won't compile until it's listed here. Give it a rule in rules.stet.
-    State { names: _, areas: _, postings: _, surveys: _, predictions: _ } = after
+    State { names: _, areas: _, postings: _, surveys: _, predictions: _, receipts: _, tallies: _ } =
+      after
 
     kept_roster = tx.keeps_rule(
       "only a safety officer changes names, work areas or who works where",
@@ -108,5 +127,17 @@ pub State is saved_state.Stored {
       rules.predictions_lock(before, after),
     )
     proved require kept_locked
+
+    kept_replies = tx.keeps_rule(
+      "a miner answers once, in time, for the area where they work",
+      rules.miners_answer_once(before, after, tx),
+    )
+    proved require kept_replies
+
+    kept_counts = tx.keeps_rule(
+      "each reply is counted exactly once",
+      rules.replies_count_once(before, after, tx),
+    )
+    proved require kept_counts
   }
 }

@@ -1,6 +1,7 @@
 // These tests break each rule in `State.rules` on purpose. The mutations never do, so nothing else
 // would notice if a rule were weakened or removed.
 import time
+import ../share/mine_time
 import ./survey { Percent, Question, Setup, Stage, Wording }
 
 const last_day = time.Date { year: 2027, month: 3, day: 5 }
@@ -29,9 +30,14 @@ table role_of(user_id: Str) -> Role {
 }
 
 // Returns whether the rules let `user_id` make this edit.
-fn is_allowed(before: State, user_id: Str, make_edit: fn(edit State)) -> Bool {
+fn is_allowed(
+  before: State,
+  user_id: Str,
+  now: Moment = Moment.epoch(),
+  make_edit: fn(edit State),
+) -> Bool {
   var after = copy before
-  var tx = saved_state.fake_tx(user_id, Moment.epoch(), role_of(user_id).rank())
+  var tx = saved_state.fake_tx(user_id, now, role_of(user_id).rank())
   make_edit(edit after)
   saved_state.run_rules(before, after, edit tx)
   tx.broken_rule is none
@@ -98,4 +104,44 @@ test "predictions lock when the crews are asked" {
   engineer = each("eve", "ed")
   expect not is_allowed(before, engineer, db => predict(edit db, engineer, 90))
   expect not is_allowed(before, "eve", db => db.predictions.remove(("march", "north", "eve")))
+}
+
+fn set_tally(edit db: State, area_id: Str, replies: Size, yes: Size) {
+  db.tallies.put(("march", area_id), Private(area_id, Tally { replies, yes_counts: [yes] }))
+}
+
+fn reply(edit db: State, miner_id: Str, area_id: Str, replies: Size = 1, yes: Size = 1) {
+  db.receipts.put(("march", miner_id), Receipt { area_id })
+  set_tally(edit db, area_id, replies, yes)
+}
+
+test "a miner answers once, in time, for the area where they work" {
+  var open = mine(stage: :answering(last_day))
+  open.postings.put("eve", Posting { area_id: "north" })
+  end = mine_time.end_of(last_day)
+  expect is_allowed(open, "mo", now: end - 1ms, db => reply(edit db, "mo", "north"))
+  expect not is_allowed(open, "mo", now: end, db => reply(edit db, "mo", "north"))
+  expect not is_allowed(
+    mine(stage: stages[each(0, 1, 3)]),
+    "mo",
+    db => reply(edit db, "mo", "north"),
+  )
+  expect not is_allowed(open, "mo", db => reply(edit db, "mo", "south"))
+  expect not is_allowed(open, "eve", db => reply(edit db, "eve", "north"))
+  expect not is_allowed(open, "max", db => reply(edit db, "mo", "north"))
+
+  reply(edit open, "mo", "north")
+  open.postings.put("mo", Posting { area_id: "south" })
+  expect not is_allowed(open, "mo", db => reply(edit db, "mo", "south"))
+  expect not is_allowed(open, "mo", db => db.receipts.remove(("march", "mo")))
+}
+
+test "each reply is counted exactly once" {
+  var open = mine(stage: :answering(last_day))
+  set_tally(edit open, "north", 4, 2)
+  (replies, yes) = (each(4..=6), each(1..=4))
+  is_one_more = replies == 5 and yes is 2 | 3
+  expect is_allowed(open, "mo", db => reply(edit db, "mo", "north", replies, yes)) == is_one_more
+  expect not is_allowed(open, "mo", db => set_tally(edit db, "north", 5, 3))
+  expect not is_allowed(open, "olive", db => db.tallies.remove(("march", "north")))
 }

@@ -3,6 +3,7 @@ import server/backend { User }
 import ./access
 import ./drafts { Editor }
 import ./predictions { Sheet }
+import ./replies { Turn }
 import ./stages { Progress }
 import ./state { State }
 import ./survey { Stage, Survey }
@@ -10,7 +11,7 @@ import ./survey { Stage, Survey }
 pub data Summary { key id: Text, title: Text, stage: Stage, question_count: Int, area_count: Int }
 
 // What a survey's screen has for this person, at this stage.
-pub type Body = editor(Editor) | progress(Progress) | sheets(List<Sheet>)
+pub type Body = editor(Editor) | progress(Progress) | sheets(List<Sheet>) | turn(Turn)
 
 pub data SurveyPage { summary: Summary, body: Body }
 
@@ -27,7 +28,8 @@ fn body(db: State, user: User, id: Str, survey: Survey) -> Body {
   match survey.stage {
     :draft => :editor(drafts.editor(db, survey))
     _ if access.allows(user.role, :run_surveys) => :progress(stages.progress(db, id, survey))
-    else => :sheets(predictions.sheets(db, user, id, survey))
+    _ if access.allows(user.role, :predict) => :sheets(predictions.sheets(db, user, id, survey))
+    else => :turn(replies.turn(db, user, id, survey))
   }
 }
 

@@ -33,6 +33,7 @@ view SurveyScreen(id: Text) at "/surveys/{id}" in Shell {
     :editor(editor) => <DraftEditor id={id} editor={editor}/>
     :progress(progress) => <PredictionProgress progress={progress}/>
     :sheets(sheets) => <PredictionSheets id={id} sheets={sheets}/>
+    :turn(_) => {}
   }
 }
 

@@ -1,0 +1,52 @@
+// How a miner answers.
+import calls
+import server/backend { Tx, User }
+import ../share/mine_time
+import ./access
+import ./areas
+import ./state { Receipt, State }
+import ./survey { Question, Survey }
+
+pub data Ballot { area_id: Text, area: Text, questions: List<Question>, min_replies: Int }
+
+// Where a miner stands while the crews are being asked.
+pub type Turn = asked(Ballot) | answered | no_area | not_surveyed(area: Text)
+
+pub fn turn(db: State, user: User, id: Str, survey: Survey) -> Turn {
+  if access.has_replied(db, user, id) { return :answered }
+  area_id = db.postings.get(user.id)?.area_id else return :no_area
+  area = areas.name_of(db, area_id)
+  if not survey.setup.area_ids.has(area_id) { return :not_surveyed(area) }
+  questions = survey.questions_in(area_id)
+  :asked(Ballot { area_id, area, questions, min_replies: survey.setup.min_replies })
+}
+
+pub fn count(db: State, id: Str, area_id: Str) -> Int {
+  db.receipts.count_by(it => it.area, (id, area_id))
+}
+
+// `area_id` is the area that the miner was asked about, and `answers` is true for each yes.
+export mutation send(
+  user: User,
+  edit db: State,
+  edit tx: Tx,
+  id: Text,
+  area_id: Text,
+  answers: List<Bool>,
+) {
+  survey = access.survey_to(db, user, id, :answer)
+  is_open = survey.stage is :answering(last_day) and tx.now < mine_time.end_of(last_day)
+  if not is_open {
+    fail calls.invalid("This survey has closed, so your answers weren't counted.")
+  }
+
+  ballot = match turn(db, user, id, survey) {
+    :asked(offered) if offered.area_id == area_id => offered
+    :answered => fail calls.invalid("You've already answered this survey.")
+    else => fail calls.forbidden("You can only answer for the area where you work now.")
+  }
+
+  if answers.size != ballot.questions.size { fail calls.invalid("Answer every question.") }
+  db.receipts.insert((id, user.id), Receipt { area_id })
+  access.add_to_tally(edit db, id, area_id, answers)
+}

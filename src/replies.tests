@@ -1,0 +1,97 @@
+import calls { Edit, Seen }
+import tasks
+import server/scenarios { kill, start }
+import ./account { signed_in }
+import ./main { play }
+import ./mine { body_for, friday, new_mine, predict, prediction }
+import ./people { added }
+import ./stages
+import ./surveys
+
+with scenarios
+
+test "the crews aren't asked until every area has a prediction, and then those are locked" {
+  play(() => {
+    mine = new_mine()
+    (id, (eve, _)) = (mine.predicting(), added("eve", :engineer))
+    predict(eve, id, mine.north, [10, 20, 30])
+    expect mine.olive.send(Server.stages.ask_crews(id, friday)) fails e
+      and e.message == "No engineer has predicted South yet."
+
+    predict(eve, id, mine.south, [10, 20])
+    late = prediction(eve, id, mine.south, [90, 90])
+    mine.olive.send(Server.stages.ask_crews(id, friday))
+    expect eve.send(late) fails e and e.message.starts_with("Predictions are locked")
+    deleting = Server.stages.delete(Seen.of(mine.olive.send(Server.surveys.one(id)).summary))
+    expect mine.olive.send(deleting) fails e and e.message.contains("can't be deleted")
+  })
+}
+
+test "the last day can be today, but not one that has passed or is years away" {
+  play(() => {
+    mine = new_mine()
+    id = mine.answering()
+    days = each(-5, -4, 400)
+    moving = Server.stages.set_last_day(id, Edit.of(friday, friday.plus_days(days) else never))
+    expect (mine.olive.send(moving) fails e and e.field == "last_day") == (days != -4)
+  })
+}
+
+test "a miner answers every question, for their own area, and only once even if they move" {
+  play(() => {
+    mine = new_mine()
+    (id, (mo, mo_id)) = (mine.answering(), added("mo", area_id: mine.north))
+    expect mo.send(Server.replies.send(id, mine.south, [true, true])) fails e
+      and e.kind is :forbidden
+    expect mo.send(Server.replies.send(id, mine.north, [true, true])) fails e
+      and e.message == "Answer every question."
+    mo.send(Server.replies.send(id, mine.north, [true, true, false]))
+
+    mine.olive.send(Server.people.move([mo_id], mine.south))
+    expect mo.send(Server.replies.send(id, mine.south, [true, true])) fails e
+      and e.message == "You've already answered this survey."
+    expect mine.reply_counts(id) == [1, 0]
+  })
+}
+
+test "a miner who has no area, or whose area isn't surveyed, is told so and can't answer" {
+  play(() => {
+    mine = new_mine()
+    (id, east) = (mine.answering(), mine.olive.send(Server.areas.add("East")))
+    ((mo, _), (max, _)) = (added("mo"), added("max", area_id: east))
+    expect body_for(mo, id) is :turn(:no_area) and body_for(max, id) is :turn(:not_surveyed("East"))
+    expect mo.send(Server.replies.send(id, mine.south, [true, true])) fails e
+      and e.kind is :forbidden
+    expect max.send(Server.replies.send(id, east, [true, true])) fails e and e.kind is :forbidden
+  })
+}
+
+test "a crew that answers all at once, each from two phones, is counted once each" {
+  play(() => {
+    mine = new_mine()
+    id = mine.answering()
+    names = ["mo", "max", "meg"]
+    phones = names.map(name => added(name, area_id: mine.south).0) + names.map(signed_in)
+    simulate(only: [], () => {
+      sent = tasks.map_index(6, i => phones[i].post_call(Server.replies.send(id, mine.south, [
+        true, false,
+      ])))
+      expect sent.count(reply => reply.status() == 200) == 3
+    })
+
+    kill()
+    start([])
+    expect mine.reply_counts(id) == [0, 3]
+  })
+}
+
+test "a reply is counted once, even if the server crashes or its disk fails" {
+  play(() => {
+    mine = new_mine()
+    (id, (mo, _)) = (mine.answering(), added("mo", area_id: mine.south))
+    same_call = mo.with_header("idempotency-key", "mos-reply")
+    _ = simulate(() => same_call.post_call(Server.replies.send(id, mine.south, [true, false])))
+    same_call.send(Server.replies.send(id, mine.south, [true, false]))
+    expect mine.reply_counts(id) == [0, 1]
+  })
+}
