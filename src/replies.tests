@@ -1,6 +1,7 @@
 import calls { Edit, Seen }
 import tasks
-import server/scenarios { kill, start }
+import test_tabs { css }
+import server/scenarios { becomes_true, wait, kill, start }
 import ./account { signed_in }
 import ./main { play }
 import ./mine { body_for, friday, new_mine, predict, prediction }
@@ -93,5 +94,79 @@ test "a reply is counted once, even if the server crashes or its disk fails" {
     _ = simulate(() => same_call.post_call(Server.replies.send(id, mine.south, [true, false])))
     same_call.send(Server.replies.send(id, mine.south, [true, false]))
     expect mine.reply_counts(id) == [0, 1]
+  })
+}
+
+// ## Through the page
+
+test "an engineer who is still typing when the crews are asked keeps what they had saved"
+    with test_tabs {
+  play(() => {
+    mine = new_mine()
+    (id, (eve, _)) = (mine.predicting(), added("eve", :engineer))
+    office = mine.olive.open_tab("/surveys/{id}")
+    expect office.is_disabled("Ask the crews")
+    predict(eve, id, mine.north, [10, 20, 30])
+    predict(eve, id, mine.south, [40, 50])
+    tab = eve.open_tab("/surveys/{id}")
+    tab.type("North: Is it dusty?", "99")
+
+    expect becomes_true(15s, () => office.is_enabled("Ask the crews"))
+    office.click("Ask the crews")
+    expect office.value("Last day to answer") == "2027-03-08"
+    office.type("Last day to answer", "2027-02-28")
+    office.click("Lock predictions and ask")
+    expect office.is_visible("That day has already passed.")
+    office.type("Last day to answer", "2027-03-05")
+    tab.set_network(:late_request(2s))
+    tab.click("Save North")
+    office.click("Lock predictions and ask")
+    wait(15s)
+    expect tab.is_visible("Predictions are locked")
+      and tab.has_text(css("body"), "These weren't saved.")
+    expect tab.texts(css(".locked b")) == ["10%", "20%", "30%"]
+
+    office.click("Change the last day")
+    office.type("Last day to answer", "2027-03-12")
+    office.click("Save")
+    expect office.has_text(css("hgroup"), "Open until the end of Mar 12, 2027")
+  })
+}
+
+test "a miner answers once, whatever the network does, and the officer sees only a count"
+    with test_tabs {
+  play(() => {
+    mine = new_mine()
+    (id, (mo, _), _) =
+      (mine.answering(), added("mo", area_id: mine.south), added("max", area_id: mine.south))
+    tab = mo.open_tab("/")
+    tab.click("Open March")
+    expect tab.texts(css(".yes-or-no p")) == ["Is it too hot?", "Is it dusty?"]
+    tab.click("No: Is it dusty?")
+    expect tab.is_disabled("Send my answers")
+    tab.click("Yes: Is it too hot?")
+    tab.set_network(each(:lost_request(1), :lost_reply(1), :repeat(5s)))
+    tab.click("Send my answers")
+    wait(45s)
+    expect tab.is_visible("Thank you. Your answers are counted.")
+
+    office = mine.olive.open_tab("/surveys/{id}")
+    expect office.texts(css(".progress small"))
+      == ["0 replies from a crew of 0", "1 reply from a crew of 2"]
+    expect office.texts(css(".progress .badge")) == ["Needs 3 more", "Needs 2 more"]
+    expect office.has_text(css(".next-step"), "Areas with enough replies: 0 of 2.")
+  })
+}
+
+test "a miner who is moved while answering starts again, with their new area's questions"
+    with test_tabs {
+  play(() => {
+    mine = new_mine()
+    (id, (mo, mo_id)) = (mine.answering(), added("mo", area_id: mine.south))
+    tab = mo.open_tab("/surveys/{id}")
+    tab.click("Yes: Is it dusty?")
+    mine.olive.send(Server.people.move([mo_id], mine.north))
+    expect becomes_true(15s, () => tab.is_visible("How is it in North?"))
+    expect tab.has_text(css(".ballot"), "0 of 3 answered.")
   })
 }

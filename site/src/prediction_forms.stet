@@ -7,7 +7,7 @@ import ../../src/predictions { Sheet }
 import ../../src/survey { Percent, Question }
 import ./parts { TopicTag }
 
-pub view PredictionSheets(id: Str, sheets: List<Sheet>) {
+pub view PredictionSheets(id: Str, sheets: List<Sheet>, is_locked: Bool) {
   live area_ids = sheets.map(sheet => copy sheet.area_id)
   live saved_count = sheets.count(sheet => sheet.is_saved)
   var selected = Text(sheets.min_by(sheet => sheet.is_saved)?.area_id else "")
@@ -22,10 +22,15 @@ pub view PredictionSheets(id: Str, sheets: List<Sheet>) {
 
   <div class="card next-step">
     <div>
-      <h2>"What percentage of each crew will say yes?"</h2>
-      <p>
-        "You've predicted {@saved_count} of {sheets.size.with_noun("area", "areas")}. Nobody else is shown your figures, only the median. You can change them until the crews are asked."
-      </p>
+      if is_locked {
+        <h2>"Predictions are locked"</h2>
+        <p>"The crews are answering. You'll see what they said when the survey closes."</p>
+      } else {
+        <h2>"What percentage of each crew will say yes?"</h2>
+        <p>
+          "You've predicted {@saved_count} of {sheets.size.with_noun("area", "areas")}. Nobody else is shown your figures, only the median. You can change them until the crews are asked."
+        </p>
+      }
     </div>
   </div>
   <div class="sheets" id="sheets">
@@ -51,11 +56,31 @@ pub view PredictionSheets(id: Str, sheets: List<Sheet>) {
     <tabs.Panel id="areas">
       for sheet in sheets {
         <div hidden={sheet.area_id != @selected}>
-          <SheetForm id={id} sheet={sheet} on.save={go_on_from(sheet)}/>
+          if is_locked {
+            <LockedSheet sheet={sheet}/>
+          } else {
+            <SheetForm id={id} sheet={sheet} on.save={go_on_from(sheet)}/>
+          }
         </div>
       }
     </tabs.Panel>
   </div>
+}
+
+view LockedSheet(sheet: Sheet) {
+  <h2>{sheet.area}</h2>
+  <ul class="list locked">
+    for i, question in sheet.questions {
+      <li>
+        <div><TopicTag topic={question.wording.topic}/><p>{question.wording.text}</p></div>
+        if sheet.guesses[i].percent is some(percent) {
+          <b>"{percent}%"</b>
+        } else {
+          <span class="muted">"Not predicted"</span>
+        }
+      </li>
+    }
+  </ul>
 }
 
 view SheetForm(id: Str, sheet: Sheet, on.save) {

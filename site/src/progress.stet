@@ -1,38 +1,158 @@
-// What a safety officer sees while a survey is under way: who has taken part, and never what they
-// said.
-import ../../src/stages { Progress }
+// What a safety officer sees while a survey is under way, which has nothing of what anyone said.
+import editing { Draft }
+import locale
+import time
+import widgets/dialog
+import ../../share/mine_time
+import ../../src/stages { AreaProgress, Progress }
+import ../../src/survey { Stage }
+import ./layout { Field }
 import ./parts { TopicTag }
 
-pub view PredictionProgress(progress: Progress) {
+pub view SurveyProgress(id: Str, stage: Stage, progress: Progress) {
+  if stage is :answering(last_day) {
+    <CrewsAreAnswering id={id} last_day={last_day} progress={progress}/>
+  } else {
+    <EngineersArePredicting id={id} progress={progress}/>
+  }
   <div class="columns">
     <section class="wide">
-      <h2>"Predictions so far"</h2>
+      <h2>
+        if stage is :predicting { "Predictions so far" } else { "Replies so far" }
+      </h2>
       <ul class="list progress">
         for area in progress.areas {
+          if stage is :predicting {
+            <PredictedRow area={area}/>
+          } else {
+            <TurnoutRow area={area} minimum={progress.min_replies}/>
+          }
+        }
+      </ul>
+    </section>
+    <section>
+      <h2>"Questions"</h2>
+      <ul class="list">
+        for question in progress.questions {
           <li>
-            <div>{area.name}<small>{area.predicted_by.join(", ")}</small></div>
-            if area.predicted_by.is_empty() {
-              <span class="badge warning">"Nobody yet"</span>
-            } else {
-              <span class="badge success">
-                {area.predicted_by.size.with_noun("engineer", "engineers")}
-              </span>
-            }
+            <div><TopicTag topic={question.wording.topic}/><p>{question.wording.text}</p></div>
           </li>
         }
       </ul>
     </section>
-    <QuestionList progress={progress}/>
   </div>
 }
 
-view QuestionList(progress: Progress) {
-  <section>
-    <h2>"Questions"</h2>
-    <ul class="list">
-      for question in progress.questions {
-        <li><div><TopicTag topic={question.wording.topic}/><p>{question.wording.text}</p></div></li>
+view EngineersArePredicting(id: Str, progress: Progress) {
+  live waiting = progress.areas.count(area => area.predicted_by.is_empty())
+  var is_asking = false
+
+  <div class="card next-step">
+    <div>
+      <h2>"The engineers are predicting"</h2>
+      <p>
+        if @waiting > 0 {
+          "The crews can be asked once every area has a prediction. There's none yet for {@waiting.with_noun("area", "areas")}."
+        } else {
+          "Every area has a prediction. Asking the crews will lock them."
+        }
+      </p>
+    </div>
+    <button class="primary" disabled={@waiting > 0} on.click={@is_asking = true}>
+      "Ask the crews"
+    </button>
+  </div>
+  if @is_asking { <AskCrewsDialog id={id} on.close={@is_asking = false}/> }
+}
+
+view AskCrewsDialog(id: Str, on.close) {
+  var in_a_week = mine_time.date_at(Clock.now() + 24h * 7)
+
+  <dialog.Dialog aria-label="Ask the crews" on.close={on.close()}>
+    <form on.submit={await Server.stages.ask_crews(id, form)}>
+      <h2>"Ask the crews"</h2>
+      <p>
+        "This locks the predictions for good. The survey will close by itself at midnight after its last day."
+      </p>
+      <Field label="Last day to answer" name="last_day" type="date" value="{@in_a_week}" required/>
+      <footer>
+        <button type="button" on.click={on.close()}>"Cancel"</button>
+        <button class="primary">"Lock predictions and ask"</button>
+      </footer>
+    </form>
+  </dialog.Dialog>
+}
+
+view CrewsAreAnswering(id: Str, last_day: time.Date, progress: Progress) {
+  live ready = progress.areas.count(area => area.replies >= progress.min_replies)
+  var is_changing = false
+
+  <div class="card next-step">
+    <div>
+      <h2>"The crews are answering"</h2>
+      <p>
+        "Areas with enough replies: {@ready} of {progress.areas.size}. Nobody sees any answers until the survey closes, at the end of {locale.date(last_day)}."
+      </p>
+    </div>
+    <div class="row">
+      <button on.click={@is_changing = true}>"Change the last day"</button>
+    </div>
+  </div>
+  if @is_changing {
+    <LastDayDialog id={id} last_day={last_day} on.close={@is_changing = false}/>
+  }
+}
+
+view LastDayDialog(id: Str, last_day: time.Date, on.close) {
+  var draft = Draft.of(last_day)
+
+  <dialog.Dialog aria-label="Change the last day" on.close={on.close()}>
+    <form
+      edits={edit @draft}
+      key={id}
+      on.submit={
+        await Server.stages.set_last_day(id, form)
+        on.close()
       }
-    </ul>
-  </section>
+    >
+      <h2>"Change the last day"</h2>
+      <Field label="Last day to answer" type="date" value={edit @draft} required/>
+      <footer>
+        <button type="button" on.click={on.close()}>"Cancel"</button>
+        <button class="primary">"Save"</button>
+      </footer>
+    </form>
+  </dialog.Dialog>
+}
+
+view PredictedRow(area: AreaProgress) {
+  <li>
+    <div>{area.name}<small>{area.predicted_by.join(", ")}</small></div>
+    if area.predicted_by.is_empty() {
+      <span class="badge warning">"Nobody yet"</span>
+    } else {
+      <span class="badge success">{area.predicted_by.size.with_noun("engineer", "engineers")}</span>
+    }
+  </li>
+}
+
+view TurnoutRow(area: AreaProgress, minimum: Int) {
+  <li>
+    <div>
+      {area.name}
+      <small>"{area.replies.with_noun("reply", "replies")} from a crew of {area.crew_size}"</small>
+    </div>
+    <progress
+      aria-label="Replies from {area.name}"
+      value={area.replies}
+      max={max(area.crew_size, max(area.replies, minimum))}
+    ></progress>
+    <span class="verdict">
+      if area.replies >= minimum {
+        <span class="badge success">"Enough"</span>
+      } else {
+        <span class="badge warning">"Needs {minimum - area.replies} more"</span>
+      }
+    </span>
+  </li>
 }

@@ -5,11 +5,12 @@ import router
 import widgets/dialog
 import widgets/menus
 import ../../src/surveys { Summary }
+import ./ballot { MinersTurn }
 import ./editor { DraftEditor }
 import ./layout { Shell }
 import ./parts { StageTrack }
 import ./prediction_forms { PredictionSheets }
-import ./progress { PredictionProgress }
+import ./progress { SurveyProgress }
 import ./words { describe_survey }
 import ../../src/account
 import ../../src/drafts
@@ -31,9 +32,13 @@ view SurveyScreen(id: Text) at "/surveys/{id}" in Shell {
   <StageTrack stage={@summary.stage}/>
   match @page.body {
     :editor(editor) => <DraftEditor id={id} editor={editor}/>
-    :progress(progress) => <PredictionProgress progress={progress}/>
-    :sheets(sheets) => <PredictionSheets id={id} sheets={sheets}/>
-    :turn(_) => {}
+    :progress(progress) => <SurveyProgress id={id} stage={@summary.stage} progress={progress}/>
+    :sheets(sheets) => <PredictionSheets
+      id={id}
+      sheets={sheets}
+      is_locked={@summary.stage is not :predicting}
+    />
+    :turn(turn) => <MinersTurn id={id} turn={turn}/>
   }
 }
 
