@@ -4,11 +4,11 @@ import calls
 import server/backend { Staff, Tx, User }
 import server/members { Member }
 import server/private_rows { Private }
-import ./roles
+import ./ranking { Tenths }
 import ./roles { Role }
 import ./state { State }
-import ./survey { Prediction, Stage, Survey }
-import ./tally
+import ./survey { Percent, Prediction, Stage, Survey }
+import ./tally { Tally }
 
 pub type Action = keep_roster | give_roles | run_surveys | predict | visit | answer
 
@@ -29,7 +29,11 @@ table refusal(action: Action) -> Str {
   :answer      => "Only a miner can answer."
 }
 
-pub fn allows(rank: Int, action: Action) -> Bool { may(roles.with_rank(rank), action) }
+// A rank that isn't any role's may do nothing.
+pub fn allows(rank: Int, action: Action) -> Bool {
+  role = roles.with_rank(rank)
+  role.rank() == rank and may(role, action)
+}
 
 pub fn permit(rank: Int, action: Action) {
   if not allows(rank, action) { fail calls.forbidden(refusal(action)) }
@@ -115,7 +119,50 @@ pub fn has_replied(db: State, user: User, survey_id: Str) -> Bool {
 
 // This looks inside a tally, but returns nothing of it.
 pub fn add_to_tally(edit db: State, survey_id: Str, area_id: Str, answers: [Bool]) {
+  claim identical(db, State { ..old db, tallies: db.tallies })
+
   stored = db.tallies.get((survey_id, area_id)) else Private(area_id, tally.empty(answers.size))
   so_far = stored.read(private_rows.read_as(area_id)) else panic("a tally is owned by its area")
   db.tallies.put((survey_id, area_id), Private(area_id, so_far.with_reply(answers)))
+}
+
+// ## Results
+
+// This is the only way to see what a crew has said.
+pub fn published_tally(db: State, survey_id: Str, area_id: Str) -> Tally? {
+  claim if result is some(shown) {
+    db.surveys.row(survey_id) is some(saved)
+      and saved.stage is :closed(_)
+      and shown.replies >= saved.setup.min_replies
+  }
+
+  // A crew that has replied in enough numbers is never silenced.
+  claim if db.surveys.row(survey_id) is some(saved)
+      and saved.stage is :closed(_)
+      and db.tallies.row((survey_id, area_id)) is some(row)
+      and row.read(private_rows.read_as(area_id)) is some(counted)
+      and counted.replies >= saved.setup.min_replies {
+    result == counted
+  }
+
+  found = try db.surveys.get(survey_id)
+  if found.stage is not :closed(_) { return none }
+  stored = try db.tallies.get((survey_id, area_id))
+  said = try stored.read(private_rows.read_as(area_id))
+  if said.replies >= found.setup.min_replies { copy said } else { none }
+}
+
+// This is the only way to learn anything of another person's prediction. `position` is the
+// question's, among those of this area.
+pub fn published_median(db: State, survey_id: Str, area_id: Str, position: Size) -> Tenths? {
+  claim if result is not none { db.surveys.row(survey_id)?.stage is some(:closed(_)) }
+
+  if db.surveys.get(survey_id)?.stage is not some(:closed(_)) { return none }
+  var percents = List<Percent>()
+  for stored in db.predictions.all().under((survey_id, area_id)).values() {
+    prediction = stored.read(private_rows.read_as(stored.owner)) else never
+    percents.push(prediction.percents[position])
+  }
+
+  if percents.is_empty() { none } else { ranking.median(percents) }
 }

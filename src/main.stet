@@ -21,6 +21,8 @@ import ./state { database }
 claim never uses private_rows.read_as except [
   access.own_prediction,
   access.add_to_tally,
+  access.published_tally,
+  access.published_median,
   state.State.rules,
 ]
 

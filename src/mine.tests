@@ -4,11 +4,13 @@ import time
 import server/scenarios { TestClient }
 import ./people { added }
 import ./predictions { Guess, Sheet }
+import ./results { Results }
 import ./survey { Percent, Setup, Wording }
 import ./surveys { Body }
 import ./areas
 import ./drafts
 import ./stages
+import ./replies
 
 // A scene begins on the Monday before.
 pub const friday = time.Date { year: 2027, month: 3, day: 5 }
@@ -56,6 +58,18 @@ pub fn Mine.answering(self) -> Text {
   id
 }
 
+// Adds a miner to the area for each of `replies`, such as "yyn", and has them answer that way.
+pub fn Mine.crew_answers(self, id: Str, area_id: Str, replies: [Str]) {
+  for i, reply in replies {
+    (miner, _) = added("miner-{i}-{area_id}", area_id: Text(area_id))
+    miner.send(Server.replies.send(id, area_id, reply.bytes.map(letter => letter == 'y')))
+  }
+}
+
+pub fn Mine.close(self, id: Str) {
+  @olive.send(Server.stages.close(Seen.of(@olive.send(Server.surveys.one(id)).summary)))
+}
+
 pub fn Mine.reply_counts(self, id: Str) -> List<Int> {
   :progress(progress) = body_for(@olive, id) else panic("it isn't under way")
   progress.areas.map(area => area.replies)
@@ -90,4 +104,9 @@ pub fn prediction(
 
 pub fn predict(engineer: TestClient, id: Str, area_id: Str, percents: [Percent]) {
   _ = engineer.send(prediction(engineer, id, area_id, percents))
+}
+
+pub fn results_for(person: TestClient, id: Str) -> Results {
+  :results(results) = body_for(person, id) else panic("it hasn't closed")
+  results
 }

@@ -25,7 +25,10 @@ pub fn add_first_admin() {
     "ADMIN_PASSWORD",
     database,
     Role.admin.rank(),
-    (draft, admin) => { draft.state.names.insert(admin.id, "Admin") },
+    (draft, admin) => {
+      if draft.tx.role != Role.admin.rank() { panic("this is the admin's own change") }
+      draft.state.names.insert(admin.id, "Admin")
+    },
   )
 }
 

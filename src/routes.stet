@@ -1,6 +1,7 @@
 // The server's routes.
 import server/backend
 import server/http
+import server/jobs
 import ./account
 import ./areas
 import ./drafts
@@ -29,6 +30,9 @@ pub fn add(edit router: backend.Router) {
   stages.add_routes(edit router)
   surveys.add_routes(edit router)
   backend.add_sign_out(edit router, database)
+  router.background(
+    () => jobs.when_due(database, db => db.surveys.times(it => it.closes), stages.close_when_due)
+  )
 }
 
 // Says who sent each request.

@@ -22,8 +22,12 @@ pub fn areas_stay(before: State, after: State) -> Bool {
   after.areas.all_changes(before.areas, (_, _, area) => area is not none)
 }
 
+// A survey also closes by itself, once its last day has ended.
 pub fn only_officers_run_surveys(before: State, after: State, tx: Tx) -> Bool {
-  after.surveys.all_changes(before.surveys, (_, _, _) => is_officer(tx))
+  after.surveys.all_changes(before.surveys, (_, was, now) => {
+    is_over = was?.stage is some(:answering(last_day)) and tx.now >= mine_time.end_of(last_day)
+    is_officer(tx) or (is_over and now?.stage is some(:closed(_)))
+  })
 }
 
 pub fn stages_go_in_order(before: State, after: State) -> Bool {

@@ -76,6 +76,24 @@ export mutation set_last_day(
   last_day
 }
 
+// `seen` has the last day, so this can't undo another officer's extension unread.
+export mutation close(user: User, edit db: State, edit tx: Tx, seen: Seen<Summary>) {
+  id = seen.value.id
+  survey = access.survey_to(db, user, id, :run_surveys)
+  if survey.stage is :closed(_) { return }
+  if survey.stage is not :answering(_) { fail calls.invalid("The crews haven't been asked yet.") }
+  seen.check_unchanged(surveys.summarize(id, survey))
+  db.surveys.put(id, Survey { ..survey, stage: :closed(mine_time.date_at(tx.now)) })
+}
+
+// This runs by itself when a survey's last day has ended.
+pub fn close_when_due(edit db: State, edit tx: Tx, id: Str) {
+  survey = db.surveys.get(id) else return
+  if survey.stage is :answering(last_day) and tx.now >= mine_time.end_of(last_day) {
+    db.surveys.put(id, Survey { ..survey, stage: :closed(last_day) })
+  }
+}
+
 // The upper limit catches a mistyped year.
 fn check_last_day(last_day: time.Date, now: Moment) {
   days_left = time.days_between(mine_time.date_at(now), last_day)
@@ -96,6 +114,6 @@ export mutation delete(user: User, edit db: State, seen: Seen<Summary>) {
   }
 
   seen.check_unchanged(surveys.summarize(id, survey))
-  for key in db.predictions.all().under(id).keys() { db.predictions.remove(key) }
+  _ = db.predictions.remove_range(:under(id))
   db.surveys.remove(id)
 }

@@ -5,6 +5,7 @@ import server/members
 import server/private_rows { Private }
 import server/saved_state
 import server/store
+import ../share/mine_time
 import ./roles { Role }
 import ./rules
 import ./survey { Prediction, Survey }
@@ -35,6 +36,14 @@ pub PostingIndexes is store.Indexes<Text, Posting> {
   fn add_keys(edit self, _miner_id: Text, posting: Posting) { @area.add(posting.area_id) }
 }
 
+pub data SurveyIndexes { closes: store.Due }
+
+pub SurveyIndexes is store.Indexes<Text, Survey> {
+  fn add_keys(edit self, _id: Text, survey: Survey) {
+    if survey.stage is :answering(last_day) { @closes.add(mine_time.end_of(last_day)) }
+  }
+}
+
 // This shows that a miner has replied, and has nothing of what they said.
 pub data Receipt { area_id: Text }
 
@@ -51,7 +60,7 @@ pub type State {
   pub areas: store.Table<Text, Area, store.InMemory, AreaIndexes> = store.Table(),  // by id
   // by miner
   pub postings: store.Table<Text, Posting, store.InMemory, PostingIndexes> = store.Table(),
-  pub surveys: store.Table<Text, Survey> = store.Table(),  // by id
+  pub surveys: store.Table<Text, Survey, store.InMemory, SurveyIndexes> = store.Table(),  // by id
 
   // By survey, area and engineer. Each is owned by its engineer.
   pub predictions: store.Table<(Text, Text, Text), Private<Prediction>> = store.Table(),

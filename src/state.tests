@@ -145,3 +145,10 @@ test "each reply is counted exactly once" {
   expect not is_allowed(open, "mo", db => set_tally(edit db, "north", 5, 3))
   expect not is_allowed(open, "olive", db => db.tallies.remove(("march", "north")))
 }
+
+test "a survey only closes by itself once its last day has ended" {
+  (open, end) = (mine(stage: :answering(last_day)), mine_time.end_of(last_day))
+  closed = survey_at(:closed(last_day))
+  expect is_allowed(open, "", now: end, db => db.surveys.put("march", closed))
+  expect not is_allowed(open, "", now: end - 1ms, db => db.surveys.put("march", closed))
+}

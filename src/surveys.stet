@@ -4,6 +4,7 @@ import ./access
 import ./drafts { Editor }
 import ./predictions { Sheet }
 import ./replies { Turn }
+import ./results { Results }
 import ./stages { Progress }
 import ./state { State }
 import ./survey { Stage, Survey }
@@ -11,7 +12,12 @@ import ./survey { Stage, Survey }
 pub data Summary { key id: Text, title: Text, stage: Stage, question_count: Int, area_count: Int }
 
 // What a survey's screen has for this person, at this stage.
-pub type Body = editor(Editor) | progress(Progress) | sheets(List<Sheet>) | turn(Turn)
+pub type Body =
+  | editor(Editor)
+  | progress(Progress)
+  | sheets(List<Sheet>)
+  | turn(Turn)
+  | results(Results)
 
 pub data SurveyPage { summary: Summary, body: Body }
 
@@ -27,6 +33,7 @@ export query one(user: User, db: State, id: Text) -> SurveyPage {
 fn body(db: State, user: User, id: Str, survey: Survey) -> Body {
   match survey.stage {
     :draft => :editor(drafts.editor(db, survey))
+    :closed(_) => :results(results.of(db, user, id, survey))
     _ if access.allows(user.role, :run_surveys) => :progress(stages.progress(db, id, survey))
     _ if access.allows(user.role, :predict) => :sheets(predictions.sheets(db, user, id, survey))
     else => :turn(replies.turn(db, user, id, survey))

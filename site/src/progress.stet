@@ -69,6 +69,7 @@ view AskCrewsDialog(id: Str, on.close) {
   var in_a_week = mine_time.date_at(Clock.now() + 24h * 7)
 
   <dialog.Dialog aria-label="Ask the crews" on.close={on.close()}>
+    // allow(unchecked-edit): The date is only a suggestion, and replaces nothing.
     <form on.submit={await Server.stages.ask_crews(id, form)}>
       <h2>"Ask the crews"</h2>
       <p>

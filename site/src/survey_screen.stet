@@ -39,6 +39,7 @@ view SurveyScreen(id: Text) at "/surveys/{id}" in Shell {
       is_locked={@summary.stage is not :predicting}
     />
     :turn(turn) => <MinersTurn id={id} turn={turn}/>
+    :results(_) => {}
   }
 }
 

@@ -1,0 +1,121 @@
+import calls { Edit, Seen }
+import tasks
+import server/scenarios { becomes_true, kill, move_clock, start }
+import ./account { signed_in }
+import ./main { play }
+import ./mine { Mine, body_for, friday, new_mine, predict, results_for }
+import ./people { added }
+import ./stages
+import ./surveys
+import ./replies
+
+with scenarios
+
+// Returns a closed survey, with these figures.
+//
+//   North   crew      Eve, Ed, Em   median  surprise     South   crew     Eve, Ed  median  surprise
+//   heat    3/4 75%   10, 90, 20    20      +55          heat    1/3      20, 25   22.5    +10.8
+//   dust    1/4 25%   70, 60, 95    70      -45          dust    3/3      30, 40   35      +65
+//   fan     2/4 50%   50, 50, 0     50      0
+pub fn closed_survey(mine: Mine) -> Text {
+  id = mine.predicting()
+  (eve, ed, em) = (added("eve", :engineer).0, added("ed", :engineer).0, added("em", :engineer).0)
+  predict(eve, id, mine.north, [10, 70, 50])
+  predict(ed, id, mine.north, [90, 60, 50])
+  predict(em, id, mine.north, [20, 95, 0])
+  predict(eve, id, mine.south, [20, 30])
+  predict(ed, id, mine.south, [25, 40])
+  mine.olive.send(Server.stages.ask_crews(id, friday))
+  mine.crew_answers(id, mine.north, ["yyy", "yny", "ynn", "nnn"])
+  mine.crew_answers(id, mine.south, ["yy", "ny", "ny"])
+  mine.close(id)
+  id
+}
+
+fn lines(results: Results) -> List<Text> {
+  results.findings.map(it => "{it.area} {it.topic.name} {it.reported} {it.predicted} {it.surprise}")
+}
+
+test "surprises are the crews' percentage minus the engineers' median, biggest first" {
+  play(() => {
+    mine = new_mine()
+    results = results_for(mine.olive, closed_survey(mine))
+    expect lines(results) == [
+      "South dust 1000 350 650",
+      "North heat 750 200 550",
+      "South heat 333 225 108",
+      "North airflow 500 500 0",
+      "North dust 250 700 -450",
+    ]
+    expect results.places.map(it => copy it.area) == ["South", "North"]
+    expect results.reply_count == 7 and results.area_count == 2
+    expect results.findings.all(it => it.own is none)
+  })
+}
+
+test "an area is in the results with just enough replies, and left out with one fewer" {
+  play(() => {
+    mine = new_mine()
+    id = mine.answering()
+    mine.crew_answers(id, mine.north, ["yyy", "yyy"])
+    mine.crew_answers(id, mine.south, ["yn", "nn", "nn"])
+    mine.close(id)
+    results = results_for(mine.olive, id)
+    expect lines(results) == ["South heat 333 100 233", "South dust 0 100 -100"]
+    expect results.reply_count == 3 and results.area_count == 1 and results.question_ids.size == 2
+    expect not mine.olive.post_call(Server.surveys.one(id)).contains("North")
+  })
+}
+
+test "a survey closes by itself at midnight in Zambia, even if the server was down then" {
+  play(() => {
+    mine = new_mine()
+    (id, (mo, _), (max, _)) =
+      (mine.answering(), added("mo", area_id: mine.south), added("max", area_id: mine.south))
+    move_clock(4 * 24h + 12h + 55m)
+    mo.send(Server.replies.send(id, mine.south, [true, true]))
+
+    is_down = each(false, true)
+    if is_down { kill() }
+    move_clock(5m)
+    if is_down { start([]) }
+    expect max.send(Server.replies.send(id, mine.south, [true, true])) fails e
+      and e.message.starts_with("This survey has closed")
+    expect becomes_true(
+      10s,
+      () => max.send(Server.surveys.one(id)).summary.stage == :closed(friday),
+    )
+    expect mine.olive.send(
+      Server.stages.set_last_day(id, Edit.of(friday, friday.plus_days(7) else never))
+    ) fails e and e.kind is :invalid
+  })
+}
+
+test "an officer doesn't close a survey that another has just extended, unless they've seen that" {
+  play(() => {
+    mine = new_mine()
+    id = mine.answering()
+    seen = Seen.of(mine.olive.send(Server.surveys.one(id)).summary)
+    _ = signed_in("admin")
+      .send(Server.stages.set_last_day(id, Edit.of(friday, friday.plus_days(7) else never)))
+    expect mine.olive.send(Server.stages.close(seen)) fails e and e.code == "changed_elsewhere"
+    move_clock(7 * 24h)
+    expect not becomes_true(10s, () => body_for(mine.olive, id) is :results(_))
+  })
+}
+
+test "a reply that races the close is either in the results or refused" {
+  play(() => {
+    mine = new_mine()
+    (id, (mo, _)) = (mine.answering(), added("mo", area_id: mine.south))
+    mine.crew_answers(id, mine.south, ["nn", "nn", "nn"])
+    closing = Server.stages.close(Seen.of(mine.olive.send(Server.surveys.one(id)).summary))
+    simulate(only: [], () => {
+      (reply, _) = tasks.all(
+        () => mo.post_call(Server.replies.send(id, mine.south, [true, true])),
+        () => mine.olive.post_call(closing),
+      )
+      expect results_for(mo, id).reply_count == (if reply.status() == 200 { 4 } else { 3 })
+    })
+  })
+}
