@@ -16,3 +16,5 @@
 .next-step { display: flex; flex-wrap: wrap; align-items: center; gap: 1rem 2rem; border-inline-start: 4px solid var(--primary) }
 .next-step > :first-child { display: grid; flex: 1 1 20rem; gap: .25rem }
 .next-step p { color: var(--muted-foreground) }
+
+.findings { margin: .75rem 0 0; padding: 0; list-style: none }

@@ -1,5 +1,6 @@
 import calls { Edit, Seen }
 import tasks
+import test_tabs { css }
 import server/scenarios { becomes_true, kill, move_clock, start }
 import ./account { signed_in }
 import ./main { play }
@@ -117,5 +118,97 @@ test "a reply that races the close is either in the results or refused" {
       )
       expect results_for(mo, id).reply_count == (if reply.status() == 200 { 4 } else { 3 })
     })
+  })
+}
+
+// ## Through the page
+
+test "the places to visit show each surprise above zero, with its figures and its drawing"
+    with test_tabs {
+  play(() => {
+    id = closed_survey(new_mine())
+    tab = signed_in("eve").open_tab("/surveys/{id}")
+    expect tab.texts(css(".stats dd")) == ["2", "+65 points", "South", "7", "2 of 2"]
+    expect tab.texts(css(".place h2")) == ["South", "North"]
+      and tab.texts(css(".rank")) == ["1", "2"]
+    expect tab.texts(css(".place header small"))
+      == ["3 replies · predicted by 2 engineers", "4 replies · predicted by 3 engineers"]
+    expect tab.texts(css(".finding p")) == ["Is it dusty?", "Is it too hot?", "Is it too hot?"]
+    expect tab.texts(css(".surprise")) == ["+65", "+10.8", "+55"]
+    expect tab.texts(css(".figures small")) == [
+      "Predicted 35% · Crew 100% (3 of 3) · You said 30%",
+      "Predicted 22.5% · Crew 33.3% (1 of 3) · You said 20%",
+      "Predicted 20% · Crew 75% (3 of 4) · You said 10%",
+    ]
+
+    north = "[aria-label=North] .gap.worse"
+    expect tab.attribute(css("{north} .ring"), "style") == "left: 20%;"
+    expect tab.attribute(css("{north} .dot"), "style") == "left: 75%;"
+    expect tab.attribute(css("{north} .span"), "style") == "left: 20%; width: 55%;"
+  })
+}
+
+test "the questions, and the full table, are ranked too" with test_tabs {
+  play(() => {
+    mine = new_mine()
+    tab = mine.olive.open_tab("/surveys/{closed_survey(mine)}")
+    tab.click("By question")
+    expect tab.texts(css("article h2")) == ["Is it dusty?", "Is it too hot?", "Is the fan off?"]
+    expect tab.texts(css(".finding p")) == ["South", "North", "North", "South", "North"]
+    expect tab.texts(css(".surprise")) == ["+65", "−45", "+55", "+10.8", "0"]
+    expect tab.texts(css(".surprise.worse")) == ["+65", "+55", "+10.8"]
+    expect tab.attribute(css("article:first-of-type .gap:not(.worse) .span"), "style")
+      == "left: 25%; width: 45%;"
+
+    tab.click("Full ranking")
+    expect tab.texts(css("td:nth-child(1)")) == ["South", "North", "South", "North", "North"]
+    expect tab.texts(css("td:nth-child(5)")) == ["35%", "20%", "22.5%", "50%", "70%"]
+    expect tab.texts(css("td:nth-child(6)")) == ["100%", "75%", "33.3%", "50%", "25%"]
+    expect tab.texts(css("td:nth-child(7)")) == ["+65", "+55", "+10.8", "0", "−45"]
+  })
+}
+
+test "what a miner presses is what's counted, and they see their own area's results first"
+    with test_tabs {
+  play(() => {
+    mine = new_mine()
+    (id, (mo, _)) = (mine.answering(), added("mo", area_id: mine.south))
+    mine.crew_answers(id, mine.south, ["nn", "nn"])
+    mine.crew_answers(id, mine.north, ["yyy"])
+    tab = mo.open_tab("/surveys/{id}")
+    for answer in ["Yes: Is it too hot?", "No: Is it too hot?", "Yes: Is it dusty?"] {
+      tab.click(answer)
+    }
+
+    tab.click("Send my answers")
+
+    office = mine.olive.open_tab("/surveys/{id}")
+    expect office.texts(css(".progress .badge")) == ["Needs 2 more", "Enough"]
+    office.click("Close and show results")
+    expect office.has_text(css("dialog"), "With too few replies, North will be left out.")
+    office.click("Close it")
+    expect office.texts(css(".stats dd"))
+      == ["1", "+23.3 points", "South", "3", "1 of 2", "1 had fewer than 3 replies"]
+
+    expect becomes_true(15s, () => tab.is_visible("My area"))
+    expect tab.texts(css(".finding p")) == ["Is it dusty?", "Is it too hot?"]
+    expect tab.texts(css(".figures small"))
+      == ["Predicted 10% · Crew 33.3% (1 of 3)", "Predicted 10% · Crew 0% (0 of 3)"]
+  })
+}
+
+test "a survey with no results, or with no surprises, says so" with test_tabs {
+  play(() => {
+    mine = new_mine()
+    (id, has_replies) = (mine.answering(), each(false, true))
+    if has_replies { mine.crew_answers(id, mine.south, ["nn", "nn", "nn"]) }
+    mine.close(id)
+    expect mine.olive.open_tab("/surveys/{id}").texts(css(".empty")) == [
+      if has_replies {
+        "No crew reported more trouble than the engineers expected."
+      } else {
+        "There are no results, since no area had the 3 replies that it needed."
+      },
+    ]
   })
 }

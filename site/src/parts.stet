@@ -14,6 +14,11 @@ pub view TopicTag(topic: Topic) {
   </span>
 }
 
+pub view QuestionText(topic: Topic, text: Str) {
+  <TopicTag topic={topic}/>
+  <p>{text}</p>
+}
+
 pub view StageTrack(stage: Stage) {
   live current = stage_position(stage)
 

@@ -1,19 +1,22 @@
 // What a safety officer sees while a survey is under way, which has nothing of what anyone said.
+import calls
 import editing { Draft }
 import locale
 import time
 import widgets/dialog
 import ../../share/mine_time
 import ../../src/stages { AreaProgress, Progress }
-import ../../src/survey { Stage }
+import ../../src/surveys { Summary }
 import ./layout { Field }
 import ./parts { TopicTag }
 
-pub view SurveyProgress(id: Str, stage: Stage, progress: Progress) {
+pub view SurveyProgress(summary: Summary, progress: Progress) {
+  stage = summary.stage
+
   if stage is :answering(last_day) {
-    <CrewsAreAnswering id={id} last_day={last_day} progress={progress}/>
+    <CrewsAreAnswering summary={summary} last_day={last_day} progress={progress}/>
   } else {
-    <EngineersArePredicting id={id} progress={progress}/>
+    <EngineersArePredicting id={summary.id} progress={progress}/>
   }
   <div class="columns">
     <section class="wide">
@@ -84,9 +87,25 @@ view AskCrewsDialog(id: Str, on.close) {
   </dialog.Dialog>
 }
 
-view CrewsAreAnswering(id: Str, last_day: time.Date, progress: Progress) {
+view CrewsAreAnswering(summary: Summary, last_day: time.Date, progress: Progress) {
   live ready = progress.areas.count(area => area.replies >= progress.min_replies)
+  live decision = calls.deciding_on(summary)
   var is_changing = false
+
+  fn close() {
+    short =
+      progress.areas.filter(area => area.replies < progress.min_replies).map(area => copy area.name)
+    left_out = if short.is_empty() {
+      ""
+    } else {
+      " With too few replies, {locale.list(short)} will be left out."
+    }
+
+    detail = "Everyone will see the results, and it can't be opened again.{left_out}"
+    if await dialog.confirm("Close this survey now?", detail: detail, accept: "Close it") {
+      await Server.stages.close(@decision.seen)
+    }
+  }
 
   <div class="card next-step">
     <div>
@@ -97,10 +116,11 @@ view CrewsAreAnswering(id: Str, last_day: time.Date, progress: Progress) {
     </div>
     <div class="row">
       <button on.click={@is_changing = true}>"Change the last day"</button>
+      <button class="primary" on.click={await close()}>"Close and show results"</button>
     </div>
   </div>
   if @is_changing {
-    <LastDayDialog id={id} last_day={last_day} on.close={@is_changing = false}/>
+    <LastDayDialog id={summary.id} last_day={last_day} on.close={@is_changing = false}/>
   }
 }
 

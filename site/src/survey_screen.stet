@@ -11,6 +11,7 @@ import ./layout { Shell }
 import ./parts { StageTrack }
 import ./prediction_forms { PredictionSheets }
 import ./progress { SurveyProgress }
+import ./results { SurveyResults }
 import ./words { describe_survey }
 import ../../src/account
 import ../../src/drafts
@@ -32,14 +33,18 @@ view SurveyScreen(id: Text) at "/surveys/{id}" in Shell {
   <StageTrack stage={@summary.stage}/>
   match @page.body {
     :editor(editor) => <DraftEditor id={id} editor={editor}/>
-    :progress(progress) => <SurveyProgress id={id} stage={@summary.stage} progress={progress}/>
+    :progress(progress) => <SurveyProgress summary={@summary} progress={progress}/>
     :sheets(sheets) => <PredictionSheets
       id={id}
       sheets={sheets}
       is_locked={@summary.stage is not :predicting}
     />
     :turn(turn) => <MinersTurn id={id} turn={turn}/>
-    :results(_) => {}
+    :results(results) => <SurveyResults
+      results={results}
+      surveyed_areas={@summary.area_count}
+      own_area={@me.area}
+    />
   }
 }
 
