@@ -18,3 +18,5 @@
 .next-step p { color: var(--muted-foreground) }
 
 .findings { margin: .75rem 0 0; padding: 0; list-style: none }
+
+@media print { .not-printed { display: none } }

@@ -166,3 +166,9 @@ pub fn published_median(db: State, survey_id: Str, area_id: Str, position: Size)
 
   if percents.is_empty() { none } else { ranking.median(percents) }
 }
+
+// ## Visits
+
+pub fn may_release_visit(user: User, engineer_id: Str) -> Bool {
+  allows(user.role, :run_surveys) or (allows(user.role, :visit) and user.id == engineer_id)
+}

@@ -9,6 +9,8 @@ import ./drafts
 import ./stages
 import ./mine
 import ./replies
+import ./surveys
+import ./visits
 
 // Everyone works on the same mine's data, so this tests the roles. It finds each export by itself,
 // and each role is refused whatever isn't listed for it, including what's added later.
@@ -56,6 +58,7 @@ fn set_up_users(name: Str) -> Customer {
   id = officer.send(Server.drafts.create(survey.Setup {
     title: "Survey {name}",
     area_ids: [area_id],
+    min_replies: 3,
   }))
 
   officer.send(Server.drafts.add_question(id, survey.Wording {
@@ -67,6 +70,13 @@ fn set_up_users(name: Str) -> Customer {
   mine.predict(engineer, id, area_id, [30])
   officer.send(Server.stages.ask_crews(id, mine.friday))
   miner.send(Server.replies.send(id, area_id, [true]))
+  for number in 1..=2 {
+    added("{name}-{number}", area_id: area_id).0.send(Server.replies.send(id, area_id, [true]))
+  }
+
+  officer.send(Server.stages.close(calls.Seen.of(officer.send(Server.surveys.one(id)).summary)))
+  engineer.send(Server.visits.take_on(id, area_id))
+  engineer.send(Server.visits.record(id, area_id, "Seen by {name}"))
   Customer {
     people: [copy miner, copy engineer],
     staff: [admin, copy officer],
@@ -75,8 +85,11 @@ fn set_up_users(name: Str) -> Customer {
       (signed_out, "/_calls/account/me /_calls/surveys/*"),
       (leaver, "/_calls/account/me /_calls/surveys/* /_calls/people/*"),
       (miner, "{all_but_reading} /_calls/replies/*"),
-      (engineer, "{all_but_reading} /_calls/predictions/*"),
-      (officer, "/_calls/predictions/* /_calls/replies/*"),
+      (engineer, "{all_but_reading} /_calls/predictions/* /_calls/visits/*"),
+      (
+        officer,
+        "/_calls/predictions/* /_calls/replies/* /_calls/visits/* except /_calls/visits/release",
+      ),
     ],
   }
 }

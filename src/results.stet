@@ -5,8 +5,9 @@ import ./areas
 import ./ranking { Finding }
 import ./state { State }
 import ./survey { Survey }
+import ./visits { Visit }
 
-pub data Place { key area_id: Text, area: Text }
+pub data Place { key area_id: Text, area: Text, visit: Visit }
 
 // `findings`, `places` and `question_ids` each have the biggest surprise first. The counts of
 // replies and areas cover only the areas that had enough replies.
@@ -23,8 +24,11 @@ pub fn of(db: State, user: User, id: Str, survey: Survey) -> Results {
   findings = ranked_findings(db, user, id, survey)
   one_per_area = ranking.worst_of_each(findings, :by_area)
   Results {
-    places: ranking.places_to_visit(findings)
-      .map(it => Place { area_id: it.area_id, area: it.area }),
+    places: ranking.places_to_visit(findings).map(it => Place {
+      area_id: it.area_id,
+      area: it.area,
+      visit: visits.describe(db, user, id, it.area_id),
+    }),
     question_ids: ranking.worst_of_each(findings, :by_question).map(it => copy it.question_id),
     reply_count: one_per_area.sum(it => it.replies),
     area_count: one_per_area.size,

@@ -10,6 +10,7 @@ import ./tally { Tally }
 
 // These don't ask access.stet, or a mistake there would change the rules along with the code.
 fn is_officer(tx: Tx) -> Bool { tx.role >= Role.officer.rank() }
+fn is_engineer(tx: Tx) -> Bool { tx.role == Role.engineer.rank() }
 
 pub fn only_officers_keep_roster(before: State, after: State, tx: Tx) -> Bool {
   is_officer(tx)
@@ -56,7 +57,7 @@ pub fn only_drafts_are_edited(before: State, after: State) -> Bool {
 pub fn predictions_are_own(before: State, after: State, tx: Tx) -> Bool {
   after.predictions.all_changes(before.predictions, ((survey_id, _, engineer_id), _, row) => {
     saved = row else return not after.surveys.has(survey_id)
-    tx.role == Role.engineer.rank() and engineer_id == tx.user_id and saved.owner == tx.user_id
+    is_engineer(tx) and engineer_id == tx.user_id and saved.owner == tx.user_id
   })
 }
 
@@ -108,4 +109,27 @@ fn has_one_more_reply(was: Tally, now: Tally) -> Bool {
   }
 
   true
+}
+
+pub fn visits_are_taken_fairly(before: State, after: State, tx: Tx) -> Bool {
+  after.visitors.all_changes(before.visitors, ((survey_id, area_id), was, now) => {
+    engineer_id = now else return was == tx.user_id or is_officer(tx)
+    is_engineer(tx)
+      and engineer_id == tx.user_id
+      and (was is none or was == tx.user_id)
+      and is_in_results(before, survey_id, area_id)
+  })
+}
+
+pub fn notes_are_own_and_final(before: State, after: State, tx: Tx) -> Bool {
+  after.visit_notes.all_changes(before.visit_notes, ((survey_id, area_id, _), was, now) => {
+    (none, some(note)) = (was, now) else return false
+    is_engineer(tx) and note.author_id == tx.user_id and is_in_results(before, survey_id, area_id)
+  })
+}
+
+fn is_in_results(db: State, survey_id: Str, area_id: Str) -> Bool {
+  survey = db.surveys.get(survey_id) else return false
+  tally = tally_in(db, survey_id, area_id) else return false
+  survey.stage is :closed(_) and tally.replies >= survey.setup.min_replies
 }

@@ -8,7 +8,7 @@ import server/store
 import ../share/mine_time
 import ./roles { Role }
 import ./rules
-import ./survey { Prediction, Survey }
+import ./survey { Prediction, Survey, VisitNote }
 import ./tally { Tally }
 
 // A form shows the message that follows each `where`.
@@ -70,6 +70,12 @@ pub type State {
 
   // By survey and area. Each is owned by its area, and so by no person.
   pub tallies: store.Table<(Text, Text), Private<Tally>> = store.Table(),
+
+  // The id of the engineer who is going to each place, by survey and area.
+  pub visitors: store.Table<(Text, Text), Text> = store.Table(),
+
+  // By survey, area and id.
+  pub visit_notes: store.Table<(Text, Text, Text), VisitNote> = store.Table(),
 }
 
 pub State is store.Tables
@@ -97,8 +103,17 @@ pub State is saved_state.Stored {
   // nothing is saved. `stet prove` also shows that no mutation can break one.
   fn rules(before: State, after: State, edit tx: saved_state.Tx) {
     // A new table won't compile until it's listed here. Give it a rule in rules.stet.
-    State { names: _, areas: _, postings: _, surveys: _, predictions: _, receipts: _, tallies: _ } =
-      after
+    State {
+      names: _,
+      areas: _,
+      postings: _,
+      surveys: _,
+      predictions: _,
+      receipts: _,
+      tallies: _,
+      visitors: _,
+      visit_notes: _,
+    } = after
 
     kept_roster = tx.keeps_rule(
       "only a safety officer changes names, work areas or who works where",
@@ -148,5 +163,17 @@ pub State is saved_state.Stored {
       rules.replies_count_once(before, after, tx),
     )
     proved require kept_counts
+
+    kept_visitors = tx.keeps_rule(
+      "an engineer only takes on a visit that's free, for themselves",
+      rules.visits_are_taken_fairly(before, after, tx),
+    )
+    proved require kept_visitors
+
+    kept_notes = tx.keeps_rule(
+      "a visit's note is an engineer's own, and never changes",
+      rules.notes_are_own_and_final(before, after, tx),
+    )
+    proved require kept_notes
   }
 }

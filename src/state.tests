@@ -152,3 +152,42 @@ test "a survey only closes by itself once its last day has ended" {
   expect is_allowed(open, "", now: end, db => db.surveys.put("march", closed))
   expect not is_allowed(open, "", now: end - 1ms, db => db.surveys.put("march", closed))
 }
+
+// The north has the five replies that it needs, and the south has one fewer.
+fn with_replies(stage: Stage = :closed(last_day)) -> State {
+  var sample = mine(stage: stage)
+  set_tally(edit sample, "north", 5, 5)
+  set_tally(edit sample, "south", 4, 4)
+  sample
+}
+
+test "an engineer only takes on a visit that's free, for themselves" {
+  var closed = with_replies()
+  expect is_allowed(closed, "eve", db => db.visitors.put(("march", "north"), "eve"))
+  expect not is_allowed(closed, "eve", db => db.visitors.put(("march", "south"), "eve"))
+  expect not is_allowed(closed, "eve", db => db.visitors.put(("march", "north"), "ed"))
+  expect not is_allowed(closed, "mo", db => db.visitors.put(("march", "north"), "mo"))
+  expect not is_allowed(
+    with_replies(stage: :answering(last_day)),
+    "eve",
+    db => db.visitors.put(("march", "north"), "eve"),
+  )
+
+  closed.visitors.put(("march", "north"), "eve")
+  expect not is_allowed(closed, "ed", db => db.visitors.put(("march", "north"), "ed"))
+  user = each("eve", "olive", "ed")
+  expect is_allowed(closed, user, db => db.visitors.remove(("march", "north"))) == (user != "ed")
+}
+
+test "a visit's note is an engineer's own, and never changes" {
+  var closed = with_replies()
+  note = VisitNote { author_id: "eve", day: last_day, text: "The duct is torn." }
+  expect is_allowed(closed, "eve", db => db.visit_notes.put(("march", "north", "1"), note))
+  expect not is_allowed(closed, "eve", db => db.visit_notes.put(("march", "south", "1"), note))
+  expect not is_allowed(closed, "ed", db => db.visit_notes.put(("march", "north", "1"), note))
+
+  closed.visit_notes.put(("march", "north", "1"), note)
+  reworded = VisitNote { ..note, text: "All is well." }
+  expect not is_allowed(closed, "eve", db => db.visit_notes.put(("march", "north", "1"), reworded))
+  expect not is_allowed(closed, "olive", db => db.visit_notes.remove(("march", "north", "1")))
+}

@@ -32,3 +32,9 @@ pub type Percent = Int where 0 <= it <= 100, "Enter a whole number from 0 to 100
 
 // One engineer's figures for one area, in the order of `questions_in`.
 pub data Prediction { percents: List<Percent> }
+
+pub type NoteText = Text
+  where not it.is_blank() and it.char_count() <= 2_000,
+    "Say what you found, in up to 2,000 characters."
+
+pub data VisitNote { author_id: Text, day: time.Date, text: NoteText }

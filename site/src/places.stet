@@ -3,17 +3,20 @@ import ../../src/ranking { Finding }
 import ../../src/results { Place, Results }
 import ./gap_chart { FindingRow }
 import ./parts { QuestionText }
+import ./visit { VisitLog, VisitStatus }
 
 // An area's other surprises are folded away, so that the list stays short enough to take
 // underground.
 const always_shown = 3
 
-pub view Places(results: Results) {
+pub view Places(id: Str, results: Results) {
   if results.places.is_empty() {
     <p class="empty">"No crew reported more trouble than the engineers expected."</p>
   }
   for position, place in results.places {
+    // allow(old-index): The position is only shown, and the buttons go by the area's id.
     <PlaceCard
+      id={id}
       rank={position + 1}
       place={place}
       surprises={results.findings.filter(it => it.area_id == place.area_id and it.surprise > 0)}
@@ -21,7 +24,7 @@ pub view Places(results: Results) {
   }
 }
 
-view PlaceCard(rank: Int, place: Place, surprises: List<Finding>) {
+view PlaceCard(id: Str, rank: Int, place: Place, surprises: List<Finding>) {
   live cut = min(always_shown, surprises.size)
 
   <article class="card place" aria-label={place.area}>
@@ -35,6 +38,7 @@ view PlaceCard(rank: Int, place: Place, surprises: List<Finding>) {
           </small>
         }
       </div>
+      <VisitStatus visit={place.visit}/>
     </header>
     <Surprises findings={surprises[..@cut]}/>
     if surprises.size > @cut {
@@ -45,6 +49,7 @@ view PlaceCard(rank: Int, place: Place, surprises: List<Finding>) {
         <Surprises findings={surprises[@cut..]}/>
       </details>
     }
+    <VisitLog id={id} place={place}/>
   </article>
 }
 

@@ -16,7 +16,7 @@ table Tab   | title: Str {
 }
 
 // `own_area` is where the viewer works, if they're a miner.
-pub view SurveyResults(results: Results, surveyed_areas: Int, own_area: Text?) {
+pub view SurveyResults(id: Str, results: Results, surveyed_areas: Int, own_area: Text?) {
   live own_findings = results.findings.filter(finding => finding.area == own_area)
   live offered = Tab.all.filter(tab => tab is not :own_area or not @own_findings.is_empty())
   var chosen: Tab? = none
@@ -41,7 +41,7 @@ pub view SurveyResults(results: Results, surveyed_areas: Int, own_area: Text?) {
       <Legend/>
       match @shown {
         :own_area => <OwnArea area={own_area else ""} findings={@own_findings}/>
-        :places => <Places results={results}/>
+        :places => <Places id={id} results={results}/>
         :questions => <ByQuestion results={results}/>
         :ranking => <FindingsTable findings={results.findings}/>
       }

@@ -8,5 +8,3 @@
 }
 
 .slip code { justify-self: start; font-size: 1.25rem; letter-spacing: .04em; user-select: all }
-
-@media print { .not-printed { display: none } }

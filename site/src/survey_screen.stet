@@ -41,6 +41,7 @@ view SurveyScreen(id: Text) at "/surveys/{id}" in Shell {
     />
     :turn(turn) => <MinersTurn id={id} turn={turn}/>
     :results(results) => <SurveyResults
+      id={id}
       results={results}
       surveyed_areas={@summary.area_count}
       own_area={@me.area}

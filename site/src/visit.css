@@ -1,0 +1,3 @@
+.note, .row, form { margin-top: .75rem }
+.note { padding: .75rem 1rem; border-radius: var(--radius); background: var(--muted) }
+.note p { white-space: pre-line; overflow-wrap: anywhere }

@@ -1,0 +1,74 @@
+import tasks
+import test_tabs { css }
+import server/scenarios { becomes_true }
+import ./account { signed_in }
+import ./main { play }
+import ./mine { new_mine, results_for }
+import ./people { added }
+import ./results { closed_survey }
+
+with scenarios
+
+test "only an area on the list can be visited, and the refusal doesn't say why it isn't" {
+  play(() => {
+    mine = new_mine()
+    (id, eve) = (mine.answering(), signed_in("eve"))
+    mine.crew_answers(id, mine.north, ["yyy", "yyy"])
+    mine.crew_answers(id, mine.south, ["nn", "nn", "nn"])
+    if each(false, true) { mine.close(id) }
+    for area_id in [copy mine.north, copy mine.south] {
+      for call in [Server.visits.take_on(id, area_id), Server.visits.record(id, area_id, "Hot.")] {
+        expect eve.send(call) fails e
+          and e.message == "That area isn't on this survey's list of places to visit."
+      }
+    }
+  })
+}
+
+test "of three engineers who take on a visit at once, one gets it" {
+  play(() => {
+    mine = new_mine()
+    id = closed_survey(mine)
+    engineers = ["eve", "ed", "em"].map(signed_in)
+    simulate(only: [], () => {
+      sent = tasks.map_index(3, i => engineers[i].post_call(Server.visits.take_on(id, mine.south)))
+      expect sent.count(reply => reply.status() == 200) == 1
+    })
+  })
+}
+
+test "a visit is released by its engineer or an officer, and not from a screen that's behind" {
+  play(() => {
+    mine = new_mine()
+    (id, eve, ed) = (closed_survey(mine), signed_in("eve"), signed_in("ed"))
+    eve.send(Server.visits.take_on(id, mine.south))
+    eve_id = results_for(ed, id).places[0].visit.visitor?.id else never
+    releasing = Server.visits.release(id, mine.south, eve_id)
+    expect ed.send(releasing) fails e and e.kind is :forbidden
+    mine.olive.send(releasing)
+
+    ed.send(Server.visits.take_on(id, mine.south))
+    eve.send(Server.visits.release(id, mine.south, eve_id))
+    eve.send(Server.visits.record(id, mine.south, "I was passing."))
+    expect results_for(ed, id).places[0].visit.visitor?.name == "ed"
+  })
+}
+
+test "an engineer takes on a visit and records it, and a miner reads that" with test_tabs {
+  play(() => {
+    mine = new_mine()
+    id = closed_survey(mine)
+    tab = signed_in("eve").open_tab("/surveys/{id}")
+    tab.click("I'll go to North")
+    expect tab.texts(css(".place .badge")) == ["Not visited yet", "eve is going"]
+    tab.click("Record a visit to North")
+    tab.type(css("textarea"), "The cooler was off.")
+    tab.click("Save note")
+    expect tab.texts(css(".place .badge")) == ["Not visited yet", "Visited"]
+
+    phone = added("mo").0.open_tab("/surveys/{id}")
+    expect phone.texts(css("[aria-label=North] .note > *"))
+      == ["The cooler was off.", "eve · Mar 1, 2027"]
+    expect phone.count(css(".place button")) == 0
+  })
+}
