@@ -13,9 +13,17 @@
 .short-form { max-width: 36rem }
 
 /* A card that says where a survey stands, with the button that moves it on. */
-.next-step { display: flex; flex-wrap: wrap; align-items: center; gap: 1rem 2rem; border-inline-start: 4px solid var(--primary) }
+.next-step {
+  display: flex;
+  flex-wrap: wrap;
+  align-items: center;
+  gap: 1rem 2rem;
+  border-color: color-mix(in srgb, var(--primary) 25%, var(--card));
+  background: color-mix(in srgb, var(--primary) 7%, var(--card));
+}
+
 .next-step > :first-child { display: grid; flex: 1 1 20rem; gap: .25rem }
-.next-step p { color: var(--muted-foreground) }
+.next-step p, .next-step small { margin: 0; max-width: 48rem }
 
 .findings { margin: .75rem 0 0; padding: 0; list-style: none }
 

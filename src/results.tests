@@ -128,7 +128,7 @@ test "the places to visit show each surprise above zero, with its figures and it
   play(() => {
     id = closed_survey(new_mine())
     tab = signed_in("eve").open_tab("/surveys/{id}")
-    expect tab.texts(css(".stats dd")) == ["2", "+65 points", "South", "7", "2 of 2"]
+    expect tab.texts(css(".stats dd")) == ["2", "+65", "points, in South", "7", "2 of 2"]
     expect tab.texts(css(".place h2")) == ["South", "North"]
       and tab.texts(css(".rank")) == ["1", "2"]
     expect tab.texts(css(".place header small"))
@@ -188,7 +188,7 @@ test "what a miner presses is what's counted, and they see their own area's resu
     expect office.has_text(css("dialog"), "With too few replies, North will be left out.")
     office.click("Close it")
     expect office.texts(css(".stats dd"))
-      == ["1", "+23.3 points", "South", "3", "1 of 2", "1 had fewer than 3 replies"]
+      == ["1", "+23.3", "points, in South", "3", "1 of 2", "1 had fewer than 3 replies"]
 
     expect becomes_true(15s, () => tab.is_visible("My area"))
     expect tab.texts(css(".finding p")) == ["Is it dusty?", "Is it too hot?"]

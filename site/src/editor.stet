@@ -6,7 +6,7 @@ import widgets/dialog
 import ../../src/areas { ListedArea }
 import ../../src/drafts { Editor }
 import ../../src/survey { Question, Topic, Wording }
-import ./parts { TopicTag }
+import ./parts { QuestionText, TopicTag }
 import ./setup_forms { AreaPicker, SetupDialog }
 import ./suggestions { suggestions }
 import ./words { topic_title }
@@ -75,8 +75,7 @@ view QuestionRow(id: Str, question: Question, survey_areas: List<ListedArea>) {
 
   <li>
     <div>
-      <TopicTag topic={@wording.topic}/>
-      <p>{@wording.text}</p>
+      <QuestionText topic={@wording.topic} text={@wording.text}/>
       if not @only_in.is_empty() { <small>"Only in {@only_in.join(", ")}"</small> }
     </div>
     <button class="ghost icon" aria-label="Edit {@wording.text}" on.click={@is_editing = true}>

@@ -21,7 +21,7 @@
 .ring { width: 1.05rem; height: 1.05rem; border: 2px solid var(--foreground); background: var(--card) }
 .dot { width: .9rem; height: .9rem; background: var(--tone) }
 
-.legend { display: flex; flex-wrap: wrap; gap: .35rem 1.5rem; color: var(--muted-foreground); font-size: .85rem }
+.legend { max-width: none; display: flex; flex-wrap: wrap; gap: .35rem 1.5rem; color: var(--muted-foreground); font-size: .85rem }
 .legend > span { display: inline-flex; align-items: center; gap: .4rem }
 
 .surprise { color: var(--tone); font-variant-numeric: tabular-nums; text-align: end }

@@ -14,3 +14,4 @@
   font-weight: 700;
   print-color-adjust: exact;
 }
+.place > header small { margin: 0 }

@@ -1,5 +1,6 @@
-.sheets { display: grid; grid-template-columns: 16rem minmax(0, 1fr); align-items: start; gap: 2.5rem; scroll-margin-top: 5rem }
-.sheets :global([role=tab]) { justify-content: start; text-align: start; white-space: normal }
+.sheets { display: grid; grid-template-columns: 16rem minmax(0, 1fr); align-items: start; gap: 2.5rem; margin-top: 2rem; scroll-margin-top: 5rem }
+.sheets :global([role=tab]) { justify-content: start; text-align: start; white-space: normal; padding-inline: .6rem; margin-inline: 0 }
+.sheets :global([role=tab][aria-selected=true]) { background: var(--muted); font-weight: 600 }
 
 .guess {
   display: grid;

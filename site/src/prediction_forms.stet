@@ -5,7 +5,7 @@ import widgets/tabs
 import widgets/toasts
 import ../../src/predictions { Sheet }
 import ../../src/survey { Percent, Question }
-import ./parts { TopicTag }
+import ./parts { QuestionText, TopicTag }
 
 pub view PredictionSheets(id: Str, sheets: List<Sheet>, is_locked: Bool) {
   live area_ids = sheets.map(sheet => copy sheet.area_id)
@@ -72,7 +72,7 @@ view LockedSheet(sheet: Sheet) {
   <ul class="list locked">
     for i, question in sheet.questions {
       <li>
-        <div><TopicTag topic={question.wording.topic}/><p>{question.wording.text}</p></div>
+        <div><QuestionText topic={question.wording.topic} text={question.wording.text}/></div>
         if sheet.guesses[i].percent is some(percent) {
           <b>"{percent}%"</b>
         } else {
@@ -112,7 +112,7 @@ view GuessField(question: Question, area: Str, edit percent: Draft<Percent?>) {
 
   <div class="guess">
     <div class="question">
-      <TopicTag topic={question.wording.topic}/><p>{question.wording.text}</p>
+      <QuestionText topic={question.wording.topic} text={question.wording.text}/>
     </div>
     <input
       type="range"

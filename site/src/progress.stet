@@ -8,7 +8,7 @@ import ../../share/mine_time
 import ../../src/stages { AreaProgress, Progress }
 import ../../src/surveys { Summary }
 import ./layout { Field }
-import ./parts { TopicTag }
+import ./parts { QuestionText, TopicTag }
 
 pub view SurveyProgress(summary: Summary, progress: Progress) {
   stage = summary.stage
@@ -38,7 +38,7 @@ pub view SurveyProgress(summary: Summary, progress: Progress) {
       <ul class="list">
         for question in progress.questions {
           <li>
-            <div><TopicTag topic={question.wording.topic}/><p>{question.wording.text}</p></div>
+            <div><QuestionText topic={question.wording.topic} text={question.wording.text}/></div>
           </li>
         }
       </ul>

@@ -56,7 +56,9 @@ view Headlines(results: Results, surveyed_areas: Int) {
     <div><dt>"Places to visit"</dt><dd>{results.places.size}</dd></div>
     if results.findings.first() is some(worst) and worst.surprise > 0 {
       <div>
-        <dt>"Biggest surprise"</dt><dd>"{points(worst.surprise)} points"</dd><dd>{worst.area}</dd>
+        <dt>"Biggest surprise"</dt>
+        <dd>{points(worst.surprise)}</dd>
+        <dd>"points, in {worst.area}"</dd>
       </div>
     }
     <div><dt>"Replies counted"</dt><dd>{results.reply_count}</dd></div>

@@ -30,7 +30,9 @@ view SurveyScreen(id: Text) at "/surveys/{id}" in Shell {
     </hgroup>
     if @me.allowed.has(:run_surveys) { <SurveyMenu summary={@summary}/> }
   </header>
-  <StageTrack stage={@summary.stage}/>
+  if @page.body is not :turn(_) | :results(_) {
+    <div class="track"><StageTrack stage={@summary.stage}/></div>
+  }
   match @page.body {
     :editor(editor) => <DraftEditor id={id} editor={editor}/>
     :progress(progress) => <SurveyProgress summary={@summary} progress={progress}/>

@@ -1,0 +1,92 @@
+// A lifelike mine, for looking at the screens with `stet eval`. README.md has an example.
+import calls { Seen }
+import random
+import server/scenarios { TestClient, anonymous }
+import ./account { signed_in }
+import ./areas
+import ./drafts
+import ./mine { friday, plan_for, predict, sheet_for }
+import ./people { Details }
+import ./replies
+import ./stages
+import ./survey { Percent, Setup, Wording }
+import ./surveys
+
+// `trouble` is how many of every hundred miners say yes to each question.
+data Workplace { name: Text, crew_size: Int, trouble: List<Int> }
+
+const workplaces: List<Workplace> = [
+  Workplace { name: "880 Level Haulage", crew_size: 6, trouble: [10, 15, 30, 10, 5] },
+  Workplace { name: "1040 Level North Stope", crew_size: 9, trouble: [85, 60, 20, 70, 90] },
+  Workplace { name: "1040 Level South Drive", crew_size: 7, trouble: [25, 10, 90, 30, 10] },
+  Workplace { name: "1220 Level Development End", crew_size: 8, trouble: [60, 70, 35, 45, 20] },
+  Workplace { name: "Crusher Chamber", crew_size: 3, trouble: [10, 10, 90, 20, 10] },
+]
+
+const questions: List<Wording> = [
+  Wording {
+    topic: :heat,
+    text: "In the past week, did you have to stop work because of the heat?",
+  },
+  Wording { topic: :heat, text: "Does cool drinking water run out before your shift ends?" },
+  Wording { topic: :dust, text: "Can you see dust in your cap lamp's beam for most of the shift?" },
+  Wording { topic: :airflow, text: "Does the air feel still where you work?" },
+  Wording { topic: :airflow, text: "In the past week, was a fan off while you were working?" },
+]
+
+const first_names: [Str] = ["Mutale", "Bwalya", "Chanda", "Mwila", "Kabwe", "Lombe", "Musonda"]
+const surnames: [Str] = ["Banda", "Phiri", "Tembo", "Mulenga", "Zulu", "Sakala"]
+
+// Returns the ids of a closed survey, one that's being answered, one that's being predicted and a
+// draft. The officer is "grace", the engineers are "joseph", "natasha" and "peter", and the miners'
+// numbers begin at 41001.
+pub fn showcase() -> List<Text> {
+  officer = hire("grace", Details { name: "Grace Mwansa", role: :officer })
+  engineers = ["Joseph Chileshe", "Natasha Kapambwe", "Peter Ngoma"].map(name => {
+    hire(name.cut(' ').0.lower_ascii(), Details { name, role: :engineer })
+  })
+
+  area_ids = workplaces.map(it => officer.send(Server.areas.add(it.name)))
+  ids = ["February survey", "March survey", "New fans check", "April survey"].map(title => {
+    id = officer.send(Server.drafts.create(Setup { title, area_ids }))
+    for wording in questions { officer.send(Server.drafts.add_question(id, wording)) }
+    id
+  })
+
+  var rng = random.new(7)
+  for id in ids[..3] {
+    officer.send(Server.stages.ask_engineers(id, Seen.of(plan_for(officer, id))))
+  }
+
+  for i, id in ids[..3] {
+    for area_id in area_ids[..if i == 2 { 2 } else { area_ids.size }] {
+      for engineer in engineers {
+        predict(engineer, id, area_id, questions.map(_ => Percent(15 + 5 * rng.below(9))))
+      }
+    }
+  }
+
+  for id in ids[..2] { officer.send(Server.stages.ask_crews(id, friday)) }
+  var number = 41_000
+  for i, place in workplaces {
+    for seat in 0..place.crew_size {
+      number += 1
+      name = "{first_names[number % first_names.size]} {surnames[number % surnames.size]}"
+      miner = hire("{number}", Details { name, role: :miner, area_id: area_ids[i] })
+      for id in ids[..if seat % 3 == 0 { 1 } else { 2 }] {
+        miner.send(
+          Server.replies.send(id, area_ids[i], place.trouble.map(it => rng.below(100) < it))
+        )
+      }
+    }
+  }
+
+  officer.send(Server.stages.close(Seen.of(officer.send(Server.surveys.one(ids[0])).summary)))
+  ids
+}
+
+fn hire(username: Str, details: Details) -> TestClient {
+  code = signed_in("admin").send(Server.people.add(username, details))
+  anonymous().send(Server.account.use_slip(code, "a-password"))
+  signed_in(username)
+}
