@@ -21,8 +21,30 @@ pub type Body =
 
 pub data SurveyPage { summary: Summary, body: Body }
 
-export query list(user: User, db: State) -> List<Summary> {
-  access.surveys(db, user).map(((id, survey)) => summarize(id, survey))
+// What the list says that there is for this person to do.
+pub type Prompt = write | follow | predict(areas_left: Int) | wait | answer | answered | read
+
+pub data Listed { summary: Summary, prompt: Prompt }
+
+export query list(user: User, db: State) -> List<Listed> {
+  access.surveys(db, user).map(((id, survey)) => Listed {
+    summary: summarize(id, survey),
+    prompt: prompt(db, user, id, survey),
+  })
+}
+
+fn prompt(db: State, user: User, id: Str, survey: Survey) -> Prompt {
+  // This saves working out every past survey's results.
+  if survey.stage is :closed(_) { return :read }
+
+  match body(db, user, id, survey) {
+    :editor(_) => :write
+    :progress(_) => :follow
+    :sheets(sheets) if survey.stage is :predicting => :predict(sheets.count(it => not it.is_saved))
+    :turn(:asked(_)) => :answer
+    :turn(:answered) => :answered
+    else => :wait
+  }
 }
 
 export query one(user: User, db: State, id: Text) -> SurveyPage {

@@ -3,12 +3,20 @@
 
 .survey {
   display: grid;
-  grid-template-columns: repeat(auto-fit, minmax(min(100%, 22rem), 1fr));
+  grid-template-columns: minmax(0, 1fr) 28rem 10rem;
   align-items: center;
   gap: 1rem 2rem;
   color: inherit;
   text-decoration: none;
 }
 
-.survey:hover { border-color: var(--primary) }
-.survey > div { display: grid; justify-items: start; gap: .3rem; overflow-wrap: anywhere }
+.survey:hover, .wanted { border-color: var(--primary) }
+.survey > * { margin: 0 }
+.survey h2 { overflow-wrap: anywhere }
+.survey p { margin-top: .2rem }
+.prompt { width: 100% }
+
+@media (max-width: 64rem) {
+  .survey { grid-template-columns: minmax(0, 1fr) }
+  .prompt { min-height: 2.75rem }
+}

@@ -1,14 +1,14 @@
 // The list of surveys.
 import icons { Icon }
 import ../../src/account { Me }
-import ../../src/surveys { Summary }
+import ../../src/surveys { Prompt, Summary }
 import ./layout { Shell }
 import ./parts { StageTrack }
 import ./words { describe_survey, role_title }
 
 view HomeScreen() at "/" in Shell {
   live me = await Server.account.me()
-  live summaries = await Server.surveys.list()
+  live listed = await Server.surveys.list()
 
   <title>"Surveys"</title>
   <header>
@@ -23,9 +23,11 @@ view HomeScreen() at "/" in Shell {
       <a class="button primary" href="/new-survey"><Icon name={icons.plus}/>"New survey"</a>
     }
   </header>
-  if @summaries.is_empty() { <NoSurveys me={@me}/> }
+  if @listed.is_empty() { <NoSurveys me={@me}/> }
   <ul class="surveys">
-    for summary in @summaries { <SurveyCard summary={summary}/> }
+    for entry in @listed key entry.summary.id {
+      <SurveyCard summary={entry.summary} prompt={entry.prompt}/>
+    }
   </ul>
 }
 
@@ -51,14 +53,35 @@ view NoSurveys(me: Me) {
   }
 }
 
-view SurveyCard(summary: Summary) {
+view SurveyCard(summary: Summary, prompt: Prompt) {
+  live is_wanted = prompt is :answer or (prompt is :predict(areas_left) and areas_left > 0)
+
   <li>
-    <a class="card survey" href="/surveys/{summary.id}" aria-label="Open {summary.title}">
+    <a
+      class="card survey"
+      class.wanted={@is_wanted}
+      href="/surveys/{summary.id}"
+      aria-label="Open {summary.title}"
+    >
       <div>
         <h2>{summary.title}</h2>
         <p class="muted">{describe_survey(summary)}</p>
       </div>
       <StageTrack stage={summary.stage}/>
+      <span class="button prompt" class.primary={@is_wanted}>{prompt_text(prompt)}</span>
     </a>
   </li>
+}
+
+fn prompt_text(prompt: Prompt) -> Text {
+  match prompt {
+    :write => "Keep writing"
+    :follow => "See progress"
+    :predict(0) => "Review predictions"
+    :predict(areas_left) => "Predict {areas_left.with_noun("area", "areas")}"
+    :wait => "View"
+    :answer => "Answer now"
+    :answered => "You've answered"
+    :read => "See the results"
+  }
 }

@@ -1,0 +1,28 @@
+import test_tabs { css }
+import server/scenarios { TestClient }
+import ./account { signed_in }
+import ./main { play }
+import ./mine { new_mine, predict }
+import ./people { added }
+
+fn prompts(person: TestClient) -> List<Text> { person.open_tab("/").texts(css(".prompt")) }
+
+test "the list tells each person what there is for them to do, newest first"
+    with scenarios, test_tabs {
+  play(() => {
+    mine = new_mine()
+    (answering, predicting, _) = (mine.answering(), mine.predicting(), mine.draft())
+    (eve, (mo, _)) = (signed_in("eve"), added("mo", area_id: mine.south))
+    predict(eve, predicting, mine.south, [10, 20])
+    expect prompts(mine.olive) == ["Keep writing", "See progress", "See progress"]
+    expect mine.olive.open_tab("/").texts(css(".stages [aria-current]"))
+      == ["Draft", "Engineers predict", "Crews answer"]
+    expect prompts(eve) == ["Predict 1 area", "View"]
+    expect prompts(mo) == ["Answer now"]
+
+    mo.send(Server.replies.send(answering, mine.south, [true, true]))
+    expect prompts(mo) == ["You've answered"]
+    mine.close(answering)
+    expect prompts(mo) == ["See the results"]
+  })
+}
