@@ -1,4 +1,5 @@
 import calls { Edit, Seen }
+import csv
 import tasks
 import test_tabs { css }
 import server/scenarios { becomes_true, kill, move_clock, start }
@@ -210,5 +211,21 @@ test "a survey with no results, or with no surprises, says so" with test_tabs {
         "There are no results, since no area had the 3 replies that it needed."
       },
     ]
+  })
+}
+
+test "the spreadsheet has the ranking, and nothing of an area with too few replies" with test_tabs {
+  play(() => {
+    mine = new_mine()
+    id = mine.answering()
+    mine.crew_answers(id, mine.north, ["yyy", "yyy"])
+    mine.crew_answers(id, mine.south, ["ny", "ny", "nn"])
+    mine.close(id)
+    tab = mine.olive.open_tab("/surveys/{id}")
+    tab.click("Spreadsheet")
+    file = tab.downloads()[0]
+    expect file.name == "March.csv"
+    expect csv.rows(file.text(), ',')[1..].map(cells => cells.join(","))
+      == ["South,Dust,Is it dusty?,2,3,66.7,10,56.7", "South,Heat,Is it too hot?,0,3,0,10,-10"]
   })
 }

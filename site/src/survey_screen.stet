@@ -12,6 +12,7 @@ import ./parts { StageTrack }
 import ./prediction_forms { PredictionSheets }
 import ./progress { SurveyProgress }
 import ./results { SurveyResults }
+import ./spreadsheet
 import ./words { describe_survey }
 import ../../src/account
 import ../../src/drafts
@@ -28,6 +29,17 @@ view SurveyScreen(id: Text) at "/surveys/{id}" in Shell {
       <h1>{@summary.title}</h1>
       <p>{describe_survey(@summary)}</p>
     </hgroup>
+    if @page.body is :results(results) and not results.findings.is_empty() {
+      <button class="ghost not-printed wide-only" on.click={Window.print()}>
+        <Icon name={icons.printer}/>"Print"
+      </button>
+      <button
+        class="ghost not-printed wide-only"
+        on.click={spreadsheet.download(@summary.title, results.findings)}
+      >
+        <Icon name={icons.download}/>"Spreadsheet"
+      </button>
+    }
     if @me.allowed.has(:run_surveys) { <SurveyMenu summary={@summary}/> }
   </header>
   if @page.body is not :turn(_) | :results(_) {
@@ -72,7 +84,7 @@ view SurveyMenu(summary: Summary) {
     }
   }
 
-  <menus.Menu aria-label="More" class="ghost icon">
+  <menus.Menu aria-label="More" class="ghost icon not-printed">
     view label() { <Icon name={icons.ellipsis}/> }
     <menus.MenuItem on.click={await make_copy()}>"Copy as a new draft"</menus.MenuItem>
     if summary.stage is :draft | :predicting {
