@@ -90,3 +90,32 @@ test "a safety officer moves several miners, and nobody else, to another area"
     expect mo.send(Server.account.me()).area == "South"
   })
 }
+
+test "an officer pastes in a crew, and gets a slip for each miner who is new"
+    with scenarios, test_tabs {
+  play(() => {
+    (olive, _) = added("olive", :officer)
+    (_, south) = (olive.send(Server.areas.add("North")), olive.send(Server.areas.add("South")))
+    _ = added("41002")
+    tab = olive.open_tab("/people")
+    tab.click("Add a crew")
+    tab.type("Works in", south)
+    tab.type(css("textarea"), "41001, Mutale Banda\n41002 Lombe Phiri")
+    tab.click("Add and make slips")
+    expect tab.is_visible("Line 2 needs a mine number, a comma and a name.")
+
+    tab.type(css("textarea"), "41001, Mutale Banda\n\n41002,Lombe Phiri\n41003\tKabwe Zulu\n")
+    tab.set_network(:lost_reply(1))
+    tab.click("Add and make slips")
+    expect scenarios.becomes_true(
+      30s,
+      () => tab.texts(css(".slip strong")) == ["Mutale Banda", "Kabwe Zulu"],
+    )
+    expect tab.texts(css("dialog .alert")) == ["Lombe Phiri: Someone already signs in as 41002."]
+    for code in tab.texts(css(".slip code")) {
+      anonymous().send(Server.account.use_slip(code, "a-password"))
+    }
+
+    expect signed_in("41003").send(Server.account.me()).area == "South"
+  })
+}

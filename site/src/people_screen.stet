@@ -6,13 +6,14 @@ import widgets/toasts
 import ../../src/areas { ListedArea }
 import ../../src/people { Person, Status }
 import ../../src/roles { Role }
+import ./crew_form { NewCrewDialog }
 import ./layout { Shell }
 import ./person_forms { Choices, NewPersonDialog, PersonDialog }
-import ./slips { Slip, SlipsDialog }
+import ./slips { Batch, SlipsDialog }
 import ./words { role_title }
 import ../../src/account
 
-type Popup = closed | new_person | person(id: Text) | slips(List<Slip>)
+type Popup = closed | new_person | new_crew | person(id: Text) | slips(Batch)
 
 table status_title(status: Status) -> Str {
   :active   => "Active"
@@ -64,6 +65,9 @@ view PeopleScreen() at "/people" in Shell {
       <h1>"People"</h1>
       <p>"Each miner answers for the work area that's given here."</p>
     </hgroup>
+    if not @choices.areas.is_empty() {
+      <button on.click={@popup = :new_crew}><Icon name={icons.users}/>"Add a crew"</button>
+    }
     <button class="primary" on.click={@popup = :new_person}>
       <Icon name={icons.user_plus}/>"Add a person"
     </button>
@@ -99,18 +103,23 @@ view PeopleScreen() at "/people" in Shell {
     :closed => {}
     :new_person => <NewPersonDialog
       choices={@choices}
-      on.slip={@popup = :slips([value])}
+      on.slip={@popup = :slips(Batch { slips: [value] })}
       on.close={@popup = :closed}
     />
     :person(id) => if @everyone.first_where(it => it.id == id) is some(person) {
       <PersonDialog
         person={person}
         choices={@choices}
-        on.slip={@popup = :slips([value])}
+        on.slip={@popup = :slips(Batch { slips: [value] })}
         on.close={@popup = :closed}
       />
     }
-    :slips(slips) => <SlipsDialog slips={slips} on.close={@popup = :closed}/>
+    :new_crew => <NewCrewDialog
+      work_areas={@choices.areas}
+      on.done={@popup = :slips(value)}
+      on.close={@popup = :closed}
+    />
+    :slips(batch) => <SlipsDialog batch={batch} on.close={@popup = :closed}/>
   }
 }
 

@@ -5,17 +5,21 @@ import widgets/dialog
 
 pub data Slip { name: Text, key username: Text, code: Text }
 
+// `problems` says who wasn't added, and why.
+pub data Batch { slips: List<Slip> = [], problems: List<Text> = [] }
+
 // The server shows a code only once, so a stray click outside mustn't close this.
-pub view SlipsDialog(slips: List<Slip>, on.close) {
+pub view SlipsDialog(batch: Batch, on.close) {
   <dialog.AlertDialog aria-label="Sign-in slips" class="slips" on.close={on.close()}>
     <div class="stack">
       <hgroup class="not-printed">
-        <h2>{slips.size.with_noun("sign-in slip", "sign-in slips")}</h2>
+        <h2>{batch.slips.size.with_noun("sign-in slip", "sign-in slips")}</h2>
         <p>
           "Print or copy these now, since they aren't shown again. Hand each one over in person."
         </p>
       </hgroup>
-      for slip in slips { <SlipCard slip={slip}/> }
+      for i, problem in batch.problems key i { <p class="alert warning not-printed">{problem}</p> }
+      for slip in batch.slips { <SlipCard slip={slip}/> }
       <div class="row not-printed">
         <button class="end" on.click={Window.print()}><Icon name={icons.printer}/>"Print"</button>
         <button class="primary" on.click={on.close()}>"Done"</button>

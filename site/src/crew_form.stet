@@ -1,0 +1,84 @@
+// Adding a whole crew from a pasted list.
+import calls
+import widgets/dialog
+import ../../src/areas { ListedArea }
+import ../../src/people { Details, FullName }
+import ./slips { Batch, Slip }
+
+data Recruit { username: Text, name: FullName }
+
+pub view NewCrewDialog(work_areas: List<ListedArea>, on.done: Batch, on.close) {
+  fn add(area_id: Text, crew: Text) {
+    batch = await add_each(read_crew(crew), area_id)
+    await on.done(batch)
+  }
+
+  // Closing this part of the way through would lose the slips, so only its buttons do that.
+  <dialog.AlertDialog aria-label="Add a crew" on.close={}>
+    <form on.submit={await add(form)}>
+      <h2>"Add a crew"</h2>
+      <label>
+        "Works in"
+        <select name="area_id" required>
+          for area in work_areas { <option value={area.id}>{area.name}</option> }
+        </select>
+      </label>
+      <div>
+        <label>
+          "Miners"
+          <textarea
+            name="crew"
+            style.min-height="9rem"
+            placeholder="41001, Mutale Banda"
+            required
+          ></textarea>
+        </label>
+      </div>
+      <small class="muted">
+        "Put one on each line: their mine number, a comma and their name. You can paste two columns from a spreadsheet."
+      </small>
+      <footer>
+        <button type="button" on.click={on.close()}>"Cancel"</button>
+        <button class="primary">"Add and make slips"</button>
+      </footer>
+    </form>
+  </dialog.AlertDialog>
+}
+
+fn read_crew(text: Str) -> List<Recruit> {
+  var recruits = List<Recruit>()
+  for i, line in text.replace("\t", ",").lines() {
+    if line.is_blank() { continue }
+    (number, rest) = line.cut(',')
+    name = FullName.of((rest else "").trim())
+    (false, some(full_name)) = (number.is_blank(), name) else fail calls.invalid(
+      "Line {i + 1} needs a mine number, a comma and a name.",
+      field: "crew",
+    )
+    recruits.push(Recruit { username: number.trim(), name: full_name })
+  }
+
+  if recruits.is_empty() {
+    fail calls.invalid("List at least one miner.", field: "crew")
+  }
+
+  recruits
+}
+
+// One refusal mustn't lose the slips of those who were added before it.
+fn add_each(recruits: [Recruit], area_id: Str) -> Batch {
+  var batch = Batch {}
+  for i, recruit in recruits {
+    details = Details { name: recruit.name, role: :miner, area_id: Text(area_id) }
+    code = await Server.people.add(recruit.username, details) catch refusal {
+      batch.problems.push("{recruit.name}: {refusal.message}")
+      if refusal.kind is :invalid { continue }
+      for skipped in recruits[i + 1..] { batch.problems.push("{skipped.name} wasn't added.") }
+      break
+    }
+
+    batch.slips.push(Slip { name: recruit.name, username: recruit.username, code })
+  }
+
+  batch
+}
