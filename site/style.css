@@ -9,7 +9,6 @@
 .sign-in-again[open] { display: grid; gap: 1rem }
 .sign-in-again > .row { order: -1 }
 .sign-in-again::backdrop { background: var(--background) }
-.sign-in-page { display: grid; place-items: center; min-height: 100dvh; padding: 1rem }
 .short-form { max-width: 36rem }
 
 /* A card that says where a survey stands, with the button that moves it on. */

@@ -23,6 +23,8 @@ export query me(user: User, db: State) -> Me {
   }
 }
 
+export query is_new_site(db: State) -> Bool by anyone { db.names.size() == 0 }
+
 export mutation sign_in(edit session: Session, username: Text, password: Password) by anyone {
   safe to repeat
 

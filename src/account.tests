@@ -49,3 +49,9 @@ test "a new slip replaces a forgotten password, and works once" with scenarios, 
       and e.field == "code"
   })
 }
+
+test "the server starts with no settings, and says how to add an admin" with scenarios, test_tabs {
+  scenarios.run(main.main, () => {
+    expect open_tab("/").has_text(css("body"), "Nobody has an account yet.")
+  })
+}

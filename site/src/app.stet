@@ -2,6 +2,7 @@
 // import that file here.
 import calls { CallError }
 import site
+import ./front_door { FrontDoor }
 import ./layout { Layout }
 import ./account_screen
 import ./areas_screen
@@ -10,7 +11,7 @@ import ./people_screen
 import ./setup_forms
 import ./survey_screen
 import ./welcome_screen
-import ./sign_in { SignInForm }
+import ./sign_in { SetupHint, SignInForm }
 
 // The page's settings, which an ordinary app leaves as they are.
 const config = site.Config {}
@@ -18,15 +19,16 @@ const config = site.Config {}
 // This takes a screen's place if there's no such address, or if a query that the screen awaits is
 // refused.
 view ErrorPage(error: CallError) at else in Layout {
-  <main class="sign-in-page">
+  <FrontDoor>
     // If a session has just ended, the layout is already offering a sign-in.
     if error.kind is :signed_out and not Server.session_ended {
       <SignInForm/>
+      <SetupHint/>
     } else {
-      <div class="stack">
-        <h1>{error.message}</h1>
+      <div class="card stack sign-in">
+        <h2>{error.message}</h2>
         <a href="/">"Go to the surveys"</a>
       </div>
     }
-  </main>
+  </FrontDoor>
 }

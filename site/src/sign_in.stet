@@ -28,6 +28,16 @@ pub view SignInForm() {
   </form>
 }
 
+pub view SetupHint() {
+  live is_new = Server.account.is_new_site()
+
+  if @is_new == true {
+    <p class="alert warning sign-in">
+      "Nobody has an account yet. To add the first, start the server with ADMIN_USERNAME and ADMIN_PASSWORD set."
+    </p>
+  }
+}
+
 // For a session that ends while a screen is open. The same member signs in with no reload.
 pub view SignInAgain() {
   // Escape does nothing, since there's no screen to go back to.

@@ -1,12 +1,13 @@
 // Where someone uses the code on their slip to choose a password.
 import ../../src/account
+import ./front_door { FrontDoor }
 import ./layout { Field, Layout }
 
 view WelcomeScreen() at "/welcome" in Layout {
   var is_set = false
 
   <title>"Choose a password"</title>
-  <main class="sign-in-page">
+  <FrontDoor>
     if @is_set {
       <div class="card stack sign-in">
         <h2>"Your password is set"</h2>
@@ -44,5 +45,5 @@ view WelcomeScreen() at "/welcome" in Layout {
         <a href="/">"Back to signing in"</a>
       </form>
     }
-  </main>
+  </FrontDoor>
 }
