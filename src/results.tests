@@ -229,3 +229,15 @@ test "the spreadsheet has the ranking, and nothing of an area with too few repli
       == ["South,Dust,Is it dusty?,2,3,66.7,10,56.7", "South,Heat,Is it too hot?,0,3,0,10,-10"]
   })
 }
+
+test "a miner whose area was left out is told so" with test_tabs {
+  play(() => {
+    mine = new_mine()
+    id = mine.answering()
+    mine.crew_answers(id, mine.south, ["yy", "yy", "yy"])
+    mine.close(id)
+    tab = added("mo", area_id: mine.north).0.open_tab("/surveys/{id}")
+    expect tab.has_text(css(".alert"), "North, where you work, isn't in these results.")
+      and not tab.is_visible("My area")
+  })
+}

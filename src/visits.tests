@@ -66,9 +66,9 @@ test "an engineer takes on a visit and records it, and a miner reads that" with 
     tab.click("Save note")
     expect tab.texts(css(".place .badge")) == ["Not visited yet", "Visited"]
 
-    phone = added("mo").0.open_tab("/surveys/{id}")
-    expect phone.texts(css("[aria-label=North] .note > *"))
-      == ["The cooler was off.", "eve · Mar 1, 2027"]
-    expect phone.count(css(".place button")) == 0
+    phone = added("mo", area_id: mine.north).0.open_tab("/surveys/{id}")
+    expect phone.texts(css(".note > *")) == ["The cooler was off.", "eve · Mar 1, 2027"]
+    phone.click("Places to visit")
+    expect phone.count(css(".place")) == 2 and phone.count(css(".place button")) == 0
   })
 }

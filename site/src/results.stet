@@ -2,11 +2,12 @@
 import widgets/tabs
 import ../../share/figures { points }
 import ../../src/ranking { Finding }
-import ../../src/results { Results }
+import ../../src/results { Place, Results }
 import ./findings_table { FindingsTable }
 import ./gap_chart { FindingRow, Legend }
 import ./parts { QuestionText, TopicTag }
 import ./places { Places }
+import ./visit { VisitLog, VisitStatus }
 
 table Tab   | title: Str {
   own_area  | "My area"
@@ -27,6 +28,11 @@ pub view SurveyResults(id: Str, results: Results, surveyed_areas: Int, own_area:
       "There are no results, since no area had the {results.min_replies} replies that it needed."
     </p>
   } else {
+    if own_area is some(area) and @own_findings.is_empty() {
+      <p class="alert">
+        "{area}, where you work, isn't in these results. Either it wasn't asked, or too few replied to keep their answers private."
+      </p>
+    }
     <Headlines results={results} surveyed_areas={surveyed_areas}/>
     <tabs.Tabs
       id="results"
@@ -40,7 +46,12 @@ pub view SurveyResults(id: Str, results: Results, surveyed_areas: Int, own_area:
     <tabs.Panel id="results" class="stack">
       <Legend/>
       match @shown {
-        :own_area => <OwnArea area={own_area else ""} findings={@own_findings}/>
+        :own_area => <OwnArea
+          id={id}
+          area={own_area else ""}
+          findings={@own_findings}
+          place={results.places.first_where(it => it.area == own_area)}
+        />
         :places => <Places id={id} results={results}/>
         :questions => <ByQuestion results={results}/>
         :ranking => <FindingsTable findings={results.findings}/>
@@ -72,9 +83,14 @@ view Headlines(results: Results, surveyed_areas: Int) {
   </dl>
 }
 
-view OwnArea(area: Str, findings: List<Finding>) {
+// `place` is none unless the area is on the list to visit.
+view OwnArea(id: Str, area: Str, findings: List<Finding>, place: Place?) {
   <article class="card">
-    <h2>{area}</h2>
+    <div class="row">
+      <h2>{area}</h2>
+      if place is some(listed) { <VisitStatus visit={listed.visit}/> }
+    </div>
+    if place is some(listed) { <VisitLog id={id} place={listed}/> }
     <ol class="findings">
       for finding in findings key finding.question_id {
         <FindingRow finding={finding}>
