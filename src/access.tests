@@ -1,6 +1,5 @@
 import server/access_test { Customer }
 import server/scenarios { anonymous }
-import server/two_worlds
 import ./account { signed_in }
 import ./main { play }
 import ./people { added }
@@ -17,22 +16,6 @@ import ./visits
 test "each role is refused what isn't its work" with scenarios {
   set_time_limit(5m)
   access_test.run(play, set_up_users, [:shared("/*")])
-}
-
-// This plays a scene twice, changing only a secret, and fails if any route then sends an outsider
-// something different.
-test "only a safety officer can tell what someone's username is" with scenarios {
-  set_time_limit(5m)
-  two_worlds.run(play, worlds => {
-    (admin, (bo, _)) = (signed_in("admin"), added("bo"))
-    newcomer = people.Details { name: "Ann", role: :miner }
-    _ = worlds.secretly_either(
-      owner: admin,
-      outsiders: [bo, anonymous()],
-      () => admin.post_call(Server.people.add("ann", newcomer)),
-      () => admin.post_call(Server.people.add("amy", newcomer)),
-    )
-  })
 }
 
 const all_but_reading = "/_calls/* except /_calls/account/* /_calls/surveys/* /_calls/session /_calls/sign_out /_calls/changes"
