@@ -133,6 +133,10 @@ fn post(edit db: State, miner_id: Str, area_id: Text?) {
 // For someone who has lost their slip or their password. The old one stops working.
 export mutation new_slip(staff: Staff, edit _db: State, edit tx: Tx, id: Text) -> ShownOnce {
   member = access.member_to_manage(staff, tx, id)
+  if member.disabled {
+    fail calls.invalid("That account is disabled. Enable it first.")
+  }
+
   permission = members.as_staff(staff)
   if not member.invited {
     members.set_password(edit tx, id, members.no_password(), permission, database)

@@ -119,3 +119,13 @@ test "an officer pastes in a crew, and gets a slip for each miner who is new"
     expect signed_in("41003").send(Server.account.me()).area == "South"
   })
 }
+
+test "a disabled account gets no slip, and one that has been used isn't deleted" with scenarios {
+  play(() => {
+    (admin, (_, id)) = (signed_in("admin"), added("mo"))
+    admin.send(Server.people.set_disabled(id, true))
+    expect admin.send(Server.people.new_slip(id)) fails e
+      and e.message == "That account is disabled. Enable it first."
+    expect admin.send(Server.people.withdraw(id)) fails e and e.code == "in_use"
+  })
+}

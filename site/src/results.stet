@@ -84,7 +84,7 @@ view Headlines(results: Results, surveyed_areas: Int) {
 }
 
 // `place` is none unless the area is on the list to visit.
-view OwnArea(id: Str, area: Str, findings: List<Finding>, place: Place?) {
+view OwnArea(id: Str, area: Str, findings: List<Finding>, place: read Place?) {
   <article class="card">
     <div class="row">
       <h2>{area}</h2>
