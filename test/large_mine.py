@@ -1,0 +1,148 @@
+#!/usr/bin/env python3
+"""Runs a large mine's survey through the built server, which is killed before the results are read.
+
+The ranking is compared with one that's worked out here, in exact fractions.
+"""
+import json
+import os
+import random
+import statistics
+import subprocess
+import time
+import urllib.error
+import urllib.request
+import uuid
+from datetime import date, timedelta
+from fractions import Fraction
+from math import floor
+
+AREAS, QUESTIONS, ENGINEERS, MIN_REPLIES = 40, 40, 4, 5
+PASSWORD = "a-long-password"
+URL = os.environ["URL"]
+rng = random.Random(1)
+
+
+class Client:
+    cookie = ""
+
+    def call(self, export, /, **arguments):
+        headers = {
+            "content-type": "application/json",
+            "cookie": self.cookie,
+            "idempotency-key": str(uuid.uuid4()),
+            "origin": URL,
+        }
+        request = urllib.request.Request(
+            f"{URL}/_calls/{export}", json.dumps(arguments).encode(), headers
+        )
+        try:
+            with urllib.request.urlopen(request, timeout=30) as reply:
+                self.cookie = reply.headers.get("set-cookie", self.cookie).split(";")[0]
+                return json.loads(reply.read() or "null")
+        except urllib.error.HTTPError as refusal:
+            raise SystemExit(f"{export}: {refusal.code} {refusal.read().decode()}")
+
+
+def start_server():
+    settings = {"ADMIN_USERNAME": "admin", "ADMIN_PASSWORD": PASSWORD, "DATA": "data"}
+    server = subprocess.Popen(
+        [os.environ["PROGRAM"]], env=os.environ | settings, stderr=subprocess.DEVNULL
+    )
+    for _ in range(300):
+        try:
+            urllib.request.urlopen(f"{URL}/healthz", timeout=1)
+            return server
+        except OSError:
+            time.sleep(0.1)
+    server.kill()
+    raise SystemExit("the server didn't start")
+
+
+def signed_in(username):
+    client = Client()
+    client.call("account/sign_in", username=username, password=PASSWORD)
+    return client
+
+
+def hire(admin, username, **details):
+    code = admin.call("people/add", username=username, details={"name": username, **details})
+    Client().call("account/use_slip", code=code, password=PASSWORD)
+    return signed_in(username)
+
+
+def write_survey(admin):
+    areas = [admin.call("areas/add", name=f"Level {number}") for number in range(AREAS)]
+    setup = {"title": "Whole mine", "area_ids": areas, "min_replies": MIN_REPLIES}
+    survey = admin.call("drafts/create", setup=setup)
+    for number in range(QUESTIONS):
+        wording = {"topic": rng.choice(["heat", "dust", "airflow"]), "text": f"Trouble {number}?"}
+        admin.call("drafts/add_question", id=survey, wording=wording)
+    plan = admin.call("surveys/one", id=survey)["body"]["editor"]["plan"]
+    admin.call("stages/ask_engineers", id=survey, seen=plan)
+    return survey, areas, [question["id"] for question in plan["questions"]]
+
+
+def predict(engineer, survey, area, questions):
+    percents = [rng.randint(0, 100) for _ in questions]
+    was = [{"question_id": question, "percent": None} for question in questions]
+    now = [guess | {"percent": percent} for guess, percent in zip(was, percents)]
+    engineer.call("predictions/save", id=survey, area_id=area, change={"was": was, "now": now})
+    return percents
+
+
+def reply(miner, survey, area):
+    answers = [rng.random() < 0.4 for _ in range(QUESTIONS)]
+    miner.call("replies/send", id=survey, area_id=area, answers=answers)
+    return answers
+
+
+def run_survey(admin):
+    """Returns the survey's id, and each surprise that it should show, in tenths of a point."""
+    survey, areas, questions = write_survey(admin)
+    engineers = [hire(admin, f"engineer-{n}", role="engineer") for n in range(ENGINEERS)]
+    predictions = {
+        area: [predict(it, survey, area, questions) for it in engineers[: 1 + n % ENGINEERS]]
+        for n, area in enumerate(areas)
+    }
+    admin.call("stages/ask_crews", id=survey, last_day=str(date.today() + timedelta(days=3)))
+
+    surprises = {}
+    for n, area in enumerate(areas):
+        crew = [hire(admin, f"{n}-{seat}", role="miner", area_id=area) for seat in range(3 + n % 7)]
+        replies = [reply(miner, survey, area) for miner in crew]
+        if len(replies) < MIN_REPLIES:
+            continue
+        for i, question in enumerate(questions):
+            reported = Fraction(100 * sum(answers[i] for answers in replies), len(replies))
+            predicted = statistics.median(Fraction(percents[i]) for percents in predictions[area])
+            surprises[area, question] = floor(10 * (reported - predicted) + Fraction(1, 2))
+
+    admin.call("stages/close", seen=admin.call("surveys/one", id=survey)["summary"])
+    return survey, surprises
+
+
+def check_results(admin, survey, surprises):
+    started = time.monotonic()
+    results = admin.call("surveys/one", id=survey)["body"]["results"]
+    print(f"{len(surprises)} findings in {time.monotonic() - started:.2f} s")
+    findings = results["findings"]
+    assert {(it["area_id"], it["question_id"]): it["surprise"] for it in findings} == surprises
+    assert [it["surprise"] for it in findings] == sorted(surprises.values(), reverse=True)
+
+    worst = {}
+    for (area, _), surprise in surprises.items():
+        worst[area] = max(surprise, worst.get(area, 0))
+    expected = sorted((surprise for surprise in worst.values() if surprise > 0), reverse=True)
+    assert [worst[place["area_id"]] for place in results["places"]] == expected
+
+
+server = start_server()
+try:
+    survey, surprises = run_survey(signed_in("admin"))
+    server.kill()
+    server.wait()
+    server = start_server()
+    check_results(signed_in("admin"), survey, surprises)
+finally:
+    server.kill()
+    server.wait()
