@@ -9,6 +9,7 @@
 .sign-in-again[open] { display: grid; gap: 1rem }
 .sign-in-again > .row { order: -1 }
 .sign-in-again::backdrop { background: var(--background) }
+.card:not(form) h2 { margin-block: 0 }
 .short-form { max-width: 36rem }
 
 /* A card that says where a survey stands, with the button that moves it on. */
@@ -17,8 +18,8 @@
   flex-wrap: wrap;
   align-items: center;
   gap: 1rem 2rem;
-  border-color: color-mix(in srgb, var(--primary) 25%, var(--card));
-  background: color-mix(in srgb, var(--primary) 7%, var(--card));
+  border-color: light-dark(#e9d6b8, #4a3826);
+  background: light-dark(#fbf3e4, #282017);
 }
 
 .next-step > :first-child { display: grid; flex: 1 1 20rem; gap: .25rem }

@@ -111,12 +111,28 @@ test "an officer pastes in a crew, and gets a slip for each miner who is new"
       30s,
       () => tab.texts(css(".slip strong")) == ["Mutale Banda", "Kabwe Zulu"],
     )
+    expect not tab.has_text(css("body"), "may not have been saved")
     expect tab.texts(css("dialog .alert")) == ["Lombe Phiri: Someone already signs in as 41002."]
     for code in tab.texts(css(".slip code")) {
       anonymous().send(Server.account.use_slip(code, "a-password"))
     }
 
     expect signed_in("41003").send(Server.account.me()).area == "South"
+  })
+}
+
+test "a miner who is listed twice is added once, and the rest of the crew still get slips"
+    with scenarios, test_tabs {
+  play(() => {
+    admin = signed_in("admin")
+    north = admin.send(Server.areas.add("North"))
+    tab = admin.open_tab("/people")
+    tab.click("Add a crew")
+    tab.type("Works in", north)
+    tab.type(css("textarea"), "1, Mutale\n1, Mutale again\n2, Kabwe")
+    tab.click("Add and make slips")
+    expect tab.texts(css(".slip strong")) == ["Mutale", "Kabwe"]
+    expect tab.texts(css("dialog .alert")) == ["Mutale again: Someone already signs in as 1."]
   })
 }
 

@@ -129,7 +129,7 @@ test "an engineer who is still typing when the crews are asked keeps what they h
     office.click("Change the last day")
     office.type("Last day to answer", "2027-03-12")
     office.click("Save")
-    expect office.has_text(css("hgroup"), "Open until the end of Mar 12, 2027")
+    expect office.has_text(css("hgroup"), "Last day Mar 12, 2027")
   })
 }
 

@@ -56,11 +56,13 @@ pub ReceiptIndexes is store.Indexes<(Text, Text), Receipt> {
 }
 
 pub type State {
-  pub names: store.Table<Text, FullName> = store.Table(),                           // by user id
-  pub areas: store.Table<Text, Area, store.InMemory, AreaIndexes> = store.Table(),  // by id
-  // by miner
+  // By user id.
+  pub names: store.Table<Text, FullName> = store.Table(),
   pub postings: store.Table<Text, Posting, store.InMemory, PostingIndexes> = store.Table(),
-  pub surveys: store.Table<Text, Survey, store.InMemory, SurveyIndexes> = store.Table(),  // by id
+
+  // By their own ids.
+  pub areas: store.Table<Text, Area, store.InMemory, AreaIndexes> = store.Table(),
+  pub surveys: store.Table<Text, Survey, store.InMemory, SurveyIndexes> = store.Table(),
 
   // By survey, area and engineer. Each is owned by its engineer.
   pub predictions: store.Table<(Text, Text, Text), Private<Prediction>> = store.Table(),
@@ -99,7 +101,7 @@ pub State is saved_state.Stored {
   keeps_jobs = true
   staff_role = Role.officer.rank()  // The lowest rank for an export that takes `Staff`.
 
-  // This runs after every change, whichever mutation, job or sign-up made it. If a rule is broken,
+  // This runs after every change, whichever mutation or job made it. If a rule is broken,
   // nothing is saved. `stet prove` also shows that no mutation can break one.
   fn rules(before: State, after: State, edit tx: saved_state.Tx) {
     // A new table won't compile until it's listed here. Give it a rule in rules.stet.

@@ -7,22 +7,31 @@ import ./slips { Batch, Slip }
 
 data Recruit { username: Text, name: FullName }
 
-pub view NewCrewDialog(work_areas: List<ListedArea>, on.done: Batch, on.close) {
-  fn add(area_id: Text, crew: Text) {
-    batch = await add_each(read_crew(crew), area_id)
-    await on.done(batch)
-  }
-
+pub view NewCrewDialog(
+  work_areas: List<ListedArea>,
+  usernames: List<Text>,
+  on.done: Batch,
+  on.close,
+) {
   // Closing this part of the way through would lose the slips, so only its buttons do that.
   <dialog.AlertDialog aria-label="Add a crew" on.close={}>
-    <form on.submit={await add(form)}>
+    <form
+      on.submit={
+        batch = await add_crew(usernames, form)
+        form.reset()
+        await on.done(batch)
+      }
+    >
       <h2>"Add a crew"</h2>
-      <label>
-        "Works in"
-        <select name="area_id" required>
-          for area in work_areas { <option value={area.id}>{area.name}</option> }
-        </select>
-      </label>
+      <div>
+        <label>
+          "Works in"
+          <select name="area_id" required>
+            <option value="">"Choose an area"</option>
+            for area in work_areas { <option value={area.id}>{area.name}</option> }
+          </select>
+        </label>
+      </div>
       <div>
         <label>
           "Miners"
@@ -66,10 +75,16 @@ fn read_crew(text: Str) -> List<Recruit> {
 }
 
 // One refusal mustn't lose the slips of those who were added before it.
-fn add_each(recruits: [Recruit], area_id: Str) -> Batch {
+fn add_crew(usernames: [Text], area_id: Text, crew: Text) -> Batch {
+  recruits = read_crew(crew)
   var batch = Batch {}
   for i, recruit in recruits {
-    details = Details { name: recruit.name, role: :miner, area_id: Text(area_id) }
+    if usernames.has(recruit.username) {
+      batch.problems.push("{recruit.name}: Someone already signs in as {recruit.username}.")
+      continue
+    }
+
+    details = Details { name: recruit.name, role: :miner, area_id: area_id }
     code = await Server.people.add(recruit.username, details) catch refusal {
       batch.problems.push("{recruit.name}: {refusal.message}")
       if refusal.kind is :invalid { continue }

@@ -11,7 +11,7 @@
 }
 
 .pitch > :global(svg) { width: 3rem; height: 3rem; color: #ff9a62 }
-.pitch h1 { font-size: clamp(1.75rem, 4vw, 3rem); line-height: 1.1 }
+.pitch h1 { font-size: clamp(1.75rem, 4vw, 3rem); line-height: 1.1; margin: 0 }
 .pitch p { max-width: 28rem; font-size: 1.15rem }
 
 figure { max-width: 28rem; margin: 2rem 0 0 }

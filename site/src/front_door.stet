@@ -4,7 +4,7 @@ import icons { Icon }
 pub view FrontDoor(children: view()) {
   <main class="front-door">
     <div class="pitch dark">
-      <Icon name={icons.fan}/>
+      <Icon name={icons.hard_hat}/>
       <h1>"Guess what the crews say"</h1>
       <p>"The engineers predict. The crews answer. The gap shows where to look underground."</p>
       <Example/>

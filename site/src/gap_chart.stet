@@ -24,6 +24,7 @@ pub view Legend() {
     <span><span class="ring"></span>"Engineers' median prediction"</span>
     <span class="worse"><span class="dot"></span>"Crew said yes, more than predicted"</span>
     <span><span class="dot"></span>"As predicted, or less"</span>
+    <span>"The surprise is the crew's figure minus the prediction."</span>
   </p>
 }
 

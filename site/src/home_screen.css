@@ -3,7 +3,7 @@
 
 .survey {
   display: grid;
-  grid-template-columns: minmax(0, 1fr) 28rem 10rem;
+  grid-template-columns: minmax(0, 1fr) 30rem 10rem;
   align-items: center;
   gap: 1rem 2rem;
   color: inherit;
@@ -11,7 +11,7 @@
 }
 
 .survey:hover, .wanted { border-color: var(--primary) }
-.survey > * { margin: 0 }
+.survey > :global(*) { margin: 0 }
 .survey h2 { overflow-wrap: anywhere }
 .survey p { margin-top: .2rem }
 .prompt { width: 100% }

@@ -30,7 +30,7 @@ pub view Shell(children: view()) in Layout {
 
   <div class="shell">
     <header class="dark">
-      <a class="brand" href="/"><Icon name={icons.fan}/>"Crews Say"</a>
+      <a class="brand" href="/"><Icon name={icons.hard_hat}/>"Crews Say"</a>
       <nav>
         <a href="/" aria-current={if @section == "surveys" { "page" }}>
           <Icon name={icons.clipboard_list}/>"Surveys"

@@ -116,6 +116,7 @@ view PeopleScreen() at "/people" in Shell {
     }
     :new_crew => <NewCrewDialog
       work_areas={@choices.areas}
+      usernames={@everyone.map(person => copy person.username)}
       on.done={@popup = :slips(value)}
       on.close={@popup = :closed}
     />

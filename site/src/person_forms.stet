@@ -14,18 +14,14 @@ pub data Choices { areas: List<ListedArea>, may_give_roles: Bool }
 pub view NewPersonDialog(choices: Choices, on.slip: Slip, on.close) {
   var draft = Draft<Details>.blank().preset((edit new) => new.role.set(:miner))
 
-  fn add(username: Text, details: Details) {
-    code = await Server.people.add(username, details)
-    await on.slip(Slip { name: details.name, username: username.trim(), code })
-  }
-
   <dialog.Dialog aria-label="Add a person" on.close={on.close()}>
     <form
       edits={edit @draft}
       key={1}
       on.submit={
-        await add(form)
+        slip = await add_person(form)
         form.reset()
+        await on.slip(slip)
       }
     >
       <h2>"Add a person"</h2>
@@ -37,6 +33,11 @@ pub view NewPersonDialog(choices: Choices, on.slip: Slip, on.close) {
       </footer>
     </form>
   </dialog.Dialog>
+}
+
+fn add_person(username: Text, details: Details) -> Slip {
+  code = await Server.people.add(username, details)
+  Slip { name: details.name, username: username.trim(), code }
 }
 
 pub view PersonDialog(person: Person, choices: Choices, on.slip: Slip, on.close) {

@@ -12,6 +12,7 @@
 }
 
 .guess .input input { text-align: end }
+.guess > :global(.field-error) { grid-column: 1 / -1; text-align: end }
 .guess .unset { opacity: .45 }
 
 @media (max-width: 60rem) {

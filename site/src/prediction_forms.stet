@@ -28,7 +28,7 @@ pub view PredictionSheets(id: Str, sheets: List<Sheet>, is_locked: Bool) {
       } else {
         <h2>"What percentage of each crew will say yes?"</h2>
         <p>
-          "You've predicted {@saved_count} of {sheets.size.with_noun("area", "areas")}. Nobody else is shown your figures, only the median. You can change them until the crews are asked."
+          "You've predicted {@saved_count} of {sheets.size.with_noun("area", "areas")}. The results show the median of all the engineers' figures. You can change yours until the crews are asked."
         </p>
       }
     </div>
@@ -124,9 +124,9 @@ view GuessField(question: Question, area: Str, edit percent: Draft<Percent?>) {
       value={Int(@given else 0)}
       on.input={@percent.set(Percent.of(value))}
     />
-    <div class="input">
+    <label class="input">
       <input inputmode="numeric" aria-label={@label} value={edit @percent} required/>
       <span>"%"</span>
-    </div>
+    </label>
   </div>
 }

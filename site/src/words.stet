@@ -31,7 +31,7 @@ pub fn describe_survey(summary: Summary) -> Text {
   questions = summary.question_count.with_noun("question", "questions")
   size = "{questions} in {summary.area_count.with_noun("work area", "work areas")}"
   match summary.stage {
-    :answering(last_day) => "{size} · Open until the end of {locale.date(last_day)}"
+    :answering(last_day) => "{size} · Last day {locale.date(last_day)}"
     :closed(day) => "{size} · Closed {locale.date(day)}"
     else => size
   }
