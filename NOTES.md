@@ -31,7 +31,7 @@ Each account has one role. Nobody can create their own, and a visitor can only s
 ### Predictions
 5. Only an engineer predicts, and only in their own name.
 6. Predictions lock before any crew answers, and so before any result is shown. After that, nobody adds, changes or removes one.
-7. Nobody is shown another person's prediction. Results have only the median, which is one engineer's own figure if nobody else predicted that area.
+7. Nobody is shown another person's prediction. Results have only the median, though that gives a figure away if only one or two predicted an area.
 
 ### Answers
 8. Only a miner answers, only for the area where they work, and only while the crews are being asked.
@@ -44,3 +44,24 @@ Each account has one role. Nobody can create their own, and a visitor can only s
 13. An area with too few replies is left out of every result: the rankings, the totals, the visits and the spreadsheet.
 14. A surprise is the percentage of an area's replies that said yes, minus the engineers' median prediction. The biggest comes first.
 15. The places to visit are the areas that have a surprise above zero.
+
+### Visits
+16. Only an engineer takes on a visit or records one, and only for a place on the list. One engineer has a visit at a time.
+17. A note about a visit is in its author's name, and is never changed or removed.
+
+## Other rules
+- Figures are worked out, shown and ranked to a tenth of a percent. Of two equal surprises, the one that more of its crew reported comes first.
+- A survey has up to 40 questions, in order of topic, and none twice. Each is asked in all of the survey's areas, unless it's limited to some.
+- A draft can't go to the engineers while one of its areas has no question, or has been retired.
+- An engineer may skip an area, but has to give a whole percentage for every question of one that they predict.
+- The crews can't be asked until every area has at least one prediction.
+- A miner has to answer every question that their area is asked.
+- A survey's last day is within a year, and ends at midnight in Zambia. An officer can move it, or close the survey sooner.
+- While a survey is under way, officers see which engineers have predicted each area, and how many miners have replied there.
+- The results say how many areas were left out, and don't name them. A miner is told if theirs isn't there.
+- A reply stays with the area where the miner worked when they sent it. "My area" in the results is where they work now.
+- To change a survey that has left the draft, copy it as a new one.
+- Recording a visit releases it, so that someone can go again. Its engineer or an officer can also release it.
+- A work area is retired and never removed, and only once nobody works there. Renaming one renames it in past surveys too.
+- A slip works once, within a week. A new one ends the old slip, the old password and any sessions.
+- A miner who is disabled, or given another role, loses their work area. Only an account that has never been used can be deleted, and nobody can change their own.
