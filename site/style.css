@@ -18,8 +18,8 @@
   flex-wrap: wrap;
   align-items: center;
   gap: 1rem 2rem;
-  border-color: light-dark(#e9d6b8, #4a3826);
-  background: light-dark(#fbf3e4, #282017);
+  border-color: color-mix(in srgb, #d9982b 35%, var(--card));
+  background: color-mix(in srgb, #d9982b 12%, var(--card));
 }
 
 .next-step > :first-child { display: grid; flex: 1 1 20rem; gap: .25rem }
