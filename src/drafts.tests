@@ -75,6 +75,22 @@ test "taking an area out never widens a question to the other areas" {
   })
 }
 
+test "taking an area out of a survey takes it out of its questions too" {
+  play(() => {
+    mine = new_mine()
+    (id, east) = (mine.draft(), mine.olive.send(Server.areas.add("East")))
+    two_areas = mine.saved_draft(id).setup
+    three_areas = Setup { ..two_areas, area_ids: [mine.north, mine.south, east] }
+    _ = mine.olive.send(Server.drafts.update_setup(id, Edit.of(two_areas, three_areas)))
+    wording = Wording { topic: :airflow, text: "Is it still?", only_in: [east, mine.south] }
+    mine.olive.send(Server.drafts.add_question(id, wording))
+    _ = mine.olive.send(Server.drafts.update_setup(id, Edit.of(three_areas, two_areas)))
+    expect mine.saved_draft(id).questions[3].wording.only_in == [mine.south]
+    expect mine.olive.send(Server.drafts.add_question(id, wording)) fails e
+      and e.message == "One of those work areas isn't in this survey."
+  })
+}
+
 test "a question that another officer has reworded isn't removed or overwritten unread" {
   play(() => {
     mine = new_mine()

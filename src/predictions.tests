@@ -95,8 +95,10 @@ test "an engineer predicts area by area, and the officer sees who has" with test
     office.click("Ask the engineers")
     office.click("Ask them")
 
+    _ = added("mo", area_id: mine.north)
     tab = eve.open_tab("/")
     tab.click("Open March")
+    expect tab.is_visible("A crew of 1")
     tab.type("North: Is it too hot?", "10")
     tab.type("Slider for North: Is it dusty?", "35")
     tab.type("North: Is the fan off?", "101")

@@ -142,6 +142,7 @@ test "a miner answers once, whatever the network does, and the officer sees only
     tab = mo.open_tab("/")
     tab.click("Open March")
     expect tab.texts(css(".yes-or-no p")) == ["Is it too hot?", "Is it dusty?"]
+    expect tab.has_text(css(".next-step"), "only if at least 3 of you reply")
     tab.click("No: Is it dusty?")
     expect tab.is_disabled("Send my answers")
     tab.click("Yes: Is it too hot?")
@@ -154,6 +155,8 @@ test "a miner answers once, whatever the network does, and the officer sees only
     expect office.texts(css(".progress small"))
       == ["0 replies from a crew of 0", "1 reply from a crew of 2"]
     expect office.texts(css(".progress .badge")) == ["Needs 3 more", "Needs 2 more"]
+    expect office.attribute(css("li:last-child progress"), "max") == "3"
+    expect office.attribute(css("li:last-child progress"), "value") == "1"
     expect office.has_text(css(".next-step"), "Areas with enough replies: 0 of 2.")
   })
 }

@@ -10,6 +10,7 @@ import ./people { added }
 import ./stages
 import ./surveys
 import ./replies
+import ./drafts
 
 with scenarios
 
@@ -185,6 +186,7 @@ test "what a miner presses is what's counted, and they see their own area's resu
 
     office = mine.olive.open_tab("/surveys/{id}")
     expect office.texts(css(".progress .badge")) == ["Needs 2 more", "Enough"]
+    expect office.has_text(css(".next-step"), "Areas with enough replies: 1 of 2.")
     office.click("Close and show results")
     expect office.has_text(css("dialog"), "With too few replies, North will be left out.")
     office.click("Close it")
@@ -239,5 +241,27 @@ test "a miner whose area was left out is told so" with test_tabs {
     tab = added("mo", area_id: mine.north).0.open_tab("/surveys/{id}")
     expect tab.has_text(css(".alert"), "North, where you work, isn't in these results.")
       and not tab.is_visible("My area")
+  })
+}
+
+test "a place shows its three biggest surprises, and folds the rest away" with test_tabs {
+  play(() => {
+    mine = new_mine()
+    (id, (eve, _)) = (mine.draft(), added("eve", :engineer))
+    mine.olive.send(Server.drafts.add_question(id, survey.Wording {
+      topic: :airflow,
+      text: "Is it still?",
+    }))
+
+    mine.olive.send(Server.stages.ask_engineers(id, Seen.of(mine.saved_draft(id))))
+    predict(eve, id, mine.north, [40, 10, 30, 20])
+    predict(eve, id, mine.south, [0, 0, 0])
+    mine.olive.send(Server.stages.ask_crews(id, friday))
+    mine.crew_answers(id, mine.north, ["yyyy", "yyyy", "yyyy"])
+    mine.close(id)
+    tab = eve.open_tab("/surveys/{id}")
+    expect tab.texts(css(".surprise")) == ["+90", "+80", "+70"]
+    tab.click("1 smaller surprise")
+    expect tab.texts(css(".surprise")) == ["+90", "+80", "+70", "+60"]
   })
 }
