@@ -41,7 +41,7 @@ Of the arithmetic (src/ranking.stet):
 ## What it doesn't protect against
 - **Whoever hands out a slip could use it.** A safety officer could sign in as a miner or make miners up, and an admin could do so for anyone. That never shows a miner's answers, but with made-up replies an officer could work out a real one from the totals.
 - **Whoever runs the server could work out an answer.** The tables hold only totals, but the log on disk records each change and who made it. So the app tells miners that their answers are never shown, and not that they're anonymous. Have someone outside their line of command keep the server and its backups.
-- **Totals say something.** If a crew all answer alike, or all but one compare notes, the result gives the rest away. If only one or two engineers predict an area, so does the median.
+- **Totals say something.** If a crew all answer alike, or all but one compare notes, the result gives the rest away. If only one or two engineers predict an area, so does the median. An area's count of replies can show that all of its crew have replied.
 
 ## The code
 Start with src/state.stet, which has the data, and src/rules.stet. src/access.stet says who may see and do what. Most other files in src/ export what the screens in site/src/ call, and have their tests beside them.
