@@ -15,7 +15,7 @@ view HomeScreen() at "/" in Shell {
     <hgroup>
       <h1>"Ventilation surveys"</h1>
       <p>
-        "{@me.name} · {role_title(@me.role)}"
+        "Signed in as {@me.name} · {role_title(@me.role)}"
         if @me.area is some(area) { " · {area}" }
       </p>
     </hgroup>
