@@ -51,13 +51,19 @@ pub fn median(percents: [Percent]) -> Tenths {
   5 * (Int(sorted[(sorted.size - 1) / 2]) + sorted[sorted.size / 2])
 }
 
-spec fn is_ranked(findings: [Finding]) -> Bool {
+// Of two equal surprises, the one that more of its crew reported comes first.
+pub spec fn may_come_before(first: Finding, second: Finding) -> Bool {
+  first.surprise > second.surprise
+    or (first.surprise == second.surprise and first.reported >= second.reported)
+}
+
+pub spec fn is_ranked(findings: [Finding]) -> Bool {
   every i in 0..findings.size {
-    every j in i..findings.size { findings[i].surprise >= findings[j].surprise }
+    every j in i..findings.size { may_come_before(findings[i], findings[j]) }
   }
 }
 
-// Of two equal surprises, the one that more of its crew reported comes first.
+// Findings that tie in both figures keep their order.
 pub fn rank(findings: [Finding]) -> List<Finding> {
   claim is_permutation(result, findings) and is_ranked(result)
 
@@ -77,7 +83,7 @@ pub fn worst_of_each(ranked: [Finding], grouping: Grouping) -> List<Finding> {
   claim every worst in result { ranked.has(worst) }
   claim every finding in ranked {
     any worst in result {
-      worst.group(grouping) == finding.group(grouping) and worst.surprise >= finding.surprise
+      worst.group(grouping) == finding.group(grouping) and may_come_before(worst, finding)
     }
   }
 
@@ -105,9 +111,13 @@ pub fn places_to_visit(ranked: [Finding]) -> List<Finding> {
   claim every finding in ranked {
     if finding.surprise > 0 {
       any place in result {
-        place.area_id == finding.area_id and place.surprise >= finding.surprise
+        place.area_id == finding.area_id and may_come_before(place, finding)
       }
     }
+  }
+
+  claim every i in 0..result.size {
+    every j in 0..i { result[i].area_id != result[j].area_id }
   }
 
   worst_of_each(ranked, :by_area).filter(worst => worst.surprise > 0)

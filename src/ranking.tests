@@ -43,3 +43,9 @@ test "surprises are ranked by their sign too, and ties by how much trouble was r
   expect names(worst_of_each(ranked, :by_question)) == ["east dust", "south heat"]
   expect places_to_visit(rank([])).is_empty()
 }
+
+test "findings that tie in both figures keep their order" {
+  tied = ["west", "east", "north"].map(area => finding(area, "heat", 500, 200))
+  expect names(rank(tied)) == ["west heat", "east heat", "north heat"]
+  expect names(places_to_visit(rank(tied))) == ["west heat", "east heat", "north heat"]
+}
