@@ -4,6 +4,7 @@ import calls
 import server/backend { Staff, Tx, User }
 import server/members { Member }
 import server/private_rows { Private }
+import ./facts
 import ./ranking { Tenths }
 import ./roles { Role }
 import ./state { State }
@@ -120,6 +121,7 @@ pub fn has_replied(db: State, user: User, survey_id: Str) -> Bool {
 // This looks inside a tally, but returns nothing of it.
 pub fn add_to_tally(edit db: State, survey_id: Str, area_id: Str, answers: [Bool]) {
   claim identical(db, State { ..old db, tallies: db.tallies })
+  claim facts.adds_reply(old db, db, survey_id, area_id, answers)
 
   stored = db.tallies.get((survey_id, area_id)) else Private(area_id, tally.empty(answers.size))
   so_far = stored.read(private_rows.read_as(area_id)) else panic("a tally is owned by its area")

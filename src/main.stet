@@ -14,6 +14,8 @@ import server/private_rows
 import server/saved_state
 import ./access
 import ./people
+import ./predictions
+import ./replies
 import ./routes
 import ./state { database }
 
@@ -28,6 +30,10 @@ claim never uses private_rows.read_as except [
 
 // Nor can any code read one by way of an index.
 claim never uses private_rows.Private.read_for_index
+
+// Only these make a private row, and each claims what it puts there.
+claim never uses private_rows.Private.new except [access.add_to_tally, predictions.save]
+claim never uses access.add_to_tally except [replies.send]
 
 fn main() {
   system.private_file_modes()  // so that this machine's other users can't read what it saves

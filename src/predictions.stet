@@ -4,6 +4,7 @@ import server/backend { User }
 import server/private_rows { Private }
 import ./access
 import ./areas
+import ./facts
 import ./state { State }
 import ./survey { Percent, Prediction, Question, Survey }
 
@@ -51,6 +52,24 @@ export mutation save(
   area_id: Text,
   change: Edit<List<Guess>>,
 ) -> List<Guess> {
+  // Each figure is saved as it was sent, against the question that it was given for.
+  claim every seen: List<Guess> {
+    every typed: List<Guess> {
+      if succeeds and identical(change, Edit.of(seen, typed)) { result == typed }
+    }
+  }
+
+  claim if succeeds {
+    db.predictions.differs_only_at(old db.predictions, (id, area_id, user.id))
+      and db.surveys.row(id) is some(saved)
+      and facts.prediction(db, id, area_id, user.id) is some(kept)
+      and kept.percents.size == saved.questions_in(area_id).size
+      and result.size == kept.percents.size
+      and every i, question in saved.questions_in(area_id) {
+        result[i].question_id == question.id and result[i].percent == kept.percents[i]
+      }
+  }
+
   survey = access.survey_to(db, user, id, :predict)
   if survey.stage is not :predicting {
     fail calls.invalid(

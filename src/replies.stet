@@ -4,6 +4,8 @@ import server/backend { Tx, User }
 import ../share/mine_time
 import ./access
 import ./areas
+import ./facts
+import ./roles { Role }
 import ./state { Receipt, State }
 import ./survey { Question, Survey }
 
@@ -34,6 +36,22 @@ export mutation send(
   area_id: Text,
   answers: List<Bool>,
 ) {
+  // A miner who is being asked, and answers every question, is never turned away.
+  claim succeeds
+    == (user.role == Role.miner.rank()
+      and (old db).surveys.row(id) is some(saved)
+      and saved.stage is :answering(last_day)
+      and old tx.now < mine_time.end_of(last_day)
+      and saved.setup.area_ids.has(area_id)
+      and (old db).postings.row(user.id)?.area_id == area_id
+      and (old db).receipts.row((id, user.id)) is none
+      and answers.size == saved.questions_in(area_id).size)
+
+  claim if succeeds { facts.adds_reply(old db, db, id, area_id, answers) }
+
+  // Nothing else of the reply is kept in the tables, apart from a receipt.
+  claim identical(db, State { ..old db, receipts: db.receipts, tallies: db.tallies })
+
   survey = access.survey_to(db, user, id, :answer)
   is_open = survey.stage is :answering(last_day) and tx.now < mine_time.end_of(last_day)
   if not is_open {

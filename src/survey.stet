@@ -25,6 +25,14 @@ pub type Stage = draft | predicting | answering(last_day: time.Date) | closed(da
 pub data Survey { setup: Setup, questions: List<Question> = [], stage: Stage = :draft }
 
 pub fn Survey.questions_in(self, area_id: Str) -> List<Question> {
+  // The code and its claims both call this, so only these would notice a mistake in it.
+  claim every question in result { @questions.has(question) }
+  claim every question in @questions {
+    result.has(question)
+      == (question.wording.only_in.size == 0
+        or any limited_to in question.wording.only_in { limited_to == area_id })
+  }
+
   @questions.filter(it => it.wording.only_in.is_empty() or it.wording.only_in.has(area_id))
 }
 
