@@ -78,6 +78,7 @@ export mutation add_question(user: User, edit db: State, edit tx: Tx, id: Text, 
   }
 
   question = Question { id: tx.new_id(), wording }
+  if draft.questions.any(it => it.id == question.id) { panic("a new id is never in use") }
   check_question(draft, question)
   draft.questions.push(question)
   draft.questions.sort_by(it => Int(it.wording.topic))

@@ -46,3 +46,64 @@ pub spec fn adds_reply(
       yeses(after, id, area_id, i) == yeses(before, id, area_id, i) + (if is_yes { 1 } else { 0 })
     }
 }
+
+// ## What the results rely on
+
+// `State.invariants` proves this of the rows that a server starts with, and after every change.
+pub spec fn is_valid(db: State) -> Bool {
+  opaque
+  surveys_are_complete(db)
+    and asked_areas_are_predicted(db)
+    and predictions_fit(db)
+    and tallies_fit(db)
+}
+
+pub proof fn new_state_is_valid() { claim is_valid(State {}) }
+
+pub spec fn surveys_are_complete(db: State) -> Bool {
+  every id: Text {
+    if db.surveys.row(id) is some(survey) {
+      survey.has_nothing_twice() and every area_id in survey.setup.area_ids {
+        db.areas.row(area_id) is not none
+          and (survey.stage is :draft or survey.question_count_in(area_id) > 0)
+      }
+    }
+  }
+}
+
+pub spec fn asked_areas_are_predicted(db: State) -> Bool {
+  every id: Text {
+    if db.surveys.row(id) is some(survey) and survey.stage is :answering(_) | :closed(_) {
+      are_predicted(db, id, survey.setup.area_ids)
+    }
+  }
+}
+
+pub spec fn are_predicted(db: State, id: Str, area_ids: [Text]) -> Bool {
+  opaque
+  every area_id in area_ids { db.predictions.count_in(:under((id, area_id))) > 0 }
+}
+
+pub spec fn predictions_fit(db: State) -> Bool {
+  every key: (Text, Text, Text) {
+    if db.predictions.row(key) is some(stored) {
+      db.surveys.row(key.0) is some(survey)
+        and survey.stage is not :draft
+        and survey.setup.area_ids.has(key.1)
+        and stored.owner == key.2
+        and prediction(db, key.0, key.1, key.2)?.percents.size == survey.question_count_in(key.1)
+    }
+  }
+}
+
+pub spec fn tallies_fit(db: State) -> Bool {
+  every key: (Text, Text) {
+    if db.tallies.row(key) is some(stored) {
+      db.surveys.row(key.0) is some(survey)
+        and survey.stage is :answering(_) | :closed(_)
+        and survey.setup.area_ids.has(key.1)
+        and stored.owner == key.1
+        and tally(db, key.0, key.1)?.yes_counts.size == survey.question_count_in(key.1)
+    }
+  }
+}

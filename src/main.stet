@@ -26,6 +26,7 @@ claim never uses private_rows.read_as except [
   access.published_tally,
   access.published_median,
   state.State.rules,
+  state.State.invariants,
 ]
 
 // Nor can any code read one by way of an index.

@@ -6,6 +6,8 @@ import server/private_rows { Private }
 import server/saved_state
 import server/store
 import ../share/mine_time
+import ./facts
+import ./invariants
 import ./roles { Role }
 import ./rules
 import ./survey { Prediction, Survey, VisitNote }
@@ -177,5 +179,45 @@ pub State is saved_state.Stored {
       rules.notes_are_own_and_final(before, after, tx),
     )
     proved require kept_notes
+  }
+
+  // These are true of the rows themselves, so a release also tests them on those that it starts
+  // with.
+  fn invariants(before: State, after: State, edit checks: saved_state.Checks) {
+    State { surveys, predictions, tallies, .. } = after
+    checks.guard_rule(
+      "a survey has real areas, nothing twice, and a question for each area once it leaves the draft",
+      surveys.all_changes(before.surveys, (_, _, row) => {
+        invariants.is_complete(after, row else return true)
+      }),
+    )
+    checks.guard_rule(
+      "every area has a prediction once the crews are asked",
+      surveys.all_changes(before.surveys, (id, _, row) => {
+        invariants.is_predicted(after, id, row else return true)
+      }),
+    )
+    checks.guard_rule(
+      "a prediction has one figure for each of its area's questions",
+      predictions.all_changes(before.predictions, (key, _, row) => {
+        invariants.prediction_fits(after, key, row else return true)
+      }),
+    )
+    checks.guard_rule(
+      "a tally has one figure for each of its area's questions",
+      tallies.all_changes(before.tallies, (key, _, row) => {
+        invariants.tally_fits(after, key, row else return true)
+      }),
+    )
+
+    // At a start, `before` is empty and the guards above have seen every row, but a proof can only
+    // tell that from a walk.
+    checks.guard_rule(
+      "the rows that a server starts with are valid",
+      before.surveys.size() > 0 or invariants.all_rows_are_valid(after),
+    )
+
+    // This is proved of a start, and of every change, which needs no guard to stop it.
+    proved require if facts.is_valid(before) and checks.have_passed() { facts.is_valid(after) }
   }
 }

@@ -1,5 +1,5 @@
-// These tests break each rule in `State.rules` on purpose. The mutations never do, so nothing else
-// would notice if a rule were weakened or removed.
+// These tests break each rule in `State.rules` and `State.invariants` on purpose. The mutations
+// never do, so nothing else would notice if a rule were weakened or removed.
 import time
 import ../share/mine_time
 import ./survey { Percent, Question, Setup, Stage, Wording }
@@ -14,12 +14,18 @@ fn survey_at(stage: Stage) -> Survey {
   Survey { setup: Setup { title: "March", area_ids: ["north", "south"] }, questions, stage }
 }
 
-// Mo is a miner in the north area, and the survey "march" is at this stage.
+// Mo is a miner in the north area, and the survey "march" is at this stage. Unless it's a draft, Em
+// has predicted 50% for both areas.
 fn mine(stage: Stage = :draft) -> State {
   var sample = State {}
   for id in ["north", "south"] { sample.areas.insert(id, Area { name: id }) }
   sample.postings.insert("mo", Posting { area_id: "north" })
   sample.surveys.insert("march", survey_at(stage))
+  if stage is :draft { return sample }
+  for id in ["north", "south"] {
+    sample.predictions.insert(("march", id, "em"), Private("em", Prediction { percents: [50] }))
+  }
+
   sample
 }
 
@@ -29,6 +35,27 @@ table role_of(user_id: Str) -> Role {
   else          => :miner
 }
 
+// Returns the name of the first rule or invariant that `user_id` would break by this edit.
+fn broken_rule(
+  before: State,
+  user_id: Str,
+  now: Moment = Moment.epoch(),
+  make_edit: fn(edit State),
+) -> Text? {
+  var after = copy before
+  var tx = saved_state.fake_tx(user_id, now, role_of(user_id).rank())
+  make_edit(edit after)
+  saved_state.run_rules(before, after, edit tx)
+  tx.broken_rule.map(rule => Text(rule.text()))
+}
+
+const complete =
+  "a survey has real areas, nothing twice, and a question for each area once it leaves the draft"
+
+const predicted = "every area has a prediction once the crews are asked"
+const prediction_fits = "a prediction has one figure for each of its area's questions"
+const tally_fits = "a tally has one figure for each of its area's questions"
+
 // Returns whether the rules let `user_id` make this edit.
 fn is_allowed(
   before: State,
@@ -36,11 +63,11 @@ fn is_allowed(
   now: Moment = Moment.epoch(),
   make_edit: fn(edit State),
 ) -> Bool {
-  var after = copy before
-  var tx = saved_state.fake_tx(user_id, now, role_of(user_id).rank())
-  make_edit(edit after)
-  saved_state.run_rules(before, after, edit tx)
-  tx.broken_rule is none
+  broken = broken_rule(before, user_id, now: now, make_edit) else return true
+
+  // Otherwise an invariant could hide the loss of a rule.
+  expect not [complete, predicted, prediction_fits, tally_fits].has(broken)
+  false
 }
 
 test "only a safety officer changes names, work areas or who works where" {
@@ -190,4 +217,76 @@ test "a visit's note is an engineer's own, and never changes" {
   reworded = VisitNote { ..note, text: "All is well." }
   expect not is_allowed(closed, "eve", db => db.visit_notes.put(("march", "north", "1"), reworded))
   expect not is_allowed(closed, "olive", db => db.visit_notes.remove(("march", "north", "1")))
+}
+
+// ## Invariants
+
+test "a survey has real areas, nothing twice, and a question for each area" {
+  var flawed = survey_at(:predicting)
+  match each(0..4) {
+    0 => flawed.setup.area_ids.push("nowhere")
+    1 => flawed.setup.area_ids.push("north")
+    2 => flawed.questions.push(Question {
+      id: "hot",
+      wording: Wording { topic: :dust, text: "Dusty?" },
+    })
+    else => flawed.questions[0].wording.only_in = ["north"]
+  }
+
+  expect broken_rule(mine(), "olive", db => db.surveys.put("march", flawed)) == complete
+}
+
+test "a draft needn't have its questions yet" {
+  expect is_allowed(mine(), "olive", db => db.surveys.put("march", Survey {
+    ..survey_at(:draft),
+    questions: [],
+  }))
+}
+
+test "every area has a prediction once the crews are asked" {
+  var before = mine(stage: :predicting)
+  before.predictions.remove(("march", each("north", "south"), "em"))
+  asked = survey_at(:answering(last_day))
+  expect broken_rule(before, "olive", db => db.surveys.put("march", asked)) == predicted
+}
+
+test "a prediction has one figure for each of its area's questions" {
+  (area_id, size) = (each("north", "nowhere"), each(0..=2))
+  row = Private("eve", Prediction { percents: List<Percent>.filled(size, 10) })
+  is_draft = each(false, true)
+  before = mine(stage: if is_draft { :draft } else { :predicting })
+  broken = broken_rule(before, "eve", db => db.predictions.put(("march", area_id, "eve"), row))
+  expect broken
+    == if area_id == "north" and size == 1 and not is_draft {
+      none
+    } else {
+      some(Text(prediction_fits))
+    }
+}
+
+test "a tally has one figure for each of its area's questions" {
+  (owner, size) = (each("north", "mo"), each(0..=2))
+  broken = broken_rule(mine(stage: :answering(last_day)), "mo", db => {
+    db.receipts.put(("march", "mo"), Receipt { area_id: "north" })
+    db.tallies.put(("march", "north"), Private(owner, Tally {
+      replies: 1,
+      yes_counts: List<Size>.filled(size, 1),
+    }))
+  })
+
+  expect broken == if owner == "north" and size == 1 { none } else { some(Text(tally_fits)) }
+}
+
+test "a server starts on valid rows, and on no others" {
+  var saved = with_replies()
+  expect invariants.all_rows_are_valid(saved) and invariants.all_rows_are_valid(State {})
+  match each(0..5) {
+    0 => saved.areas.remove("south")
+    1 => saved.predictions.remove(("march", "south", "em"))
+    2 => saved.surveys.remove("march")
+    3 => saved.surveys.put("march", survey_at(:predicting))
+    else => set_tally(edit saved, "nowhere", 5, 5)
+  }
+
+  expect not invariants.all_rows_are_valid(saved)
 }

@@ -20,20 +20,37 @@ pub data Wording { topic: Topic, text: QuestionText, only_in: List<Text> = [] }
 
 pub data Question { key id: Text, wording: Wording }
 
+pub fn Question.is_asked_in(self, area_id: Str) -> Bool {
+  // The code and its claims both call this, so only this claim would notice a mistake in it.
+  claim result == (@wording.only_in.size == 0 or any named in @wording.only_in { named == area_id })
+
+  @wording.only_in.is_empty() or @wording.only_in.has(area_id)
+}
+
 pub type Stage = draft | predicting | answering(last_day: time.Date) | closed(day: time.Date)
 
 pub data Survey { setup: Setup, questions: List<Question> = [], stage: Stage = :draft }
 
 pub fn Survey.questions_in(self, area_id: Str) -> List<Question> {
-  // The code and its claims both call this, so only these would notice a mistake in it.
-  claim every question in result { @questions.has(question) }
-  claim every question in @questions {
-    result.has(question)
-      == (question.wording.only_in.size == 0
-        or any limited_to in question.wording.only_in { limited_to == area_id })
+  @questions.filter(it => it.is_asked_in(area_id))
+}
+
+pub fn Survey.question_count_in(self, area_id: Str) -> Int {
+  @questions.count(it => it.is_asked_in(area_id))
+}
+
+pub fn Survey.has_nothing_twice(self) -> Bool {
+  claim result == (@setup.area_ids.all_distinct(id => id) and @questions.all_distinct(it => it.id))
+
+  for i, id in @setup.area_ids {
+    if @setup.area_ids[..i].has(id) { return false }
   }
 
-  @questions.filter(it => it.wording.only_in.is_empty() or it.wording.only_in.has(area_id))
+  for i, question in @questions {
+    if @questions[..i].any(it => it.id == question.id) { return false }
+  }
+
+  true
 }
 
 pub type Percent = Int where 0 <= it <= 100, "Enter a whole number from 0 to 100."
