@@ -8,7 +8,7 @@ import ./facts
 import ./ranking { Tenths }
 import ./roles { Role }
 import ./state { State }
-import ./survey { Percent, Prediction, Stage, Survey }
+import ./survey { Prediction, Stage, Survey }
 import ./tally { Tally }
 
 pub type Action = keep_roster | give_roles | run_surveys | predict | visit | answer
@@ -138,6 +138,8 @@ pub fn published_tally(db: State, survey_id: Str, area_id: Str) -> Tally? {
       and shown.replies >= saved.setup.min_replies
   }
 
+  claim if result is not none { result == facts.tally(db, survey_id, area_id) }
+
   // A crew that has replied in enough numbers is never silenced.
   claim if db.surveys.row(survey_id) is some(saved)
       and saved.stage is :closed(_)
@@ -157,14 +159,19 @@ pub fn published_tally(db: State, survey_id: Str, area_id: Str) -> Tally? {
 // This is the only way to learn anything of another person's prediction. `position` is the
 // question's, among those of this area.
 pub fn published_median(db: State, survey_id: Str, area_id: Str, position: Size) -> Tenths? {
-  claim if result is not none { db.surveys.row(survey_id)?.stage is some(:closed(_)) }
-
-  if db.surveys.get(survey_id)?.stage is not some(:closed(_)) { return none }
-  var percents = List<Percent>()
-  for stored in db.predictions.all().under((survey_id, area_id)).values() {
-    prediction = stored.read(private_rows.read_as(stored.owner)) else never
-    percents.push(prediction.percents[position])
+  claim if result is not none { facts.is_published(db, survey_id, area_id) }
+  claim if result is some(median) {
+    ranking.median_of(facts.percents(db, survey_id, area_id, position)) == median
   }
+
+  claim if facts.is_valid(db) and facts.is_published(db, survey_id, area_id) { result is not none }
+
+  if published_tally(db, survey_id, area_id) is none { return none }
+  percents = db.predictions.keys_in(:under((survey_id, area_id))).map(key => {
+    stored = db.predictions.get(key) else never
+    prediction = stored.read(private_rows.read_as(stored.owner)) else never
+    prediction.percents[position]
+  })
 
   if percents.is_empty() { none } else { ranking.median(percents) }
 }

@@ -3,6 +3,7 @@ import server/scenarios { anonymous }
 import ./account { signed_in }
 import ./main { play }
 import ./people { added }
+import ./state { with_replies }
 import ./areas
 import ./drafts
 import ./stages
@@ -75,4 +76,10 @@ fn set_up_users(name: Str) -> Customer {
       ),
     ],
   }
+}
+
+test "an area's median is only given out after the close, and only if it had enough replies" {
+  expect published_median(with_replies(), "march", "north", 0) == 500
+  expect published_median(with_replies(), "march", "south", 0) is none
+  expect published_median(with_replies(stage: :answering(mine.friday)), "march", "north", 0) is none
 }

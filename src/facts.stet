@@ -3,7 +3,7 @@
 // it's used to judge.
 import server/private_rows
 import ./state { State }
-import ./survey { Prediction }
+import ./survey { Percent, Prediction }
 import ./tally { Tally }
 
 // ## Predictions
@@ -11,6 +11,15 @@ import ./tally { Tally }
 pub spec fn prediction(db: State, id: Str, area_id: Str, engineer_id: Str) -> Prediction? {
   stored = try db.predictions.row((id, area_id, engineer_id))
   try stored.read(private_rows.read_as(stored.owner))
+}
+
+// What each engineer who predicted this area gave for the question at `position` among the area's.
+pub spec fn percents(db: State, id: Str, area_id: Str, position: Int) -> [Percent] {
+  db.predictions.keys_in(:under((id, area_id))).map(key => percent(db, key, position))
+}
+
+pub spec fn percent(db: State, key: (Text, Text, Text), position: Int) -> Percent {
+  prediction(db, key.0, key.1, key.2)?.percents.get(position) else 0
 }
 
 // ## Replies
@@ -45,6 +54,14 @@ pub spec fn adds_reply(
     and every i, is_yes in answers {
       yeses(after, id, area_id, i) == yeses(before, id, area_id, i) + (if is_yes { 1 } else { 0 })
     }
+}
+
+// ## Results
+
+pub spec fn is_published(db: State, id: Str, area_id: Str) -> Bool {
+  db.surveys.row(id) is some(survey)
+    and survey.stage is :closed(_)
+    and replies(db, id, area_id) >= survey.setup.min_replies
 }
 
 // ## What the results rely on

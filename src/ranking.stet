@@ -32,16 +32,22 @@ pub fn percentage(yes_count: Size, replies: Size) -> Tenths {
   (2000 * Int(yes_count) + replies) / (2 * Int(replies))
 }
 
+// The middle one, or halfway between the middle two, in tenths.
+pub spec fn median_of(percents: [Percent]) -> Int? {
+  if percents.size == 0 { return none }
+  ordered = percents.sorted()
+  middle = percents.size / 2
+  if percents.size % 2 == 1 {
+    10 * ordered[middle]
+  } else {
+    10 * (ordered[middle - 1] + ordered[middle]) / 2
+  }
+}
+
 pub fn median(percents: [Percent]) -> Tenths {
   require not percents.is_empty()
 
-  spec ordered = percents.sorted()
-  spec middle = percents.size / 2
-  claim if percents.size % 2 == 1 {
-    result == 10 * ordered[middle]
-  } else {
-    2 * result == 10 * (ordered[middle - 1] + ordered[middle])
-  }
+  claim result == median_of(percents)
 
   // No engineer can drag it past the rest: at least half are at or above it, and half at or below.
   claim 2 * percents.count(percent => 10 * percent >= result) >= percents.size

@@ -181,7 +181,7 @@ test "a survey only closes by itself once its last day has ended" {
 }
 
 // The north has the five replies that it needs, and the south has one fewer.
-fn with_replies(stage: Stage = :closed(last_day)) -> State {
+pub fn with_replies(stage: Stage = :closed(last_day)) -> State {
   var sample = mine(stage: stage)
   set_tally(edit sample, "north", 5, 5)
   set_tally(edit sample, "south", 4, 4)
