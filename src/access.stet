@@ -106,6 +106,7 @@ pub fn draft_to_edit(db: State, user: User, id: Str) -> Survey {
 pub fn own_prediction(db: State, user: User, survey_id: Str, area_id: Str) -> Prediction? {
   claim if result is not none {
     db.predictions.row((survey_id, area_id, user.id))?.owner == user.id
+      and result == facts.prediction(db, survey_id, area_id, user.id)
   }
 
   stored = try db.predictions.get((survey_id, area_id, user.id))
@@ -158,7 +159,7 @@ pub fn published_tally(db: State, survey_id: Str, area_id: Str) -> Tally? {
 
 // This is the only way to learn anything of another person's prediction. `position` is the
 // question's, among those of this area.
-pub fn published_median(db: State, survey_id: Str, area_id: Str, position: Size) -> Tenths? {
+pub inline fn published_median(db: State, survey_id: Str, area_id: Str, position: Size) -> Tenths? {
   claim if result is not none { facts.is_published(db, survey_id, area_id) }
   claim if result is some(median) {
     ranking.median_of(facts.percents(db, survey_id, area_id, position)) == median

@@ -19,12 +19,18 @@ pub fn describe(db: State, id: Str) -> ListedArea {
 }
 
 pub fn describe_in_order(db: State, ids: [Text]) -> List<ListedArea> {
+  claim is_permutation(result.map(area => area.id), ids)
+
   var listed = ids.map(id => describe(db, id))
+  spec unsorted = listed
+  prove unsorted.map(area => area.id) == ids
   text_order.sort_by(edit listed, area => area.name)
+  prove is_permutation(listed, unsorted)
+  proof permutation_map(listed, unsorted, area => area.id)
   listed
 }
 
-pub fn name_of(db: State, id: Str) -> Text {
+pub inline fn name_of(db: State, id: Str) -> Text {
   db.areas.get(id)?.name else panic("a work area is never removed")
 }
 

@@ -2,6 +2,7 @@
 // so it can look inside private rows. The code never calls it, and it calls none of the code that
 // it's used to judge.
 import server/private_rows
+import ./ranking { Finding }
 import ./state { State }
 import ./survey { Percent, Prediction }
 import ./tally { Tally }
@@ -62,6 +63,26 @@ pub spec fn is_published(db: State, id: Str, area_id: Str) -> Bool {
   db.surveys.row(id) is some(survey)
     and survey.stage is :closed(_)
     and replies(db, id, area_id) >= survey.setup.min_replies
+}
+
+// The crew reported more trouble than the engineers expected, for at least one question.
+pub spec fn needs_visit(db: State, id: Str, area_id: Str) -> Bool {
+  is_published(db, id, area_id)
+    and db.surveys.row(id) is some(survey)
+    and any position in 0..survey.question_count_in(area_id) {
+      ranking.median_of(percents(db, id, area_id, position)) is some(predicted)
+        and ranking.percentage_of(yeses(db, id, area_id, position), replies(db, id, area_id))
+          > predicted
+    }
+}
+
+// The finding has that area's own figures for the question at `position` among its questions.
+pub spec fn has_figures(db: State, id: Str, finding: Finding, position: Int) -> Bool {
+  finding.replies == replies(db, id, finding.area_id)
+    and finding.yes_count == yeses(db, id, finding.area_id, position)
+    and finding.reported == ranking.percentage_of(finding.yes_count, finding.replies)
+    and ranking.median_of(percents(db, id, finding.area_id, position)) == finding.predicted
+    and finding.engineer_count == db.predictions.count_in(:under((id, finding.area_id)))
 }
 
 // ## What the results rely on

@@ -23,8 +23,15 @@ pub data Finding {
 
 pub Finding is fields.Fields
 
+// To the nearest tenth, with a half rounded up.
+pub spec fn percentage_of(yes_count: Int, replies: Int) -> Int {
+  if replies <= 0 { 0 } else { (2000 * yes_count + replies) / (2 * replies) }
+}
+
 pub fn percentage(yes_count: Size, replies: Size) -> Tenths {
   require 0 < replies and yes_count <= replies
+
+  claim result == percentage_of(yes_count, replies)
 
   // It's the nearest tenth.
   claim -replies <= 2 * (result * replies - 1000 * yes_count) <= replies

@@ -48,6 +48,14 @@ fn prompt(db: State, user: User, id: Str, survey: Survey) -> Prompt {
 }
 
 export query one(user: User, db: State, id: Text) -> SurveyPage {
+  // A closed survey opens for anyone, and no other has any results. `results.of` claims what they
+  // are.
+  claim if db.surveys.row(id) is some(saved) and saved.stage is :closed(_) {
+    succeeds and result.body is :results(shown) and shown == results.of(db, user, id, saved)
+  } else {
+    fails or result.body is not :results(_)
+  }
+
   survey = access.survey(db, user, id)
   SurveyPage { summary: summarize(id, survey), body: body(db, user, id, survey) }
 }
