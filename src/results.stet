@@ -59,7 +59,8 @@ pub fn of(db: State, user: User, id: Str, survey: Survey) -> Results {
     == ranking.worst_of_each(result.findings, :by_question).map(it => it.question_id)
 
   findings = ranked_findings(db, user, id, survey)
-  proof if is_saved { visits_follow_findings(db, user, id, survey, findings) }
+  proof if is_saved { surprises_need_visits(db, user, id, survey, findings) }
+  proof if is_saved { visits_have_surprises(db, user, id, survey, findings) }
 
   var reply_count = 0, area_count = 0
   for done, area_id in survey.setup.area_ids {
@@ -89,8 +90,31 @@ pub fn of(db: State, user: User, id: Str, survey: Survey) -> Results {
   }
 }
 
-pub fn ranked_findings(db: State, user: User, id: Str, survey: Survey) -> List<Finding> {
+pub fn is_place_to_visit(db: State, user: User, id: Str, survey: Survey, area_id: Str) -> Bool {
+  claim if db.surveys.row(id) == survey and result { facts.needs_visit(db, id, area_id) }
+  claim if db.surveys.row(id) == survey
+      and facts.is_valid(db)
+      and facts.needs_visit(db, id, area_id) {
+    result
+  }
+
+  if access.published_tally(db, id, area_id) is none { return false }
+  findings = ranked_findings(db, user, id, survey)
+  proof if db.surveys.row(id) == survey { surprises_need_visits(db, user, id, survey, findings) }
+  prove if facts.is_valid(db) and db.surveys.row(id) == survey {
+    survey.setup.area_ids.has(area_id)
+  }
+
+  proof if facts.is_valid(db) and db.surveys.row(id) == survey {
+    visits_have_surprises(db, user, id, survey, findings)
+  }
+
+  ranking.places_to_visit(findings).any(place => place.area_id == area_id)
+}
+
+fn ranked_findings(db: State, user: User, id: Str, survey: Survey) -> List<Finding> {
   claim ranking.is_ranked(result)
+  claim every finding in result { is_true(db, user, id, survey, finding) }
   claim if facts.is_valid(db) and db.surveys.row(id) == survey {
     has_just_published(db, user, id, survey, result)
   }

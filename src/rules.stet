@@ -3,6 +3,8 @@
 import server/private_rows
 import server/saved_state { Tx }
 import ../share/mine_time
+import ./facts
+import ./ranking
 import ./roles { Role }
 import ./state { State }
 import ./survey { Stage }
@@ -117,19 +119,37 @@ pub fn visits_are_taken_fairly(before: State, after: State, tx: Tx) -> Bool {
     is_engineer(tx)
       and engineer_id == tx.user_id
       and (was is none or was == tx.user_id)
-      and is_in_results(before, survey_id, area_id)
+      and is_on_list(before, survey_id, area_id)
   })
 }
 
 pub fn notes_are_own_and_final(before: State, after: State, tx: Tx) -> Bool {
   after.visit_notes.all_changes(before.visit_notes, ((survey_id, area_id, _), was, now) => {
     (none, some(note)) = (was, now) else return false
-    is_engineer(tx) and note.author_id == tx.user_id and is_in_results(before, survey_id, area_id)
+    is_engineer(tx) and note.author_id == tx.user_id and is_on_list(before, survey_id, area_id)
   })
 }
 
-fn is_in_results(db: State, survey_id: Str, area_id: Str) -> Bool {
+// Whether the area is on the list of places to visit. This works that out from the rows, and not
+// from the results that are shown.
+fn is_on_list(db: State, survey_id: Str, area_id: Str) -> Bool {
+  claim result == facts.needs_visit(db, survey_id, area_id)
+
   survey = db.surveys.get(survey_id) else return false
   tally = tally_in(db, survey_id, area_id) else return false
-  survey.stage is :closed(_) and tally.replies >= survey.setup.min_replies
+  if survey.stage is not :closed(_) or tally.replies < survey.setup.min_replies { return false }
+  keys = db.predictions.keys_in(:under((survey_id, area_id)))
+  if keys.is_empty() { return false }
+  for position in 0..survey.question_count_in(area_id) {
+    percents = keys.map(key => {
+      stored = db.predictions.get(key) else never
+      (stored.read(private_rows.read_as(stored.owner)) else never).percents[position]
+    })
+
+    if ranking.percentage(tally.yes_counts[position], tally.replies) > ranking.median(percents) {
+      return true
+    }
+  }
+
+  false
 }

@@ -169,13 +169,13 @@ pub State is saved_state.Stored {
     proved require kept_counts
 
     kept_visitors = tx.keeps_rule(
-      "an engineer only takes on a visit that's free, for themselves",
+      "an engineer only takes on a visit that's on the list and free, for themselves",
       rules.visits_are_taken_fairly(before, after, tx),
     )
     proved require kept_visitors
 
     kept_notes = tx.keeps_rule(
-      "a visit's note is an engineer's own, and never changes",
+      "a visit's note is an engineer's own, about a place on the list, and never changes",
       rules.notes_are_own_and_final(before, after, tx),
     )
     proved require kept_notes

@@ -206,6 +206,22 @@ test "an engineer only takes on a visit that's free, for themselves" {
   expect is_allowed(closed, user, db => db.visitors.remove(("march", "north"))) == (user != "ed")
 }
 
+test "a visit is only taken on or recorded for a place on the list" {
+  var closed = with_replies()
+  yes = each(0..=10)
+  set_tally(edit closed, "south", 10, yes)
+
+  // These leave the median at Em's 50%, and raise the mean.
+  for (id, percent) in [("eve", 49), ("ed", 100)] {
+    closed.predictions.put(("march", "south", id), Private(id, Prediction { percents: [percent] }))
+  }
+
+  note = VisitNote { author_id: "eve", day: last_day, text: "The duct is torn." }
+  expect is_allowed(closed, "eve", db => db.visitors.put(("march", "south"), "eve")) == (yes > 5)
+  expect is_allowed(closed, "eve", db => db.visit_notes.put(("march", "south", "1"), note))
+    == (yes > 5)
+}
+
 test "a visit's note is an engineer's own, and never changes" {
   var closed = with_replies()
   note = VisitNote { author_id: "eve", day: last_day, text: "The duct is torn." }

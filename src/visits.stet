@@ -5,8 +5,9 @@ import server/backend { Tx, User }
 import ../share/mine_time
 import ./access
 import ./account
-import ./ranking
+import ./facts
 import ./results
+import ./roles { Role }
 import ./state { State }
 import ./survey { NoteText, VisitNote }
 
@@ -34,6 +35,14 @@ pub fn describe(db: State, user: User, id: Str, area_id: Str) -> Visit {
 }
 
 export mutation take_on(user: User, edit db: State, id: Text, area_id: Text) {
+  // An engineer is never kept from a place on the list, unless another has taken it on.
+  claim if facts.is_valid(old db) {
+    succeeds
+      == (user.role == Role.engineer.rank()
+        and facts.needs_visit(old db, id, area_id)
+        and ((old db).visitors.row((id, area_id)) else user.id) == user.id)
+  }
+
   check_may_visit(db, user, id, area_id)
   if db.visitors.get((id, area_id)) is some(other) and other != user.id {
     fail calls.invalid("{account.name_of(db, other)} has just taken on that visit.")
@@ -69,10 +78,7 @@ export mutation record(
 
 fn check_may_visit(db: State, user: User, id: Str, area_id: Str) {
   survey = access.survey_to(db, user, id, :visit)
-  is_listed = access.published_tally(db, id, area_id) is not none
-    and ranking.places_to_visit(results.ranked_findings(db, user, id, survey))
-      .any(place => place.area_id == area_id)
-  if not is_listed {
+  if not results.is_place_to_visit(db, user, id, survey, area_id) {
     fail calls.not_found("That area isn't on this survey's list of places to visit.")
   }
 }

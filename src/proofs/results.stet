@@ -1,8 +1,23 @@
 // The lemmas behind the claims in results.stet.
 part of results
 
-// The areas that have a finding above zero are just those whose saved figures call for a visit.
-proof fn visits_follow_findings(
+proof fn surprises_need_visits(
+  db: State,
+  user: User,
+  id: Str,
+  survey: Survey,
+  findings: [Finding],
+) {
+  require db.surveys.row(id) == survey,
+    every finding in findings { is_true(db, user, id, survey, finding) }
+
+  claim every finding in findings {
+    if finding.surprise > 0 { facts.needs_visit(db, id, finding.area_id) }
+  }
+}
+
+// An area whose saved figures call for a visit has a finding above zero.
+proof fn visits_have_surprises(
   db: State,
   user: User,
   id: Str,
@@ -12,10 +27,6 @@ proof fn visits_follow_findings(
   require facts.is_valid(db),
     db.surveys.row(id) == survey,
     has_just_published(db, user, id, survey, findings)
-
-  claim every finding in findings {
-    if finding.surprise > 0 { facts.needs_visit(db, id, finding.area_id) }
-  }
 
   claim every area_id in survey.setup.area_ids {
     if facts.needs_visit(db, id, area_id) {
