@@ -1,12 +1,15 @@
 // Each of these plays a scene twice, changing only a secret, and fails if any route then sends an
 // outsider something different. That includes routes that are added later.
+import calls { Edit, Seen }
 import server/scenarios { Reply, TestClient, anonymous }
 import server/two_worlds
 import ./account { signed_in }
 import ./main { play }
 import ./mine { Mine, friday, new_mine, predict, prediction }
 import ./people { added }
-import ./survey { Percent }
+import ./survey { Percent, Setup, Wording }
+import ./drafts
+import ./surveys
 import ./stages
 import ./replies
 
@@ -17,12 +20,17 @@ test "only a safety officer can tell what someone's username is" {
   two_worlds.run(play, worlds => {
     (admin, (bo, _)) = (signed_in("admin"), added("bo"))
     newcomer = people.Details { name: "Ann", role: :miner }
+    outsiders = [bo, anonymous()]
     _ = worlds.secretly_either(
       owner: admin,
-      outsiders: [bo, anonymous()],
+      outsiders: outsiders,
       () => admin.post_call(Server.people.add("ann", newcomer)),
       () => admin.post_call(Server.people.add("amy", newcomer)),
     )
+
+    mine = new_mine()
+    id = mine.answering()
+    for write in Write.all { expect each_tries(outsiders, write, mine, id) == 0 }
   })
 }
 
@@ -36,18 +44,48 @@ test "nobody else can tell what an engineer predicted, beyond the median" {
     predict(ed, id, mine.north, [10, 10, 10])
     predict(ed, id, mine.south, [10, 10])
     predict(em, id, mine.south, [20, 20])
+    outsiders = [copy ed, added("mo", area_id: mine.north).0, signed_in("admin")]
     _ = worlds.secretly_either(
       owner: eve,
-      outsiders: [copy ed, signed_in("admin"), added("mo", area_id: mine.north).0],
+      outsiders: outsiders,
       () => eve.post_call(prediction(eve, id, mine.south, [30, 40])),
       () => eve.post_call(prediction(eve, id, mine.south, [90, 100])),
     )
 
+    try_edits(outsiders, mine, id)
     if is_closed {
       mine.olive.send(Server.stages.ask_crews(id, friday))
       mine.crew_answers(id, mine.south, ["yy", "yn", "nn"])
-      mine.close(id)
+      expect each_tries(outsiders, :set_last_day, mine, id) == 1
     }
+
+    expect each_tries(outsiders, :close, mine, id) == (if is_closed { 1 } else { 0 })
+  })
+}
+
+test "deleting a survey tells nothing of its predictions" {
+  set_time_limit(5m)
+  two_worlds.run(play, worlds => {
+    mine = new_mine()
+    (id, kept_id, (eve, _)) = (mine.predicting(), mine.predicting(), added("eve", :engineer))
+    outsiders = [signed_in("admin")]
+
+    // Eve predicts another survey too, or even she couldn't tell the worlds apart in the end.
+    _ = worlds.secretly_either(
+      owner: eve,
+      outsiders: outsiders,
+      () => {
+        predict(eve, id, mine.south, [30, 40])
+        eve.post_call(prediction(eve, kept_id, mine.south, [1, 1]))
+      },
+      () => {
+        predict(eve, id, mine.south, [90, 100])
+        eve.post_call(prediction(eve, kept_id, mine.south, [2, 2]))
+      },
+    )
+
+    try_edits(outsiders, mine, id)
+    expect each_tries(outsiders, :delete, mine, id) == 1
   })
 }
 
@@ -63,9 +101,10 @@ test "nobody can tell what a crew said before the close, or ever if too few repl
         scene.mine.south,
         if is_closed { ["yn"] } else { ["yn", "yn", "yn"] },
       )
+      outsiders = [copy scene.mo, signed_in("eve"), signed_in("admin")]
       _ = worlds.secretly_either(
         owner: scene.witness,
-        outsiders: [copy scene.mo, signed_in("eve"), signed_in("admin")],
+        outsiders: outsiders,
         () => {
           scene.answer(scene.mo, true)
           scene.mark(1)
@@ -76,7 +115,11 @@ test "nobody can tell what a crew said before the close, or ever if too few repl
         },
       )
 
-      if is_closed { scene.mine.close(scene.id) }
+      try_edits(outsiders, scene.mine, scene.id)
+      expect each_tries(outsiders, :delete, scene.mine, scene.id) == 0
+      if is_closed {
+        expect each_tries(outsiders, :close, scene.mine, scene.id) == 1
+      }
     },
     except: ["POST /_calls/stages/close"],
   )
@@ -87,9 +130,10 @@ test "the results don't tell which miner said what" {
   two_worlds.run(play, worlds => {
     scene = new_scene()
     scene.mine.crew_answers(scene.id, scene.mine.south, ["yn"])
+    outsiders = [copy scene.mo, signed_in("eve"), signed_in("admin")]
     _ = worlds.secretly_either(
       owner: scene.witness,
-      outsiders: [copy scene.mo, signed_in("eve"), signed_in("admin")],
+      outsiders: outsiders,
       () => {
         scene.answer(scene.mo, true)
         scene.answer(scene.max, false)
@@ -102,7 +146,9 @@ test "the results don't tell which miner said what" {
       },
     )
 
-    scene.mine.close(scene.id)
+    try_edits(outsiders, scene.mine, scene.id)
+    expect each_tries(outsiders, :delete, scene.mine, scene.id) == 0
+    expect each_tries(outsiders, :close, scene.mine, scene.id) == 1
   })
 }
 
@@ -111,12 +157,16 @@ test "nobody else can tell which miners have replied" {
   two_worlds.run(play, worlds => {
     scene = new_scene()
     replying = Server.replies.send(scene.id, scene.mine.south, [true, true])
+    outsiders = [added("meg", area_id: scene.mine.south).0, signed_in("eve"), signed_in("admin")]
     _ = worlds.secretly_either(
       owner: scene.mo,
-      outsiders: [added("meg", area_id: scene.mine.south).0, signed_in("eve"), signed_in("admin")],
+      outsiders: outsiders,
       () => scene.mo.post_call(replying),
       () => scene.max.post_call(replying),
     )
+
+    try_edits(outsiders, scene.mine, scene.id)
+    expect each_tries(outsiders, :delete, scene.mine, scene.id) == 0
   })
 }
 
@@ -152,4 +202,62 @@ fn Scene.answer(self, miner: TestClient, is_yes: Bool) {
 
 fn Scene.mark(self, world: Percent) -> Reply {
   @witness.post_call(prediction(@witness, @other_id, @mine.south, [world, world]))
+}
+
+// Each of these has to be sent with what's saved now, which two_worlds can't make up. So the scenes
+// send them, and it compares the replies.
+type Write = update_setup | set_last_day | close | delete
+
+// Has each outsider send the write, and returns how many of them it worked for.
+fn each_tries(outsiders: [TestClient], write: Write, mine: Mine, id: Str) -> Int {
+  summary = mine.olive.send(Server.surveys.one(id)).summary
+  setup = Setup { title: "March", area_ids: [mine.north, mine.south], min_replies: 3 }
+  last_day = if summary.stage is :answering(day) { day } else { friday }
+  next_day = last_day.plus_days(1) else never
+  var worked = 0
+  for outsider in outsiders {
+    reply = match write {
+      :update_setup => outsider.post_call(Server.drafts.update_setup(id, Edit.of(setup, Setup {
+        ..setup,
+        min_replies: 4,
+      })))
+      :set_last_day =>
+        outsider.post_call(Server.stages.set_last_day(id, Edit.of(last_day, next_day)))
+      :close => outsider.post_call(Server.stages.close(Seen.of(summary)))
+      :delete => outsider.post_call(Server.stages.delete(Seen.of(summary)))
+    }
+
+    if reply.status() == 200 { worked += 1 }
+  }
+
+  worked
+}
+
+// The outsiders try to edit the survey `id`, which has the secret. Its stage refuses some writes,
+// so they also take spare surveys through every stage, where each write works for the admin among
+// them.
+fn try_edits(outsiders: [TestClient], mine: Mine, id: Str) {
+  expect each_tries(outsiders, :update_setup, mine, id) == 0
+  _ = each_tries(outsiders, :set_last_day, mine, id)
+
+  draft = mine.draft()
+  expect each_tries(outsiders, :update_setup, mine, draft) == 1
+  question = mine.saved_draft(draft).questions[0]
+  rewording = Edit.of(question.wording, Wording { ..question.wording, text: "Is it hot?" })
+  for outsider in outsiders {
+    _ = outsider.post_call(Server.drafts.update_question(draft, question.id, rewording))
+  }
+
+  expect each_tries(outsiders, :delete, mine, draft) == 1
+
+  (spare, engineer) = (mine.predicting(), added("spare", :engineer).0)
+  predict(engineer, spare, mine.north, [10, 10, 10])
+  predict(engineer, spare, mine.south, [10, 10])
+  mine.olive.send(Server.stages.ask_crews(spare, friday))
+  expect each_tries(outsiders, :set_last_day, mine, spare) == 1
+  for outsider in outsiders {
+    _ = outsider.post_call(Server.replies.send(spare, mine.north, [true, true, true]))
+  }
+
+  expect each_tries(outsiders, :close, mine, spare) == 1
 }
