@@ -15,6 +15,7 @@ import server/saved_state
 import ./access
 import ./people
 import ./predictions
+import ./privacy
 import ./replies
 import ./routes
 import ./state { database }

@@ -1,0 +1,69 @@
+// Proves that what's hidden makes no difference to what a reader is sent. Nothing calls this code.
+// Each proof asks for a screen, replaces a secret with any other value, and asks again.
+import server/backend { User }
+import server/private_rows { Private }
+import ./roles { Role }
+import ./state { Receipt, State }
+import ./survey { Prediction }
+import ./surveys
+import ./tally { Tally }
+
+type Outcome<T, E> = replied(T) | refused(E)
+
+fn outcome<T, E>(ask: fn() -> T fails E) -> Outcome<T, E> {
+  :replied(ask() catch refusal { return :refused(refusal) })
+}
+
+// Until a survey closes, its screen shows nobody anything of any crew's answers.
+pub fn answers_are_hidden(
+  edit db: State,
+  user: User,
+  id: Text,
+  key: (Text, Text),
+  other: Private<Tally>,
+) -> ProofOnly<Bool> fails nothing {
+  claim result
+
+  if db.surveys.get(id)?.stage is some(:closed(_)) { return proof_only(true) }
+  before = outcome(() => surveys.one(user, db, id))
+  db.tallies.put(key, other)
+  after = outcome(() => surveys.one(user, db, id))
+  proof_only(identical(before, after))
+}
+
+// Until a survey closes, its screen shows an engineer or a miner nothing of another's prediction.
+// An officer's lists who has predicted, by a walk that a proof can't compare.
+pub fn predictions_are_hidden(
+  edit db: State,
+  user: User,
+  id: Text,
+  key: (Text, Text, Text),
+  other: Private<Prediction>,
+) -> ProofOnly<Bool> fails nothing {
+  claim result
+
+  if db.surveys.get(id)?.stage is some(:closed(_)) { return proof_only(true) }
+  if key.2 == user.id or user.role >= Role.officer.rank() { return proof_only(true) }
+  before = outcome(() => surveys.one(user, db, id))
+  db.predictions.put(key, other)
+  after = outcome(() => surveys.one(user, db, id))
+  proof_only(identical(before, after))
+}
+
+// A survey's screen doesn't show an engineer or a miner whether someone else has replied. An
+// officer's has a count.
+pub fn replying_is_hidden(
+  edit db: State,
+  user: User,
+  id: Text,
+  key: (Text, Text),
+  other: Receipt?,
+) -> ProofOnly<Bool> fails nothing {
+  claim result
+
+  if key.1 == user.id or user.role >= Role.officer.rank() { return proof_only(true) }
+  before = outcome(() => surveys.one(user, db, id))
+  if other is some(receipt) { db.receipts.put(key, receipt) } else { db.receipts.remove(key) }
+  after = outcome(() => surveys.one(user, db, id))
+  proof_only(identical(before, after))
+}
