@@ -53,6 +53,14 @@ pub fn may_manage(staff: Staff, member: Member) -> Bool {
 }
 
 pub fn member_to_manage(staff: Staff, tx: Tx, id: Str) -> Member {
+  // Nobody manages their own account, and only an admin manages one that isn't a miner's.
+  claim if succeeds {
+    id != staff.id
+      and identical(tx.members.get(id), some(result))
+      and (staff.role == Role.admin.rank()
+        or (staff.role == Role.officer.rank() and roles.with_rank(result.role) is :miner))
+  }
+
   member = tx.members.get(id) else fail calls.not_found("That account has been deleted.")
   if id == staff.id {
     fail calls.forbidden("Ask another admin to change your own account.")
@@ -71,13 +79,30 @@ table may_see(role: Role, stage: Stage) -> Bool {
   _                  | _                           => false
 }
 
+// Only an officer sees a draft, and a miner sees nothing until the crews are asked.
+spec fn is_open_to(user: User, stage: Stage) -> Bool {
+  is_officer = user.role == Role.officer.rank() or user.role == Role.admin.rank()
+  match stage {
+    :draft => is_officer
+    :predicting => is_officer or user.role == Role.engineer.rank()
+    :answering(_) | :closed(_) => true
+  }
+}
+
 // Returns the surveys that the user may see, with their ids, newest first.
 pub fn surveys(db: State, user: User) -> List<(Text, Survey)> {
+  claim every (id, listed) in result {
+    db.surveys.row(id) == listed and is_open_to(user, listed.stage)
+  }
+
   role = roles.with_rank(user.role)
   db.surveys.all().reversed().to_list().filter(((_, survey)) => may_see(role, survey.stage))
 }
 
 pub fn survey(db: State, user: User, id: Str) -> Survey {
+  claim succeeds == (db.surveys.row(id) is some(saved) and is_open_to(user, saved.stage))
+  claim if succeeds { db.surveys.row(id) == result }
+
   if db.surveys.get(id) is some(found) and may_see(roles.with_rank(user.role), found.stage) {
     return found
   }

@@ -9,7 +9,7 @@ import ./areas
 import ./drafts { Plan }
 import ./replies
 import ./state { State }
-import ./survey { Survey }
+import ./survey { Stage, Survey }
 import ./surveys { Summary }
 
 // Which engineers have taken part in one area, and how many miners. It has nothing of what they
@@ -88,6 +88,10 @@ export mutation close(user: User, edit db: State, edit tx: Tx, seen: Seen<Summar
 
 // This runs by itself when a survey's last day has ended.
 pub fn close_when_due(edit db: State, edit tx: Tx, id: Str) {
+  claim if (old db).surveys.row(id)?.stage is some(:answering(last_day)) {
+    (db.surveys.row(id)?.stage == Stage.closed(last_day)) == (tx.now >= mine_time.end_of(last_day))
+  }
+
   survey = db.surveys.get(id) else return
   if survey.stage is :answering(last_day) and tx.now >= mine_time.end_of(last_day) {
     db.surveys.put(id, Survey { ..survey, stage: :closed(last_day) })
