@@ -26,6 +26,10 @@ pub fn editor(db: State, survey: Survey) -> Editor {
 }
 
 pub fn problem(db: State, survey: Survey) -> Text? {
+  claim if result is none {
+    every area_id in survey.setup.area_ids { survey.question_count_in(area_id) > 0 }
+  }
+
   if survey.questions.is_empty() { return "Add a question first." }
   for area in areas.describe_in_order(db, survey.setup.area_ids) {
     if area.is_retired {

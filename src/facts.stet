@@ -1,6 +1,6 @@
 // What the saved rows say, in the words that the claims use. None of this is built into the server,
-// so it can look inside private rows. The code never calls it, and it calls none of the code that
-// it's used to judge.
+// so it can look inside private rows. Never have the code share a function with it, unless that
+// function has a claim of its own, or one slip would change both.
 import server/private_rows
 import ./ranking { Finding }
 import ./state { State }

@@ -32,6 +32,9 @@ pub type Stage = draft | predicting | answering(last_day: time.Date) | closed(da
 pub data Survey { setup: Setup, questions: List<Question> = [], stage: Stage = :draft }
 
 pub fn Survey.questions_in(self, area_id: Str) -> List<Question> {
+  claim every question in @questions { result.has(question) == question.is_asked_in(area_id) }
+  claim result.size == @question_count_in(area_id)
+
   @questions.filter(it => it.is_asked_in(area_id))
 }
 

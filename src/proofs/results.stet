@@ -99,5 +99,10 @@ pub fn area_always_opens(
     store.panic_key_has_wrong_type,
   ]
 
+  // Only an area of the survey has a tally, and those areas all exist.
+  prove if db.tallies.row((id, area_id)) is not none {
+    survey.setup.area_ids.has(area_id) and db.areas.row(area_id) is not none
+  }
+
   findings_in(db, user, id, survey, area_id)
 }
