@@ -6,6 +6,7 @@ The brief leaves these open. Each says what the app does until the owner decides
 - **Do engineers predict before the crews answer, or alongside them?** Before. Predictions lock at the moment that the crews may begin, so no engineer can ask a miner what they said and then predict it.
 - **How few replies are too few?** The safety officer sets that for each survey while it's a draft. It's 5 unless they change it, and never under 3.
 - **What if every reply in an area agrees?** 0% and 100% are shown, since a whole crew reporting trouble is the finding that matters most. Someone who knows that a miner replied can then tell what they said. The app never says who replied, and the form tells miners about this before they answer.
+- **May an officer replace a miner's password alone?** Yes, since few miners have email and the slip is handed over in person. So an officer who uses that slip is signed in as the miner, and is told whether they replied, which rule 11 is meant to prevent. The miner's own password stops working. Closing this would take a second person for each new slip, or no new slips while a survey is open.
 - **May "yes" be the good answer?** No. The brief ranks by the reported percentage minus the prediction, which only finds trouble if yes means trouble. The editor asks for questions worded that way, but can't check it.
 - **How is a whole area ranked?** By its biggest surprise, so that one bad problem isn't averaged away by questions that the engineers got right. A whole question is ranked in the same way.
 - **Who sees the results?** Everyone who has an account, miners included.
@@ -49,8 +50,11 @@ Each account has one role. Nobody can create their own, and a visitor can only s
 16. Only an engineer takes on a visit or records one, and only for a place on the list. One engineer has a visit at a time.
 17. A note about a visit is in its author's name, and is never changed or removed.
 
+### Saved data
+18. Once the crews are asked, every area of a survey has a question and a prediction. Each prediction and tally has one figure for each of its area's questions. The server won't start on data that breaks this.
+
 ## Other rules
-- Figures are worked out, shown and ranked to a tenth of a percent. Of two equal surprises, the one that more of its crew reported comes first.
+- Figures are worked out, shown and ranked to a tenth of a percent. Of two equal surprises, the one that more of its crew reported comes first. Any that still tie go by the area's name, and then in the survey's order.
 - A survey has up to 40 questions, in order of topic, and none twice. Each is asked in all of the survey's areas, unless it's limited to some.
 - A draft can't go to the engineers while one of its areas has no question, or has been retired.
 - An engineer may skip an area, but has to give a whole percentage for every question of one that they predict.

@@ -12,42 +12,53 @@ This needs Node 22.15 or later.
 Open http://127.0.0.1:8081 and sign in. Add the work areas, and then the people. Few miners have email, so each person gets a printed slip with a code, and uses it to choose their password. To see results, you need one engineer, and three miners in one area of a survey whose minimum is 3.
 
 ## What's proved
-`stet prove` shows these for every input. It takes Stet's store and sign-in on trust, and covers nothing on the page.
+`stet prove` shows these for every input. It takes Stet's store and sign-in on trust, and covers nothing on the page. Here an admin counts as a safety officer.
 
-No change to the saved data, by any mutation or job, can break these (src/rules.stet):
+**No change to the saved data,** by any mutation or job, can break these (src/rules.stet):
 - A survey goes through its stages in order. Only a safety officer moves it on, except that it may close once its last day has ended. Its questions, areas and minimum are fixed once it leaves the draft, and it can't be deleted once the crews are asked.
 - Only an engineer predicts, in their own name, and no prediction is added, changed or removed once the crews are asked.
-- Only a miner replies: once, in time, and for the area where they're recorded as working. Each reply adds one to that area's count, and at most one to each question's yeses. Nothing else changes those totals.
+- Only a miner replies: once, in time, and for the area where they're recorded as working. Each reply adds one to that area's count, and nothing else changes its totals.
 - Only a safety officer changes the work areas, or who works where.
-- A visit is only taken on or recorded by an engineer, for an area that had enough replies. A note never changes.
+- A visit is only taken on or recorded by an engineer, for a place on the list. A note never changes.
 
-Here an admin counts as a safety officer. These rules would also hold if every call were refused, so that proper calls succeed is only tested.
+**The saved data always has what the results need** (`is_valid`, in src/facts.stet). Every area has a question once the survey leaves the draft, and a prediction once the crews are asked. Each prediction and tally has one figure for each of its area's questions, and no survey has an area or a question's id twice. That a new question's id is unused is checked on every call. Rows that another release saved are checked when the server starts, and it won't start on bad ones.
 
-Of what can be read (src/access.stet):
-- The one function that gives out an area's totals does so only after the close, and only if it had enough replies.
-- Of the two that give out anything of a prediction, one reads only the caller's own. The other gives nothing before the close. That it then gives the median, and no more, is only tested.
-- No other code can look inside those rows, apart from the rules and the function that adds a reply.
+**What's sent is what's saved.**
+- A miner's reply adds one yes to just the questions that they said yes to, and changes no other area's totals. No other code can make a tally.
+- An engineer's figures are saved against the questions that they were given for.
+- A complete reply from a miner who is being asked is never refused, and nor is an engineer who takes on a free place on the list. That other proper calls succeed is only tested.
 
-Of the arithmetic (src/ranking.stet):
-- A percentage is right to the nearest tenth, and the median is the median.
-- The ranking has every finding once, with the biggest surprise first. An area is on the list to visit exactly if one of its surprises is above zero.
+**The results** that a reader is sent (src/results.stet and src/ranking.stet):
+- There are none until the survey closes. They then have one finding for each question of each area that had enough replies, and no other.
+- A finding has that area's own yeses and replies, their percentage to the nearest tenth, and the median of that area's predictions for that question. Its surprise is the difference.
+- The biggest surprise is first. Of two equal ones, the one that more of its crew reported is first.
+- The places to visit are just those areas that have a surprise above zero, once each, in order of their biggest. The counts of replies and areas leave out every area that had too few.
+- Working out an area's findings never panics, short of trillions of replies, billions of rows or a damaged store. That the rest of the screen's code doesn't is only tested.
+
+**What can be read** (src/access.stet and src/privacy.stet):
+- An area's totals and medians are each given out by one function, only after the close and only if it had enough replies. One more gives an engineer their own prediction. No other code can look inside those rows, apart from the rules, the invariants and the function that adds a reply.
+- Until a survey closes, its screen is the same for every reader whatever the crews have said, and the same for an engineer or a miner whatever another has predicted. At any stage, it's the same for an engineer or a miner whoever else has replied. That includes its refusals, but not how long it takes.
+- The two functions that look up surveys for a reader give a draft only to an officer, and give a miner nothing until the crews are asked.
+- The function that finds an account to manage refuses the caller's own, and gives an officer only a miner's.
 
 ## What's only tested
-- That the right answers and predictions are fed into that arithmetic, and that the screens, the drawings and the spreadsheet show its figures. test/large_mine.py also compares a survey of 40 areas and 40 questions with exact fractions, through the built server.
-- That no route tells an outsider who replied, who said what, or what an engineer predicted. src/secrets.tests plays each scene with two different secrets. It finds no working arguments for a few of the officers' mutations, and names those when it runs.
-- Who may see a survey or manage an account, and that a survey closes at midnight in Zambia.
+- That the page sends what was pressed or typed, and that the screens, the drawings and the spreadsheet show the server's figures. test/large_mine.py also compares a survey of 40 areas and 40 questions with exact fractions, through the built server.
+- That no other route, and no officer's screen, tells an outsider who replied, who said what, or what an engineer predicted. src/secrets.tests plays each scene with two different secrets, and compares the replies to every query and mutation.
+- That each export asks src/access.stet before it shows a survey or changes an account, and that slips work once.
+- That the job which closes a survey runs at midnight in Zambia. That it then closes it, and not before, is proved.
+- The order of findings that tie in both figures, and the visitors and notes that are shown beside a place.
 - Screens that are out of date, people acting at once, lost replies, crashes and restarts.
 
 ## What it doesn't protect against
-- **Whoever hands out a slip could use it.** A safety officer could sign in as a miner or make miners up, and an admin could do so for anyone. That never shows a miner's answers, but with made-up replies an officer could work out a real one from the totals.
+- **Whoever hands out a slip could use it.** A safety officer could sign in as a miner or make miners up, and an admin could do so for anyone. By making a miner a new slip and using it, an officer is told whether that miner has replied, and could answer in their place if they haven't. In the same way an admin could see an engineer's predictions. The person's own password then stops working, which is the only sign of it. None of this shows a miner's answers, but with made-up replies an officer could work out a real one from the totals.
 - **Whoever runs the server could work out an answer.** The tables hold only totals, but the log on disk records each change and who made it. So the app tells miners that their answers are never shown, and not that they're anonymous. Have someone outside their line of command keep the server and its backups.
 - **Totals say something.** If a crew all answer alike, or all but one compare notes, the result gives the rest away. If only one or two engineers predict an area, so does the median. An area's count of replies can show that all of its crew have replied.
 
 ## The code
-Start with src/state.stet, which has the data, and src/rules.stet. src/access.stet says who may see and do what. Most other files in src/ export what the screens in site/src/ call, and have their tests beside them.
+Start with src/state.stet, which has the data, and src/rules.stet. src/access.stet says who may see and do what, and src/facts.stet has the words that the claims use. Most other files in src/ export what the screens in site/src/ call, and have their tests beside them.
 
     stet test     # add --thorough --scripts before a release
-    stet prove
+    stet prove    # commit what it saves in proofs/
     stet accept   # records the saved types, after they change
 
 To look at a screen with a lifelike mine in it, run this, and open tmp/screenshots/results.png:

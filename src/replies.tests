@@ -1,11 +1,13 @@
 import calls { Edit, Seen }
 import tasks
 import test_tabs { css }
-import server/scenarios { becomes_true, wait, kill, start }
+import server/scenarios { anonymous, as_user, becomes_true, wait, kill, start }
 import ./account { signed_in }
 import ./main { play }
 import ./mine { body_for, friday, new_mine, predict, prediction }
 import ./people { added }
+import ./account
+import ./people
 import ./stages
 import ./surveys
 
@@ -64,6 +66,21 @@ test "a miner who has no area, or whose area isn't surveyed, is told so and can'
     expect mo.send(Server.replies.send(id, mine.south, [true, true])) fails e
       and e.kind is :forbidden
     expect max.send(Server.replies.send(id, east, [true, true])) fails e and e.kind is :forbidden
+  })
+}
+
+// README.md names this limit. The miner can at least tell that it has happened.
+test "whoever uses a miner's new slip learns only that they replied, and locks the miner out" {
+  play(() => {
+    mine = new_mine()
+    (id, (mo, mo_id)) = (mine.answering(), added("mo", area_id: mine.south))
+    mo.send(Server.replies.send(id, mine.south, [true, false]))
+    code = mine.olive.send(Server.people.new_slip(mo_id))
+    anonymous().send(Server.account.use_slip(code, "olives-password"))
+    signing_in = anonymous().post_call(Server.account.sign_in("mo", "olives-password"))
+    expect body_for(as_user("mo").with_login(signing_in), id) is :turn(:answered)
+    expect mo.send(Server.surveys.one(id)) fails e and e.kind is :signed_out
+    expect anonymous().post_call(Server.account.sign_in("mo", "a-password")).status() != 200
   })
 }
 

@@ -7,6 +7,7 @@ import ./account { signed_in }
 import ./main { play }
 import ./mine { Mine, body_for, friday, new_mine, predict, results_for }
 import ./people { added }
+import ./areas
 import ./stages
 import ./surveys
 import ./replies
@@ -53,6 +54,19 @@ test "surprises are the crews' percentage minus the engineers' median, biggest f
     expect results.places.map(it => copy it.area) == ["South", "North"]
     expect results.reply_count == 7 and results.area_count == 2
     expect results.findings.all(it => it.own is none)
+  })
+}
+
+test "findings that tie in both figures go by the area's name, and then in the survey's order" {
+  play(() => {
+    mine = new_mine()
+    id = mine.answering()
+    mine.crew_answers(id, mine.north, ["yyn", "yyn", "yyn"])
+    mine.crew_answers(id, mine.south, ["yy", "yy", "yy"])
+    mine.close(id)
+    _ = mine.olive.send(Server.areas.rename(mine.north, Edit.of("North", "West")))
+    expect results_for(mine.olive, id).findings.map(it => "{it.area} {it.topic.name}")
+      == ["South heat", "South dust", "West heat", "West dust", "West airflow"]
   })
 }
 
