@@ -184,6 +184,15 @@ pub State is saved_state.Stored {
   // These are true of the rows themselves, so a release also tests them on those that it starts
   // with.
   fn invariants(before: State, after: State, edit checks: saved_state.Checks) {
+    // At a start, `before` is empty. The proof below needs this walk, ahead of the other guards.
+    if before.surveys.size() == 0 and not invariants.all_rows_are_valid(after) {
+      checks.guard_rule("the rows that a server starts with are valid", false)
+    }
+
+    // This is proved of a start, and of every change, which needs no guard to stop it.
+    proved require if facts.is_valid(before) and checks.have_passed() { facts.is_valid(after) }
+
+    // These test each change as it's made too.
     State { surveys, predictions, tallies, .. } = after
     checks.guard_rule(
       "a survey has real areas, nothing twice, and a question for each area once it leaves the draft",
@@ -209,15 +218,5 @@ pub State is saved_state.Stored {
         invariants.tally_fits(after, key, row else return true)
       }),
     )
-
-    // At a start, `before` is empty and the guards above have seen every row, but a proof can only
-    // tell that from a walk.
-    checks.guard_rule(
-      "the rows that a server starts with are valid",
-      before.surveys.size() > 0 or invariants.all_rows_are_valid(after),
-    )
-
-    // This is proved of a start, and of every change, which needs no guard to stop it.
-    proved require if facts.is_valid(before) and checks.have_passed() { facts.is_valid(after) }
   }
 }
