@@ -108,6 +108,23 @@ test "a survey closes by itself at midnight in Zambia, even if the server was do
   })
 }
 
+// The job that closes it can be late, as when the server has just started or its clock has jumped.
+test "a survey whose last day has ended isn't reopened, even before the job has closed it" {
+  play(() => {
+    mine = new_mine()
+    id = mine.answering()
+    closing = Server.stages.close(Seen.of(mine.olive.send(Server.surveys.one(id)).summary))
+    move_clock(6 * 24h)
+    extending = Server.stages.set_last_day(id, Edit.of(friday, friday.plus_days(7) else never))
+    if each(true, false) {
+      expect mine.olive.send(extending) fails e and e.message == "The crews aren't being asked now."
+    }
+
+    mine.olive.send(closing)
+    expect mine.olive.send(Server.surveys.one(id)).summary.stage == :closed(friday)
+  })
+}
+
 test "an officer doesn't close a survey that another has just extended, unless they've seen that" {
   play(() => {
     mine = new_mine()
