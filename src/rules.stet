@@ -48,6 +48,14 @@ fn may_follow(earlier: Stage?, later: Stage?) -> Bool {
   }
 }
 
+// The job that closes a survey may be late, and nothing that's done meanwhile changes how it ends.
+pub fn ended_surveys_only_close(before: State, after: State, tx: Tx) -> Bool {
+  after.surveys.all_changes(before.surveys, (_, was, now) => {
+    some(:answering(last_day)) = was?.stage else return true
+    tx.now < mine_time.end_of(last_day) or now?.stage == Stage.closed(last_day)
+  })
+}
+
 pub fn only_drafts_are_edited(before: State, after: State) -> Bool {
   after.surveys.all_changes(before.surveys, (_, old_survey, new_survey) => {
     (some(was), some(now)) = (old_survey, new_survey) else return true

@@ -140,6 +140,12 @@ pub State is saved_state.Stored {
     )
     proved require kept_stages
 
+    kept_ending = tx.keeps_rule(
+      "once its last day has ended, a survey only closes, as of that day",
+      rules.ended_surveys_only_close(before, after, tx),
+    )
+    proved require kept_ending
+
     kept_questions =
       tx.keeps_rule("only a draft is edited", rules.only_drafts_are_edited(before, after))
     proved require kept_questions

@@ -180,6 +180,14 @@ test "a survey only closes by itself once its last day has ended" {
   expect not is_allowed(open, "", now: end - 1ms, db => db.surveys.put("march", closed))
 }
 
+test "once its last day has ended, a survey only closes, as of that day" {
+  (open, end) = (mine(stage: :answering(last_day)), mine_time.end_of(last_day))
+  later_day = last_day.plus_days(1) else never
+  changed = survey_at(each(Stage.answering(later_day), Stage.closed(later_day)))
+  expect is_allowed(open, "olive", now: end - 1ms, db => db.surveys.put("march", changed))
+  expect not is_allowed(open, "olive", now: end, db => db.surveys.put("march", changed))
+}
+
 // The north has the five replies that it needs, and the south has one fewer.
 pub fn with_replies(stage: Stage = :closed(last_day)) -> State {
   var sample = mine(stage: stage)
