@@ -60,7 +60,7 @@ Each account has one role. Nobody can create their own, and a visitor can only s
 - An engineer may skip an area, but has to give a whole percentage for every question of one that they predict.
 - The crews can't be asked until every area has at least one prediction.
 - A miner has to answer every question that their area is asked.
-- A survey's last day is within a year, and ends at midnight in Zambia. An officer can move it, or close the survey sooner.
+- A survey's last day is within a year, and ends at midnight in Zambia. Until then an officer can move it, or close the survey sooner.
 - While a survey is under way, officers see which engineers have predicted each area, and how many miners have replied there.
 - The results say how many areas were left out, and don't name them. A miner is told if theirs isn't there.
 - A reply stays with the area where the miner worked when they sent it. "My area" in the results is where they work now.

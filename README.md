@@ -15,7 +15,7 @@ Open http://127.0.0.1:8081 and sign in. Add the work areas, and then the people.
 `stet prove` shows these for every input. It takes Stet's store and sign-in on trust, and covers nothing on the page. Here an admin counts as a safety officer.
 
 **No change to the saved data,** by any mutation or job, can break these (src/rules.stet):
-- A survey goes through its stages in order. Only a safety officer moves it on, except that it may close once its last day has ended. Its questions, areas and minimum are fixed once it leaves the draft, and it can't be deleted once the crews are asked.
+- A survey goes through its stages in order. Only a safety officer moves it on, except that it may close once its last day has ended, and can then do nothing else. Its questions, areas and minimum are fixed once it leaves the draft, and it can't be deleted once the crews are asked.
 - Only an engineer predicts, in their own name, and no prediction is added, changed or removed once the crews are asked.
 - Only a miner replies: once, in time, and for the area where they're recorded as working. Each reply adds one to that area's count, and nothing else changes its totals.
 - Only a safety officer changes the work areas, or who works where.

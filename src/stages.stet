@@ -69,7 +69,8 @@ export mutation set_last_day(
   change: Edit<time.Date>,
 ) -> time.Date {
   survey = access.survey_to(db, user, id, :run_surveys)
-  :answering(saved_day) = survey.stage else fail calls.invalid("The crews aren't being asked now.")
+  :answering(saved_day) = stage_at(survey, tx.now)
+    else fail calls.invalid("The crews aren't being asked now.")
   last_day = change.over(saved_day)
   check_last_day(last_day, tx.now)
   db.surveys.put(id, Survey { ..survey, stage: :answering(last_day) })
@@ -83,7 +84,8 @@ export mutation close(user: User, edit db: State, edit tx: Tx, seen: Seen<Summar
   if survey.stage is :closed(_) { return }
   if survey.stage is not :answering(_) { fail calls.invalid("The crews haven't been asked yet.") }
   seen.check_unchanged(surveys.summarize(id, survey))
-  db.surveys.put(id, Survey { ..survey, stage: :closed(mine_time.date_at(tx.now)) })
+  day = if stage_at(survey, tx.now) is :closed(last_day) { last_day } else { mine_time.date_at(tx.now) }
+  db.surveys.put(id, Survey { ..survey, stage: :closed(day) })
 }
 
 // This runs by itself when a survey's last day has ended.
@@ -93,8 +95,16 @@ pub fn close_when_due(edit db: State, edit tx: Tx, id: Str) {
   }
 
   survey = db.surveys.get(id) else return
-  if survey.stage is :answering(last_day) and tx.now >= mine_time.end_of(last_day) {
-    db.surveys.put(id, Survey { ..survey, stage: :closed(last_day) })
+  stage = stage_at(survey, tx.now)
+  if stage != survey.stage { db.surveys.put(id, Survey { ..survey, stage }) }
+}
+
+// A survey is closed once its last day has ended, even if `close_when_due` hasn't run yet.
+fn stage_at(survey: Survey, now: Moment) -> Stage {
+  if survey.stage is :answering(last_day) and now >= mine_time.end_of(last_day) {
+    :closed(last_day)
+  } else {
+    survey.stage
   }
 }
 
