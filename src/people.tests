@@ -61,6 +61,20 @@ test "a safety officer can't give a role, or change an account that isn't a mine
   })
 }
 
+test "a miner isn't given another role while an officer may hold their slip" with scenarios {
+  play(() => {
+    (admin, (olive, _)) = (signed_in("admin"), added("olive", :officer))
+    miner = Details { name: "Ann", role: :miner }
+    code = olive.send(Server.people.add("ann", miner))
+    promoting =
+      Server.people.update(id_of(admin, "ann"), Edit.of(miner, Details { ..miner, role: :admin }))
+    expect admin.send(promoting) fails e and e.message.starts_with("They haven't used their slip")
+
+    anonymous().send(Server.account.use_slip(code, "a-password"))
+    expect admin.send(promoting).role is :admin
+  })
+}
+
 test "an admin can disable another, even the first, but not themselves" with scenarios {
   play(() => {
     ((ann, ann_id), first) = (added("ann", :admin), signed_in("admin"))
