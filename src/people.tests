@@ -12,10 +12,12 @@ pub fn added(name: Str, role: Role = :miner, area_id: Text? = none) -> (TestClie
   (signed_in(name), id_of(admin, name))
 }
 
-fn id_of(staff: TestClient, name: Str) -> Text {
+fn person(staff: TestClient, name: Str) -> Person {
   everyone = staff.send(Server.people.list())
-  copy (everyone.first_where(it => it.username == name) else panic("not listed")).id
+  copy (everyone.first_where(it => it.username == name) else panic("not listed"))
 }
+
+fn id_of(staff: TestClient, name: Str) -> Text { person(staff, name).id }
 
 test "an admin adds a safety officer, demotes them, and disables them" with scenarios, test_tabs {
   play(() => {
@@ -72,6 +74,39 @@ test "a miner isn't given another role while an officer may hold their slip" wit
 
     anonymous().send(Server.account.use_slip(code, "a-password"))
     expect admin.send(promoting).role is :admin
+  })
+}
+
+type AccountStep = officers_slip | admins_slip | use_slip | disable | enable | give(Role)
+
+test "whatever is done to an account, an officer's slip only ever opens a miner's" (
+  steps: [AccountStep; 6],
+) with scenarios {
+  play(() => {
+    (admin, (olive, _)) = (signed_in("admin"), added("olive", :officer))
+    var code = olive.send(Server.people.add("ann", Details { name: "Ann", role: :miner }))
+    var is_officers = true
+    id = id_of(admin, "ann")
+
+    // Any step may be refused.
+    for step in steps[..] + [AccountStep.use_slip] {
+      was = person(admin, "ann").details
+      match step {
+        :officers_slip | :admins_slip => {
+          maker = if step is :officers_slip { olive } else { admin }
+          code = maker.send(Server.people.new_slip(id)) catch _ { continue }
+          is_officers = step is :officers_slip
+        }
+        :use_slip => {
+          is_opened =
+            anonymous().post_call(Server.account.use_slip(code, "a-password")).status() == 200
+          if is_opened and is_officers { expect was.role is :miner }
+        }
+        :disable | :enable => _ = admin.post_call(Server.people.set_disabled(id, step is :disable))
+        :give(role) =>
+          _ = admin.post_call(Server.people.update(id, Edit.of(was, Details { ..was, role })))
+      }
+    }
   })
 }
 
