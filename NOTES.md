@@ -68,4 +68,5 @@ Each account has one role. Nobody can create their own, and a visitor can only s
 - Recording a visit releases it, so that someone can go again. Its engineer or an officer can also release it.
 - A work area is retired and never removed, and only once nobody works there. Renaming one renames it in past surveys too.
 - A slip works once, within a week. A new one ends the old slip, the old password and any sessions.
+- A miner can't be given another role until they've used their latest slip, since an officer may have a copy of it.
 - A miner who is disabled, or given another role, loses their work area. Only an account that has never been used can be deleted, and nobody can change their own.

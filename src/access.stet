@@ -48,6 +48,11 @@ pub fn action_to_manage(role: Role) -> Action {
   if role is :miner { :keep_roster } else { :give_roles }
 }
 
+// Such a slip would open whatever role its account was given next.
+pub fn officer_may_hold_slip(member: Member) -> Bool {
+  member.invited and roles.with_rank(member.role) is :miner
+}
+
 pub fn may_manage(staff: Staff, member: Member) -> Bool {
   member.id != staff.id and allows(staff.role, action_to_manage(roles.with_rank(member.role)))
 }

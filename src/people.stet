@@ -100,6 +100,12 @@ export mutation update(
   var details = change.over(details_of(db, member))
   if details.role != roles.with_rank(member.role) {
     access.permit(staff.role, :give_roles)
+    if access.officer_may_hold_slip(member) {
+      fail calls.invalid(
+        "They haven't used their slip, and an officer may have a copy. Change their role once they tell you that they've signed in."
+      )
+    }
+
     members.set_role(edit tx, id, details.role.rank(), members.as_staff(staff), database)
   }
 
