@@ -110,6 +110,15 @@ test "whatever is done to an account, an officer's slip only ever opens a miner'
   })
 }
 
+test "an admin who has forgotten their password gets a new slip from another" with scenarios {
+  play(() => {
+    (_, ann_id) = added("ann", :admin)
+    code = signed_in("admin").send(Server.people.new_slip(ann_id))
+    anonymous().send(Server.account.use_slip(code, "a-password"))
+    expect signed_in("ann").send(Server.account.me()).role is :admin
+  })
+}
+
 test "an admin can disable another, even the first, but not themselves" with scenarios {
   play(() => {
     ((ann, ann_id), first) = (added("ann", :admin), signed_in("admin"))
