@@ -1,5 +1,5 @@
 import test_tabs { css }
-import server/scenarios { TestClient, anonymous }
+import server/scenarios { Reply, TestClient, anonymous }
 import ./account { signed_in }
 import ./main { play }
 import ./roles { Role }
@@ -116,6 +116,34 @@ test "an admin who has forgotten their password gets a new slip from another" wi
     code = signed_in("admin").send(Server.people.new_slip(ann_id))
     anonymous().send(Server.account.use_slip(code, "a-password"))
     expect signed_in("ann").send(Server.account.me()).role is :admin
+  })
+}
+
+test "an admin can do everything to any other account, and an officer to just a miner's"
+    with scenarios {
+  play(() => {
+    (manager_role, role, is_used) =
+      (each(Role.officer, Role.admin), Role.all[each(0..4)], each(false, true))
+    (manager, _) = added("manager", manager_role)
+    details = Details { name: "Ann", role }
+    code = signed_in("admin").send(Server.people.add("ann", details))
+    if is_used {
+      anonymous().send(Server.account.use_slip(code, "a-password"))
+    }
+
+    (ann, may) = (person(manager, "ann"), manager_role is :admin or role is :miner)
+    renaming = Edit.of(details, Details { ..details, name: "Ann Banda" })
+    var sent: List<Reply> = [
+      manager.post_call(Server.people.update(ann.id, renaming)),
+      manager.post_call(Server.people.set_disabled(ann.id, true)),
+      manager.post_call(Server.people.set_disabled(ann.id, false)),
+      manager.post_call(Server.people.new_slip(ann.id)),
+    ]
+    if not is_used { sent.push(manager.post_call(Server.people.withdraw(ann.id))) }
+    expect ann.may_change == may
+    for reply in sent {
+      expect reply.status() == (if may { 200 } else { 403 })
+    }
   })
 }
 
