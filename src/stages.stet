@@ -69,8 +69,8 @@ export mutation set_last_day(
   change: Edit<time.Date>,
 ) -> time.Date {
   survey = access.survey_to(db, user, id, :run_surveys)
-  :answering(saved_day) = stage_at(survey, tx.now)
-    else fail calls.invalid("The crews aren't being asked now.")
+  :answering(saved_day) =
+    stage_at(survey, tx.now) else fail calls.invalid("The crews aren't being asked now.")
   last_day = change.over(saved_day)
   check_last_day(last_day, tx.now)
   db.surveys.put(id, Survey { ..survey, stage: :answering(last_day) })
@@ -84,7 +84,12 @@ export mutation close(user: User, edit db: State, edit tx: Tx, seen: Seen<Summar
   if survey.stage is :closed(_) { return }
   if survey.stage is not :answering(_) { fail calls.invalid("The crews haven't been asked yet.") }
   seen.check_unchanged(surveys.summarize(id, survey))
-  day = if stage_at(survey, tx.now) is :closed(last_day) { last_day } else { mine_time.date_at(tx.now) }
+  day = if stage_at(survey, tx.now) is :closed(last_day) {
+    last_day
+  } else {
+    mine_time.date_at(tx.now)
+  }
+
   db.surveys.put(id, Survey { ..survey, stage: :closed(day) })
 }
 
