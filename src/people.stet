@@ -143,7 +143,14 @@ export mutation new_slip(staff: Staff, edit _db: State, edit tx: Tx, id: Text) -
     fail calls.invalid("That account is disabled. Enable it first.")
   }
 
-  permission = members.as_staff(staff)
+  // `as_staff` doesn't cover an equal's password. Only an admin gets here with an equal, and they
+  // could demote them first anyway.
+  permission = if member.role == staff.role {
+    members.allowed_by_app()
+  } else {
+    members.as_staff(staff)
+  }
+
   if not member.invited {
     members.set_password(edit tx, id, members.no_password(), permission, database)
   }
