@@ -54,6 +54,25 @@ test "a visit is released by its engineer or an officer, and not from a screen t
   })
 }
 
+// That's a visit every month for a year to each of 40 places.
+test "an engineer writes up to 500 notes for a survey, and uses up nobody else's" {
+  set_time_limit(2m)
+  play(() => {
+    mine = new_mine()
+    (id, eve) = (closed_survey(mine), signed_in("eve"))
+    for number in 1..=500 {
+      area_id = if number % 2 == 0 { mine.north } else { mine.south }
+      eve.send(Server.visits.record(id, area_id, "Visit {number}"))
+    }
+
+    expect eve.send(Server.visits.record(id, mine.north, "One more")) fails e
+      and e.message
+        == "You've written 500 notes for this survey, which is the most that one engineer can."
+    signed_in("ed").send(Server.visits.record(id, mine.north, "My first"))
+    expect results_for(eve, id).places.map(it => it.visit.notes.size) == [250, 251]
+  })
+}
+
 test "an engineer takes on a visit and records it, and a miner reads that" with test_tabs {
   play(() => {
     mine = new_mine()
