@@ -7,7 +7,7 @@ import ./facts
 import ./ranking
 import ./roles { Role }
 import ./state { State }
-import ./survey { Stage }
+import ./survey { Stage, max_notes }
 import ./tally { Tally }
 
 // These don't ask access.stet, or a mistake there would change the rules along with the code.
@@ -135,6 +135,13 @@ pub fn notes_are_own_and_final(before: State, after: State, tx: Tx) -> Bool {
   after.visit_notes.all_changes(before.visit_notes, ((survey_id, area_id, _), was, now) => {
     (none, some(note)) = (was, now) else return false
     is_engineer(tx) and note.author_id == tx.user_id and is_on_list(before, survey_id, area_id)
+  })
+}
+
+pub fn notes_stay_within_limit(before: State, after: State) -> Bool {
+  after.visit_notes.all_changes(before.visit_notes, ((survey_id, _, _), _, now) => {
+    note = now else return true
+    after.visit_notes.count_by(it => it.author, (survey_id, note.author_id)) <= max_notes
   })
 }
 

@@ -57,6 +57,14 @@ pub ReceiptIndexes is store.Indexes<(Text, Text), Receipt> {
   }
 }
 
+pub data VisitNoteIndexes { author: store.Index<(Text, Text)> }
+
+pub VisitNoteIndexes is store.Indexes<(Text, Text, Text), VisitNote> {
+  fn add_keys(edit self, key: (Text, Text, Text), note: VisitNote) {
+    @author.add((key.0, note.author_id))
+  }
+}
+
 pub type State {
   // By user id.
   pub names: store.Table<Text, FullName> = store.Table(),
@@ -79,7 +87,8 @@ pub type State {
   pub visitors: store.Table<(Text, Text), Text> = store.Table(),
 
   // By survey, area and id.
-  pub visit_notes: store.Table<(Text, Text, Text), VisitNote> = store.Table(),
+  pub visit_notes: store.Table<(Text, Text, Text), VisitNote, store.InMemory, VisitNoteIndexes> =
+    store.Table(),
 }
 
 pub State is store.Tables
@@ -185,6 +194,12 @@ pub State is saved_state.Stored {
       rules.notes_are_own_and_final(before, after, tx),
     )
     proved require kept_notes
+
+    kept_note_limit = tx.keeps_rule(
+      "an engineer's notes for a survey stay within the limit",
+      rules.notes_stay_within_limit(before, after),
+    )
+    proved require kept_note_limit
   }
 
   // These are true of the rows themselves, so a release also tests them on those that it starts

@@ -243,6 +243,15 @@ test "a visit's note is an engineer's own, and never changes" {
   expect not is_allowed(closed, "olive", db => db.visit_notes.remove(("march", "north", "1")))
 }
 
+test "an engineer's notes for a survey stay within the limit" {
+  var closed = with_replies()
+  (note, written) = (VisitNote { author_id: "eve", day: last_day, text: "Hot." }, each(499, 500))
+  for i in 0..written { closed.visit_notes.put(("march", "north", "{i}"), note) }
+  closed.visit_notes.put(("february", "north", "0"), note)
+  expect is_allowed(closed, "eve", db => db.visit_notes.put(("march", "north", "new"), note))
+    == (written == 499)
+}
+
 // ## Invariants
 
 test "a survey has real areas, nothing twice, and a question for each area" {

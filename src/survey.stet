@@ -65,4 +65,8 @@ pub type NoteText = Text
   where not it.is_blank() and it.char_count() <= 2_000,
     "Say what you found, in up to 2,000 characters."
 
+// For one engineer in one survey. Every reader of the results is sent every note, and none is ever
+// removed, so with no limit one account could keep the results from opening.
+pub const max_notes = 500
+
 pub data VisitNote { author_id: Text, day: time.Date, text: NoteText }
