@@ -66,6 +66,7 @@ Each account has one role. Nobody can create their own, and a visitor can only s
 - A reply stays with the area where the miner worked when they sent it. "My area" in the results is where they work now.
 - To change a survey that has left the draft, copy it as a new one.
 - Recording a visit releases it, so that someone can go again. Its engineer or an officer can also release it.
+- An engineer can write up to 500 notes for one survey.
 - A work area is retired and never removed, and only once nobody works there. Renaming one renames it in past surveys too.
 - A slip works once, within a week. A new one ends the old slip, the old password and any sessions.
 - A miner can't be given another role until they've used their latest slip, since an officer may have a copy of it.

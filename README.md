@@ -19,7 +19,7 @@ Open http://127.0.0.1:8081 and sign in. Add the work areas, and then the people.
 - Only an engineer predicts, in their own name, and no prediction is added, changed or removed once the crews are asked.
 - Only a miner replies: once, in time, and for the area where they're recorded as working. Each reply adds one to that area's count, and nothing else changes its totals.
 - Only a safety officer changes the work areas, or who works where.
-- A visit is only taken on or recorded by an engineer, for a place on the list. A note never changes.
+- A visit is only taken on or recorded by an engineer, for a place on the list. A note never changes, and no engineer adds more than 500 to a survey.
 
 **The saved data always has what the results need** (`is_valid`, in src/facts.stet). Every area has a question once the survey leaves the draft, and a prediction once the crews are asked. Each prediction and tally has one figure for each of its area's questions, and no survey has an area or a question's id twice. That a new question's id is unused is checked on every call. Rows that another release saved are checked when the server starts, and it won't start on bad ones.
 

@@ -9,7 +9,7 @@ import ./facts
 import ./results
 import ./roles { Role }
 import ./state { State }
-import ./survey { NoteText, VisitNote }
+import ./survey { NoteText, VisitNote, max_notes }
 
 pub data Visitor { id: Text, name: Text, may_release: Bool }
 pub data Note { key id: Text, author: Text, day: time.Date, text: Text }
@@ -71,6 +71,12 @@ export mutation record(
   text: NoteText,
 ) {
   check_may_visit(db, user, id, area_id)
+  if db.visit_notes.count_by(it => it.author, (id, user.id)) >= max_notes {
+    fail calls.invalid(
+      "You've written {max_notes} notes for this survey, which is the most that one engineer can."
+    )
+  }
+
   note = VisitNote { author_id: user.id, day: mine_time.date_at(tx.now), text }
   db.visit_notes.insert((id, area_id, tx.new_id()), note)
   if db.visitors.get((id, area_id)) == user.id { db.visitors.remove((id, area_id)) }
