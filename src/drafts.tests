@@ -91,6 +91,15 @@ test "taking an area out of a survey takes it out of its questions too" {
   })
 }
 
+test "a question can't be padded by naming an area again and again" {
+  play(() => {
+    mine = new_mine()
+    wording = Wording { topic: :heat, text: "Hot?", only_in: List.filled(1_000, copy mine.north) }
+    expect mine.olive.send(Server.drafts.add_question(mine.draft(), wording)) fails e
+      and e.message == "Choose each work area only once."
+  })
+}
+
 test "a question that another officer has reworded isn't removed or overwritten unread" {
   play(() => {
     mine = new_mine()
