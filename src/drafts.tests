@@ -100,6 +100,51 @@ test "a question can't be padded by naming an area again and again" {
   })
 }
 
+type AreaChoice = north | south | nowhere
+type AreaList = of_new_question | of_question | of_new_survey | of_survey
+
+test "any list of areas is saved just if its areas are real, and none comes twice" (
+  drawn: [AreaChoice?; 3],
+) {
+  play(() => {
+    mine = new_mine()
+    (id, choices) = (mine.draft(), drawn.filter_map(choice => choice))
+    ids = choices.map(choice => match choice {
+      :north => copy mine.north
+      :south => copy mine.south
+      :nowhere => Text("nowhere")
+    })
+
+    // This leaves only questions that are asked everywhere, so that any area may be taken out.
+    Plan { setup, questions } = mine.saved_draft(id)
+    mine.olive.send(Server.drafts.remove_question(id, Seen.of(questions[2])))
+
+    is_proper = choices.all(it => it is not :nowhere and choices.count(other => other == it) == 1)
+    (new_setup, first) = (Setup { ..setup, area_ids: ids }, questions[0])
+    for list in AreaList.all {
+      reply = match list {
+        :of_new_question => mine.olive.post_call(Server.drafts.add_question(id, Wording {
+          topic: :heat,
+          text: "Hot?",
+          only_in: ids,
+        }))
+        :of_question => mine.olive.post_call(
+          Server.drafts.update_question(id, first.id, Edit.of(first.wording, Wording {
+            ..first.wording,
+            only_in: ids,
+          }))
+        )
+        :of_new_survey => mine.olive.post_call(Server.drafts.create(new_setup))
+        :of_survey =>
+          mine.olive.post_call(Server.drafts.update_setup(id, Edit.of(setup, new_setup)))
+      }
+
+      may_be_empty = list is :of_new_question | :of_question
+      expect (reply.status() == 200) == (is_proper and (may_be_empty or not ids.is_empty()))
+    }
+  })
+}
+
 test "a question that another officer has reworded isn't removed or overwritten unread" {
   play(() => {
     mine = new_mine()
