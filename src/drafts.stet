@@ -116,12 +116,19 @@ export mutation remove_question(user: User, edit db: State, id: Text, seen: Seen
 
 fn check_areas(db: State, ids: [Text]) {
   if ids.is_empty() { fail calls.invalid("Choose at least one work area.") }
-  if Set.of(ids).size < ids.size { fail calls.invalid("Choose each work area only once.") }
+  check_none_twice(ids)
   for id in ids { areas.check_in_use(db, id) }
+}
+
+fn check_none_twice(area_ids: [Text]) {
+  if Set.of(area_ids).size < area_ids.size {
+    fail calls.invalid("Choose each work area only once.")
+  }
 }
 
 fn check_question(draft: Survey, question: Question) {
   Question { id, wording } = question
+  check_none_twice(wording.only_in)
   if not wording.only_in.all(area_id => draft.setup.area_ids.has(area_id)) {
     fail calls.invalid("One of those work areas isn't in this survey.")
   }
