@@ -69,5 +69,6 @@ Each account has one role. Nobody can create their own, and a visitor can only s
 - An engineer can write up to 500 notes for one survey.
 - A work area is retired and never removed, and only once nobody works there. Renaming one renames it in past surveys too.
 - A slip works once, within a week. A new one ends the old slip, the old password and any sessions.
+- New slips stay on the screen until Done is pressed, and the browser asks before the page is left.
 - A miner can't be given another role until they've used their latest slip, since an officer may have a copy of it.
 - A miner who is disabled, or given another role, loses their work area. Only an account that has never been used can be deleted, and nobody can change their own.

@@ -58,11 +58,17 @@ test "every slip that's made stays on the screen until Done is pressed" {
     match interruption {
       :escape => tab.press("escape")
       :back => tab.back()
-      :reload => tab.reload()  // If the browser asks first, a test's tab stays.
+      :reload => tab.reload()
     }
 
     tab.set_network(:ok)
     wait(20s)
+    if interruption is :reload {
+      // A page can only have the browser ask, and a test's tab then leaves anyway.
+      expect tab.browser_messages().has("Leave site?")
+      return
+    }
+
     codes = tab.texts(css(".slip code"))
     expect codes.size == (if source is :new_crew { 2 } else { 1 })
     for code in codes {

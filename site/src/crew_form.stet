@@ -7,19 +7,14 @@ import ./slips { Batch, Slip }
 
 data Recruit { username: Text, name: FullName }
 
-pub view NewCrewDialog(
-  work_areas: List<ListedArea>,
-  usernames: List<Text>,
-  on.done: Batch,
-  on.close,
-) {
-  // Closing this part of the way through would lose the slips, so only its buttons do that.
+pub view NewCrewDialog(work_areas: List<ListedArea>, usernames: List<Text>, on.close) {
+  // A stray click or key mustn't lose a long list, so only its buttons close this.
   <dialog.AlertDialog aria-label="Add a crew" on.close={}>
     <form
       on.submit={
-        batch = await add_crew(usernames, form)
+        slips.show(await add_crew(usernames, form))
         form.reset()
-        await on.done(batch)
+        on.close()
       }
     >
       <h2>"Add a crew"</h2>

@@ -6,6 +6,7 @@ import widgets/dialog
 import widgets/toasts
 import ../../src/account
 import ./sign_in { SignInAgain }
+import ./slips { NewSlips }
 
 // Goes around every screen, including the sign-in form.
 pub view Layout(children: view()) {
@@ -55,6 +56,7 @@ pub view Shell(children: view()) in Layout {
     </header>
     <main class="flow">children()</main>
   </div>
+  <NewSlips/>
 }
 
 // An input and its label. If what's typed is refused, Stet puts the reason after the label, inside

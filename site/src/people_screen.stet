@@ -9,11 +9,10 @@ import ../../src/roles { Role }
 import ./crew_form { NewCrewDialog }
 import ./layout { Shell }
 import ./person_forms { Choices, NewPersonDialog, PersonDialog }
-import ./slips { Batch, SlipsDialog }
 import ./words { role_title }
 import ../../src/account
 
-type Popup = closed | new_person | new_crew | person(id: Text) | slips(Batch)
+type Popup = closed | new_person | new_crew | person(id: Text)
 
 table status_title(status: Status) -> Str {
   :active   => "Active"
@@ -101,26 +100,15 @@ view PeopleScreen() at "/people" in Shell {
   </DataTable>
   match @popup {
     :closed => {}
-    :new_person => <NewPersonDialog
-      choices={@choices}
-      on.slip={@popup = :slips(Batch { slips: [value] })}
-      on.close={@popup = :closed}
-    />
+    :new_person => <NewPersonDialog choices={@choices} on.close={@popup = :closed}/>
     :person(id) => if @everyone.first_where(it => it.id == id) is some(person) {
-      <PersonDialog
-        person={person}
-        choices={@choices}
-        on.slip={@popup = :slips(Batch { slips: [value] })}
-        on.close={@popup = :closed}
-      />
+      <PersonDialog person={person} choices={@choices} on.close={@popup = :closed}/>
     }
     :new_crew => <NewCrewDialog
       work_areas={@choices.areas}
       usernames={@everyone.map(person => copy person.username)}
-      on.done={@popup = :slips(value)}
       on.close={@popup = :closed}
     />
-    :slips(batch) => <SlipsDialog batch={batch} on.close={@popup = :closed}/>
   }
 }
 

@@ -5,13 +5,13 @@ import ../../src/areas { ListedArea }
 import ../../src/people { Details, Person }
 import ../../src/roles { Role }
 import ./layout { Field }
-import ./slips { Slip }
+import ./slips { Batch, Slip }
 import ./words { role_title }
 
 // What the forms may offer.
 pub data Choices { areas: List<ListedArea>, may_give_roles: Bool }
 
-pub view NewPersonDialog(choices: Choices, on.slip: Slip, on.close) {
+pub view NewPersonDialog(choices: Choices, on.close) {
   var draft = Draft<Details>.blank().preset((edit new) => new.role.set(:miner))
 
   <dialog.Dialog aria-label="Add a person" on.close={on.close()}>
@@ -19,9 +19,9 @@ pub view NewPersonDialog(choices: Choices, on.slip: Slip, on.close) {
       edits={edit @draft}
       key={1}
       on.submit={
-        slip = await add_person(form)
+        await add_person(form)
         form.reset()
-        await on.slip(slip)
+        on.close()
       }
     >
       <h2>"Add a person"</h2>
@@ -35,12 +35,12 @@ pub view NewPersonDialog(choices: Choices, on.slip: Slip, on.close) {
   </dialog.Dialog>
 }
 
-fn add_person(username: Text, details: Details) -> Slip {
+fn add_person(username: Text, details: Details) {
   code = await Server.people.add(username, details)
-  Slip { name: details.name, username: username.trim(), code }
+  slips.show(Batch { slips: [Slip { name: details.name, username: username.trim(), code }] })
 }
 
-pub view PersonDialog(person: Person, choices: Choices, on.slip: Slip, on.close) {
+pub view PersonDialog(person: Person, choices: Choices, on.close) {
   var draft = Draft.of(person.details)
 
   <dialog.Dialog aria-label="Edit a person" on.close={on.close()}>
@@ -54,7 +54,7 @@ pub view PersonDialog(person: Person, choices: Choices, on.slip: Slip, on.close)
     >
       <hgroup><h2>{person.details.name}</h2><p>"Signs in as {person.username}"</p></hgroup>
       <DetailFields details={edit @draft} choices={choices}/>
-      <AccountButtons person={person} on.slip={on.slip(value)}/>
+      <AccountButtons person={person} on.slip={on.close()}/>
       <footer>
         <button type="button" on.click={on.close()}>"Cancel"</button>
         <button class="primary">"Save"</button>
@@ -84,7 +84,7 @@ view DetailFields(edit details: Draft<Details>, choices: Choices) {
   }
 }
 
-view AccountButtons(person: Person, on.slip: Slip) {
+view AccountButtons(person: Person, on.slip) {
   live is_disabled = person.status is :disabled
 
   fn make_slip() {
@@ -95,7 +95,11 @@ view AccountButtons(person: Person, on.slip: Slip) {
       accept: "Make a slip",
     ) {
       code = await Server.people.new_slip(person.id)
-      await on.slip(Slip { name: person.details.name, username: person.username, code })
+      slips.show(Batch {
+        slips: [Slip { name: person.details.name, username: person.username, code }],
+      })
+
+      on.slip()
     }
   }
 
