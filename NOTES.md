@@ -65,6 +65,7 @@ Each account has one role. Nobody can create their own, and a visitor can only s
 - The results say how many areas were left out, and don't name them. A miner is told if theirs isn't there.
 - A reply stays with the area where the miner worked when they sent it. "My area" in the results is where they work now.
 - To change a survey that has left the draft, copy it as a new one.
+- An engineer's unsaved figures and notes are kept on their device until they sign out. A miner's answers never are, so a reload starts the form again.
 - Recording a visit releases it, so that someone can go again. Its engineer or an officer can also release it.
 - An engineer can write up to 500 notes for one survey.
 - A work area is retired and never removed, and only once nobody works there. Renaming one renames it in past surveys too.

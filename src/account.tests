@@ -9,7 +9,7 @@ pub fn signed_in(username: Str) -> TestClient {
   as_user(username).with_login(anonymous().post_call(signing_in))
 }
 
-fn sign_in_by_form(tab: BrowserTab, username: Str, password: Str) {
+pub fn sign_in_by_form(tab: BrowserTab, username: Str, password: Str) {
   tab.type("Mine number or username", username)
   tab.type("Password", password)
   tab.click(css("button", text: "Sign in"))

@@ -1,7 +1,7 @@
 // What an engineer has typed and not yet saved.
 import test_tabs { BrowserTab, css }
 import server/scenarios { wait }
-import ./account { signed_in }
+import ./account { sign_in_by_form, signed_in }
 import ./main { play }
 import ./mine { new_mine, results_for, sheet_for }
 import ./people { added }
@@ -73,5 +73,19 @@ test "after any detour, an area's figures are still there to save" {
     tab.click("Save North")
     expect sheet_for(eve, id, mine.north).guesses.map(it => it.percent else -1) == [10, 35, 0]
     expect tab.value("South: Is it too hot?") == ""
+  })
+}
+
+test "signing out takes an engineer's unsaved figures off the device" {
+  play(() => {
+    (id, _) = (new_mine().predicting(), added("eve", :engineer))
+    tab = signed_in("eve").open_tab("/surveys/{id}")
+    tab.type("North: Is it too hot?", "10")
+    wait(10s)
+    tab.set_allowed(:dialogs, true)
+    tab.click("Sign out")
+    sign_in_by_form(tab, "eve", "a-password")
+    tab.click("Open March")
+    expect tab.value("North: Is it too hot?") == ""
   })
 }

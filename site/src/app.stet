@@ -13,8 +13,8 @@ import ./survey_screen
 import ./welcome_screen
 import ./sign_in { SetupHint, SignInForm }
 
-// The page's settings, which an ordinary app leaves as they are.
-const config = site.Config {}
+// Devices are shared, so an engineer's unsaved figures mustn't stay on one after they sign out.
+const config = site.Config { erase_unsent_at_sign_out: true }
 
 // This takes a screen's place if there's no such address, or if a query that the screen awaits is
 // refused.

@@ -1,4 +1,5 @@
 // Where an engineer predicts, one area at a time.
+import drafts
 import editing { Draft }
 import icons { Icon }
 import widgets/tabs
@@ -101,6 +102,7 @@ view SheetForm(id: Str, sheet: Sheet, on.save) {
     for i, question in sheet.questions {
       <GuessField question={question} area={sheet.area} percent={edit @draft[i].percent}/>
     }
+    <drafts.Autosave name="prediction {sheet.area_id}"/>
     <footer><button class="primary">"Save {sheet.area}"</button></footer>
   </form>
 }

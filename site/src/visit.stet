@@ -1,6 +1,9 @@
 // The visit to one place: who is going, and what they found.
+import drafts
+import editing { Draft }
 import locale
 import ../../src/results { Place }
+import ../../src/survey { NoteText }
 import ../../src/visits { Visit }
 
 pub view VisitStatus(visit: Visit) {
@@ -54,23 +57,38 @@ pub view VisitLog(id: Str, place: Place) {
 }
 
 view NoteForm(id: Str, place: Place, on.close) {
+  var draft = Draft<NoteText>.blank()
+
   <form
+    edits={edit @draft}
     key={place.area_id}
     on.submit={
       await Server.visits.record(id, place.area_id, form)
+      form.reset()
       on.close()
     }
   >
     <div>
       <label>
         "What did you find, and what will be done?"
-        <textarea name="text" required autofocus></textarea>
-        <small>"Everyone can read this, and it can't be changed. Don't name any miner."</small>
+        <textarea value={edit @draft} required autofocus></textarea>
       </label>
     </div>
+    <small class="muted">
+      "Everyone can read this, and it can't be changed. Don't name any miner."
+    </small>
+    <drafts.Autosave name="note {place.area_id}"/>
     <div class="row">
       <button class="primary">"Save note"</button>
-      <button type="button" on.click={on.close()}>"Cancel"</button>
+      <button
+        type="button"
+        on.click={
+          form.reset()
+          on.close()
+        }
+      >
+        "Cancel"
+      </button>
     </div>
   </form>
 }
