@@ -222,6 +222,28 @@ test "a miner who is listed twice is added once, and the rest of the crew still 
   })
 }
 
+test "a work area that's chosen for a disabled miner is refused, and not quietly dropped"
+    with scenarios, test_tabs {
+  play(() => {
+    admin = signed_in("admin")
+    north = admin.send(Server.areas.add("North"))
+    _ = added("mo", area_id: north)
+    tab = admin.open_tab("/people")
+    tab.click("Edit mo")
+    tab.click("Disable account")
+    tab.type("Full name", "Mo Banda")
+    tab.click("Save")
+
+    tab.click("Edit Mo Banda")
+    tab.type("Works in", north)
+    tab.click("Save")
+    expect tab.is_visible("That account is disabled. Enable it first.")
+    tab.click("Enable account")
+    tab.click("Save")
+    expect person(admin, "mo").area == "North"
+  })
+}
+
 test "a disabled account gets no slip, and one that has been used isn't deleted" with scenarios {
   play(() => {
     (admin, (_, id)) = (signed_in("admin"), added("mo"))
