@@ -244,6 +244,28 @@ test "a work area that's chosen for a disabled miner is refused, and not quietly
   })
 }
 
+test "each way of giving a miner an area either does so or is refused, and they agree"
+    with scenarios {
+  play(() => {
+    (admin, (_, id)) = (signed_in("admin"), added("mo"))
+    north = admin.send(Server.areas.add("North"))
+    (is_disabled, is_retired) = (each(false, true), each(false, true))
+    if is_disabled { admin.send(Server.people.set_disabled(id, true)) }
+    if is_retired { admin.send(Server.areas.set_retired(north, true)) }
+
+    was = person(admin, "mo").details
+    reply = if each(true, false) {
+      admin.post_call(Server.people.move([id], north))
+    } else {
+      admin.post_call(Server.people.update(id, Edit.of(was, Details { ..was, area_id: north })))
+    }
+
+    is_proper = not is_disabled and not is_retired
+    expect (reply.status() == 200) == is_proper
+    expect (person(admin, "mo").area == "North") == is_proper
+  })
+}
+
 test "a disabled account gets no slip, and one that has been used isn't deleted" with scenarios {
   play(() => {
     (admin, (_, id)) = (signed_in("admin"), added("mo"))
