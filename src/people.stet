@@ -109,7 +109,8 @@ export mutation update(
     members.set_role(edit tx, id, details.role.rank(), members.as_staff(staff), database)
   }
 
-  if details.role is not :miner or member.disabled { details.area_id = none }
+  if details.role is not :miner { details.area_id = none }
+  if details.area_id is not none { check_enabled(member) }
   db.names.put(id, details.name)
   post(edit db, id, details.area_id)
   details
@@ -127,6 +128,12 @@ export mutation move(staff: Staff, edit db: State, edit tx: Tx, ids: List<Text>,
   }
 }
 
+fn check_enabled(member: Member) {
+  if member.disabled {
+    fail calls.invalid("That account is disabled. Enable it first.")
+  }
+}
+
 fn post(edit db: State, miner_id: Str, area_id: Text?) {
   if area_id is some(id) {
     areas.check_in_use(db, id)
@@ -139,9 +146,7 @@ fn post(edit db: State, miner_id: Str, area_id: Text?) {
 // For someone who has lost their slip or their password. The old one stops working.
 export mutation new_slip(staff: Staff, edit _db: State, edit tx: Tx, id: Text) -> ShownOnce {
   member = access.member_to_manage(staff, tx, id)
-  if member.disabled {
-    fail calls.invalid("That account is disabled. Enable it first.")
-  }
+  check_enabled(member)
 
   // `as_staff` doesn't cover an equal's password. Only an admin gets here with an equal, and they
   // could demote them first anyway.
