@@ -26,6 +26,7 @@ Open http://127.0.0.1:8081 and sign in. Add the work areas, and then the people.
 **What's sent is what's saved.**
 - A miner's reply adds one yes to just the questions that they said yes to, and changes no other area's totals. No other code can make a tally.
 - An engineer's figures are saved against the questions that they were given for.
+- The form that a miner or an engineer is sent has that area's questions, in the order that they're saved in. A miner's names the area where they work, and the survey's true minimum.
 - A complete reply from a miner who is being asked is never refused, and nor is an engineer who takes on a free place on the list. That other proper calls succeed is only tested.
 
 **The results** that a reader is sent (src/results.stet and src/ranking.stet):

@@ -21,6 +21,12 @@ pub data Sheet {
   is_saved: Bool,
 }
 
+pub spec fn is_sheet_for(survey: Survey, sheet: Sheet) -> Bool {
+  sheet.questions == survey.questions_in(sheet.area_id)
+    and sheet.guesses.size == sheet.questions.size
+    and every i, question in sheet.questions { sheet.guesses[i].question_id == question.id }
+}
+
 pub fn sheets(db: State, user: User, id: Str, survey: Survey) -> List<Sheet> {
   areas.describe_in_order(db, survey.setup.area_ids).map(area => {
     questions = survey.questions_in(area.id)

@@ -14,6 +14,14 @@ pub data Ballot { area_id: Text, area: Text, questions: List<Question>, min_repl
 // Where a miner stands while the crews are being asked.
 pub type Turn = asked(Ballot) | answered | no_area | not_surveyed(area: Text)
 
+// It's about the area where the miner works, and promises the minimum that the results will keep.
+pub spec fn is_ballot_for(db: State, user: User, survey: Survey, ballot: Ballot) -> Bool {
+  db.postings.row(user.id)?.area_id == ballot.area_id
+    and db.areas.row(ballot.area_id)?.name == ballot.area
+    and ballot.questions == survey.questions_in(ballot.area_id)
+    and ballot.min_replies == survey.setup.min_replies
+}
+
 pub fn turn(db: State, user: User, id: Str, survey: Survey) -> Turn {
   if access.has_replied(db, user, id) { return :answered }
   area_id = db.postings.get(user.id)?.area_id else return :no_area

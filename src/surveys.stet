@@ -56,6 +56,16 @@ export query one(user: User, db: State, id: Text) -> SurveyPage {
     fails or result.body is not :results(_)
   }
 
+  // Answers and figures are saved by their position, so each form has just its area's questions, in
+  // order.
+  claim if succeeds and db.surveys.row(id) is some(saved) {
+    match result.body {
+      :turn(:asked(ballot)) => replies.is_ballot_for(db, user, saved, ballot)
+      :sheets(sheets) => every sheet in sheets { predictions.is_sheet_for(saved, sheet) }
+      else => true
+    }
+  }
+
   survey = access.survey(db, user, id)
   SurveyPage { summary: summarize(id, survey), body: body(db, user, id, survey) }
 }
