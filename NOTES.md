@@ -5,8 +5,12 @@ The brief leaves these open. Each says what the app does until the owner decides
 
 - **Do engineers predict before the crews answer, or alongside them?** Before. Predictions lock at the moment that the crews may begin, so no engineer can ask a miner what they said and then predict it.
 - **How few replies are too few?** The safety officer sets that for each survey while it's a draft. It's 5 unless they change it, and never under 3.
-- **What if every reply in an area agrees?** 0% and 100% are shown, since a whole crew reporting trouble is the finding that matters most. Someone who knows that a miner replied can then tell what they said. The app never says who replied, and the form tells miners about this before they answer.
+- **What if every reply in an area agrees?** 0% and 100% are shown, since a whole crew reporting trouble is the finding that matters most. Someone who knows that a miner replied can then tell what they said, and "5 of 5" from a crew of five tells everyone. That goes against the brief's "never displayed", though the form warns miners of it. Showing such a figure only as a band, like "over 80%", would hide it in a large crew, but not in one of five.
 - **May an officer replace a miner's password alone?** Yes, since few miners have email and the slip is handed over in person. So an officer who uses that slip is signed in as the miner, and is told whether they replied, which rule 11 is meant to prevent. The miner's own password stops working. Closing this would take a second person for each new slip, or no new slips while a survey is open.
+- **May an officer add and move miners while the crews are being asked?** Yes, since people are hired and crews move. So an officer can move one miner to a quiet area, add made-up miners up to the minimum, answer for those, and read the real one's answers from the totals. No password stops working, so the miner may never know. Fixing each area's crew when the crews are asked, with a second person to approve it, would close this.
+- **May an officer see each area's count of replies as they come in?** Yes, so that they can chase a crew that's short. But "1 reply from a crew of 1" tells them that the miner replied, against rule 11. Showing only whether an area has enough would close most of that.
+- **May someone whose role changes take both parts in one survey?** Yes. An engineer whom an admin makes a miner can answer a survey that they predicted, and their prediction still counts, as it does if they're disabled. The alternative is to refuse their reply.
+- **Should an area need more than one prediction?** No, since a mine may have one ventilation engineer. With one, the median is their figure, and with two, each can work out the other's.
 - **May "yes" be the good answer?** No. The brief ranks by the reported percentage minus the prediction, which only finds trouble if yes means trouble. The editor asks for questions worded that way, but can't check it.
 - **How is a whole area ranked?** By its biggest surprise, so that one bad problem isn't averaged away by questions that the engineers got right. A whole question is ranked in the same way.
 - **Who sees the results?** Everyone who has an account, miners included.

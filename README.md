@@ -45,15 +45,17 @@ Open http://127.0.0.1:8081 and sign in. Add the work areas, and then the people.
 ## What's only tested
 - That the page sends what was pressed or typed, and that the screens, the drawings and the spreadsheet show the server's figures. test/large_mine.py also compares a survey of 40 areas and 40 questions with exact fractions, through the built server.
 - That no other route, and no officer's screen, tells an outsider who replied, who said what, or what an engineer predicted. src/secrets.tests plays each scene with two different secrets, and compares the replies to every query and mutation.
-- That each export asks src/access.stet before it shows a survey or changes an account, and that slips work once.
+- That each export asks src/access.stet before it shows a survey or changes an account, that slips work once, and that an officer's slip only ever opens a miner's account.
 - That the job which closes a survey runs at midnight in Zambia. That it then closes it, and not before, is proved.
 - The order of findings that tie in both figures, and the visitors and notes that are shown beside a place.
+- That the page keeps new slips, and what an engineer has typed, through a stray key, a link or Back.
 - Screens that are out of date, people acting at once, lost replies, crashes and restarts.
 
 ## What it doesn't protect against
-- **Whoever hands out a slip could use it.** A safety officer could sign in as a miner or make miners up, and an admin could do so for anyone. By making a miner a new slip and using it, an officer is told whether that miner has replied, and could answer in their place if they haven't. In the same way an admin could see an engineer's predictions. The person's own password then stops working, which is the only sign of it. None of this shows a miner's answers, but with made-up replies an officer could work out a real one from the totals.
-- **Whoever runs the server could work out an answer.** The tables hold only totals, but the log on disk records each change and who made it. So the app tells miners that their answers are never shown, and not that they're anonymous. Have someone outside their line of command keep the server and its backups.
-- **Totals say something.** If a crew all answer alike, or all but one compare notes, the result gives the rest away. If only one or two engineers predict an area, so does the median. An area's count of replies can show that all of its crew have replied.
+- **Whoever hands out a slip could use it.** A safety officer could sign in as a miner or make miners up, and an admin could do so for anyone. By making a miner a new slip and using it, an officer is told whether that miner has replied, and could answer in their place if they haven't. In the same way an admin could see an engineer's predictions. The person's own password then stops working, which is the only sign of it. None of this shows a miner's answers, but with made-up replies an officer could work out a real one from the totals. Before giving a miner another role, an admin should hear from them that they chose their own password.
+- **Whoever runs the server could work out an answer.** The tables hold only totals, but the log on disk records each change and who made it. The log on standard error also has the account and the time of each reply, though not its answers. So the app tells miners that their answers are never shown, and not that they're anonymous. Have someone outside their line of command keep the server and its backups.
+- **Totals say something.** If a crew all answer alike, or all but one compare notes, the result gives the rest away. If only one or two engineers predict an area, so does the median. An area's count of replies can show that all of its crew have replied, or none.
+- **An officer can fill the server.** Nothing limits how many surveys, work areas or accounts they add.
 
 ## The code
 Start with src/state.stet, which has the data, and src/rules.stet. src/access.stet says who may see and do what, and src/facts.stet has the words that the claims use. Most other files in src/ export what the screens in site/src/ call, and have their tests beside them.
