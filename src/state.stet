@@ -208,6 +208,9 @@ pub State is saved_state.Stored {
     // At a start, `before` is empty. The proof below needs this walk, ahead of the other guards.
     if before.surveys.size() == 0 and not invariants.all_rows_are_valid(after) {
       checks.guard_rule("the rows that a server starts with are valid", false)
+
+      // Only a long search, which may fail, shows this of the library's guard.
+      if checks.have_passed() { panic("a false guard is a broken rule") }
     }
 
     // This is proved of a start, and of every change, which needs no guard to stop it.
