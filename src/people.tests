@@ -17,7 +17,7 @@ fn person(staff: TestClient, name: Str) -> Person {
   copy (everyone.first_where(it => it.username == name) else panic("not listed"))
 }
 
-fn id_of(staff: TestClient, name: Str) -> Text { person(staff, name).id }
+pub fn id_of(staff: TestClient, name: Str) -> Text { person(staff, name).id }
 
 test "an admin adds a safety officer, demotes them, and disables them" with scenarios, test_tabs {
   play(() => {
