@@ -7,6 +7,14 @@ import ./state { State }
 import ./survey { Percent, Prediction }
 import ./tally { Tally }
 
+// ## Miners
+
+// The miner is waiting, and this officer is one of those whose changes need confirming.
+pub spec fn waits_after(db: State, miner_id: Str, officer_id: Str) -> Bool {
+  db.waits.row(miner_id) is some(wait)
+    and any change in wait.changes { change.officer_id == officer_id }
+}
+
 // ## Predictions
 
 pub spec fn prediction(db: State, id: Str, area_id: Str, engineer_id: Str) -> Prediction? {

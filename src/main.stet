@@ -10,6 +10,8 @@ import server/compression
 import server/config
 import server/earlier_pages
 import server/http
+import server/members
+import server/password_reset
 import server/private_rows
 import server/saved_state
 import ./access
@@ -36,6 +38,10 @@ claim never uses private_rows.Private.read_for_index
 // Only these make a private row, and each claims what it puts there.
 claim never uses private_rows.Private.new except [access.add_to_tally, predictions.save]
 claim never uses access.add_to_tally except [replies.send]
+
+// Only these make a slip or clear a password, and each leaves an officer's miner waiting.
+claim never uses password_reset.invite_by_hand except [people.add, people.new_slip]
+claim never uses members.set_password except [people.new_slip]
 
 fn main() {
   system.private_file_modes()  // so that this machine's other users can't read what it saves

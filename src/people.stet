@@ -11,6 +11,7 @@ import server/password_reset
 import ./access
 import ./account
 import ./areas
+import ./facts
 import ./roles
 import ./roles { Role }
 import ./state { database, Posting, State }
@@ -144,7 +145,11 @@ fn post(edit db: State, miner_id: Str, area_id: Text?) {
 }
 
 // For someone who has lost their slip or their password. The old one stops working.
-export mutation new_slip(staff: Staff, edit _db: State, edit tx: Tx, id: Text) -> ShownOnce {
+export mutation new_slip(staff: Staff, edit db: State, edit tx: Tx, id: Text) -> ShownOnce {
+  claim if succeeds and old tx.role != Role.admin.rank() {
+    facts.waits_after(db, id, old tx.user_id)
+  }
+
   member = access.member_to_manage(staff, tx, id)
   check_enabled(member)
 

@@ -1,7 +1,8 @@
 // Proves that what's hidden makes no difference to what a reader is sent. Nothing calls this code.
 // Each proof asks for a screen, replaces a secret with any other value, and asks again.
-import server/backend { User }
+import server/backend { Tx, User }
 import server/private_rows { Private }
+import ./replies
 import ./roles { Role }
 import ./state { Receipt, State }
 import ./survey { Prediction }
@@ -66,4 +67,42 @@ pub fn replying_is_hidden(
   if other is some(receipt) { db.receipts.put(key, receipt) } else { db.receipts.remove(key) }
   after = outcome(() => surveys.one(user, db, id))
   proof_only(identical(before, after))
+}
+
+// Whoever is signed in as a waiting miner may be an officer. Neither a survey's screen nor the list
+// shows them whether that miner has replied.
+pub fn waiting_hides_own_reply(
+  edit db: State,
+  user: User,
+  id: Text,
+  key: (Text, Text),
+  other: Receipt?,
+) -> ProofOnly<Bool> fails nothing {
+  claim result
+
+  if not db.waits.has(user.id) or user.role != Role.miner.rank() { return proof_only(true) }
+  before = (outcome(() => surveys.one(user, db, id)), outcome(() => surveys.list(user, db)))
+  if other is some(receipt) { db.receipts.put(key, receipt) } else { db.receipts.remove(key) }
+  after = (outcome(() => surveys.one(user, db, id)), outcome(() => surveys.list(user, db)))
+  proof_only(identical(before, after))
+}
+
+// Nor does the refusal of a reply.
+pub fn refusal_hides_own_reply(
+  edit db: State,
+  edit tx: Tx,
+  user: User,
+  id: Text,
+  area_id: Text,
+  answers: List<Bool>,
+  other: Receipt?,
+) -> ProofOnly<Bool> fails nothing {
+  claim result
+
+  if not db.waits.has(user.id) { return proof_only(true) }
+  before = outcome(() => replies.send(user, edit db, edit tx, id, area_id, answers))
+  key = (id, user.id)
+  if other is some(receipt) { db.receipts.put(key, receipt) } else { db.receipts.remove(key) }
+  after = outcome(() => replies.send(user, edit db, edit tx, id, area_id, answers))
+  proof_only(before is :refused(_) and identical(before, after))
 }

@@ -6,12 +6,13 @@ import ../share/mine_time
 import ./facts
 import ./ranking
 import ./roles { Role }
-import ./state { State }
+import ./state { State, Wait }
 import ./survey { Stage, max_notes }
 import ./tally { Tally }
 
 // These don't ask access.stet, or a mistake there would change the rules along with the code.
 fn is_officer(tx: Tx) -> Bool { tx.role >= Role.officer.rank() }
+fn is_admin(tx: Tx) -> Bool { tx.role == Role.admin.rank() }
 fn is_engineer(tx: Tx) -> Bool { tx.role == Role.engineer.rank() }
 
 pub fn only_officers_keep_roster(before: State, after: State, tx: Tx) -> Bool {
@@ -19,6 +20,47 @@ pub fn only_officers_keep_roster(before: State, after: State, tx: Tx) -> Bool {
     or (after.names.all_changes(before.names, (_, _, _) => false)
       and after.areas.all_changes(before.areas, (_, _, _) => false)
       and after.postings.all_changes(before.postings, (_, _, _) => false))
+}
+
+fn has_change_by(wait: Wait, officer_id: Str) -> Bool {
+  wait.changes.any(change => change.officer_id == officer_id)
+}
+
+fn waits_after(db: State, miner_id: Str, officer_id: Str) -> Bool {
+  db.waits.get(miner_id) is some(wait) and has_change_by(wait, officer_id)
+}
+
+// Slips aren't in these tables, so `people.new_slip` claims the same of those.
+pub fn officers_changes_wait(before: State, after: State, tx: Tx) -> Bool {
+  added_wait = after.names.all_changes(before.names, (id, was, now) => {
+    was is not none or now is none or waits_after(after, id, tx.user_id)
+  })
+
+  moved_wait = after.postings.all_changes(before.postings, (id, was, now) => {
+    now is none or now == was or waits_after(after, id, tx.user_id)
+  })
+
+  is_admin(tx) or (added_wait and moved_wait)
+}
+
+// Until a wait ends, no officer's name is taken off it. It also goes with a deleted account.
+pub fn only_second_person_confirms(before: State, after: State, tx: Tx) -> Bool {
+  after.waits.all_changes(before.waits, (id, old_wait, new_wait) => {
+    if not is_officer(tx) { return false }
+    was = old_wait else return true
+    if new_wait is some(now) {
+      return was.changes.all(change => has_change_by(now, change.officer_id))
+    }
+
+    is_deleted = not after.names.has(id) and not after.postings.has(id)
+    is_deleted or not has_change_by(was, tx.user_id)
+  })
+}
+
+pub fn waiting_miners_dont_answer(before: State, after: State) -> Bool {
+  after.receipts.all_changes(before.receipts, ((_, miner_id), _, _) => {
+    not before.waits.has(miner_id)
+  })
 }
 
 pub fn areas_stay(before: State, after: State) -> Bool {

@@ -38,6 +38,15 @@ pub PostingIndexes is store.Indexes<Text, Posting> {
   fn add_keys(edit self, _miner_id: Text, posting: Posting) { @area.add(posting.area_id) }
 }
 
+// What a safety officer did to a miner. `from` and `to` are the ids of work areas.
+pub type Deed = added | moved(from: Text?, to: Text) | new_slip
+
+pub data Change { officer_id: Text, deed: Deed }
+
+// A miner's changes that no second person has confirmed, oldest first. `revision` is new after each
+// move or slip, even one that looks like the last.
+pub data Wait { changes: List<Change>, revision: Text }
+
 pub data SurveyIndexes { closes: store.Due }
 
 pub SurveyIndexes is store.Indexes<Text, Survey> {
@@ -69,6 +78,7 @@ pub type State {
   // By user id.
   pub names: store.Table<Text, FullName> = store.Table(),
   pub postings: store.Table<Text, Posting, store.InMemory, PostingIndexes> = store.Table(),
+  pub waits: store.Table<Text, Wait> = store.Table(),
 
   // By their own ids.
   pub areas: store.Table<Text, Area, store.InMemory, AreaIndexes> = store.Table(),
@@ -120,6 +130,7 @@ pub State is saved_state.Stored {
       names: _,
       areas: _,
       postings: _,
+      waits: _,
       surveys: _,
       predictions: _,
       receipts: _,
@@ -133,6 +144,24 @@ pub State is saved_state.Stored {
       rules.only_officers_keep_roster(before, after, tx),
     )
     proved require kept_roster
+
+    kept_waits = tx.keeps_rule(
+      "a miner whom an officer adds or moves is waiting, in that officer's name",
+      rules.officers_changes_wait(before, after, tx),
+    )
+    proved require kept_waits
+
+    kept_second_person = tx.keeps_rule(
+      "only a second person ends a wait",
+      rules.only_second_person_confirms(before, after, tx),
+    )
+    proved require kept_second_person
+
+    kept_waiting_out = tx.keeps_rule(
+      "a waiting miner doesn't answer",
+      rules.waiting_miners_dont_answer(before, after),
+    )
+    proved require kept_waiting_out
 
     kept_areas = tx.keeps_rule("a work area is never removed", rules.areas_stay(before, after))
     proved require kept_areas

@@ -19,6 +19,7 @@ fn survey_at(stage: Stage) -> Survey {
 fn mine(stage: Stage = :draft) -> State {
   var sample = State {}
   for id in ["north", "south"] { sample.areas.insert(id, Area { name: id }) }
+  sample.names.insert("mo", "Mo")
   sample.postings.insert("mo", Posting { area_id: "north" })
   sample.surveys.insert("march", survey_at(stage))
   if stage is :draft { return sample }
@@ -30,9 +31,10 @@ fn mine(stage: Stage = :draft) -> State {
 }
 
 table role_of(user_id: Str) -> Role {
-  "olive"       => :officer
-  "eve" or "ed" => :engineer
-  else          => :miner
+  "admin"            => :admin
+  "olive" or "grace" => :officer
+  "eve" or "ed"      => :engineer
+  else               => :miner
 }
 
 // Returns the name of the first rule or invariant that `user_id` would break by this edit.
@@ -73,10 +75,57 @@ fn is_allowed(
 test "only a safety officer changes names, work areas or who works where" {
   user = each("olive", "eve", "mo")
   is_officer = user == "olive"
-  expect is_allowed(mine(), user, db => db.names.put("mo", "Mo")) == is_officer
-  expect is_allowed(mine(), user, db => db.areas.put("east", Area { name: "East" })) == is_officer
-  expect is_allowed(mine(), user, db => db.postings.put("mo", Posting { area_id: "south" }))
+
+  // Mo is already waiting, so that no other rule is broken.
+  before = with_wait([user])
+  expect is_allowed(before, user, db => db.names.put("mo", "Mo Banda")) == is_officer
+  expect is_allowed(before, user, db => db.areas.put("east", Area { name: "East" })) == is_officer
+  expect is_allowed(before, user, db => db.postings.put("mo", Posting { area_id: "south" }))
     == is_officer
+}
+
+fn wait_after(officer_ids: [Str]) -> Wait {
+  Wait { changes: officer_ids.map(id => Change { officer_id: id, deed: :new_slip }), revision: "1" }
+}
+
+// Mo is waiting, after a change by each of these.
+fn with_wait(officer_ids: [Str], stage: Stage = :draft) -> State {
+  var sample = mine(stage: stage)
+  sample.waits.put("mo", wait_after(officer_ids))
+  sample
+}
+
+test "a miner whom an officer adds or moves is waiting, in that officer's name" {
+  (user, named, is_new) = (each("olive", "admin"), each("", "olive", "grace"), each(false, true))
+  is_kept = is_allowed(mine(), user, db => {
+    id = if is_new { "max" } else { "mo" }
+    if is_new { db.names.put(id, "Max") } else { db.postings.put(id, Posting { area_id: "south" }) }
+    if named != "" { db.waits.put(id, wait_after([named])) }
+  })
+
+  expect is_kept == (user == "admin" or named == "olive")
+  expect is_allowed(mine(), user, db => db.names.put("mo", "Mo Banda"))
+}
+
+test "only a second person ends a wait" {
+  user = each("olive", "grace", "admin", "eve", "mo")
+  expect is_allowed(with_wait(["grace"]), user, db => db.waits.remove("mo"))
+    == (user is "olive" | "admin")
+
+  both = with_wait(["grace", "olive"])
+  expect is_allowed(both, user, db => db.waits.remove("mo")) == (user == "admin")
+  expect not is_allowed(both, user, db => db.waits.put("mo", wait_after(["olive"])))
+}
+
+test "a wait goes with a deleted account, but not if the miner could still answer" {
+  keeps_area = each(false, true)
+  is_kept = is_allowed(with_wait(["grace"]), "grace", db => {
+    db.waits.remove("mo")
+    db.names.remove("mo")
+    if not keeps_area { db.postings.remove("mo") }
+  })
+
+  expect is_kept == not keeps_area
 }
 
 test "a work area is never removed" {
@@ -161,6 +210,11 @@ test "a miner answers once, in time, for the area where they work" {
   open.postings.put("mo", Posting { area_id: "south" })
   expect not is_allowed(open, "mo", db => reply(edit db, "mo", "south"))
   expect not is_allowed(open, "mo", db => db.receipts.remove(("march", "mo")))
+}
+
+test "a waiting miner doesn't answer" {
+  open = with_wait(["grace"], stage: :answering(last_day))
+  expect not is_allowed(open, "mo", db => reply(edit db, "mo", "north"))
 }
 
 test "each reply is counted exactly once" {
