@@ -7,7 +7,7 @@ import server/private_rows { Private }
 import ./facts
 import ./ranking { Tenths }
 import ./roles { Role }
-import ./state { State }
+import ./state { State, Wait }
 import ./survey { Prediction, Stage, Survey }
 import ./tally { Tally }
 
@@ -73,6 +73,16 @@ pub fn member_to_manage(staff: Staff, tx: Tx, id: Str) -> Member {
 
   if not may_manage(staff, member) { fail calls.forbidden(refusal(:give_roles)) }
   member
+}
+
+// Whether a miner has to wait once someone of this rank has added them, moved them or made them a
+// slip.
+pub fn needs_confirming(rank: Int) -> Bool { rank != Role.admin.rank() }
+
+// For an officer or an admin. An officer who has since been made an admin is still not a second
+// person.
+pub fn may_confirm(staff_id: Str, wait: Wait) -> Bool {
+  wait.changes.all(change => change.officer_id != staff_id)
 }
 
 // ## Surveys

@@ -39,6 +39,9 @@ fn set_up_users(name: Str) -> Customer {
   (signed_out, _) = added("old-{name}")
   expect signed_out.post("/_calls/sign_out", "").status() == 204
 
+  _ = officer.send(Server.people.new_slip(added("lost-{name}", area_id: area_id).1))
+  mine.confirm_all(admin)
+
   id = officer.send(Server.drafts.create(survey.Setup {
     title: "Survey {name}",
     area_ids: [area_id],
@@ -64,10 +67,13 @@ fn set_up_users(name: Str) -> Customer {
   Customer {
     people: [copy miner, copy engineer],
     staff: [admin, copy officer],
-    staff_only: ["/_calls/people/*", "/_calls/areas/*", "/_calls/drafts/*", "/_calls/stages/*"],
+    staff_only: [
+      "/_calls/people/*", "/_calls/waits/*", "/_calls/areas/*", "/_calls/drafts/*",
+      "/_calls/stages/*",
+    ],
     refused: [
       (signed_out, "/_calls/account/me /_calls/surveys/*"),
-      (leaver, "/_calls/account/me /_calls/surveys/* /_calls/people/*"),
+      (leaver, "/_calls/account/me /_calls/surveys/* /_calls/people/* /_calls/waits/*"),
       (miner, "{all_but_reading} /_calls/replies/*"),
       (engineer, "{all_but_reading} /_calls/predictions/* /_calls/visits/*"),
       (

@@ -11,6 +11,7 @@ import ./areas
 import ./drafts
 import ./stages
 import ./replies
+import ./waits
 
 // A scene begins on the Monday before.
 pub const friday = time.Date { year: 2027, month: 3, day: 5 }
@@ -65,6 +66,13 @@ pub fn Mine.crew_answers(self, id: Str, area_id: Str, replies: [Str]) {
     miner.send(Server.replies.send(id, area_id, reply.bytes.map(letter => letter == 'y')))
   }
 }
+
+// Returns the call that would confirm everyone who is waiting, as this person sees them now.
+pub fn confirmation(staff: TestClient) -> ExportCall<()> {
+  Server.waits.confirm(Seen.of(staff.send(Server.waits.list())))
+}
+
+pub fn confirm_all(staff: TestClient) { staff.send(confirmation(staff)) }
 
 pub fn Mine.close(self, id: Str) {
   @olive.send(Server.stages.close(Seen.of(@olive.send(Server.surveys.one(id)).summary)))

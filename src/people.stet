@@ -15,6 +15,7 @@ import ./facts
 import ./roles
 import ./roles { Role }
 import ./state { database, Posting, State }
+import ./waits
 
 pub type FullName = state.FullName
 
@@ -87,6 +88,7 @@ export mutation add(
   members.set_role(edit tx, member.id, details.role.rank(), permission, database)
   db.names.put(member.id, details.name)
   post(edit db, member.id, if details.role is :miner { details.area_id } else { none })
+  waits.record(edit db, edit tx, member.id, :added)
   backend.show_once(code)
 }
 
@@ -113,7 +115,7 @@ export mutation update(
   if details.role is not :miner { details.area_id = none }
   if details.area_id is not none { check_enabled(member) }
   db.names.put(id, details.name)
-  post(edit db, id, details.area_id)
+  relocate(edit db, edit tx, id, details.area_id)
   details
 }
 
@@ -125,13 +127,21 @@ export mutation move(staff: Staff, edit db: State, edit tx: Tx, ids: List<Text>,
       fail calls.invalid("{account.name_of(db, id)} isn't a working miner, so nobody was moved.")
     }
 
-    post(edit db, id, area_id)
+    relocate(edit db, edit tx, id, area_id)
   }
 }
 
 fn check_enabled(member: Member) {
   if member.disabled {
     fail calls.invalid("That account is disabled. Enable it first.")
+  }
+}
+
+fn relocate(edit db: State, edit tx: Tx, miner_id: Str, area_id: Text?) {
+  from = db.postings.get(miner_id)?.area_id
+  post(edit db, miner_id, area_id)
+  if area_id is some(to) and from != to {
+    waits.record(edit db, edit tx, miner_id, :moved(from, to))
   }
 }
 
@@ -166,6 +176,7 @@ export mutation new_slip(staff: Staff, edit db: State, edit tx: Tx, id: Text) ->
   }
 
   (_, code) = password_reset.invite_by_hand(edit tx, member.name, permission, database)
+  waits.record(edit db, edit tx, id, :new_slip)
   backend.show_once(code)
 }
 
@@ -175,6 +186,7 @@ export mutation withdraw(staff: Staff, edit db: State, edit tx: Tx, id: Text) {
   members.withdraw_invitation(edit tx, id, members.as_staff(staff), database)
   db.names.remove(id)
   db.postings.remove(id)
+  db.waits.remove(id)
 }
 
 // For someone who has left. They're signed out, can't sign in, and no longer count in a crew.

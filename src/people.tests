@@ -12,7 +12,7 @@ pub fn added(name: Str, role: Role = :miner, area_id: Text? = none) -> (TestClie
   (signed_in(name), id_of(admin, name))
 }
 
-fn person(staff: TestClient, name: Str) -> Person {
+pub fn person(staff: TestClient, name: Str) -> Person {
   everyone = staff.send(Server.people.list())
   copy (everyone.first_where(it => it.username == name) else panic("not listed"))
 }

@@ -12,7 +12,7 @@ import ./survey { Question, Survey }
 pub data Ballot { area_id: Text, area: Text, questions: List<Question>, min_replies: Int }
 
 // Where a miner stands while the crews are being asked.
-pub type Turn = asked(Ballot) | answered | no_area | not_surveyed(area: Text)
+pub type Turn = asked(Ballot) | waiting | answered | no_area | not_surveyed(area: Text)
 
 // It's about the area where the miner works, and promises the minimum that the results will keep.
 pub spec fn is_ballot_for(db: State, user: User, survey: Survey, ballot: Ballot) -> Bool {
@@ -23,6 +23,8 @@ pub spec fn is_ballot_for(db: State, user: User, survey: Survey, ballot: Ballot)
 }
 
 pub fn turn(db: State, user: User, id: Str, survey: Survey) -> Turn {
+  // This comes first, since it may be an officer who is signed in as them.
+  if db.waits.has(user.id) { return :waiting }
   if access.has_replied(db, user, id) { return :answered }
   area_id = db.postings.get(user.id)?.area_id else return :no_area
   area = areas.name_of(db, area_id)
@@ -52,6 +54,7 @@ export mutation send(
       and old tx.now < mine_time.end_of(last_day)
       and saved.setup.area_ids.has(area_id)
       and (old db).postings.row(user.id)?.area_id == area_id
+      and (old db).waits.row(user.id) is none
       and (old db).receipts.row((id, user.id)) is none
       and answers.size == saved.questions_in(area_id).size)
 
@@ -68,6 +71,9 @@ export mutation send(
 
   ballot = match turn(db, user, id, survey) {
     :asked(offered) if offered.area_id == area_id => offered
+    :waiting => fail calls.forbidden(
+      "A second safety officer or an admin must confirm you before you can answer."
+    )
     :answered => fail calls.invalid("You've already answered this survey.")
     else => fail calls.forbidden("You can only answer for the area where you work now.")
   }

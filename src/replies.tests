@@ -4,7 +4,7 @@ import test_tabs { css }
 import server/scenarios { anonymous, as_user, becomes_true, wait, kill, start }
 import ./account { signed_in }
 import ./main { play }
-import ./mine { body_for, friday, new_mine, predict, prediction }
+import ./mine { body_for, confirm_all, friday, new_mine, predict, prediction }
 import ./people { added }
 import ./account
 import ./people
@@ -51,6 +51,7 @@ test "a miner answers every question, for their own area, and only once even if 
     mo.send(Server.replies.send(id, mine.north, [true, true, false]))
 
     mine.olive.send(Server.people.move([mo_id], mine.south))
+    confirm_all(signed_in("admin"))
     expect mo.send(Server.replies.send(id, mine.south, [true, true])) fails e
       and e.message == "You've already answered this survey."
     expect mine.reply_counts(id) == [1, 0]
@@ -69,8 +70,7 @@ test "a miner who has no area, or whose area isn't surveyed, is told so and can'
   })
 }
 
-// README.md names this limit. The miner can at least tell that it has happened.
-test "whoever uses a miner's new slip learns only that they replied, and locks the miner out" {
+test "an officer who uses a miner's new slip is only told to wait, and locks the miner out" {
   play(() => {
     mine = new_mine()
     (id, (mo, mo_id)) = (mine.answering(), added("mo", area_id: mine.south))
@@ -78,7 +78,7 @@ test "whoever uses a miner's new slip learns only that they replied, and locks t
     code = mine.olive.send(Server.people.new_slip(mo_id))
     anonymous().send(Server.account.use_slip(code, "olives-password"))
     signing_in = anonymous().post_call(Server.account.sign_in("mo", "olives-password"))
-    expect body_for(as_user("mo").with_login(signing_in), id) is :turn(:answered)
+    expect body_for(as_user("mo").with_login(signing_in), id) is :turn(:waiting)
     expect mo.send(Server.surveys.one(id)) fails e and e.kind is :signed_out
     expect anonymous().post_call(Server.account.sign_in("mo", "a-password")).status() != 200
   })
@@ -185,7 +185,7 @@ test "a miner who is moved while answering starts again, with their new area's q
     (id, (mo, mo_id)) = (mine.answering(), added("mo", area_id: mine.south))
     tab = mo.open_tab("/surveys/{id}")
     tab.click("Yes: Is it dusty?")
-    mine.olive.send(Server.people.move([mo_id], mine.north))
+    signed_in("admin").send(Server.people.move([mo_id], mine.north))
     expect becomes_true(15s, () => tab.is_visible("How is it in North?"))
     expect tab.has_text(css(".ballot"), "0 of 3 answered.")
   })

@@ -11,6 +11,7 @@ import ./replies
 import ./stages
 import ./surveys
 import ./visits
+import ./waits
 import ./state { database }
 
 // To keep one user from filling the server, add `calls_per_tenant` (`stet doc OVERLOAD`).
@@ -31,6 +32,7 @@ pub fn add(edit router: backend.Router) {
   stages.add_routes(edit router)
   surveys.add_routes(edit router)
   visits.add_routes(edit router)
+  waits.add_routes(edit router)
   backend.add_sign_out(edit router, database)
   router.background(
     () => jobs.when_due(database, db => db.surveys.times(it => it.closes), stages.close_when_due)

@@ -1,9 +1,10 @@
 // No safety officer can get at a miner's answers alone.
+import calls { Edit }
 import server/scenarios { TestClient, anonymous }
 import ./account { signed_in }
 import ./main { play }
-import ./mine { Mine, new_mine, results_for }
-import ./people { Details, added, id_of }
+import ./mine { Mine, body_for, confirm_all, confirmation, new_mine, results_for }
+import ./people { Details, added, id_of, person }
 import ./replies
 import ./surveys
 
@@ -37,6 +38,12 @@ fn Scene.take_over(self, number: Str) -> TestClient {
   sign_in_with(@grace.send(Server.people.new_slip(account_id(number))), number)
 }
 
+// Returns each waiting miner's number, and what was done to them.
+fn waiting() -> List<Text> {
+  listed = signed_in("admin").send(Server.waits.list())
+  listed.map(miner => "{miner.username}: {miner.changes.join(", ")}")
+}
+
 test "an officer can't read a miner's answers by putting them in a made-up crew" {
   play(() => {
     scene = new_scene()
@@ -46,6 +53,14 @@ test "an officer can't read a miner's answers by putting them in a made-up crew"
       expect miner.send(Server.replies.send(id, mine.south, [true, false])) fails e
         and e.kind is :forbidden
     }
+
+    expect grace.send(confirmation(grace)) fails e and e.message.starts_with("You made a change")
+    expect signed_in("eve").send(confirmation(mine.olive)) fails e and e.kind is :forbidden
+    expect waiting() == [
+      "41001: Moved from North to South by grace",
+      "90001: Added by grace",
+      "90002: Added by grace",
+    ]
 
     mine.close(id)
     expect results_for(grace, id).findings.is_empty()
@@ -64,5 +79,67 @@ test "a new slip doesn't tell an officer whether a miner has replied, or let the
     expect replied.send(replying) fails first
       and silent.send(replying) fails second
       and first == second
+
+    confirm_all(scene.mine.olive)
+    expect body_for(replied, scene.id) is :turn(:answered)
+    expect replied.send(replying) fails e and e.message == "You've already answered this survey."
+    expect body_for(silent, scene.id) is :turn(:asked(_))
+  })
+}
+
+test "a waiting miner reads the results, in which their earlier reply still counts" {
+  play(() => {
+    scene = new_scene()
+    for number in ["41001", "41002", "41003"] {
+      signed_in(number).send(Server.replies.send(scene.id, scene.mine.north, [true, true, true]))
+    }
+
+    miner = scene.take_over("41001")
+    scene.mine.close(scene.id)
+    expect results_for(miner, scene.id).reply_count == 3
+  })
+}
+
+test "if both officers have changed a miner, only the admin can confirm, and moving them doesn't" {
+  play(() => {
+    Scene { mine, grace, id } = new_scene()
+    (admin, miner_id) = (signed_in("admin"), account_id("41004"))
+    grace.send(Server.people.move([miner_id], mine.south))
+    miner = sign_in_with(mine.olive.send(Server.people.new_slip(miner_id)), "41004")
+    for officer in [copy grace, copy mine.olive] {
+      expect officer.send(confirmation(officer)) fails e and e.kind is :forbidden
+    }
+
+    admin.send(Server.people.move([miner_id], mine.north))
+    expect waiting() == ["41004: Moved from North to South by grace, New slip made by olive"]
+    expect body_for(miner, id) is :turn(:waiting)
+    confirm_all(admin)
+    miner.send(Server.replies.send(id, mine.north, [true, true, true]))
+  })
+}
+
+test "a miner whose name is corrected can answer at once" {
+  play(() => {
+    Scene { mine, grace, id } = new_scene()
+    was = person(grace, "41005")
+    _ = grace.send(Server.people.update(was.id, Edit.of(was.details, Details {
+      ..was.details,
+      name: "Lombe Phiri",
+    })))
+
+    expect signed_in("41005").send(Server.replies.send(id, mine.north, [true, true, true])) succeeds
+  })
+}
+
+test "nobody is confirmed if one of them has had a new slip since the confirmer looked" {
+  play(() => {
+    Scene { mine, grace, .. } = new_scene()
+    grace.send(Server.people.move([account_id("41005"), account_id("41006")], mine.south))
+    as_seen = confirmation(mine.olive)
+    _ = grace.send(Server.people.new_slip(account_id("41006")))
+    expect mine.olive.send(as_seen) fails e and e.code == "changed_elsewhere"
+    expect waiting().size == 2
+    confirm_all(mine.olive)
+    expect waiting().is_empty()
   })
 }

@@ -7,6 +7,9 @@ import ./parts { TopicTag }
 pub view MinersTurn(id: Str, turn: Turn) {
   match turn {
     :asked(ballot) => <BallotForm key={ballot.area_id} id={id} ballot={ballot}/>
+    :waiting => <p class="empty">
+      "A second safety officer or an admin must confirm you before you can answer. That's needed whenever an officer adds a miner, moves them or makes them a new slip."
+    </p>
     :answered => <ThankYou/>
     :no_area => <p class="empty">
       "You haven't been given a work area yet. Ask your safety officer, and then you can answer."
