@@ -1,11 +1,13 @@
 // No safety officer can get at a miner's answers alone.
-import calls { Edit }
+import calls { Edit, Seen }
+import tasks
 import server/scenarios { TestClient, anonymous }
 import ./account { signed_in }
 import ./main { play }
 import ./mine { Mine, body_for, confirm_all, confirmation, new_mine, results_for }
 import ./people { Details, added, id_of, person }
 import ./replies
+import ./roles { Role }
 import ./surveys
 
 with scenarios
@@ -141,5 +143,193 @@ test "nobody is confirmed if one of them has had a new slip since the confirmer 
     expect waiting().size == 2
     confirm_all(mine.olive)
     expect waiting().is_empty()
+  })
+}
+
+// ## Any order of changes
+
+type Staffer = grace | olive | admin
+type Place = north | south | nowhere
+
+type Step =
+  | move_to(Place)
+  | edit_area(Place)
+  | rename
+  | make_slip
+  | use_slip
+  | disable
+  | enable
+  | give(Role)
+  | confirm
+
+// Ann is a miner, whose account is `id`, and `code` is on her latest slip.
+data Office { mine: Mine, grace: TestClient, id: Text, code: Text }
+
+fn new_office(adder: Staffer) -> Office {
+  var office = Office { mine: new_mine(), grace: added("grace", :officer).0, id: "", code: "" }
+  ann = Details { name: "Ann", role: :miner, area_id: office.mine.north }
+  office.code = office.client(adder).send(Server.people.add("ann", ann))
+  office.id = account_id("ann")
+  office
+}
+
+fn Office.client(self, staffer: Staffer) -> TestClient {
+  match staffer {
+    :grace => @grace
+    :olive => @mine.olive
+    :admin => signed_in("admin")
+  }
+}
+
+fn Office.area_id(self, place: Place) -> Text? {
+  match place {
+    :north => @mine.north
+    :south => @mine.south
+    :nowhere => none
+  }
+}
+
+// Returns whether the step worked.
+fn Office.attempt(edit self, staffer: Staffer, step: Step) -> Bool {
+  staff = @client(staffer)
+  was = person(staff, "ann").details
+  var now = copy was
+  reply = match step {
+    :move_to(place) => staff.post_call(Server.people.move([@id], @area_id(place) else ""))
+    :edit_area(_) | :rename | :give(_) => {
+      if step is :edit_area(place) { now.area_id = @area_id(place) }
+      if step is :rename { now.name = "{was.name} Banda" }
+      if step is :give(role) { now.role = role }
+      staff.post_call(Server.people.update(@id, Edit.of(was, now)))
+    }
+    :make_slip => {
+      @code = staff.send(Server.people.new_slip(@id)) catch _ { return false }
+      return true
+    }
+    :use_slip => anonymous().post_call(Server.account.use_slip(@code, "a-password"))
+    :disable | :enable => staff.post_call(Server.people.set_disabled(@id, step is :disable))
+    :confirm => staff.post_call(confirmation(staff))
+  }
+
+  reply.status() == 200
+}
+
+test "whatever is done to a miner, they can answer just if each officer's change is confirmed" (
+  adder: Staffer,
+  steps: [(Staffer, Step); 8],
+) {
+  play(() => {
+    var office = new_office(adder)
+    survey_id = office.mine.answering()
+
+    // The model: the officers whose changes nobody has confirmed.
+    var unconfirmed = Set.of([adder].filter(it => it is not :admin))
+
+    // The admin ends by making her a working miner again, which mustn't end a wait.
+    ending: List<Step> = [:enable, :give(:miner), :move_to(:north), :make_slip, :use_slip]
+    for (staffer, step) in steps[..] + ending.map(it => (Staffer.admin, it)) {
+      was = person(office.grace, "ann")
+      has_worked = office.attempt(staffer, step)
+      now = person(office.grace, "ann")
+      is_moved = now.details.area_id is not none and now.details.area_id != was.details.area_id
+      if staffer is not :admin and (is_moved or (has_worked and step is :make_slip)) {
+        unconfirmed.add(staffer)
+      }
+
+      is_working = now.details.role is :miner and now.status is not :disabled
+      if step is :confirm and is_working {
+        expect has_worked == not unconfirmed.has(staffer)
+        if has_worked { unconfirmed = Set() }
+      }
+
+      expect waiting().is_empty() == (unconfirmed.is_empty() or not is_working)
+    }
+
+    replying = Server.replies.send(survey_id, office.mine.north, [true, true, true])
+    expect signed_in("ann").post_call(replying).status()
+      == (if unconfirmed.is_empty() { 200 } else { 403 })
+  })
+}
+
+const later_steps: List<(Staffer, Step)> = [
+  (:grace, :make_slip),
+  (:admin, :make_slip),
+  (:grace, :move_to(:south)),
+  (:admin, :move_to(:south)),
+  (:grace, :edit_area(:nowhere)),
+  (:grace, :rename),
+  (:grace, :disable),
+  (:admin, :confirm),
+  (:admin, :use_slip),
+]
+
+test "any change since the confirmer looked stops them, apart from a slip's being used" {
+  play(() => {
+    var office = new_office(:grace)
+    expect office.attempt(:grace, :make_slip)
+    (as_seen, (staffer, step)) = (confirmation(office.mine.olive), later_steps[each(0..9)])
+    expect office.attempt(staffer, step)
+    expect (office.mine.olive.send(as_seen) fails e and e.code == "changed_elsewhere")
+      == (step is not :use_slip)
+  })
+}
+
+test "a confirmation that's sent again doesn't cover a later change that looks the same" {
+  play(() => {
+    var office = new_office(:admin)
+    expect office.attempt(:grace, :make_slip)
+    as_seen = confirmation(office.mine.olive)
+    office.mine.olive.send(as_seen)
+    expect office.attempt(:grace, :make_slip)
+    expect office.mine.olive.send(as_seen) fails e and e.code == "changed_elsewhere"
+  })
+}
+
+test "an officer can't confirm their own change by forging the screen, or once they're an admin" {
+  play(() => {
+    office = new_office(:grace)
+    if each(false, true) {
+      was = person(office.grace, "grace")
+      promoting = Edit.of(was.details, Details { ..was.details, role: :admin })
+      _ = signed_in("admin").send(Server.people.update(was.id, promoting))
+    }
+
+    forged = office.grace.send(Server.waits.list()).map(it => WaitingMiner { ..it, changes: [] })
+    for seen in [forged, office.mine.olive.send(Server.waits.list())] {
+      expect office.grace.send(Server.waits.confirm(Seen.of(seen))) fails e and e.kind is :forbidden
+    }
+  })
+}
+
+test "a new slip that races a confirmation is never confirmed by it, and lasts through a restart" {
+  play(() => {
+    office = new_office(:grace)
+    as_seen = confirmation(office.mine.olive)
+    simulate(only: [], () => {
+      (confirmed, slip) = tasks.all(
+        () => office.mine.olive.post_call(as_seen),
+        () => office.grace.post_call(Server.people.new_slip(office.id)),
+      )
+      scenarios.kill()
+      scenarios.start([])
+      earlier = if confirmed.status() == 200 { "" } else { "Added by grace, " }
+      expect slip.status() == 200 and waiting() == ["ann: {earlier}New slip made by grace"]
+    })
+  })
+}
+
+test "only an officer's latest change of each kind is listed, and a deleted miner's go" {
+  play(() => {
+    var office = new_office(:grace)
+    for _ in 0..3 {
+      for step in [Step.move_to(:south), Step.make_slip, Step.move_to(:north)] {
+        expect office.attempt(:grace, step)
+      }
+    }
+
+    expect waiting()
+      == ["ann: Added by grace, New slip made by grace, Moved from South to North by grace"]
+    office.grace.send(Server.people.withdraw(office.id))
+    expect scenarios.stored_rows("waits").is_empty()
   })
 }
