@@ -1,7 +1,8 @@
 // No safety officer can get at a miner's answers alone.
 import calls { Edit, Seen }
 import tasks
-import server/scenarios { TestClient, anonymous }
+import test_tabs { css }
+import server/scenarios { TestClient, anonymous, wait }
 import ./account { signed_in }
 import ./main { play }
 import ./mine { Mine, body_for, confirm_all, confirmation, new_mine, results_for }
@@ -143,6 +144,93 @@ test "nobody is confirmed if one of them has had a new slip since the confirmer 
     expect waiting().size == 2
     confirm_all(mine.olive)
     expect waiting().is_empty()
+  })
+}
+
+// ## Through the page
+
+test "a second officer confirms a pasted crew at once, and their answers then count"
+    with test_tabs {
+  play(() => {
+    Scene { mine, grace, id } = new_scene()
+    tab = grace.open_tab("/people")
+    expect tab.count(css(".waiting")) == 0
+    tab.click("Add a crew")
+    tab.type("Works in", mine.south)
+    tab.type(css("textarea"), "1, Mutale\n2, Kabwe\n3, Lombe")
+    tab.click("Add and make slips")
+    codes = tab.texts(css(".slip code"))
+    tab.click("Done")
+    expect tab.texts(css(".waiting .badge")) == List<Text>.filled(3, "Needs someone else")
+    expect tab.count(css(".waiting button")) == 0
+
+    office = mine.olive.open_tab("/people")
+    expect office.texts(css(".waiting h3")) == ["South"]
+    expect office.texts(css(".waiting small")) == List<Text>.filled(3, "Added by grace")
+    expect office.has_text(css(".waiting li:first-child"), "Mutale (1)")
+    office.click("Confirm 3 miners in South")
+    office.click("Yes, confirm")
+    expect office.count(css(".waiting")) == 0
+
+    for i, code in codes {
+      sign_in_with(code, "{i + 1}").send(Server.replies.send(id, mine.south, [i < 2, false]))
+    }
+
+    mine.close(id)
+    expect grace.open_tab("/surveys/{id}").texts(css(".figures small"))
+      == ["Predicted 10% · Crew 66.7% (2 of 3)"]
+  })
+}
+
+type Timing = unheard | drawn | while_asking
+
+test "a crew isn't confirmed from a screen that has changed, until it's looked at again"
+    with test_tabs {
+  play(() => {
+    Scene { mine, grace, .. } = new_scene()
+    grace.send(Server.people.move([account_id("41005"), account_id("41006")], mine.south))
+    (tab, timing) = (mine.olive.open_tab("/people"), Timing.all[each(0..3)])
+    if timing is :while_asking { tab.click("Confirm 2 miners in South") }
+    _ = grace.send(Server.people.new_slip(account_id("41006")))
+    if timing is not :unheard { wait(10s) }
+    if timing is not :while_asking { tab.click("Confirm 2 miners in South") }
+    tab.click("Yes, confirm")
+    expect waiting().size == 2 and tab.has_text(css("body"), "changed")
+
+    wait(10s)
+    expect tab.texts(css(".waiting small")) == [
+      "Moved from North to South by grace",
+      "Moved from North to South by grace · New slip made by grace",
+    ]
+    tab.click("Confirm 2 miners in South")
+    tab.click("Yes, confirm")
+    expect waiting().is_empty()
+  })
+}
+
+test "an officer confirms just the miners who are ticked, and never one whom they changed"
+    with test_tabs {
+  play(() => {
+    scene = new_scene()
+    Scene { mine, id, .. } = scene
+    phone = scene.take_over("41001").open_tab("/surveys/{id}")
+    for number in ["41002", "41003"] { _ = scene.take_over(number) }
+    _ = (mine.olive.send(Server.people.new_slip(account_id("41004"))), scene.make_up("90001"))
+    expect phone.has_text(css(".empty"), "A second safety officer or an admin must confirm you")
+    expect phone.count(css(".ballot")) == 0
+
+    tab = mine.olive.open_tab("/people")
+    expect tab.texts(css(".waiting h3")) == ["North", "South"]
+    tab.click("Include 41003")
+    tab.click("Confirm 2 miners in North")
+    tab.click("Yes, confirm")
+    expect waiting().size == 3 and tab.is_disabled("Confirm 0 miners in North")
+
+    tab.click("Include 41003")
+    tab.click("Confirm 1 miner in North")
+    tab.click("Yes, confirm")
+    expect waiting() == ["41004: New slip made by olive", "90001: Added by grace"]
+    expect scenarios.becomes_true(15s, () => phone.is_visible("How is it in North?"))
   })
 }
 

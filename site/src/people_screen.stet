@@ -9,8 +9,10 @@ import ../../src/roles { Role }
 import ./crew_form { NewCrewDialog }
 import ./layout { Shell }
 import ./person_forms { Choices, NewPersonDialog, PersonDialog }
+import ./waiting_list { WaitingList }
 import ./words { role_title }
 import ../../src/account
+import ../../src/waits
 
 type Popup = closed | new_person | new_crew | person(id: Text)
 
@@ -35,6 +37,7 @@ fn columns() -> List<data_table.Column> {
 
 view PeopleScreen() at "/people" in Shell {
   live everyone = await Server.people.list()
+  live waiting = await Server.waits.list()
   live all_areas = await Server.areas.list()
   live me = await Server.account.me()
   live choices = Choices {
@@ -71,6 +74,7 @@ view PeopleScreen() at "/people" in Shell {
       <Icon name={icons.user_plus}/>"Add a person"
     </button>
   </header>
+  <WaitingList miners={@waiting}/>
   <DataTable table={@table} label="People">
     view cell(person, field) {
       match field {
