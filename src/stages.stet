@@ -11,6 +11,7 @@ import ./replies
 import ./state { State }
 import ./survey { Stage, Survey }
 import ./surveys { Summary }
+import ./waits
 
 // Which engineers have taken part in one area, and how many miners. It has nothing of what they
 // said.
@@ -22,7 +23,12 @@ pub data AreaProgress {
   replies: Int,
 }
 
-pub data Progress { min_replies: Int, areas: List<AreaProgress>, questions: List<survey.Question> }
+pub data Progress {
+  min_replies: Int,
+  areas: List<AreaProgress>,
+  questions: List<survey.Question>,
+  waiting_miners: Int,
+}
 
 pub fn progress(db: State, id: Str, survey: Survey) -> Progress {
   listed = areas.describe_in_order(db, survey.setup.area_ids).map(area => AreaProgress {
@@ -36,7 +42,12 @@ pub fn progress(db: State, id: Str, survey: Survey) -> Progress {
     replies: replies.count(db, id, area.id),
   })
 
-  Progress { min_replies: survey.setup.min_replies, areas: listed, questions: survey.questions }
+  Progress {
+    min_replies: survey.setup.min_replies,
+    areas: listed,
+    questions: survey.questions,
+    waiting_miners: waits.count_in(db, survey.setup.area_ids),
+  }
 }
 
 export mutation ask_engineers(user: User, edit db: State, id: Text, seen: Seen<Plan>) {

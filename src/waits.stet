@@ -39,6 +39,13 @@ fn is_same_kind(first: Deed, second: Deed) -> Bool {
   first == second or (first is :moved(_, _) and second is :moved(_, _))
 }
 
+// This counts those who have replied too, or it would tell an officer who had.
+pub fn count_in(db: State, area_ids: [Text]) -> Int {
+  db.waits.all()
+    .keys()
+    .count(id => db.postings.get(id) is some(posting) and area_ids.has(posting.area_id))
+}
+
 // Someone who is disabled, or has another role, keeps their wait for when they're a miner again.
 fn describe(db: State, staff: Staff, member: Member) -> WaitingMiner? {
   wait = try db.waits.get(member.id)

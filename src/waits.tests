@@ -5,7 +5,7 @@ import test_tabs { css }
 import server/scenarios { TestClient, anonymous, wait }
 import ./account { signed_in }
 import ./main { play }
-import ./mine { Mine, body_for, confirm_all, confirmation, new_mine, results_for }
+import ./mine { Mine, body_for, confirm_all, confirmation, new_mine, predict, results_for }
 import ./people { Details, added, id_of, person }
 import ./replies
 import ./roles { Role }
@@ -231,6 +231,35 @@ test "an officer confirms just the miners who are ticked, and never one whom the
     tab.click("Yes, confirm")
     expect waiting() == ["41004: New slip made by olive", "90001: Added by grace"]
     expect scenarios.becomes_true(15s, () => phone.is_visible("How is it in North?"))
+  })
+}
+
+test "an officer is told how many are waiting before asking the crews, meanwhile, and before closing"
+    with test_tabs {
+  play(() => {
+    scene = new_scene()
+    Scene { mine, grace, .. } = scene
+    (id, east) = (mine.predicting(), grace.send(Server.areas.add("East")))
+    predict(signed_in("eve"), id, mine.north, [10, 10, 10])
+    predict(signed_in("eve"), id, mine.south, [10, 10])
+    tab = grace.open_tab("/surveys/{id}")
+    expect not tab.has_text(css("main"), "waiting")
+
+    // The last two aren't counted, since the survey doesn't ask the east, or anyone who has left.
+    grace.send(Server.people.move([account_id("41001")], mine.south))
+    _ = (scene.make_up("90001"), scene.make_up("90002"), scene.make_up("90003"))
+    grace.send(Server.people.set_disabled(account_id("90003"), true))
+    grace.send(Server.people.move([account_id("41002")], east))
+
+    notice = "3 miners are waiting to be confirmed in this survey's areas, and can't answer yet."
+    tab.reload()
+    expect tab.has_text(css("main .alert"), notice)
+    tab.click("Ask the crews")
+    expect tab.has_text(css("dialog"), notice)
+    tab.click("Lock predictions and ask")
+    expect tab.is_visible("The crews are answering") and tab.has_text(css("main .alert"), notice)
+    tab.click("Close and show results")
+    expect tab.has_text(css("dialog"), notice)
   })
 }
 

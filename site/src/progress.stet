@@ -18,6 +18,7 @@ pub view SurveyProgress(summary: Summary, progress: Progress) {
   } else {
     <EngineersArePredicting id={summary.id} progress={progress}/>
   }
+  <WaitingNotice count={progress.waiting_miners}/>
   <div class="columns">
     <section class="wide">
       <h2>
@@ -46,29 +47,43 @@ pub view SurveyProgress(summary: Summary, progress: Progress) {
   </div>
 }
 
+fn describe_waiting(count: Int) -> Text {
+  "{count.with_noun("miner is", "miners are")} waiting to be confirmed in this survey's areas, and can't answer yet."
+}
+
+view WaitingNotice(count: Int) {
+  if count > 0 {
+    <p class="alert warning">
+      <span>"{describe_waiting(count)} " <a href="/people">"See who"</a></span>
+    </p>
+  }
+}
+
 view EngineersArePredicting(id: Str, progress: Progress) {
-  live waiting = progress.areas.count(area => area.predicted_by.is_empty())
+  live unpredicted = progress.areas.count(area => area.predicted_by.is_empty())
   var is_asking = false
 
   <div class="card next-step">
     <div>
       <h2>"The engineers are predicting"</h2>
       <p>
-        if @waiting > 0 {
-          "The crews can be asked once every area has a prediction. There's none yet for {@waiting.with_noun("area", "areas")}."
+        if @unpredicted > 0 {
+          "The crews can be asked once every area has a prediction. There's none yet for {@unpredicted.with_noun("area", "areas")}."
         } else {
           "Every area has a prediction. Asking the crews will lock them."
         }
       </p>
     </div>
-    <button class="primary" disabled={@waiting > 0} on.click={@is_asking = true}>
+    <button class="primary" disabled={@unpredicted > 0} on.click={@is_asking = true}>
       "Ask the crews"
     </button>
   </div>
-  if @is_asking { <AskCrewsDialog id={id} on.close={@is_asking = false}/> }
+  if @is_asking {
+    <AskCrewsDialog id={id} waiting_miners={progress.waiting_miners} on.close={@is_asking = false}/>
+  }
 }
 
-view AskCrewsDialog(id: Str, on.close) {
+view AskCrewsDialog(id: Str, waiting_miners: Int, on.close) {
   var in_a_week = mine_time.date_at(Clock.now() + 24h * 7)
 
   <dialog.Dialog aria-label="Ask the crews" on.close={on.close()}>
@@ -78,6 +93,7 @@ view AskCrewsDialog(id: Str, on.close) {
       <p>
         "This locks the predictions for good. The survey will close by itself at midnight after its last day."
       </p>
+      <WaitingNotice count={waiting_miners}/>
       <Field label="Last day to answer" name="last_day" type="date" value="{@in_a_week}" required/>
       <footer>
         <button type="button" on.click={on.close()}>"Cancel"</button>
@@ -101,7 +117,13 @@ view CrewsAreAnswering(summary: Summary, last_day: time.Date, progress: Progress
       " With too few replies, {locale.list(short)} will be left out."
     }
 
-    detail = "Everyone will see the results, and it can't be opened again.{left_out}"
+    waiting = if progress.waiting_miners > 0 {
+      " {describe_waiting(progress.waiting_miners)}"
+    } else {
+      ""
+    }
+
+    detail = "Everyone will see the results, and it can't be opened again.{left_out}{waiting}"
     if await dialog.confirm("Close this survey now?", detail: detail, accept: "Close it") {
       await Server.stages.close(@decision.seen)
     }
