@@ -122,6 +122,14 @@ export mutation update(
 // Moves several miners at once, as when a crew goes on to a new face.
 export mutation move(staff: Staff, edit db: State, edit tx: Tx, ids: List<Text>, area_id: Text) {
   for id in ids {
+    // Nobody's wait has ended, or lost an officer's name.
+    invariant every miner_id: Text {
+      if (old db).waits.row(miner_id) is some(was) {
+        db.waits.row(miner_id) is not none
+          and every change in was.changes { facts.waits_after(db, miner_id, change.officer_id) }
+      }
+    }
+
     member = access.member_to_manage(staff, tx, id)
     if roles.with_rank(member.role) is not :miner or member.disabled {
       fail calls.invalid("{account.name_of(db, id)} isn't a working miner, so nobody was moved.")

@@ -6,7 +6,8 @@ import server/members { Member }
 import ./access
 import ./account
 import ./areas
-import ./roles
+import ./facts
+import ./roles { Role }
 import ./state { Change, Deed, State, Wait, database }
 
 // All that a confirmer goes by. It leaves out whether the slip has been used, or a crew who were
@@ -23,6 +24,14 @@ pub data WaitingMiner {
 
 // Call this whenever the caller adds a miner, gives them another area or makes them a slip.
 pub fn record(edit db: State, edit tx: Tx, miner_id: Str, deed: Deed) {
+  claim identical(db, State { ..old db, waits: db.waits })
+  claim db.waits.differs_only_at(old db.waits, miner_id)
+  claim every officer_id: Text {
+    facts.waits_after(db, miner_id, officer_id)
+      == (facts.waits_after(old db, miner_id, officer_id)
+        or (officer_id == old tx.user_id and old tx.role != Role.admin.rank()))
+  }
+
   var changes = db.waits.get(miner_id)?.changes else []
   if access.needs_confirming(tx.role) {
     // Otherwise an officer could lengthen the list until People wouldn't open.
@@ -77,10 +86,16 @@ export query list(staff: Staff) -> List<WaitingMiner> {
   database.members().list().items.filter_map(member => describe(db, staff, member))
 }
 
-// Confirms all of these miners, or none.
+// Confirms all of these miners, or none, since a refusal saves nothing.
 export mutation confirm(staff: Staff, edit db: State, edit tx: Tx, seen: Seen<List<WaitingMiner>>) {
   var current = List<WaitingMiner>()
   for miner in seen.value {
+    // Each wait is as it was, or has been ended by a second person.
+    invariant every id: Text {
+      identical(db.waits.row(id), (old db).waits.row(id))
+        or (db.waits.row(id) is none and not facts.waits_after(old db, id, tx.user_id))
+    }
+
     member = access.member_to_manage(staff, tx, miner.id)
     if db.waits.get(miner.id) is some(wait) and not access.may_confirm(tx.user_id, wait) {
       fail calls.forbidden(
@@ -89,11 +104,11 @@ export mutation confirm(staff: Staff, edit db: State, edit tx: Tx, seen: Seen<Li
     }
 
     if describe(db, staff, member) is some(saved) { current.push(saved) }
+    db.waits.remove(miner.id)
   }
 
   seen.check_unchanged(
     current,
     message: "One of those miners has changed since you looked, so nobody was confirmed. Look again.",
   )
-  for miner in seen.value { db.waits.remove(miner.id) }
 }
