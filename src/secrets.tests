@@ -6,7 +6,7 @@ import server/two_worlds
 import ./account { signed_in }
 import ./main { play }
 import ./mine { Mine, friday, new_mine, predict, prediction }
-import ./people { added }
+import ./people { added, id_of }
 import ./survey { Percent, Setup, Wording }
 import ./drafts
 import ./surveys
@@ -165,6 +165,25 @@ test "nobody else can tell which miners have replied" {
       () => scene.max.post_call(replying),
     )
 
+    try_edits(outsiders, scene.mine, scene.id)
+    expect each_tries(outsiders, :delete, scene.mine, scene.id) == 0
+  })
+}
+
+test "a waiting miner's account can't tell whether that miner has replied" {
+  set_time_limit(5m)
+  two_worlds.run(play, worlds => {
+    scene = new_scene()
+    replying = Server.replies.send(scene.id, scene.mine.south, [true, true])
+    outsiders = [copy scene.mo, signed_in("admin")]
+    _ = worlds.secretly_either(
+      owner: scene.max,
+      outsiders: outsiders,
+      () => scene.mo.post_call(replying),
+      () => scene.max.post_call(replying),
+    )
+
+    scene.mine.olive.send(Server.people.move([id_of(scene.mine.olive, "mo")], scene.mine.north))
     try_edits(outsiders, scene.mine, scene.id)
     expect each_tries(outsiders, :delete, scene.mine, scene.id) == 0
   })
