@@ -178,6 +178,31 @@ test "a miner answers once, whatever the network does, and the officer sees only
   })
 }
 
+test "an officer is sent nothing of an area's replies until it has enough" with test_tabs {
+  play(() => {
+    mine = new_mine()
+    (id, staff) = (mine.answering(), [copy mine.olive, signed_in("admin")])
+    crew = ["1", "2", "3", "4", "5", "6"].map(number => added(number, area_id: mine.north).0)
+    with_none = body_for(mine.olive, id)
+    for miner in crew[..2] {
+      miner.send(Server.replies.send(id, mine.north, [true, true, false]))
+      for person in staff { expect body_for(person, id) == with_none }
+    }
+
+    office = mine.olive.open_tab("/surveys/{id}")
+    expect office.texts(css(".progress small")) == ["A crew of 6", "A crew of 0"]
+    expect office.texts(css(".progress .badge")) == ["Not enough yet", "Crew too small"]
+    expect office.count(css("progress")) == 0
+
+    crew[2].send(Server.replies.send(id, mine.north, [true, true, false]))
+    office.reload()
+    expect office.texts(css(".progress small")) == ["3 replies from a crew of 6", "A crew of 0"]
+    expect office.texts(css(".progress .badge")) == ["Enough", "Crew too small"]
+    expect office.attribute(css("progress"), "value") == "3"
+      and office.attribute(css("progress"), "max") == "6"
+  })
+}
+
 test "a miner who is moved while answering starts again, with their new area's questions"
     with test_tabs {
   play(() => {
