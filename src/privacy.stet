@@ -69,6 +69,26 @@ pub fn replying_is_hidden(
   proof_only(identical(before, after))
 }
 
+// Nor does it show anyone, even an officer, whether another reply has come from an area that still
+// has too few.
+pub fn short_counts_are_hidden(
+  edit db: State,
+  user: User,
+  id: Text,
+  miner_id: Text,
+  receipt: Receipt,
+) -> ProofOnly<Bool> fails nothing {
+  claim result
+
+  minimum = db.surveys.get(id)?.setup.min_replies else return proof_only(true)
+  if miner_id == user.id or db.receipts.has((id, miner_id)) { return proof_only(true) }
+  before = outcome(() => surveys.one(user, db, id))
+  db.receipts.put((id, miner_id), receipt)
+  has_enough = db.receipts.count_by(it => it.area, (id, receipt.area_id)) >= minimum
+  after = outcome(() => surveys.one(user, db, id))
+  proof_only(has_enough or identical(before, after))
+}
+
 // Whoever is signed in as a waiting miner may be an officer. Neither a survey's screen nor the list
 // shows them whether that miner has replied.
 pub fn waiting_hides_own_reply(

@@ -170,6 +170,18 @@ test "nobody else can tell which miners have replied" {
   })
 }
 
+test "nobody else can tell how many have replied in an area that has too few" {
+  set_time_limit(5m)
+  two_worlds.run(play, worlds => {
+    scene = new_scene()
+    replying = Server.replies.send(scene.id, scene.mine.south, [true, true])
+    outsiders = [added("meg", area_id: scene.mine.south).0, signed_in("eve"), signed_in("admin")]
+    _ = worlds.secretly(owner: scene.mo, outsiders: outsiders, () => scene.mo.post_call(replying))
+    try_edits(outsiders, scene.mine, scene.id)
+    expect each_tries(outsiders, :delete, scene.mine, scene.id) == 0
+  })
+}
+
 test "a waiting miner's account can't tell whether that miner has replied" {
   set_time_limit(5m)
   two_worlds.run(play, worlds => {
