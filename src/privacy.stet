@@ -52,7 +52,7 @@ pub fn predictions_are_hidden(
 }
 
 // A survey's screen doesn't show an engineer or a miner whether someone else has replied. An
-// officer's has a count.
+// officer's has a count, once there are enough.
 pub fn replying_is_hidden(
   edit db: State,
   user: User,
@@ -80,13 +80,20 @@ pub fn short_counts_are_hidden(
 ) -> ProofOnly<Bool> fails nothing {
   claim result
 
-  minimum = db.surveys.get(id)?.setup.min_replies else return proof_only(true)
+  survey = db.surveys.get(id) else return proof_only(true)
   if miner_id == user.id or db.receipts.has((id, miner_id)) { return proof_only(true) }
   before = outcome(() => surveys.one(user, db, id))
+  spec earlier = db
   db.receipts.put((id, miner_id), receipt)
-  has_enough = db.receipts.count_by(it => it.area, (id, receipt.area_id)) >= minimum
+  count = db.receipts.count_by(it => it.area, (id, receipt.area_id))
+  if count >= survey.setup.min_replies { return proof_only(true) }
+  prove every area_id: Text {
+    replies.count_if_enough(db, id, survey, area_id)
+      == replies.count_if_enough(earlier, id, survey, area_id)
+  }
+
   after = outcome(() => surveys.one(user, db, id))
-  proof_only(has_enough or identical(before, after))
+  proof_only(identical(before, after))
 }
 
 // Whoever is signed in as a waiting miner may be an officer. Neither a survey's screen nor the list

@@ -33,8 +33,10 @@ pub fn turn(db: State, user: User, id: Str, survey: Survey) -> Turn {
   :asked(Ballot { area_id, area, questions, min_replies: survey.setup.min_replies })
 }
 
-pub fn count(db: State, id: Str, area_id: Str) -> Int {
-  db.receipts.count_by(it => it.area, (id, area_id))
+// In a small crew, a count under the minimum would tell who had replied.
+pub fn count_if_enough(db: State, id: Str, survey: Survey, area_id: Str) -> Int? {
+  count = db.receipts.count_by(it => it.area, (id, area_id))
+  if count >= survey.setup.min_replies { count } else { none }
 }
 
 // `area_id` is the area that the miner was asked about, and `answers` is true for each yes.

@@ -150,8 +150,7 @@ test "an engineer who is still typing when the crews are asked keeps what they h
   })
 }
 
-test "a miner answers once, whatever the network does, and the officer sees only a count"
-    with test_tabs {
+test "a miner answers once, whatever the network does, and the officer isn't told" with test_tabs {
   play(() => {
     mine = new_mine()
     (id, (mo, _), _) =
@@ -167,13 +166,11 @@ test "a miner answers once, whatever the network does, and the officer sees only
     tab.click("Send my answers")
     wait(45s)
     expect tab.is_visible("Thank you. Your answers are counted.")
+    expect mine.reply_counts(id) == [0, 1]
 
     office = mine.olive.open_tab("/surveys/{id}")
-    expect office.texts(css(".progress small"))
-      == ["0 replies from a crew of 0", "1 reply from a crew of 2"]
-    expect office.texts(css(".progress .badge")) == ["Needs 3 more", "Needs 2 more"]
-    expect office.attribute(css("li:last-child progress"), "max") == "3"
-    expect office.attribute(css("li:last-child progress"), "value") == "1"
+    expect office.texts(css(".progress small")) == ["A crew of 0", "A crew of 2"]
+    expect office.texts(css(".progress .badge")) == ["Crew too small", "Crew too small"]
     expect office.has_text(css(".next-step"), "Areas with enough replies: 0 of 2.")
   })
 }
@@ -200,6 +197,20 @@ test "an officer is sent nothing of an area's replies until it has enough" with 
     expect office.texts(css(".progress .badge")) == ["Enough", "Crew too small"]
     expect office.attribute(css("progress"), "value") == "3"
       and office.attribute(css("progress"), "max") == "6"
+  })
+}
+
+test "a crew of just the minimum isn't too small, and nor is one that shrinks once it has replied"
+    with test_tabs {
+  play(() => {
+    mine = new_mine()
+    id = mine.answering()
+    mine.crew_answers(id, mine.south, ["yy", "yy", "yy"])
+    crew = mine.olive.send(Server.people.list()).filter(it => it.area == "South")
+    mine.olive.send(Server.people.move(crew.map(it => copy it.id), mine.north))
+    office = mine.olive.open_tab("/surveys/{id}")
+    expect office.texts(css(".progress small")) == ["A crew of 3", "3 replies from a crew of 0"]
+    expect office.texts(css(".progress .badge")) == ["Not enough yet", "Enough"]
   })
 }
 

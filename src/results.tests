@@ -216,7 +216,7 @@ test "what a miner presses is what's counted, and they see their own area's resu
     tab.click("Send my answers")
 
     office = mine.olive.open_tab("/surveys/{id}")
-    expect office.texts(css(".progress .badge")) == ["Needs 2 more", "Enough"]
+    expect office.texts(css(".progress .badge")) == ["Crew too small", "Enough"]
     expect office.has_text(css(".next-step"), "Areas with enough replies: 1 of 2.")
     office.click("Close and show results")
     expect office.has_text(css("dialog"), "With too few replies, North will be left out.")

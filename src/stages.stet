@@ -14,13 +14,13 @@ import ./surveys { Summary }
 import ./waits
 
 // Which engineers have taken part in one area, and how many miners. It has nothing of what they
-// said.
+// said. `replies` is none until there are enough.
 pub data AreaProgress {
   key id: Text,
   name: Text,
   crew_size: Int,
   predicted_by: List<Text>,
-  replies: Int,
+  replies: Int?,
 }
 
 pub data Progress {
@@ -39,7 +39,7 @@ pub fn progress(db: State, id: Str, survey: Survey) -> Progress {
       .under((id, area.id))
       .keys()
       .map(key => account.name_of(db, key.2)),
-    replies: replies.count(db, id, area.id),
+    replies: replies.count_if_enough(db, id, survey, area.id),
   })
 
   Progress {

@@ -104,13 +104,12 @@ view AskCrewsDialog(id: Str, waiting_miners: Int, on.close) {
 }
 
 view CrewsAreAnswering(summary: Summary, last_day: time.Date, progress: Progress) {
-  live ready = progress.areas.count(area => area.replies >= progress.min_replies)
+  live ready = progress.areas.count(area => area.replies is not none)
   live decision = calls.deciding_on(summary)
   var is_changing = false
 
   fn close() {
-    short =
-      progress.areas.filter(area => area.replies < progress.min_replies).map(area => copy area.name)
+    short = progress.areas.filter(area => area.replies is none).map(area => copy area.name)
     left_out = if short.is_empty() {
       ""
     } else {
@@ -181,21 +180,21 @@ view PredictedRow(area: AreaProgress) {
 
 view TurnoutRow(area: AreaProgress, minimum: Int) {
   <li>
-    <div>
-      {area.name}
-      <small>"{area.replies.with_noun("reply", "replies")} from a crew of {area.crew_size}"</small>
-    </div>
-    <progress
-      aria-label="Replies from {area.name}"
-      value={area.replies}
-      max={max(area.crew_size, max(area.replies, minimum))}
-    ></progress>
-    <span class="verdict">
-      if area.replies >= minimum {
-        <span class="badge success">"Enough"</span>
-      } else {
-        <span class="badge warning">"Needs {minimum - area.replies} more"</span>
-      }
-    </span>
+    if area.replies is some(replies) {
+      <div>{area.name}<small>"{replies} replies from a crew of {area.crew_size}"</small></div>
+      <progress
+        aria-label="Replies from {area.name}"
+        value={replies}
+        max={max(area.crew_size, replies)}
+      ></progress>
+      <span class="verdict"><span class="badge success">"Enough"</span></span>
+    } else {
+      <div>{area.name}<small>"A crew of {area.crew_size}"</small></div>
+      <span class="verdict">
+        <span class="badge warning">
+          if area.crew_size < minimum { "Crew too small" } else { "Not enough yet" }
+        </span>
+      </span>
+    }
   </li>
 }
