@@ -4,8 +4,8 @@ import test_tabs { css }
 import server/scenarios { anonymous, as_user, becomes_true, wait, kill, start }
 import ./account { signed_in }
 import ./main { play }
-import ./mine { body_for, confirm_all, friday, new_mine, predict, prediction }
-import ./people { added }
+import ./mine { body_for, confirm_all, friday, new_mine, predict, prediction, results_for }
+import ./people { Details, added }
 import ./account
 import ./people
 import ./stages
@@ -172,6 +172,44 @@ test "a miner answers once, whatever the network does, and the officer isn't tol
     expect office.texts(css(".progress small")) == ["A crew of 0", "A crew of 2"]
     expect office.texts(css(".progress .badge")) == ["Crew too small", "Crew too small"]
     expect office.has_text(css(".next-step"), "Areas with enough replies: 0 of 2.")
+  })
+}
+
+test "an engineer who is made a miner can't answer a survey that they predicted" with test_tabs {
+  play(() => {
+    mine = new_mine()
+    (id, later_id) = (mine.predicting(), mine.predicting())
+    ((joseph, joseph_id), (eve, _)) = (added("joseph", :engineer), added("eve", :engineer))
+    for survey_id in [copy id, copy later_id] {
+      predict(eve, survey_id, mine.north, [10, 10, 10])
+      predict(eve, survey_id, mine.south, [10, 10])
+    }
+
+    // He goes to work in the area that he predicted, or in the other.
+    predict(joseph, id, mine.south, [30, 50])
+    (area_id, answers) = if each(true, false) {
+      (copy mine.south, List.filled(2, true))
+    } else {
+      (copy mine.north, List.filled(3, true))
+    }
+
+    for survey_id in [copy id, copy later_id] {
+      mine.olive.send(Server.stages.ask_crews(survey_id, friday))
+    }
+
+    was = Details { name: "joseph", role: :engineer }
+    demoting = Edit.of(was, Details { ..was, role: :miner, area_id })
+    _ = signed_in("admin").send(Server.people.update(joseph_id, demoting))
+
+    why = "You predicted this survey as an engineer, so you can't answer it."
+    expect joseph.send(Server.replies.send(id, area_id, answers)) fails e and e.message == why
+    tab = joseph.open_tab("/surveys/{id}")
+    expect tab.has_text(css(".empty"), why) and tab.count(css(".ballot")) == 0
+    expect joseph.send(Server.replies.send(later_id, area_id, answers)) succeeds
+
+    mine.crew_answers(id, mine.south, ["yy", "yy", "yy"])
+    mine.close(id)
+    expect results_for(eve, id).findings.map(it => Int(it.predicted)) == [200, 300]
   })
 }
 
