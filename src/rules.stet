@@ -132,6 +132,14 @@ pub fn miners_answer_once(before: State, after: State, tx: Tx) -> Bool {
   })
 }
 
+// Predictions have locked by the time that anyone replies, so only a reply could break this.
+pub fn predictors_dont_answer(before: State, after: State) -> Bool {
+  after.receipts.all_changes(before.receipts, ((survey_id, miner_id), _, _) => {
+    survey = before.surveys.get(survey_id) else return false
+    survey.setup.area_ids.all(area_id => not before.predictions.has((survey_id, area_id, miner_id)))
+  })
+}
+
 // A tally only changes along with the caller's new receipt, and each such receipt adds one reply.
 pub fn replies_count_once(before: State, after: State, tx: Tx) -> Bool {
   has_receipt = after.tallies.all_changes(before.tallies, ((survey_id, area_id), _, _) => {

@@ -206,6 +206,12 @@ pub State is saved_state.Stored {
     )
     proved require kept_replies
 
+    kept_parts = tx.keeps_rule(
+      "nobody answers a survey that they predicted",
+      rules.predictors_dont_answer(before, after),
+    )
+    proved require kept_parts
+
     kept_counts = tx.keeps_rule(
       "each reply is counted exactly once",
       rules.replies_count_once(before, after, tx),

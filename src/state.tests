@@ -217,6 +217,13 @@ test "a waiting miner doesn't answer" {
   expect not is_allowed(open, "mo", db => reply(edit db, "mo", "north"))
 }
 
+test "nobody answers a survey that they predicted" {
+  var open = mine(stage: :answering(last_day))
+  (survey_id, area_id) = (each("march", "february"), each("north", "south"))
+  open.predictions.put((survey_id, area_id, "mo"), Private("mo", Prediction { percents: [50] }))
+  expect is_allowed(open, "mo", db => reply(edit db, "mo", "north")) == (survey_id != "march")
+}
+
 test "each reply is counted exactly once" {
   var open = mine(stage: :answering(last_day))
   set_tally(edit open, "north", 4, 2)
