@@ -153,6 +153,10 @@ pub fn own_prediction(db: State, user: User, survey_id: Str, area_id: Str) -> Pr
   copy try stored.read(private_rows.read_as(user.id))
 }
 
+pub fn has_predicted(db: State, user: User, survey_id: Str, survey: Survey) -> Bool {
+  survey.setup.area_ids.any(area_id => db.predictions.has((survey_id, area_id, user.id)))
+}
+
 // ## Replies
 
 pub fn has_replied(db: State, user: User, survey_id: Str) -> Bool {

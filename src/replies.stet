@@ -12,7 +12,7 @@ import ./survey { Question, Survey }
 pub data Ballot { area_id: Text, area: Text, questions: List<Question>, min_replies: Int }
 
 // Where a miner stands while the crews are being asked.
-pub type Turn = asked(Ballot) | waiting | answered | no_area | not_surveyed(area: Text)
+pub type Turn = asked(Ballot) | waiting | answered | predicted | no_area | not_surveyed(area: Text)
 
 // It's about the area where the miner works, and promises the minimum that the results will keep.
 pub spec fn is_ballot_for(db: State, user: User, survey: Survey, ballot: Ballot) -> Bool {
@@ -26,6 +26,7 @@ pub fn turn(db: State, user: User, id: Str, survey: Survey) -> Turn {
   // This comes first, since it may be an officer who is signed in as them.
   if db.waits.has(user.id) { return :waiting }
   if access.has_replied(db, user, id) { return :answered }
+  if access.has_predicted(db, user, id, survey) { return :predicted }
   area_id = db.postings.get(user.id)?.area_id else return :no_area
   area = areas.name_of(db, area_id)
   if not survey.setup.area_ids.has(area_id) { return :not_surveyed(area) }
@@ -58,6 +59,9 @@ export mutation send(
       and (old db).postings.row(user.id)?.area_id == area_id
       and (old db).waits.row(user.id) is none
       and (old db).receipts.row((id, user.id)) is none
+      and (every surveyed in saved.setup.area_ids {
+        (old db).predictions.row((id, surveyed, user.id)) is none
+      })
       and answers.size == saved.questions_in(area_id).size)
 
   claim if succeeds { facts.adds_reply(old db, db, id, area_id, answers) }
@@ -77,6 +81,8 @@ export mutation send(
       "A second safety officer or an admin must confirm you before you can answer."
     )
     :answered => fail calls.invalid("You've already answered this survey.")
+    :predicted =>
+      fail calls.forbidden("You predicted this survey as an engineer, so you can't answer it.")
     else => fail calls.forbidden("You can only answer for the area where you work now.")
   }
 

@@ -11,6 +11,9 @@ pub view MinersTurn(id: Str, turn: Turn) {
       "A second safety officer or an admin must confirm you before you can answer. That's needed whenever an officer adds a miner, moves them or makes them a new slip."
     </p>
     :answered => <ThankYou/>
+    :predicted => <p class="empty">
+      "You predicted this survey as an engineer, so you can't answer it. Your prediction still counts."
+    </p>
     :no_area => <p class="empty">
       "You haven't been given a work area yet. Ask your safety officer, and then you can answer."
     </p>
