@@ -207,6 +207,31 @@ test "an officer pastes in a crew, and gets a slip for each miner who is new"
   })
 }
 
+test "a pasted header or an extra column adds nobody, and its line is named"
+    with scenarios, test_tabs {
+  play(() => {
+    (olive, _) = added("olive", :officer)
+    north = olive.send(Server.areas.add("North"))
+    tab = olive.open_tab("/people")
+    tab.click("Add a crew")
+    tab.type("Works in", north)
+    for (text, line) in [
+      ("Number\tName\n52001\tMutale Banda", 1),
+      ("52001\tMutale Banda\tDriller", 1),
+      ("52003, Kabwe Zulu\n\n52001, Banda, Mutale\nNumber, Name", 3),
+    ] {
+      tab.type(css("textarea"), text)
+      tab.click("Add and make slips")
+      expect olive.send(Server.people.list()).size == 2
+      expect tab.has_text(css("dialog"), "Line {line} needs") and tab.value(css("textarea")) == text
+    }
+
+    tab.type(css("textarea"), "52002\tPhiri, Lombe\t")
+    tab.click("Add and make slips")
+    expect person(olive, "52002").details.name == "Phiri, Lombe"
+  })
+}
+
 test "a miner who is listed twice is added once, and the rest of the crew still get slips"
     with scenarios, test_tabs {
   play(() => {
