@@ -188,7 +188,9 @@ test "an officer pastes in a crew, and gets a slip for each miner who is new"
     tab.type("Works in", south)
     tab.type(css("textarea"), "41001, Mutale Banda\n41002 Lombe Phiri")
     tab.click("Add and make slips")
-    expect tab.is_visible("Line 2 needs a mine number, a comma and a name.")
+    expect tab.is_visible(
+      "Line 2 needs just two things: a mine number with a digit in it, and a name."
+    )
 
     tab.type(css("textarea"), "41001, Mutale Banda\n\n41002,Lombe Phiri\n41003\tKabwe Zulu\n")
     tab.set_network(:lost_reply(1))

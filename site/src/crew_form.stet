@@ -39,7 +39,7 @@ pub view NewCrewDialog(work_areas: List<ListedArea>, usernames: List<Text>, on.c
         </label>
       </div>
       <small class="muted">
-        "Put one on each line: their mine number, a comma and their name. You can paste two columns from a spreadsheet."
+        "Put one on each line: their mine number, a comma and their name. You can paste two columns from a spreadsheet, without their headings."
       </small>
       <footer>
         <button type="button" on.click={on.close()}>"Cancel"</button>
@@ -49,17 +49,26 @@ pub view NewCrewDialog(work_areas: List<ListedArea>, usernames: List<Text>, on.c
   </dialog.AlertDialog>
 }
 
+// A spreadsheet pastes tabs between its cells, and then a name may have a comma in it.
+fn read_recruit(line: Str) -> Recruit? {
+  var cells = line.split(if line.has('\t') { '\t' } else { ',' }).list().map(cell => cell.trim())
+  while cells.last() == "" { _ = cells.pop() }
+  [number, name] = cells else return none
+
+  // This is what tells a miner from a header.
+  if not number.bytes.any(byte => byte.is_digit()) { return none }
+  Recruit { username: number, name: try FullName.of(name) }
+}
+
 fn read_crew(text: Str) -> List<Recruit> {
   var recruits = List<Recruit>()
-  for i, line in text.replace("\t", ",").lines() {
+  for i, line in text.lines() {
     if line.is_blank() { continue }
-    (number, rest) = line.cut(',')
-    name = FullName.of((rest else "").trim())
-    (false, some(full_name)) = (number.is_blank(), name) else fail calls.invalid(
-      "Line {i + 1} needs a mine number, a comma and a name.",
+    recruit = read_recruit(line) else fail calls.invalid(
+      "Line {i + 1} needs just two things: a mine number with a digit in it, and a name.",
       field: "crew",
     )
-    recruits.push(Recruit { username: number.trim(), name: full_name })
+    recruits.push(recruit)
   }
 
   if recruits.is_empty() {
