@@ -1,4 +1,4 @@
-import test_tabs { css }
+import test_tabs { BrowserTab, css }
 import server/scenarios { Reply, TestClient, anonymous }
 import ./account { signed_in }
 import ./main { play }
@@ -300,5 +300,25 @@ test "a disabled account gets no slip, and one that has been used isn't deleted"
     expect admin.send(Server.people.new_slip(id)) fails e
       and e.message == "That account is disabled. Enable it first."
     expect admin.send(Server.people.withdraw(id)) fails e and e.code == "in_use"
+  })
+}
+
+fn offers_delete(tab: BrowserTab, name: Str) -> Bool {
+  tab.reload()
+  tab.click("Edit {name}")
+  tab.is_visible("Delete account")
+}
+
+test "Delete account is offered until the slip is used, and doesn't come back with a new slip"
+    with scenarios, test_tabs {
+  play(() => {
+    (olive, _) = added("olive", :officer)
+    code = olive.send(Server.people.add("52002", Details { name: "Phiri, Lombe", role: :miner }))
+    tab = olive.open_tab("/people")
+    expect offers_delete(tab, "Phiri, Lombe")
+    anonymous().send(Server.account.use_slip(code, "a-password"))
+    expect not offers_delete(tab, "Phiri, Lombe")
+    _ = olive.send(Server.people.new_slip(id_of(olive, "52002")))
+    expect not offers_delete(tab, "Phiri, Lombe")
   })
 }
