@@ -322,3 +322,28 @@ test "Delete account is offered until the slip is used, and doesn't come back wi
     expect not offers_delete(tab, "Phiri, Lombe")
   })
 }
+
+test "whatever is done to an enabled account, Delete account is offered just if it works" (
+  steps: [AccountStep; 4],
+) with scenarios, test_tabs {
+  set_time_limit(2m)
+  play(() => {
+    (admin, (olive, _)) = (signed_in("admin"), added("olive", :officer))
+    var code = olive.send(Server.people.add("ann", Details { name: "Ann", role: :miner }))
+    id = id_of(admin, "ann")
+    for step in steps[..] + [AccountStep.enable] {
+      was = person(admin, "ann").details
+      match step {
+        :officers_slip => code = olive.send(Server.people.new_slip(id)) catch _ { continue }
+        :admins_slip => code = admin.send(Server.people.new_slip(id)) catch _ { continue }
+        :use_slip => _ = anonymous().post_call(Server.account.use_slip(code, "a-password"))
+        :disable | :enable => _ = admin.post_call(Server.people.set_disabled(id, step is :disable))
+        :give(role) =>
+          _ = admin.post_call(Server.people.update(id, Edit.of(was, Details { ..was, role })))
+      }
+    }
+
+    is_offered = offers_delete(admin.open_tab("/people"), "Ann")
+    expect is_offered == (admin.post_call(Server.people.withdraw(id)).status() == 200)
+  })
+}
