@@ -46,6 +46,7 @@ pub data Person {
   area: Text,
   status: Status,
   may_change: Bool,
+  is_unused: Bool,
 }
 
 pub Person is fields.Fields
@@ -58,6 +59,10 @@ fn details_of(db: State, member: Member) -> Details {
   }
 }
 
+fn is_unused(db: State, member: Member) -> Bool {
+  member.invited and not db.used_before.has(member.id)
+}
+
 export query list(staff: Staff) -> List<Person> {
   db = database.state()
   database.members().list().items.map(member => Person {
@@ -67,6 +72,7 @@ export query list(staff: Staff) -> List<Person> {
     area: areas.workplace_of(db, member.id) else "",
     status: if member.disabled { :disabled } else if member.invited { :invited } else { :active },
     may_change: access.may_manage(staff, member),
+    is_unused: is_unused(db, member),
   })
 }
 
@@ -181,6 +187,7 @@ export mutation new_slip(staff: Staff, edit db: State, edit tx: Tx, id: Text) ->
 
   if not member.invited {
     members.set_password(edit tx, id, members.no_password(), permission, database)
+    db.used_before.put(id, ())
   }
 
   (_, code) = password_reset.invite_by_hand(edit tx, member.name, permission, database)

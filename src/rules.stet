@@ -63,6 +63,10 @@ pub fn waiting_miners_dont_answer(before: State, after: State) -> Bool {
   })
 }
 
+pub fn used_accounts_stay_marked(before: State, after: State) -> Bool {
+  after.used_before.all_changes(before.used_before, (_, _, mark) => mark is not none)
+}
+
 pub fn areas_stay(before: State, after: State) -> Bool {
   after.areas.all_changes(before.areas, (_, _, area) => area is not none)
 }

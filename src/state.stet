@@ -80,6 +80,10 @@ pub type State {
   pub postings: store.Table<Text, Posting, store.InMemory, PostingIndexes> = store.Table(),
   pub waits: store.Table<Text, Wait> = store.Table(),
 
+  // The ids of the accounts that were used before their latest slip, and so can't be deleted.
+  // `Member.invited` doesn't tell those from new ones.
+  pub used_before: store.Table<Text, ()> = store.Table(),
+
   // By their own ids.
   pub areas: store.Table<Text, Area, store.InMemory, AreaIndexes> = store.Table(),
   pub surveys: store.Table<Text, Survey, store.InMemory, SurveyIndexes> = store.Table(),
@@ -131,6 +135,7 @@ pub State is saved_state.Stored {
       areas: _,
       postings: _,
       waits: _,
+      used_before: _,
       surveys: _,
       predictions: _,
       receipts: _,
@@ -162,6 +167,12 @@ pub State is saved_state.Stored {
       rules.waiting_miners_dont_answer(before, after),
     )
     proved require kept_waiting_out
+
+    kept_used = tx.keeps_rule(
+      "an account that has been used stays marked",
+      rules.used_accounts_stay_marked(before, after),
+    )
+    proved require kept_used
 
     kept_areas = tx.keeps_rule("a work area is never removed", rules.areas_stay(before, after))
     proved require kept_areas

@@ -128,6 +128,12 @@ test "a wait goes with a deleted account, but not if the miner could still answe
   expect is_kept == not keeps_area
 }
 
+test "an account that has been used stays marked" {
+  var before = mine()
+  before.used_before.put("mo", ())
+  expect not is_allowed(before, "olive", db => db.used_before.remove("mo"))
+}
+
 test "a work area is never removed" {
   expect not is_allowed(mine(), "olive", db => db.areas.remove("south"))
 }

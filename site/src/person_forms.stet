@@ -114,7 +114,7 @@ view AccountButtons(person: Person, on.slip) {
     >
       if @is_disabled { "Enable account" } else { "Disable account" }
     </button>
-    if person.status is :invited {
+    if person.is_unused and not @is_disabled {
       <button type="button" class="small danger" on.click={await Server.people.withdraw(person.id)}>
         "Delete account"
       </button>
