@@ -64,8 +64,8 @@ def signed_in(username):
     return client
 
 
-def hire(admin, username, **details):
-    code = admin.call("people/add", username=username, details={"name": username, **details})
+def hire(staff, username, **details):
+    code = staff.call("people/add", username=username, details={"name": username, **details})
     Client().call("account/use_slip", code=code, password=PASSWORD)
     return signed_in(username)
 
@@ -106,9 +106,19 @@ def run_survey(admin):
     }
     admin.call("stages/ask_crews", id=survey, last_day=str(date.today() + timedelta(days=3)))
 
+    # An officer adds every crew, and the admin confirms the whole mine at once.
+    officer = hire(admin, "officer", role="officer")
+    crews = [
+        [hire(officer, f"{n}-{seat}", role="miner", area_id=area) for seat in range(3 + n % 7)]
+        for n, area in enumerate(areas)
+    ]
+    waiting = admin.call("waits/list")
+    progress = officer.call("surveys/one", id=survey)["body"]["progress"]
+    assert len(waiting) == progress["waiting_miners"] == sum(map(len, crews))
+    admin.call("waits/confirm", seen=waiting)
+
     surprises = {}
-    for n, area in enumerate(areas):
-        crew = [hire(admin, f"{n}-{seat}", role="miner", area_id=area) for seat in range(3 + n % 7)]
+    for area, crew in zip(areas, crews):
         replies = [reply(miner, survey, area) for miner in crew]
         if len(replies) < MIN_REPLIES:
             continue
