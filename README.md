@@ -2,23 +2,25 @@
 
 A ventilation survey for a Zambian mine. A safety officer writes yes-or-no questions about heat, dust and airflow. The ventilation engineers predict what percentage of each work area's crew will say yes, their predictions lock, and then the miners answer. When the survey closes, the app sets the predictions beside the real answers, and lists the places where the engineers most underestimated trouble. They take on those visits, and the crews can read what they found.
 
-It's a web page and its server, written in Stet. [NOTES.md](NOTES.md) has its rules, and the questions that the brief left open.
+It's a web page and its server, written in Stet. [NOTES.md](NOTES.md) has its rules.
 
 ## Starting it
 This needs Node 22.15 or later.
 
     ADMIN_USERNAME=admin ADMIN_PASSWORD='a long password' stet run --watch
 
-Open http://127.0.0.1:8081 and sign in. Add the work areas, and then the people. Few miners have email, so each person gets a printed slip with a code, and uses it to choose their password. To see results, you need one engineer, and three miners in one area of a survey whose minimum is 3.
+Open http://127.0.0.1:8081 and sign in. Add the work areas, and then the people. Few miners have email, so each person gets a printed slip with a code, and uses it to choose their password. A miner whom a safety officer adds, moves or makes a new slip for is *waiting*, and can't answer until a second officer or an admin confirms them on People. To see results, you need one engineer, and three miners in one area of a survey whose minimum is 3.
 
 ## What's proved
-`stet prove` shows these for every input. It takes Stet's store and sign-in on trust, and covers nothing on the page. Here an admin counts as a safety officer.
+`stet prove` shows these for every input. It takes Stet's store and sign-in on trust, and covers nothing on the page. Here an admin counts as a safety officer, except that an admin's changes make nobody wait.
 
 **No change to the saved data,** by any mutation or job, can break these (src/rules.stet):
 - A survey goes through its stages in order. Only a safety officer moves it on, except that it may close once its last day has ended, and can then do nothing else. Its questions, areas and minimum are fixed once it leaves the draft, and it can't be deleted once the crews are asked.
 - Only an engineer predicts, in their own name, and no prediction is added, changed or removed once the crews are asked.
 - Only a miner replies: once, in time, and for the area where they're recorded as working. Each reply adds one to that area's count, and nothing else changes its totals.
 - Only a safety officer changes the work areas, or who works where.
+- A miner whom an officer adds or gives another area is waiting, and no reply is saved from a miner who is waiting. A wait ends only with its account, or by a safety officer who made none of its changes.
+- No reply is saved from someone who predicted any area of that survey.
 - A visit is only taken on or recorded by an engineer, for a place on the list. A note never changes, and no engineer adds more than 500 to a survey.
 
 **The saved data always has what the results need** (`is_valid`, in src/facts.stet). Every area has a question once the survey leaves the draft, and a prediction once the crews are asked. Each prediction and tally has one figure for each of its area's questions, and no survey has an area or a question's id twice. That a new question's id is unused is checked on every call. Rows that another release saved are checked when the server starts, and it won't start on bad ones.
@@ -27,7 +29,8 @@ Open http://127.0.0.1:8081 and sign in. Add the work areas, and then the people.
 - A miner's reply adds one yes to just the questions that they said yes to, and changes no other area's totals. No other code can make a tally.
 - An engineer's figures are saved against the questions that they were given for.
 - The form that a miner or an engineer is sent has that area's questions, in the order that they're saved in. A miner's names the area where they work, and the survey's true minimum.
-- A complete reply from a miner who is being asked is never refused, and nor is an engineer who takes on a free place on the list. That other proper calls succeed is only tested.
+- An officer's new slip leaves its miner waiting. No other code makes a slip, apart from adding a person.
+- A complete reply from a miner who is being asked is never refused, unless they're waiting, have replied or predicted that survey. Nor is an engineer who takes on a free place on the list. That other proper calls succeed is only tested.
 
 **The results** that a reader is sent (src/results.stet and src/ranking.stet):
 - There are none until the survey closes. They then have one finding for each question of each area that had enough replies, and no other.
@@ -39,22 +42,28 @@ Open http://127.0.0.1:8081 and sign in. Add the work areas, and then the people.
 **What can be read** (src/access.stet and src/privacy.stet):
 - An area's totals and medians are each given out by one function, only after the close and only if it had enough replies. One more gives an engineer their own prediction. No other code can look inside those rows, apart from the rules, the invariants and the function that adds a reply.
 - Until a survey closes, its screen is the same for every reader whatever the crews have said, and the same for an engineer or a miner whatever another has predicted. At any stage, it's the same for an engineer or a miner whoever else has replied. That includes its refusals, but not how long it takes.
+- While an area has too few replies, one more changes nothing on that survey's screen for anyone but its sender, not even an officer.
+- The list of surveys, a survey's screen and the refusal of a reply are the same for a waiting miner whether or not they're recorded as having replied. After the close, their reply is in the totals like any other.
 - The two functions that look up surveys for a reader give a draft only to an officer, and give a miner nothing until the crews are asked.
 - The function that finds an account to manage refuses the caller's own, and gives an officer only a miner's.
 
 ## What's only tested
 - That the page sends what was pressed or typed, and that the screens, the drawings and the spreadsheet show the server's figures. test/large_mine.py also compares a survey of 40 areas and 40 questions with exact fractions, through the built server.
-- That no other route, and no officer's screen, tells an outsider who replied, who said what, or what an engineer predicted. src/secrets.tests plays each scene with two different secrets, and compares the replies to every query and mutation.
+- That no other route, and no officer's screen, tells an outsider who replied, who said what, or what an engineer predicted. Also that no other route gives out a count that's too small, or tells a waiting miner's account whether they replied. src/secrets.tests plays each scene with two different secrets, and compares the replies to every query and mutation.
 - That each export asks src/access.stet before it shows a survey or changes an account, that slips work once, and that an officer's slip only ever opens a miner's account.
+- What a confirmer is shown, that a proper confirmation works, and that one from a screen that's out of date confirms nobody. src/waits.tests compares any order of changes with a plain model.
+- The counts of replies and of waiting miners that an officer is shown, how a pasted crew is read, and where Delete account is offered.
 - That the job which closes a survey runs at midnight in Zambia. That it then closes it, and not before, is proved.
 - The order of findings that tie in both figures, and the visitors and notes that are shown beside a place.
 - That the page keeps new slips, and what an engineer has typed, through a stray key, a link or Back.
 - Screens that are out of date, people acting at once, lost replies, crashes and restarts.
 
 ## What it doesn't protect against
-- **Whoever hands out a slip could use it.** A safety officer could sign in as a miner or make miners up, and an admin could do so for anyone. By making a miner a new slip and using it, an officer is told whether that miner has replied, and could answer in their place if they haven't. In the same way an admin could see an engineer's predictions. The person's own password then stops working, which is the only sign of it. None of this shows a miner's answers, but with made-up replies an officer could work out a real one from the totals. Before giving a miner another role, an admin should hear from them that they chose their own password.
+- **An admin.** Their changes need no confirming, so an admin could make up a crew around one miner and work out that miner's answers. With a new slip they could sign in as anyone, and so learn whether a miner has replied, answer for them, or see an engineer's predictions. The person's own password then stops working, which is the only sign of it.
+- **Two officers together.** One can confirm whatever the other does, and so they can do the same to any miner. So can one officer, if the other confirms without checking.
+- **An officer who keeps a confirmed miner's unused slip,** or who used it before the miner was confirmed. They can sign in as that miner, learn whether they've replied, and answer for them. So before confirming a miner, or giving them another role, hear from them that they have their own slip or chose their own password.
 - **Whoever runs the server could work out an answer.** The tables hold only totals, but the log on disk records each change and who made it. The log on standard error also has the account and the time of each reply, though not its answers. So the app tells miners that their answers are never shown, and not that they're anonymous. Have someone outside their line of command keep the server and its backups.
-- **Totals say something.** If a crew all answer alike, or all but one compare notes, the result gives the rest away. If only one or two engineers predict an area, so does the median. An area's count of replies can show that all of its crew have replied, or none.
+- **Totals say something.** If a crew all answer alike, as in "5 of 5", or all but one compare notes, the result gives the rest away. If only one or two engineers predict an area, so does the median. Two surveys that ask nearly the same crew the same question can be compared. Once an area has the minimum, its count can show that all of its crew have replied, and an officer who watches it rise can tell when someone does.
 - **An officer can fill the server.** Nothing limits how many surveys, work areas or accounts they add.
 
 ## The code
@@ -68,7 +77,7 @@ To look at a screen with a lifelike mine in it, run this, and open tmp/screensho
 
     echo 'ids = showcase(); signed_in("joseph").open_tab("/surveys/{ids[0]}").screenshot("results")' | stet eval src/main.stet
 
-The page uses Stet's look, data tables, dialogs, tabs, menus, toasts, icons and MultiSelect. It leaves out extra/sortable, since questions are grouped by topic, and the data table's grid, since an engineer saves a whole area at once. Stet has no part for charts, so the one here is drawn with CSS.
+The page uses Stet's look, data tables, dialogs, tabs, menus, toasts, icons and MultiSelect. It leaves out extra/sortable, since questions are grouped by topic, and the data table's grid, since an engineer saves a whole area at once. Waiting miners are in plain lists and not a data table, since each crew is one decision, and none of it should be on another page. Stet has no part for charts, so the one here is drawn with CSS.
 
 ## Putting it online
 Stet's pages are experimental.
@@ -77,4 +86,5 @@ For a hosting service, run `stet release --verify --target x86_64-linux-gnu` and
 - HOST=0.0.0.0 serves other machines, and PORT is 8080 by default. HOSTS lists the names that people call it by, separated by commas. The server refuses any other, apart from an address or a local name such as localhost.
 - STET_BEHIND_PROXY=https says that a proxy in front of it handles TLS. With no proxy, as on a local network, set it to `none`. Passwords and miners' answers then travel unencrypted.
 - DATA is the folder that it saves in, which has to be on a disk that lasts. After the first start, set DATA_THERE=1, so that it won't start empty if that disk is missing. Back it up with `out/backup --from FOLDER --to NEW_FOLDER`, and never with cp.
+- A release from before miners had to be confirmed won't start on this one's data, so take a backup before you upgrade.
 - ADMIN_USERNAME and ADMIN_PASSWORD add an admin. If no admin can sign in, a new username adds another. Any admin can demote or disable the others, or make them a new slip.
