@@ -19,7 +19,7 @@ Open http://127.0.0.1:8081 and sign in. Add the work areas, and then the people.
 - Only an engineer predicts, in their own name, and no prediction is added, changed or removed once the crews are asked.
 - Only a miner replies: once, in time, and for the area where they're recorded as working. Each reply adds one to that area's count, and nothing else changes its totals.
 - Only a safety officer changes the work areas, or who works where.
-- A miner whom an officer adds or gives another area is waiting, and no reply is saved from a miner who is waiting. A wait ends only with its account, or by a safety officer who made none of its changes.
+- A miner whom an officer adds or gives another area is waiting, and no reply is saved from a miner who is waiting. Only a safety officer who made none of those changes can end the wait, short of deleting the miner's name and work area.
 - No reply is saved from someone who predicted any area of that survey.
 - A visit is only taken on or recorded by an engineer, for a place on the list. A note never changes, and no engineer adds more than 500 to a survey.
 
