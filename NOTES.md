@@ -3,7 +3,8 @@
 ## Open questions
 Each says what the app does until the owner decides otherwise.
 
-- **May an officer who has since been made an admin confirm their own earlier changes?** No. An admin may confirm, but rule 19 asks for a second person, and that comes first. Any other officer or admin can.
+- **Should a fix's note, or the reason for dropping it, have a limit?** The ticket gives none, so they can be as long as a request can. A visit's note has 2,000 characters.
+- **Must an officer who gives an overdue fix to someone else also give it a new due day?** No. Only what they change has to be within the limits, so it stays overdue. They can likewise move the due day of a fix that needs an owner.
 
 ## Rules that must always hold
 
@@ -12,10 +13,10 @@ Each account has one role. Nobody can create their own, and a visitor can only s
 
 | Role | May | May not |
 |-|-|-|
-| Miner | Answer once per survey, for the area where they work. Read results | Predict. See a survey before the crews are asked. Answer while waiting |
-| Ventilation engineer | Predict, and see their own predictions. Read results. Take on a visit, and record what they found | Answer. See a draft |
-| Safety officer | Write and run surveys, and see how many have taken part. Keep the list of work areas. Add miners, say where they work and make their slips. Confirm another officer's changes. Read results | Answer or predict. Change anyone's account but a miner's. Confirm a miner whom they changed |
-| Admin | All that a safety officer may. Add anyone, and give roles. Their own changes need no confirming | Answer or predict |
+| Miner | Answer once per survey, for the area where they work. Read results and fixes | Predict. See a survey before the crews are asked. Answer while waiting. Do anything to a fix |
+| Ventilation engineer | Predict, and see their own predictions. Read results and fixes. Take on a visit, and record what they found. Raise a fix, own one, and mark their own done | Answer. See a draft. Change or drop a fix |
+| Safety officer | Write and run surveys, and see how many have taken part. Keep the list of work areas. Add miners, say where they work and make their slips. Confirm another officer's changes. Read results and fixes. Raise a fix, change its owner or due day, drop it, or ask the crews again | Answer or predict. Change anyone's account but a miner's. Confirm a miner whom they changed. Own a fix, or mark one done |
+| Admin | All that a safety officer may. Add anyone, and give roles. Their own changes need no confirming | Answer or predict. Own a fix, or mark one done |
 
 ### Surveys
 1. A survey goes from draft, to engineers predicting, to crews answering, to closed. It never skips a stage or goes back.
@@ -49,9 +50,20 @@ Each account has one role. Nobody can create their own, and a visitor can only s
 
 ### Waiting miners
 19. No reply is accepted from a miner whom an officer added, moved or made a new slip for, until a second person has confirmed it. They're *waiting*, whether or not a survey is open.
-20. That person is an admin or an officer, and made none of the miner's unconfirmed changes. An admin's own change needs no confirming, and doesn't end a wait.
+20. That person is an admin or an officer, and made none of the miner's unconfirmed changes. That goes for an officer who has since been made an admin too. An admin's own change needs no confirming, and doesn't end a wait.
 21. Several miners are confirmed together or not at all. If any has changed since the confirmer looked, nobody is confirmed.
 22. Nothing that a waiting miner's account is shown or refused depends on whether that miner has replied. A reply that they already sent still counts in the results.
+
+### Fixes
+23. A fix is raised on a finding in the results that has a yes, whatever its surprise. Its target is a whole percentage below the finding's reported one. Its finding, text and target never change.
+24. Across all surveys, an area has at most one unfinished fix for each question. Questions are the same if the editor would refuse one as a repeat of the other.
+25. A fix starts *open*, and only its owner marks it *done*, with a note. Only an officer changes an open fix's owner or due day, or *drops* an unfinished one, with a reason.
+26. A done fix is judged by the first survey to close that began asking the crews after it was last marked done, asked the same question in its area, and has that area in its results. Of two that close together, the one that asked its crews first judges. Any other survey leaves no trace on it.
+27. A fix has *worked* only if its own area's crew, asked after it was done, reported no more than its target, to the tenth that's shown. Nobody can say so for them, or undo their verdict. If they reported more, it's open again, with the same owner, and due 14 days after that survey's closing day.
+28. A fix that has worked or been dropped is *finished*, and never changes.
+29. Nothing about a fix depends on the replies to a survey that hasn't closed, or on what a left-out area's replies were, or how many.
+30. A fix's history is only ever added to, and survives a restart.
+31. An action on a fix that has changed since its sender looked is refused.
 
 ## Other rules
 - Yes always means trouble. The editor asks for questions worded that way, but can't check it.
@@ -75,6 +87,13 @@ Each account has one role. Nobody can create their own, and a visitor can only s
 - An engineer's unsaved figures and notes are kept on their device until they sign out. A miner's answers never are, so a reload starts the form again.
 - Recording a visit releases it, so that someone can go again. Its engineer or an officer can also release it.
 - An engineer can write up to 500 notes for one survey.
+- A fix says what will be done in up to 500 characters. Its owner is an engineer who isn't disabled, even one who hasn't used their slip. Its due day is from today to 365 days on, as a survey's last day is, and it's overdue if it's open once that day has ended in Zambia.
+- An open fix shows "Needs an owner" while its owner is disabled, deleted or no longer an engineer, and they can't mark it done. A deleted owner keeps their name in its history.
+- A fix that the crew has reopened says "Didn't work" until it's marked done again or dropped, even if it gets another owner.
+- A survey closes at its midnight even if the server only notices later. It judges before any that's closed after that, its verdicts have that time, and a fix that it may judge can't be dropped meanwhile.
+- Asking again makes an ordinary draft, called "Did the fixes work?", from done fixes. It asks each of their questions once, in just those fixes' areas, with the highest minimum of the surveys that they were raised on. Over 40 questions, or a retired area, is refused. It changes no fix.
+- Fixes lists the open ones first, by earliest due day, then the done ones, longest waiting first, then the finished ones, latest first. Any that tie are in the order that they were raised. It filters by area, owner and state, and a miner's starts on their own area. Times are Zambia's.
+- In the results, a finding shows the fixes that were raised on it or that it judged, as they stand now. An engineer's home screen counts their open fixes, and how many of those are overdue.
 - A work area is retired and never removed, and only once nobody works there. Renaming one renames it in past surveys too.
 - A slip works once, within a week. A new one ends the old slip, the old password and any sessions.
 - New slips stay on the screen until Done is pressed, and the browser asks before the page is left.
