@@ -11,12 +11,22 @@ import ./state { State, Wait }
 import ./survey { Prediction, Stage, Survey }
 import ./tally { Tally }
 
-pub type Action = keep_roster | give_roles | run_surveys | predict | visit | answer
+pub type Action =
+  | keep_roster
+  | give_roles
+  | run_surveys
+  | predict
+  | visit
+  | answer
+  | raise_fix
+  | own_fix
 
 pub table may(role: Role, action: Action) -> Bool {
   :admin             | :give_roles                  => true
   :officer or :admin | :keep_roster or :run_surveys => true
+  :officer or :admin | :raise_fix                   => true
   :engineer          | :predict or :visit           => true
+  :engineer          | :raise_fix or :own_fix       => true
   :miner             | :answer                      => true
   _                  | _                            => false
 }
@@ -28,6 +38,8 @@ table refusal(action: Action) -> Str {
   :predict     => "Only a ventilation engineer can predict."
   :visit       => "Only a ventilation engineer can take on or record a visit."
   :answer      => "Only a miner can answer."
+  :raise_fix   => "Only a ventilation engineer or a safety officer can raise a fix."
+  :own_fix     => "Only the engineer who owns a fix can mark it done."
 }
 
 // A rank that isn't any role's may do nothing.
@@ -225,4 +237,11 @@ pub inline fn published_median(db: State, survey_id: Str, area_id: Str, position
 
 pub fn may_release_visit(user: User, engineer_id: Str) -> Bool {
   allows(user.role, :run_surveys) or (allows(user.role, :visit) and user.id == engineer_id)
+}
+
+// ## Fixes
+
+// `member` is none if their account has been deleted.
+pub fn may_own_fix(member: Member?) -> Bool {
+  member is some(found) and not found.disabled and allows(found.role, :own_fix)
 }

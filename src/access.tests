@@ -6,6 +6,7 @@ import ./people { added }
 import ./state { with_replies }
 import ./areas
 import ./drafts
+import ./fixes
 import ./stages
 import ./mine
 import ./replies
@@ -32,7 +33,7 @@ fn set_up_users(name: Str) -> Customer {
     area_id,
   })))
 
-  (engineer, _) = added("engineer-{name}", :engineer)
+  (engineer, engineer_id) = added("engineer-{name}", :engineer)
   (officer, _) = added("officer-{name}", :officer)
   (leaver, leaver_id) = added("left-{name}", :officer)
   admin.send(Server.people.set_disabled(leaver_id, true))
@@ -64,6 +65,15 @@ fn set_up_users(name: Str) -> Customer {
   officer.send(Server.stages.close(calls.Seen.of(officer.send(Server.surveys.one(id)).summary)))
   engineer.send(Server.visits.take_on(id, area_id))
   engineer.send(Server.visits.record(id, area_id, "Seen by {name}"))
+  question_id = mine.results_for(engineer, id).question_ids[0]
+  proposal = fixes.Proposal {
+    text: "Cool {name}",
+    owner_id: engineer_id,
+    due: mine.friday,
+    target: 30,
+  }
+
+  _ = engineer.send(Server.fixes.raise(id, area_id, question_id, proposal))
   Customer {
     people: [copy miner, copy engineer],
     staff: [admin, copy officer],
@@ -75,7 +85,7 @@ fn set_up_users(name: Str) -> Customer {
       (signed_out, "/_calls/account/me /_calls/surveys/*"),
       (leaver, "/_calls/account/me /_calls/surveys/* /_calls/people/* /_calls/waits/*"),
       (miner, "{all_but_reading} /_calls/replies/*"),
-      (engineer, "{all_but_reading} /_calls/predictions/* /_calls/visits/*"),
+      (engineer, "{all_but_reading} /_calls/predictions/* /_calls/visits/* /_calls/fixes/raise"),
       (
         officer,
         "/_calls/predictions/* /_calls/replies/* /_calls/visits/* except /_calls/visits/release",

@@ -5,6 +5,7 @@ import server/jobs
 import ./account
 import ./areas
 import ./drafts
+import ./fixes
 import ./people
 import ./predictions
 import ./replies
@@ -26,6 +27,7 @@ pub fn add(edit router: backend.Router) {
   account.add_routes(edit router)
   areas.add_routes(edit router)
   drafts.add_routes(edit router)
+  fixes.add_routes(edit router)
   people.add_routes(edit router)
   predictions.add_routes(edit router)
   replies.add_routes(edit router)

@@ -1,9 +1,11 @@
 // The tests behind `State.rules`. Each says whether a change from `before` to `after` keeps one
 // rule.
+import unicode
 import server/private_rows
 import server/saved_state { Tx }
 import ../share/mine_time
 import ./facts
+import ./fix { Event, Fix, Reading, Terms }
 import ./ranking
 import ./roles { Role }
 import ./state { State, Wait }
@@ -216,6 +218,61 @@ fn is_on_list(db: State, survey_id: Str, area_id: Str) -> Bool {
     })
 
     if ranking.percentage(tally.yes_counts[position], tally.replies) > ranking.median(percents) {
+      return true
+    }
+  }
+
+  false
+}
+
+// ## Fixes
+
+pub fn fix_history_only_grows(before: State, after: State) -> Bool {
+  after.fix_history.all_changes(before.fix_history, ((id, number), was, _) => {
+    was is none
+      and after.fixes.get(id)?.revision == number
+      and before.fixes.get(id)?.revision != number
+  })
+}
+
+// A fix is never removed, and each change to it is the next entry in its history.
+pub fn fixes_change_as_recorded(before: State, after: State, tx: Tx) -> Bool {
+  after.fixes.all_changes(before.fixes, (id, was, new_fix) => {
+    now = new_fix else return false
+    entry = after.fix_history.get((id, now.revision)) else return false
+    not before.fix_history.has((id, now.revision))
+      and now.changed_at == entry.at
+      and was is none
+      and is_raising(now, entry.event, tx)
+  })
+}
+
+fn is_raising(now: Fix, event: Event, tx: Tx) -> Bool {
+  (is_engineer(tx) or is_officer(tx))
+    and event == :raised(tx.user_id, now.assignment)
+    and now.status == :open(false)
+    and now.revision == 1
+}
+
+pub fn fixes_start_from_findings(before: State, after: State) -> Bool {
+  after.fixes.all_changes(before.fixes, (_, was, now) => {
+    (none, some(raised)) = (was, now) else return true
+    is_crews_word(before, raised.terms, raised.terms.original)
+      and 10 * raised.terms.target < raised.terms.original.reported
+  })
+}
+
+// Whether the reading is in a closed survey's results, for this fix's area and question.
+fn is_crews_word(db: State, terms: Terms, reading: Reading) -> Bool {
+  survey = db.surveys.get(reading.survey_id) else return false
+  tally = tally_in(db, reading.survey_id, terms.area_id) else return false
+  if survey.stage is not :closed(_) or tally.replies < survey.setup.min_replies { return false }
+  for position, question in survey.questions_in(terms.area_id) {
+    if question.id == reading.question_id
+        and unicode.name_key(question.wording.text) == unicode.name_key(terms.question)
+        and reading.yes_count == tally.yes_counts[position]
+        and reading.replies == tally.replies
+        and reading.reported == ranking.percentage(tally.yes_counts[position], tally.replies) {
       return true
     }
   }

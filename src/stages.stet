@@ -68,7 +68,7 @@ export mutation ask_crews(user: User, edit db: State, edit tx: Tx, id: Text, las
     }
   }
 
-  check_last_day(last_day, tx.now)
+  check_within_a_year(last_day, tx.now, "last_day")
   db.surveys.put(id, Survey { ..survey, stage: :answering(last_day) })
 }
 
@@ -83,7 +83,7 @@ export mutation set_last_day(
   :answering(saved_day) =
     stage_at(survey, tx.now) else fail calls.invalid("The crews aren't being asked now.")
   last_day = change.over(saved_day)
-  check_last_day(last_day, tx.now)
+  check_within_a_year(last_day, tx.now, "last_day")
   db.surveys.put(id, Survey { ..survey, stage: :answering(last_day) })
   last_day
 }
@@ -125,15 +125,10 @@ fn stage_at(survey: Survey, now: Moment) -> Stage {
 }
 
 // The upper limit catches a mistyped year.
-fn check_last_day(last_day: time.Date, now: Moment) {
-  days_left = time.days_between(mine_time.date_at(now), last_day)
-  if days_left < 0 {
-    fail calls.invalid("That day has already passed.", field: "last_day")
-  }
-
-  if days_left > 365 {
-    fail calls.invalid("Choose a day within a year.", field: "last_day")
-  }
+pub fn check_within_a_year(day: time.Date, now: Moment, field: Str) {
+  days_left = time.days_between(mine_time.date_at(now), day)
+  if days_left < 0 { fail calls.invalid("That day has already passed.", field: field) }
+  if days_left > 365 { fail calls.invalid("Choose a day within a year.", field: field) }
 }
 
 export mutation delete(user: User, edit db: State, seen: Seen<Summary>) {

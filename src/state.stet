@@ -7,6 +7,7 @@ import server/saved_state
 import server/store
 import ../share/mine_time
 import ./facts
+import ./fix { Entry, Fix }
 import ./invariants
 import ./roles { Role }
 import ./rules
@@ -74,6 +75,15 @@ pub VisitNoteIndexes is store.Indexes<(Text, Text, Text), VisitNote> {
   }
 }
 
+// `unfinished` is by area and question, so the store refuses a second fix for those.
+pub data FixIndexes { unfinished: store.Index<(Text, Text)> }
+
+pub FixIndexes is store.Indexes<Text, Fix> {
+  fn add_keys(edit self, _id: Text, fix: Fix) {
+    @unfinished.add_unique((fix.terms.area_id, unicode.name_key(fix.terms.question)))
+  }
+}
+
 pub type State {
   // By user id.
   pub names: store.Table<Text, FullName> = store.Table(),
@@ -103,6 +113,12 @@ pub type State {
   // By survey, area and id.
   pub visit_notes: store.Table<(Text, Text, Text), VisitNote, store.InMemory, VisitNoteIndexes> =
     store.Table(),
+
+  // By their own ids.
+  pub fixes: store.Table<Text, Fix, store.InMemory, FixIndexes> = store.Table(),
+
+  // By fix and number, from 1.
+  pub fix_history: store.Table<(Text, Int), Entry> = store.Table(),
 }
 
 pub State is store.Tables
@@ -142,6 +158,8 @@ pub State is saved_state.Stored {
       tallies: _,
       visitors: _,
       visit_notes: _,
+      fixes: _,
+      fix_history: _,
     } = after
 
     kept_roster = tx.keeps_rule(
@@ -246,6 +264,24 @@ pub State is saved_state.Stored {
       rules.notes_stay_within_limit(before, after),
     )
     proved require kept_note_limit
+
+    kept_history = tx.keeps_rule(
+      "a fix's history is only added to, as the fix changes",
+      rules.fix_history_only_grows(before, after),
+    )
+    proved require kept_history
+
+    kept_fixes = tx.keeps_rule(
+      "a fix only changes as its history says, by someone who may do that",
+      rules.fixes_change_as_recorded(before, after, tx),
+    )
+    proved require kept_fixes
+
+    kept_findings = tx.keeps_rule(
+      "a fix is raised on a finding in the results, with a target below it",
+      rules.fixes_start_from_findings(before, after),
+    )
+    proved require kept_findings
   }
 
   // These are true of the rows themselves, so a release also tests them on those that it starts

@@ -2,6 +2,7 @@
 // never do, so nothing else would notice if a rule were weakened or removed.
 import time
 import ../share/mine_time
+import ./fix { Assignment, Event, Reading, Status, Terms }
 import ./survey { Percent, Question, Setup, Stage, Wording }
 
 const last_day = time.Date { year: 2027, month: 3, day: 5 }
@@ -317,6 +318,72 @@ test "an engineer's notes for a survey stay within the limit" {
   closed.visit_notes.put(("february", "north", "0"), note)
   expect is_allowed(closed, "eve", db => db.visit_notes.put(("march", "north", "new"), note))
     == (written == 499)
+}
+
+// ## Fixes
+
+const eves = Assignment { owner_id: "eve", owner_name: "Eve", due: last_day }
+
+fn reading_of(survey_id: Str, yes_count: Int) -> Reading {
+  Reading { survey_id, question_id: "hot", yes_count, replies: 5, reported: 200 * yes_count }
+}
+
+// Eve's, on the north's finding in `with_replies`.
+fn fix_at(status: Status, revision: Int) -> Fix {
+  terms = Terms {
+    area_id: "north",
+    question: "Hot?",
+    topic: :heat,
+    original: reading_of("march", 5),
+    text: "Mend the cooler",
+    target: 40,
+  }
+
+  Fix { terms, assignment: eves, status, revision, changed_at: Moment.epoch() }
+}
+
+fn save(edit db: State, changed: Fix, event: Event) {
+  db.fixes.put("fix", changed)
+  db.fix_history.put(("fix", changed.revision), Entry { at: changed.changed_at, event })
+}
+
+fn with_fix(status: Status) -> State {
+  var sample = with_replies()
+  save(edit sample, fix_at(status, 1), :raised("eve", eves))
+  sample
+}
+
+test "an engineer or an officer raises a fix, in their own name and with its history" {
+  (user, author, raised) =
+    (each("olive", "eve", "mo"), each("olive", "eve", "mo"), fix_at(:open(false), 1))
+  expect is_allowed(with_replies(), user, db => save(edit db, raised, :raised(author, eves)))
+    == (user == author and user != "mo")
+  expect not is_allowed(with_replies(), user, db => db.fixes.put("fix", raised))
+}
+
+test "a fix is raised on a finding in the results, with a target below it" {
+  var (before, raised) = (with_replies(), fix_at(:open(false), 1))
+  match each(0..6) {
+    0 => before = with_replies(stage: :answering(last_day))
+    1 => raised.terms.target = 100
+    2 => raised.terms.original = reading_of("march", 4)
+    3 => raised.terms.question = "Dusty?"
+    4 => raised.terms.original.survey_id = "april"
+    else => {
+      raised.terms.area_id = "south"
+      raised.terms.original = Reading { ..reading_of("march", 5), yes_count: 4, replies: 4 }
+    }
+  }
+
+  expect not is_allowed(before, "eve", db => save(edit db, raised, :raised("eve", eves)))
+}
+
+test "a fix's history is only added to, as the fix changes, and no fix is removed" {
+  (before, user) = (with_fix(:open(false)), each("admin", "eve"))
+  entry = Entry { at: Moment.epoch(), event: :raised("ed", eves) }
+  expect not is_allowed(before, user, db => db.fix_history.put(("fix", each(1, 2)), entry))
+  expect not is_allowed(before, user, db => db.fix_history.remove(("fix", 1)))
+  expect not is_allowed(before, user, db => db.fixes.remove("fix"))
 }
 
 // ## Invariants

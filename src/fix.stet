@@ -1,0 +1,46 @@
+// A fix as it's saved.
+import time
+import ./ranking { Tenths }
+import ./survey { Percent, QuestionText, Topic }
+
+// A form shows the message that follows each `where`.
+pub type FixText = Text
+  where not it.is_blank() and it.char_count() <= 500,
+    "Say what will be done, in up to 500 characters."
+
+// What one area's crew said to one question of a closed survey.
+pub data Reading {
+  survey_id: Text,
+  question_id: Text,
+  yes_count: Int,
+  replies: Int,
+  reported: Tenths,
+}
+
+// All that never changes once a fix is raised.
+pub data Terms {
+  area_id: Text,
+  question: QuestionText,
+  topic: Topic,
+  original: Reading,
+  text: FixText,
+  target: Percent,
+}
+
+// An owner who has never used their slip can be deleted, so this keeps the name that they had.
+pub data Assignment { owner_id: Text, owner_name: Text, due: time.Date }
+
+pub type Status = open(has_failed: Bool)
+
+// `revision` is the number of the latest entry in its history, and `changed_at` is that one's time.
+pub data Fix {
+  terms: Terms,
+  assignment: Assignment,
+  status: Status,
+  revision: Int,
+  changed_at: Moment,
+}
+
+pub type Event = raised(author_id: Text, assignment: Assignment)
+
+pub data Entry { at: Moment, event: Event }

@@ -1,0 +1,22 @@
+// All that a fix learns of a survey's replies.
+import unicode
+import ./access
+import ./fix { Reading }
+import ./ranking
+import ./state { State }
+import ./survey { Survey }
+
+// Returns what the area's crew said to this question, or to one that repeats it, if that's in the
+// survey's results.
+pub fn find(db: State, id: Str, survey: Survey, area_id: Str, question: Str) -> Reading? {
+  tally = try access.published_tally(db, id, area_id)
+  (asked, key) = (survey.questions_in(area_id), unicode.name_key(question))
+  position = try asked.find_where(it => unicode.name_key(it.wording.text) == key)
+  Reading {
+    survey_id: id,
+    question_id: asked[position].id,
+    yes_count: tally.yes_counts[position],
+    replies: tally.replies,
+    reported: ranking.percentage(tally.yes_counts[position], tally.replies),
+  }
+}
