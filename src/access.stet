@@ -5,6 +5,7 @@ import server/backend { Staff, Tx, User }
 import server/members { Member }
 import server/private_rows { Private }
 import ./facts
+import ./fix { Fix }
 import ./ranking { Tenths }
 import ./roles { Role }
 import ./state { State, Wait }
@@ -20,11 +21,12 @@ pub type Action =
   | answer
   | raise_fix
   | own_fix
+  | manage_fixes
 
 pub table may(role: Role, action: Action) -> Bool {
   :admin             | :give_roles                  => true
   :officer or :admin | :keep_roster or :run_surveys => true
-  :officer or :admin | :raise_fix                   => true
+  :officer or :admin | :raise_fix or :manage_fixes  => true
   :engineer          | :predict or :visit           => true
   :engineer          | :raise_fix or :own_fix       => true
   :miner             | :answer                      => true
@@ -32,14 +34,15 @@ pub table may(role: Role, action: Action) -> Bool {
 }
 
 table refusal(action: Action) -> Str {
-  :keep_roster => "Only a safety officer can manage people and work areas."
-  :give_roles  => "Only an admin can give roles, or change an account that isn't a miner's."
-  :run_surveys => "Only a safety officer can write or run a survey."
-  :predict     => "Only a ventilation engineer can predict."
-  :visit       => "Only a ventilation engineer can take on or record a visit."
-  :answer      => "Only a miner can answer."
-  :raise_fix   => "Only a ventilation engineer or a safety officer can raise a fix."
-  :own_fix     => "Only the engineer who owns a fix can mark it done."
+  :keep_roster  => "Only a safety officer can manage people and work areas."
+  :give_roles   => "Only an admin can give roles, or change an account that isn't a miner's."
+  :run_surveys  => "Only a safety officer can write or run a survey."
+  :predict      => "Only a ventilation engineer can predict."
+  :visit        => "Only a ventilation engineer can take on or record a visit."
+  :answer       => "Only a miner can answer."
+  :raise_fix    => "Only a ventilation engineer or a safety officer can raise a fix."
+  :own_fix      => "Only the engineer who owns a fix can mark it done."
+  :manage_fixes => "Only a safety officer can change a fix or drop it."
 }
 
 // A rank that isn't any role's may do nothing.
@@ -244,4 +247,12 @@ pub fn may_release_visit(user: User, engineer_id: Str) -> Bool {
 // `member` is none if their account has been deleted.
 pub fn may_own_fix(member: Member?) -> Bool {
   member is some(found) and not found.disabled and allows(found.role, :own_fix)
+}
+
+pub fn owns(user: User, fix: Fix) -> Bool {
+  allows(user.role, :own_fix) and fix.assignment.owner_id == user.id
+}
+
+pub fn permit_owner(user: User, fix: Fix) {
+  if not owns(user, fix) { fail calls.forbidden(refusal(:own_fix)) }
 }

@@ -6,6 +6,7 @@ import ./people { added }
 import ./state { with_replies }
 import ./areas
 import ./drafts
+import ./fix_list
 import ./fixes
 import ./stages
 import ./mine
@@ -20,7 +21,7 @@ test "each role is refused what isn't its work" with scenarios {
   access_test.run(play, set_up_users, [:shared("/*")])
 }
 
-const all_but_reading = "/_calls/* except /_calls/account/* /_calls/surveys/* /_calls/session /_calls/sign_out /_calls/changes"
+const all_but_reading = "/_calls/* except /_calls/account/* /_calls/surveys/* /_calls/fix_list/* /_calls/session /_calls/sign_out /_calls/changes"
 
 // This is called twice, on one server, and gives the test an example of each call.
 fn set_up_users(name: Str) -> Customer {
@@ -73,22 +74,30 @@ fn set_up_users(name: Str) -> Customer {
     target: 30,
   }
 
-  _ = engineer.send(Server.fixes.raise(id, area_id, question_id, proposal))
+  fix_id = engineer.send(Server.fixes.raise(id, area_id, question_id, proposal))
+  version = miner.send(Server.fix_list.one(fix_id)).version
+  officer.send(Server.fixes.reassign(calls.Seen.of(version), engineer_id, mine.friday))
   Customer {
     people: [copy miner, copy engineer],
     staff: [admin, copy officer],
     staff_only: [
       "/_calls/people/*", "/_calls/waits/*", "/_calls/areas/*", "/_calls/drafts/*",
-      "/_calls/stages/*",
+      "/_calls/stages/*", "/_calls/fixes/reassign", "/_calls/fixes/drop",
     ],
     refused: [
-      (signed_out, "/_calls/account/me /_calls/surveys/*"),
-      (leaver, "/_calls/account/me /_calls/surveys/* /_calls/people/* /_calls/waits/*"),
+      (signed_out, "/_calls/account/me /_calls/surveys/* /_calls/fix_list/* /_calls/fixes/*"),
+      (
+        leaver,
+        "/_calls/account/me /_calls/surveys/* /_calls/fix_list/* /_calls/fixes/* /_calls/people/* /_calls/waits/*",
+      ),
       (miner, "{all_but_reading} /_calls/replies/*"),
-      (engineer, "{all_but_reading} /_calls/predictions/* /_calls/visits/* /_calls/fixes/raise"),
+      (
+        engineer,
+        "{all_but_reading} /_calls/predictions/* /_calls/visits/* /_calls/fixes/raise /_calls/fixes/mark_done",
+      ),
       (
         officer,
-        "/_calls/predictions/* /_calls/replies/* /_calls/visits/* except /_calls/visits/release",
+        "/_calls/predictions/* /_calls/replies/* /_calls/fixes/mark_done /_calls/visits/* except /_calls/visits/release",
       ),
     ],
   }

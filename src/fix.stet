@@ -8,6 +8,9 @@ pub type FixText = Text
   where not it.is_blank() and it.char_count() <= 500,
     "Say what will be done, in up to 500 characters."
 
+pub type DoneNote = Text where not it.is_blank(), "Say what was done."
+pub type Reason = Text where not it.is_blank(), "Say why it's being dropped."
+
 // What one area's crew said to one question of a closed survey.
 pub data Reading {
   survey_id: Text,
@@ -30,7 +33,7 @@ pub data Terms {
 // An owner who has never used their slip can be deleted, so this keeps the name that they had.
 pub data Assignment { owner_id: Text, owner_name: Text, due: time.Date }
 
-pub type Status = open(has_failed: Bool)
+pub type Status = open(has_failed: Bool) | done | dropped
 
 // `revision` is the number of the latest entry in its history, and `changed_at` is that one's time.
 pub data Fix {
@@ -41,6 +44,12 @@ pub data Fix {
   changed_at: Moment,
 }
 
-pub type Event = raised(author_id: Text, assignment: Assignment)
+pub fn Fix.is_finished(self) -> Bool { @status is :dropped }
+
+pub type Event =
+  | raised(author_id: Text, assignment: Assignment)
+  | reassigned(author_id: Text, from: Assignment, to: Assignment)
+  | done(author_id: Text, note: DoneNote)
+  | dropped(author_id: Text, reason: Reason)
 
 pub data Entry { at: Moment, event: Event }

@@ -1,18 +1,21 @@
 // What engineers and safety officers do to a fix.
-import calls
+import calls { Seen }
 import time
 import unicode
 import server/backend { Tx, User }
 import ../share/figures { percent }
 import ./access
 import ./account
-import ./fix { Assignment, Entry, Fix, FixText, Terms }
+import ./fix { Assignment, DoneNote, Entry, Fix, FixText, Reason, Terms }
 import ./readings
 import ./stages
 import ./state { State }
 import ./survey { Percent }
 
 pub data Proposal { text: FixText, owner_id: Text, due: time.Date, target: Percent }
+
+// A fix as someone saw it. Every change gives it a new revision.
+pub data Version { id: Text, revision: Int }
 
 // Returns the new fix's id.
 export mutation raise(
@@ -51,16 +54,89 @@ export mutation raise(
   id = tx.new_id()
   terms = Terms { area_id, question: wording.text, topic: wording.topic, original, text, target }
   assignment = Assignment { owner_id, owner_name: account.name_of(db, owner_id), due }
-  db.fixes.insert(id, Fix {
-    terms,
-    assignment,
-    status: :open(false),
-    revision: 1,
-    changed_at: tx.now,
-  })
-
-  db.fix_history.insert((id, 1), Entry { at: tx.now, event: :raised(user.id, assignment) })
+  fix = Fix { terms, assignment, status: :open(false), revision: 0, changed_at: tx.now }
+  record(edit db, id, fix, Entry { at: tx.now, event: :raised(user.id, assignment) })
   id
+}
+
+export mutation mark_done(
+  user: User,
+  edit db: State,
+  edit tx: Tx,
+  seen: Seen<Version>,
+  note: DoneNote,
+) {
+  access.permit(user.role, :own_fix)
+  var fix = as_seen(db, seen)
+  access.permit_owner(user, fix)
+  check_open(fix)
+  fix.status = :done
+  record(edit db, seen.value.id, fix, Entry { at: tx.now, event: :done(user.id, note) })
+}
+
+// Only what's changed has to be within the limits, so an overdue fix can keep its day.
+export mutation reassign(
+  user: User,
+  edit db: State,
+  edit tx: Tx,
+  seen: Seen<Version>,
+  owner_id: Text,
+  due: time.Date,
+) {
+  access.permit(user.role, :manage_fixes)
+  var fix = as_seen(db, seen)
+  check_open(fix)
+  was = copy fix.assignment
+  if owner_id != was.owner_id {
+    check_owner(tx, owner_id)
+    fix.assignment.owner_id = owner_id
+    fix.assignment.owner_name = account.name_of(db, owner_id)
+  }
+
+  if due != was.due {
+    stages.check_within_a_year(due, tx.now, "due")
+    fix.assignment.due = due
+  }
+
+  if fix.assignment == was { return }
+  entry = Entry { at: tx.now, event: :reassigned(user.id, was, fix.assignment) }
+  record(edit db, seen.value.id, fix, entry)
+}
+
+export mutation drop(user: User, edit db: State, edit tx: Tx, seen: Seen<Version>, reason: Reason) {
+  access.permit(user.role, :manage_fixes)
+  var fix = as_seen(db, seen)
+  if fix.is_finished() {
+    fail calls.invalid("That fix is finished, so it can't be dropped.")
+  }
+
+  fix.status = :dropped
+  record(edit db, seen.value.id, fix, Entry { at: tx.now, event: :dropped(user.id, reason) })
+}
+
+// Saves the fix, with the next entry in its history.
+pub fn record(edit db: State, id: Str, changed: Fix, entry: Entry) {
+  revision = changed.revision + 1
+  db.fix_history.insert((id, revision), entry)
+  db.fixes.put(id, Fix { ..changed, revision, changed_at: entry.at })
+}
+
+pub fn find(db: State, id: Str) -> Fix {
+  db.fixes.get(id) else fail calls.not_found("There's no such fix.")
+}
+
+fn as_seen(db: State, seen: Seen<Version>) -> Fix {
+  fix = find(db, seen.value.id)
+  seen.check_unchanged(
+    Version { id: seen.value.id, revision: fix.revision },
+    message: "That fix has changed since you looked, so nothing was saved. Look again.",
+  )
+
+  fix
+}
+
+fn check_open(fix: Fix) {
+  if fix.status is not :open(_) { fail calls.invalid("That fix isn't open.") }
 }
 
 fn check_owner(tx: Tx, owner_id: Str) {

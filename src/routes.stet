@@ -5,6 +5,7 @@ import server/jobs
 import ./account
 import ./areas
 import ./drafts
+import ./fix_list
 import ./fixes
 import ./people
 import ./predictions
@@ -27,6 +28,7 @@ pub fn add(edit router: backend.Router) {
   account.add_routes(edit router)
   areas.add_routes(edit router)
   drafts.add_routes(edit router)
+  fix_list.add_routes(edit router)
   fixes.add_routes(edit router)
   people.add_routes(edit router)
   predictions.add_routes(edit router)

@@ -242,8 +242,11 @@ pub fn fixes_change_as_recorded(before: State, after: State, tx: Tx) -> Bool {
     entry = after.fix_history.get((id, now.revision)) else return false
     not before.fix_history.has((id, now.revision))
       and now.changed_at == entry.at
-      and was is none
-      and is_raising(now, entry.event, tx)
+      and if was is some(earlier) {
+        is_next_step(earlier, now, entry.event, tx)
+      } else {
+        is_raising(now, entry.event, tx)
+      }
   })
 }
 
@@ -252,6 +255,31 @@ fn is_raising(now: Fix, event: Event, tx: Tx) -> Bool {
     and event == :raised(tx.user_id, now.assignment)
     and now.status == :open(false)
     and now.revision == 1
+}
+
+// Nothing follows a fix that's finished.
+fn is_next_step(was: Fix, now: Fix, event: Event, tx: Tx) -> Bool {
+  if now.terms != was.terms or now.revision - 1 != was.revision { return false }
+  match event {
+    :raised(_, _) => false
+    :reassigned(author_id, from, to) => is_officer(tx)
+      and author_id == tx.user_id
+      and was.status is :open(_)
+      and now.status == was.status
+      and from == was.assignment
+      and to == now.assignment
+    :done(author_id, _) => is_engineer(tx)
+      and author_id == tx.user_id
+      and was.assignment.owner_id == tx.user_id
+      and was.status is :open(_)
+      and now.status is :done
+      and now.assignment == was.assignment
+    :dropped(author_id, _) => is_officer(tx)
+      and author_id == tx.user_id
+      and was.status is :open(_) | :done
+      and now.status is :dropped
+      and now.assignment == was.assignment
+  }
 }
 
 pub fn fixes_start_from_findings(before: State, after: State) -> Bool {

@@ -80,6 +80,7 @@ pub data FixIndexes { unfinished: store.Index<(Text, Text)> }
 
 pub FixIndexes is store.Indexes<Text, Fix> {
   fn add_keys(edit self, _id: Text, fix: Fix) {
+    if fix.is_finished() { return }
     @unfinished.add_unique((fix.terms.area_id, unicode.name_key(fix.terms.question)))
   }
 }

@@ -386,6 +386,45 @@ test "a fix's history is only added to, as the fix changes, and no fix is remove
   expect not is_allowed(before, user, db => db.fixes.remove("fix"))
 }
 
+const statuses: List<Status> = [:open(false), :open(true), :done, :dropped]
+
+test "only its owner marks a fix done, and only an open one" {
+  (status, user) = (statuses[each(0..statuses.size)], each("eve", "ed", "admin"))
+  expect is_allowed(
+    with_fix(status),
+    user,
+    db => save(edit db, fix_at(:done, 2), :done(user, "Done")),
+  ) == (user == "eve" and status is :open(_))
+}
+
+test "only an officer reassigns an open fix, or drops an unfinished one" {
+  (status, user) = (statuses[each(0..statuses.size)], each("olive", "eve", "mo"))
+  eds = Assignment { ..eves, owner_id: "ed" }
+  expect is_allowed(with_fix(status), user, db => {
+    save(edit db, Fix { ..fix_at(status, 2), assignment: eds }, :reassigned(user, eves, eds))
+  }) == (user == "olive" and status is :open(_))
+
+  expect is_allowed(with_fix(status), user, db => {
+    save(edit db, fix_at(:dropped, 2), :dropped(user, "Sealed"))
+  }) == (user == "olive" and status is :open(_) | :done)
+}
+
+test "nothing about a fix changes beyond what its history says" {
+  var (changed, author) = (fix_at(:dropped, 2), "olive")
+  match each(0..6) {
+    0 => changed.terms.target = 99
+    1 => changed.terms.text = "Do nothing"
+    2 => changed.assignment.owner_id = "ed"
+    3 => changed.status = :done
+    4 => changed.revision = 3
+    else => author = "grace"
+  }
+
+  expect not is_allowed(with_fix(:open(false)), "olive", db => {
+    save(edit db, changed, :dropped(author, "Sealed"))
+  })
+}
+
 // ## Invariants
 
 test "a survey has real areas, nothing twice, and a question for each area" {

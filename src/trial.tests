@@ -4,7 +4,8 @@ import time
 import server/scenarios { TestClient }
 import ./areas
 import ./drafts
-import ./fixes { Proposal }
+import ./fix_list { ListedFix }
+import ./fixes { Proposal, Version }
 import ./mine { plan_for, predict, results_for, sheet_for }
 import ./people { added }
 import ./replies
@@ -145,4 +146,23 @@ pub fn Trial.raising(
 // Returns the id of the fix that the ticket calls F.
 pub fn Trial.raise_duct(self) -> Text {
   @grace.send(@raising(@february, @north.area_id, air, @duct()))
+}
+
+pub fn Trial.fix(self, id: Str) -> ListedFix { @grace.send(Server.fix_list.one(id)) }
+
+// The fix as it is now, for an action to send.
+pub fn Trial.seen(self, id: Str) -> Seen<Version> { Seen.of(@fix(id).version) }
+
+pub fn Trial.mark_done(self, id: Str, note: Str = "It's extended") {
+  @joseph.send(Server.fixes.mark_done(@seen(id), note))
+}
+
+pub fn Trial.history(self, id: Str) -> List<Text> {
+  @fix(id).history.map(line => match line.step {
+    :raised(author, to) => "{author} raised it for {to.owner} {to.due}"
+    :reassigned(author, from, to) =>
+      "{author} changed {from.owner} {from.due} to {to.owner} {to.due}"
+    :done(author, note) => "{author} did it: {note}"
+    :dropped(author, reason) => "{author} dropped it: {reason}"
+  })
 }

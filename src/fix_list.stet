@@ -1,0 +1,138 @@
+// The fixes as they're shown, to anyone who has signed in.
+import time
+import server/backend { Now, User }
+import server/members { Members }
+import ../share/mine_time
+import ./access
+import ./account
+import ./areas
+import ./fix { Assignment, Event, Fix, Reading, Status }
+import ./fixes { Version }
+import ./ranking { Tenths }
+import ./state { State, database }
+import ./survey { Topic }
+
+pub type FixState = open | done | worked | dropped
+
+// Where a fix stands now.
+pub data Outline {
+  key id: Text,
+  text: Text,
+  target: Int,
+  owner_id: Text,
+  owner: Text,
+  due: time.Date,
+  state: FixState,
+  has_failed: Bool,
+  is_overdue: Bool,
+  needs_owner: Bool,
+}
+
+// What a crew said in one survey.
+pub data Said { survey_id: Text, survey: Text, yes_count: Int, replies: Int, reported: Tenths }
+
+pub data Charge { owner: Text, due: time.Date }
+
+pub type Step =
+  | raised(author: Text, charge: Charge)
+  | reassigned(author: Text, from: Charge, to: Charge)
+  | done(author: Text, note: Text)
+  | dropped(author: Text, reason: Text)
+
+pub data Line { key number: Int, at: Moment, step: Step }
+
+// What the reader may do to a fix now.
+pub type Offer = mark_done | reassign | drop
+
+// `history` has the oldest first.
+pub data ListedFix {
+  version: Version,
+  outline: Outline,
+  area: Text,
+  question: Text,
+  topic: Topic,
+  original: Said,
+  history: List<Line>,
+  offers: List<Offer>,
+}
+
+export query one(user: User, now: Now, id: Text) -> ListedFix {
+  db = database.state()
+  describe(db, database.members(), user, now, id, fixes.find(db, id))
+}
+
+fn describe(db: State, members: Members, user: User, now: Moment, id: Str, fix: Fix) -> ListedFix {
+  ListedFix {
+    version: Version { id, revision: fix.revision },
+    outline: outline(db, members, now, id, fix),
+    area: areas.name_of(db, fix.terms.area_id),
+    question: fix.terms.question,
+    topic: fix.terms.topic,
+    original: said(db, fix.terms.original),
+    history: db.fix_history.all().under(id).to_list().map(((key, entry)) => Line {
+      number: key.1,
+      at: entry.at,
+      step: step(db, entry.event),
+    }),
+    offers: Offer.all.filter(offer => is_offered(user, fix, offer)),
+  }
+}
+
+fn outline(db: State, members: Members, now: Moment, id: Str, fix: Fix) -> Outline {
+  Outline {
+    id,
+    text: fix.terms.text,
+    target: fix.terms.target,
+    owner_id: fix.assignment.owner_id,
+    owner: owner_name(db, fix.assignment),
+    due: fix.assignment.due,
+    state: state_of(fix.status),
+    has_failed: fix.status is :open(true),
+    is_overdue: is_overdue(fix, now),
+    needs_owner: fix.status is :open(_)
+      and not access.may_own_fix(members.get(fix.assignment.owner_id)),
+  }
+}
+
+table state_of(status: Status) -> FixState {
+  :open(_) => :open
+  :done    => :done
+  :dropped => :dropped
+}
+
+fn is_overdue(fix: Fix, now: Moment) -> Bool {
+  fix.status is :open(_) and now >= mine_time.end_of(fix.assignment.due)
+}
+
+fn owner_name(db: State, assignment: Assignment) -> Text {
+  db.names.get(assignment.owner_id) else assignment.owner_name
+}
+
+fn is_offered(user: User, fix: Fix, offer: Offer) -> Bool {
+  may_manage = access.allows(user.role, :manage_fixes)
+  match offer {
+    :mark_done => access.owns(user, fix) and fix.status is :open(_)
+    :reassign => may_manage and fix.status is :open(_)
+    :drop => may_manage and not fix.is_finished()
+  }
+}
+
+fn said(db: State, reading: Reading) -> Said {
+  Reading { survey_id, yes_count, replies, reported, .. } = reading
+  survey = db.surveys.get(survey_id) else panic("a closed survey is never deleted")
+  Said { survey_id, survey: survey.setup.title, yes_count, replies, reported }
+}
+
+fn charge(db: State, assignment: Assignment) -> Charge {
+  Charge { owner: owner_name(db, assignment), due: assignment.due }
+}
+
+fn step(db: State, event: Event) -> Step {
+  match event {
+    :raised(author_id, assignment) => :raised(account.name_of(db, author_id), charge(db, assignment))
+    :reassigned(author_id, from, to) =>
+      :reassigned(account.name_of(db, author_id), charge(db, from), charge(db, to))
+    :done(author_id, note) => :done(account.name_of(db, author_id), note)
+    :dropped(author_id, reason) => :dropped(account.name_of(db, author_id), reason)
+  }
+}
