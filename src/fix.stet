@@ -33,7 +33,8 @@ pub data Terms {
 // An owner who has never used their slip can be deleted, so this keeps the name that they had.
 pub data Assignment { owner_id: Text, owner_name: Text, due: time.Date }
 
-pub type Status = open(has_failed: Bool) | done | dropped
+// `askings_before` is the size of `State.askings` when it was marked done.
+pub type Status = open(has_failed: Bool) | done(askings_before: Int) | worked | dropped
 
 // `revision` is the number of the latest entry in its history, and `changed_at` is that one's time.
 pub data Fix {
@@ -44,12 +45,14 @@ pub data Fix {
   changed_at: Moment,
 }
 
-pub fn Fix.is_finished(self) -> Bool { @status is :dropped }
+pub fn Fix.is_finished(self) -> Bool { @status is :worked | :dropped }
 
+// A verdict's `due_again` is none if the fix worked.
 pub type Event =
   | raised(author_id: Text, assignment: Assignment)
   | reassigned(author_id: Text, from: Assignment, to: Assignment)
   | done(author_id: Text, note: DoneNote)
   | dropped(author_id: Text, reason: Reason)
+  | judged(reading: Reading, due_again: time.Date?)
 
 pub data Entry { at: Moment, event: Event }

@@ -38,6 +38,7 @@ pub type Step =
   | reassigned(author: Text, from: Charge, to: Charge)
   | done(author: Text, note: Text)
   | dropped(author: Text, reason: Text)
+  | judged(said: Said, due_again: time.Date?)
 
 pub data Line { key number: Int, at: Moment, step: Step }
 
@@ -96,7 +97,8 @@ fn outline(db: State, members: Members, now: Moment, id: Str, fix: Fix) -> Outli
 
 table state_of(status: Status) -> FixState {
   :open(_) => :open
-  :done    => :done
+  :done(_) => :done
+  :worked => :worked
   :dropped => :dropped
 }
 
@@ -134,5 +136,6 @@ fn step(db: State, event: Event) -> Step {
       :reassigned(account.name_of(db, author_id), charge(db, from), charge(db, to))
     :done(author_id, note) => :done(account.name_of(db, author_id), note)
     :dropped(author_id, reason) => :dropped(account.name_of(db, author_id), reason)
+    :judged(reading, due_again) => :judged(said(db, reading), due_again)
   }
 }

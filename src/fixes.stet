@@ -11,6 +11,7 @@ import ./readings
 import ./stages
 import ./state { State }
 import ./survey { Percent }
+import ./verdicts
 
 pub data Proposal { text: FixText, owner_id: Text, due: time.Date, target: Percent }
 
@@ -70,7 +71,7 @@ export mutation mark_done(
   var fix = as_seen(db, seen)
   access.permit_owner(user, fix)
   check_open(fix)
-  fix.status = :done
+  fix.status = :done(db.askings.size())
   record(edit db, seen.value.id, fix, Entry { at: tx.now, event: :done(user.id, note) })
 }
 
@@ -108,6 +109,12 @@ export mutation drop(user: User, edit db: State, edit tx: Tx, seen: Seen<Version
   var fix = as_seen(db, seen)
   if fix.is_finished() {
     fail calls.invalid("That fix is finished, so it can't be dropped.")
+  }
+
+
+  // The job that closes a survey may be late, and nobody gets in ahead of its verdict.
+  if verdicts.may_be_owed(db, tx.now, fix) {
+    fail calls.invalid("A survey that may judge that fix has just ended. Look again in a moment.")
   }
 
   fix.status = :dropped

@@ -5,7 +5,7 @@ import server/private_rows
 import server/saved_state { Tx }
 import ../share/mine_time
 import ./facts
-import ./fix { Event, Fix, Reading, Terms }
+import ./fix { Assignment, Event, Fix, Reading, Terms }
 import ./ranking
 import ./roles { Role }
 import ./state { State, Wait }
@@ -227,6 +227,22 @@ fn is_on_list(db: State, survey_id: Str, area_id: Str) -> Bool {
 
 // ## Fixes
 
+pub fn askings_are_numbered(before: State, after: State) -> Bool {
+  are_next = after.askings.all_changes(before.askings, (id, was, now) => {
+    (none, some(number)) = (was, now) else return false
+    number == before.askings.size() + 1
+      and number == after.askings.size()
+      and before.surveys.get(id)?.stage is some(:predicting)
+      and after.surveys.get(id)?.stage is some(:answering(_))
+  })
+
+  none_is_missed = after.surveys.all_changes(before.surveys, (id, was, now) => {
+    was?.stage is not some(:predicting) or now?.stage is not some(:answering(_)) or after.askings.has(id)
+  })
+
+  are_next and none_is_missed
+}
+
 pub fn fix_history_only_grows(before: State, after: State) -> Bool {
   after.fix_history.all_changes(before.fix_history, ((id, number), was, _) => {
     was is none
@@ -243,7 +259,7 @@ pub fn fixes_change_as_recorded(before: State, after: State, tx: Tx) -> Bool {
     not before.fix_history.has((id, now.revision))
       and now.changed_at == entry.at
       and if was is some(earlier) {
-        is_next_step(earlier, now, entry.event, tx)
+        is_next_step(earlier, now, entry.event, tx, before.askings.size())
       } else {
         is_raising(now, entry.event, tx)
       }
@@ -258,7 +274,7 @@ fn is_raising(now: Fix, event: Event, tx: Tx) -> Bool {
 }
 
 // Nothing follows a fix that's finished.
-fn is_next_step(was: Fix, now: Fix, event: Event, tx: Tx) -> Bool {
+fn is_next_step(was: Fix, now: Fix, event: Event, tx: Tx, asking_count: Int) -> Bool {
   if now.terms != was.terms or now.revision - 1 != was.revision { return false }
   match event {
     :raised(_, _) => false
@@ -272,13 +288,21 @@ fn is_next_step(was: Fix, now: Fix, event: Event, tx: Tx) -> Bool {
       and author_id == tx.user_id
       and was.assignment.owner_id == tx.user_id
       and was.status is :open(_)
-      and now.status is :done
+      and now.status == :done(asking_count)
       and now.assignment == was.assignment
     :dropped(author_id, _) => is_officer(tx)
       and author_id == tx.user_id
-      and was.status is :open(_) | :done
+      and was.status is :open(_) | :done(_)
       and now.status is :dropped
       and now.assignment == was.assignment
+    :judged(reading, none) => was.status is :done(_)
+      and reading.reported <= 10 * was.terms.target
+      and now.status is :worked
+      and now.assignment == was.assignment
+    :judged(reading, some(due)) => was.status is :done(_)
+      and reading.reported > 10 * was.terms.target
+      and now.status is :open(true)
+      and now.assignment == Assignment { ..was.assignment, due }
   }
 }
 
@@ -287,6 +311,21 @@ pub fn fixes_start_from_findings(before: State, after: State) -> Bool {
     (none, some(raised)) = (was, now) else return true
     is_crews_word(before, raised.terms, raised.terms.original)
       and 10 * raised.terms.target < raised.terms.original.reported
+  })
+}
+
+// A verdict only comes as its survey closes.
+pub fn verdicts_are_the_crews(before: State, after: State) -> Bool {
+  after.fix_history.all_changes(before.fix_history, ((id, _), _, entry) => {
+    some(:judged(reading, due_again)) = entry?.event else return true
+    was = before.fixes.get(id) else return false
+    :done(askings_before) = was.status else return false
+    asking = before.askings.get(reading.survey_id) else return false
+    some(:closed(day)) = after.surveys.get(reading.survey_id)?.stage else return false
+    asking > askings_before
+      and before.surveys.get(reading.survey_id)?.stage is some(:answering(_))
+      and is_crews_word(after, was.terms, reading)
+      and (due_again is none or due_again == day.plus_days(14))
   })
 }
 

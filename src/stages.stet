@@ -11,6 +11,7 @@ import ./replies
 import ./state { State }
 import ./survey { Stage, Survey }
 import ./surveys { Summary }
+import ./verdicts
 import ./waits
 
 // Which engineers have taken part in one area, and how many miners. It has nothing of what they
@@ -70,6 +71,7 @@ export mutation ask_crews(user: User, edit db: State, edit tx: Tx, id: Text, las
 
   check_within_a_year(last_day, tx.now, "last_day")
   db.surveys.put(id, Survey { ..survey, stage: :answering(last_day) })
+  db.askings.insert(id, db.askings.size() + 1)
 }
 
 export mutation set_last_day(
@@ -95,13 +97,13 @@ export mutation close(user: User, edit db: State, edit tx: Tx, seen: Seen<Summar
   if survey.stage is :closed(_) { return }
   if survey.stage is not :answering(_) { fail calls.invalid("The crews haven't been asked yet.") }
   seen.check_unchanged(surveys.summarize(id, survey))
-  day = if stage_at(survey, tx.now) is :closed(last_day) {
-    last_day
-  } else {
-    mine_time.date_at(tx.now)
+  var closed_ids = close_ended(edit db, tx.now)
+  if stage_at(survey, tx.now) is :answering(_) {
+    db.surveys.put(id, Survey { ..survey, stage: :closed(mine_time.date_at(tx.now)) })
+    closed_ids.push(id)
   }
 
-  db.surveys.put(id, Survey { ..survey, stage: :closed(day) })
+  verdicts.judge_fixes(edit db, tx.now, closed_ids)
 }
 
 // This runs by itself when a survey's last day has ended.
@@ -110,9 +112,26 @@ pub fn close_when_due(edit db: State, edit tx: Tx, id: Str) {
     (db.surveys.row(id)?.stage == Stage.closed(last_day)) == (tx.now >= mine_time.end_of(last_day))
   }
 
-  survey = db.surveys.get(id) else return
-  stage = stage_at(survey, tx.now)
-  if stage != survey.stage { db.surveys.put(id, Survey { ..survey, stage }) }
+  closed_ids = close_ended(edit db, tx.now)
+  verdicts.judge_fixes(edit db, tx.now, closed_ids)
+}
+
+// Closes every survey whose last day has ended, and returns their ids. The job can run late or out
+// of order, so if each closed alone, a later one might judge a fix first.
+fn close_ended(edit db: State, now: Moment) -> List<Text> {
+  ids = ended_ids(db, now)
+  for id in ids {
+    survey = db.surveys.get(id) else never
+    db.surveys.put(id, Survey { ..survey, stage: stage_at(survey, now) })
+  }
+
+  ids
+}
+
+// Returns the surveys whose last day has ended, and which haven't been closed yet.
+pub fn ended_ids(db: State, now: Moment) -> List<Text> {
+  db.surveys.keys_in(:all)
+    .filter(id => db.surveys.get(id) is some(survey) and stage_at(survey, now) != survey.stage)
 }
 
 // A survey is closed once its last day has ended, even if `close_when_due` hasn't run yet.

@@ -115,6 +115,10 @@ pub type State {
   pub visit_notes: store.Table<(Text, Text, Text), VisitNote, store.InMemory, VisitNoteIndexes> =
     store.Table(),
 
+  // The order in which surveys asked their crews, from 1, by survey. Times wouldn't do, since a
+  // clock can stand still or go back. A survey that asked before there were fixes has no number.
+  pub askings: store.Table<Text, Int> = store.Table(),
+
   // By their own ids.
   pub fixes: store.Table<Text, Fix, store.InMemory, FixIndexes> = store.Table(),
 
@@ -159,6 +163,7 @@ pub State is saved_state.Stored {
       tallies: _,
       visitors: _,
       visit_notes: _,
+      askings: _,
       fixes: _,
       fix_history: _,
     } = after
@@ -266,6 +271,12 @@ pub State is saved_state.Stored {
     )
     proved require kept_note_limit
 
+    kept_askings = tx.keeps_rule(
+      "surveys are numbered in the order that they ask their crews",
+      rules.askings_are_numbered(before, after),
+    )
+    proved require kept_askings
+
     kept_history = tx.keeps_rule(
       "a fix's history is only added to, as the fix changes",
       rules.fix_history_only_grows(before, after),
@@ -283,6 +294,12 @@ pub State is saved_state.Stored {
       rules.fixes_start_from_findings(before, after),
     )
     proved require kept_findings
+
+    kept_verdicts = tx.keeps_rule(
+      "a verdict is what the fix's own crew said, when asked after it was done",
+      rules.verdicts_are_the_crews(before, after),
+    )
+    proved require kept_verdicts
   }
 
   // These are true of the rows themselves, so a release also tests them on those that it starts

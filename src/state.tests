@@ -147,10 +147,18 @@ test "only a safety officer writes or runs a survey" {
     == (user == "olive")
 }
 
+fn move_on(edit db: State, stage: Stage) {
+  if db.surveys.get("march")?.stage is some(:predicting) and stage is :answering(_) {
+    db.askings.put("march", 1)
+  }
+
+  db.surveys.put("march", survey_at(stage))
+}
+
 test "a survey goes through its stages in order, and stays once the crews have been asked" {
   (from, to) = (each(0..4), each(0..4))
   before = mine(stage: stages[from])
-  expect is_allowed(before, "olive", db => db.surveys.put("march", survey_at(stages[to])))
+  expect is_allowed(before, "olive", db => move_on(edit db, stages[to]))
     == (to == from or to == from + 1)
   expect is_allowed(before, "olive", db => db.surveys.put("april", survey_at(stages[to])))
     == (to == 0)
@@ -386,14 +394,14 @@ test "a fix's history is only added to, as the fix changes, and no fix is remove
   expect not is_allowed(before, user, db => db.fixes.remove("fix"))
 }
 
-const statuses: List<Status> = [:open(false), :open(true), :done, :dropped]
+const statuses: List<Status> = [:open(false), :open(true), :done(0), :worked, :dropped]
 
 test "only its owner marks a fix done, and only an open one" {
   (status, user) = (statuses[each(0..statuses.size)], each("eve", "ed", "admin"))
   expect is_allowed(
     with_fix(status),
     user,
-    db => save(edit db, fix_at(:done, 2), :done(user, "Done")),
+    db => save(edit db, fix_at(:done(0), 2), :done(user, "Done")),
   ) == (user == "eve" and status is :open(_))
 }
 
@@ -406,7 +414,7 @@ test "only an officer reassigns an open fix, or drops an unfinished one" {
 
   expect is_allowed(with_fix(status), user, db => {
     save(edit db, fix_at(:dropped, 2), :dropped(user, "Sealed"))
-  }) == (user == "olive" and status is :open(_) | :done)
+  }) == (user == "olive" and status is :open(_) | :done(_))
 }
 
 test "nothing about a fix changes beyond what its history says" {
@@ -415,7 +423,7 @@ test "nothing about a fix changes beyond what its history says" {
     0 => changed.terms.target = 99
     1 => changed.terms.text = "Do nothing"
     2 => changed.assignment.owner_id = "ed"
-    3 => changed.status = :done
+    3 => changed.status = :worked
     4 => changed.revision = 3
     else => author = "grace"
   }
@@ -423,6 +431,88 @@ test "nothing about a fix changes beyond what its history says" {
   expect not is_allowed(with_fix(:open(false)), "olive", db => {
     save(edit db, changed, :dropped(author, "Sealed"))
   })
+}
+
+test "surveys are numbered in the order that they ask their crews" {
+  var before = mine(stage: :predicting)
+  before.askings.put("february", 1)
+  number = each(0..=3)
+  expect is_allowed(before, "olive", db => {
+    db.surveys.put("march", survey_at(:answering(last_day)))
+    if number > 0 { db.askings.put("march", number) }
+  }) == (number == 2)
+
+  expect not is_allowed(before, "olive", db => db.askings.put(each("march", "february"), 2))
+  expect not is_allowed(before, "olive", db => db.askings.remove("february"))
+}
+
+// The fix was marked done, and April then asked the north.
+pub fn with_second_survey(
+  yes_count: Size,
+  replies: Size,
+  stage: Stage = :closed(last_day),
+  target: Percent = 40,
+) -> State {
+  var (sample, done) = (with_fix(:done(0)), fix_at(:done(0), 1))
+  done.terms.target = target
+  sample.fixes.put("fix", done)
+  sample.surveys.put("april", survey_at(stage))
+  sample.askings.put("april", 1)
+  for id in ["north", "south"] {
+    sample.predictions.put(("april", id, "em"), Private("em", Prediction { percents: [50] }))
+  }
+
+  tally = Tally { replies, yes_counts: [yes_count] }
+  sample.tallies.put(("april", "north"), Private("north", tally))
+  sample
+}
+
+// Closes April, and saves a verdict with these figures.
+fn judge(edit db: State, reading: Reading, due_again: time.Date? = none) {
+  db.surveys.put("april", survey_at(:closed(last_day)))
+  judged = if due_again is some(due) {
+    Fix { ..fix_at(:open(true), 2), assignment: Assignment { ..eves, due } }
+  } else {
+    fix_at(:worked, 2)
+  }
+
+  save(edit db, judged, :judged(reading, due_again))
+}
+
+test "a fix works just if its crew reported no more than its target, or is due in 14 days" {
+  (yes, told, days) = (each(2, 3), each(2, 3), each(none, some(13), some(14)))
+  before = with_second_survey(yes, 5, stage: :answering(last_day))
+  due_again = days.map(it => last_day.plus_days(it) else never)
+  expect is_allowed(before, "olive", db => judge(edit db, reading_of("april", told), due_again))
+    == (told == yes and if yes == 2 { days is none } else { days == 14 })
+}
+
+test "a verdict is on a done fix, from a survey that asked afterwards and is closing" {
+  var before = with_second_survey(0, 5, stage: :answering(last_day))
+  var reading = reading_of("april", 0)
+  match each(0..5) {
+    0 => before.fixes.put("fix", fix_at(:done(1), 1))
+    1 => before.fixes.put("fix", fix_at(:open(false), 1))
+    2 => before.askings.remove("april")
+    3 => before = with_second_survey(0, 5)
+    else => {
+      before = with_second_survey(0, 4, stage: :answering(last_day))
+      reading.replies = 4
+    }
+  }
+
+  expect not is_allowed(before, "olive", db => judge(edit db, reading))
+}
+
+test "a fix can't be marked done as of before an open survey" {
+  var before = with_second_survey(0, 5, stage: :answering(last_day))
+  before.fixes.put("fix", fix_at(:open(false), 1))
+  count = each(0..=2)
+  expect is_allowed(
+    before,
+    "eve",
+    db => save(edit db, fix_at(:done(count), 2), :done("eve", "Done")),
+  ) == (count == 1)
 }
 
 // ## Invariants
@@ -452,8 +542,7 @@ test "a draft needn't have its questions yet" {
 test "every area has a prediction once the crews are asked" {
   var before = mine(stage: :predicting)
   before.predictions.remove(("march", each("north", "south"), "em"))
-  asked = survey_at(:answering(last_day))
-  expect broken_rule(before, "olive", db => db.surveys.put("march", asked)) == predicted
+  expect broken_rule(before, "olive", db => move_on(edit db, :answering(last_day))) == predicted
 }
 
 test "a prediction has one figure for each of its area's questions" {

@@ -2,6 +2,7 @@
 import calls { ExportCall, Seen }
 import time
 import server/scenarios { TestClient }
+import ../share/figures { percent }
 import ./areas
 import ./drafts
 import ./fix_list { ListedFix }
@@ -82,11 +83,17 @@ pub fn Trial.predicted(
   crews: [Crew],
   questions: [Str],
   min_replies: MinReplies = 3,
+  south_only: Str? = none,
 ) -> Text {
   area_ids = crews.map(it => copy it.area_id)
   id = @grace.send(Server.drafts.create(Setup { title, area_ids, min_replies }))
   for text in questions {
     @grace.send(Server.drafts.add_question(id, Wording { topic: :airflow, text }))
+  }
+
+  if south_only is some(text) {
+    wording = Wording { topic: :airflow, text, only_in: [@south.area_id] }
+    @grace.send(Server.drafts.add_question(id, wording))
   }
 
   @send_to_joseph(id)
@@ -164,5 +171,9 @@ pub fn Trial.history(self, id: Str) -> List<Text> {
       "{author} changed {from.owner} {from.due} to {to.owner} {to.due}"
     :done(author, note) => "{author} did it: {note}"
     :dropped(author, reason) => "{author} dropped it: {reason}"
+    :judged(said, due_again) => {
+      outcome = if due_again is some(due) { "it's due {due}" } else { "it worked" }
+      "{said.survey} said {percent(said.reported)} ({said.yes_count} of {said.replies}), so {outcome}"
+    }
   })
 }
