@@ -82,7 +82,7 @@ fn set_up_users(name: Str) -> Customer {
     staff: [admin, copy officer],
     staff_only: [
       "/_calls/people/*", "/_calls/waits/*", "/_calls/areas/*", "/_calls/drafts/*",
-      "/_calls/stages/*", "/_calls/fixes/reassign", "/_calls/fixes/drop",
+      "/_calls/stages/*", "/_calls/fixes/reassign", "/_calls/fixes/drop", "/_calls/follow_ups/*",
     ],
     refused: [
       (signed_out, "/_calls/account/me /_calls/surveys/* /_calls/fix_list/* /_calls/fixes/*"),

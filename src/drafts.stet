@@ -77,10 +77,7 @@ export mutation update_setup(user: User, edit db: State, id: Text, change: Edit<
 
 export mutation add_question(user: User, edit db: State, edit tx: Tx, id: Text, wording: Wording) {
   var draft = access.draft_to_edit(db, user, id)
-  if draft.questions.size >= max_questions {
-    fail calls.invalid("A survey can have up to {max_questions} questions.")
-  }
-
+  check_question_count(draft.questions.size + 1)
   question = Question { id: tx.new_id(), wording }
   if draft.questions.any(it => it.id == question.id) { panic("a new id is never in use") }
   check_question(draft, question)
@@ -114,7 +111,13 @@ export mutation remove_question(user: User, edit db: State, id: Text, seen: Seen
   db.surveys.put(id, draft)
 }
 
-fn check_areas(db: State, ids: [Text]) {
+pub fn check_question_count(count: Int) {
+  if count > max_questions {
+    fail calls.invalid("A survey can have up to {max_questions} questions.")
+  }
+}
+
+pub fn check_areas(db: State, ids: [Text]) {
   if ids.is_empty() { fail calls.invalid("Choose at least one work area.") }
   check_none_twice(ids)
   for id in ids { areas.check_in_use(db, id) }

@@ -7,6 +7,7 @@ import ./areas
 import ./drafts
 import ./fix_list
 import ./fixes
+import ./follow_ups
 import ./people
 import ./predictions
 import ./replies
@@ -30,6 +31,7 @@ pub fn add(edit router: backend.Router) {
   drafts.add_routes(edit router)
   fix_list.add_routes(edit router)
   fixes.add_routes(edit router)
+  follow_ups.add_routes(edit router)
   people.add_routes(edit router)
   predictions.add_routes(edit router)
   replies.add_routes(edit router)

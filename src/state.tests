@@ -337,7 +337,7 @@ fn reading_of(survey_id: Str, yes_count: Int) -> Reading {
 }
 
 // Eve's, on the north's finding in `with_replies`.
-fn fix_at(status: Status, revision: Int) -> Fix {
+pub fn fix_at(status: Status, revision: Int) -> Fix {
   terms = Terms {
     area_id: "north",
     question: "Hot?",
