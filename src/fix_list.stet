@@ -1,5 +1,8 @@
 // The fixes as they're shown, to anyone who has signed in.
+import fields
 import time
+import extra/data_table { Query }
+import extra/text_order
 import server/backend { Now, User }
 import server/members { Members }
 import ../share/mine_time
@@ -57,6 +60,69 @@ pub data ListedFix {
   offers: List<Offer>,
 }
 
+pub ListedFix is fields.Fields
+
+pub data Choice { key id: Text, name: Text }
+
+// `total` counts every page of those that `filter` lets through. `areas` and `owners` are what
+// there is to filter by.
+pub data FixesPage {
+  rows: List<ListedFix>,
+  total: Int,
+  filter: Text,
+  areas: List<Choice>,
+  owners: List<Choice>,
+}
+
+// Fixes are never removed, so they're sent a page at a time. `filter` is as a data table writes it.
+// Without one, a miner gets their own area.
+export query list(user: User, now: Now, filter: Text?, page: Int, page_size: Int) -> FixesPage {
+  (db, members) = (database.state(), database.members())
+  own_area = db.postings.get(user.id)?.area_id
+  var query = Query { filter: filter else "", page, page_size }
+  if filter is none and own_area is some(id) { query = query.with_filter("area", id, true) }
+
+  var found = db.fixes.all().to_list()
+  var area_ids = Set.of(found.map(((_, fix)) => copy fix.terms.area_id))
+  if own_area is some(id) { area_ids.add(id) }
+  area_choices = by_name(area_ids.keys().map(id => Choice { id, name: areas.name_of(db, id) }))
+  assignments = Map.of(found, ((_, fix)) => (copy fix.assignment.owner_id, copy fix.assignment))
+  owners = by_name(assignments.map((id, it) => Choice { id, name: owner_name(db, it) }))
+
+  // The page drops a value that isn't on offer, as when an owner's last fix has gone to another.
+  wanted_areas = query.filter_values("area").filter(id => area_ids.has(id))
+  wanted_owners = query.filter_values("owner").filter(id => assignments.has(id))
+  wanted_states = query.filter_values("state").filter_map(name => FixState.from_name(name))
+  found.retain(((_, fix)) => {
+    (wanted_areas.is_empty() or wanted_areas.has(fix.terms.area_id))
+      and (wanted_owners.is_empty() or wanted_owners.has(fix.assignment.owner_id))
+      and (wanted_states.is_empty() or wanted_states.has(state_of(fix.status)))
+  })
+
+  found.sort_by(((_, fix)) => place_in_list(fix))
+  FixesPage {
+    rows: query.page_of(found).rows.map(((id, fix)) => describe(db, members, user, now, id, fix)),
+    total: found.size,
+    filter: query.filter,
+    areas: area_choices,
+    owners,
+  }
+}
+
+// The latest change to a fix that isn't open is the one that made it done, or finished it.
+fn place_in_list(fix: Fix) -> (Int, Int) {
+  match fix.status {
+    :open(_) => (0, fix.assignment.due.start_of_day().ms())
+    :done(_) => (1, fix.changed_at.ms())
+    :worked | :dropped => (2, -fix.changed_at.ms())
+  }
+}
+
+fn by_name(take choices: List<Choice>) -> List<Choice> {
+  text_order.sort_by(edit choices, it => it.name)
+  choices
+}
+
 export query one(user: User, now: Now, id: Text) -> ListedFix {
   db = database.state()
   describe(db, database.members(), user, now, id, fixes.find(db, id))
@@ -70,11 +136,10 @@ fn describe(db: State, members: Members, user: User, now: Moment, id: Str, fix: 
     question: fix.terms.question,
     topic: fix.terms.topic,
     original: said(db, fix.terms.original),
-    history: db.fix_history.all().under(id).to_list().map(((key, entry)) => Line {
-      number: key.1,
-      at: entry.at,
-      step: step(db, entry.event),
-    }),
+    history: db.fix_history.all()
+      .under(id)
+      .to_list()
+      .map(((key, entry)) => Line { number: key.1, at: entry.at, step: step(db, entry.event) }),
     offers: Offer.all.filter(offer => is_offered(user, fix, offer)),
   }
 }
@@ -98,7 +163,7 @@ fn outline(db: State, members: Members, now: Moment, id: Str, fix: Fix) -> Outli
 table state_of(status: Status) -> FixState {
   :open(_) => :open
   :done(_) => :done
-  :worked => :worked
+  :worked  => :worked
   :dropped => :dropped
 }
 
@@ -131,7 +196,8 @@ fn charge(db: State, assignment: Assignment) -> Charge {
 
 fn step(db: State, event: Event) -> Step {
   match event {
-    :raised(author_id, assignment) => :raised(account.name_of(db, author_id), charge(db, assignment))
+    :raised(author_id, assignment) =>
+      :raised(account.name_of(db, author_id), charge(db, assignment))
     :reassigned(author_id, from, to) =>
       :reassigned(account.name_of(db, author_id), charge(db, from), charge(db, to))
     :done(author_id, note) => :done(account.name_of(db, author_id), note)

@@ -6,6 +6,7 @@ import ./front_door { FrontDoor }
 import ./layout { Layout }
 import ./account_screen
 import ./areas_screen
+import ./fixes_screen
 import ./home_screen
 import ./people_screen
 import ./setup_forms

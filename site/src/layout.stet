@@ -37,6 +37,9 @@ pub view Shell(children: view()) in Layout {
         <a href="/" aria-current={if @section == "surveys" { "page" }}>
           <Icon name={icons.clipboard_list}/>"Surveys"
         </a>
+        <a href="/fixes" aria-current={if @section == "fixes" { "page" }}>
+          <Icon name={icons.wrench}/>"Fixes"
+        </a>
         if @me.allowed.has(:keep_roster) {
           <a href="/areas" aria-current={if @section == "areas" { "page" }}>
             <Icon name={icons.map_pin}/>"Work areas"

@@ -1,5 +1,6 @@
 // What the page calls things.
 import locale
+import ../../src/fix_list { FixState }
 import ../../src/roles { Role }
 import ../../src/survey { Stage, Topic }
 import ../../src/surveys { Summary }
@@ -15,6 +16,13 @@ pub table topic_title(topic: Topic) -> Str {
   :heat    => "Heat"
   :dust    => "Dust"
   :airflow => "Airflow"
+}
+
+pub table fix_state_title(state: FixState) -> Str {
+  :open => "Open"
+  :done => "Done"
+  :worked => "Worked"
+  :dropped => "Dropped"
 }
 
 // The stages' names, in order.

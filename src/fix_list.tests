@@ -1,0 +1,120 @@
+import test_tabs { BrowserTab, css }
+import server/scenarios { TestClient, move_clock, wait }
+import ./fixes { Proposal }
+import ./main { play }
+import ./trial { Trial, air, march, new_trial }
+
+with scenarios
+
+fn texts(
+  reader: TestClient,
+  filter: Text? = none,
+  page: Int = 1,
+  page_size: Int = 25,
+) -> List<Text> {
+  reader.send(Server.fix_list.list(filter, page, page_size)).rows.map(it => copy it.outline.text)
+}
+
+test "open fixes come by due day, then done ones by longest wait, then finished ones, latest first" {
+  play(() => {
+    trial = new_trial()
+    names: [Str] = [
+      "late", "soon", "done 2nd", "done 1st", "dropped 1st", "worked", "dropped 2nd", "tied",
+    ]
+    survey_id = trial.answered("Long", trial.north, 3, 3, questions: names)
+    trial.close(survey_id)
+    ids = names.map(name => {
+      proposal = Proposal {
+        ..trial.duct(),
+        text: name,
+        due: march(if name == "soon" { 9 } else { 10 }),
+      }
+
+      trial.grace.send(trial.raising(survey_id, trial.north.area_id, name, proposal))
+    })
+
+    for i in [5, 3, 2] {
+      wait(1s)
+      trial.mark_done(ids[i])
+    }
+
+    trial.grace.send(Server.fixes.drop(trial.seen(ids[4]), "Sealed"))
+    wait(1s)
+    trial.close(trial.answered("March", trial.north, 0, 3, questions: ["worked"]))
+    wait(1s)
+    trial.grace.send(Server.fixes.drop(trial.seen(ids[6]), "Sealed"))
+    expect texts(trial.joseph)
+      == ["soon", "late", "tied", "done 1st", "done 2nd", "dropped 2nd", "worked", "dropped 1st"]
+    expect texts(trial.joseph, page: 2, page_size: 3) == ["done 1st", "done 2nd", "dropped 2nd"]
+    expect texts(trial.joseph, filter: "state:done,state:worked")
+      == ["done 1st", "done 2nd", "worked"]
+  })
+}
+
+// Returns Natasha's fix in the south, which is due on 5 March.
+pub fn raise_fan(trial: Trial) -> Text {
+  fan = Proposal { text: "Mend the fan", owner_id: trial.natasha_id, due: march(5), target: 50 }
+  trial.natasha.send(trial.raising(trial.february, trial.south.area_id, air, fan))
+}
+
+test "fixes are filtered by area, owner and state, and a miner's start on their own area" {
+  play(() => {
+    trial = new_trial()
+    trial.mark_done(trial.raise_duct())
+    _ = raise_fan(trial)
+    (south, miner) = ("area:{trial.south.area_id}", copy trial.north.miners[0])
+    expect texts(trial.grace) == ["Mend the fan", "Extend the duct"]
+    expect texts(miner) == ["Extend the duct"] and texts(trial.pump.miners[0]).is_empty()
+    expect texts(miner, filter: "") == texts(trial.grace)
+    expect texts(miner, filter: south) == ["Mend the fan"]
+    expect texts(miner, filter: "owner:{trial.joseph_id}") == ["Extend the duct"]
+    expect texts(miner, filter: "{south},state:done").is_empty()
+  })
+}
+
+pub fn titles(tab: BrowserTab) -> List<Text> { tab.texts(css(".fix h2")) }
+
+test "a miner's Fixes starts on their area, and they can look at the others" with test_tabs {
+  play(() => {
+    trial = new_trial()
+    tab = trial.north.miners[0].open_tab("/")
+    tab.click("Fixes")
+    expect titles(tab).is_empty()
+    _ = (trial.raise_duct(), raise_fan(trial))
+    move_clock(7 * 24h)
+    tab.reload()
+    expect titles(tab) == ["Extend the duct"] and tab.count(css(".fix button, .fix input")) == 0
+
+    tab.click(css("button", showing: "Work area"))
+    tab.click("North")
+    tab.reload()
+    expect titles(tab) == ["Mend the fan", "Extend the duct"]
+    expect tab.texts(css(".fix .badge")) == ["Open", "Overdue", "Open"]
+  })
+}
+
+test "a fix shows who did what and when, and each verdict beside the first figures" with test_tabs {
+  play(() => {
+    trial = new_trial()
+    id = trial.raise_duct()
+    trial.mark_done(id, "Added 10 m")
+    trial.close(trial.answered("March", trial.north, 1, 3))
+    tab = trial.north.miners[0].open_tab("/fixes/{id}")
+    expect tab.texts(css(".fix .badge")) == ["Open", "Didn't work"]
+
+    trial.mark_done(id, "Added 20 m")
+    trial.close(trial.answered("April", trial.north, 3, 10))
+    tab.reload()
+    expect tab.texts(css(".fix .badge")) == ["Worked"]
+    expect tab.texts(css(".terms dd"))
+      == ["Joseph", "Mar 15, 2027", "88.9% (8 of 9)", "30% or less"]
+    expect tab.texts(css(".history p")) == [
+      "Grace raised it for Joseph, due Mar 10, 2027.",
+      "Joseph marked it done: Added 10 m",
+      "It didn't work. In March the crew reported 33.3% (1 of 3), against 88.9% (8 of 9) at first and a target of 30%. Open again, due Mar 15, 2027.",
+      "Joseph marked it done: Added 20 m",
+      "It worked. In April the crew reported 30% (3 of 10), against 88.9% (8 of 9) at first and a target of 30%.",
+    ]
+    expect tab.texts(css(".history small"))[0].starts_with("Mar 1, 2027, 11:0")
+  })
+}
