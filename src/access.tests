@@ -93,7 +93,7 @@ fn set_up_users(name: Str) -> Customer {
       (miner, "{all_but_reading} /_calls/replies/*"),
       (
         engineer,
-        "{all_but_reading} /_calls/predictions/* /_calls/visits/* /_calls/fixes/raise /_calls/fixes/mark_done",
+        "{all_but_reading} /_calls/predictions/* /_calls/visits/* /_calls/fixes/owners /_calls/fixes/raise /_calls/fixes/mark_done",
       ),
       (
         officer,

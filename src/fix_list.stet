@@ -58,6 +58,7 @@ pub data ListedFix {
   original: Said,
   history: List<Line>,
   offers: List<Offer>,
+  may_ask_again: Bool,
 }
 
 pub ListedFix is fields.Fields
@@ -141,6 +142,7 @@ fn describe(db: State, members: Members, user: User, now: Moment, id: Str, fix: 
       .to_list()
       .map(((key, entry)) => Line { number: key.1, at: entry.at, step: step(db, entry.event) }),
     offers: Offer.all.filter(offer => is_offered(user, fix, offer)),
+    may_ask_again: fix.status is :done(_) and access.allows(user.role, :run_surveys),
   }
 }
 

@@ -1,7 +1,10 @@
 import test_tabs { BrowserTab, css }
 import server/scenarios { TestClient, move_clock, wait }
+import ./account { signed_in }
 import ./fixes { Proposal }
 import ./main { play }
+import ./mine { plan_for }
+import ./people
 import ./trial { Trial, air, march, new_trial }
 
 with scenarios
@@ -116,5 +119,81 @@ test "a fix shows who did what and when, and each verdict beside the first figur
       "It worked. In April the crew reported 30% (3 of 10), against 88.9% (8 of 9) at first and a target of 30%.",
     ]
     expect tab.texts(css(".history small"))[0].starts_with("Mar 1, 2027, 11:0")
+  })
+}
+
+test "its owner marks a fix done on the screen, and an officer drops it" with test_tabs {
+  play(() => {
+    trial = new_trial()
+    id = trial.raise_duct()
+    expect trial.natasha.open_tab("/fixes").count(css(".fix button")) == 0
+    tab = trial.joseph.open_tab("/fixes")
+    expect tab.texts(css(".fix button")) == ["Mark done"]
+    tab.click("Mark done: Extend the duct")
+    tab.type("What was done?", "Added 10 m")
+    tab.click("It's done")
+    expect tab.texts(css(".fix .badge")) == ["Done"]
+      and tab.count(css(".fix button, .fix input")) == 0
+
+    office = trial.grace.open_tab("/fixes")
+    office.click("Drop: Extend the duct")
+    office.type("Why is it being dropped?", "The stope is being sealed")
+    office.click("Drop it")
+    expect office.texts(css(".fix .badge")) == ["Dropped"] and office.count(css(".fix button")) == 0
+    expect trial.history(id)[1..]
+      == ["Joseph did it: Added 10 m", "Grace dropped it: The stope is being sealed"]
+    expect office.is_visible("Grace dropped it: The stope is being sealed")
+  })
+}
+
+test "an officer gives a fix a new owner, and a screen from before that can't drop it"
+    with test_tabs {
+  play(() => {
+    (trial, admin) = (new_trial(), signed_in("admin"))
+    (id, _) = (trial.raise_duct(), raise_fan(trial))
+    move_clock(7 * 24h)
+    admin.send(Server.people.set_disabled(trial.joseph_id, true))
+    (tab, behind) = (trial.grace.open_tab("/fixes"), admin.open_tab("/fixes"))
+    expect tab.texts(css(".fix .badge")) == ["Open", "Overdue", "Open", "Needs an owner"]
+    behind.click("Drop: Extend the duct")
+    behind.type("Why is it being dropped?", "Nobody has it")
+
+    tab.click("Change owner or day: Extend the duct")
+    expect tab.texts(css("dialog option")) == ["Joseph", "Natasha"]
+    tab.type(css("dialog select"), "Natasha")
+    tab.type("Due day", "2027-03-20")
+    tab.click("Save")
+    expect tab.texts(css(".fix .badge")) == ["Open", "Overdue", "Open"]
+    expect tab.is_visible(
+      "Grace changed it from Joseph, due Mar 10, 2027, to Natasha, due Mar 20, 2027."
+    )
+
+    // The change may or may not have reached their screen.
+    if each(false, true) { wait(10s) }
+    behind.click("Drop it")
+    expect trial.fix(id).outline.state is :open and behind.count(css(".form-error")) == 1
+  })
+}
+
+test "an officer ticks done fixes and gets a draft, unless one has changed" with test_tabs {
+  play(() => {
+    trial = new_trial()
+    (duct, fan) = (trial.raise_duct(), raise_fan(trial))
+    trial.mark_done(duct)
+    tab = trial.grace.open_tab("/fixes")
+    expect tab.count(css(".fix input")) == 1
+    tab.click("Ask again: Extend the duct")
+    trial.close(trial.answered("March", trial.north, 3, 3))
+    tab.click("Ask again about 1 fix")
+    expect tab.is_visible("One of those fixes has changed since you looked. Look again.")
+
+    trial.mark_done(duct)
+    trial.natasha.send(Server.fixes.mark_done(trial.seen(fan), "Mended"))
+    wait(10s)
+    for text in ["Extend the duct", "Mend the fan"] { tab.click("Ask again: {text}") }
+    tab.click("Ask again about 2 fixes")
+    expect tab.texts(css("h1")) == ["Did the fixes work?"]
+    plan = plan_for(trial.grace, tab.address().cut_last('/').1 else "")
+    expect plan.setup.area_ids == [trial.north.area_id, trial.south.area_id]
   })
 }

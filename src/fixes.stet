@@ -2,6 +2,7 @@
 import calls { Seen }
 import time
 import unicode
+import extra/text_order
 import server/backend { Tx, User }
 import ../share/figures { percent }
 import ./access
@@ -9,11 +10,25 @@ import ./account
 import ./fix { Assignment, DoneNote, Entry, Fix, FixText, Reason, Terms }
 import ./readings
 import ./stages
-import ./state { State }
+import ./state { State, database }
 import ./survey { Percent }
 import ./verdicts
 
 pub data Proposal { text: FixText, owner_id: Text, due: time.Date, target: Percent }
+
+pub data Engineer { key id: Text, name: Text }
+
+// Returns those who can be given a fix.
+export query owners(user: User) -> List<Engineer> {
+  access.permit(user.role, :raise_fix)
+  db = database.state()
+  var engineers = database.members()
+    .list().items
+    .filter(member => access.may_own_fix(member))
+    .map(member => Engineer { id: member.id, name: account.name_of(db, member.id) })
+  text_order.sort_by(edit engineers, it => it.name)
+  engineers
+}
 
 // A fix as someone saw it. Every change gives it a new revision.
 pub data Version { id: Text, revision: Int }
@@ -110,7 +125,6 @@ export mutation drop(user: User, edit db: State, edit tx: Tx, seen: Seen<Version
   if fix.is_finished() {
     fail calls.invalid("That fix is finished, so it can't be dropped.")
   }
-
 
   // The job that closes a survey may be late, and nobody gets in ahead of its verdict.
   if verdicts.may_be_owed(db, tx.now, fix) {

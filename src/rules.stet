@@ -237,7 +237,9 @@ pub fn askings_are_numbered(before: State, after: State) -> Bool {
   })
 
   none_is_missed = after.surveys.all_changes(before.surveys, (id, was, now) => {
-    was?.stage is not some(:predicting) or now?.stage is not some(:answering(_)) or after.askings.has(id)
+    was?.stage is not some(:predicting)
+      or now?.stage is not some(:answering(_))
+      or after.askings.has(id)
   })
 
   are_next and none_is_missed

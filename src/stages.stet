@@ -146,8 +146,13 @@ fn stage_at(survey: Survey, now: Moment) -> Stage {
 // The upper limit catches a mistyped year.
 pub fn check_within_a_year(day: time.Date, now: Moment, field: Str) {
   days_left = time.days_between(mine_time.date_at(now), day)
-  if days_left < 0 { fail calls.invalid("That day has already passed.", field: field) }
-  if days_left > 365 { fail calls.invalid("Choose a day within a year.", field: field) }
+  if days_left < 0 {
+    fail calls.invalid("That day has already passed.", field: field)
+  }
+
+  if days_left > 365 {
+    fail calls.invalid("Choose a day within a year.", field: field)
+  }
 }
 
 export mutation delete(user: User, edit db: State, seen: Seen<Summary>) {

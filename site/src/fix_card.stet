@@ -2,14 +2,16 @@
 import locale
 import ../../share/figures { percent }
 import ../../src/fix_list { Charge, Line, ListedFix, Outline, Said }
+import ./fix_forms { FixButtons }
 import ./parts { TopicTag }
 import ./words { fix_state_title }
 
-pub view FixCard(fix: ListedFix) {
+// `children` go at the end of its top line.
+pub view FixCard(fix: ListedFix, children: view()) {
   live outline = fix.outline
 
   <article class="card fix">
-    <div class="row badges"><FixBadges outline={@outline}/></div>
+    <div class="row badges"><FixBadges outline={@outline}/>children()</div>
     <h2>{@outline.text}</h2>
     <p class="about"><b>{fix.area}</b> " · {fix.question} " <TopicTag topic={fix.topic}/></p>
     <dl class="terms">
@@ -24,6 +26,7 @@ pub view FixCard(fix: ListedFix) {
     <ol class="history" aria-label="History">
       for line in fix.history { <HistoryLine fix={fix} line={line}/> }
     </ol>
+    <FixButtons fix={fix}/>
   </article>
 }
 
@@ -45,14 +48,18 @@ view HistoryLine(fix: ListedFix, line: Line) {
   <li>
     <p>
       match line.step {
-        :raised(author, charge) =>
-          "{author} raised it for {charge.owner}, due {locale.date(charge.due)}."
-        :reassigned(author, from, to) =>
-          "{author} changed it from {describe(from)}, to {describe(to)}."
+        :raised(
+          author, charge,
+        ) => "{author} raised it for {charge.owner}, due {locale.date(charge.due)}."
+        :reassigned(
+          author, from, to,
+        ) => "{author} changed it from {describe(from)}, to {describe(to)}."
         :done(author, note) => "{author} marked it done: {note}"
         :dropped(author, reason) => "{author} dropped it: {reason}"
         :judged(said, due_again) => {
-          <b>if due_again is none { "It worked." } else { "It didn't work." }</b>
+          <b>
+            if due_again is none { "It worked." } else { "It didn't work." }
+          </b>
           " In "
           <a href="/surveys/{said.survey_id}">{said.survey}</a>
           " the crew reported {figures(said)}, against {figures(fix.original)} at first and a target of {fix.outline.target}%."
@@ -64,6 +71,8 @@ view HistoryLine(fix: ListedFix, line: Line) {
   </li>
 }
 
-fn figures(said: Said) -> Text { "{percent(said.reported)} ({said.yes_count} of {said.replies})" }
+fn figures(said: Said) -> Text {
+  "{percent(said.reported)} ({said.yes_count} of {said.replies})"
+}
 
 fn describe(charge: Charge) -> Text { "{charge.owner}, due {locale.date(charge.due)}" }

@@ -1,20 +1,29 @@
 // Every survey's fixes, and one by itself.
+import calls { Seen }
+import router
 import extra/data_table { FilterOption, Query }
 import ../../src/fix_list { Choice, FixState }
+import ../../src/fixes { Version }
 import ./fix_card { FixCard }
 import ./layout { Shell }
 import ./words { fix_state_title }
+import ../../src/follow_ups
 
 fn options_of(choices: [Choice]) -> List<FilterOption> {
   choices.map(it => FilterOption { value: it.id, label: it.name })
 }
 
 // An address can't tell an empty filter from none. A table ignores a word that it doesn't know.
-fn for_address(filter: Str) -> Text { if filter.is_empty() { "all" } else { filter } }
+fn for_address(filter: Str) -> Text {
+  if filter.is_empty() { "all" } else { filter }
+}
 
 // Until the reader chooses a filter, the server gives a miner their own area.
-view FixesScreen(edit filter: Text? = none, edit page: Int = 1, edit page_size: Int = 25)
-    at "/fixes" in Shell {
+view FixesScreen(
+  edit filter: Text? = none,
+  edit page: Int = 1,
+  edit page_size: Int = 25,
+) at "/fixes" in Shell {
   live found = await Server.fix_list.list(@filter, @page, @page_size)
   live states = FixState.all.map(it => FilterOption { value: it.name, label: fix_state_title(it) })
   live columns = [
@@ -29,8 +38,28 @@ view FixesScreen(edit filter: Text? = none, edit page: Int = 1, edit page_size: 
     @columns,
     Query { filter: @filter else @found.filter, page: @page, page_size: @page_size },
     server_total: @found.total,
-    on.query: (@filter, @page, @page_size) = (for_address(value.filter), value.page, value.page_size),
+    on.query: (@filter, @page, @page_size) =
+      (for_address(value.filter), value.page, value.page_size),
   )
+
+  // Each as it was when it was ticked, on any page.
+  var ticked = List<Version>()
+
+  fn tick(version: Version, is_ticked: Bool) {
+    @ticked.retain(it => it.id != version.id)
+    if is_ticked { @ticked.push(version) }
+  }
+
+  fn ask_again() {
+    // allow(unchecked-edit): No refresh changes what's ticked.
+    draft_id = await Server.follow_ups.ask_again(Seen.of(@ticked)) catch e {
+      // A fix that has changed may have no box left to untick.
+      if e.code == "changed_elsewhere" { @ticked = [] }
+      fail e
+    }
+
+    router.push("/surveys/{draft_id}")
+  }
 
   <title>"Fixes"</title>
   <header>
@@ -51,9 +80,31 @@ view FixesScreen(edit filter: Text? = none, edit page: Int = 1, edit page_size: 
     />
   } else {
     <div class="stack">
-      for fix in @found.rows key fix.version.id { <FixCard fix={fix}/> }
+      for fix in @found.rows key fix.version.id {
+        <FixCard fix={fix}>
+          if fix.may_ask_again {
+            <label class="end not-printed">
+              <input
+                type="checkbox"
+                aria-label="Ask again: {fix.outline.text}"
+                checked={@ticked.any(it => it.id == fix.version.id)}
+                on.change={tick(fix.version, checked)}
+              />
+              "Ask again"
+            </label>
+          }
+        </FixCard>
+      }
     </div>
     <data_table.Footer table={@table} label="Pages of fixes"/>
+  }
+  if not @ticked.is_empty() {
+    <div class="card row ticked not-printed">
+      <button class="primary" on.click={await ask_again()}>
+        "Ask again about {@ticked.size.with_noun("fix", "fixes")}"
+      </button>
+      <button class="ghost" on.click={@ticked = []}>"Untick all"</button>
+    </div>
   }
 }
 

@@ -19,9 +19,9 @@ pub table topic_title(topic: Topic) -> Str {
 }
 
 pub table fix_state_title(state: FixState) -> Str {
-  :open => "Open"
-  :done => "Done"
-  :worked => "Worked"
+  :open    => "Open"
+  :done    => "Done"
+  :worked  => "Worked"
   :dropped => "Dropped"
 }
 

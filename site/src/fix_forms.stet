@@ -1,0 +1,108 @@
+// The buttons and dialogs that act on a fix.
+import calls { Seen }
+import widgets/dialog
+import ../../src/fix_list { ListedFix, Offer }
+import ../../src/fixes { Version }
+import ./layout { Field }
+
+table offer_title(offer: Offer) -> Str {
+  :mark_done => "Mark done"
+  :reassign  => "Change owner or day"
+  :drop      => "Drop"
+}
+
+// A dialog stays open if its fix changes, so that what was typed isn't lost.
+pub view FixButtons(fix: ListedFix) {
+  live decision = calls.deciding_on(fix.version)
+  var chosen: Offer? = none
+
+  if not fix.offers.is_empty() {
+    <div class="row not-printed">
+      for offer in fix.offers key offer {
+        <button
+          class.ghost={offer is :drop}
+          aria-label="{offer_title(offer)}: {fix.outline.text}"
+          on.click={@chosen = offer}
+        >
+          {offer_title(offer)}
+        </button>
+      }
+    </div>
+  }
+  if @chosen is some(offer) {
+    <dialog.Dialog aria-label={offer_title(offer)} on.close={@chosen = none}>
+      match offer {
+        :mark_done => <DoneForm fix={fix} seen={@decision.seen} on.close={@chosen = none}/>
+        :reassign => <ReassignForm fix={fix} seen={@decision.seen} on.close={@chosen = none}/>
+        :drop => <DropForm fix={fix} seen={@decision.seen} on.close={@chosen = none}/>
+      }
+    </dialog.Dialog>
+  }
+}
+
+view DoneForm(fix: ListedFix, seen: Seen<Version>, on.close) {
+  <form
+    on.submit={
+      await Server.fixes.mark_done(seen, form)
+      on.close()
+    }
+  >
+    <hgroup><h2>"Mark this fix done"</h2><p>{fix.outline.text}</p></hgroup>
+    <Remark label="What was done?" name="note"/>
+    <footer>
+      <button type="button" on.click={on.close()}>"Cancel"</button>
+      <button class="primary">"It's done"</button>
+    </footer>
+  </form>
+}
+
+view ReassignForm(fix: ListedFix, seen: Seen<Version>, on.close) {
+  live engineers = Server.fixes.owners()
+  live outline = fix.outline
+
+  <form
+    on.submit={
+      await Server.fixes.reassign(seen, form)
+      on.close()
+    }
+  >
+    <hgroup><h2>"Change the owner or the due day"</h2><p>{@outline.text}</p></hgroup>
+    <label>
+      "Owner"
+      <select name="owner_id" value={@outline.owner_id}>
+        <option value={@outline.owner_id}>{@outline.owner}</option>
+        for engineer in @engineers else [] if engineer.id != @outline.owner_id {
+          <option value={engineer.id}>{engineer.name}</option>
+        }
+      </select>
+    </label>
+    <Field label="Due day" name="due" type="date" value="{@outline.due}" required/>
+    <footer>
+      <button type="button" on.click={on.close()}>"Cancel"</button>
+      <button class="primary">"Save"</button>
+    </footer>
+  </form>
+}
+
+view DropForm(fix: ListedFix, seen: Seen<Version>, on.close) {
+  <form
+    on.submit={
+      await Server.fixes.drop(seen, form)
+      on.close()
+    }
+  >
+    <hgroup><h2>"Drop this fix for good"</h2><p>{fix.outline.text}</p></hgroup>
+    <Remark label="Why is it being dropped?" name="reason"/>
+    <footer>
+      <button type="button" on.click={on.close()}>"Cancel"</button>
+      <button class="danger">"Drop it"</button>
+    </footer>
+  </form>
+}
+
+pub view Remark(label: Str, ...textarea) {
+  <div><label>{label} <textarea required autofocus ...></textarea></label></div>
+  <small class="muted">
+    "Everyone can read this, and it can't be changed. Don't name any miner."
+  </small>
+}
