@@ -1,6 +1,7 @@
 // The fixes as they're shown, to anyone who has signed in.
 import fields
 import time
+import unicode
 import extra/data_table { Query }
 import extra/text_order
 import server/backend { Now, User }
@@ -127,6 +128,53 @@ fn by_name(take choices: List<Choice>) -> List<Choice> {
 export query one(user: User, now: Now, id: Text) -> ListedFix {
   db = database.state()
   describe(db, database.members(), user, now, id, fixes.find(db, id))
+}
+
+// `fixes` were raised on the finding or judged by it. `unfinished_id` is the one that keeps another
+// from being raised there, whichever survey it's from.
+pub data FindingFixes { fixes: List<Outline> = [], unfinished_id: Text? = none }
+
+// `by_area` goes by the area's id and then the question's.
+pub data SurveyFixes {
+  survey_id: Text,
+  may_raise: Bool,
+  by_area: Map<Text, Map<Text, FindingFixes>>,
+}
+
+export query in_results(user: User, now: Now, survey_id: Text) -> SurveyFixes {
+  (db, members) = (database.state(), database.members())
+  survey = access.survey(db, user, survey_id)
+
+  // The ids of a fix and of a question. A fix that this survey judged is older than any raised on
+  // it.
+  var ties = List<(Text, Text)>()
+  for (key, entry) in db.fix_history.all_with_key(it => it.judge, survey_id).to_list() {
+    if entry.event is :judged(reading, _) { ties.push((key.0, reading.question_id)) }
+  }
+
+  for (id, fix) in db.fixes.all_with_key(it => it.survey, survey_id).to_list() {
+    ties.push((id, fix.terms.original.question_id))
+  }
+
+  var by_area = Map<Text, Map<Text, FindingFixes>>()
+  for (id, question_id) in ties {
+    fix = fixes.find(db, id)
+    edit here =
+      by_area.get_or_insert(fix.terms.area_id, Map()).get_or_insert(question_id, FindingFixes {})
+    here.fixes.push(outline(db, members, now, id, fix))
+  }
+
+  for question in survey.questions {
+    key = unicode.name_key(question.wording.text)
+    for area_id in survey.setup.area_ids {
+      (id, _) = db.fixes.find(it => it.unfinished, (area_id, key)) else continue
+      by_area
+        .get_or_insert(area_id, Map())
+        .get_or_insert(question.id, FindingFixes {}).unfinished_id = id
+    }
+  }
+
+  SurveyFixes { survey_id, may_raise: access.allows(user.role, :raise_fix), by_area }
 }
 
 fn describe(db: State, members: Members, user: User, now: Moment, id: Str, fix: Fix) -> ListedFix {

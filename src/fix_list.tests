@@ -5,7 +5,7 @@ import ./fixes { Proposal }
 import ./main { play }
 import ./mine { plan_for }
 import ./people
-import ./trial { Trial, air, march, new_trial }
+import ./trial { Trial, air, heat, march, new_trial }
 
 with scenarios
 
@@ -195,5 +195,66 @@ test "an officer ticks done fixes and gets a draft, unless one has changed" with
     expect tab.texts(css("h1")) == ["Did the fixes work?"]
     plan = plan_for(trial.grace, tab.address().cut_last('/').1 else "")
     expect plan.setup.area_ids == [trial.north.area_id, trial.south.area_id]
+  })
+}
+
+fn fixes_beside(reader: TestClient, survey_id: Str, tab_title: Str) -> List<Text> {
+  tab = reader.open_tab("/surveys/{survey_id}")
+  tab.click(tab_title)
+  tab.texts(css(".finding-fix > a, .finding-fix .badge"))
+}
+
+test "an engineer raises a fix on a finding that's no surprise, and is told of a bad target"
+    with test_tabs {
+  play(() => {
+    trial = new_trial()
+    tab = trial.natasha.open_tab("/surveys/{trial.february}")
+    tab.click("By question")
+    expect tab.count(css("button.raise")) == 2
+    tab.click("Raise a fix in South: {air}")
+    expect tab.texts(css("dialog option")) == ["Choose an engineer", "Joseph", "Natasha"]
+    tab.type("What will be done?", "Mend the fan")
+    tab.type(css("dialog select"), "Natasha")
+    tab.type("Due day", "2027-03-05")
+    tab.type("Target, in percent", "100")
+    tab.click("Raise it")
+    expect tab.is_visible("Choose a target below the 100% that the crew reported.")
+    tab.type("Target, in percent", "99")
+    tab.click("Raise it")
+    expect tab.texts(css(".finding-fix > *"))
+      == ["Mend the fan", "Open", "Natasha · target 99% · due Mar 5, 2027"]
+    expect tab.count(css("button.raise")) == 1
+
+    tab.click("Mend the fan")
+    expect tab.texts(css("h1")) == ["Fix in South"]
+  })
+}
+
+test "a finding shows the fixes that were raised on it or that it judged, and no others"
+    with test_tabs {
+  play(() => {
+    trial = new_trial()
+    (id, _, miner) = (trial.raise_duct(), raise_fan(trial), copy trial.north.miners[0])
+    expect fixes_beside(miner, trial.february, "My area") == ["Extend the duct", "Open"]
+    expect miner.open_tab("/surveys/{trial.february}").count(css(".raise")) == 0
+
+    earlier = trial.answered("Earlier", trial.north, 3, 3)
+    trial.close(earlier)
+    expect fixes_beside(trial.grace, earlier, "By question").is_empty()
+    expect trial.grace.open_tab("/surveys/{earlier}").texts(css(".raise"))
+      == ["Has a fix from another survey"]
+
+    trial.mark_done(id)
+    judge = trial.answered("March", trial.north, 3, 10, questions: [heat, air])
+    trial.close(judge)
+    again = Proposal { ..trial.duct(), text: "Add a fan", target: 10 }
+    _ = trial.grace.send(trial.raising(judge, trial.north.area_id, air, again))
+    for tab_title in ["My area", "Places to visit", "By question", "Full ranking"] {
+      expect fixes_beside(miner, judge, tab_title)
+        == ["Extend the duct", "Worked", "Add a fan", "Open"]
+    }
+
+    beside = miner.open_tab("/surveys/{judge}").texts(css(".finding:has(.finding-fix) .what > p"))
+    expect beside == [air]
   })
 }

@@ -76,12 +76,21 @@ pub VisitNoteIndexes is store.Indexes<(Text, Text, Text), VisitNote> {
 }
 
 // `unfinished` is by area and question, so the store refuses a second fix for those.
-pub data FixIndexes { unfinished: store.Index<(Text, Text)> }
+pub data FixIndexes { survey: store.Index<Text>, unfinished: store.Index<(Text, Text)> }
 
 pub FixIndexes is store.Indexes<Text, Fix> {
   fn add_keys(edit self, _id: Text, fix: Fix) {
+    @survey.add(fix.terms.original.survey_id)
     if fix.is_finished() { return }
     @unfinished.add_unique((fix.terms.area_id, unicode.name_key(fix.terms.question)))
+  }
+}
+
+pub data EntryIndexes { judge: store.Index<Text> }
+
+pub EntryIndexes is store.Indexes<(Text, Int), Entry> {
+  fn add_keys(edit self, _key: (Text, Int), entry: Entry) {
+    if entry.event is :judged(reading, _) { @judge.add(reading.survey_id) }
   }
 }
 
@@ -123,7 +132,7 @@ pub type State {
   pub fixes: store.Table<Text, Fix, store.InMemory, FixIndexes> = store.Table(),
 
   // By fix and number, from 1.
-  pub fix_history: store.Table<(Text, Int), Entry> = store.Table(),
+  pub fix_history: store.Table<(Text, Int), Entry, store.InMemory, EntryIndexes> = store.Table(),
 }
 
 pub State is store.Tables

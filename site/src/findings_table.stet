@@ -1,8 +1,10 @@
 // Every question in every area, to sort, search and filter.
 import extra/data_table { DataTable, FilterOption }
 import ../../share/figures { percent }
+import ../../src/fix_list { SurveyFixes }
 import ../../src/ranking { Finding }
 import ../../src/survey { Topic }
+import ./finding_fixes { FindingFixes }
 import ./gap_chart { GapChart, Surprise }
 import ./parts { TopicTag }
 import ./words { topic_title }
@@ -20,7 +22,7 @@ fn columns() -> List<data_table.Column> {
   ]
 }
 
-pub view FindingsTable(findings: List<Finding>) {
+pub view FindingsTable(findings: List<Finding>, fixes: read SurveyFixes?) {
   live table = data_table.table(
     findings,
     it => "{it.area_id} {it.question_id}",
@@ -32,6 +34,9 @@ pub view FindingsTable(findings: List<Finding>) {
     view cell(finding, field) {
       match field {
         "topic" => <TopicTag topic={finding.topic}/>
+        "question" => <div>
+          <div>{finding.question}</div><FindingFixes finding={finding} all_fixes={fixes}/>
+        </div>
         "chart" => <GapChart finding={finding}/>
         "predicted" => "{percent(finding.predicted)}"
         "reported" => "{percent(finding.reported)}"

@@ -1,6 +1,8 @@
 // The drawing that sets a prediction beside the real answer.
 import ../../share/figures { percent, points }
+import ../../src/fix_list { SurveyFixes }
 import ../../src/ranking { Finding }
+import ./finding_fixes { FindingFixes }
 
 // A line from 0 to 100%, with a ring at the engineers' median and a dot at the crew's answer.
 pub view GapChart(finding: Finding) {
@@ -33,9 +35,9 @@ pub view Surprise(finding: Finding) {
 }
 
 // One finding, whose `children` say which it is.
-pub view FindingRow(finding: Finding, children: view()) {
+pub view FindingRow(finding: Finding, fixes: read SurveyFixes?, children: view()) {
   <li class="finding">
-    <div class="what">children()</div>
+    <div class="what">children()<FindingFixes finding={finding} all_fixes={fixes}/></div>
     <div class="figures">
       <GapChart finding={finding}/>
       <small>

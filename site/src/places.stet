@@ -1,4 +1,5 @@
 // The areas where the engineers underestimated trouble, worst first.
+import ../../src/fix_list { SurveyFixes }
 import ../../src/ranking { Finding }
 import ../../src/results { Place, Results }
 import ./gap_chart { FindingRow }
@@ -9,7 +10,7 @@ import ./visit { VisitLog, VisitStatus }
 // underground.
 const always_shown = 3
 
-pub view Places(id: Str, results: Results) {
+pub view Places(id: Str, results: Results, fixes: read SurveyFixes?) {
   if results.places.is_empty() {
     <p class="empty">"No crew reported more trouble than the engineers expected."</p>
   }
@@ -19,12 +20,19 @@ pub view Places(id: Str, results: Results) {
       id={id}
       rank={position + 1}
       place={place}
+      fixes={fixes}
       surprises={results.findings.filter(it => it.area_id == place.area_id and it.surprise > 0)}
     />
   }
 }
 
-view PlaceCard(id: Str, rank: Int, place: Place, surprises: List<Finding>) {
+view PlaceCard(
+  id: Str,
+  rank: Int,
+  place: Place,
+  surprises: List<Finding>,
+  fixes: read SurveyFixes?,
+) {
   live cut = min(always_shown, surprises.size)
 
   <article class="card place" aria-label={place.area}>
@@ -40,23 +48,23 @@ view PlaceCard(id: Str, rank: Int, place: Place, surprises: List<Finding>) {
       </div>
       <VisitStatus visit={place.visit}/>
     </header>
-    <Surprises findings={surprises[..@cut]}/>
+    <Surprises findings={surprises[..@cut]} fixes={fixes}/>
     if surprises.size > @cut {
       <details>
         <summary>
           {(surprises.size - @cut).with_noun("smaller surprise", "smaller surprises")}
         </summary>
-        <Surprises findings={surprises[@cut..]}/>
+        <Surprises findings={surprises[@cut..]} fixes={fixes}/>
       </details>
     }
     <VisitLog id={id} place={place}/>
   </article>
 }
 
-view Surprises(findings: [Finding]) {
+view Surprises(findings: [Finding], fixes: read SurveyFixes?) {
   <ol class="findings">
     for finding in findings key finding.question_id {
-      <FindingRow finding={finding}>
+      <FindingRow finding={finding} fixes={fixes}>
         <QuestionText topic={finding.topic} text={finding.question}/>
       </FindingRow>
     }

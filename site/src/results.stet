@@ -1,6 +1,7 @@
 // A closed survey's results, which everyone sees.
 import widgets/tabs
 import ../../share/figures { points }
+import ../../src/fix_list { SurveyFixes }
 import ../../src/ranking { Finding }
 import ../../src/results { Place, Results }
 import ./findings_table { FindingsTable }
@@ -18,6 +19,7 @@ table Tab   | title: Str {
 
 // `own_area` is where the viewer works, if they're a miner.
 pub view SurveyResults(id: Str, results: Results, surveyed_areas: Int, own_area: Text?) {
+  live fixes = Server.fix_list.in_results(id)
   live own_findings = results.findings.filter(finding => finding.area == own_area)
   live offered = Tab.all.filter(tab => tab is not :own_area or not @own_findings.is_empty())
   var chosen: Tab? = none
@@ -50,11 +52,12 @@ pub view SurveyResults(id: Str, results: Results, surveyed_areas: Int, own_area:
           id={id}
           area={own_area else ""}
           findings={@own_findings}
+          fixes={@fixes}
           place={results.places.first_where(it => it.area == own_area)}
         />
-        :places => <Places id={id} results={results}/>
-        :questions => <ByQuestion results={results}/>
-        :ranking => <FindingsTable findings={results.findings}/>
+        :places => <Places id={id} results={results} fixes={@fixes}/>
+        :questions => <ByQuestion results={results} fixes={@fixes}/>
+        :ranking => <FindingsTable findings={results.findings} fixes={@fixes}/>
       }
     </tabs.Panel>
   }
@@ -84,7 +87,13 @@ view Headlines(results: Results, surveyed_areas: Int) {
 }
 
 // `place` is none unless the area is on the list to visit.
-view OwnArea(id: Str, area: Str, findings: List<Finding>, place: read Place?) {
+view OwnArea(
+  id: Str,
+  area: Str,
+  findings: List<Finding>,
+  fixes: read SurveyFixes?,
+  place: read Place?,
+) {
   <article class="card">
     <div class="row">
       <h2>{area}</h2>
@@ -93,7 +102,7 @@ view OwnArea(id: Str, area: Str, findings: List<Finding>, place: read Place?) {
     if place is some(listed) { <VisitLog id={id} place={listed}/> }
     <ol class="findings">
       for finding in findings key finding.question_id {
-        <FindingRow finding={finding}>
+        <FindingRow finding={finding} fixes={fixes}>
           <QuestionText topic={finding.topic} text={finding.question}/>
         </FindingRow>
       }
@@ -101,7 +110,7 @@ view OwnArea(id: Str, area: Str, findings: List<Finding>, place: read Place?) {
   </article>
 }
 
-view ByQuestion(results: Results) {
+view ByQuestion(results: Results, fixes: read SurveyFixes?) {
   for question_id in results.question_ids {
     findings = results.findings.filter(finding => finding.question_id == question_id)
     worst = findings.first() else continue
@@ -110,7 +119,7 @@ view ByQuestion(results: Results) {
       <h2>{worst.question}</h2>
       <ol class="findings">
         for finding in findings key finding.area_id {
-          <FindingRow finding={finding}><p>{finding.area}</p></FindingRow>
+          <FindingRow finding={finding} fixes={fixes}><p>{finding.area}</p></FindingRow>
         }
       </ol>
     </article>
