@@ -177,6 +177,16 @@ export query in_results(user: User, now: Now, survey_id: Text) -> SurveyFixes {
   SurveyFixes { survey_id, may_raise: access.allows(user.role, :raise_fix), by_area }
 }
 
+// `overdue` counts some of those that are `open`.
+pub data Workload { owner_id: Text, open: Int, overdue: Int }
+
+// Only an engineer has one.
+export query workload(user: User, db: State, now: Now) -> Workload? {
+  if not access.allows(user.role, :own_fix) { return none }
+  open = db.fixes.all_with_key(it => it.open_for, user.id).values()
+  Workload { owner_id: user.id, open: open.size, overdue: open.count(fix => is_overdue(fix, now)) }
+}
+
 fn describe(db: State, members: Members, user: User, now: Moment, id: Str, fix: Fix) -> ListedFix {
   ListedFix {
     version: Version { id, revision: fix.revision },

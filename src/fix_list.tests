@@ -258,3 +258,20 @@ test "a finding shows the fixes that were raised on it or that it judged, and no
     expect beside == [air]
   })
 }
+
+test "an engineer's home screen counts their open and overdue fixes" with test_tabs {
+  play(() => {
+    trial = new_trial()
+    (duct, _) = (trial.raise_duct(), raise_fan(trial))
+    move_clock(7 * 24h)
+    (josephs, natashas) = (trial.joseph.open_tab("/"), trial.natasha.open_tab("/"))
+    expect josephs.texts(css(".own-fixes")) == ["You have 1 open fix, of which 0 are overdue."]
+    natashas.click("You have 1 open fix, of which 1 is overdue.")
+    expect titles(natashas) == ["Mend the fan"]
+    expect trial.grace.open_tab("/").count(css(".own-fixes")) == 0
+
+    trial.mark_done(duct)
+    josephs.reload()
+    expect josephs.texts(css(".own-fixes")) == ["You have no open fixes."]
+  })
+}

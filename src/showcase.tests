@@ -5,7 +5,9 @@ import server/scenarios { TestClient, anonymous }
 import ./account { signed_in }
 import ./areas
 import ./drafts
-import ./mine { friday, plan_for, predict, sheet_for }
+import ./fix_list
+import ./fixes { Proposal }
+import ./mine { friday, plan_for, predict, results_for, sheet_for }
 import ./people { Details }
 import ./replies
 import ./stages
@@ -82,7 +84,28 @@ pub fn showcase() -> List<Text> {
   }
 
   officer.send(Server.stages.close(Seen.of(officer.send(Server.surveys.one(ids[0])).summary)))
+  raise_fixes(officer, ids[0])
   ids
+}
+
+const remedies: List<Text> = [
+  "Extend the ventilation duct to within 10 m of the face",
+  "Fit water sprays at the tip, and wet the muck pile before each shift",
+  "Move the auxiliary fan to its own circuit",
+  "Repair the spot cooler",
+]
+
+// Joseph has one that's open and one that's done, Natasha has one that's open, and one is dropped.
+fn raise_fixes(officer: TestClient, id: Str) {
+  (findings, owners) = (results_for(officer, id).findings, officer.send(Server.fixes.owners()))
+  versions = List.filled_by(remedies.size, i => {
+    proposal = Proposal { text: remedies[i], owner_id: owners[i % 2].id, due: friday, target: 30 }
+    raising = Server.fixes.raise(id, findings[i].area_id, findings[i].question_id, proposal)
+    officer.send(Server.fix_list.one(officer.send(raising))).version
+  })
+
+  signed_in("joseph").send(Server.fixes.mark_done(Seen.of(versions[2]), "It's on breaker 14 now."))
+  officer.send(Server.fixes.drop(Seen.of(versions[3]), "The stope is being sealed."))
 }
 
 fn hire(username: Str, details: Details) -> TestClient {

@@ -76,11 +76,16 @@ pub VisitNoteIndexes is store.Indexes<(Text, Text, Text), VisitNote> {
 }
 
 // `unfinished` is by area and question, so the store refuses a second fix for those.
-pub data FixIndexes { survey: store.Index<Text>, unfinished: store.Index<(Text, Text)> }
+pub data FixIndexes {
+  survey: store.Index<Text>,
+  open_for: store.Index<Text>,
+  unfinished: store.Index<(Text, Text)>,
+}
 
 pub FixIndexes is store.Indexes<Text, Fix> {
   fn add_keys(edit self, _id: Text, fix: Fix) {
     @survey.add(fix.terms.original.survey_id)
+    if fix.status is :open(_) { @open_for.add(fix.assignment.owner_id) }
     if fix.is_finished() { return }
     @unfinished.add_unique((fix.terms.area_id, unicode.name_key(fix.terms.question)))
   }

@@ -31,12 +31,7 @@ pub view FixCard(fix: ListedFix, children: view()) {
 }
 
 pub view FixBadges(outline: Outline) {
-  <span
-    class="badge"
-    class.primary={outline.state is :open}
-    class.hue-1={outline.state is :done}
-    class.success={outline.state is :worked}
-  >
+  <span class="badge" class.hue-1={outline.state is :done} class.success={outline.state is :worked}>
     {fix_state_title(outline.state)}
   </span>
   if outline.has_failed { <span class="badge danger">"Didn't work"</span> }

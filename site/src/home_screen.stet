@@ -1,6 +1,7 @@
 // The list of surveys.
 import icons { Icon }
 import ../../src/account { Me }
+import ../../src/fix_list { Workload }
 import ../../src/surveys { Prompt, Summary }
 import ./layout { Shell }
 import ./parts { StageTrack }
@@ -9,6 +10,7 @@ import ./words { describe_survey, role_title }
 view HomeScreen() at "/" in Shell {
   live me = await Server.account.me()
   live listed = await Server.surveys.list()
+  live workload = await Server.fix_list.workload()
 
   <title>"Surveys"</title>
   <header>
@@ -23,12 +25,25 @@ view HomeScreen() at "/" in Shell {
       <a class="button primary" href="/new-survey"><Icon name={icons.plus}/>"New survey"</a>
     }
   </header>
+  if @workload is some(own) { <OwnFixes workload={own}/> }
   if @listed.is_empty() { <NoSurveys me={@me}/> }
   <ul class="surveys">
     for entry in @listed key entry.summary.id {
       <SurveyCard summary={entry.summary} prompt={entry.prompt}/>
     }
   </ul>
+}
+
+view OwnFixes(workload: Workload) {
+  <p class="alert own-fixes" class.warning={workload.overdue > 0}>
+    if workload.open == 0 {
+      "You have no open fixes."
+    } else {
+      <a href="/fixes?filter=owner:{workload.owner_id},state:open">
+        "You have {workload.open.with_noun("open fix", "open fixes")}, of which {workload.overdue.with_noun("is", "are")} overdue."
+      </a>
+    }
+  </p>
 }
 
 view NoSurveys(me: Me) {

@@ -14,8 +14,9 @@ pub view Places(id: Str, results: Results, fixes: read SurveyFixes?) {
   if results.places.is_empty() {
     <p class="empty">"No crew reported more trouble than the engineers expected."</p>
   }
+
+  // allow(old-index): The position is only shown, and the buttons go by the area's id.
   for position, place in results.places {
-    // allow(old-index): The position is only shown, and the buttons go by the area's id.
     <PlaceCard
       id={id}
       rank={position + 1}
