@@ -1,5 +1,6 @@
 import calls { Seen }
 import server/scenarios { becomes_true, kill, move_clock, start, wait }
+import ./fix_list { FixState }
 import ./fixes { Proposal, refusal }
 import ./main { play }
 import ./mine { body_for }
@@ -205,4 +206,88 @@ test "the verdict goes by the percentage that's shown, and not by the exact one"
   var db = state.with_second_survey(yeses, replies, target: 30)
   judge_fixes(edit db, Moment.epoch(), ["april"])
   expect (db.fixes.get("fix")?.status == some(:worked)) == has_worked
+}
+
+// ## A plain model
+
+type Yeses = Int where 0 <= it <= 3
+type Few = Int where 0 <= it <= 2
+
+// A survey that `is_short` has too few replies. `close` picks among those that are open.
+type Move =
+  | mark_done
+  | ask(yeses: Yeses, days: Few, is_short: Bool)
+  | close(Few)
+  | next_day
+  | restart
+
+data Asked { id: Text, title: Text, step: Int, yeses: Int, last_day: Int, is_short: Bool }
+
+// One fix with a target of 40%. `open` has the surveys in the order that they asked, and days are
+// those of March.
+data Model {
+  today: Int = 1,
+  open: List<Asked> = [],
+  state: FixState = :open,
+  done_at_step: Int = 0,
+  due: Int = 10,
+  judges: List<Text> = [],
+}
+
+fn Model.close(edit self, survey: Asked) {
+  @open.retain(it => it.id != survey.id)
+  if @state is not :done or survey.step < @done_at_step or survey.is_short { return }
+  @judges.push(survey.title)
+  if survey.yeses <= 1 { @state = :worked } else { (@state, @due) = (:open, @today + 14) }
+}
+
+test "whatever the order of work, surveys and midnights, a fix goes as a plain model says" (
+  moves: [Move; 12],
+) {
+  set_time_limit(2m)
+  play(() => {
+    trial = new_trial()
+    proposal = Proposal { ..trial.duct(), target: 40 }
+    id = trial.grace.send(trial.raising(trial.february, trial.north.area_id, air, proposal))
+    var model = Model {}
+    for step, move in [Move.mark_done] + moves[..] + List.filled(3, Move.next_day) {
+      match move {
+        :mark_done => {
+          marking = trial.joseph.post_call(Server.fixes.mark_done(trial.seen(id), "Done"))
+          expect (marking.status() == 200) == (model.state is :open)
+          if model.state is :open { (model.state, model.done_at_step) = (:done, step) }
+        }
+        :ask(yeses, days, is_short) => {
+          (title, last_day, count) =
+            ("Step {step}", model.today + days, if is_short { 2 } else { 3 })
+          survey_id = trial.answered(title, trial.north, yeses, count, last_day: march(last_day))
+          model.open.push(Asked { id: survey_id, title, step, yeses, last_day, is_short })
+        }
+        :close(pick) => if not model.open.is_empty() {
+          survey = copy model.open[pick % model.open.size]
+          trial.close(survey.id)
+          model.close(survey)
+        }
+        :next_day => {
+          move_clock(24h)
+          for survey in model.open.filter(it => it.last_day == model.today) {
+            wait_until_closed(trial, survey.id)
+            model.close(survey)
+          }
+
+          model.today += 1
+        }
+        :restart => {
+          kill()
+          start([])
+        }
+      }
+
+      shown = trial.fix(id)
+      expect (shown.outline.state, shown.outline.due) == (model.state, march(model.due))
+      expect model.judges == shown.history.filter_map(line => {
+        if line.step is :judged(said, _) { some(copy said.survey) } else { none }
+      })
+    }
+  })
 }
