@@ -5,10 +5,13 @@ import server/scenarios { Reply, TestClient, anonymous }
 import server/two_worlds
 import ./account { signed_in }
 import ./main { play }
-import ./mine { Mine, friday, new_mine, predict, prediction }
+import ./mine { Mine, friday, new_mine, predict, prediction, results_for, sheet_for }
 import ./people { added, id_of }
 import ./survey { Percent, Setup, Wording }
 import ./drafts
+import ./fix_list
+import ./fixes { Proposal }
+import ./follow_ups
 import ./surveys
 import ./stages
 import ./replies
@@ -199,6 +202,73 @@ test "a waiting miner's account can't tell whether that miner has replied" {
     try_edits(outsiders, scene.mine, scene.id)
     expect each_tries(outsiders, :delete, scene.mine, scene.id) == 0
   })
+}
+
+// What differs between the worlds, in a survey that would judge a fix if it could.
+type Unsaid = answers_before_close | answers_of_too_few | count_of_too_few
+
+test "no fix tells of an open survey's replies, or of a left-out area's, or of how many" {
+  set_time_limit(10m)
+  unsaid = Unsaid.all[each(0..3)]
+  two_worlds.run(
+    play,
+    worlds => {
+      var scene = new_scene()
+      (mine, eve) = (copy scene.mine, signed_in("eve"))
+      mine.crew_answers(scene.id, mine.south, ["yy", "yy", "yy"])
+      mine.close(scene.id)
+      owner_id = id_of(mine.olive, "eve")
+      proposal = Proposal { text: "Cool it", owner_id, due: friday, target: 10 }
+      [done_id, open_id] = results_for(eve, scene.id).question_ids.map(question_id => {
+        eve.send(Server.fixes.raise(scene.id, mine.south, question_id, proposal))
+      }) else never
+
+      version = eve.send(Server.fix_list.one(done_id)).version
+      eve.send(Server.fixes.mark_done(Seen.of(version), "Done"))
+
+      scene.id = mine.predicting()
+      predict(eve, scene.id, mine.north, [10, 10, 10])
+      predict(eve, scene.id, mine.south, [10, 10])
+      questions = sheet_for(eve, scene.id, mine.south).questions
+      mine.olive.send(Server.stages.ask_crews(scene.id, friday))
+      scene.answer(scene.max, false)
+      if unsaid is :answers_before_close {
+        scene.answer(added("meg", area_id: mine.south).0, false)
+      }
+
+      outsiders = [copy scene.max, copy eve, signed_in("admin")]
+      _ = worlds.secretly_either(
+        owner: scene.witness,
+        outsiders: outsiders,
+        () => {
+          scene.answer(scene.mo, true)
+          scene.mark(1)
+        },
+        () => {
+          if unsaid is not :count_of_too_few { scene.answer(scene.mo, false) }
+          scene.mark(2)
+        },
+      )
+
+      try_edits(outsiders, mine, scene.id)
+      expect each_tries(outsiders, :delete, mine, scene.id) == 0
+      if unsaid is not :answers_before_close {
+        expect each_tries(outsiders, :close, mine, scene.id) == 1
+      }
+
+      for outsider in outsiders {
+        for question in questions {
+          _ = outsider.post_call(Server.fixes.raise(scene.id, mine.south, question.id, proposal))
+        }
+
+        seen = Seen.of(outsider.send(Server.fix_list.one(open_id)).version)
+        _ = outsider.post_call(Server.fixes.reassign(seen, owner_id, friday))
+      }
+
+      expect eve.send(Server.fix_list.one(done_id)).history.size == 2
+    },
+    except: ["POST /_calls/stages/close"],
+  )
 }
 
 // Mo and Max work in the south, and are being asked the survey `id`.
