@@ -1,7 +1,8 @@
 #!/usr/bin/env python3
 """Runs a large mine's survey through the built server, which is killed before the results are read.
 
-The ranking is compared with one that's worked out here, in exact fractions.
+The ranking is compared with one that's worked out here, in exact fractions. Every finding then gets
+a fix, which a second survey judges.
 """
 import json
 import os
@@ -90,14 +91,14 @@ def predict(engineer, survey, area, questions):
     return percents
 
 
-def reply(miner, survey, area):
-    answers = [rng.random() < 0.4 for _ in range(QUESTIONS)]
+def reply(miner, survey, area, question_count=QUESTIONS):
+    answers = [rng.random() < 0.4 for _ in range(question_count)]
     miner.call("replies/send", id=survey, area_id=area, answers=answers)
     return answers
 
 
 def run_survey(admin):
-    """Returns the survey's id, and each surprise that it should show, in tenths of a point."""
+    """Returns the survey's id, each surprise that it should show in tenths, and each area's crew."""
     survey, areas, questions = write_survey(admin)
     engineers = [hire(admin, f"engineer-{n}", role="engineer") for n in range(ENGINEERS)]
     predictions = {
@@ -128,7 +129,7 @@ def run_survey(admin):
             surprises[area, question] = floor(10 * (reported - predicted) + Fraction(1, 2))
 
     admin.call("stages/close", seen=admin.call("surveys/one", id=survey)["summary"])
-    return survey, surprises
+    return survey, surprises, dict(zip(areas, crews))
 
 
 def check_results(admin, survey, surprises):
@@ -146,13 +147,79 @@ def check_results(admin, survey, surprises):
     assert [worst[place["area_id"]] for place in results["places"]] == expected
 
 
-server = start_server()
-try:
-    survey, surprises = run_survey(signed_in("admin"))
+def timed(label, call):
+    started = time.monotonic()
+    result = call()
+    print(f"{label} in {time.monotonic() - started:.2f} s")
+    return result
+
+
+def follow_fixes(admin, survey, crews):
+    """Returns the second survey's id, and the state that each fix should be left in."""
+    engineer = signed_in("engineer-0")
+    owner = engineer.call("fix_list/workload")["owner_id"]
+    day = str(date.today() + timedelta(days=3))
+    fixes = {}
+    for finding in admin.call("surveys/one", id=survey)["body"]["results"]["findings"]:
+        if finding["yes_count"] == 0:
+            continue
+        area, target = finding["area_id"], (finding["reported"] - 1) // 10
+        proposal = {"text": "x" * 500, "owner_id": owner, "due": day, "target": target}
+        where = {"survey_id": survey, "area_id": area, "question_id": finding["question_id"]}
+        fix = engineer.call("fixes/raise", **where, proposal=proposal)
+        engineer.call("fixes/mark_done", seen={"id": fix, "revision": 1}, note="Done")
+        fixes[area, finding["question"]] = fix, target
+
+    ticked = [{"id": fix, "revision": 2} for fix, _ in fixes.values()]
+    again = timed("asked again", lambda: admin.call("follow_ups/ask_again", seen=ticked))
+    plan = admin.call("surveys/one", id=again)["body"]["editor"]["plan"]
+    admin.call("stages/ask_engineers", id=again, seen=plan)
+    asked = {
+        area: [it for it in plan["questions"] if area in it["wording"]["only_in"]]
+        for area in plan["setup"]["area_ids"]
+    }
+    for area, questions in asked.items():
+        predict(engineer, again, area, [it["id"] for it in questions])
+    admin.call("stages/ask_crews", id=again, last_day=day)
+
+    states = {}
+    for area, questions in asked.items():
+        replies = [reply(miner, again, area, len(questions)) for miner in crews[area]]
+        for i, question in enumerate(questions):
+            fix, target = fixes[area, question["wording"]["text"]]
+            reported = Fraction(1000 * sum(answers[i] for answers in replies), len(replies))
+            states[fix] = "worked" if floor(reported + Fraction(1, 2)) <= 10 * target else "open"
+
+    assert len(states) == len(fixes)
+    summary = admin.call("surveys/one", id=again)["summary"]
+    timed(f"{len(fixes)} fixes judged", lambda: admin.call("stages/close", seen=summary))
+    return again, states
+
+
+def check_fixes(admin, survey, states):
+    beside = timed("fixes read", lambda: admin.call("fix_list/in_results", survey_id=survey))
+    findings = [finding for area in beside["by_area"].values() for finding in area.values()]
+    assert {it["id"]: it["state"] for finding in findings for it in finding["fixes"]} == states
+
+    page = timed("listed", lambda: admin.call("fix_list/list", filter=None, page=1, page_size=25))
+    assert page["total"] == len(states) and [len(it["history"]) for it in page["rows"]] == [3] * 25
+    assert signed_in("engineer-0").call("fix_list/workload")["open"] == [*states.values()].count("open")
+
+
+def restart(server):
     server.kill()
     server.wait()
-    server = start_server()
+    return start_server()
+
+
+server = start_server()
+try:
+    survey, surprises, crews = run_survey(signed_in("admin"))
+    server = restart(server)
     check_results(signed_in("admin"), survey, surprises)
+    again, states = follow_fixes(signed_in("admin"), survey, crews)
+    server = restart(server)
+    check_fixes(signed_in("admin"), again, states)
 finally:
     server.kill()
     server.wait()
