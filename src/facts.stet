@@ -1,7 +1,9 @@
 // What the saved rows say, in the words that the claims use. None of this is built into the server,
 // so it can look inside private rows. Never have the code share a function with it, unless that
 // function has a claim of its own, or one slip would change both.
+import unicode
 import server/private_rows
+import ./fix { Fix, Reading }
 import ./ranking { Finding }
 import ./state { State }
 import ./survey { Percent, Prediction }
@@ -91,6 +93,61 @@ pub spec fn has_figures(db: State, id: Str, finding: Finding, position: Int) -> 
     and finding.reported == ranking.percentage_of(finding.yes_count, finding.replies)
     and ranking.median_of(percents(db, id, finding.area_id, position)) == finding.predicted
     and finding.engineer_count == db.predictions.count_in(:under((id, finding.area_id)))
+}
+
+// ## Fixes
+
+// The survey has this area in its results, and asked it this question or a repeat of it.
+pub spec fn has_finding(db: State, id: Str, area_id: Str, question: Str) -> Bool {
+  is_published(db, id, area_id)
+    and db.surveys.row(id) is some(survey)
+    and any asked in survey.questions_in(area_id) {
+      unicode.name_key(asked.wording.text) == unicode.name_key(question)
+    }
+}
+
+// The reading has that finding's own figures.
+pub spec fn is_reading(db: State, area_id: Str, question: Str, reading: Reading) -> Bool {
+  is_published(db, reading.survey_id, area_id)
+    and db.surveys.row(reading.survey_id) is some(survey)
+    and reading.replies == replies(db, reading.survey_id, area_id)
+    and reading.reported == ranking.percentage_of(reading.yes_count, reading.replies)
+    and any position, asked in survey.questions_in(area_id) {
+      asked.id == reading.question_id
+        and unicode.name_key(asked.wording.text) == unicode.name_key(question)
+        and reading.yes_count == yeses(db, reading.survey_id, area_id, position)
+    }
+}
+
+// The fix is done, and the survey asked its crews after it last was.
+pub spec fn is_asked_since_done(db: State, id: Str, fix: Fix) -> Bool {
+  fix.status is :done(askings_before)
+    and db.askings.row(id) is some(asking)
+    and asking > askings_before
+}
+
+pub spec fn can_judge(db: State, id: Str, fix: Fix) -> Bool {
+  is_asked_since_done(db, id, fix) and has_finding(db, id, fix.terms.area_id, fix.terms.question)
+}
+
+// The first survey closed on an earlier day, or on the same day and asked its crews no later.
+pub spec fn judges_first(db: State, id: Str, other_id: Str) -> Bool {
+  db.surveys.row(id)?.stage is some(:closed(day))
+    and db.surveys.row(other_id)?.stage is some(:closed(other_day))
+    and db.askings.row(id) is some(asking)
+    and db.askings.row(other_id) is some(other_asking)
+    and (day < other_day or (day == other_day and asking <= other_asking))
+}
+
+// If the survey can judge the fix as it was, then its next entry is the verdict of that survey or
+// of one that judges first.
+pub spec fn keeps_verdict(before: State, after: State, fix_id: Str, id: Str) -> Bool {
+  if before.fixes.row(fix_id) is some(was) and can_judge(after, id, was) {
+    after.fixes.row(fix_id) is some(now)
+      and now.revision == was.revision + 1
+      and after.fix_history.row((fix_id, now.revision))?.event is some(:judged(reading, _))
+      and judges_first(after, reading.survey_id, id)
+  }
 }
 
 // ## What the results rely on

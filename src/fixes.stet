@@ -7,6 +7,7 @@ import server/backend { Tx, User }
 import ../share/figures { percent }
 import ./access
 import ./account
+import ./facts
 import ./fix { Assignment, DoneNote, Entry, Fix, FixText, Reason, Terms }
 import ./readings
 import ./stages
@@ -43,6 +44,21 @@ export mutation raise(
   question_id: Text,
   proposal: Proposal,
 ) -> Text {
+  // What's saved is what was sent, on the finding that it was sent for, and no other fix changes.
+  claim if succeeds {
+    db.fixes.differs_only_at(old db.fixes, result)
+      and db.fixes.row(result) is some(saved)
+      and saved.terms.area_id == area_id
+      and saved.terms.original.survey_id == survey_id
+      and (any asked in (old db).surveys.row(survey_id)?.questions else [] {
+        asked.id == question_id and asked.wording.text == saved.terms.question
+      })
+      and saved.terms.text == proposal.text
+      and saved.terms.target == proposal.target
+      and saved.assignment.owner_id == proposal.owner_id
+      and saved.assignment.due == proposal.due
+  }
+
   survey = access.survey_to(db, user, survey_id, :raise_fix)
 
   // This doesn't say why, or it would tell an area that was left out from one that wasn't asked.
@@ -68,6 +84,7 @@ export mutation raise(
   }
 
   id = tx.new_id()
+  if db.fixes.has(id) { panic("a new id is never in use") }
   terms = Terms { area_id, question: wording.text, topic: wording.topic, original, text, target }
   assignment = Assignment { owner_id, owner_name: account.name_of(db, owner_id), due }
   fix = Fix { terms, assignment, status: :open(false), revision: 0, changed_at: tx.now }
@@ -82,6 +99,8 @@ export mutation mark_done(
   seen: Seen<Version>,
   note: DoneNote,
 ) {
+  claim if succeeds { is_current(old db, seen.value) }
+
   access.permit(user.role, :own_fix)
   var fix = as_seen(db, seen)
   access.permit_owner(user, fix)
@@ -99,6 +118,8 @@ export mutation reassign(
   owner_id: Text,
   due: time.Date,
 ) {
+  claim if succeeds { is_current(old db, seen.value) }
+
   access.permit(user.role, :manage_fixes)
   var fix = as_seen(db, seen)
   check_open(fix)
@@ -120,13 +141,24 @@ export mutation reassign(
 }
 
 export mutation drop(user: User, edit db: State, edit tx: Tx, seen: Seen<Version>, reason: Reason) {
+  claim if succeeds { is_current(old db, seen.value) }
+
+  // Nobody gets in ahead of a verdict, though the job that closes its survey may be late.
+  claim if succeeds and (old db).fixes.row(seen.value.id) is some(was) {
+    every id: Text {
+      not (stages.has_ended(old db, old tx.now, id)
+        and facts.is_asked_since_done(old db, id, was)
+        and (old db).surveys.row(id) is some(ended)
+        and ended.setup.area_ids.has(was.terms.area_id))
+    }
+  }
+
   access.permit(user.role, :manage_fixes)
   var fix = as_seen(db, seen)
   if fix.is_finished() {
     fail calls.invalid("That fix is finished, so it can't be dropped.")
   }
 
-  // The job that closes a survey may be late, and nobody gets in ahead of its verdict.
   if verdicts.may_be_owed(db, tx.now, fix) {
     fail calls.invalid("A survey that may judge that fix has just ended. Look again in a moment.")
   }
@@ -144,6 +176,10 @@ pub fn record(edit db: State, id: Str, changed: Fix, entry: Entry) {
 
 pub fn find(db: State, id: Str) -> Fix {
   db.fixes.get(id) else fail calls.not_found("There's no such fix.")
+}
+
+spec fn is_current(db: State, version: Version) -> Bool {
+  db.fixes.row(version.id)?.revision == version.revision
 }
 
 fn as_seen(db: State, seen: Seen<Version>) -> Fix {

@@ -333,6 +333,8 @@ pub fn verdicts_are_the_crews(before: State, after: State) -> Bool {
 
 // Whether the reading is in a closed survey's results, for this fix's area and question.
 fn is_crews_word(db: State, terms: Terms, reading: Reading) -> Bool {
+  claim result == facts.is_reading(db, terms.area_id, terms.question, reading)
+
   survey = db.surveys.get(reading.survey_id) else return false
   tally = tally_in(db, reading.survey_id, terms.area_id) else return false
   if survey.stage is not :closed(_) or tally.replies < survey.setup.min_replies { return false }

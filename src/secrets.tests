@@ -11,7 +11,6 @@ import ./survey { Percent, Setup, Wording }
 import ./drafts
 import ./fix_list
 import ./fixes { Proposal }
-import ./follow_ups
 import ./surveys
 import ./stages
 import ./replies

@@ -7,6 +7,7 @@ import ./access
 import ./account
 import ./areas
 import ./drafts { Plan }
+import ./facts
 import ./replies
 import ./state { State }
 import ./survey { Stage, Survey }
@@ -92,6 +93,8 @@ export mutation set_last_day(
 
 // `seen` has the last day, so this can't undo another officer's extension unread.
 export mutation close(user: User, edit db: State, edit tx: Tx, seen: Seen<Summary>) {
+  claim if succeeds and facts.is_valid(old db) { gives_verdicts(old db, db, old tx.now) }
+
   id = seen.value.id
   survey = access.survey_to(db, user, id, :run_surveys)
   if survey.stage is :closed(_) { return }
@@ -103,6 +106,7 @@ export mutation close(user: User, edit db: State, edit tx: Tx, seen: Seen<Summar
     closed_ids.push(id)
   }
 
+  prove if facts.is_valid(old db) { facts.is_valid(db) }
   verdicts.judge_fixes(edit db, tx.now, closed_ids)
 }
 
@@ -112,6 +116,8 @@ pub fn close_when_due(edit db: State, edit tx: Tx, id: Str) {
     (db.surveys.row(id)?.stage == Stage.closed(last_day)) == (tx.now >= mine_time.end_of(last_day))
   }
 
+  claim if facts.is_valid(old db) { gives_verdicts(old db, db, old tx.now) }
+
   closed_ids = close_ended(edit db, tx.now)
   verdicts.judge_fixes(edit db, tx.now, closed_ids)
 }
@@ -119,8 +125,15 @@ pub fn close_when_due(edit db: State, edit tx: Tx, id: Str) {
 // Closes every survey whose last day has ended, and returns their ids. The job can run late or out
 // of order, so if each closed alone, a later one might judge a fix first.
 fn close_ended(edit db: State, now: Moment) -> List<Text> {
+  claim identical(db, State { ..old db, surveys: db.surveys })
+  claim every id: Text { result.has(id) == has_ended(old db, now, id) }
+  claim closes_just(old db, db, result)
+  claim if facts.is_valid(old db) { facts.is_valid(db) }
+
   ids = ended_ids(db, now)
-  for id in ids {
+  for done, id in ids {
+    invariant closes_just(old db, db, ids[..done])
+
     survey = db.surveys.get(id) else never
     db.surveys.put(id, Survey { ..survey, stage: stage_at(survey, now) })
   }
@@ -130,8 +143,40 @@ fn close_ended(edit db: State, now: Moment) -> List<Text> {
 
 // Returns the surveys whose last day has ended, and which haven't been closed yet.
 pub fn ended_ids(db: State, now: Moment) -> List<Text> {
+  claim result.all_distinct(id => id)
+  claim every id: Text { result.has(id) == has_ended(db, now, id) }
+
   db.surveys.keys_in(:all)
     .filter(id => db.surveys.get(id) is some(survey) and stage_at(survey, now) != survey.stage)
+}
+
+pub spec fn has_ended(db: State, now: Moment, id: Str) -> Bool {
+  db.surveys.row(id)?.stage is some(:answering(last_day)) and now >= mine_time.end_of(last_day)
+}
+
+// If a survey has just closed, so has any that had ended, and each fix that it can judge has its
+// verdict or an earlier one.
+spec fn gives_verdicts(before: State, after: State, now: Moment) -> Bool {
+  every id: Text {
+    if before.surveys.row(id)?.stage is some(:answering(_))
+        and after.surveys.row(id)?.stage is some(:closed(_)) {
+      (every other_id: Text { not has_ended(after, now, other_id) })
+        and every fix_id: Text { facts.keeps_verdict(before, after, fix_id, id) }
+    }
+  }
+}
+
+// These surveys have closed as of their last days, and the rest are as they were.
+spec fn closes_just(before: State, after: State, ids: [Text]) -> Bool {
+  every id: Text {
+    if ids.has(id) {
+      before.surveys.row(id) is some(was)
+        and was.stage is :answering(last_day)
+        and identical(after.surveys.row(id), some(Survey { ..was, stage: :closed(last_day) }))
+    } else {
+      identical(after.surveys.row(id), before.surveys.row(id))
+    }
+  }
 }
 
 // A survey is closed once its last day has ended, even if `close_when_due` hasn't run yet.
