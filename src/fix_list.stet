@@ -2,7 +2,6 @@
 import fields
 import time
 import unicode
-import extra/data_table { Query }
 import extra/text_order
 import server/backend { Now, User }
 import server/members { Members }
@@ -66,48 +65,65 @@ pub ListedFix is fields.Fields
 
 pub data Choice { key id: Text, name: Text }
 
-// `total` counts every page of those that `filter` lets through. `areas` and `owners` are what
-// there is to filter by.
+// An empty list lets everything through.
+pub data Filter {
+  area_ids: List<Text> = [],
+  owner_ids: List<Text> = [],
+  states: List<FixState> = [],
+}
+
+pub type PageSize = Int where it >= 1
+
+// `total` counts every page of those that the filter lets through. `areas` and `owners` are what
+// there is to filter by, and `own_area_id` is where the reader works, if they're a miner.
 pub data FixesPage {
   rows: List<ListedFix>,
   total: Int,
-  filter: Text,
   areas: List<Choice>,
   owners: List<Choice>,
+  own_area_id: Text?,
 }
 
-// Fixes are never removed, so they're sent a page at a time. `filter` is as a data table writes it.
-// Without one, a miner gets their own area.
-export query list(user: User, now: Now, filter: Text?, page: Int, page_size: Int) -> FixesPage {
+// Fixes are never removed, so they're sent a page at a time. A page past the end gives the last.
+// With no filter, a miner gets their own area.
+export query list(
+  user: User,
+  now: Now,
+  filter: Filter?,
+  page: Int,
+  page_size: PageSize,
+) -> FixesPage {
   (db, members) = (database.state(), database.members())
-  own_area = db.postings.get(user.id)?.area_id
-  var query = Query { filter: filter else "", page, page_size }
-  if filter is none and own_area is some(id) { query = query.with_filter("area", id, true) }
+  own_area_id = db.postings.get(user.id)?.area_id
+  wanted = filter else Filter { area_ids: if own_area_id is some(id) { [id] } else { [] } }
 
   var found = db.fixes.all().to_list()
   var area_ids = Set.of(found.map(((_, fix)) => copy fix.terms.area_id))
-  if own_area is some(id) { area_ids.add(id) }
+  if own_area_id is some(id) { area_ids.add(id) }
   area_choices = by_name(area_ids.keys().map(id => Choice { id, name: areas.name_of(db, id) }))
   assignments = Map.of(found, ((_, fix)) => (copy fix.assignment.owner_id, copy fix.assignment))
   owners = by_name(assignments.map((id, it) => Choice { id, name: owner_name(db, it) }))
 
   // The page drops a value that isn't on offer, as when an owner's last fix has gone to another.
-  wanted_areas = query.filter_values("area").filter(id => area_ids.has(id))
-  wanted_owners = query.filter_values("owner").filter(id => assignments.has(id))
-  wanted_states = query.filter_values("state").filter_map(name => FixState.from_name(name))
+  wanted_areas = wanted.area_ids.filter(id => area_ids.has(id))
+  wanted_owners = wanted.owner_ids.filter(id => assignments.has(id))
   found.retain(((_, fix)) => {
     (wanted_areas.is_empty() or wanted_areas.has(fix.terms.area_id))
       and (wanted_owners.is_empty() or wanted_owners.has(fix.assignment.owner_id))
-      and (wanted_states.is_empty() or wanted_states.has(state_of(fix.status)))
+      and (wanted.states.is_empty() or wanted.states.has(state_of(fix.status)))
   })
 
   found.sort_by(((_, fix)) => place_in_list(fix))
+  pages_before = min(max(page, 1) - 1, max(found.size - 1, 0) / page_size)
+  rest = found[pages_before * page_size..]
   FixesPage {
-    rows: query.page_of(found).rows.map(((id, fix)) => describe(db, members, user, now, id, fix)),
+    rows: rest[..min(page_size, rest.size)].map(
+      ((id, fix)) => describe(db, members, user, now, id, fix)
+    ),
     total: found.size,
-    filter: query.filter,
     areas: area_choices,
     owners,
+    own_area_id,
   }
 }
 

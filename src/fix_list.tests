@@ -11,9 +11,9 @@ with scenarios
 
 fn texts(
   reader: TestClient,
-  filter: Text? = none,
+  filter: Filter? = none,
   page: Int = 1,
-  page_size: Int = 25,
+  page_size: PageSize = 25,
 ) -> List<Text> {
   reader.send(Server.fix_list.list(filter, page, page_size)).rows.map(it => copy it.outline.text)
 }
@@ -48,8 +48,10 @@ test "open fixes come by due day, then done ones by longest wait, then finished 
     trial.grace.send(Server.fixes.drop(trial.seen(ids[6]), "Sealed"))
     expect texts(trial.joseph)
       == ["soon", "late", "tied", "done 1st", "done 2nd", "dropped 2nd", "worked", "dropped 1st"]
+    expect texts(trial.joseph, page: Int.max_value(), page_size: 3) == ["worked", "dropped 1st"]
+    expect texts(trial.joseph, page: Int.min_value(), page_size: Int.max_value()).size == 8
     expect texts(trial.joseph, page: 2, page_size: 3) == ["done 1st", "done 2nd", "dropped 2nd"]
-    expect texts(trial.joseph, filter: "state:done,state:worked")
+    expect texts(trial.joseph, filter: Filter { states: [:done, :worked] })
       == ["done 1st", "done 2nd", "worked"]
   })
 }
@@ -65,13 +67,13 @@ test "fixes are filtered by area, owner and state, and a miner's start on their 
     trial = new_trial()
     trial.mark_done(trial.raise_duct())
     _ = raise_fan(trial)
-    (south, miner) = ("area:{trial.south.area_id}", copy trial.north.miners[0])
+    (south, miner) = (Filter { area_ids: [trial.south.area_id] }, copy trial.north.miners[0])
     expect texts(trial.grace) == ["Mend the fan", "Extend the duct"]
     expect texts(miner) == ["Extend the duct"] and texts(trial.pump.miners[0]).is_empty()
-    expect texts(miner, filter: "") == texts(trial.grace)
+    expect texts(miner, filter: Filter {}) == texts(trial.grace)
     expect texts(miner, filter: south) == ["Mend the fan"]
-    expect texts(miner, filter: "owner:{trial.joseph_id}") == ["Extend the duct"]
-    expect texts(miner, filter: "{south},state:done").is_empty()
+    expect texts(miner, filter: Filter { owner_ids: [trial.joseph_id] }) == ["Extend the duct"]
+    expect texts(miner, filter: Filter { ..south, states: [:done] }).is_empty()
   })
 }
 
@@ -273,5 +275,33 @@ test "an engineer's home screen counts their open and overdue fixes" with test_t
     trial.mark_done(duct)
     josephs.reload()
     expect josephs.texts(css(".own-fixes")) == ["You have no open fixes."]
+  })
+}
+
+test "the screen turns pages, and a tick lasts from one to the next" with test_tabs {
+  set_time_limit(2m)
+  play(() => {
+    trial = new_trial()
+    names = List.filled_by(26, i => "Fix {i}")
+    survey_id = trial.answered("Long", trial.north, 3, 3, questions: names.map(it => it[..]))
+    trial.close(survey_id)
+    for name in names {
+      proposal = Proposal { ..trial.duct(), text: name }
+      trial.mark_done(
+        trial.grace.send(trial.raising(survey_id, trial.north.area_id, name, proposal))
+      )
+    }
+
+    tab = trial.grace.open_tab("/fixes")
+    expect titles(tab) == names[..25]
+    tab.click("Ask again: Fix 0")
+    tab.click("Next page")
+    expect titles(tab) == ["Fix 25"]
+    tab.click("Ask again: Fix 25")
+    expect tab.is_visible("Ask again about 2 fixes")
+
+    tab.click(css("button", showing: "State"))
+    tab.click(css("label", showing: "Worked"))
+    expect titles(tab).is_empty()
   })
 }

@@ -2,7 +2,7 @@
 import calls { Seen }
 import router
 import extra/data_table { FilterOption, Query }
-import ../../src/fix_list { Choice, FixState }
+import ../../src/fix_list { Choice, Filter, FixState }
 import ../../src/fixes { Version }
 import ./fix_card { FixCard }
 import ./layout { Shell }
@@ -11,6 +11,19 @@ import ../../src/follow_ups
 
 fn options_of(choices: [Choice]) -> List<FilterOption> {
   choices.map(it => FilterOption { value: it.id, label: it.name })
+}
+
+fn read_filter(filter: Text) -> Filter {
+  query = Query { filter }
+  Filter {
+    area_ids: query.filter_values("area"),
+    owner_ids: query.filter_values("owner"),
+    states: query.filter_values("state").filter_map(name => FixState.from_name(name)),
+  }
+}
+
+fn area_filter(area_id: Text?) -> Text {
+  if area_id is some(id) { Query {}.with_filter("area", id, true).filter } else { "" }
 }
 
 // An address can't tell an empty filter from none. A table ignores a word that it doesn't know.
@@ -24,7 +37,11 @@ view FixesScreen(
   edit page: Int = 1,
   edit page_size: Int = 25,
 ) at "/fixes" in Shell {
-  live found = await Server.fix_list.list(@filter, @page, @page_size)
+  live found = await Server.fix_list.list(
+    @filter.map(read_filter),
+    @page,
+    Query { page_size: @page_size }.limit(),
+  )
   live states = FixState.all.map(it => FilterOption { value: it.name, label: fix_state_title(it) })
   live columns = [
     data_table.column("area", "Work area", options: options_of(@found.areas)),
@@ -36,7 +53,11 @@ view FixesScreen(
     @found.rows,
     fix => fix.version.id,
     @columns,
-    Query { filter: @filter else @found.filter, page: @page, page_size: @page_size },
+    Query {
+      filter: @filter else area_filter(@found.own_area_id),
+      page: @page,
+      page_size: @page_size,
+    },
     server_total: @found.total,
     on.query: (@filter, @page, @page_size) =
       (for_address(value.filter), value.page, value.page_size),
