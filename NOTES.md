@@ -3,7 +3,7 @@
 ## Open questions
 Each says what the app does until the owner decides otherwise.
 
-- **Should a fix's note, or the reason for dropping it, have a limit?** The ticket gives none, so they can be as long as a request can. A visit's note has 2,000 characters.
+- **Should a fix's note, or the reason for dropping it, have a limit?** The ticket gives none, so they can be as long as a request can, though not blank. A visit's note has 2,000 characters.
 - **Must an officer who gives an overdue fix to someone else also give it a new due day?** No. Only what they change has to be within the limits, so it stays overdue. They can likewise move the due day of a fix that needs an owner.
 
 ## Rules that must always hold

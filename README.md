@@ -2,6 +2,8 @@
 
 A ventilation survey for a Zambian mine. A safety officer writes yes-or-no questions about heat, dust and airflow. The ventilation engineers predict what percentage of each work area's crew will say yes, their predictions lock, and then the miners answer. When the survey closes, the app sets the predictions beside the real answers, and lists the places where the engineers most underestimated trouble. They take on those visits, and the crews can read what they found.
 
+An engineer or an officer can also raise a *fix* on a finding, with an owner, a due day and a target. Once its owner has marked it done, the next survey that asks that crew the same question decides whether it worked. Everyone can follow that on the Fixes screen.
+
 It's a web page and its server, written in Stet. [NOTES.md](NOTES.md) has its rules.
 
 ## Starting it
@@ -22,6 +24,10 @@ Open http://127.0.0.1:8081 and sign in. Add the work areas, and then the people.
 - A miner whom an officer adds or gives another area is waiting, and no reply is saved from a miner who is waiting. Only a safety officer who made none of those changes can end the wait, short of deleting the miner's name and work area.
 - No reply is saved from someone who predicted any area of that survey.
 - A visit is only taken on or recorded by an engineer, for a place on the list. A note never changes, and no engineer adds more than 500 to a survey.
+- Only an engineer or a safety officer raises a fix, with the figures of a finding in a closed survey's results and a target below them. Its finding, text and target never change, and it's never removed.
+- Only its owner, while an engineer, marks an open fix done. Only a safety officer changes an open one's owner or due day, or drops one. A fix that has worked or been dropped never changes.
+- Each change to a fix is the next entry in its history, in the name of whoever made it unless it's a verdict. No entry is changed or removed.
+- A done fix is only judged as a survey closes, by that survey's figures for its own area and question. The area has to be in the results, and the crews asked after the fix was last marked done. It has worked just if they reported no more than its target. Otherwise it's open again, with the same owner, and due 14 days after the closing day. "After" goes by a number that each survey gets as it asks its crews, and not by the clock.
 
 **The saved data always has what the results need** (`is_valid`, in src/facts.stet). Every area has a question once the survey leaves the draft, and a prediction once the crews are asked. Each prediction and tally has one figure for each of its area's questions, and no survey has an area or a question's id twice. That a new question's id is unused is checked on every call. Rows that another release saved are checked when the server starts, and it won't start on bad ones.
 
@@ -30,6 +36,7 @@ Open http://127.0.0.1:8081 and sign in. Add the work areas, and then the people.
 - An engineer's figures are saved against the questions that they were given for.
 - The form that a miner or an engineer is sent has that area's questions, in the order that they're saved in. A miner's names the area where they work, and the survey's true minimum.
 - An officer's new slip leaves its miner waiting. No other code makes a slip, apart from adding a person.
+- A new fix has the text, owner, due day and target that were sent, and is on the area and question that they were sent for.
 - A complete reply from a miner who is being asked is never refused, unless they're waiting, have replied or predicted that survey. Nor is an engineer who takes on a free place on the list. That other proper calls succeed is only tested.
 
 **The results** that a reader is sent (src/results.stet and src/ranking.stet):
@@ -38,6 +45,11 @@ Open http://127.0.0.1:8081 and sign in. Add the work areas, and then the people.
 - The biggest surprise is first. Of two equal ones, the one that more of its crew reported is first.
 - The places to visit are just those areas that have a surprise above zero, once each, in order of their biggest. The counts of replies and areas leave out every area that had too few.
 - Working out an area's findings never panics, short of trillions of replies, billions of rows or a damaged store. That the rest of the screen's code doesn't is only tested.
+
+**No verdict is lost** (src/stages.stet and src/verdicts.stet):
+- Whether an officer closes a survey or the job does, each fix that it can judge gets a verdict in that change. That's its own, or that of one which closed on an earlier day, or on the same day having asked its crews first. No survey closes while another stays open past its last day.
+- A done fix can't be dropped while a survey that has ended, and may judge it, is yet to be closed.
+- No fix is marked done, reassigned or dropped if it has changed since its sender looked.
 
 **What can be read** (src/access.stet and src/privacy.stet):
 - An area's totals and medians are each given out by one function, only after the close and only if it had enough replies. One more gives an engineer their own prediction. No other code can look inside those rows, apart from the rules, the invariants and the function that adds a reply.
@@ -48,11 +60,13 @@ Open http://127.0.0.1:8081 and sign in. Add the work areas, and then the people.
 - The function that finds an account to manage refuses the caller's own, and gives an officer only a miner's.
 
 ## What's only tested
-- That the page sends what was pressed or typed, and that the screens, the drawings and the spreadsheet show the server's figures. test/large_mine.py also compares a survey of 40 areas and 40 questions with exact fractions, through the built server.
-- That no other route, and no officer's screen, tells an outsider who replied, who said what, or what an engineer predicted. Also that no other route gives out a count that's too small, or tells a waiting miner's account whether they replied. src/secrets.tests plays each scene with two different secrets, and compares the replies to every query and mutation.
+- That the page sends what was pressed or typed, and that the screens, the drawings and the spreadsheet show the server's figures. test/large_mine.py also compares a survey of 40 areas and 40 questions with exact fractions, through the built server, and has a second survey judge a fix on each of its findings.
+- That no other route, and no officer's screen, tells an outsider who replied, who said what, or what an engineer predicted. Also that nothing about a fix, even a refusal, tells of an open survey's replies or a left-out area's, and that no other route gives out a count that's too small, or tells a waiting miner's account whether they replied. src/secrets.tests plays each scene with two different secrets, and compares the replies to every query and mutation.
 - That each export asks src/access.stet before it shows a survey or changes an account, that slips work once, and that an officer's slip only ever opens a miner's account.
 - What a confirmer is shown, that a proper confirmation works, and that one from a screen that's out of date confirms nobody. src/waits.tests compares any order of changes with a plain model.
 - The counts of replies and of waiting miners that an officer is shown, how a pasted crew is read, and where Delete account is offered.
+- The limits on a fix's owner and due day, that proper actions on a fix succeed, and the draft that asks again, with its refusals. That an area has one unfinished fix for a question is checked by the store on every change. src/verdicts.tests compares any order of work, surveys and midnights with a plain model.
+- The order and filters of Fixes, the histories that it shows, what's marked overdue or as needing an owner, the fixes beside a finding, and an engineer's counts.
 - That the job which closes a survey runs at midnight in Zambia. That it then closes it, and not before, is proved.
 - The order of findings that tie in both figures, and the visitors and notes that are shown beside a place.
 - That the page keeps new slips, and what an engineer has typed, through a stray key, a link or Back.
@@ -64,7 +78,8 @@ Open http://127.0.0.1:8081 and sign in. Add the work areas, and then the people.
 - **An officer who keeps a confirmed miner's unused slip,** or who used it before the miner was confirmed. They can sign in as that miner, learn whether they've replied, and answer for them. So before confirming a miner, or giving them another role, hear from them that they have their own slip or chose their own password.
 - **Whoever runs the server could work out an answer.** The tables hold only totals, but the log on disk records each change and who made it. The log on standard error also has the account and the time of each reply, though not its answers. So the app tells miners that their answers are never shown, and not that they're anonymous. Have someone outside their line of command keep the server and its backups.
 - **Totals say something.** If a crew all answer alike, as in "5 of 5", or all but one compare notes, the result gives the rest away. If only one or two engineers predict an area, so does the median. Two surveys that ask nearly the same crew the same question can be compared. Once an area has the minimum, its count can show that all of its crew have replied, and an officer who watches it rise can tell when someone does.
-- **An officer can fill the server.** Nothing limits how many surveys, work areas or accounts they add.
+- **An officer chooses when the crews are heard.** They can close a survey early, or drop a done fix while its survey is still open, though they can't see the answers first. The fix's history shows the drop, or how many replied. A question that's reworded judges no fix.
+- **An officer can fill the server.** Nothing limits how many surveys, work areas, accounts or fixes they add. A fix's note or reason can be as long as a request, which is about a megabyte, and would slow the page of Fixes that it's on.
 
 ## The code
 Start with src/state.stet, which has the data, and src/rules.stet. src/access.stet says who may see and do what, and src/facts.stet has the words that the claims use. Most other files in src/ export what the screens in site/src/ call, and have their tests beside them.
@@ -77,7 +92,7 @@ To look at a screen with a lifelike mine in it, run this, and open tmp/screensho
 
     echo 'ids = showcase(); signed_in("joseph").open_tab("/surveys/{ids[0]}").screenshot("results")' | stet eval src/main.stet
 
-The page uses Stet's look, data tables, dialogs, tabs, menus, toasts, icons and MultiSelect. It leaves out extra/sortable, since questions are grouped by topic, and the data table's grid, since an engineer saves a whole area at once. Waiting miners are in plain lists and not a data table, since each crew is one decision, and none of it should be on another page. Stet has no part for charts, so the one here is drawn with CSS.
+The page uses Stet's look, data tables, dialogs, tabs, menus, toasts, icons and MultiSelect. It leaves out extra/sortable, since questions are grouped by topic, and the data table's grid, since an engineer saves a whole area at once. Waiting miners are in plain lists and not a data table, since each crew is one decision, and none of it should be on another page. Fixes uses the data table's filters and pages, but draws cards in place of its rows, since each has a history. Stet has no part for charts, so the one here is drawn with CSS.
 
 ## Putting it online
 Stet's pages are experimental.
@@ -86,5 +101,5 @@ For a hosting service, run `stet release --verify --target x86_64-linux-gnu` and
 - HOST=0.0.0.0 serves other machines, and PORT is 8080 by default. HOSTS lists the names that people call it by, separated by commas. The server refuses any other, apart from an address or a local name such as localhost.
 - STET_BEHIND_PROXY=https says that a proxy in front of it handles TLS. With no proxy, as on a local network, set it to `none`. Passwords and miners' answers then travel unencrypted.
 - DATA is the folder that it saves in, which has to be on a disk that lasts. After the first start, set DATA_THERE=1, so that it won't start empty if that disk is missing. Back it up with `out/backup --from FOLDER --to NEW_FOLDER`, and never with cp.
-- A release from before miners had to be confirmed won't start on this one's data, so take a backup before you upgrade.
+- A release from before there were fixes won't start on this one's data, so take a backup before you upgrade.
 - ADMIN_USERNAME and ADMIN_PASSWORD add an admin. If no admin can sign in, a new username adds another. Any admin can demote or disable the others, or make them a new slip.
