@@ -88,6 +88,10 @@ test "deleting a survey tells nothing of its predictions" {
 
     try_edits(outsiders, mine, id)
     expect each_tries(outsiders, :delete, mine, id) == 1
+
+    // two_worlds doesn't find an account that can be deleted by itself.
+    _ = mine.olive.send(Server.people.add("ann", people.Details { name: "Ann", role: :miner }))
+    expect outsiders[0].post_call(Server.people.withdraw(id_of(mine.olive, "ann"))).status() == 200
   })
 }
 
