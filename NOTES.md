@@ -3,8 +3,8 @@
 ## Open questions
 Each says what the app does until the owner decides otherwise.
 
-- **Should a fix's note, or the reason for dropping it, have a limit?** The ticket gives none, so they can be as long as a request can, though not blank. A visit's note has 2,000 characters.
-- **Must an officer who gives an overdue fix to someone else also give it a new due day?** No. Only what they change has to be within the limits, so it stays overdue. They can likewise move the due day of a fix that needs an owner.
+- **What is last time if the latest earlier survey left that area out, or is still open?** Rules 12 and 13 keep its figure hidden, so it's passed over, and the finding shows the latest earlier figure that is in a survey's results. Saying "No earlier figure" instead would hide one that anyone can read, and would tell which area had been left out. When the open survey closes, it takes its place in the order, so a closed survey's last time can change.
+- **Which came first, of two older surveys that have no record of their order and closed on the same day?** Nothing says, so neither is the other's last time. A later survey shows the one that was written last.
 
 ## Rules that must always hold
 
@@ -65,9 +65,15 @@ Each account has one role. Nobody can create their own, and a visitor can only s
 30. A fix's history is only ever added to, and survives a restart.
 31. An action on a fix that has changed since its sender looked is refused.
 
+### Last time
+32. A finding's *last time* is that same area's figure for the same question, as in rule 24, from a survey that asked its crews earlier. Of those that have it in their results, it's the latest to have asked. Surveys with no record of that order come first, by closing day.
+33. Last time tells nothing of the replies to a survey that hasn't closed, or of a left-out area's, or even that the area was asked.
+34. It changes no surprise, no place to visit, no fix and no order that the results open in.
+
 ## Other rules
 - Yes always means trouble. The editor asks for questions worded that way, but can't check it.
 - Figures are worked out, shown and ranked to a tenth of a percent. Of two equal surprises, the one that more of its crew reported comes first. Any that still tie go by the area's name, and then in the survey's order.
+- On every tab of the results, a finding shows last time's survey as a link, its percentage and counts, and the *change*, or else "No earlier figure". The change is this percentage minus that one, both as shown. Full ranking can be sorted by it, and those with none are last either way. The spreadsheet ends with "Last survey", "Last time %" and "Change", which are empty where there's no figure.
 - A survey has up to 40 questions, in order of topic, and none twice. Each is asked in all of the survey's areas, unless it's limited to some.
 - A draft can't go to the engineers while one of its areas has no question, or has been retired.
 - An engineer may skip an area, but has to give a whole percentage for every question of one that they predict.
@@ -88,11 +94,13 @@ Each account has one role. Nobody can create their own, and a visitor can only s
 - Recording a visit releases it, so that someone can go again. Its engineer or an officer can also release it.
 - An engineer can write up to 500 notes for one survey.
 - A fix says what will be done in up to 500 characters. Its owner is an engineer who isn't disabled, even one who hasn't used their slip. Its due day is from today to 365 days on, as a survey's last day is, and it's overdue if it's open once that day has ended in Zambia.
+- A fix's note, or the reason for dropping it, has up to 2,000 characters. Longer ones that were saved before that limit stay whole.
+- When an officer changes a fix's owner or due day, only what they change has to be within the limits. So an overdue fix can keep its day, and one that needs an owner can get a new day.
 - An open fix shows "Needs an owner" while its owner is disabled, deleted or no longer an engineer, and they can't mark it done. A deleted owner keeps their name in its history.
 - A fix that the crew has reopened says "Didn't work" until it's marked done again or dropped, even if it gets another owner.
 - A survey closes at its midnight even if the server only notices later. It judges before any that's closed after that, its verdicts have that time, and a fix that it may judge can't be dropped meanwhile.
 - Asking again makes an ordinary draft, called "Did the fixes work?", from done fixes. It asks each of their questions once, in just those fixes' areas, with the highest minimum of the surveys that they were raised on. Over 40 questions, or a retired area, is refused. It changes no fix.
-- Fixes lists the open ones first, by earliest due day, then the done ones, longest waiting first, then the finished ones, latest first. Any that tie are in the order that they were raised. It filters by area, owner and state, and a miner's starts on their own area. Times are Zambia's.
+- Fixes lists the open ones first, by earliest due day, then the done ones, longest waiting first, then the finished ones, latest first. Any that tie are in the order that they were raised. It filters by area, owner and state, and a miner's starts on their own area. If that has no fixes, it says so by name, and offers the whole mine's. Times are Zambia's.
 - In the results, a finding shows the fixes that were raised on it or that it judged, as they stand now. An engineer's home screen counts their open fixes, and how many of those are overdue.
 - A work area is retired and never removed, and only once nobody works there. Renaming one renames it in past surveys too.
 - A slip works once, within a week. A new one ends the old slip, the old password and any sessions.
