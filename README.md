@@ -65,7 +65,7 @@ Open http://127.0.0.1:8081 and sign in. Add the work areas, and then the people.
 - That each export asks src/access.stet before it shows a survey or changes an account, that slips work once, and that an officer's slip only ever opens a miner's account.
 - What a confirmer is shown, that a proper confirmation works, and that one from a screen that's out of date confirms nobody. src/waits.tests compares any order of changes with a plain model.
 - The counts of replies and of waiting miners that an officer is shown, how a pasted crew is read, and where Delete account is offered.
-- The limits on a fix's owner and due day, that proper actions on a fix succeed, and the draft that asks again, with its refusals. That an area has one unfinished fix for a question is checked by the store on every change. src/verdicts.tests compares any order of work, surveys and midnights with a plain model.
+- The limits on a fix's owner, due day, note and reason, that proper actions on a fix succeed, and the draft that asks again, with its refusals. That an area has one unfinished fix for a question is checked by the store on every change. src/verdicts.tests compares any order of work, surveys and midnights with a plain model.
 - The order and filters of Fixes, the histories that it shows, what's marked overdue or as needing an owner, the fixes beside a finding, and an engineer's counts.
 - That the job which closes a survey runs at midnight in Zambia. That it then closes it, and not before, is proved.
 - The order of findings that tie in both figures, and the visitors and notes that are shown beside a place.
@@ -79,7 +79,7 @@ Open http://127.0.0.1:8081 and sign in. Add the work areas, and then the people.
 - **Whoever runs the server could work out an answer.** The tables hold only totals, but the log on disk records each change and who made it. The log on standard error also has the account and the time of each reply, though not its answers. So the app tells miners that their answers are never shown, and not that they're anonymous. Have someone outside their line of command keep the server and its backups.
 - **Totals say something.** If a crew all answer alike, as in "5 of 5", or all but one compare notes, the result gives the rest away. If only one or two engineers predict an area, so does the median. Two surveys that ask nearly the same crew the same question can be compared. Once an area has the minimum, its count can show that all of its crew have replied, and an officer who watches it rise can tell when someone does.
 - **An officer chooses when the crews are heard.** They can close a survey early, or drop a done fix while its survey is still open, though they can't see the answers first. The fix's history shows the drop, or how many replied. A question that's reworded judges no fix.
-- **An officer can fill the server.** Nothing limits how many surveys, work areas, accounts or fixes they add. A fix's note or reason can be as long as a request, which is about a megabyte, and would slow the page of Fixes that it's on.
+- **An officer can fill the server.** Nothing limits how many surveys, work areas, accounts or fixes they add.
 
 ## The code
 Start with src/state.stet, which has the data, and src/rules.stet. src/access.stet says who may see and do what, and src/facts.stet has the words that the claims use. Most other files in src/ export what the screens in site/src/ call, and have their tests beside them.

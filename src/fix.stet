@@ -8,6 +8,7 @@ pub type FixText = Text
   where not it.is_blank() and it.char_count() <= 500,
     "Say what will be done, in up to 500 characters."
 
+// These have no limit, since some were saved before there was one. fixes.stet limits new ones.
 pub type DoneNote = Text where not it.is_blank(), "Say what was done."
 pub type Reason = Text where not it.is_blank(), "Say why it's being dropped."
 

@@ -148,6 +148,52 @@ test "its owner marks a fix done on the screen, and an officer drops it" with te
   })
 }
 
+test "a note or a reason of 2,001 characters is refused and stays in the form, and 2,000 are saved"
+    with test_tabs {
+  play(() => {
+    trial = new_trial()
+    id = trial.raise_duct()
+    (longest, too_long) = ("é".repeat(2_000), "e".repeat(2_001))
+    for (person, offer, field, button, asking, before, saved) in [
+      (
+        trial.joseph,
+        "Mark done",
+        "What was done?",
+        "It's done",
+        "Say what was done",
+        FixState.open,
+        "Joseph did it",
+      ),
+      (
+        trial.grace,
+        "Drop",
+        "Why is it being dropped?",
+        "Drop it",
+        "Say why it's being dropped",
+        FixState.done,
+        "Grace dropped it",
+      ),
+    ] {
+      tab = person.open_tab("/fixes")
+      tab.click("{offer}: Extend the duct")
+      tab.type(field, too_long)
+      tab.click(button)
+      expect tab.is_visible("{asking}, in up to 2,000 characters.")
+      expect tab.value(field) == too_long and trial.fix(id).outline.state == before
+
+      tab.type(field, longest)
+      tab.click(button)
+      expect trial.history(id).last() == "{saved}: {longest}"
+    }
+  })
+}
+
+test "a note or a reason that was saved before there was a limit is shown whole" {
+  (db, long) = (State {}, "e".repeat(3_000))
+  expect step(db, :done("joseph", long)) is :done(_, note) and note == long
+  expect step(db, :dropped("grace", long)) is :dropped(_, reason) and reason == long
+}
+
 test "an officer gives a fix a new owner, and a screen from before that can't drop it"
     with test_tabs {
   play(() => {

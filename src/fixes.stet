@@ -8,7 +8,7 @@ import ../share/figures { percent }
 import ./access
 import ./account
 import ./facts
-import ./fix { Assignment, DoneNote, Entry, Fix, FixText, Reason, Terms }
+import ./fix { Assignment, Entry, Fix, FixText, Terms }
 import ./readings
 import ./stages
 import ./state { State, database }
@@ -16,6 +16,15 @@ import ./survey { Percent }
 import ./verdicts
 
 pub data Proposal { text: FixText, owner_id: Text, due: time.Date, target: Percent }
+
+// A form shows the message that follows each `where`.
+pub type NewNote = Text
+  where not it.is_blank() and it.char_count() <= 2_000,
+    "Say what was done, in up to 2,000 characters."
+
+pub type NewReason = Text
+  where not it.is_blank() and it.char_count() <= 2_000,
+    "Say why it's being dropped, in up to 2,000 characters."
 
 pub data Engineer { key id: Text, name: Text }
 
@@ -97,7 +106,7 @@ export mutation mark_done(
   edit db: State,
   edit tx: Tx,
   seen: Seen<Version>,
-  note: DoneNote,
+  note: NewNote,
 ) {
   claim if succeeds { is_current(old db, seen.value) }
 
@@ -140,7 +149,13 @@ export mutation reassign(
   record(edit db, seen.value.id, fix, entry)
 }
 
-export mutation drop(user: User, edit db: State, edit tx: Tx, seen: Seen<Version>, reason: Reason) {
+export mutation drop(
+  user: User,
+  edit db: State,
+  edit tx: Tx,
+  seen: Seen<Version>,
+  reason: NewReason,
+) {
   claim if succeeds { is_current(old db, seen.value) }
 
   // Nobody gets in ahead of a verdict, though the job that closes its survey may be late.

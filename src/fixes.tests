@@ -234,3 +234,23 @@ test "of three who act on a fix at once, one does" {
     })
   })
 }
+
+test "the server refuses a note or a reason of over 2,000 characters, whatever the page does" {
+  play(() => {
+    trial = new_trial()
+    id = trial.raise_duct()
+    longest = "e".repeat(2_000)
+    for is_note in [true, false] {
+      (sender, call) = if is_note {
+        (copy trial.joseph, Server.fixes.mark_done(trial.seen(id), longest))
+      } else {
+        (copy trial.grace, Server.fixes.drop(trial.seen(id), longest))
+      }
+
+      before = trial.fix(id)
+      expect sender.post(call.path, call.body.replace(longest, "{longest}e")).status() == 400
+      expect trial.fix(id) == before
+      expect sender.post(call.path, call.body).status() == 200
+    }
+  })
+}
