@@ -98,6 +98,34 @@ test "a miner's Fixes starts on their area, and they can look at the others" wit
   })
 }
 
+test "a miner whose area has no fixes is told so, and one press shows the whole mine's"
+    with test_tabs {
+  play(() => {
+    (trial, has_fix) = (new_trial(), each(true, false))
+    if has_fix { _ = trial.raise_duct() }
+    tab = trial.south.miners[0].open_tab("/")
+    tab.resize(390, 800)
+    tab.click("Fixes")
+    expect tab.is_visible("South has no fixes yet.") and not tab.screen().contains("No results")
+    tab.click("Show the whole mine's fixes")
+    expect titles(tab).has("Extend the duct") == has_fix
+    expect tab.screen().contains("There are no fixes yet.") == not has_fix
+    expect not tab.is_visible("South has no fixes yet.")
+  })
+}
+
+test "a miner isn't told that their area has no fixes when it's their filter that hides them"
+    with test_tabs {
+  play(() => {
+    trial = new_trial()
+    _ = trial.raise_duct()
+    tab = trial.north.miners[0].open_tab("/fixes")
+    tab.click(css("button", showing: "State"))
+    tab.click(css("label", showing: "Worked"))
+    expect tab.screen().contains("No results") and not tab.screen().contains("no fixes yet")
+  })
+}
+
 test "a fix shows who did what and when, and each verdict beside the first figures" with test_tabs {
   play(() => {
     trial = new_trial()

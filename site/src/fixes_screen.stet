@@ -49,15 +49,22 @@ view FixesScreen(
     data_table.column("state", "State", options: @states),
   ]
 
+  live query = Query {
+    filter: @filter else area_filter(@found.own_area_id),
+    page: @page,
+    page_size: @page_size,
+  }
+
+  // The name of a miner's area, while nothing else narrows the list.
+  live own_area = @found.areas.first_where(it => {
+    it.id == @found.own_area_id and read_filter(@query.filter) == Filter { area_ids: [it.id] }
+  })?.name
+
   live table = data_table.table(
     @found.rows,
     fix => fix.version.id,
     @columns,
-    Query {
-      filter: @filter else area_filter(@found.own_area_id),
-      page: @page,
-      page_size: @page_size,
-    },
+    @query,
     server_total: @found.total,
     on.query: (@filter, @page, @page_size) =
       (for_address(value.filter), value.page, value.page_size),
@@ -94,7 +101,12 @@ view FixesScreen(
       <data_table.Filter table={@table} field={column.field}/>
     }
   </div>
-  if @found.rows.is_empty() {
+  if @found.rows.is_empty() and @own_area is some(area) {
+    <div class="empty">
+      <p>"{area} has no fixes yet."</p>
+      <button on.click={@table.show(@query.unfiltered())}>"Show the whole mine's fixes"</button>
+    </div>
+  } else if @found.rows.is_empty() {
     <data_table.NoRows
       table={@table}
       empty="There are no fixes yet. They're raised on the findings in a survey's results."
