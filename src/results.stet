@@ -6,6 +6,7 @@ import server/store
 import ./access
 import ./areas
 import ./facts
+import ./last_time { Earlier }
 import ./ranking { Finding }
 import ./state { State }
 import ./survey { Question, Survey }
@@ -58,7 +59,7 @@ pub fn of(db: State, user: User, id: Str, survey: Survey) -> Results {
   claim result.question_ids
     == ranking.worst_of_each(result.findings, :by_question).map(it => it.question_id)
 
-  findings = ranked_findings(db, user, id, survey)
+  findings = ranked_findings(db, user, id, survey, last_time.surveys_before(db, id))
   proof if is_saved { surprises_need_visits(db, user, id, survey, findings) }
   proof if is_saved { visits_have_surprises(db, user, id, survey, findings) }
 
@@ -99,7 +100,7 @@ pub fn is_place_to_visit(db: State, user: User, id: Str, survey: Survey, area_id
   }
 
   if access.published_tally(db, id, area_id) is none { return false }
-  findings = ranked_findings(db, user, id, survey)
+  findings = ranked_findings(db, user, id, survey, [])
   proof if db.surveys.row(id) == survey { surprises_need_visits(db, user, id, survey, findings) }
   prove if facts.is_valid(db) and db.surveys.row(id) == survey {
     survey.setup.area_ids.has(area_id)
@@ -112,7 +113,8 @@ pub fn is_place_to_visit(db: State, user: User, id: Str, survey: Survey, area_id
   ranking.places_to_visit(findings).any(place => place.area_id == area_id)
 }
 
-fn ranked_findings(db: State, user: User, id: Str, survey: Survey) -> List<Finding> {
+// Each finding's last time is looked for in `past`.
+fn ranked_findings(db: State, user: User, id: Str, survey: Survey, past: [Earlier]) -> List<Finding> {
   claim ranking.is_ranked(result)
   claim every finding in result { is_true(db, user, id, survey, finding) }
   claim if facts.is_valid(db) and db.surveys.row(id) == survey {
@@ -137,7 +139,7 @@ fn ranked_findings(db: State, user: User, id: Str, survey: Survey) -> List<Findi
       findings.all_distinct(finding => (finding.area_id, finding.question_id))
     }
 
-    findings.append(findings_in(db, user, id, survey, area.id))
+    findings.append(findings_in(db, user, id, survey, past, area.id))
   }
 
   ranking.rank(findings)
@@ -148,6 +150,7 @@ inline fn findings_in(
   user: User,
   id: Str,
   survey: Survey,
+  past: [Earlier],
   area_id: Str,
 ) -> List<Finding> {
   claim every finding in result {
@@ -180,6 +183,7 @@ inline fn findings_in(
       predicted,
       surprise: Int(reported) - predicted,
       own: own.map(it => it.percents[i]),
+      last_time: last_time.find(db, past, area_id, question.wording.text, reported),
     })
   }
 

@@ -39,11 +39,12 @@ pub data Trial {
   february: Text = "",
 }
 
-pub fn new_trial() -> Trial {
+// The same people and areas, with no survey yet.
+pub fn before_february() -> Trial {
   grace = added("Grace", :officer).0
   (joseph, joseph_id) = added("Joseph", :engineer)
   (natasha, natasha_id) = added("Natasha", :engineer)
-  var trial = Trial {
+  Trial {
     north: new_crew(grace, "North", 10),
     south: new_crew(grace, "South", 5),
     pump: new_crew(grace, "Pump Chamber", 2),
@@ -53,7 +54,10 @@ pub fn new_trial() -> Trial {
     natasha,
     natasha_id,
   }
+}
 
+pub fn new_trial() -> Trial {
+  var trial = before_february()
   id = trial.predicted("February", [trial.north, trial.south, trial.pump], [air, heat])
   predict(trial.joseph, id, trial.south.area_id, [100, 100])
   trial.grace.send(Server.stages.ask_crews(id, march(5)))

@@ -104,5 +104,5 @@ pub fn area_always_opens(
     survey.setup.area_ids.has(area_id) and db.areas.row(area_id) is not none
   }
 
-  findings_in(db, user, id, survey, area_id)
+  findings_in(db, user, id, survey, last_time.surveys_before(db, id), area_id)
 }

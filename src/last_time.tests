@@ -1,0 +1,195 @@
+import time
+import server/private_rows { Private }
+import server/scenarios { TestClient }
+import ../share/figures { percent, points }
+import ./main { play }
+import ./mine { results_for }
+import ./ranking { Finding }
+import ./replies
+import ./stages
+import ./survey { Question, Setup, Stage, Wording }
+import ./tally { Tally }
+import ./trial { Crew, Trial, air, before_february, march }
+
+with scenarios
+
+// The first `yeses` of `count` miners say yes to the survey's one question.
+fn answer(id: Str, crew: Crew, yeses: Int, count: Int) {
+  for seat in 0..count {
+    crew.miners[seat].send(Server.replies.send(id, crew.area_id, [seat < yeses]))
+  }
+}
+
+// Returns a closed survey that asked both areas about the air. Each has its yeses and its replies.
+fn ask_both(trial: Trial, title: Str, north: (Int, Int), south: (Int, Int)) -> Text {
+  id = trial.predicted(title, [trial.north, trial.south], [air])
+  trial.grace.send(Server.stages.ask_crews(id, march(12)))
+  answer(id, trial.north, north.0, north.1)
+  answer(id, trial.south, south.0, south.1)
+  trial.close(id)
+  id
+}
+
+// In February, 8 of 9 said yes in the north, and 1 of 3 in the south.
+fn after_february() -> Trial {
+  var trial = before_february()
+  trial.february = ask_both(trial, "February", (8, 9), (1, 3))
+  trial
+}
+
+fn describe(finding: Finding) -> Text {
+  last = finding.last_time else return "{finding.area}: none"
+  said = "{percent(last.reading.reported)} ({last.reading.yes_count} of {last.reading.replies})"
+  "{finding.area}: {last.title} {said} {points(last.change)}"
+}
+
+fn last_times(reader: TestClient, id: Str) -> List<Text> {
+  results_for(reader, id).findings.map(describe)
+}
+
+test "everyone is sent last time's figure, and the difference of the two that are shown" {
+  play(() => {
+    trial = after_february()
+    id = ask_both(trial, "March", (3, 10), (2, 3))
+    for reader in [trial.grace, trial.joseph, trial.north.miners[0]] {
+      expect last_times(reader, id)
+        == ["South: February 33.3% (1 of 3) +33.4", "North: February 88.9% (8 of 9) −58.9"]
+      expect last_times(reader, trial.february) == ["North: none", "South: none"]
+    }
+  })
+}
+
+test "each area has its own last time, however the question was spelled" {
+  play(() => {
+    trial = after_february()
+    second = trial.answered("March", trial.south, 0, 4, questions: ["does the AIR feel still?"])
+    trial.close(second)
+    expect last_times(trial.grace, ask_both(trial, "April", (8, 9), (1, 5)))
+      == ["North: February 88.9% (8 of 9) 0", "South: March 0% (0 of 4) +20"]
+    expect last_times(trial.grace, second) == ["South: February 33.3% (1 of 3) −33.3"]
+  })
+}
+
+test "last time goes by when the crews were asked, and not by when a survey was written or closed" {
+  play(() => {
+    trial = after_february()
+    b = trial.predicted("B", [trial.north], [air])
+    a = trial.predicted("A", [trial.north], [air])
+    for id in [a, b] { trial.grace.send(Server.stages.ask_crews(id, march(12))) }
+    answer(a, trial.north, 2, 10)
+    answer(b, trial.north, 5, 10)
+
+    // Nothing of A shows while it's open.
+    trial.close(b)
+    expect last_times(trial.grace, b) == ["North: February 88.9% (8 of 9) −38.9"]
+
+    trial.close(a)
+    c = trial.answered("C", trial.north, 6, 10)
+    trial.close(c)
+    expect last_times(trial.grace, c) == ["North: B 50% (5 of 10) +10"]
+    expect last_times(trial.grace, b) == ["North: A 20% (2 of 10) +30"]
+    expect last_times(trial.grace, a) == ["North: February 88.9% (8 of 9) −68.9"]
+  })
+}
+
+test "a survey that left an area out is passed over, just like one that didn't ask it" {
+  play(() => {
+    trial = after_february()
+    _ = ask_both(trial, "March", (3, 10), (each(0, 2), each(0, 2)))
+    expect last_times(trial.grace, ask_both(trial, "April", (8, 9), (1, 5)))
+      == ["North: March 30% (3 of 10) +58.9", "South: February 33.3% (1 of 3) −13.3"]
+  })
+}
+
+test "findings that tie go by the area's name, whichever changed more" {
+  play(() => {
+    trial = before_february()
+    north_yeses = each(0, 3)
+    _ = ask_both(trial, "February", (north_yeses, 3), (3 - north_yeses, 3))
+    results = results_for(trial.grace, ask_both(trial, "March", (2, 3), (2, 3)))
+    expect results.findings.map(it => copy it.area) == ["North", "South"]
+    expect results.places.map(it => copy it.area) == ["North", "South"]
+  })
+}
+
+// ## A plain model
+
+type Few = Int where 0 <= it <= 2
+type Yeses = Int where 0 <= it <= 3
+
+// How a survey treated the north. It always asks the south too, where everyone says yes.
+type Treatment = asked | respelled | too_few | reworded | south_only | not_surveyed
+
+// A survey with no `number` is from before there were any. `day` is when it closed, in March.
+data Past { number: u8?, day: Few, is_open: Bool, treatment: Treatment, yeses: Yeses }
+
+fn save(edit db: State, position: Int, past: Past) {
+  text = match past.treatment {
+    :respelled => " does the AIR feel still?"
+    :reworded => "Is the air still?"
+    else => air
+  }
+
+  only_in: List<Text> = if past.treatment is :south_only { ["south"] } else { [] }
+  area_ids: List<Text> = if past.treatment is :not_surveyed {
+    ["south"]
+  } else {
+    ["north", "south"]
+  }
+
+  (id, day) = ("{position}", march(1 + past.day))
+  db.surveys.put(id, Survey {
+    setup: Setup { title: "Survey {id}", area_ids, min_replies: 4 },
+    questions: [
+      Question { id: "hot", wording: Wording { topic: :heat, text: "Hot?" } },
+      Question { id: "air", wording: Wording { topic: :airflow, text, only_in } },
+    ],
+    stage: if past.is_open { :answering(day) } else { :closed(day) },
+  })
+
+  if past.number is some(number) { db.askings.put(id, 1 + 10 * Int(number) + position) }
+  db.tallies.put((id, "south"), Private("south", Tally { replies: 5, yes_counts: [5, 5] }))
+  if past.treatment is :not_surveyed { return }
+  replies = if past.treatment is :too_few { 3 } else { 4 }
+  yes_counts: List<Size> = if past.treatment is :south_only { [3] } else { [3, past.yeses] }
+  db.tallies.put((id, "north"), Private("north", Tally { replies, yes_counts }))
+}
+
+// Surveys are written in the order that they're listed.
+fn came_before(surveys: [Past], first: Int, second: Int) -> Bool {
+  match (surveys[first].number, surveys[second].number) {
+    (none, none) => surveys[first].day < surveys[second].day
+    (none, some(_)) => true
+    (some(_), none) => false
+    (some(one), some(other)) => one < other or (one == other and first < second)
+  }
+}
+
+test "whatever the earlier surveys were, last time is as a plain model says" (surveys: [Past; 8]) {
+  var db = State {}
+  for position, past in surveys { save(edit db, position, past) }
+  for position, now in surveys {
+    if now.is_open { continue }
+    var latest: Int? = none
+    for other, past in surveys {
+      if past.is_open or past.treatment is not :asked | :respelled { continue }
+      if not came_before(surveys, other, position) { continue }
+      if latest is some(so_far) and came_before(surveys, other, so_far) { continue }
+      latest = other
+    }
+
+    found = find(db, surveys_before(db, "{position}"), "north", air, 500)
+    expect found.map(it => (copy it.title, Int(it.reading.yes_count), it.change))
+      == latest.map(it => ("Survey {it}", Int(surveys[it].yeses), 500 - 250 * surveys[it].yeses))
+  }
+}
+
+test "surveys with no number come first, by closing day, and neither of two on one day is earlier" {
+  var db = State {}
+  for position, (number, day) in [(some(u8(0)), 0), (none, 2), (none, 1), (none, 2)] {
+    save(edit db, position, Past { number, day, is_open: false, treatment: :asked, yeses: 0 })
+  }
+
+  expect ["0", "1", "2", "3"].map(id => surveys_before(db, id).map(it => copy it.id).join(" "))
+    == ["3 1 2", "2", "", "2"]
+}
