@@ -1,10 +1,12 @@
-import time
+import csv
+import test_tabs { BrowserTab, css }
 import server/private_rows { Private }
 import server/scenarios { TestClient }
 import ../share/figures { percent, points }
 import ./main { play }
 import ./mine { results_for }
 import ./ranking { Finding }
+import ./drafts
 import ./replies
 import ./stages
 import ./survey { Question, Setup, Stage, Wording }
@@ -109,6 +111,131 @@ test "findings that tie go by the area's name, whichever changed more" {
     results = results_for(trial.grace, ask_both(trial, "March", (2, 3), (2, 3)))
     expect results.findings.map(it => copy it.area) == ["North", "South"]
     expect results.places.map(it => copy it.area) == ["North", "South"]
+  })
+}
+
+// ## Through the page
+
+fn column(tab: BrowserTab, number: Int) -> List<Text> { tab.texts(css("td:nth-child({number})")) }
+
+test "every tab shows last time and the change to everyone, and its link opens that survey"
+    with test_tabs {
+  play(() => {
+    trial = after_february()
+    id = ask_both(trial, "March", (3, 10), (2, 3))
+    north = "Last time: February 88.9% (8 of 9) Change −58.9"
+    south = "Last time: February 33.3% (1 of 3) Change +33.4"
+    expect trial.north.miners[0].open_tab("/surveys/{id}").texts(css(".last-time")) == [north]
+    for reader in [trial.grace, trial.joseph, trial.north.miners[0]] {
+      tab = reader.open_tab("/surveys/{id}")
+      for title in ["Places to visit", "By question"] {
+        tab.click(title)
+        expect tab.texts(css(".last-time")) == [south, north]
+      }
+
+      tab.click("Full ranking")
+      expect column(tab, 8) == ["February 33.3% (1 of 3)", "February 88.9% (8 of 9)"]
+      expect column(tab, 9) == ["+33.4", "−58.9"]
+
+      tab.click(css("tr:first-child .last-figure a"))
+      expect tab.address() == "/surveys/{trial.february}" and tab.texts(css("h1")) == ["February"]
+      tab.click("By question")
+      expect tab.texts(css(".last-time")) == ["No earlier figure", "No earlier figure"]
+      tab.click("Full ranking")
+      expect column(tab, 8) == ["No earlier figure", "No earlier figure"]
+      expect column(tab, 9) == ["", ""]
+    }
+  })
+}
+
+test "the longest title fits a phone on every tab, and Full ranking fits a laptop and paper"
+    with test_tabs {
+  play(() => {
+    (trial, title) = (before_february(), "W".repeat(80))
+    _ = ask_both(trial, title, (8, 9), (1, 3))
+    tab = trial.north.miners[0].open_tab("/surveys/{ask_both(trial, "March", (3, 10), (2, 3))}")
+    tab.resize(360, 800)
+    for tab_title in ["My area", "Places to visit", "By question", "Full ranking"] {
+      tab.click(tab_title)
+      expect tab.texts(css(".last-figure a")).has(title)
+      expect not tab.overflows_horizontally(css("html, .finding, .last-time, .ranking, td"))
+    }
+
+    for (width, is_printing) in [(1024, false), (720, true)] {
+      tab.resize(width, 800)
+      tab.set_printing(is_printing)
+      expect not tab.overflows_horizontally(css("html, .ranking"))
+    }
+  })
+}
+
+// Returns March, in which 9 of 10 in the north also said yes to a new question.
+fn with_new_question(trial: Trial) -> Text {
+  (north, south) = (copy trial.north.area_id, copy trial.south.area_id)
+  setup = Setup { title: "March", area_ids: [north, south], min_replies: 3 }
+  id = trial.grace.send(Server.drafts.create(setup))
+  for wording in [
+    Wording { topic: :airflow, text: air },
+    Wording { topic: :airflow, text: "Is the air still?", only_in: [north] },
+  ] {
+    trial.grace.send(Server.drafts.add_question(id, wording))
+  }
+
+  trial.send_to_joseph(id)
+  trial.grace.send(Server.stages.ask_crews(id, march(12)))
+  for seat, miner in trial.north.miners {
+    miner.send(Server.replies.send(id, north, [seat < 3, seat < 9]))
+  }
+
+  answer(id, trial.south, 2, 3)
+  trial.close(id)
+  id
+}
+
+test "Full ranking opens by surprise, and sorts by change with those that have none last"
+    with test_tabs {
+  play(() => {
+    trial = after_february()
+    tab = trial.grace.open_tab("/surveys/{with_new_question(trial)}")
+    tab.click("Full ranking")
+    expect column(tab, 7) == ["+70", "+46.7", "+10"] and column(tab, 8)[0] == "No earlier figure"
+    tab.click("Change")
+    expect column(tab, 9) == ["−58.9", "+33.4", ""]
+    tab.click("Change")
+    expect column(tab, 9) == ["+33.4", "−58.9", ""]
+
+    tab.resize(360, 800)
+    tab.type("Sort by", "Change, ascending")
+    expect column(tab, 7) == ["+10", "+46.7", "+70"]
+  })
+}
+
+fn spreadsheet(trial: Trial, id: Str) -> List<Text> {
+  tab = trial.grace.open_tab("/surveys/{id}")
+  tab.click("Spreadsheet")
+  csv.rows(tab.downloads()[0].text(), ',').map(cells => cells.join(","))
+}
+
+test "the spreadsheet ends with last time's survey, its figure and the change" with test_tabs {
+  play(() => {
+    trial = after_february()
+    rows = spreadsheet(trial, with_new_question(trial))
+    expect rows[0].ends_with(",Surprise,Last survey,Last time %,Change")
+    expect rows[1..] == [
+      "North,Airflow,Is the air still?,9,10,90,20,70,,,",
+      "South,Airflow,{air},2,3,66.7,20,46.7,February,33.3,33.4",
+      "North,Airflow,{air},3,10,30,20,10,February,88.9,-58.9",
+    ]
+  })
+}
+
+test "a spreadsheet doesn't take last time's title for a formula or a date" with test_tabs {
+  play(() => {
+    (trial, title) = (before_february(), each("=1+1", "3-4"))
+    trial.close(trial.answered(title, trial.north, 0, 3))
+    id = trial.answered("March", trial.north, 0, 3)
+    trial.close(id)
+    expect spreadsheet(trial, id)[1].ends_with(",'{title},0,0")
   })
 }
 

@@ -114,7 +114,13 @@ pub fn is_place_to_visit(db: State, user: User, id: Str, survey: Survey, area_id
 }
 
 // Each finding's last time is looked for in `past`.
-fn ranked_findings(db: State, user: User, id: Str, survey: Survey, past: [Earlier]) -> List<Finding> {
+fn ranked_findings(
+  db: State,
+  user: User,
+  id: Str,
+  survey: Survey,
+  past: [Earlier],
+) -> List<Finding> {
   claim ranking.is_ranked(result)
   claim every finding in result { is_true(db, user, id, survey, finding) }
   claim if facts.is_valid(db) and db.surveys.row(id) == survey {

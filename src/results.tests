@@ -258,8 +258,10 @@ test "the spreadsheet has the ranking, and nothing of an area with too few repli
     tab.click("Spreadsheet")
     file = tab.downloads()[0]
     expect file.name == "March.csv"
-    expect csv.rows(file.text(), ',')[1..].map(cells => cells.join(","))
-      == ["South,Dust,Is it dusty?,2,3,66.7,10,56.7", "South,Heat,Is it too hot?,0,3,0,10,-10"]
+    expect csv.rows(file.text(), ',')[1..].map(cells => cells.join(",")) == [
+      "South,Dust,Is it dusty?,2,3,66.7,10,56.7,,,",
+      "South,Heat,Is it too hot?,0,3,0,10,-10,,,",
+    ]
   })
 }
 

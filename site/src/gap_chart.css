@@ -40,6 +40,11 @@
 .finding .surprise { font-size: 1.35rem }
 .figures small { color: var(--muted-foreground); margin-inline: .5rem }
 .figures b { color: var(--foreground) }
+.last-time { margin-inline: .5rem; color: var(--muted-foreground); font-size: .8125rem }
+
+/* A survey's title can break anywhere, but its figure stays whole. */
+.last-figure { overflow-wrap: anywhere }
+.last-figure > span { white-space: nowrap }
 
 @media (max-width: 48rem) {
   .finding { grid-template-columns: minmax(0, 1fr) auto }

@@ -27,11 +27,27 @@ pub view Legend() {
     <span class="worse"><span class="dot"></span>"Crew said yes, more than predicted"</span>
     <span><span class="dot"></span>"As predicted, or less"</span>
     <span>"The surprise is the crew's figure minus the prediction."</span>
+    <span>"The change is the crew's figure minus last time's, in points."</span>
   </p>
 }
 
 pub view Surprise(finding: Finding) {
   <b class="surprise" class.worse={finding.surprise > 0}>{points(finding.surprise)}</b>
+}
+
+pub view LastFigure(finding: Finding) {
+  if finding.last_time is some(last) {
+    <span class="last-figure">
+      <a href="/surveys/{last.reading.survey_id}">{last.title}</a>
+      " "
+      <span>
+        <b>{percent(last.reading.reported)}</b>
+        " ({last.reading.yes_count} of {last.reading.replies})"
+      </span>
+    </span>
+  } else {
+    <span class="muted">"No earlier figure"</span>
+  }
 }
 
 // One finding, whose `children` say which it is.
@@ -48,6 +64,11 @@ pub view FindingRow(finding: Finding, fixes: read SurveyFixes?, children: view()
         " ({finding.yes_count} of {finding.replies})"
         if finding.own is some(own) { " · You said {own}%" }
       </small>
+      <div class="last-time">
+        if finding.last_time is not none { "Last time: " }
+        <LastFigure finding={finding}/>
+        if finding.last_time is some(last) { <div>"Change " <b>{points(last.change)}</b></div> }
+      </div>
     </div>
     <Surprise finding={finding}/>
   </li>

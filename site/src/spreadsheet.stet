@@ -6,7 +6,7 @@ import ../../src/ranking { Finding }
 import ./words { topic_title }
 
 pub fn download(title: Str, findings: [Finding]) {
-  var sheet = csv.Writer.for_people(',', [:words, :words, :words])
+  var sheet = csv.Writer.for_people(',', [:words, :words, :words, :general, :general, :general, :general, :general, :words])
   sheet.write_row([
     "Work area",
     "Topic",
@@ -16,8 +16,17 @@ pub fn download(title: Str, findings: [Finding]) {
     "Crew %",
     "Median prediction %",
     "Surprise",
+    "Last survey",
+    "Last time %",
+    "Change",
   ])
   for finding in findings {
+    last_cells: List<Text> = if finding.last_time is some(last) {
+      [last.title, number(last.reading.reported), number(last.change)]
+    } else {
+      ["", "", ""]
+    }
+
     cells: List<Text> = [
       finding.area,
       topic_title(finding.topic),
@@ -28,7 +37,7 @@ pub fn download(title: Str, findings: [Finding]) {
       number(finding.predicted),
       number(finding.surprise),
     ]
-    sheet.write_row(cells)
+    sheet.write_row(cells + last_cells)
   }
 
   // Without the byte-order mark, Excel shows letters outside ASCII wrongly.
