@@ -207,7 +207,7 @@ test "a waiting miner's account can't tell whether that miner has replied" {
   })
 }
 
-// What differs between the worlds, in a survey that would judge a fix if it could.
+// What differs between the worlds, in a survey that would judge a fix or be last time if it could.
 type Unsaid = answers_before_close | answers_of_too_few | count_of_too_few
 
 test "no fix tells of an open survey's replies, or of a left-out area's, or of how many" {
@@ -269,6 +269,50 @@ test "no fix tells of an open survey's replies, or of a left-out area's, or of h
       }
 
       expect eve.send(Server.fix_list.one(done_id)).history.size == 2
+    },
+    except: ["POST /_calls/stages/close"],
+  )
+}
+
+test "last time tells nothing of an open survey's replies, or of a left-out area's, or of how many" {
+  set_time_limit(10m)
+  unsaid = Unsaid.all[each(0..3)]
+  two_worlds.run(
+    play,
+    worlds => {
+      scene = new_scene()
+      (mine, eve, meg) =
+        (copy scene.mine, signed_in("eve"), added("meg", area_id: scene.mine.south).0)
+      later_id = mine.predicting()
+      predict(eve, later_id, mine.north, [10, 10, 10])
+      predict(eve, later_id, mine.south, [10, 10])
+      mine.olive.send(Server.stages.ask_crews(later_id, friday))
+      mine.crew_answers(later_id, mine.south, ["yy", "yn", "nn"])
+      mine.close(later_id)
+
+      scene.answer(scene.max, false)
+      if unsaid is :answers_before_close { scene.answer(meg, false) }
+      outsiders = [copy scene.max, eve, signed_in("admin")]
+      _ = worlds.secretly_either(
+        owner: scene.witness,
+        outsiders: outsiders,
+        () => {
+          scene.answer(scene.mo, true)
+          scene.mark(1)
+        },
+        () => {
+          if unsaid is not :count_of_too_few { scene.answer(scene.mo, false) }
+          scene.mark(2)
+        },
+      )
+
+      try_edits(outsiders, mine, scene.id)
+      expect each_tries(outsiders, :delete, mine, scene.id) == 0
+      if unsaid is not :answers_before_close {
+        expect each_tries(outsiders, :close, mine, scene.id) == 1
+      }
+
+      for outsider in outsiders { expect results_for(outsider, later_id).findings.size == 2 }
     },
     except: ["POST /_calls/stages/close"],
   )

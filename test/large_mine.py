@@ -2,7 +2,7 @@
 """Runs a large mine's survey through the built server, which is killed before the results are read.
 
 The ranking is compared with one that's worked out here, in exact fractions. Every finding then gets
-a fix, which a second survey judges.
+a fix, which a second survey judges, and is that survey's last time.
 """
 import json
 import os
@@ -206,6 +206,24 @@ def check_fixes(admin, survey, states):
     assert signed_in("engineer-0").call("fix_list/workload")["open"] == [*states.values()].count("open")
 
 
+def check_last_time(admin, survey, again):
+    first = admin.call("surveys/one", id=survey)["body"]["results"]["findings"]
+    assert all(it.get("last_time") is None for it in first)
+    said = {(it["area_id"], it["question"]): it for it in first}
+
+    page = timed("last time read", lambda: admin.call("surveys/one", id=again))
+    findings = page["body"]["results"]["findings"]
+    assert len(findings) == sum(it["yes_count"] > 0 for it in first)
+    for finding in findings:
+        was = said[finding["area_id"], finding["question"]]
+        figures = {name: was[name] for name in ["question_id", "yes_count", "replies", "reported"]}
+        assert finding["last_time"] == {
+            "title": "Whole mine",
+            "reading": {"survey_id": survey, **figures},
+            "change": finding["reported"] - was["reported"],
+        }
+
+
 def restart(server):
     server.kill()
     server.wait()
@@ -220,6 +238,7 @@ try:
     again, states = follow_fixes(signed_in("admin"), survey, crews)
     server = restart(server)
     check_fixes(signed_in("admin"), again, states)
+    check_last_time(signed_in("admin"), survey, again)
 finally:
     server.kill()
     server.wait()
