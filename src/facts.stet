@@ -4,7 +4,7 @@
 import unicode
 import server/private_rows
 import ./fix { Fix, Reading }
-import ./ranking { Finding }
+import ./ranking { Finding, LastTime }
 import ./state { State }
 import ./survey { Percent, Prediction }
 import ./tally { Tally }
@@ -148,6 +148,45 @@ pub spec fn keeps_verdict(before: State, after: State, fix_id: Str, id: Str) -> 
       and after.fix_history.row((fix_id, now.revision))?.event is some(:judged(reading, _))
       and judges_first(after, reading.survey_id, id)
   }
+}
+
+// ## Last time
+
+// Both surveys have closed, and the first asked its crews before the other. Those with no number
+// come first, by closing day.
+pub spec fn asked_before(db: State, id: Str, other_id: Str) -> Bool {
+  db.surveys.row(id)?.stage is some(:closed(day))
+    and db.surveys.row(other_id)?.stage is some(:closed(other_day))
+    and match (db.askings.row(id), db.askings.row(other_id)) {
+      (some(asking), some(other_asking)) => asking < other_asking
+      (some(_), none) => false
+      (none, some(_)) => true
+      (none, none) => day < other_day
+    }
+}
+
+// Of the surveys that asked before `id` and have this area's figure for the question in their
+// results, `shown` is from the latest. It's none just if there's no such survey.
+pub spec fn is_last_time(
+  db: State,
+  id: Str,
+  area_id: Str,
+  question: Str,
+  reported: Int,
+  shown: LastTime?,
+) -> Bool {
+  opaque
+  (if shown is some(last) {
+    asked_before(db, last.reading.survey_id, id)
+      and is_reading(db, area_id, question, last.reading)
+      and db.surveys.row(last.reading.survey_id)?.setup.title == last.title
+      and last.change == reported - last.reading.reported
+  })
+    and every other_id: Text {
+      if asked_before(db, other_id, id) and has_finding(db, other_id, area_id, question) {
+        shown is some(last) and not asked_before(db, last.reading.survey_id, other_id)
+      }
+    }
 }
 
 // ## What the results rely on

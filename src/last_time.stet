@@ -1,5 +1,6 @@
 // What each crew said the last time that it was asked a question.
 import unicode
+import ./facts
 import ./ranking { LastTime, Tenths }
 import ./readings
 import ./state { State }
@@ -14,17 +15,32 @@ pub data Earlier { id: Text, survey: Survey, turn: Turn, question_keys: Set<Text
 // Returns the closed surveys that asked their crews before this one did, latest first. Of two that
 // tie, the one that was written last is first.
 pub fn surveys_before(db: State, id: Str) -> List<Earlier> {
+  claim is_past_of(db, id, result)
+
   own_turn = turn_of(db, id) else return []
-  var earlier = db.surveys.keys_in(:all).filter_map(other_id => {
-    turn = try turn_of(db, other_id)
-    if turn >= own_turn { return none }
-    survey = try db.surveys.get(other_id)
+  ids = db.surveys.keys_in(:all)
+  var earlier = List<Earlier>()
+  for done, other_id in ids {
+    invariant every it in earlier {
+      facts.asked_before(db, it.id, id) and is_as_saved(db, it) and turn_of(db, it.id) == it.turn
+    }
+
+    invariant every passed in ids[..done] {
+      if facts.asked_before(db, passed, id) {
+        any it in earlier { it.id == passed }
+      }
+    }
+
+    turn = turn_of(db, other_id) else continue
+    if turn >= own_turn { continue }
+    survey = db.surveys.get(other_id) else never
     question_keys = Set.of(survey.questions.map(it => unicode.name_key(it.wording.text)))
-    Earlier { id: other_id, survey, turn, question_keys }
-  })
+    earlier.push(Earlier { id: other_id, survey, turn, question_keys })
+  }
 
   earlier.sort_by(it => it.turn)
-  earlier.reversed()
+  earlier.reverse()
+  earlier
 }
 
 // Only a closed survey has one.
@@ -42,8 +58,20 @@ pub fn find(
   question: Str,
   reported: Tenths,
 ) -> LastTime? {
+  claim every id: Text {
+    if facts.is_valid(db) and is_past_of(db, id, earlier) {
+      facts.is_last_time(db, id, area_id, question, reported, result)
+    }
+  }
+
   key = unicode.name_key(question)
-  for it in earlier {
+  for done, it in earlier {
+    invariant every passed in earlier[..done] {
+      if facts.is_valid(db) and is_as_saved(db, passed) {
+        not facts.has_finding(db, passed.id, area_id, question)
+      }
+    }
+
     if not it.question_keys.has(key) or not it.survey.setup.area_ids.has(area_id) { continue }
     reading = readings.find(db, it.id, it.survey, area_id, question) else continue
     return LastTime {
@@ -54,4 +82,26 @@ pub fn find(
   }
 
   none
+}
+
+// ## What the claims above say
+
+// These are just the closed surveys that asked before `id`, latest first.
+pub spec fn is_past_of(db: State, id: Str, earlier: [Earlier]) -> Bool {
+  opaque
+  (every it in earlier { facts.asked_before(db, it.id, id) and is_as_saved(db, it) })
+    and (every other_id: Text {
+      if facts.asked_before(db, other_id, id) {
+        any it in earlier { it.id == other_id }
+      }
+    })
+    and every i in 0..earlier.size {
+      every j in i..earlier.size { not facts.asked_before(db, earlier[i].id, earlier[j].id) }
+    }
+}
+
+spec fn is_as_saved(db: State, earlier: Earlier) -> Bool {
+  db.surveys.row(earlier.id) == earlier.survey and every question in earlier.survey.questions {
+    earlier.question_keys.has(unicode.name_key(question.wording.text))
+  }
 }

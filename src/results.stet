@@ -32,6 +32,7 @@ pub fn of(db: State, user: User, id: Str, survey: Survey) -> Results {
 
   claim ranking.is_ranked(result.findings)
   claim if is_saved { has_just_published(db, user, id, survey, result.findings) }
+  claim if is_saved { have_last_times(db, id, result.findings) }
 
   // The counts are of the areas that had enough replies, and of no others.
   claim if is_saved {
@@ -127,6 +128,10 @@ fn ranked_findings(
     has_just_published(db, user, id, survey, result)
   }
 
+  claim if facts.is_valid(db) and last_time.is_past_of(db, id, past) {
+    have_last_times(db, id, result)
+  }
+
   in_order = areas.describe_in_order(db, survey.setup.area_ids)
   var findings = List<Finding>()
   for done, area in in_order {
@@ -143,6 +148,10 @@ fn ranked_findings(
 
     invariant if survey.has_nothing_twice() {
       findings.all_distinct(finding => (finding.area_id, finding.question_id))
+    }
+
+    invariant if facts.is_valid(db) and last_time.is_past_of(db, id, past) {
+      have_last_times(db, id, findings)
     }
 
     findings.append(findings_in(db, user, id, survey, past, area.id))
@@ -168,6 +177,9 @@ inline fn findings_in(
   }
 
   claim if survey.has_nothing_twice() { result.all_distinct(finding => finding.question_id) }
+  claim if facts.is_valid(db) and last_time.is_past_of(db, id, past) {
+    have_last_times(db, id, result)
+  }
 
   tally = access.published_tally(db, id, area_id) else return []
   own = access.own_prediction(db, user, id, area_id)
@@ -213,6 +225,12 @@ spec fn has_just_published(
       if facts.is_published(db, id, area_id) { covers(findings, survey, area_id) }
     })
     and findings.all_distinct(finding => (finding.area_id, finding.question_id))
+}
+
+spec fn have_last_times(db: State, id: Str, findings: [Finding]) -> Bool {
+  every it in findings {
+    facts.is_last_time(db, id, it.area_id, it.question, it.reported, it.last_time)
+  }
 }
 
 spec fn covers(findings: [Finding], survey: Survey, area_id: Str) -> Bool {

@@ -6,7 +6,9 @@ import ../../src/ranking { Finding }
 import ./words { topic_title }
 
 pub fn download(title: Str, findings: [Finding]) {
-  var sheet = csv.Writer.for_people(',', [:words, :words, :words, :general, :general, :general, :general, :general, :words])
+  var sheet = csv.Writer.for_people(',', [
+    :words, :words, :words, :general, :general, :general, :general, :general, :words,
+  ])
   sheet.write_row([
     "Work area",
     "Topic",

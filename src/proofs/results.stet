@@ -88,9 +88,11 @@ pub fn area_always_opens(
   user: User,
   id: Str,
   survey: Survey,
+  past: [Earlier],
   area_id: Str,
 ) -> List<Finding> {
   proved require facts.is_valid(db) and db.surveys.row(id) == survey
+  proved require last_time.is_past_of(db, id, past)
 
   // These take trillions of replies, billions of rows, or a damaged store.
   claim never panics except [
@@ -104,5 +106,5 @@ pub fn area_always_opens(
     survey.setup.area_ids.has(area_id) and db.areas.row(area_id) is not none
   }
 
-  findings_in(db, user, id, survey, last_time.surveys_before(db, id), area_id)
+  findings_in(db, user, id, survey, past, area_id)
 }
