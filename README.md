@@ -2,6 +2,8 @@
 
 A ventilation survey for a Zambian mine. A safety officer writes yes-or-no questions about heat, dust and airflow. The ventilation engineers predict what percentage of each work area's crew will say yes, their predictions lock, and then the miners answer. When the survey closes, the app sets the predictions beside the real answers, and lists the places where the engineers most underestimated trouble. They take on those visits, and the crews can read what they found.
 
+Beside each finding is what that crew said *last time*, and the change since. That's from the latest earlier survey to have asked that area the same question, going by the order in which the crews were asked. Surveys from before there were fixes have no record of that order, so they come first, by closing day. A survey that's still open, or that left the area out, is passed over.
+
 An engineer or an officer can also raise a *fix* on a finding, with an owner, a due day and a target. Once its owner has marked it done, the next survey that asks that crew the same question decides whether it worked. Everyone can follow that on the Fixes screen.
 
 It's a web page and its server, written in Stet. [NOTES.md](NOTES.md) has its rules.
@@ -39,11 +41,13 @@ Open http://127.0.0.1:8081 and sign in. Add the work areas, and then the people.
 - A new fix has the text, owner, due day and target that were sent, and is on the area and question that they were sent for.
 - A complete reply from a miner who is being asked is never refused, unless they're waiting, have replied or predicted that survey. Nor is an engineer who takes on a free place on the list. That other proper calls succeed is only tested.
 
-**The results** that a reader is sent (src/results.stet and src/ranking.stet):
+**The results** that a reader is sent (src/results.stet, src/ranking.stet and src/last_time.stet):
 - There are none until the survey closes. They then have one finding for each question of each area that had enough replies, and no other.
 - A finding has that area's own yeses and replies, their percentage to the nearest tenth, and the median of that area's predictions for that question. Its surprise is the difference.
 - The biggest surprise is first. Of two equal ones, the one that more of its crew reported is first.
 - The places to visit are just those areas that have a surprise above zero, once each, in order of their biggest. The counts of replies and areas leave out every area that had too few.
+- A finding's last time has that same area's figures for the same question, from the results of a survey that asked its crews earlier, and that survey's title. No such survey asked later than that one, and there's no figure only if there's no such survey. So an open survey's figures, or a left-out area's, are never used. The change is the difference of the two percentages.
+- Last time plays no part in a surprise, in the places to visit, or in the order of findings that don't tie, since the lines above settle those without it.
 - Working out an area's findings never panics, short of trillions of replies, billions of rows or a damaged store. That the rest of the screen's code doesn't is only tested.
 
 **No verdict is lost** (src/stages.stet and src/verdicts.stet):
@@ -60,15 +64,16 @@ Open http://127.0.0.1:8081 and sign in. Add the work areas, and then the people.
 - The function that finds an account to manage refuses the caller's own, and gives an officer only a miner's.
 
 ## What's only tested
-- That the page sends what was pressed or typed, and that the screens, the drawings and the spreadsheet show the server's figures. test/large_mine.py also compares a survey of 40 areas and 40 questions with exact fractions, through the built server, and has a second survey judge a fix on each of its findings.
-- That no other route, and no officer's screen, tells an outsider who replied, who said what, or what an engineer predicted. Also that nothing about a fix, even a refusal, tells of an open survey's replies or a left-out area's, and that no other route gives out a count that's too small, or tells a waiting miner's account whether they replied. src/secrets.tests plays each scene with two different secrets, and compares the replies to every query and mutation.
+- That the page sends what was pressed or typed, and that the screens, the drawings and the spreadsheet show the server's figures. test/large_mine.py also compares a survey of 40 areas and 40 questions with exact fractions, through the built server, and has a second survey judge a fix on each of its findings and show them as last time.
+- That no other route, and no officer's screen, tells an outsider who replied, who said what, or what an engineer predicted. Also that neither last time nor anything about a fix, even a refusal, tells of an open survey's replies or a left-out area's, and that no other route gives out a count that's too small, or tells a waiting miner's account whether they replied. src/secrets.tests plays each scene with two different secrets, and compares the replies to every query and mutation.
 - That each export asks src/access.stet before it shows a survey or changes an account, that slips work once, and that an officer's slip only ever opens a miner's account.
 - What a confirmer is shown, that a proper confirmation works, and that one from a screen that's out of date confirms nobody. src/waits.tests compares any order of changes with a plain model.
 - The counts of replies and of waiting miners that an officer is shown, how a pasted crew is read, and where Delete account is offered.
 - The limits on a fix's owner, due day, note and reason, that proper actions on a fix succeed, and the draft that asks again, with its refusals. That an area has one unfinished fix for a question is checked by the store on every change. src/verdicts.tests compares any order of work, surveys and midnights with a plain model.
-- The order and filters of Fixes, the histories that it shows, what's marked overdue or as needing an owner, the fixes beside a finding, and an engineer's counts.
+- The order and filters of Fixes, what a miner is told when their area has none, the histories that it shows, what's marked overdue or as needing an owner, the fixes beside a finding, and an engineer's counts.
 - That the job which closes a survey runs at midnight in Zambia. That it then closes it, and not before, is proved.
 - The order of findings that tie in both figures, and the visitors and notes that are shown beside a place.
+- Sorting by change, that the results fit a phone, and which is last time of two older surveys that closed on one day. src/last_time.tests compares any mix of earlier surveys with a plain model.
 - That the page keeps new slips, and what an engineer has typed, through a stray key, a link or Back.
 - Screens that are out of date, people acting at once, lost replies, crashes and restarts.
 
@@ -77,7 +82,7 @@ Open http://127.0.0.1:8081 and sign in. Add the work areas, and then the people.
 - **Two officers together.** One can confirm whatever the other does, and so they can do the same to any miner. So can one officer, if the other confirms without checking.
 - **An officer who keeps a confirmed miner's unused slip,** or who used it before the miner was confirmed. They can sign in as that miner, learn whether they've replied, and answer for them. So before confirming a miner, or giving them another role, hear from them that they have their own slip or chose their own password.
 - **Whoever runs the server could work out an answer.** The tables hold only totals, but the log on disk records each change and who made it. The log on standard error also has the account and the time of each reply, though not its answers. So the app tells miners that their answers are never shown, and not that they're anonymous. Have someone outside their line of command keep the server and its backups.
-- **Totals say something.** If a crew all answer alike, as in "5 of 5", or all but one compare notes, the result gives the rest away. If only one or two engineers predict an area, so does the median. Two surveys that ask nearly the same crew the same question can be compared. Once an area has the minimum, its count can show that all of its crew have replied, and an officer who watches it rise can tell when someone does.
+- **Totals say something.** If a crew all answer alike, as in "5 of 5", or all but one compare notes, the result gives the rest away. If only one or two engineers predict an area, so does the median. Two surveys that ask nearly the same crew the same question can be compared, and the results set them side by side: 8 of 9 and then 9 of 10 hints at what a newcomer said. Once an area has the minimum, its count can show that all of its crew have replied, and an officer who watches it rise can tell when someone does.
 - **An officer chooses when the crews are heard.** They can close a survey early, or drop a done fix while its survey is still open, though they can't see the answers first. The fix's history shows the drop, or how many replied. A question that's reworded judges no fix.
 - **An officer can fill the server.** Nothing limits how many surveys, work areas, accounts or fixes they add.
 

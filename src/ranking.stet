@@ -7,7 +7,7 @@ import ./survey { Percent, Topic }
 pub type Tenths = Int where 0 <= it <= 1000
 
 // What the same crew said to the same question in an earlier survey, which has this title. `change`
-// is today's percentage minus that one, in tenths.
+// is the finding's percentage minus that one, in tenths.
 pub data LastTime { title: Text, reading: Reading, change: Int }
 
 // One question in one area. `own` is the viewer's prediction, if they made one.

@@ -1,4 +1,4 @@
-// All that a fix learns of a survey's replies.
+// All that a fix, or a later survey's results, learn of a survey's replies.
 import unicode
 import ./access
 import ./facts
