@@ -18,23 +18,27 @@ Open http://127.0.0.1:8081 and sign in. Add the work areas, and then the people.
 ## What's proved
 `stet prove` shows these for every input. It takes Stet's store and sign-in on trust, and covers nothing on the page. Here an admin counts as a safety officer, except that an admin's changes make nobody wait.
 
-**No change to the saved data,** by any mutation or job, can break these (src/rules.stet):
-- A survey goes through its stages in order. Only a safety officer moves it on, except that it may close once its last day has ended, and can then do nothing else. Its questions, areas and minimum are fixed once it leaves the draft, and it can't be deleted once the crews are asked.
+Two limits apply throughout:
+- The proofs are about accounts and their roles, and not about who is using one. Whoever uses a person's slip counts as that person. That only an admin gives roles is only tested.
+- Two questions are *the same* only if their text matches, apart from capitals and spaces at either end. An extra space in the middle makes a different question, though it looks the same.
+
+**No action in the app, by a person or at midnight, can break these** (src/rules.stet):
+- A survey goes through its stages in order. Only a safety officer moves it on, except that it may close by itself after its last day. Once that day has ended, nobody can extend it. Its questions, areas and minimum are fixed once it leaves the draft, and it can't be deleted once the crews are asked.
 - Only an engineer predicts, in their own name, and no prediction is added, changed or removed once the crews are asked.
 - Only a miner replies: once, in time, and for the area where they're recorded as working. Each reply adds one to that area's count, and nothing else changes its totals.
 - Only a safety officer changes the work areas, or who works where.
-- A miner whom an officer adds or gives another area is waiting, and no reply is saved from a miner who is waiting. Only a safety officer who made none of those changes can end the wait, short of deleting the miner's name and work area.
+- A miner whom an officer adds or gives another area is waiting, and no reply is saved from a miner who is waiting. The wait ends only when a safety officer who made none of those changes confirms them, or when the miner is deleted.
 - No reply is saved from someone who predicted any area of that survey.
 - A visit is only taken on or recorded by an engineer, for a place on the list. A note never changes, and no engineer adds more than 500 to a survey.
 - Only an engineer or a safety officer raises a fix, with the figures of a finding in a closed survey's results and a target below them. Its finding, text and target never change, and it's never removed.
 - Only its owner, while an engineer, marks an open fix done. Only a safety officer changes an open one's owner or due day, or drops one. A fix that has worked or been dropped never changes.
 - Each change to a fix is the next entry in its history, in the name of whoever made it unless it's a verdict. No entry is changed or removed.
-- A done fix is only judged as a survey closes, by that survey's figures for its own area and question. The area has to be in the results, and the crews asked after the fix was last marked done. It has worked just if they reported no more than its target. Otherwise it's open again, with the same owner, and due 14 days after the closing day. "After" goes by a number that each survey gets as it asks its crews, and not by the clock.
+- A done fix is only judged as a survey closes, by that survey's figures for its own area and question. The area has to be in the results, and the crews asked after the fix was last marked done. That goes by the order of events, and not by the clock. If they reported no more than its target, it has worked. Otherwise it's open again, with the same owner, and due 14 days after the closing day.
 
-**The saved data always has what the results need** (`is_valid`, in src/facts.stet). Every area has a question once the survey leaves the draft, and a prediction once the crews are asked. Each prediction and tally has one figure for each of its area's questions, and no survey has an area or a question's id twice. That a new question's id is unused is checked on every call. Rows that another release saved are checked when the server starts, and it won't start on bad ones.
+**The saved data always has what the results need** (`is_valid`, in src/facts.stet). Every area has a question once the survey leaves the draft, and a prediction once the crews are asked. Predictions and totals have one figure for each of their area's questions, and no survey has an area or a question's id twice. That a new question's id is unused is checked on every call. Rows that another release saved are checked when the server starts, and it won't start on bad ones.
 
 **What's sent is what's saved.**
-- A miner's reply adds one yes to just the questions that they said yes to, and changes no other area's totals. No other code can make a tally.
+- A miner's reply adds one yes to just the questions that they said yes to, and changes no other area's totals. Nothing else can add to the totals.
 - An engineer's figures are saved against the questions that they were given for.
 - The form that a miner or an engineer is sent has that area's questions, in the order that they're saved in. A miner's names the area where they work, and the survey's true minimum.
 - An officer's new slip leaves its miner waiting. No other code makes a slip, apart from adding a person.
@@ -46,22 +50,26 @@ Open http://127.0.0.1:8081 and sign in. Add the work areas, and then the people.
 - A finding has that area's own yeses and replies, their percentage to the nearest tenth, and the median of that area's predictions for that question. Its surprise is the difference.
 - The biggest surprise is first. Of two equal ones, the one that more of its crew reported is first.
 - The places to visit are just those areas that have a surprise above zero, once each, in order of their biggest. The counts of replies and areas leave out every area that had too few.
-- A finding's last time has that same area's figures for the same question, from the results of a survey that asked its crews earlier, and that survey's title. No such survey asked later than that one, and there's no figure only if there's no such survey. So an open survey's figures, or a left-out area's, are never used. The change is the difference of the two percentages.
-- Last time plays no part in a surprise, in the places to visit, or in the order of findings that don't tie, since the lines above settle those without it.
-- Working out an area's findings never panics, short of trillions of replies, billions of rows or a damaged store. That the rest of the screen's code doesn't is only tested.
+- A finding's last time has that same area's figures for the same question, and the title of the survey that they're from. Of the earlier surveys that have that finding in their results, it's the last to have asked its crews, and it's missing only if there are none. So an open survey's figures, or a left-out area's, are never used. Of two surveys from before there were fixes that closed on one day, neither counts as earlier. The change is the difference of the two percentages.
+- Last time plays no part in a surprise, in the places to visit, or in the order of findings that don't tie.
+- Working out an area's findings never crashes, short of trillions of replies, billions of rows or a damaged store. The rest of the results screen is only tested for crashes.
 
 **No verdict is lost** (src/stages.stet and src/verdicts.stet):
-- Whether an officer closes a survey or the job does, each fix that it can judge gets a verdict in that change. That's its own, or that of one which closed on an earlier day, or on the same day having asked its crews first. No survey closes while another stays open past its last day.
+- When a survey closes, early or at midnight, each fix that it can judge gets a verdict at once. Any other survey that's past its last day closes with it. If several can judge a fix, the earliest closing day decides, and then which asked its crews first.
 - A done fix can't be dropped while a survey that has ended, and may judge it, is yet to be closed.
 - No fix is marked done, reassigned or dropped if it has changed since its sender looked.
 
 **What can be read** (src/access.stet and src/privacy.stet):
-- An area's totals and medians are each given out by one function, only after the close and only if it had enough replies. One more gives an engineer their own prediction. No other code can look inside those rows, apart from the rules, the invariants and the function that adds a reply.
-- Until a survey closes, its screen is the same for every reader whatever the crews have said, and the same for an engineer or a miner whatever another has predicted. At any stage, it's the same for an engineer or a miner whoever else has replied. That includes its refusals, but not how long it takes.
-- While an area has too few replies, one more changes nothing on that survey's screen for anyone but its sender, not even an officer.
-- The list of surveys, a survey's screen and the refusal of a reply are the same for a waiting miner whether or not they're recorded as having replied. After the close, their reply is in the totals like any other.
-- The two functions that look up surveys for a reader give a draft only to an officer, and give a miner nothing until the crews are asked.
-- The function that finds an account to manage refuses the caller's own, and gives an officer only a miner's.
+- An area's yeses and medians can only be read after the close, and only if it had enough replies.
+- Apart from the median, a prediction can only be read by the account that made it. That account still reads it if it's made a miner's, and so does an officer who then makes it a new slip (see [REVIEWS.md](REVIEWS.md)).
+- Until a survey closes, its screen shows nobody what the crews have said, and shows no engineer or miner another person's prediction.
+- A survey's screen never tells an engineer or a miner who else has replied, beyond what the results' totals give away.
+- It doesn't tell anyone, even an officer, how many have replied in an area that has too few. An officer sees the count once it reaches the minimum.
+- The list of surveys, a survey's screen and the refusal of a reply don't tell a waiting miner's account whether that miner has replied. After the close, their reply is in the totals like any other.
+- Looking up a survey gives a draft only to an officer, and gives a miner nothing until the crews are asked.
+- Looking up an account to change refuses the caller's own, and gives an officer only a miner's.
+
+"A survey's screen" here is what the server sends for it, refusals included. It leaves out the fixes beside a finding, and how long the server takes. That every action uses the last two lookups is only tested.
 
 ## What's only tested
 - That the page sends what was pressed or typed, and that the screens, the drawings and the spreadsheet show the server's figures. test/large_mine.py also compares a survey of 40 areas and 40 questions with exact fractions, through the built server, and has a second survey judge a fix on each of its findings and show them as last time.
@@ -74,7 +82,7 @@ Open http://127.0.0.1:8081 and sign in. Add the work areas, and then the people.
 - That the job which closes a survey runs at midnight in Zambia. That it then closes it, and not before, is proved.
 - The order of findings that tie in both figures, and the visitors and notes that are shown beside a place.
 - Sorting by change, that the results fit a phone, and which is last time of two older surveys that closed on one day. src/last_time.tests compares any mix of earlier surveys with a plain model.
-- That the page keeps new slips, and what an engineer has typed, through a stray key, a link or Back.
+- That the page keeps new slips, and an engineer's unsaved predictions and visit notes, through a stray key, a link or Back.
 - Screens that are out of date, people acting at once, lost replies, crashes and restarts.
 
 ## What it doesn't protect against
