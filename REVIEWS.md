@@ -30,3 +30,35 @@ README.md or NOTES.md allows each of these. I tried them, and they could hurt so
 ### Smaller things
 - A mine number with a slash, such as MCM/41001, is refused with "That isn't a valid name or email address." In Add a crew, that reads as if the miner's name were wrong.
 - At 360 px, a miner's "Full ranking" tab is cut off. "Is the duct torn/kinked/disconnected/blocked/leaking?" makes the miner's form wider than the screen.
+
+## 2027-01-09, a second review, of e614442
+The code is as it was above, so I looked elsewhere, through the built server and in Chromium. I tried what ids, headers, live updates and a phone's storage give away, signing out with no signal, and forms whose record changes while they're open. I also tried printing, double clicks, odd figures, other time zones, damaged data files, two servers on one folder, and 60 surveys of 1,600 findings with 120 miners at once. I found three more bugs.
+
+### Bugs, worst first
+**1. One officer can read a miner's answers, after that miner's phone lost its signal.**
+- Input: a miner answers nine questions on a shared phone. The server saves the reply, but the signal goes before the phone hears that. The miner presses Sign out, and closes the tab, though the page asks them to keep it open. Grace, an officer, later opens the site on that phone. It's signed out, but its local storage still has `stet:unsettled/ACCOUNT/KEY`, which names `/_calls/replies/send?stet-names=…`. She makes that account a new slip and signs in with it, unconfirmed. She then posts each possible list of answers to that address, with KEY as its `idempotency-key`.
+- Right: the same refusal for every list. SPEC.md and rule 11 say that a miner's answers are never shown. Rule 22 says that nothing a waiting miner's account is refused depends on whether they replied. README.md lets only an admin, two officers or whoever runs the server work out a confirmed miner's answers, apart from what totals give away.
+- Seen: 511 lists got 409 `key_reused`, and the miner's own got 200. That gave all nine answers in under 2 seconds, for each of three miners, while the survey was open. A reply's key also still worked after the close and a restart. It takes the phone and a browser's developer tools, and Stet's guide says that a key lasts a day. A reply that the phone heard back about left no key there.
+
+**2. New slip throws away a change of work area or name, with no warning.**
+- Input: on People, the admin presses Edit for a miner in South. They correct the name, choose North, and press New slip, which is just under those fields. They then press Make a slip, and Done.
+- Right: the changes are saved, or the form stays open with them, or it warns first. Moving a miner and replacing their slip is one ordinary errand.
+- Seen: the question speaks only of the password. The form closes, no notice appears, and the slip has the old name. The miner uses it, and is given South's form to answer. An officer's changes are lost in the same way.
+
+**3. Fixes can show other engineers' fixes while it's filtered to one owner.**
+- Input: Joseph follows "You have 2 open fixes" from his home screen. An officer gives both to Natasha, who already has one. He owns no others.
+- Right: no fixes, or else the filter is shown as cleared. NOTES.md says that the list filters by owner.
+- Seen: all three of Natasha's, under "Owner 1", even after a reload. The filter's menu lists Joseph by his account's id, as `m06649bd3…`.
+
+### For the owner to decide
+README.md or NOTES.md allows each of these. I tried them, and they could hurt someone.
+- **Should one officer be able to rename areas in past results?** Grace swapped the names of North and South. February's place to visit then read South, whose crew had all said no, and so did North's fix. Nobody had to confirm it, and the fix's history has no line for it.
+- **Should the log and the rising count tell who replied?** The log names the account and the time of each reply, even in an area with too few, and People's list gives an officer that account's miner. Grace also saw North's count go from 3 to 4 as one miner replied.
+
+### Smaller things
+- Disabling an account and enabling it again ends its unused slip. People still says "Slip not used yet", and nothing tells the officer to make another.
+- A disabled engineer's place still says "natasha is going", until an officer releases it.
+- A miner whom a confirmer has unticked is ticked again if the first officer moves them to another area.
+- If "North" is typed in "Only ask in" but not picked from the list, the question is saved for every area.
+- Add a crew keeps a CSV's quotes, so the miner on the line `"41002","Mutale Banda"` has to sign in with them.
+- Printed results have "Raise a fix" under each finding.
