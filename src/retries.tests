@@ -1,12 +1,15 @@
 // A phone that never hears whether a save worked keeps its retry key, even after Sign out. These
 // try what someone could learn with that key.
-import server/scenarios { Reply, TestClient, anonymous, kill, start }
+import test_tabs { BrowserTab, css }
+import server/scenarios { Reply, TestClient, anonymous, kill, start, wait }
 import ./account { signed_in }
 import ./main { play }
-import ./mine { results_for }
-import ./people { id_of }
+import ./mine { confirm_all, new_mine, results_for }
+import ./people { added, id_of }
 import ./replies
 import ./stages
+import ./visits
+import ./waits
 import ./trial { Trial, before_february, march }
 
 with scenarios
@@ -70,5 +73,97 @@ test "a saved reply can't be found by guessing under its retry key" {
     findings = results_for(trial.grace, id).findings.sorted_by(it => copy it.question)
     expect findings.map(it => Int(it.yes_count)) == [2, 0, 0, 0, 2, 2, 0, 0, 2]
     expect findings.all(it => it.replies == 3)
+  })
+}
+
+type Step = officers_move | admins_move | officers_slip | confirm | restart | close
+
+// Mo and Max replied in different ways, and Meg's reply never arrived. Each step is done to all.
+test "whatever happens next, a kept key tells nothing of the answers, nor a waiting account of the reply" (
+  said: [Bool; 2],
+  steps: [Step; 4],
+) {
+  set_time_limit(3m)
+  play(() => {
+    (mine, names) = (new_mine(), ["mo", "max", "meg"])
+    (id, admin) = (mine.answering(), signed_in("admin"))
+    var phones = names.map(name => with_kept_key(added(name, area_id: mine.south).0))
+    ids = names.map(name => id_of(admin, name))
+    phones[0].send(Server.replies.send(id, mine.south, said[..]))
+    phones[1].send(Server.replies.send(id, mine.south, [not said[0], said[1]]))
+
+    for step in steps {
+      match step {
+        :officers_move => mine.olive.send(Server.people.move(ids, mine.north))
+        :admins_move => admin.send(Server.people.move(ids, mine.south))
+        :officers_slip => phones = names.map(name => with_kept_key(taken_over(mine.olive, name)))
+        :confirm => confirm_all(admin)
+        :restart => {
+          kill()
+          start([])
+        }
+        :close => mine.close(id)
+      }
+
+      // A key belongs to an account and not to an export, so it can be tried on any other.
+      is_waiting = not admin.send(Server.waits.list()).is_empty()
+      told = phones[..if is_waiting { 3 } else { 2 }].map(
+        phone => (
+          response(phone.post_call(Server.replies.send(id, mine.south, said[..]))),
+          response(phone.post_call(Server.visits.take_on(id, mine.south))),
+        )
+      )
+      for other in told[1..] { expect other == told[0] }
+    }
+
+    expect mine.reply_counts(id) == [0, 2]
+  })
+}
+
+// ## Through the page
+
+// Sends a reply, and loses the signal for a minute before any response has come.
+fn reply_unheard(miner: TestClient, id: Str, is_saved: Bool = true) -> BrowserTab {
+  tab = miner.open_tab("/surveys/{id}")
+  tab.click("Yes: Is it too hot?")
+  tab.click("No: Is it dusty?")
+  tab.set_network(if is_saved { :lost_reply(1) } else { :lost_request(1) })
+  tab.click("Send my answers")
+  tab.set_network(:offline)
+  wait(1m)
+  tab
+}
+
+test "a miner whose signal comes back is thanked, and counted once" with test_tabs {
+  play(() => {
+    mine = new_mine()
+    (id, (mo, _)) = (mine.answering(), added("mo", area_id: mine.south))
+    tab = reply_unheard(mo, id)
+    if each(false, true) {
+      kill()
+      start([])
+    }
+
+    tab.set_network(:ok)
+    wait(1m)
+    expect tab.is_visible("Thank you. Your answers are counted.")
+    expect tab.has_text(css("#notices"), "was saved after all")
+    expect mine.reply_counts(id) == [0, 1]
+  })
+}
+
+test "a page that checks on a waiting miner's reply says the same, whether or not it was saved"
+    with test_tabs {
+  play(() => {
+    mine = new_mine()
+    id = mine.answering()
+    ((mo, mo_id), (meg, meg_id)) =
+      (added("mo", area_id: mine.south), added("meg", area_id: mine.south))
+    tabs = [reply_unheard(mo, id), reply_unheard(meg, id, is_saved: false)]
+    mine.olive.send(Server.people.move([mo_id, meg_id], mine.north))
+    for tab in tabs { tab.set_network(:ok) }
+    wait(1m)
+    expect tabs[0].texts(css("main, #notices")) == tabs[1].texts(css("main, #notices"))
+    expect mine.reply_counts(id) == [0, 1]
   })
 }
