@@ -33,7 +33,7 @@ Each account has one role. Nobody can create their own, and a visitor can only s
 8. Only a miner answers, only for the area where they work, and only while the crews are being asked.
 9. Nobody answers a survey twice, even if they move to another area. Nobody answers a survey that they predicted, whichever area that was for, and their prediction still counts.
 10. Each reply is counted exactly once, and is never changed or taken back.
-11. No miner's answers are ever shown, even to that miner. Nobody else is told whether they replied. An area's total is shown even if it's 0% or 100%, as in "5 of 5", and the form warns of that.
+11. No miner's answers are ever shown, even to that miner, and nothing that's left on a phone lets anyone test a guess at them. Nobody else is told whether they replied. An area's total is shown even if it's 0% or 100%, as in "5 of 5", and the form warns of that.
 
 ### Results
 12. Nobody sees a result, not even a safety officer, until the survey has closed. Then everyone who has an account does, miners included.
@@ -52,7 +52,7 @@ Each account has one role. Nobody can create their own, and a visitor can only s
 19. No reply is accepted from a miner whom an officer added, moved or made a new slip for, until a second person has confirmed it. They're *waiting*, whether or not a survey is open.
 20. That person is an admin or an officer, and made none of the miner's unconfirmed changes. That goes for an officer who has since been made an admin too. An admin's own change needs no confirming, and doesn't end a wait.
 21. Several miners are confirmed together or not at all. If any has changed since the confirmer looked, nobody is confirmed.
-22. Nothing that a waiting miner's account is shown or refused depends on whether that miner has replied. A reply that they already sent still counts in the results.
+22. Nothing that a waiting miner's account is shown or refused depends on whether that miner has replied, even with all that their phone has kept. A reply that they already sent still counts in the results.
 
 ### Fixes
 23. A fix is raised on a finding in the results that has a yes, whatever its surprise. Its target is a whole percentage below the finding's reported one. Its finding, text and target never change.
@@ -79,6 +79,7 @@ Each account has one role. Nobody can create their own, and a visitor can only s
 - An engineer may skip an area, but has to give a whole percentage for every question of one that they predict.
 - The crews can't be asked until every area has at least one prediction.
 - A miner has to answer every question that their area is asked.
+- A miner whose phone loses its signal after their reply is saved is thanked when it comes back. If they've begun to wait meanwhile, the page says that it wasn't saved, as it would of a reply that never arrived, though it still counts.
 - A survey's last day is within a year, and ends at midnight in Zambia. Until then an officer can move it, or close the survey sooner.
 - While a survey is under way, officers see which engineers have predicted each area, and how many miners have replied once it has the minimum. Until then its row has the crew's size and "Not enough yet", or "Crew too small" if the crew is under the minimum. A crew's size includes those who are waiting.
 - Before asking the crews, while they answer and before closing early, officers are told how many miners are waiting in the survey's areas, if any are. That includes those who have replied.

@@ -65,7 +65,7 @@ Two limits apply throughout:
 - Until a survey closes, its screen shows nobody what the crews have said, and shows no engineer or miner another person's prediction.
 - A survey's screen never tells an engineer or a miner who else has replied, beyond what the results' totals give away.
 - It doesn't tell anyone, even an officer, how many have replied in an area that has too few. An officer sees the count once it reaches the minimum.
-- The list of surveys, a survey's screen and the refusal of a reply don't tell a waiting miner's account whether that miner has replied. After the close, their reply is in the totals like any other.
+- The list of surveys, a survey's screen and the refusal of a reply don't tell a waiting miner's account whether that miner has replied. After the close, their reply is in the totals like any other. This leaves out a call that's sent under a used retry key, which Stet answers without running the proved code.
 - Looking up a survey gives a draft only to an officer, and gives a miner nothing until the crews are asked.
 - Looking up an account to change refuses the caller's own, and gives an officer only a miner's.
 
@@ -74,6 +74,7 @@ Two limits apply throughout:
 ## What's only tested
 - That the page sends what was pressed or typed, and that the screens, the drawings and the spreadsheet show the server's figures. test/large_mine.py also compares a survey of 40 areas and 40 questions with exact fractions, through the built server, and has a second survey judge a fix on each of its findings and show them as last time.
 - That no other route, and no officer's screen, tells an outsider who replied, who said what, or what an engineer predicted. Also that neither last time nor anything about a fix, even a refusal, tells of an open survey's replies or a left-out area's, and that no other route gives out a count that's too small, or tells a waiting miner's account whether they replied. src/secrets.tests plays each scene with two different secrets, and compares the replies to every query and mutation.
+- That the retry key which a phone keeps, if it never heard back, confirms no guess at a miner's answers, and doesn't tell a waiting miner's account whether the reply was saved (src/retries.tests).
 - That each export asks src/access.stet before it shows a survey or changes an account, that slips work once, and that an officer's slip only ever opens a miner's account.
 - What a confirmer is shown, that a proper confirmation works, and that one from a screen that's out of date confirms nobody. src/waits.tests compares any order of changes with a plain model.
 - The counts of replies and of waiting miners that an officer is shown, how a pasted crew is read, and where Delete account is offered.
@@ -90,6 +91,7 @@ Two limits apply throughout:
 - **Two officers together.** One can confirm whatever the other does, and so they can do the same to any miner. So can one officer, if the other confirms without checking.
 - **An officer who keeps a confirmed miner's unused slip,** or who used it before the miner was confirmed. They can sign in as that miner, learn whether they've replied, and answer for them. So before confirming a miner, or giving them another role, hear from them that they have their own slip or chose their own password.
 - **Whoever runs the server could work out an answer.** The tables hold only totals, but the log on disk records each change and who made it. The log on standard error also has the account and the time of each reply, though not its answers. So the app tells miners that their answers are never shown, and not that they're anonymous. Have someone outside their line of command keep the server and its backups.
+- **A phone that loses its signal as a reply is sent** keeps a note that the account tried to send one, even after Sign out. That has none of the answers, and doesn't say whether it arrived.
 - **Totals say something.** If a crew all answer alike, as in "5 of 5", or all but one compare notes, the result gives the rest away. If only one or two engineers predict an area, so does the median. Two surveys that ask nearly the same crew the same question can be compared, and the results set them side by side: 8 of 9 and then 9 of 10 hints at what a newcomer said. Once an area has the minimum, its count can show that all of its crew have replied, and an officer who watches it rise can tell when someone does.
 - **An officer chooses when the crews are heard.** They can close a survey early, or drop a done fix while its survey is still open, though they can't see the answers first. The fix's history shows the drop, or how many replied. A question that's reworded judges no fix.
 - **An officer can fill the server.** Nothing limits how many surveys, work areas, accounts or fixes they add.

@@ -1,6 +1,6 @@
 // Signing in, and a user's own account. Nobody joins by themselves, or anyone could make up a crew.
 import calls
-import server/backend { Password, Session, User }
+import server/backend { Password, Session, Tx, User }
 import server/backend_password_reset
 import ./access
 import ./access { Action }
@@ -10,6 +10,12 @@ import ./roles { Role }
 import ./state { database, State }
 
 pub fn name_of(db: State, user_id: Str) -> Text { db.names.get(user_id) else "" }
+
+// The server library answers a repeat of a save by its retry key, without running any of our code,
+// and a phone may still have that key. After this, no key tells what the account has saved.
+pub fn forget_saves(edit tx: Tx, user_id: Str) {
+  while tx.remove_idempotency_keys(user_id) {}
+}
 
 // The page offers only what's `allowed`, and doesn't test the role itself.
 pub data Me { name: Text, role: Role, area: Text?, allowed: List<Action> }

@@ -21,6 +21,7 @@ import ./privacy
 import ./replies
 import ./routes
 import ./state { database }
+import ./waits
 
 // Only these can look inside a private row, and each claims when it does.
 claim never uses private_rows.read_as except [
@@ -54,6 +55,7 @@ fn main() {
     earlier_pages.remember(edit page, database.upload_folder().path)
     people.add_first_admin()
     people.mark_used_accounts()
+    waits.forget_earlier_saves()
 
     // Up to four cores serve requests. They share what's provided above, and each has its own
     // copy of anything that's created inside this call (stet doc SERVICE.cores).

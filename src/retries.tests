@@ -1,6 +1,8 @@
 // A phone that never hears whether a save worked keeps its retry key, even after Sign out. These
 // try what someone could learn with that key.
 import test_tabs { BrowserTab, css }
+import server/http
+import server/saved_state
 import server/scenarios { Reply, TestClient, anonymous, kill, start, wait }
 import ./account { signed_in }
 import ./main { play }
@@ -10,7 +12,9 @@ import ./replies
 import ./stages
 import ./visits
 import ./waits
+import ./state { Wait, database }
 import ./trial { Trial, before_february, march }
+import ./roles
 
 with scenarios
 
@@ -117,6 +121,31 @@ test "whatever happens next, a kept key tells nothing of the answers, nor a wait
     }
 
     expect mine.reply_counts(id) == [0, 2]
+  })
+}
+
+// Leaves a miner waiting as an earlier release did.
+fn wait_with_keys_kept(miner_id: Text) {
+  with saved_state.Store = database.open(state.store_options) {
+    http.as_staff(roles.Role.officer.rank(), officer => {
+      database.change(officer, (db, _) => db.waits.put(miner_id, Wait {
+        changes: [],
+        revision: "1",
+      }))
+    })
+  }
+}
+
+test "a start forgets the key of a reply whose miner an earlier release left waiting" {
+  play(() => {
+    mine = new_mine()
+    (id, (mo, mo_id)) = (mine.answering(), added("mo", area_id: mine.south))
+    with_kept_key(mo).send(Server.replies.send(id, mine.south, [true, false]))
+    kill()
+    scenarios.main_host().run_function(() => wait_with_keys_kept(mo_id))
+    start([])
+    expect with_kept_key(mo).send(Server.replies.send(id, mine.south, [true, false])) fails e
+      and e.message.starts_with("A second safety officer")
   })
 }
 

@@ -34,7 +34,9 @@ pub fn add(edit router: backend.Router) {
   follow_ups.add_routes(edit router)
   people.add_routes(edit router)
   predictions.add_routes(edit router)
-  replies.add_routes(edit router)
+
+  // Otherwise a hash of each reply is kept with its retry key, and would confirm a right guess.
+  router.with(http.Options { sensitive: true }, group => replies.add_routes(edit group))
   stages.add_routes(edit router)
   surveys.add_routes(edit router)
   visits.add_routes(edit router)
