@@ -1,8 +1,8 @@
 // What the saved rows say, in the words that the claims use. None of this is built into the server,
 // so it can look inside private rows. Never have the code share a function with it, unless that
 // function has a claim of its own, or one slip would change both.
-import unicode
 import server/private_rows
+import ../share/text_key
 import ./fix { Fix, Reading }
 import ./ranking { Finding, LastTime }
 import ./state { State }
@@ -102,7 +102,7 @@ pub spec fn has_finding(db: State, id: Str, area_id: Str, question: Str) -> Bool
   is_published(db, id, area_id)
     and db.surveys.row(id) is some(survey)
     and any asked in survey.questions_in(area_id) {
-      unicode.name_key(asked.wording.text) == unicode.name_key(question)
+      text_key.of(asked.wording.text) == text_key.of(question)
     }
 }
 
@@ -114,7 +114,7 @@ pub spec fn is_reading(db: State, area_id: Str, question: Str, reading: Reading)
     and reading.reported == ranking.percentage_of(reading.yes_count, reading.replies)
     and any position, asked in survey.questions_in(area_id) {
       asked.id == reading.question_id
-        and unicode.name_key(asked.wording.text) == unicode.name_key(question)
+        and text_key.of(asked.wording.text) == text_key.of(question)
         and reading.yes_count == yeses(db, reading.survey_id, area_id, position)
     }
 }

@@ -4,6 +4,7 @@
 import cores
 import settings
 import system
+import unicode
 import server/backend
 import server/built_page
 import server/compression
@@ -14,6 +15,7 @@ import server/members
 import server/password_reset
 import server/private_rows
 import server/saved_state
+import ../share/text_key
 import ./access
 import ./people
 import ./predictions
@@ -43,6 +45,9 @@ claim never uses access.add_to_tally except [replies.send]
 // Only these make a slip or clear a password, and each leaves an officer's miner waiting.
 claim never uses password_reset.invite_by_hand except [people.add, people.new_slip]
 claim never uses members.set_password except [people.new_slip]
+
+// That key tells apart two texts that differ only in the spaces between their words.
+claim never uses unicode.name_key except [text_key.of]
 
 fn main() {
   system.private_file_modes()  // so that this machine's other users can't read what it saves

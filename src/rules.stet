@@ -1,9 +1,9 @@
 // The tests behind `State.rules`. Each says whether a change from `before` to `after` keeps one
 // rule.
-import unicode
 import server/private_rows
 import server/saved_state { Tx }
 import ../share/mine_time
+import ../share/text_key
 import ./facts
 import ./fix { Assignment, Event, Fix, Reading, Terms }
 import ./ranking
@@ -340,7 +340,7 @@ fn is_crews_word(db: State, terms: Terms, reading: Reading) -> Bool {
   if survey.stage is not :closed(_) or tally.replies < survey.setup.min_replies { return false }
   for position, question in survey.questions_in(terms.area_id) {
     if question.id == reading.question_id
-        and unicode.name_key(question.wording.text) == unicode.name_key(terms.question)
+        and text_key.of(question.wording.text) == text_key.of(terms.question)
         and reading.yes_count == tally.yes_counts[position]
         and reading.replies == tally.replies
         and reading.reported == ranking.percentage(tally.yes_counts[position], tally.replies) {

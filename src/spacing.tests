@@ -1,13 +1,17 @@
 // A space that nobody can see doesn't make another question, or another work area.
-import calls { Edit }
+import calls { Edit, Seen }
+import test_tabs
 import server/scenarios
+import ../share/text_key
 import ./areas
 import ./drafts
+import ./fix_list
 import ./fixes { refusal }
+import ./follow_ups
 import ./main { play }
-import ./mine { new_mine, results_for }
+import ./mine { new_mine, plan_for, results_for }
 import ./survey { Wording }
-import ./trial { new_trial }
+import ./trial { before_february, new_trial }
 
 with scenarios
 
@@ -49,5 +53,112 @@ test "an area's name with an extra space is refused, for a new area or as anothe
     expect refusal(mine.olive, Server.areas.add("North  Face")) == name_is_taken
     expect refusal(mine.olive, Server.areas.rename(mine.south, Edit.of("South", "North  Face")))
       == name_is_taken
+  })
+}
+
+// ## Any spacing
+
+table Space   | text: Str {
+  plain       | " "
+  tab         | "\t"
+  line_feed   | "\n"
+  crlf        | "\r\n"
+  no_break    | "\u{a0}"
+  narrow      | "\u{202f}"
+  em          | "\u{2003}"
+  ideographic | "\u{3000}"
+}
+
+// A run of one, two or three spaces.
+data Gap { first: Space, second: Space?, third: Space? }
+
+fn Gap.text(self) -> Text { "{@first.text}{@second?.text else ""}{@third?.text else ""}" }
+
+// One way to type a text of three words.
+data Spacing { before: Gap?, between: [Gap; 2], after: Gap? }
+
+fn Spacing.of(self, words: [Str; 3]) -> Text {
+  (start, end) = (@before?.text() else "", @after?.text() else "")
+  "{start}{words[0]}{@between[0].text()}{words[1]}{@between[1].text()}{words[2]}{end}"
+}
+
+test "two texts have one key just if they have the same words, however those are spaced" (
+  spacings: [Spacing; 2],
+) {
+  key = text_key.of(spacings[0].of(["Is", "it", "hot?"]))
+  expect text_key.of(spacings[1].of(["is", "IT", "hot?"])) == key
+  for words in [
+    ["Is", "ith", "ot?"],
+    ["it", "Is", "hot?"],
+    ["Is", "it", "hot"],
+    ["Is", "ít", "hot?"],
+  ] {
+    expect text_key.of(spacings[1].of(words)) != key
+  }
+
+  expect text_key.of("Is ithot?") != key and text_key.of("Is it hot ?") != key
+}
+
+test "however a question is spaced each time, it's one question from the draft to the verdict" (
+  spacings: [Spacing; 2],
+) {
+  set_time_limit(3m)
+  [first, second] = spacings.map(it => it.of(["Is", "it", "hot?"])) else never
+  play(() => {
+    trial = before_february()
+    (north, south) = (copy trial.north, copy trial.south)
+    earlier = trial.answered("February", north, 3, 3, questions: [first])
+    later = trial.answered("March", north, 2, 3, questions: [second])
+    souths = trial.answered("March", south, 3, 3, questions: [second])
+    for id in [earlier, later, souths] { trial.close(id) }
+    expect results_for(trial.grace, later).findings[0].last_time?.change == -333
+
+    fix_id = trial.grace.send(trial.raising(earlier, north.area_id, first, trial.duct()))
+    expect refusal(trial.grace, trial.raising(later, north.area_id, second, trial.duct()))
+      == "That area already has an unfinished fix for this question."
+    beside = trial.grace.send(Server.fix_list.in_results(later)).by_area
+      .values()
+      .flat_map(it => it.values())
+    expect beside.map(it => copy it.unfinished_id) == [some(copy fix_id)]
+
+    ids = [fix_id, trial.grace.send(trial.raising(souths, south.area_id, second, trial.duct()))]
+    for id in ids { trial.mark_done(id) }
+    draft_id =
+      trial.grace.send(Server.follow_ups.ask_again(Seen.of(ids.map(id => trial.fix(id).version))))
+    [asked] = plan_for(trial.grace, draft_id).questions else panic("it's asked twice")
+    expect refusal(trial.grace, Server.drafts.add_question(draft_id, Wording {
+      topic: :heat,
+      text: second,
+    })) == "This survey already has that question."
+
+    expect asked.wording.text == first
+
+    trial.close(trial.answered("April", north, 0, 3, questions: [second]))
+    expect trial.fix(fix_id).outline.state is :worked
+  })
+}
+
+test "however an area's name is spaced, only that area may have it" (spacings: [Spacing; 2]) {
+  [first, second] = spacings.map(it => it.of(["880", "North", "Face"])) else never
+  play(() => {
+    mine = new_mine()
+    id = mine.olive.send(Server.areas.add(first))
+    expect refusal(mine.olive, Server.areas.add(second)) == name_is_taken
+    expect refusal(mine.olive, Server.areas.rename(mine.south, Edit.of("South", second)))
+      == name_is_taken
+    expect refusal(mine.olive, Server.areas.rename(id, Edit.of(first, second))) == ""
+  })
+}
+
+test "a suggestion isn't offered once the draft has it, however it's spaced" with test_tabs {
+  play(() => {
+    mine = new_mine()
+    id = mine.draft()
+    tab = mine.olive.open_tab("/surveys/{id}")
+    expect tab.is_visible("Add Does the air feel still where you work?")
+    text = "Does the air feel  still where you work?"
+    mine.olive.send(Server.drafts.add_question(id, Wording { topic: :airflow, text }))
+    tab.reload()
+    expect not tab.is_visible("Add Does the air feel still where you work?")
   })
 }
