@@ -56,7 +56,7 @@ Each account has one role. Nobody can create their own, and a visitor can only s
 
 ### Fixes
 23. A fix is raised on a finding in the results that has a yes, whatever its surprise. Its target is a whole percentage below the finding's reported one. Its finding, text and target never change.
-24. Across all surveys, an area has at most one unfinished fix for each question. Questions are the same if the editor would refuse one as a repeat of the other.
+24. Across all surveys, no fix is raised while its area has an unfinished one for the same question. Questions are the same if the editor would refuse one as a repeat of the other. It ignores capitals, and any run of white space counts as one space, even in text that's already saved.
 25. A fix starts *open*, and only its owner marks it *done*, with a note. Only an officer changes an open fix's owner or due day, or *drops* an unfinished one, with a reason.
 26. A done fix is judged by the first survey to close that began asking the crews after it was last marked done, asked the same question in its area, and has that area in its results. Of two that close together, the one that asked its crews first judges. Any other survey leaves no trace on it.
 27. A fix has *worked* only if its own area's crew, asked after it was done, reported no more than its target, to the tenth that's shown. Nobody can say so for them, or undo their verdict. If they reported more, it's open again, with the same owner, and due 14 days after that survey's closing day.
@@ -103,6 +103,8 @@ Each account has one role. Nobody can create their own, and a visitor can only s
 - Asking again makes an ordinary draft, called "Did the fixes work?", from done fixes. It asks each of their questions once, in just those fixes' areas, with the highest minimum of the surveys that they were raised on. Over 40 questions, or a retired area, is refused. It changes no fix.
 - Fixes lists the open ones first, by earliest due day, then the done ones, longest waiting first, then the finished ones, latest first. Any that tie are in the order that they were raised. It filters by area, owner and state, and a miner's starts on their own area. If that has no fixes, it says so by name, and offers the whole mine's. Times are Zambia's.
 - In the results, a finding shows the fixes that were raised on it or that it judged, as they stand now. An engineer's home screen counts their open fixes, and how many of those are overdue.
+- No work area can be given another's name. Names are compared as questions are, in rule 24.
+- *Twins* are two questions of a survey, or two areas, that differ only in their spacing and were saved before that was refused. Both stay, each with its own findings and fixes.
 - A work area is retired and never removed, and only once nobody works there. Renaming one renames it in past surveys too.
 - A slip works once, within a week. A new one ends the old slip, the old password and any sessions.
 - New slips stay on the screen until Done is pressed, and the browser asks before the page is left.

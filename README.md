@@ -6,6 +6,8 @@ Beside each finding is what that crew said *last time*, and the change since. Th
 
 An engineer or an officer can also raise a *fix* on a finding, with an owner, a due day and a target. Once its owner has marked it done, the next survey that asks that crew the same question decides whether it worked. Everyone can follow that on the Fixes screen.
 
+Two questions, or two areas' names, are *the same* whatever their capitals or spacing. Any run of white space counts as one space, including tabs, line breaks and no-break spaces, and is ignored at either end. Anything else makes them differ: a word, an accent, punctuation, a space where the other has none ("too hot" and "toohot", or "hot?" and "hot ?"), a letter from another alphabet that looks alike, or an invisible character that isn't white space, such as a zero-width space or a soft hyphen.
+
 It's a web page and its server, written in Stet. [NOTES.md](NOTES.md) has its rules.
 
 ## Starting it
@@ -20,7 +22,7 @@ Open http://127.0.0.1:8081 and sign in. Add the work areas, and then the people.
 
 Two limits apply throughout:
 - The proofs are about accounts and their roles, and not about who is using one. Whoever uses a person's slip counts as that person. That only an admin gives roles is only tested.
-- Two questions are *the same* only if their text matches, apart from capitals and spaces at either end. An extra space in the middle makes a different question, though it looks the same.
+- Which two questions are *the same* (see above) is only tested. The claims go by the function that decides it, share/text_key.stet.
 
 **No action in the app, by a person or at midnight, can break these** (src/rules.stet):
 - A survey goes through its stages in order. Only a safety officer moves it on, except that it may close by itself after its last day. Once that day has ended, nobody can extend it. Its questions, areas and minimum are fixed once it leaves the draft, and it can't be deleted once the crews are asked.
@@ -78,7 +80,8 @@ Two limits apply throughout:
 - That each export asks src/access.stet before it shows a survey or changes an account, that slips work once, and that an officer's slip only ever opens a miner's account.
 - What a confirmer is shown, that a proper confirmation works, and that one from a screen that's out of date confirms nobody. src/waits.tests compares any order of changes with a plain model.
 - The counts of replies and of waiting miners that an officer is shown, how a pasted crew is read, and where Delete account is offered.
-- The limits on a fix's owner, due day, note and reason, that proper actions on a fix succeed, and the draft that asks again, with its refusals. That an area has one unfinished fix for a question is checked by the store on every change. src/verdicts.tests compares any order of work, surveys and midnights with a plain model.
+- The limits on a fix's owner, due day, note and reason, that proper actions on a fix succeed, and the draft that asks again, with its refusals. That a new fix is its area's only unfinished one for a question is checked on every change, and so is that no area is given another's name. src/verdicts.tests compares any order of work, surveys and midnights with a plain model.
+- That spacing makes no other question or area (src/spacing.tests). test/saved_twins.py starts the built server on an earlier release's data, which has questions and areas that differ only in that way.
 - The order and filters of Fixes, what a miner is told when their area has none, the histories that it shows, what's marked overdue or as needing an owner, the fixes beside a finding, and an engineer's counts.
 - That the job which closes a survey runs at midnight in Zambia. That it then closes it, and not before, is proved.
 - The order of findings that tie in both figures, and the visitors and notes that are shown beside a place.

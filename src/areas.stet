@@ -1,9 +1,9 @@
 // The mine's work areas.
 import calls { Edit }
 import fields
-import unicode
 import extra/text_order
 import server/backend { Tx, User }
+import ../share/text_key
 import ./access
 import ./state { Area, State }
 
@@ -51,7 +51,7 @@ fn find(db: State, id: Str) -> Area {
 }
 
 fn check_name_is_free(db: State, id: Str, name: Str) {
-  if db.areas.find(it => it.name, unicode.name_key(name)) is some((holder, _)) and holder != id {
+  if db.areas.all_with_key(it => it.name, text_key.of(name)).keys().any(holder => holder != id) {
     fail calls.invalid("There's already a work area with that name.", field: "name")
   }
 }

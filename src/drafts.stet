@@ -1,7 +1,7 @@
 // Writing a survey.
 import calls { Edit, Seen }
-import unicode
 import server/backend { Tx, User }
+import ../share/text_key
 import ./access
 import ./areas { ListedArea }
 import ./state { State }
@@ -136,8 +136,8 @@ fn check_question(draft: Survey, question: Question) {
     fail calls.invalid("One of those work areas isn't in this survey.")
   }
 
-  key = unicode.name_key(wording.text)
-  if draft.questions.any(it => it.id != id and unicode.name_key(it.wording.text) == key) {
+  key = text_key.of(wording.text)
+  if draft.questions.any(it => it.id != id and text_key.of(it.wording.text) == key) {
     fail calls.invalid("This survey already has that question.")
   }
 }

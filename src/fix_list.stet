@@ -1,11 +1,11 @@
 // The fixes as they're shown, to anyone who has signed in.
 import fields
 import time
-import unicode
 import extra/text_order
 import server/backend { Now, User }
 import server/members { Members }
 import ../share/mine_time
+import ../share/text_key
 import ./access
 import ./account
 import ./areas
@@ -181,12 +181,14 @@ export query in_results(user: User, now: Now, survey_id: Text) -> SurveyFixes {
   }
 
   for question in survey.questions {
-    key = unicode.name_key(question.wording.text)
+    key = text_key.of(question.wording.text)
     for area_id in survey.setup.area_ids {
-      (id, _) = db.fixes.find(it => it.unfinished, (area_id, key)) else continue
-      by_area
-        .get_or_insert(area_id, Map())
-        .get_or_insert(question.id, FindingFixes {}).unfinished_id = id
+      ids = db.fixes.all_with_key(it => it.unfinished, (area_id, key)).keys()
+      if ids.is_empty() { continue }
+      edit here = by_area.get_or_insert(area_id, Map()).get_or_insert(question.id, FindingFixes {})
+
+      // Older data may have two, and then the finding's own is the one to point to.
+      here.unfinished_id = ids.first_where(id => here.fixes.any(it => it.id == id)) else ids[0]
     }
   }
 

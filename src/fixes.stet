@@ -1,10 +1,10 @@
 // What engineers and safety officers do to a fix.
 import calls { Seen }
 import time
-import unicode
 import extra/text_order
 import server/backend { Tx, User }
 import ../share/figures { percent }
+import ../share/text_key
 import ./access
 import ./account
 import ./facts
@@ -88,7 +88,7 @@ export mutation raise(
 
   check_owner(tx, owner_id)
   stages.check_within_a_year(due, tx.now, "due")
-  if db.fixes.count_by(it => it.unfinished, (area_id, unicode.name_key(wording.text))) > 0 {
+  if db.fixes.count_by(it => it.unfinished, (area_id, text_key.of(wording.text))) > 0 {
     fail calls.invalid("That area already has an unfinished fix for this question.")
   }
 

@@ -1,7 +1,7 @@
 // Asking the crews again about fixes that are done.
 import calls { Seen }
-import unicode
 import server/backend { Tx, User }
+import ../share/text_key
 import ./access
 import ./drafts
 import ./fix { Terms }
@@ -55,7 +55,7 @@ fn wordings_for(all_terms: [Terms]) -> List<Wording> {
   var by_key = Map<Text, Wording>()
   for terms in all_terms {
     first = Wording { topic: terms.topic, text: terms.question }
-    edit wording = by_key.get_or_insert(unicode.name_key(terms.question), first)
+    edit wording = by_key.get_or_insert(text_key.of(terms.question), first)
     if not wording.only_in.has(terms.area_id) { wording.only_in.push(terms.area_id) }
   }
 

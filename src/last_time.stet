@@ -1,5 +1,5 @@
 // What each crew said the last time that it was asked a question.
-import unicode
+import ../share/text_key
 import ./facts
 import ./ranking { LastTime, Tenths }
 import ./readings
@@ -34,7 +34,7 @@ pub fn surveys_before(db: State, id: Str) -> List<Earlier> {
     turn = turn_of(db, other_id) else continue
     if turn >= own_turn { continue }
     survey = db.surveys.get(other_id) else never
-    question_keys = Set.of(survey.questions.map(it => unicode.name_key(it.wording.text)))
+    question_keys = Set.of(survey.questions.map(it => text_key.of(it.wording.text)))
     earlier.push(Earlier { id: other_id, survey, turn, question_keys })
   }
 
@@ -64,7 +64,7 @@ pub fn find(
     }
   }
 
-  key = unicode.name_key(question)
+  key = text_key.of(question)
   for done, it in earlier {
     invariant every passed in earlier[..done] {
       if facts.is_valid(db) and is_as_saved(db, passed) {
@@ -102,6 +102,6 @@ pub spec fn is_past_of(db: State, id: Str, earlier: [Earlier]) -> Bool {
 
 spec fn is_as_saved(db: State, earlier: Earlier) -> Bool {
   db.surveys.row(earlier.id) == earlier.survey and every question in earlier.survey.questions {
-    earlier.question_keys.has(unicode.name_key(question.wording.text))
+    earlier.question_keys.has(text_key.of(question.wording.text))
   }
 }

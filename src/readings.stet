@@ -1,5 +1,5 @@
 // All that a fix, or a later survey's results, learn of a survey's replies.
-import unicode
+import ../share/text_key
 import ./access
 import ./facts
 import ./fix { Reading }
@@ -19,8 +19,8 @@ pub fn find(db: State, id: Str, survey: Survey, area_id: Str, question: Str) -> 
   }
 
   tally = try access.published_tally(db, id, area_id)
-  (asked, key) = (survey.questions_in(area_id), unicode.name_key(question))
-  position = try asked.find_where(it => unicode.name_key(it.wording.text) == key)
+  (asked, key) = (survey.questions_in(area_id), text_key.of(question))
+  position = try asked.find_where(it => text_key.of(it.wording.text) == key)
   Reading {
     survey_id: id,
     question_id: asked[position].id,

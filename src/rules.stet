@@ -73,6 +73,14 @@ pub fn areas_stay(before: State, after: State) -> Bool {
   after.areas.all_changes(before.areas, (_, _, area) => area is not none)
 }
 
+pub fn new_names_are_free(before: State, after: State) -> Bool {
+  after.areas.all_new_values(
+    before.areas,
+    area => area.name,
+    name => after.areas.count_by(it => it.name, text_key.of(name)) == 1,
+  )
+}
+
 // A survey also closes by itself, once its last day has ended.
 pub fn only_officers_run_surveys(before: State, after: State, tx: Tx) -> Bool {
   after.surveys.all_changes(before.surveys, (_, was, now) => {
@@ -313,6 +321,15 @@ pub fn fixes_start_from_findings(before: State, after: State) -> Bool {
     (none, some(raised)) = (was, now) else return true
     is_crews_word(before, raised.terms, raised.terms.original)
       and 10 * raised.terms.target < raised.terms.original.reported
+  })
+}
+
+// A fix's terms never change, and a finished one stays so. Only a new one could make a second.
+pub fn new_fixes_are_alone(before: State, after: State) -> Bool {
+  after.fixes.all_changes(before.fixes, (_, was, now) => {
+    (none, some(raised)) = (was, now) else return true
+    key = (copy raised.terms.area_id, text_key.of(raised.terms.question))
+    after.fixes.count_by(it => it.unfinished, key) <= 1
   })
 }
 

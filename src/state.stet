@@ -1,11 +1,11 @@
 // What the server saves, and the rules that it follows. Rows are held in memory, and each change is
 // synced to a log on disk before the reply is sent.
-import unicode
 import server/members
 import server/private_rows { Private }
 import server/saved_state
 import server/store
 import ../share/mine_time
+import ../share/text_key
 import ./facts
 import ./fix { Entry, Fix }
 import ./invariants
@@ -24,10 +24,11 @@ pub type AreaName = Text
 // An area is retired and never removed, since past surveys name it.
 pub data Area { name: AreaName, is_retired: Bool = false }
 
+// Two areas may share a key, if they were saved while spacing told names apart.
 pub data AreaIndexes { name: store.Index<Text> }
 
 pub AreaIndexes is store.Indexes<Text, Area> {
-  fn add_keys(edit self, _id: Text, area: Area) { @name.add_unique(unicode.name_key(area.name)) }
+  fn add_keys(edit self, _id: Text, area: Area) { @name.add(text_key.of(area.name)) }
 }
 
 // Where a miner works.
@@ -75,7 +76,8 @@ pub VisitNoteIndexes is store.Indexes<(Text, Text, Text), VisitNote> {
   }
 }
 
-// `unfinished` is by area and question, so the store refuses a second fix for those.
+// `unfinished` is by area and question. Two fixes may share that key, if they were raised while
+// spacing told questions apart.
 pub data FixIndexes {
   survey: store.Index<Text>,
   open_for: store.Index<Text>,
@@ -87,7 +89,7 @@ pub FixIndexes is store.Indexes<Text, Fix> {
     @survey.add(fix.terms.original.survey_id)
     if fix.status is :open(_) { @open_for.add(fix.assignment.owner_id) }
     if fix.is_finished() { return }
-    @unfinished.add_unique((fix.terms.area_id, unicode.name_key(fix.terms.question)))
+    @unfinished.add((fix.terms.area_id, text_key.of(fix.terms.question)))
   }
 }
 
@@ -215,6 +217,8 @@ pub State is saved_state.Stored {
     kept_areas = tx.keeps_rule("a work area is never removed", rules.areas_stay(before, after))
     proved require kept_areas
 
+    tx.guard_rule("no work area is given another's name", rules.new_names_are_free(before, after))
+
     kept_officers = tx.keeps_rule(
       "only a safety officer writes or runs a survey",
       rules.only_officers_run_surveys(before, after, tx),
@@ -308,6 +312,11 @@ pub State is saved_state.Stored {
       rules.fixes_start_from_findings(before, after),
     )
     proved require kept_findings
+
+    tx.guard_rule(
+      "a new fix is its area's only unfinished one for that question",
+      rules.new_fixes_are_alone(before, after),
+    )
 
     kept_verdicts = tx.keeps_rule(
       "a verdict is what the fix's own crew said, when asked after it was done",

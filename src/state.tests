@@ -85,6 +85,21 @@ test "only a safety officer changes names, work areas or who works where" {
     == is_officer
 }
 
+test "no work area is given another's name, though two that were saved alike may stay" {
+  var before = mine()
+  before.areas.put("north", Area { name: "North Face" })
+  before.areas.put("south", Area { name: "North  Face" })
+  expect not is_allowed(before, "olive", db => db.areas.put(each("east", "south"), Area {
+    name: "north\tface",
+  }))
+
+  expect is_allowed(before, "olive", db => db.areas.put("south", Area { name: "South Face" }))
+  expect is_allowed(before, "olive", db => db.areas.put("south", Area {
+    name: "North  Face",
+    is_retired: true,
+  }))
+}
+
 fn wait_after(officer_ids: [Str]) -> Wait {
   Wait { changes: officer_ids.map(id => Change { officer_id: id, deed: :new_slip }), revision: "1" }
 }
@@ -384,6 +399,17 @@ test "a fix is raised on a finding in the results, with a target below it" {
   }
 
   expect not is_allowed(before, "eve", db => save(edit db, raised, :raised("eve", eves)))
+}
+
+test "a new fix is its area's only unfinished one for that question" {
+  var (before, earlier) = (with_replies(), fix_at(statuses[each(0..statuses.size)], 1))
+  earlier.terms.question = " HOT? "
+  before.fixes.put("earlier", earlier)
+  expect is_allowed(
+    before,
+    "eve",
+    db => save(edit db, fix_at(:open(false), 1), :raised("eve", eves)),
+  ) == earlier.is_finished()
 }
 
 test "a fix's history is only added to, as the fix changes, and no fix is removed" {

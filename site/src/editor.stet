@@ -3,6 +3,7 @@ import calls
 import editing { Draft }
 import icons { Icon }
 import widgets/dialog
+import ../../share/text_key
 import ../../src/areas { ListedArea }
 import ../../src/drafts { Editor }
 import ../../src/survey { Question, Topic, Wording }
@@ -100,8 +101,8 @@ view QuestionRow(id: Str, question: Question, survey_areas: List<ListedArea>) {
 }
 
 view Suggestions(id: Str, questions: List<Question>) {
-  live unused =
-    suggestions.filter(it => questions.all(question => question.wording.text != it.text))
+  live asked = questions.map(question => text_key.of(question.wording.text))
+  live unused = suggestions.filter(it => not @asked.has(text_key.of(it.text)))
 
   if not @unused.is_empty() {
     <details open>
