@@ -75,7 +75,7 @@ Each account has one role. Nobody can create their own, and a visitor can only s
 - Figures are worked out, shown and ranked to a tenth of a percent. Of two equal surprises, the one that more of its crew reported comes first. Any that still tie go by the area's name, and then in the survey's order.
 - On every tab of the results, a finding shows last time's survey as a link, its percentage and counts, and the *change*, or else "No earlier figure". The change is this percentage minus that one, both as shown. Full ranking can be sorted by it, and those with none are last either way. The spreadsheet ends with "Last survey", "Last time %" and "Change", which are empty where there's no figure.
 - A survey has up to 40 questions, in order of topic, and none twice. Each is asked in all of the survey's areas, unless it's limited to some.
-- A draft can't go to the engineers while one of its areas has no question, or has been retired.
+- A draft can't go to the engineers while it has twin questions, or while one of its areas has no question or has been retired. Twin areas don't stop it, since each has its own crew.
 - An engineer may skip an area, but has to give a whole percentage for every question of one that they predict.
 - The crews can't be asked until every area has at least one prediction.
 - A miner has to answer every question that their area is asked.
@@ -104,7 +104,7 @@ Each account has one role. Nobody can create their own, and a visitor can only s
 - Fixes lists the open ones first, by earliest due day, then the done ones, longest waiting first, then the finished ones, latest first. Any that tie are in the order that they were raised. It filters by area, owner and state, and a miner's starts on their own area. If that has no fixes, it says so by name, and offers the whole mine's. Times are Zambia's.
 - In the results, a finding shows the fixes that were raised on it or that it judged, as they stand now. An engineer's home screen counts their open fixes, and how many of those are overdue.
 - No work area can be given another's name. Names are compared as questions are, in rule 24.
-- *Twins* are two questions of a survey, or two areas, that differ only in their spacing and were saved before that was refused. Both stay, each with its own findings and fixes.
+- *Twins* are two questions of a survey, or two areas, that differ only in their spacing and were saved before that was refused. Both stay, each with its own findings and fixes. Where a survey asked an area both, the first counts for last time and for verdicts, but a fix that's raised on the second starts from the second's figures. A survey that closed without judging a twin's fix never does.
 - A work area is retired and never removed, and only once nobody works there. Renaming one renames it in past surveys too.
 - A slip works once, within a week. A new one ends the old slip, the old password and any sessions.
 - New slips stay on the screen until Done is pressed, and the browser asks before the page is left.

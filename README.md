@@ -52,12 +52,13 @@ Two limits apply throughout:
 - A finding has that area's own yeses and replies, their percentage to the nearest tenth, and the median of that area's predictions for that question. Its surprise is the difference.
 - The biggest surprise is first. Of two equal ones, the one that more of its crew reported is first.
 - The places to visit are just those areas that have a surprise above zero, once each, in order of their biggest. The counts of replies and areas leave out every area that had too few.
-- A finding's last time has that same area's figures for the same question, and the title of the survey that they're from. Of the earlier surveys that have that finding in their results, it's the last to have asked its crews, and it's missing only if there are none. So an open survey's figures, or a left-out area's, are never used. Of two surveys from before there were fixes that closed on one day, neither counts as earlier. The change is the difference of the two percentages.
+- A finding's last time has that same area's figures for the same question, and the title of the survey that they're from. If that survey asked it twice, they're the first's. Of the earlier surveys that have that finding in their results, it's the last to have asked its crews, and it's missing only if there are none. So an open survey's figures, or a left-out area's, are never used. Of two surveys from before there were fixes that closed on one day, neither counts as earlier. The change is the difference of the two percentages.
 - Last time plays no part in a surprise, in the places to visit, or in the order of findings that don't tie.
 - Working out an area's findings never crashes, short of trillions of replies, billions of rows or a damaged store. The rest of the results screen is only tested for crashes.
 
 **No verdict is lost** (src/stages.stet and src/verdicts.stet):
 - When a survey closes, early or at midnight, each fix that it can judge gets a verdict at once. Any other survey that's past its last day closes with it. If several can judge a fix, the earliest closing day decides, and then which asked its crews first.
+- If a survey asked an area the same question twice, as an older one may have, the first gives the verdict. A draft that has a question twice is never ready for the engineers.
 - A done fix can't be dropped while a survey that has ended, and may judge it, is yet to be closed.
 - No fix is marked done, reassigned or dropped if it has changed since its sender looked.
 

@@ -30,7 +30,20 @@ pub fn problem(db: State, survey: Survey) -> Text? {
     every area_id in survey.setup.area_ids { survey.question_count_in(area_id) > 0 }
   }
 
+  claim if result is none {
+    survey.questions.all_distinct(it => text_key.of(it.wording.text))
+  }
+
   if survey.questions.is_empty() { return "Add a question first." }
+
+  // An older draft, or a copy of an older survey, may have two that differ only in their spacing.
+  keys = survey.questions.map(it => text_key.of(it.wording.text))
+  for i, key in keys {
+    if keys[..i].has(key) {
+      return "“{survey.questions[i].wording.text}” is in this survey twice. Remove or reword one."
+    }
+  }
+
   for area in areas.describe_in_order(db, survey.setup.area_ids) {
     if area.is_retired {
       return "{area.name} has been retired. Take it out of this survey."

@@ -119,6 +119,15 @@ pub spec fn is_reading(db: State, area_id: Str, question: Str, reading: Reading)
     }
 }
 
+// If the survey asked the area that question more than once, the reading is also of the first.
+pub spec fn is_first_reading(db: State, area_id: Str, question: Str, reading: Reading) -> Bool {
+  is_reading(db, area_id, question, reading)
+    and db.surveys.row(reading.survey_id) is some(survey)
+    and survey.questions_in(area_id)
+        .first_where(it => text_key.of(it.wording.text) == text_key.of(question))?.id
+      == reading.question_id
+}
+
 // The fix is done, and the survey asked its crews after it last was.
 pub spec fn is_asked_since_done(db: State, id: Str, fix: Fix) -> Bool {
   fix.status is :done(askings_before)
@@ -178,7 +187,7 @@ pub spec fn is_last_time(
   opaque
   (if shown is some(last) {
     asked_before(db, last.reading.survey_id, id)
-      and is_reading(db, area_id, question, last.reading)
+      and is_first_reading(db, area_id, question, last.reading)
       and db.surveys.row(last.reading.survey_id)?.setup.title == last.title
       and last.change == reported - last.reading.reported
   })

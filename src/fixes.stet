@@ -59,6 +59,7 @@ export mutation raise(
       and db.fixes.row(result) is some(saved)
       and saved.terms.area_id == area_id
       and saved.terms.original.survey_id == survey_id
+      and saved.terms.original.question_id == question_id
       and (any asked in (old db).surveys.row(survey_id)?.questions else [] {
         asked.id == question_id and asked.wording.text == saved.terms.question
       })
@@ -72,8 +73,9 @@ export mutation raise(
 
   // This doesn't say why, or it would tell an area that was left out from one that wasn't asked.
   not_there = calls.not_found("That finding isn't in this survey's results.")
-  wording = survey.questions.first_where(it => it.id == question_id)?.wording else fail not_there
-  original = readings.find(db, survey_id, survey, area_id, wording.text) else fail not_there
+  question = survey.questions.first_where(it => it.id == question_id) else fail not_there
+  original = readings.of_finding(db, survey_id, survey, area_id, question) else fail not_there
+  wording = question.wording
   if original.yes_count == 0 {
     fail calls.invalid("Nobody there said yes to that, so there's nothing to fix.")
   }

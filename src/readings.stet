@@ -5,22 +5,44 @@ import ./facts
 import ./fix { Reading }
 import ./ranking
 import ./state { State }
-import ./survey { Survey }
+import ./survey { Question, Survey }
 
 // Returns what the area's crew said to this question, or to one that repeats it, if that's in the
-// survey's results.
+// survey's results. If an older survey asked them twice, the first counts.
 pub fn find(db: State, id: Str, survey: Survey, area_id: Str, question: Str) -> Reading? {
   claim if db.surveys.row(id) == survey and result is some(found) {
-    found.survey_id == id and facts.is_reading(db, area_id, question, found)
+    found.survey_id == id and facts.is_first_reading(db, area_id, question, found)
   }
 
   claim if db.surveys.row(id) == survey and facts.is_valid(db) {
     (result is not none) == facts.has_finding(db, id, area_id, question)
   }
 
+  key = text_key.of(question)
+  first_where(db, id, survey, area_id, it => text_key.of(it.wording.text) == key)
+}
+
+// Returns the figures of just this finding, if it's in the survey's results.
+pub fn of_finding(db: State, id: Str, survey: Survey, area_id: Str, question: Question) -> Reading? {
+  claim if db.surveys.row(id) == survey and result is some(found) {
+    found.survey_id == id
+      and found.question_id == question.id
+      and facts.is_reading(db, area_id, question.wording.text, found)
+  }
+
+  first_where(db, id, survey, area_id, it => it == question)
+}
+
+inline fn first_where(
+  db: State,
+  id: Str,
+  survey: Survey,
+  area_id: Str,
+  is_wanted: fn(Question) -> Bool,
+) -> Reading? {
   tally = try access.published_tally(db, id, area_id)
-  (asked, key) = (survey.questions_in(area_id), text_key.of(question))
-  position = try asked.find_where(it => text_key.of(it.wording.text) == key)
+  asked = survey.questions_in(area_id)
+  position = try asked.find_where(is_wanted)
   Reading {
     survey_id: id,
     question_id: asked[position].id,

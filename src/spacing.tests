@@ -1,7 +1,9 @@
 // A space that nobody can see doesn't make another question, or another work area.
 import calls { Edit, Seen }
-import test_tabs
-import server/scenarios
+import test_tabs { css }
+import server/http
+import server/saved_state
+import server/scenarios { kill, start }
 import ../share/text_key
 import ./areas
 import ./drafts
@@ -9,9 +11,13 @@ import ./fix_list
 import ./fixes { refusal }
 import ./follow_ups
 import ./main { play }
-import ./mine { new_mine, plan_for, results_for }
-import ./survey { Wording }
-import ./trial { before_february, new_trial }
+import ./mine { new_mine, plan_for, predict, results_for }
+import ./replies
+import ./roles { Role }
+import ./stages
+import ./state { database }
+import ./survey { Question, Setup, Survey, Wording }
+import ./trial { before_february, heat, march, new_trial }
 
 with scenarios
 
@@ -160,5 +166,55 @@ test "a suggestion isn't offered once the draft has it, however it's spaced" wit
     mine.olive.send(Server.drafts.add_question(id, Wording { topic: :airflow, text }))
     tab.reload()
     expect not tab.is_visible("Add Does the air feel still where you work?")
+  })
+}
+
+// ## Twins that are already saved
+// test/saved_twins.py has the rest, on an earlier release's own data.
+
+const heat_twin = "Is it  too hot?"
+
+// Sends the engineers the survey "twins", as an earlier release could.
+fn save_twins(area_id: Text) {
+  survey = Survey {
+    setup: Setup { title: "February", area_ids: [area_id], min_replies: 3 },
+    questions: [heat, heat_twin].map(text => Question {
+      id: text,
+      wording: Wording { topic: :heat, text },
+    }),
+  }
+
+  with saved_state.Store = database.open(state.store_options) {
+    http.as_staff(Role.officer.rank(), officer => {
+      database.change(officer, (db, _) => db.surveys.put("twins", survey))
+      database.change(officer, (db, _) => db.surveys.put("twins", Survey {
+        ..survey,
+        stage: :predicting,
+      }))
+    })
+  }
+}
+
+test "a fix on one twin starts from its own figures, and the other twin points to it"
+    with test_tabs {
+  play(() => {
+    trial = before_february()
+    north = copy trial.north.area_id
+    kill()
+    scenarios.main_host().run_function(() => save_twins(north))
+    start([])
+    predict(trial.joseph, "twins", north, [20, 20])
+    trial.grace.send(Server.stages.ask_crews("twins", march(5)))
+    for seat, miner in trial.north.miners[..4] {
+      miner.send(Server.replies.send("twins", north, [true, seat < 2]))
+    }
+
+    trial.close("twins")
+    (question, yeses) = each((heat, 4), (heat_twin, 2))
+    id = trial.grace.send(trial.raising("twins", north, question, trial.duct()))
+    expect trial.fix(id).original.yes_count == yeses
+    tab = trial.grace.open_tab("/surveys/twins")
+    expect tab.texts(css(".finding-fix > a")) == ["Extend the duct"]
+    expect tab.texts(css(".raise")) == ["Asked twice, and the other has a fix"]
   })
 }

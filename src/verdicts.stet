@@ -118,7 +118,7 @@ fn apply(edit db: State, now: Moment, id: Str, fix: Fix, verdict: Verdict) {
 spec fn is_true(db: State, fix: Fix, verdict: Verdict) -> Bool {
   id = verdict.reading.survey_id
   facts.is_asked_since_done(db, id, fix)
-    and facts.is_reading(db, fix.terms.area_id, fix.terms.question, verdict.reading)
+    and facts.is_first_reading(db, fix.terms.area_id, fix.terms.question, verdict.reading)
     and db.surveys.row(id)?.stage == some(:closed(verdict.day))
     and db.askings.row(id) == verdict.asking
 }
@@ -139,7 +139,7 @@ spec fn is_judged(before: State, after: State, id: Str, survey_ids: [Text]) -> B
     and entry.event is :judged(reading, due_again)
     and survey_ids.has(reading.survey_id)
     and facts.is_asked_since_done(before, reading.survey_id, was)
-    and facts.is_reading(before, was.terms.area_id, was.terms.question, reading)
+    and facts.is_first_reading(before, was.terms.area_id, was.terms.question, reading)
     and before.surveys.row(reading.survey_id)?.stage is some(:closed(day))
     and if reading.reported <= 10 * was.terms.target {
       due_again is none and now.status is :worked and now.assignment == was.assignment

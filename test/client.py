@@ -11,6 +11,10 @@ PASSWORD = "a-long-password"
 URL = os.environ["URL"]
 
 
+class Refused(Exception):
+    pass
+
+
 class Client:
     cookie = ""
 
@@ -29,7 +33,7 @@ class Client:
                 self.cookie = reply.headers.get("set-cookie", self.cookie).split(";")[0]
                 return json.loads(reply.read() or "null")
         except urllib.error.HTTPError as refusal:
-            raise SystemExit(f"{export}: {refusal.code} {refusal.read().decode()}")
+            raise Refused(f"{export}: {refusal.code} {refusal.read().decode()}")
 
 
 def start_server():

@@ -9,7 +9,7 @@ import tarfile
 from datetime import date, timedelta
 from pathlib import Path
 
-from client import hire, signed_in, start_server
+from client import Refused, hire, signed_in, start_server
 
 SAVED = Path(__file__).with_suffix(".tar.gz")
 SOON = str(date.today() + timedelta(days=3))
@@ -126,6 +126,39 @@ def check_first_twin_counts(mine, surveys):
     assert mine.states()["Duct"] == "open"
 
 
+def check_fix_on_second_twin(mine, surveys):
+    fix = mine.admin.call("fix_list/one", id=mine.raise_fix(surveys["February"], DUST_TWIN, "Spray", 50))
+    assert (fix["original"]["yes_count"], fix["original"]["replies"]) == (6, 9)
+    refused = refusal(lambda: mine.raise_fix(surveys["February"], DUST, "Hose", 10))
+    assert "already has an unfinished fix" in refused
+
+
+def check_drafts(mine, surveys):
+    copy = mine.admin.call("drafts/make_copy", id=surveys["Under way"])
+    for draft, twin in [(surveys["Draft"], HOT_TWIN), (copy, AIR)]:
+        problem = f"“{twin}” is in this survey twice. Remove or reword one."
+        assert mine.body(draft)["editor"]["problem"] == problem
+        assert problem in refusal(lambda: mine.predict(draft))
+
+    question = mine.body(copy)["editor"]["plan"]["questions"][0]
+    mine.admin.call("drafts/remove_question", id=copy, seen=question)
+    mine.predict(copy)
+
+    draft = surveys["Draft"]
+    question = mine.body(draft)["editor"]["plan"]["questions"][1]
+    change = {"was": question["wording"], "now": question["wording"] | {"text": "Is it humid?"}}
+    mine.admin.call("drafts/update_question", id=draft, question_id=question["id"], change=change)
+    mine.predict(draft)
+
+
+def refusal(call):
+    try:
+        call()
+    except Refused as refused:
+        return str(refused)
+    return ""
+
+
 if "--save" in sys.argv:
     server = start_server()
     try:
@@ -146,6 +179,8 @@ try:
     surveys = {it["summary"]["title"]: it["summary"]["id"] for it in mine.admin.call("surveys/list")}
     check_opens_whole(mine, surveys)
     check_first_twin_counts(mine, surveys)
+    check_fix_on_second_twin(mine, surveys)
+    check_drafts(mine, surveys)
 finally:
     server.kill()
     server.wait()

@@ -30,7 +30,13 @@ pub view FindingFixes(finding: Finding, all_fixes: read SurveyFixes?) {
   if @may_raise {
     if @here?.unfinished_id is some(id) {
       if @here?.fixes.any(it => it.id == id) != true {
-        <a class="raise not-printed" href="/fixes/{id}">"Has a fix from another survey"</a>
+        <a class="raise not-printed" href="/fixes/{id}">
+          if is_in_area(all_fixes, finding.area_id, id) {
+            "Asked twice, and the other has a fix"
+          } else {
+            "Has a fix from another survey"
+          }
+        </a>
       }
     } else {
       <button
@@ -45,6 +51,11 @@ pub view FindingFixes(finding: Finding, all_fixes: read SurveyFixes?) {
   if @is_raising and all_fixes is some(survey) {
     <RaiseDialog survey_id={survey.survey_id} finding={finding} on.close={@is_raising = false}/>
   }
+}
+
+// Whether the fix is shown beside any of this area's findings.
+fn is_in_area(all_fixes: read SurveyFixes?, area_id: Str, id: Str) -> Bool {
+  all_fixes?.by_area.get(area_id)?.any((_, beside) => beside.fixes.any(it => it.id == id)) == true
 }
 
 view RaiseDialog(survey_id: Str, finding: Finding, on.close) {
