@@ -1,12 +1,16 @@
-import calls { Seen }
+import calls { Edit, Seen }
 import test_tabs { css }
 import server/scenarios { becomes_true }
+import ./account { signed_in }
 import ./main { play }
-import ./mine { body_for, new_mine, predict, prediction, sheet_for }
-import ./people { added }
+import ./mine { body_for, confirm_all, new_mine, predict, prediction, results_for, sheet_for }
+import ./people { Details, added }
 import ./drafts
+import ./replies
+import ./retries { taken_over }
 import ./stages
 import ./surveys
+import ./trial { air, before_february, march }
 
 with scenarios
 
@@ -131,5 +135,32 @@ test "an officer copies a survey, and deletes the copy" with test_tabs {
     tab.click("Delete survey")
     tab.click("Delete")
     expect tab.address() == "/" and tab.texts(css(".survey h2")) == ["March"]
+  })
+}
+
+test "an officer's slip doesn't show what a former engineer predicted" with test_tabs {
+  play(() => {
+    trial = before_february()
+    (admin, north, peter) =
+      (signed_in("admin"), copy trial.north.area_id, added("Peter", :engineer).0)
+    id = trial.predicted("March", [trial.north], [air])
+    predict(trial.natasha, id, north, [77])
+    predict(peter, id, north, [5])
+    trial.grace.send(Server.stages.ask_crews(id, march(5)))
+    for miner in trial.north.miners[..4] { miner.send(Server.replies.send(id, north, [true])) }
+    trial.close(id)
+
+    was = Details { name: "Natasha", role: :engineer }
+    demoting = Edit.of(was, Details { ..was, role: :miner, area_id: north })
+    _ = admin.send(Server.people.update(trial.natasha_id, demoting))
+    grace_as_natasha = taken_over(trial.grace, "Natasha")
+    if each(false, true) { confirm_all(admin) }
+
+    figures = "Predicted 20% · Crew 100% (4 of 4)"
+    tab = grace_as_natasha.open_tab("/surveys/{id}")
+    expect tab.has_text(css(".finding"), figures) and not tab.has_text(css("main"), "You said")
+    expect results_for(grace_as_natasha, id) == results_for(trial.north.miners[0], id)
+    expect trial.joseph.open_tab("/surveys/{id}")
+      .has_text(css(".finding"), "{figures} · You said 20%")
   })
 }
