@@ -160,7 +160,8 @@ pub fn draft_to_edit(db: State, user: User, id: Str) -> Survey {
 
 pub fn own_prediction(db: State, user: User, survey_id: Str, area_id: Str) -> Prediction? {
   claim if result is not none {
-    db.predictions.row((survey_id, area_id, user.id))?.owner == user.id
+    user.role == Role.engineer.rank()
+      and db.predictions.row((survey_id, area_id, user.id))?.owner == user.id
       and result == facts.prediction(db, survey_id, area_id, user.id)
   }
 

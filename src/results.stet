@@ -8,6 +8,7 @@ import ./areas
 import ./facts
 import ./last_time { Earlier }
 import ./ranking { Finding }
+import ./roles { Role }
 import ./state { State }
 import ./survey { Question, Survey }
 import ./visits { Visit }
@@ -264,5 +265,6 @@ spec fn is_about(
     and db.areas.row(finding.area_id)?.name == finding.area
     and facts.has_figures(db, id, finding, position)
     and (finding.own is none
-      or finding.own == facts.percent(db, (id, finding.area_id, user.id), position))
+      or (user.role == Role.engineer.rank()
+        and finding.own == facts.percent(db, (id, finding.area_id, user.id), position)))
 }

@@ -1,20 +1,22 @@
 // A phone that never hears whether a save worked keeps its retry key, even after Sign out. These
 // try what someone could learn with that key.
+import calls { Edit }
 import test_tabs { BrowserTab, css }
 import server/http
 import server/saved_state
 import server/scenarios { Reply, TestClient, anonymous, kill, start, wait }
 import ./account { signed_in }
 import ./main { play }
-import ./mine { confirm_all, new_mine, results_for }
-import ./people { added, id_of }
+import ./mine { confirm_all, new_mine, prediction, results_for }
+import ./people { Details, added, id_of }
 import ./replies
 import ./stages
 import ./visits
 import ./waits
 import ./state { Wait, database }
+import ./survey { Percent }
 import ./trial { Trial, before_february, march }
-import ./roles
+import ./roles { Role }
 
 with scenarios
 
@@ -124,10 +126,27 @@ test "whatever happens next, a kept key tells nothing of the answers, nor a wait
   })
 }
 
+test "a kept key confirms no guess at a prediction, once its account isn't an engineer's" {
+  play(() => {
+    (mine, role) = (new_mine(), each(Role.miner, Role.officer, Role.admin))
+    (id, (eve, eve_id)) = (mine.predicting(), added("eve", :engineer))
+    guesses = [Percent(77), 76].map(percent => prediction(eve, id, mine.south, [percent, percent]))
+    _ = with_kept_key(eve).send(guesses[0])
+
+    was = Details { name: "eve", role: :engineer }
+    _ = signed_in("admin").send(Server.people.update(eve_id, Edit.of(was, Details { ..was, role })))
+    phone = if role is :miner and each(false, true) { taken_over(mine.olive, "eve") } else { eve }
+    for guess in guesses {
+      expect with_kept_key(phone).send(guess) fails e
+        and e.message == "Only a ventilation engineer can predict."
+    }
+  })
+}
+
 // Leaves a miner waiting as an earlier release did.
 fn wait_with_keys_kept(miner_id: Text) {
   with saved_state.Store = database.open(state.store_options) {
-    http.as_staff(roles.Role.officer.rank(), officer => {
+    http.as_staff(Role.officer.rank(), officer => {
       database.change(officer, (db, _) => db.waits.put(miner_id, Wait {
         changes: [],
         revision: "1",
