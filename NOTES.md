@@ -27,7 +27,7 @@ Each account has one role. Nobody can create their own, and a visitor can only s
 ### Predictions
 5. Only an engineer predicts, and only in their own name.
 6. Engineers predict first. Predictions lock at the moment that the crews may begin, and so before any result is shown. After that, nobody adds, changes or removes one.
-7. Nobody is shown another person's prediction. Results have only the median. One prediction is enough for an area, though with one or two the median gives a figure away.
+7. Nobody is shown another person's prediction, and an account is sent its own only while it's an engineer's. Results have only the median, in which a former engineer's still counts. One prediction is enough for an area, though with one or two the median gives a figure away.
 
 ### Answers
 8. Only a miner answers, only for the area where they work, and only while the crews are being asked.

@@ -64,7 +64,7 @@ Two limits apply throughout:
 
 **What can be read** (src/access.stet and src/privacy.stet):
 - An area's yeses and medians can only be read after the close, and only if it had enough replies.
-- Apart from the median, a prediction can only be read by the account that made it. That account still reads it if it's made a miner's, and so does an officer who then makes it a new slip (see [REVIEWS.md](REVIEWS.md)).
+- Apart from the median, a prediction can only be read by the account that made it, and only while that's an engineer's.
 - Until a survey closes, its screen shows nobody what the crews have said, and shows no engineer or miner another person's prediction.
 - A survey's screen never tells an engineer or a miner who else has replied, beyond what the results' totals give away.
 - It doesn't tell anyone, even an officer, how many have replied in an area that has too few. An officer sees the count once it reaches the minimum.
@@ -77,7 +77,7 @@ Two limits apply throughout:
 ## What's only tested
 - That the page sends what was pressed or typed, and that the screens, the drawings and the spreadsheet show the server's figures. test/large_mine.py also compares a survey of 40 areas and 40 questions with exact fractions, through the built server, and has a second survey judge a fix on each of its findings and show them as last time.
 - That no other route, and no officer's screen, tells an outsider who replied, who said what, or what an engineer predicted. Also that neither last time nor anything about a fix, even a refusal, tells of an open survey's replies or a left-out area's, and that no other route gives out a count that's too small, or tells a waiting miner's account whether they replied. src/secrets.tests plays each scene with two different secrets, and compares the replies to every query and mutation.
-- That the retry key which a phone keeps, if it never heard back, confirms no guess at a miner's answers, and doesn't tell a waiting miner's account whether the reply was saved (src/retries.tests).
+- That the retry key which a phone keeps, if it never heard back, confirms no guess at a miner's answers, and doesn't tell a waiting miner's account whether the reply was saved. Nor does it confirm a guess at a former engineer's prediction (src/retries.tests).
 - That each export asks src/access.stet before it shows a survey or changes an account, that slips work once, and that an officer's slip only ever opens a miner's account.
 - What a confirmer is shown, that a proper confirmation works, and that one from a screen that's out of date confirms nobody. src/waits.tests compares any order of changes with a plain model.
 - The counts of replies and of waiting miners that an officer is shown, how a pasted crew is read, and where Delete account is offered.

@@ -158,6 +158,7 @@ pub fn draft_to_edit(db: State, user: User, id: Str) -> Survey {
 
 // ## Predictions
 
+// Only an admin can make an engineer a slip, but any officer could get into a former one's account.
 pub fn own_prediction(db: State, user: User, survey_id: Str, area_id: Str) -> Prediction? {
   claim if result is not none {
     user.role == Role.engineer.rank()
@@ -165,6 +166,7 @@ pub fn own_prediction(db: State, user: User, survey_id: Str, area_id: Str) -> Pr
       and result == facts.prediction(db, survey_id, area_id, user.id)
   }
 
+  if not allows(user.role, :predict) { return none }
   stored = try db.predictions.get((survey_id, area_id, user.id))
   copy try stored.read(private_rows.read_as(user.id))
 }

@@ -139,6 +139,9 @@ export mutation update(
     }
 
     members.set_role(edit tx, id, details.role.rank(), members.as_staff(staff), database)
+
+    // The response to each prediction has its figures.
+    if access.allows(member.role, :predict) { account.forget_saves(edit tx, id) }
   }
 
   if details.role is not :miner { details.area_id = none }
