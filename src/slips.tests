@@ -1,12 +1,14 @@
 // The server gives out a slip's code only once, so the page mustn't lose it. Nor may making one
 // lose what has been entered in Edit a person.
-import test_tabs { BrowserTab, css }
+import calls { Edit }
+import test_tabs { BrowserTab, css, in_row }
 import server/scenarios { anonymous, wait }
 import ./account { signed_in }
 import ./areas
 import ./main { play }
 import ./mine { Mine, new_mine }
-import ./people { added, person }
+import ./people { Details, added, person }
+import ./roles { Role }
 import ./waits
 
 with scenarios, test_tabs
@@ -87,7 +89,7 @@ test "every slip that's made stays on the screen until Done is pressed" {
 
 // Olive corrects a south miner's name, chooses the north, and presses New slip.
 fn correct_and_move(mine: Mine) -> BrowserTab {
-  details = people.Details { name: "Mutale Bnda", role: :miner, area_id: mine.south }
+  details = Details { name: "Mutale Bnda", role: :miner, area_id: mine.south }
   code = signed_in("admin").send(Server.people.add("41001", details))
   anonymous().send(Server.account.use_slip(code, "a-password"))
   tab = mine.olive.open_tab("/people")
@@ -151,5 +153,81 @@ test "if the area was retired meanwhile, the form says so, and no slip is made" 
     if has_heard { tab.click("Make a slip") }
     expect tab.has_text(css("dialog"), "North has been retired.")
     expect_nothing_saved(mine, tab)
+  })
+}
+
+type NameEntry = untouched | corrected | cleared
+type AreaEntry = untouched | north | no_area
+
+// What an admin does to the account while its form is open.
+type Meanwhile = nothing | renames | moves | retires_north
+
+data Errand { name: NameEntry, role: Role?, area: AreaEntry, meanwhile: Meanwhile, is_used: Bool }
+
+// Adds a south miner, and opens their form with the errand's changes in it.
+fn begin(errand: Errand, mine: Mine, username: Str) -> BrowserTab {
+  admin = signed_in("admin")
+  code = admin.send(Server.people.add(username, Details {
+    name: "Bnda",
+    role: :miner,
+    area_id: mine.south,
+  }))
+
+  if errand.is_used {
+    anonymous().send(Server.account.use_slip(code, "a-password"))
+  }
+
+  tab = admin.open_tab("/people")
+  tab.click(in_row(username, "Edit Bnda"))
+  if errand.name is not :untouched {
+    tab.type("Full name", if errand.name is :corrected { "Banda" } else { "" })
+  }
+
+  if errand.area is not :untouched {
+    tab.type("Works in", if errand.area is :north { mine.north } else { "" })
+  }
+
+  if errand.role is some(role) {
+    tab.type(css("dialog label:nth-of-type(1) select"), role.name)
+  }
+
+  tab
+}
+
+test "whatever is in the form, Make a slip saves just what Save would, or makes no slip" (
+  errand: Errand,
+) {
+  set_time_limit(3m)
+  play(() => {
+    (mine, admin, usernames) = (new_mine(), signed_in("admin"), ["by-save", "by-slip"])
+    [saving, slipping] = usernames.map(it => begin(errand, mine, it)) else never
+    for it in usernames.map(name => person(admin, name)) {
+      match errand.meanwhile {
+        :nothing => {}
+        :renames => _ = admin.send(Server.people.update(it.id, Edit.of(it.details, Details {
+          ..it.details,
+          name: "Phiri",
+        })))
+        :moves => admin.send(Server.people.move([it.id], mine.north))
+        :retires_north => admin.send(Server.areas.set_retired(mine.north, true))
+      }
+    }
+
+    wait(10s)
+    typed = slipping.value("Full name")
+    saving.click("Save")
+    slipping.click("New slip")
+    if slipping.is_visible("Make a slip") { slipping.click("Make a slip") }
+
+    [saved, slipped] = usernames.map(name => person(admin, name)) else never
+    expect slipped.details == saved.details
+    if saving.count(css("dialog")) == 0 {
+      expect slipping.texts(css(".slip strong")) == [Text(saved.details.name)]
+    } else {
+      reasons = css("dialog .field-error, dialog .form-error")
+      expect slipping.texts(reasons) == saving.texts(reasons) and slipping.count(reasons) > 0
+      expect slipping.value("Full name") == typed
+      expect slipping.count(css(".slip")) == 0 and slipped.status == saved.status
+    }
   })
 }
