@@ -107,6 +107,7 @@ Each account has one role. Nobody can create their own, and a visitor can only s
 - *Twins* are two questions of a survey, or two areas, that differ only in their spacing and were saved before that was refused. Both stay, each with its own findings and fixes. Where a survey asked an area both, the first counts for last time and for verdicts, but a fix that's raised on the second starts from the second's figures. A survey that closed without judging a twin's fix never does.
 - A work area is retired and never removed, and only once nobody works there. Renaming one renames it in past surveys too.
 - A slip works once, within a week. A new one ends the old slip, the old password and any sessions.
+- In Edit a person, Make a slip first saves the form's changes, as Save does, and its question says so if there are any. If they're refused, no slip is made, and the form stays open with the reason. Declining saves nothing.
 - New slips stay on the screen until Done is pressed, and the browser asks before the page is left.
 - A miner can't be given another role until they've used their latest slip, since an officer may have a copy of it.
 - A miner who is disabled, or given another role, loses their work area. Only an account that has never been used can be deleted, and Delete account is offered for no other. Nobody can change their own account.

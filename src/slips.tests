@@ -231,3 +231,16 @@ test "whatever is in the form, Make a slip saves just what Save would, or makes 
     }
   })
 }
+
+test "nothing can be typed, only to be lost, while a new slip is on its way" {
+  play(() => {
+    mine = new_mine()
+    tab = correct_and_move(mine)
+    tab.set_network(:late_reply(1s), only: each("people/update", "people/new_slip"))
+    tab.click("Make a slip")
+    tab.press_in("Full name", "x")
+    expect tab.value("Full name") == "Mutale Banda"
+    wait(10s)
+    expect tab.texts(css(".slip strong")) == ["Mutale Banda"]
+  })
+}

@@ -40,10 +40,8 @@ view PeopleScreen() at "/people" in Shell {
   live waiting = await Server.waits.list()
   live all_areas = await Server.areas.list()
   live me = await Server.account.me()
-  live choices = Choices {
-    areas: @all_areas.filter(area => not area.is_retired),
-    may_give_roles: @me.allowed.has(:give_roles),
-  }
+  live areas_in_use = @all_areas.filter(area => not area.is_retired)
+  live choices = Choices { areas: @all_areas, may_give_roles: @me.allowed.has(:give_roles) }
 
   live table = data_table.table(
     @everyone,
@@ -67,7 +65,7 @@ view PeopleScreen() at "/people" in Shell {
       <h1>"People"</h1>
       <p>"Each miner answers for the work area that's given here."</p>
     </hgroup>
-    if not @choices.areas.is_empty() {
+    if not @areas_in_use.is_empty() {
       <button on.click={@popup = :new_crew}><Icon name={icons.users}/>"Add a crew"</button>
     }
     <button class="primary" on.click={@popup = :new_person}>
@@ -95,7 +93,7 @@ view PeopleScreen() at "/people" in Shell {
       if not @table.selected.is_empty() {
         <menus.Menu>
           view label() { "Move to…" }
-          for area in @choices.areas {
+          for area in @areas_in_use {
             <menus.MenuItem on.click={await move_selected(area)}>{area.name}</menus.MenuItem>
           }
         </menus.Menu>
@@ -109,7 +107,7 @@ view PeopleScreen() at "/people" in Shell {
       <PersonDialog person={person} choices={@choices} on.close={@popup = :closed}/>
     }
     :new_crew => <NewCrewDialog
-      work_areas={@choices.areas}
+      work_areas={@areas_in_use}
       usernames={@everyone.map(person => copy person.username)}
       on.close={@popup = :closed}
     />

@@ -8,7 +8,7 @@ import ./layout { Field }
 import ./slips { Batch, Slip }
 import ./words { role_title }
 
-// What the forms may offer.
+// What the forms may offer. `areas` includes those that are retired.
 pub data Choices { areas: List<ListedArea>, may_give_roles: Bool }
 
 pub view NewPersonDialog(choices: Choices, on.close) {
@@ -42,6 +42,7 @@ fn add_person(username: Text, details: Details) {
 
 pub view PersonDialog(person: Person, choices: Choices, on.close) {
   var draft = Draft.of(person.details)
+  live has_changes = @draft.value() != person.details
 
   <dialog.Dialog aria-label="Edit a person" on.close={on.close()}>
     <form
@@ -54,13 +55,38 @@ pub view PersonDialog(person: Person, choices: Choices, on.close) {
     >
       <hgroup><h2>{person.details.name}</h2><p>"Signs in as {person.username}"</p></hgroup>
       <DetailFields details={edit @draft} choices={choices}/>
-      <AccountButtons person={person} on.slip={on.close()}/>
+      <div class="row">
+        if person.status is not :disabled {
+          <button
+            type="button"
+            class="small"
+            on.click={
+              if await confirm_slip(person, @has_changes) {
+                name = Text(@draft.name.text())
+                if @has_changes { await Server.people.update(person.id, form) }
+                code = await Server.people.new_slip(person.id)
+                slips.show(Batch { slips: [Slip { name, username: person.username, code }] })
+                on.close()
+              }
+            }
+          >
+            "New slip"
+          </button>
+        }
+        <AccountButtons person={person}/>
+      </div>
       <footer>
         <button type="button" on.click={on.close()}>"Cancel"</button>
         <button class="primary">"Save"</button>
       </footer>
     </form>
   </dialog.Dialog>
+}
+
+fn confirm_slip(person: Person, has_changes: Bool) -> Bool {
+  saving = if has_changes { "Your changes in this form will be saved first. " } else { "" }
+  detail = "{saving}Their password, and any earlier slip, will stop working."
+  await dialog.confirm("Make a new slip for {person.details.name}?", detail: detail, accept: "Make a slip")
 }
 
 view DetailFields(edit details: Draft<Details>, choices: Choices) {
@@ -78,46 +104,28 @@ view DetailFields(edit details: Draft<Details>, choices: Choices) {
       "Works in"
       <select value={edit @details.area_id}>
         <option value="">"No area yet"</option>
-        for area in choices.areas { <option value={area.id}>{area.name}</option> }
+        // One that's retired after it was chosen stays, so that saving says why it's refused.
+        for area in choices.areas if not area.is_retired or area.id == @details.area_id.text() {
+          <option value={area.id}>{area.name}</option>
+        }
       </select>
     </label>
   }
 }
 
-view AccountButtons(person: Person, on.slip) {
+view AccountButtons(person: Person) {
   live is_disabled = person.status is :disabled
 
-  fn make_slip() {
-    detail = "Their password, and any earlier slip, will stop working."
-    if await dialog.confirm(
-      "Make a new slip for {person.details.name}?",
-      detail: detail,
-      accept: "Make a slip",
-    ) {
-      code = await Server.people.new_slip(person.id)
-      slips.show(Batch {
-        slips: [Slip { name: person.details.name, username: person.username, code }],
-      })
-
-      on.slip()
-    }
-  }
-
-  <div class="row">
-    if not @is_disabled {
-      <button type="button" class="small" on.click={await make_slip()}>"New slip"</button>
-    }
-    <button
-      type="button"
-      class="small"
-      on.click={await Server.people.set_disabled(person.id, not @is_disabled)}
-    >
-      if @is_disabled { "Enable account" } else { "Disable account" }
+  <button
+    type="button"
+    class="small"
+    on.click={await Server.people.set_disabled(person.id, not @is_disabled)}
+  >
+    if @is_disabled { "Enable account" } else { "Disable account" }
+  </button>
+  if person.is_unused and not @is_disabled {
+    <button type="button" class="small danger" on.click={await Server.people.withdraw(person.id)}>
+      "Delete account"
     </button>
-    if person.is_unused and not @is_disabled {
-      <button type="button" class="small danger" on.click={await Server.people.withdraw(person.id)}>
-        "Delete account"
-      </button>
-    }
-  </div>
+  }
 }
