@@ -1,8 +1,11 @@
 // No stray key or click loses what has been entered in a dialog.
-import test_tabs { BrowserTab, css }
+import test_tabs { BrowserTab, css, role }
 import server/scenarios
+import ./account { signed_in }
+import ./drafts
 import ./main { play }
-import ./trial { new_trial }
+import ./survey { Setup, Wording }
+import ./trial { Trial, air, heat, new_trial }
 
 with scenarios, test_tabs
 
@@ -30,5 +33,177 @@ test "a note in Mark done outlasts Escape and a click beside it, and is then sav
     expect tab.value("What was done?") == "Added 20 m of duct"
     tab.click("It's done")
     expect trial.history(id).last() == "Joseph did it: Added 20 m of duct"
+  })
+}
+
+// ## Every field of every dialog
+
+// `label` is the field's, and a `pick` is of an area from the list under it.
+type Entry = text(label: Text, text: Text) | pick(label: Text, area: Text) | press(button: Text)
+
+fn enter(tab: BrowserTab, entry: Entry) {
+  match entry {
+    :text(label, text) => tab.type(label, text)
+    :pick(label, area) => {
+      tab.press_in(label, "down")
+      tab.click(role(:option, area))
+    }
+    :press(button) => tab.click(button)
+  }
+}
+
+type Place = fixes | own_fixes | results | draft | predicting | answering | areas | people
+
+fn open_at(trial: Trial, place: Place) -> BrowserTab {
+  _ = trial.raise_duct()
+  address = match place {
+    :fixes | :own_fixes => "/fixes"
+    :results => "/surveys/{trial.february}"
+    :draft => {
+      setup = Setup { title: "March", area_ids: [trial.north.area_id, trial.south.area_id] }
+      id = trial.grace.send(Server.drafts.create(setup))
+      wording = Wording { topic: :heat, text: heat, only_in: [trial.north.area_id] }
+      trial.grace.send(Server.drafts.add_question(id, wording))
+      "/surveys/{id}"
+    }
+    :predicting => "/surveys/{trial.predicted("March", [trial.north], [air])}"
+    :answering => "/surveys/{trial.answered("March", trial.north, 0, 0)}"
+    :areas => "/areas"
+    :people => "/people"
+  }
+
+  tab = (if place is :own_fixes { trial.joseph } else { signed_in("admin") }).open_tab(address)
+  if place is :results { tab.click("By question") }
+  tab
+}
+
+// `button` opens it.
+data Form { place: Place, button: Text, entries: List<Entry> }
+
+fn forms() -> List<Form> {
+  (first_select, day) = (css("dialog label:first-of-type > select"), Text("2027-03-20"))
+  [
+    Form {
+      place: :own_fixes,
+      button: "Mark done: Extend the duct",
+      entries: [:text("What was done?", "Some")],
+    },
+    Form {
+      place: :fixes,
+      button: "Drop: Extend the duct",
+      entries: [:text("Why is it being dropped?", "Sealed")],
+    },
+    Form {
+      place: :fixes,
+      button: "Change owner or day: Extend the duct",
+      entries: [:text(first_select, "Natasha"), :text("Due day", day)],
+    },
+    Form {
+      place: :results,
+      button: "Raise a fix in South: {air}",
+      entries: [
+        :text("What will be done?", "A fan"),
+        :text(first_select, "Natasha"),
+        :text("Due day", day),
+        :text("Target, in percent", "30"),
+      ],
+    },
+    Form {
+      place: :draft,
+      button: "Write a question",
+      entries: [
+        :text("Question", "Is it wet?"), :text("Topic", "dust"), :pick("Only ask in", "South"),
+        :text("Only ask in", "Sou"),
+      ],
+    },
+    Form {
+      place: :draft,
+      button: "Edit {heat}",
+      entries: [:text("Question", ""), :press("Remove: North")],
+    },
+    Form {
+      place: :draft,
+      button: "Settings",
+      entries: [
+        :text("Title", "April"),
+        :press("Remove: North"),
+        :pick("Work areas", "Pump Chamber"),
+        :text("Fewest replies from an area", "4"),
+      ],
+    },
+    Form {
+      place: :predicting,
+      button: "Ask the crews",
+      entries: [:text("Last day to answer", day)],
+    },
+    Form {
+      place: :answering,
+      button: "Change the last day",
+      entries: [:text("Last day to answer", day)],
+    },
+    Form { place: :areas, button: "Rename North", entries: [:text("Name", "East")] },
+    Form {
+      place: :people,
+      button: "Add a person",
+      entries: [
+        :text("Mine number or username", "41001"),
+        :text("Full name", "Mutale"),
+        :text(first_select, "engineer"),
+      ],
+    },
+    Form {
+      place: :people,
+      button: "Edit North-0",
+      entries: [:text("Full name", "Mutale"), :text("Works in", "South")],
+    },
+    Form { place: :people, button: "Add a crew", entries: [:text("Miners", "41001, Mutale")] },
+  ]
+}
+
+// What the page shows, with what's in its fields, but without a list that has dropped down.
+fn shown(tab: BrowserTab) -> Text {
+  if tab.count(css("dialog")) > 0 { tab.click(css("dialog h2")) }
+  tab.screen()
+}
+
+test "whatever is entered in a dialog, a stray key or click keeps it, and Cancel discards it" {
+  set_time_limit(5m)
+  form = forms()[each(0..forms().size)]
+  play(() => {
+    tab = open_at(new_trial(), form.place)
+    closed = shown(tab)
+    tab.click(form.button)
+    untouched = shown(tab)
+    for entry in form.entries {
+      enter(tab, entry)
+      entered = shown(tab)
+      expect entered != untouched
+      if entry is :text(label, _) { tab.focus(label) }
+      stray(tab)
+      expect shown(tab) == entered
+
+      tab.click("Cancel")
+      expect shown(tab) == closed
+      tab.click(form.button)
+      expect shown(tab) == untouched
+    }
+
+    // With nothing to lose, it still closes. Add a crew never has.
+    if form.button == "Add a crew" { return }
+    tab.press("escape")
+    expect shown(tab) == closed
+    tab.click(form.button)
+    click_beside(tab)
+    expect shown(tab) == closed
+  })
+}
+
+test "a stray key or click keeps a date that's only half typed" {
+  play(() => {
+    tab = open_at(new_trial(), :results)
+    tab.click("Raise a fix in South: {air}")
+    tab.press_in("Due day", "3")
+    stray(tab)
+    expect tab.count(css("dialog")) == 1
   })
 }

@@ -2,17 +2,22 @@
 // import that file here.
 import calls { CallError }
 import site
+import widgets/dialog
 import ./front_door { FrontDoor }
 import ./layout { Layout }
 import ./account_screen
 import ./areas_screen
 import ./fixes_screen
 import ./home_screen
+import ./parts
 import ./people_screen
 import ./setup_forms
 import ./survey_screen
 import ./welcome_screen
 import ./sign_in { SetupHint, SignInForm }
+
+// Stet's own closes at Escape or a click beside it, whatever has been typed.
+claim never uses dialog.Dialog except [parts.FormDialog]
 
 // Devices are shared, so an engineer's unsaved figures mustn't stay on one after they sign out.
 const config = site.Config { erase_unsent_at_sign_out: true }

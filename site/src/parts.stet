@@ -1,5 +1,6 @@
 // Small pieces that several screens draw.
 import icons { Icon }
+import widgets/dialog
 import ../../src/survey { Stage, Topic }
 import ./words { stage_position, stage_titles, topic_title }
 
@@ -29,4 +30,23 @@ pub view StageTrack(stage: Stage) {
       </li>
     }
   </ol>
+}
+
+// A dialog for a form. Once anything in it has been typed or changed, only its own buttons close
+// it.
+pub view FormDialog(label: Str, on.close, children: view()) {
+  var is_touched = false
+
+  <dialog.Dialog
+    aria-label={label}
+    on.input={@is_touched = true}
+    on.change={@is_touched = true}
+    // A date field sends no input until it's whole.
+    on.keydown={
+      if event.in_text_field and event.key.parse_digits(10) is not none { @is_touched = true }
+    }
+    on.close={if not @is_touched { on.close() }}
+  >
+    children()
+  </dialog.Dialog>
 }
