@@ -108,6 +108,7 @@ Each account has one role. Nobody can create their own, and a visitor can only s
 - A work area is retired and never removed, and only once nobody works there. Renaming one renames it in past surveys too.
 - A slip works once, within a week. A new one ends the old slip, the old password and any sessions.
 - In Edit a person, Make a slip first saves the form's changes, as Save does, and its question says so if there are any. If they're refused, no slip is made, and the form stays open with the reason. Declining saves nothing.
+- Once anything in a dialog has been typed or changed, Escape or a click beside it leaves it open, with everything in it. Cancel closes it and discards the changes. Until then, either closes it, except for Add a crew.
 - New slips stay on the screen until Done is pressed, and the browser asks before the page is left.
 - A miner can't be given another role until they've used their latest slip, since an officer may have a copy of it.
 - A miner who is disabled, or given another role, loses their work area. Only an account that has never been used can be deleted, and Delete account is offered for no other. Nobody can change their own account.

@@ -88,6 +88,7 @@ Two limits apply throughout:
 - The order of findings that tie in both figures, and the visitors and notes that are shown beside a place.
 - Sorting by change, that the results fit a phone, and which is last time of two older surveys that closed on one day. src/last_time.tests compares any mix of earlier surveys with a plain model.
 - That Make a slip first saves just what Save would, or else makes no slip.
+- That a dialog keeps what has been entered through Escape or a click beside it, and that Cancel discards it.
 - That the page keeps new slips, and an engineer's unsaved predictions and visit notes, through a stray key, a link or Back.
 - Screens that are out of date, people acting at once, lost replies, crashes and restarts.
 

@@ -1,9 +1,9 @@
 // The list of the mine's work areas.
 import editing { Draft }
 import extra/data_table
-import widgets/dialog
 import ../../src/areas { ListedArea }
 import ./layout { Field, Shell }
+import ./parts { FormDialog }
 
 view AreasScreen() at "/areas" in Shell {
   live listed = await Server.areas.list()
@@ -78,7 +78,7 @@ view AreaButtons(area: ListedArea, on.rename) {
 view RenameDialog(area: ListedArea, on.close) {
   var draft = Draft.of(area.name)
 
-  <dialog.Dialog aria-label="Rename a work area" on.close={on.close()}>
+  <FormDialog label="Rename a work area" on.close={on.close()}>
     <form
       edits={edit @draft}
       key={area.id}
@@ -95,5 +95,5 @@ view RenameDialog(area: ListedArea, on.close) {
         <button class="primary">"Save"</button>
       </footer>
     </form>
-  </dialog.Dialog>
+  </FormDialog>
 }

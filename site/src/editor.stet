@@ -7,7 +7,7 @@ import ../../share/text_key
 import ../../src/areas { ListedArea }
 import ../../src/drafts { Editor }
 import ../../src/survey { Question, Topic, Wording }
-import ./parts { QuestionText, TopicTag }
+import ./parts { FormDialog, QuestionText, TopicTag }
 import ./setup_forms { AreaPicker, SetupDialog }
 import ./suggestions { suggestions }
 import ./words { topic_title }
@@ -152,7 +152,7 @@ view AreaSummary(id: Str, editor: Editor) {
 view NewQuestionDialog(id: Str, survey_areas: List<ListedArea>, on.close) {
   var draft = Draft<Wording>.blank().preset((edit new) => new.topic.set(:heat))
 
-  <dialog.Dialog aria-label="Write a question" on.close={on.close()}>
+  <FormDialog label="Write a question" on.close={on.close()}>
     <form
       edits={edit @draft}
       key={id}
@@ -165,13 +165,13 @@ view NewQuestionDialog(id: Str, survey_areas: List<ListedArea>, on.close) {
       <h2>"Write a question"</h2>
       <WordingFields wording={edit @draft} survey_areas={survey_areas} on.cancel={on.close()}/>
     </form>
-  </dialog.Dialog>
+  </FormDialog>
 }
 
 view QuestionDialog(id: Str, question: Question, survey_areas: List<ListedArea>, on.close) {
   var draft = Draft.of(question.wording)
 
-  <dialog.Dialog aria-label="Edit a question" on.close={on.close()}>
+  <FormDialog label="Edit a question" on.close={on.close()}>
     <form
       edits={edit @draft}
       key={question.id}
@@ -183,7 +183,7 @@ view QuestionDialog(id: Str, question: Question, survey_areas: List<ListedArea>,
       <h2>"Edit a question"</h2>
       <WordingFields wording={edit @draft} survey_areas={survey_areas} on.cancel={on.close()}/>
     </form>
-  </dialog.Dialog>
+  </FormDialog>
 }
 
 view WordingFields(edit wording: Draft<Wording>, survey_areas: List<ListedArea>, on.cancel) {

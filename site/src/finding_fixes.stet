@@ -1,12 +1,12 @@
 // The fixes beside a finding in the results, and the form that raises one.
 import locale
-import widgets/dialog
 import ../../share/figures { percent }
 import ../../src/fix_list { SurveyFixes }
 import ../../src/ranking { Finding }
 import ./fix_card { FixBadges }
 import ./fix_forms { Remark }
 import ./layout { Field }
+import ./parts { FormDialog }
 import ../../src/fixes
 
 // `all_fixes` is none until it has come.
@@ -61,7 +61,7 @@ fn is_in_area(all_fixes: read SurveyFixes?, area_id: Str, id: Str) -> Bool {
 view RaiseDialog(survey_id: Str, finding: Finding, on.close) {
   live engineers = Server.fixes.owners()
 
-  <dialog.Dialog aria-label="Raise a fix" on.close={on.close()}>
+  <FormDialog label="Raise a fix" on.close={on.close()}>
     <form
       on.submit={
         _ = await Server.fixes.raise(survey_id, finding.area_id, finding.question_id, form)
@@ -94,5 +94,5 @@ view RaiseDialog(survey_id: Str, finding: Finding, on.close) {
         <button class="primary">"Raise it"</button>
       </footer>
     </form>
-  </dialog.Dialog>
+  </FormDialog>
 }

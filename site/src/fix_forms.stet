@@ -1,9 +1,9 @@
 // The buttons and dialogs that act on a fix.
 import calls { Seen }
-import widgets/dialog
 import ../../src/fix_list { ListedFix, Offer }
 import ../../src/fixes { Version }
 import ./layout { Field }
+import ./parts { FormDialog }
 
 table offer_title(offer: Offer) -> Str {
   :mark_done => "Mark done"
@@ -30,13 +30,13 @@ pub view FixButtons(fix: ListedFix) {
     </div>
   }
   if @chosen is some(offer) {
-    <dialog.Dialog aria-label={offer_title(offer)} on.close={@chosen = none}>
+    <FormDialog label={offer_title(offer)} on.close={@chosen = none}>
       match offer {
         :mark_done => <DoneForm fix={fix} seen={@decision.seen} on.close={@chosen = none}/>
         :reassign => <ReassignForm fix={fix} seen={@decision.seen} on.close={@chosen = none}/>
         :drop => <DropForm fix={fix} seen={@decision.seen} on.close={@chosen = none}/>
       }
-    </dialog.Dialog>
+    </FormDialog>
   }
 }
 

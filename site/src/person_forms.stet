@@ -5,6 +5,7 @@ import ../../src/areas { ListedArea }
 import ../../src/people { Details, Person }
 import ../../src/roles { Role }
 import ./layout { Field }
+import ./parts { FormDialog }
 import ./slips { Batch, Slip }
 import ./words { role_title }
 
@@ -14,7 +15,7 @@ pub data Choices { areas: List<ListedArea>, may_give_roles: Bool }
 pub view NewPersonDialog(choices: Choices, on.close) {
   var draft = Draft<Details>.blank().preset((edit new) => new.role.set(:miner))
 
-  <dialog.Dialog aria-label="Add a person" on.close={on.close()}>
+  <FormDialog label="Add a person" on.close={on.close()}>
     <form
       edits={edit @draft}
       key={1}
@@ -32,7 +33,7 @@ pub view NewPersonDialog(choices: Choices, on.close) {
         <button class="primary">"Add and make a slip"</button>
       </footer>
     </form>
-  </dialog.Dialog>
+  </FormDialog>
 }
 
 fn add_person(username: Text, details: Details) {
@@ -44,7 +45,7 @@ pub view PersonDialog(person: Person, choices: Choices, on.close) {
   var draft = Draft.of(person.details)
   live has_changes = @draft.value() != person.details
 
-  <dialog.Dialog aria-label="Edit a person" on.close={on.close()}>
+  <FormDialog label="Edit a person" on.close={on.close()}>
     <form
       edits={edit @draft}
       key={person.id}
@@ -80,13 +81,17 @@ pub view PersonDialog(person: Person, choices: Choices, on.close) {
         <button class="primary">"Save"</button>
       </footer>
     </form>
-  </dialog.Dialog>
+  </FormDialog>
 }
 
 fn confirm_slip(person: Person, has_changes: Bool) -> Bool {
   saving = if has_changes { "Your changes in this form will be saved first. " } else { "" }
   detail = "{saving}Their password, and any earlier slip, will stop working."
-  await dialog.confirm("Make a new slip for {person.details.name}?", detail: detail, accept: "Make a slip")
+  await dialog.confirm(
+    "Make a new slip for {person.details.name}?",
+    detail: detail,
+    accept: "Make a slip",
+  )
 }
 
 view DetailFields(edit details: Draft<Details>, choices: Choices) {

@@ -8,7 +8,7 @@ import ../../share/mine_time
 import ../../src/stages { AreaProgress, Progress }
 import ../../src/surveys { Summary }
 import ./layout { Field }
-import ./parts { QuestionText, TopicTag }
+import ./parts { FormDialog, QuestionText, TopicTag }
 
 pub view SurveyProgress(summary: Summary, progress: Progress) {
   stage = summary.stage
@@ -86,7 +86,7 @@ view EngineersArePredicting(id: Str, progress: Progress) {
 view AskCrewsDialog(id: Str, waiting_miners: Int, on.close) {
   var in_a_week = mine_time.date_at(Clock.now() + 24h * 7)
 
-  <dialog.Dialog aria-label="Ask the crews" on.close={on.close()}>
+  <FormDialog label="Ask the crews" on.close={on.close()}>
     // allow(unchecked-edit): The date is only a suggestion, and replaces nothing.
     <form on.submit={await Server.stages.ask_crews(id, form)}>
       <h2>"Ask the crews"</h2>
@@ -100,7 +100,7 @@ view AskCrewsDialog(id: Str, waiting_miners: Int, on.close) {
         <button class="primary">"Lock predictions and ask"</button>
       </footer>
     </form>
-  </dialog.Dialog>
+  </FormDialog>
 }
 
 view CrewsAreAnswering(summary: Summary, last_day: time.Date, progress: Progress) {
@@ -148,7 +148,7 @@ view CrewsAreAnswering(summary: Summary, last_day: time.Date, progress: Progress
 view LastDayDialog(id: Str, last_day: time.Date, on.close) {
   var draft = Draft.of(last_day)
 
-  <dialog.Dialog aria-label="Change the last day" on.close={on.close()}>
+  <FormDialog label="Change the last day" on.close={on.close()}>
     <form
       edits={edit @draft}
       key={id}
@@ -164,7 +164,7 @@ view LastDayDialog(id: Str, last_day: time.Date, on.close) {
         <button class="primary">"Save"</button>
       </footer>
     </form>
-  </dialog.Dialog>
+  </FormDialog>
 }
 
 view PredictedRow(area: AreaProgress) {

@@ -3,11 +3,11 @@ import editing { Draft }
 import router
 import text_search
 import widgets/combobox
-import widgets/dialog
 import ../../src/areas { ListedArea }
 import ../../src/drafts
 import ../../src/survey { Setup }
 import ./layout { Field, Shell }
+import ./parts { FormDialog }
 
 view NewSurveyScreen() at "/new-survey" in Shell {
   live all_areas = await Server.areas.list()
@@ -43,7 +43,7 @@ pub view SetupDialog(id: Str, setup: Setup, on.close) {
   live all_areas = Server.areas.list()
   var draft = Draft.of(setup)
 
-  <dialog.Dialog aria-label="Survey settings" on.close={on.close()}>
+  <FormDialog label="Survey settings" on.close={on.close()}>
     <form
       edits={edit @draft}
       key={id}
@@ -59,7 +59,7 @@ pub view SetupDialog(id: Str, setup: Setup, on.close) {
         <button class="primary">"Save"</button>
       </footer>
     </form>
-  </dialog.Dialog>
+  </FormDialog>
 }
 
 view SetupFields(edit setup: Draft<Setup>, all_areas: List<ListedArea>) {
