@@ -79,7 +79,7 @@ Each account has one role. Nobody can create their own, and a visitor can only s
 - An engineer may skip an area, but has to give a whole percentage for every question of one that they predict.
 - The crews can't be asked until every area has at least one prediction.
 - A miner has to answer every question that their area is asked.
-- A miner whose phone loses its signal after their reply is saved is thanked when it comes back. If they've begun to wait meanwhile, the page says that it wasn't saved, as it would of a reply that never arrived, though it still counts.
+- A miner's answers leave the screen when they press Send, and come back only if the page finds that the reply wasn't saved. One whose phone loses its signal after their reply is saved is thanked when it comes back. If they've begun to wait meanwhile, the page says that it wasn't saved, as it would of a reply that never arrived, though it still counts.
 - A survey's last day is within a year, and ends at midnight in Zambia. Until then an officer can move it, or close the survey sooner.
 - While a survey is under way, officers see which engineers have predicted each area, and how many miners have replied once it has the minimum. Until then its row has the crew's size and "Not enough yet", or "Crew too small" if the crew is under the minimum. A crew's size includes those who are waiting.
 - Before asking the crews, while they answer and before closing early, officers are told how many miners are waiting in the survey's areas, if any are. That includes those who have replied.

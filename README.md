@@ -97,7 +97,7 @@ Two limits apply throughout:
 - **Two officers together.** One can confirm whatever the other does, and so they can do the same to any miner. So can one officer, if the other confirms without checking.
 - **An officer who keeps a confirmed miner's unused slip,** or who used it before the miner was confirmed. They can sign in as that miner, learn whether they've replied, and answer for them. So before confirming a miner, or giving them another role, hear from them that they have their own slip or chose their own password.
 - **Whoever runs the server could work out an answer.** The tables hold only totals, but the log on disk records each change and who made it. The log on standard error also has the account and the time of each reply, though not its answers. So the app tells miners that their answers are never shown, and not that they're anonymous. Have someone outside their line of command keep the server and its backups.
-- **A phone that loses its signal as a reply is sent** keeps a note that the account tried to send one, even after Sign out. That has none of the answers, and doesn't say whether it arrived.
+- **A phone that loses its signal as a reply is sent** keeps a note that the account tried to send one, even after Sign out. That has none of the answers, and doesn't say whether it arrived. But until the page hears back, is closed or is signed out, it still holds the answers to send again. They're off the screen, though a browser's developer tools could find them.
 - **Totals say something.** If a crew all answer alike, as in "5 of 5", or all but one compare notes, the result gives the rest away. If only one or two engineers predict an area, so does the median. Two surveys that ask nearly the same crew the same question can be compared, and the results set them side by side: 8 of 9 and then 9 of 10 hints at what a newcomer said. Once an area has the minimum, its count can show that all of its crew have replied, and an officer who watches it rise can tell when someone does.
 - **An officer chooses when the crews are heard.** They can close a survey early, or drop a done fix while its survey is still open, though they can't see the answers first. The fix's history shows the drop, or how many replied. A question that's reworded judges no fix.
 - **An officer can fill the server.** Nothing limits how many surveys, work areas, accounts or fixes they add.

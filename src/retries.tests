@@ -215,3 +215,40 @@ test "a page that checks on a waiting miner's reply says the same, whether or no
     expect mine.reply_counts(id) == [0, 1]
   })
 }
+
+test "a phone that's waiting for its signal doesn't show the answers, unless they never arrived"
+    with test_tabs {
+  play(() => {
+    (mine, is_saved) = (new_mine(), each(true, false))
+    (id, (mo, _)) = (mine.answering(), added("mo", area_id: mine.south))
+    tab = reply_unheard(mo, id, is_saved: is_saved)
+    expect not tab.is_visible("Yes: Is it too hot?")
+
+    tab.set_network(:ok)
+    wait(1m)
+    if not is_saved {
+      expect tab.attribute("Yes: Is it too hot?", "aria-pressed") == "true"
+      tab.click("Send my answers")
+    }
+
+    expect tab.is_visible("Thank you. Your answers are counted.")
+    expect mine.reply_counts(id) == [0, 1]
+  })
+}
+
+test "a page that can't find out whether a reply was saved forgets its answers" with test_tabs {
+  play(() => {
+    mine = new_mine()
+    (id, (mo, mo_id)) = (mine.answering(), added("mo", area_id: mine.south))
+    tab = reply_unheard(mo, id)
+
+    // This ends the session. The screen is then only hidden, and comes back for whoever has the
+    // slip.
+    _ = mine.olive.send(Server.people.new_slip(mo_id))
+    tab.set_network(:ok)
+    wait(1m)
+    expect tab.is_visible("Your session has ended.")
+    expect tab.attribute(css(".ballot"), "aria-busy") is none
+    expect tab.count(css("[aria-pressed=true]")) == 0
+  })
+}

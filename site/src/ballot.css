@@ -10,5 +10,8 @@
 .yes-or-no button, .send { width: 100%; min-height: 3.25rem; font-size: 1.1rem }
 .yes-or-no button[aria-pressed=true] { background: var(--foreground); color: var(--background) }
 
+/* With no signal, a phone that's passed on would otherwise show the answers until that came back. */
+.ballot[aria-busy] .yes-or-no { display: none }
+
 .thanks { display: grid; justify-items: center; gap: .75rem; padding-block: 2.5rem; text-align: center }
 .thanks > :global(svg) { width: 3rem; height: 3rem; color: var(--primary-text) }

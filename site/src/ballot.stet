@@ -27,12 +27,16 @@ view BallotForm(id: Str, ballot: Ballot) {
   var answers = List<Bool?>.filled(ballot.questions.size, none)
   live given = @answers.filter_map(answer => answer)
 
+  fn send() {
+    await Server.replies.send(id, ballot.area_id, @given) catch e {
+      // They may be saved, and it may be an officer with a new slip who signs in here next.
+      if e.kind is :uncertain { @answers.fill(none) }
+      fail e
+    }
+  }
+
   // Phones get shared and borrowed, so the answers are never stored on the device.
-  <form
-    class="ballot"
-    data-never-store=""
-    on.submit={await Server.replies.send(id, ballot.area_id, @given)}
-  >
+  <form class="ballot" data-never-store="" on.submit={await send()}>
     <div class="card next-step">
       <div>
         <h2>"How is it in {ballot.area}?"</h2>
