@@ -3,8 +3,7 @@
 ## Open questions
 Each says what the app does until the owner decides otherwise.
 
-- **What is last time if the latest earlier survey left that area out, or is still open?** Rules 12 and 13 keep its figure hidden, so it's passed over, and the finding shows the latest earlier figure that is in a survey's results. Saying "No earlier figure" instead would hide one that anyone can read, and would tell which area had been left out. When the open survey closes, it takes its place in the order, so a closed survey's last time can change.
-- **Which came first, of two older surveys that have no record of their order and closed on the same day?** Nothing says, so neither is the other's last time. A later survey shows the one that was written last.
+- **Should two areas whose names differ only in spacing stop a draft that has both?** Twin questions do. Twin areas don't, since each has its own crew, and neither is ever the other's last time.
 
 ## Rules that must always hold
 
@@ -74,8 +73,10 @@ Each account has one role. Nobody can create their own, and a visitor can only s
 - Yes always means trouble. The editor asks for questions worded that way, but can't check it.
 - Figures are worked out, shown and ranked to a tenth of a percent. Of two equal surprises, the one that more of its crew reported comes first. Any that still tie go by the area's name, and then in the survey's order.
 - On every tab of the results, a finding shows last time's survey as a link, its percentage and counts, and the *change*, or else "No earlier figure". The change is this percentage minus that one, both as shown. Full ranking can be sorted by it, and those with none are last either way. The spreadsheet ends with "Last survey", "Last time %" and "Change", which are empty where there's no figure.
+- An earlier survey that's still open, or that left the area out, is passed over for last time. When the open one closes it takes its place in the order, so a closed survey's last time can change.
+- Of two surveys that have no record of their order and closed on the same day, neither is the other's last time. A later survey shows the one that was written last.
 - A survey has up to 40 questions, in order of topic, and none twice. Each is asked in all of the survey's areas, unless it's limited to some.
-- A draft can't go to the engineers while it has twin questions, or while one of its areas has no question or has been retired. Twin areas don't stop it, since each has its own crew.
+- A draft can't go to the engineers while it has twin questions, or while one of its areas has no question or has been retired.
 - An engineer may skip an area, but has to give a whole percentage for every question of one that they predict.
 - The crews can't be asked until every area has at least one prediction.
 - A miner has to answer every question that their area is asked.

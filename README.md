@@ -2,7 +2,7 @@
 
 A ventilation survey for a Zambian mine. A safety officer writes yes-or-no questions about heat, dust and airflow. The ventilation engineers predict what percentage of each work area's crew will say yes, their predictions lock, and then the miners answer. When the survey closes, the app sets the predictions beside the real answers, and lists the places where the engineers most underestimated trouble. They take on those visits, and the crews can read what they found.
 
-Beside each finding is what that crew said *last time*, and the change since. That's from the latest earlier survey to have asked that area the same question, going by the order in which the crews were asked. Surveys from before there were fixes have no record of that order, so they come first, by closing day. A survey that's still open, or that left the area out, is passed over.
+Beside each finding is what that crew said *last time*, and the change since. That's from the latest earlier survey to have asked that area the same question, going by the order in which the crews were asked. Surveys from before there were fixes have no record of that order, so they come first, by closing day. A survey that's still open, or that left the area out, is passed over. So last time can be older than the latest asking, and a closed survey's can change when an earlier one closes. Of two surveys from before there were fixes that closed on one day, neither is the other's last time, so both may say "No earlier figure".
 
 An engineer or an officer can also raise a *fix* on a finding, with an owner, a due day and a target. Once its owner has marked it done, the next survey that asks that crew the same question decides whether it worked. Everyone can follow that on the Fixes screen.
 
@@ -44,7 +44,7 @@ Two limits apply throughout:
 - An engineer's figures are saved against the questions that they were given for.
 - The form that a miner or an engineer is sent has that area's questions, in the order that they're saved in. A miner's names the area where they work, and the survey's true minimum.
 - An officer's new slip leaves its miner waiting. No other code makes a slip, apart from adding a person.
-- A new fix has the text, owner, due day and target that were sent, and is on the area and question that they were sent for.
+- A new fix has the text, owner, due day and target that were sent, and has the figures of the very finding that they were sent for.
 - A complete reply from a miner who is being asked is never refused, unless they're waiting, have replied or predicted that survey. Nor is an engineer who takes on a free place on the list. That other proper calls succeed is only tested.
 
 **The results** that a reader is sent (src/results.stet, src/ranking.stet and src/last_time.stet):
@@ -96,10 +96,13 @@ Two limits apply throughout:
 - **An admin.** Their changes need no confirming, so an admin could make up a crew around one miner and work out that miner's answers. With a new slip they could sign in as anyone, and so learn whether a miner has replied, answer for them, or see an engineer's predictions. The person's own password then stops working, which is the only sign of it.
 - **Two officers together.** One can confirm whatever the other does, and so they can do the same to any miner. So can one officer, if the other confirms without checking.
 - **An officer who keeps a confirmed miner's unused slip,** or who used it before the miner was confirmed. They can sign in as that miner, learn whether they've replied, and answer for them. So before confirming a miner, or giving them another role, hear from them that they have their own slip or chose their own password.
-- **Whoever runs the server could work out an answer.** The tables hold only totals, but the log on disk records each change and who made it. The log on standard error also has the account and the time of each reply, though not its answers. So the app tells miners that their answers are never shown, and not that they're anonymous. Have someone outside their line of command keep the server and its backups.
+- **A waiting miner who is given another role.** Once their slip has been used, an admin may do that with no confirming. If it was an officer who used it, they then have a second officer's account, with which to confirm their own changes, or an engineer's, with its earlier predictions.
+- **An officer can take away a miner's area,** with no second person. That silences the miner. If the crew is then asked again and the others answer as before, 2 of 4 beside last time's 3 of 5 gives away the missing miner's answer.
+- **An officer can rename an area in past results,** and in its fixes, with no second person and no line in any history. Swapping two names puts each crew's findings under the other's.
+- **Whoever runs the server could work out an answer.** The tables hold only totals, but the log on disk records each change and who made it. The log on standard error also has the account and the time of each reply, though not its answers, even in an area that has too few. An officer who can read it can match that account to a miner, from People's list. So the app tells miners that their answers are never shown, and not that they're anonymous. Have someone outside their line of command keep the server and its backups.
 - **A phone that loses its signal as a reply is sent** keeps a note that the account tried to send one, even after Sign out. That has none of the answers, and doesn't say whether it arrived. But until the page hears back, is closed or is signed out, it still holds the answers to send again. They're off the screen, though a browser's developer tools could find them.
 - **Totals say something.** If a crew all answer alike, as in "5 of 5", or all but one compare notes, the result gives the rest away. If only one or two engineers predict an area, so does the median. Two surveys that ask nearly the same crew the same question can be compared, and the results set them side by side: 8 of 9 and then 9 of 10 hints at what a newcomer said. Once an area has the minimum, its count can show that all of its crew have replied, and an officer who watches it rise can tell when someone does.
-- **An officer chooses when the crews are heard.** They can close a survey early, or drop a done fix while its survey is still open, though they can't see the answers first. The fix's history shows the drop, or how many replied. A question that's reworded judges no fix.
+- **An officer chooses when the crews are heard.** They can close a survey early, or drop a done fix while its survey is still open, though they can't see the answers first. So a fix can work for good on the word of the first three in a crew of ten. Its history shows the drop, or how many replied. A question that's reworded judges no fix.
 - **An officer can fill the server.** Nothing limits how many surveys, work areas, accounts or fixes they add.
 
 ## The code

@@ -1,5 +1,7 @@
 # Reviews
 
+The bugs in these two reviews are fixed, apart from the second's third, about the owner filter. That one and the smaller things are still open. The owner has settled each question as the app does it, and README.md gives those limits.
+
 ## 2027-01-09, of 4080945
 I read all of the server and the page, and tried them in scenes, through the built server and in Chromium. That covered strangers, repeats, callers at once, a kill, an upgrade from before fixes, stale screens, lost replies, shared phones, midnight, old slips, odd text and dates, 1,600 findings, 4,000 accounts and a pasted crew of 150. I found three bugs. No count, median, ranking or change was wrong.
 
