@@ -58,7 +58,7 @@ Two limits apply throughout:
 
 **No verdict is lost** (src/stages.stet and src/verdicts.stet):
 - When a survey closes, early or at midnight, each fix that it can judge gets a verdict at once. Any other survey that's past its last day closes with it. If several can judge a fix, the earliest closing day decides, and then which asked its crews first.
-- If a survey asked an area the same question twice, as an older one may have, the first gives the verdict. A draft that has a question twice is never ready for the engineers.
+- If a survey asked an area the same question twice, as an older one may have, the first gives the verdict. No draft that has a question twice is sent to the engineers.
 - A done fix can't be dropped while a survey that has ended, and may judge it, is yet to be closed.
 - No fix is marked done, reassigned or dropped if it has changed since its sender looked.
 

@@ -23,7 +23,13 @@ pub fn find(db: State, id: Str, survey: Survey, area_id: Str, question: Str) -> 
 }
 
 // Returns the figures of just this finding, if it's in the survey's results.
-pub fn of_finding(db: State, id: Str, survey: Survey, area_id: Str, question: Question) -> Reading? {
+pub fn of_finding(
+  db: State,
+  id: Str,
+  survey: Survey,
+  area_id: Str,
+  question: Question,
+) -> Reading? {
   claim if db.surveys.row(id) == survey and result is some(found) {
     found.survey_id == id
       and found.question_id == question.id

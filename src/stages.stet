@@ -3,6 +3,7 @@ import calls { Edit, Seen }
 import time
 import server/backend { Tx, User }
 import ../share/mine_time
+import ../share/text_key
 import ./access
 import ./account
 import ./areas
@@ -53,6 +54,11 @@ pub fn progress(db: State, id: Str, survey: Survey) -> Progress {
 }
 
 export mutation ask_engineers(user: User, edit db: State, id: Text, seen: Seen<Plan>) {
+  claim if succeeds {
+    db.surveys.row(id) is some(sent)
+      and sent.questions.all_distinct(it => text_key.of(it.wording.text))
+  }
+
   draft = access.draft_to_edit(db, user, id)
   seen.check_unchanged(drafts.plan_of(draft))
   if drafts.problem(db, draft) is some(problem) { fail calls.invalid(problem) }
