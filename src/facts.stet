@@ -1,6 +1,6 @@
 // What the saved rows say, in the words that the claims use. None of this is built into the server,
 // so it can look inside private rows. Never have the code share a function with it, unless that
-// function has a claim of its own, or one slip would change both.
+// function has a claim of its own, or one slip would change both. `text_key.of` has only tests.
 import server/private_rows
 import ../share/text_key
 import ./fix { Fix, Reading }
