@@ -194,6 +194,15 @@ fn begin(errand: Errand, mine: Mine, username: Str) -> BrowserTab {
   tab
 }
 
+// The admin has made the form's only change. Save stops once to say so, but a slip has nothing left
+// to save.
+fn is_overtaken(errand: Errand) -> Bool {
+  errand.name is :untouched
+    and errand.role is none | some(:miner)
+    and errand.area is :north
+    and errand.meanwhile is :moves
+}
+
 test "whatever is in the form, Make a slip saves just what Save would, or makes no slip" (
   errand: Errand,
 ) {
@@ -221,7 +230,7 @@ test "whatever is in the form, Make a slip saves just what Save would, or makes 
 
     [saved, slipped] = usernames.map(name => person(admin, name)) else never
     expect slipped.details == saved.details
-    if saving.count(css("dialog")) == 0 {
+    if saving.count(css("dialog")) == 0 or is_overtaken(errand) {
       expect slipping.texts(css(".slip strong")) == [Text(saved.details.name)]
     } else {
       reasons = css("dialog .field-error, dialog .form-error")
@@ -242,5 +251,32 @@ test "nothing can be typed, only to be lost, while a new slip is on its way" {
     expect tab.value("Full name") == "Mutale Banda"
     wait(10s)
     expect tab.texts(css(".slip strong")) == ["Mutale Banda"]
+  })
+}
+
+test "a move that someone else has just made too leaves nothing to save, and the slip is made" {
+  play(() => {
+    mine = new_mine()
+    tab = begin(
+      Errand { name: :untouched, role: none, area: :north, meanwhile: :moves, is_used: true },
+      mine,
+      "mo",
+    )
+    mine.olive.send(Server.people.move([person(mine.olive, "mo").id], mine.north))
+    wait(10s)
+    tab.click("New slip")
+    expect not tab.has_text(css("dialog.confirm"), "changes")
+    tab.click("Make a slip")
+    expect tab.count(css(".slip")) == 1 and person(mine.olive, "mo").area == "North"
+  })
+}
+
+test "with no changes in the form, the question speaks of none" {
+  play(() => {
+    _ = added("mo")
+    tab = signed_in("admin").open_tab("/people")
+    tab.click("Edit mo")
+    tab.click("New slip")
+    expect not tab.has_text(css("dialog.confirm"), "changes")
   })
 }
