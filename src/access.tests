@@ -1,16 +1,16 @@
 import server/access_test { Customer }
 import server/scenarios { anonymous }
-import ./account { signed_in }
-import ./main { play }
-import ./people { added }
-import ./state { with_replies }
 import ./areas
 import ./drafts
 import ./fix_list
 import ./fixes
-import ./stages
+import ./helpers/accounts { added, confirm_all, signed_in }
+import ./main { play }
 import ./mine
+import ./people
 import ./replies
+import ./stages
+import ./state { with_replies }
 import ./surveys
 import ./visits
 
@@ -42,7 +42,7 @@ fn set_up_users(name: Str) -> Customer {
   expect signed_out.post("/_calls/sign_out", "").status() == 204
 
   _ = officer.send(Server.people.new_slip(added("lost-{name}", area_id: area_id).1))
-  mine.confirm_all(admin)
+  confirm_all(admin)
 
   id = officer.send(Server.drafts.create(survey.Setup {
     title: "Survey {name}",

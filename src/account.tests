@@ -1,19 +1,8 @@
 import test_tabs { BrowserTab, css, open_tab }
 import server/scenarios { TestClient, anonymous, as_user }
+import ./helpers/accounts { added, sign_in_by_form, signed_in }
 import ./main { play }
-import ./people { added }
-
-// The settings in `play` add an admin, who is `signed_in("admin")`.
-pub fn signed_in(username: Str) -> TestClient {
-  signing_in = Server.account.sign_in(username, "a-password")
-  as_user(username).with_login(anonymous().post_call(signing_in))
-}
-
-pub fn sign_in_by_form(tab: BrowserTab, username: Str, password: Str) {
-  tab.type("Mine number or username", username)
-  tab.type("Password", password)
-  tab.click(css("button", text: "Sign in"))
-}
+import ./people
 
 test "signing in takes the right password, which its owner can change" with scenarios, test_tabs {
   play(() => {

@@ -1,8 +1,8 @@
 import test_tabs { css }
 import server/scenarios
-import ./account { signed_in }
+import ./helpers/accounts { added, signed_in }
 import ./main { play }
-import ./people { added }
+import ./people
 
 with scenarios
 

@@ -1,8 +1,8 @@
 // No stray key or click loses what has been entered in a dialog.
 import test_tabs { BrowserTab, css, role }
 import server/scenarios
-import ./account { signed_in }
 import ./drafts
+import ./helpers/accounts { signed_in }
 import ./main { play }
 import ./survey { Setup, Wording }
 import ./trial { Trial, air, heat, new_trial }

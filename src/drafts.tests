@@ -1,9 +1,9 @@
 import json
 import test_tabs { css, role }
 import server/scenarios
+import ./helpers/accounts { added }
 import ./main { play }
 import ./mine { body_for, new_mine }
-import ./people { added }
 import ./roles { Role }
 import ./surveys
 

@@ -1,7 +1,7 @@
 import test_tabs { BrowserTab, css }
 import server/scenarios { TestClient, move_clock, wait }
-import ./account { signed_in }
 import ./fixes { Proposal }
+import ./helpers/accounts { signed_in }
 import ./main { play }
 import ./mine { plan_for }
 import ./people

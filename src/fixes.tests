@@ -1,11 +1,11 @@
 import calls { Edit }
 import tasks
 import server/scenarios { TestClient, move_clock }
-import ./account { signed_in }
 import ./areas
+import ./helpers/accounts { id_of, person, signed_in }
 import ./main { play }
 import ./mine { results_for }
-import ./people { Details, id_of, person }
+import ./people { Details }
 import ./trial { air, heat, march, new_trial }
 
 with scenarios

@@ -2,11 +2,11 @@ import calls { ExportCall }
 import server/scenarios
 import ./areas
 import ./fixes { refusal }
+import ./helpers/accounts { id_of }
 import ./main { play }
-import ./mine { body_for, plan_for, predict }
+import ./mine { plan_for, predict }
 import ./people
 import ./stages
-import ./survey { Topic }
 import ./trial { Crew, Trial, air, march, new_trial }
 
 with scenarios
@@ -88,7 +88,7 @@ test "asking again is refused for a retired area" {
   play(() => {
     trial = new_trial()
     id = done_on(trial, trial.february, trial.south, air)
-    miner_ids = List.filled_by(5, seat => people.id_of(trial.grace, "South-{seat}"))
+    miner_ids = List.filled_by(5, seat => id_of(trial.grace, "South-{seat}"))
     trial.grace.send(Server.people.move(miner_ids, trial.north.area_id))
     trial.grace.send(Server.areas.set_retired(trial.south.area_id, true))
     expect refusal(trial.grace, asking_again(trial, [id])) == "South has been retired."

@@ -3,13 +3,13 @@ import test_tabs { BrowserTab, css }
 import server/private_rows { Private }
 import server/scenarios { TestClient }
 import ../share/figures { percent, points }
+import ./drafts
 import ./main { play }
 import ./mine { results_for }
 import ./ranking { Finding }
-import ./drafts
 import ./replies
 import ./stages
-import ./survey { Question, Setup, Stage, Wording }
+import ./survey { Question, Setup, Wording }
 import ./tally { Tally }
 import ./trial { Crew, Trial, air, before_february, march }
 

@@ -1,8 +1,8 @@
 // Scenes run the real main on a simulated network, disk and clock.
 import server/scenarios
 
-import ./account { signed_in }  // so that stet eval has it
-import ./showcase { showcase }  // so that stet eval has it
+import ./helpers/accounts { signed_in }  // so that stet eval has it
+import ./showcase { showcase }           // so that stet eval has it
 
 // Starts the server and runs a scene.
 pub fn play(scene: fn()) {

@@ -2,16 +2,15 @@
 import calls { Edit, ExportCall, Seen }
 import time
 import server/scenarios { TestClient }
-import ./people { added }
-import ./predictions { Guess, Sheet }
-import ./results { Results }
-import ./survey { Percent, Setup, Wording }
-import ./surveys { Body }
 import ./areas
 import ./drafts
-import ./stages
+import ./helpers/accounts { added }
+import ./predictions { Guess, Sheet }
 import ./replies
-import ./waits
+import ./results { Results }
+import ./stages
+import ./survey { Percent, Setup, Wording }
+import ./surveys { Body }
 
 // A scene begins on the Monday before.
 pub const friday = time.Date { year: 2027, month: 3, day: 5 }
@@ -66,13 +65,6 @@ pub fn Mine.crew_answers(self, id: Str, area_id: Str, replies: [Str]) {
     miner.send(Server.replies.send(id, area_id, reply.bytes.map(letter => letter == 'y')))
   }
 }
-
-// Returns the call that would confirm everyone who is waiting, as this person sees them now.
-pub fn confirmation(staff: TestClient) -> ExportCall<()> {
-  Server.waits.confirm(Seen.of(staff.send(Server.waits.list())))
-}
-
-pub fn confirm_all(staff: TestClient) { staff.send(confirmation(staff)) }
 
 pub fn Mine.close(self, id: Str) {
   @olive.send(Server.stages.close(Seen.of(@olive.send(Server.surveys.one(id)).summary)))

@@ -1,24 +1,10 @@
 import test_tabs { BrowserTab, css }
 import server/saved_state
 import server/scenarios { Reply, TestClient, anonymous }
-import ./account { signed_in }
+import ./account
+import ./helpers/accounts { added, id_of, person, signed_in, use_slip }
 import ./main { play }
 import ./roles { Role }
-
-// Returns someone whom the admin has added, and their account's id.
-pub fn added(name: Str, role: Role = :miner, area_id: Text? = none) -> (TestClient, Text) {
-  admin = signed_in("admin")
-  code = admin.send(Server.people.add(name, Details { name, role, area_id }))
-  anonymous().send(Server.account.use_slip(code, "a-password"))
-  (signed_in(name), id_of(admin, name))
-}
-
-pub fn person(staff: TestClient, name: Str) -> Person {
-  everyone = staff.send(Server.people.list())
-  copy (everyone.first_where(it => it.username == name) else panic("not listed"))
-}
-
-pub fn id_of(staff: TestClient, name: Str) -> Text { person(staff, name).id }
 
 test "an admin adds a safety officer, demotes them, and disables them" with scenarios, test_tabs {
   play(() => {
@@ -30,7 +16,7 @@ test "an admin adds a safety officer, demotes them, and disables them" with scen
     office.type("Role", "officer")
     office.click("Add and make a slip")
     expect office.has_text(css(".slip"), "/welcome within a week")
-    anonymous().send(Server.account.use_slip(office.texts(css(".slip code"))[0], "a-password"))
+    use_slip(office.texts(css(".slip code"))[0])
     office.click("Done")
 
     ann = signed_in("ann")
@@ -73,7 +59,7 @@ test "a miner isn't given another role while an officer may hold their slip" wit
       Server.people.update(id_of(admin, "ann"), Edit.of(miner, Details { ..miner, role: :admin }))
     expect admin.send(promoting) fails e and e.message.starts_with("They haven't used their slip")
 
-    anonymous().send(Server.account.use_slip(code, "a-password"))
+    use_slip(code)
     expect admin.send(promoting).role is :admin
   })
 }
@@ -115,7 +101,7 @@ test "an admin who has forgotten their password gets a new slip from another" wi
   play(() => {
     (_, ann_id) = added("ann", :admin)
     code = signed_in("admin").send(Server.people.new_slip(ann_id))
-    anonymous().send(Server.account.use_slip(code, "a-password"))
+    use_slip(code)
     expect signed_in("ann").send(Server.account.me()).role is :admin
   })
 }
@@ -128,9 +114,7 @@ test "an admin can do everything to any other account, and an officer to just a 
     (manager, _) = added("manager", manager_role)
     details = Details { name: "Ann", role }
     code = signed_in("admin").send(Server.people.add("ann", details))
-    if is_used {
-      anonymous().send(Server.account.use_slip(code, "a-password"))
-    }
+    if is_used { use_slip(code) }
 
     (ann, may) = (person(manager, "ann"), manager_role is :admin or role is :miner)
     renaming = Edit.of(details, Details { ..details, name: "Ann Banda" })
@@ -202,9 +186,7 @@ test "an officer pastes in a crew, and gets a slip for each miner who is new"
     )
     expect not tab.has_text(css("body"), "may not have been saved")
     expect tab.texts(css("dialog .alert")) == ["Lombe Phiri: Someone already signs in as 41002."]
-    for code in tab.texts(css(".slip code")) {
-      anonymous().send(Server.account.use_slip(code, "a-password"))
-    }
+    for code in tab.texts(css(".slip code")) { use_slip(code) }
 
     expect signed_in("41003").send(Server.account.me()).area == "South"
   })
@@ -317,7 +299,7 @@ test "Delete account is offered until the slip is used, and doesn't come back wi
     code = olive.send(Server.people.add("52002", Details { name: "Phiri, Lombe", role: :miner }))
     tab = olive.open_tab("/people")
     expect offers_delete(tab, "Phiri, Lombe")
-    anonymous().send(Server.account.use_slip(code, "a-password"))
+    use_slip(code)
     expect not offers_delete(tab, "Phiri, Lombe")
     _ = olive.send(Server.people.new_slip(id_of(olive, "52002")))
     expect not offers_delete(tab, "Phiri, Lombe")
@@ -369,6 +351,6 @@ test "a start finds the used accounts in an earlier release's data, and deletes 
 
     (used, new) = (person(admin, "used"), person(admin, "new"))
     expect used.status is :invited and not used.is_unused and new.is_unused
-    expect anonymous().send(Server.account.use_slip(code, "a-password")) succeeds
+    expect use_slip(code) succeeds
   })
 }

@@ -1,13 +1,12 @@
 import calls { Edit, Seen }
 import test_tabs { css }
 import server/scenarios { becomes_true }
-import ./account { signed_in }
-import ./main { play }
-import ./mine { body_for, confirm_all, new_mine, predict, prediction, results_for, sheet_for }
-import ./people { Details, added }
 import ./drafts
+import ./helpers/accounts { added, confirm_all, signed_in, taken_over }
+import ./main { play }
+import ./mine { body_for, new_mine, predict, prediction, results_for, sheet_for }
+import ./people { Details }
 import ./replies
-import ./retries { taken_over }
 import ./stages
 import ./surveys
 import ./trial { air, before_february, march }

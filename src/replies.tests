@@ -2,12 +2,13 @@ import calls { Edit, Seen }
 import tasks
 import test_tabs { css }
 import server/scenarios { anonymous, as_user, becomes_true, wait, kill, start }
-import ./account { signed_in }
-import ./main { play }
-import ./mine { body_for, confirm_all, friday, new_mine, predict, prediction, results_for }
-import ./people { Details, added }
 import ./account
+import ./account
+import ./helpers/accounts { added, confirm_all, signed_in }
+import ./main { play }
+import ./mine { body_for, friday, new_mine, predict, prediction, results_for }
 import ./people
+import ./people { Details }
 import ./stages
 import ./surveys
 

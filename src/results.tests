@@ -3,15 +3,14 @@ import csv
 import tasks
 import test_tabs { css }
 import server/scenarios { becomes_true, kill, move_clock, start }
-import ./account { signed_in }
+import ./areas
+import ./drafts
+import ./helpers/accounts { added, signed_in }
 import ./main { play }
 import ./mine { Mine, body_for, friday, new_mine, predict, results_for }
-import ./people { added }
-import ./areas
+import ./replies
 import ./stages
 import ./surveys
-import ./replies
-import ./drafts
 
 with scenarios
 

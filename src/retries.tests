@@ -5,18 +5,18 @@ import test_tabs { BrowserTab, css }
 import server/http
 import server/saved_state
 import server/scenarios { Reply, TestClient, anonymous, kill, start, wait }
-import ./account { signed_in }
+import ./helpers/accounts { added, confirm_all, id_of, signed_in, taken_over }
 import ./main { play }
-import ./mine { confirm_all, new_mine, prediction, results_for }
-import ./people { Details, added, id_of }
+import ./mine { new_mine, prediction, results_for }
+import ./people { Details }
 import ./replies
+import ./roles { Role }
 import ./stages
-import ./visits
-import ./waits
 import ./state { Wait, database }
 import ./survey { Percent }
 import ./trial { Trial, before_february, march }
-import ./roles { Role }
+import ./visits
+import ./waits
 
 with scenarios
 
@@ -25,13 +25,6 @@ fn with_kept_key(phone: TestClient) -> TestClient {
 }
 
 fn response(reply: Reply) -> Text { "{reply.status()} {reply.body}" }
-
-// The officer makes this miner a new slip, and signs in with it.
-pub fn taken_over(officer: TestClient, name: Str) -> TestClient {
-  code = officer.send(Server.people.new_slip(id_of(officer, name)))
-  anonymous().send(Server.account.use_slip(code, "a-password"))
-  signed_in(name)
-}
 
 // Nine answers, one for each of the number's bits.
 fn nine_answers(number: Int) -> List<Bool> { List.filled_by(9, bit => (number >> bit) & 1 == 1) }

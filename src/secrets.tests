@@ -3,17 +3,17 @@
 import calls { Edit, Seen }
 import server/scenarios { Reply, TestClient, anonymous }
 import server/two_worlds
-import ./account { signed_in }
-import ./main { play }
-import ./mine { Mine, friday, new_mine, predict, prediction, results_for, sheet_for }
-import ./people { added, id_of }
-import ./survey { Percent, Setup, Wording }
 import ./drafts
 import ./fix_list
 import ./fixes { Proposal }
-import ./surveys
-import ./stages
+import ./helpers/accounts { added, id_of, signed_in }
+import ./main { play }
+import ./mine { Mine, friday, new_mine, predict, prediction, results_for, sheet_for }
+import ./people
 import ./replies
+import ./stages
+import ./survey { Percent, Setup, Wording }
+import ./surveys
 
 with scenarios
 

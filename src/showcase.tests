@@ -2,12 +2,12 @@
 import calls { Seen }
 import random
 import server/scenarios { TestClient, anonymous }
-import ./account { signed_in }
 import ./areas
 import ./drafts
 import ./fix_list
 import ./fixes { Proposal }
-import ./mine { friday, plan_for, predict, results_for, sheet_for }
+import ./helpers/accounts { added_by, signed_in }
+import ./mine { friday, plan_for, predict, results_for }
 import ./people { Details }
 import ./replies
 import ./stages
@@ -43,9 +43,10 @@ const surnames: [Str] = ["Banda", "Phiri", "Tembo", "Mulenga", "Zulu", "Sakala"]
 // draft. The officer is "grace", the engineers are "joseph", "natasha" and "peter", and the miners'
 // numbers begin at 41001.
 pub fn showcase() -> List<Text> {
-  officer = hire("grace", Details { name: "Grace Mwansa", role: :officer })
+  admin = signed_in("admin")
+  officer = added_by(admin, "grace", Details { name: "Grace Mwansa", role: :officer })
   engineers = ["Joseph Chileshe", "Natasha Kapambwe", "Peter Ngoma"].map(name => {
-    hire(name.cut(' ').0.lower_ascii(), Details { name, role: :engineer })
+    added_by(admin, name.cut(' ').0.lower_ascii(), Details { name, role: :engineer })
   })
 
   area_ids = workplaces.map(it => officer.send(Server.areas.add(it.name)))
@@ -74,7 +75,7 @@ pub fn showcase() -> List<Text> {
     for seat in 0..place.crew_size {
       number += 1
       name = "{first_names[number % first_names.size]} {surnames[number % surnames.size]}"
-      miner = hire("{number}", Details { name, role: :miner, area_id: area_ids[i] })
+      miner = added_by(admin, "{number}", Details { name, role: :miner, area_id: area_ids[i] })
       for id in ids[..if seat % 3 == 0 { 1 } else { 2 }] {
         miner.send(
           Server.replies.send(id, area_ids[i], place.trouble.map(it => rng.below(100) < it))
@@ -106,10 +107,4 @@ fn raise_fixes(officer: TestClient, id: Str) {
 
   signed_in("joseph").send(Server.fixes.mark_done(Seen.of(versions[2]), "It's on breaker 14 now."))
   officer.send(Server.fixes.drop(Seen.of(versions[3]), "The stope is being sealed."))
-}
-
-fn hire(username: Str, details: Details) -> TestClient {
-  code = signed_in("admin").send(Server.people.add(username, details))
-  anonymous().send(Server.account.use_slip(code, "a-password"))
-  signed_in(username)
 }

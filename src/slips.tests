@@ -3,11 +3,12 @@
 import calls { Edit }
 import test_tabs { BrowserTab, css, in_row }
 import server/scenarios { anonymous, wait }
-import ./account { signed_in }
+import ./account
 import ./areas
+import ./helpers/accounts { added, added_by, person, signed_in, use_slip }
 import ./main { play }
 import ./mine { Mine, new_mine }
-import ./people { Details, added, person }
+import ./people { Details }
 import ./roles { Role }
 import ./waits
 
@@ -76,9 +77,7 @@ test "every slip that's made stays on the screen until Done is pressed" {
 
     codes = tab.texts(css(".slip code"))
     expect codes.size == (if source is :new_crew { 2 } else { 1 })
-    for code in codes {
-      anonymous().send(Server.account.use_slip(code, "a-password"))
-    }
+    for code in codes { use_slip(code) }
 
     tab.click("Done")
     expect tab.count(css("dialog")) == 0
@@ -90,8 +89,7 @@ test "every slip that's made stays on the screen until Done is pressed" {
 // Olive corrects a south miner's name, chooses the north, and presses New slip.
 fn correct_and_move(mine: Mine) -> BrowserTab {
   details = Details { name: "Mutale Bnda", role: :miner, area_id: mine.south }
-  code = signed_in("admin").send(Server.people.add("41001", details))
-  anonymous().send(Server.account.use_slip(code, "a-password"))
+  _ = added_by(signed_in("admin"), "41001", details)
   tab = mine.olive.open_tab("/people")
   tab.click("Edit Mutale Bnda")
   tab.type("Full name", "Mutale Banda")
@@ -173,9 +171,7 @@ fn begin(errand: Errand, mine: Mine, username: Str) -> BrowserTab {
     area_id: mine.south,
   }))
 
-  if errand.is_used {
-    anonymous().send(Server.account.use_slip(code, "a-password"))
-  }
+  if errand.is_used { use_slip(code) }
 
   tab = admin.open_tab("/people")
   tab.click(in_row(username, "Edit Bnda"))

@@ -1,9 +1,8 @@
 import test_tabs { css }
 import server/scenarios { TestClient }
-import ./account { signed_in }
+import ./helpers/accounts { added, signed_in }
 import ./main { play }
 import ./mine { new_mine, predict }
-import ./people { added }
 
 fn prompts(person: TestClient) -> List<Text> { person.open_tab("/").texts(css(".prompt")) }
 

@@ -7,8 +7,8 @@ import ./areas
 import ./drafts
 import ./fix_list { ListedFix }
 import ./fixes { Proposal, Version }
+import ./helpers/accounts { added }
 import ./mine { plan_for, predict, results_for, sheet_for }
-import ./people { added }
 import ./replies
 import ./stages
 import ./survey { MinReplies, Percent, Setup, Wording }

@@ -1,10 +1,9 @@
 // What an engineer has typed and not yet saved.
 import test_tabs { BrowserTab, css }
 import server/scenarios { wait }
-import ./account { sign_in_by_form, signed_in }
+import ./helpers/accounts { added, sign_in_by_form, signed_in }
 import ./main { play }
 import ./mine { new_mine, results_for, sheet_for }
-import ./people { added }
 import ./results { closed_survey }
 
 with scenarios, test_tabs

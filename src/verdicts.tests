@@ -6,8 +6,8 @@ import ./main { play }
 import ./mine { body_for }
 import ./replies
 import ./stages
-import ./trial { Trial, air, heat, march, new_trial }
 import ./surveys
+import ./trial { Trial, air, heat, march, new_trial }
 
 with scenarios
 

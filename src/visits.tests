@@ -1,10 +1,9 @@
 import tasks
 import test_tabs { css }
 import server/scenarios { becomes_true }
-import ./account { signed_in }
+import ./helpers/accounts { added, signed_in }
 import ./main { play }
 import ./mine { new_mine, results_for }
-import ./people { added }
 import ./results { closed_survey }
 
 with scenarios

@@ -3,10 +3,14 @@ import calls { Edit, Seen }
 import tasks
 import test_tabs { css }
 import server/scenarios { TestClient, anonymous, wait }
-import ./account { signed_in }
+import ./account
+import ./helpers/accounts {
+  added, added_by, confirm_all, confirmation, id_of, person, signed_in, signed_in_by_slip,
+  taken_over,
+}
 import ./main { play }
-import ./mine { Mine, body_for, confirm_all, confirmation, new_mine, predict, results_for }
-import ./people { Details, added, id_of, person }
+import ./mine { Mine, body_for, new_mine, predict, results_for }
+import ./people { Details }
 import ./replies
 import ./roles { Role }
 import ./surveys
@@ -25,20 +29,9 @@ fn new_scene() -> Scene {
 
 fn account_id(number: Str) -> Text { id_of(signed_in("admin"), number) }
 
-fn sign_in_with(code: Str, number: Str) -> TestClient {
-  anonymous().send(Server.account.use_slip(code, "a-password"))
-  signed_in(number)
-}
-
 // Grace adds a miner to the south, and signs in with their slip.
 fn Scene.make_up(self, number: Str) -> TestClient {
-  details = Details { name: number, role: :miner, area_id: @mine.south }
-  sign_in_with(@grace.send(Server.people.add(number, details)), number)
-}
-
-// Grace makes a miner a new slip, and signs in with it.
-fn Scene.take_over(self, number: Str) -> TestClient {
-  sign_in_with(@grace.send(Server.people.new_slip(account_id(number))), number)
+  added_by(@grace, number, Details { name: number, role: :miner, area_id: @mine.south })
 }
 
 // Returns each waiting miner's number, and what was done to them.
@@ -76,7 +69,7 @@ test "a new slip doesn't tell an officer whether a miner has replied, or let the
     replying = Server.replies.send(scene.id, scene.mine.north, [true, true, false])
     signed_in("41002").send(replying)
 
-    (replied, silent) = (scene.take_over("41002"), scene.take_over("41003"))
+    (replied, silent) = (taken_over(scene.grace, "41002"), taken_over(scene.grace, "41003"))
     expect replied.send(Server.surveys.list()) == silent.send(Server.surveys.list())
     expect replied.send(Server.surveys.one(scene.id)) == silent.send(Server.surveys.one(scene.id))
     expect replied.send(replying) fails first
@@ -97,7 +90,7 @@ test "a waiting miner reads the results, in which their earlier reply still coun
       signed_in(number).send(Server.replies.send(scene.id, scene.mine.north, [true, true, true]))
     }
 
-    miner = scene.take_over("41001")
+    miner = taken_over(scene.grace, "41001")
     scene.mine.close(scene.id)
     expect results_for(miner, scene.id).reply_count == 3
   })
@@ -108,7 +101,7 @@ test "if both officers have changed a miner, only the admin can confirm, and mov
     Scene { mine, grace, id } = new_scene()
     (admin, miner_id) = (signed_in("admin"), account_id("41004"))
     grace.send(Server.people.move([miner_id], mine.south))
-    miner = sign_in_with(mine.olive.send(Server.people.new_slip(miner_id)), "41004")
+    miner = taken_over(mine.olive, "41004")
     for officer in [copy grace, copy mine.olive] {
       expect officer.send(confirmation(officer)) fails e and e.kind is :forbidden
     }
@@ -173,7 +166,7 @@ test "a second officer confirms a pasted crew at once, and their answers then co
     expect office.count(css(".waiting")) == 0
 
     for i, code in codes {
-      sign_in_with(code, "{i + 1}").send(Server.replies.send(id, mine.south, [i < 2, false]))
+      signed_in_by_slip(code, "{i + 1}").send(Server.replies.send(id, mine.south, [i < 2, false]))
     }
 
     mine.close(id)
@@ -213,8 +206,8 @@ test "an officer confirms just the miners who are ticked, and never one whom the
   play(() => {
     scene = new_scene()
     Scene { mine, id, .. } = scene
-    phone = scene.take_over("41001").open_tab("/surveys/{id}")
-    for number in ["41002", "41003"] { _ = scene.take_over(number) }
+    phone = taken_over(scene.grace, "41001").open_tab("/surveys/{id}")
+    for number in ["41002", "41003"] { _ = taken_over(scene.grace, number) }
     _ = (mine.olive.send(Server.people.new_slip(account_id("41004"))), scene.make_up("90001"))
     expect phone.has_text(css(".empty"), "A second safety officer or an admin must confirm you")
     expect phone.count(css(".ballot")) == 0
