@@ -1,5 +1,5 @@
 import server/access_test { Customer }
-import server/scenarios { anonymous }
+import server/scenarios
 import ./areas
 import ./drafts
 import ./fix_list

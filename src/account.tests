@@ -1,5 +1,5 @@
-import test_tabs { BrowserTab, css, open_tab }
-import server/scenarios { TestClient, anonymous, as_user }
+import test_tabs { css, open_tab }
+import server/scenarios { anonymous }
 import ./helpers/accounts { added, sign_in_by_form, signed_in }
 import ./main { play }
 import ./people

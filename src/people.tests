@@ -1,6 +1,6 @@
 import test_tabs { BrowserTab, css }
 import server/saved_state
-import server/scenarios { Reply, TestClient, anonymous }
+import server/scenarios { Reply, anonymous }
 import ./account
 import ./helpers/accounts { added, id_of, person, signed_in, use_slip }
 import ./main { play }

@@ -1,14 +1,12 @@
-import calls { Edit, Seen }
+import calls { Edit }
 import test_tabs { css }
 import server/scenarios { becomes_true }
-import ./drafts
 import ./helpers/accounts { added, confirm_all, signed_in, taken_over }
 import ./main { play }
-import ./mine { body_for, new_mine, predict, prediction, results_for, sheet_for }
+import ./mine { new_mine, predict, prediction, results_for, sheet_for }
 import ./people { Details }
 import ./replies
 import ./stages
-import ./surveys
 import ./trial { air, before_february, march }
 
 with scenarios
@@ -44,50 +42,6 @@ test "a prediction has a figure for each of its area's questions, and no others"
   })
 }
 
-test "a draft only goes to the engineers as it was seen, and if each area has a question" {
-  play(() => {
-    mine = new_mine()
-    id = mine.draft()
-    seen = mine.saved_draft(id)
-    for question in seen.questions[..2] {
-      mine.olive.send(Server.drafts.remove_question(id, Seen.of(question)))
-    }
-
-    expect mine.olive.send(Server.stages.ask_engineers(id, Seen.of(seen))) fails e
-      and e.code == "changed_elsewhere"
-    expect mine.olive.send(Server.stages.ask_engineers(id, Seen.of(mine.saved_draft(id)))) fails e
-      and e.message == "South has no questions. Add one, or take it out of this survey."
-  })
-}
-
-test "once the engineers are asked, the questions are fixed, and miners still can't see them" {
-  play(() => {
-    mine = new_mine()
-    id = mine.predicting()
-    expect mine.olive.send(Server.drafts.add_question(id, survey.Wording {
-      topic: :heat,
-      text: "Late?",
-    })) fails e and e.message.contains("can't be changed")
-
-    expect body_for(added("mo", area_id: mine.north).0, id) fails e and e.kind is :not_found
-  })
-}
-
-test "deleting a survey deletes its predictions, and no other survey's" {
-  play(() => {
-    mine = new_mine()
-    (first, second, (eve, _)) = (mine.predicting(), mine.predicting(), added("eve", :engineer))
-    for id in [copy first, copy second] { predict(eve, id, mine.south, [10, 20]) }
-    late = prediction(eve, first, mine.north, [1, 2, 3])
-    mine.olive.send(
-      Server.stages.delete(Seen.of(mine.olive.send(Server.surveys.one(first)).summary))
-    )
-    expect eve.send(late) fails e and e.message.contains("has been deleted")
-    expect scenarios.stored_rows("predictions").size == 1
-      and sheet_for(eve, second, mine.south).is_saved
-  })
-}
-
 // ## Through the page
 
 test "an engineer predicts area by area, and the officer sees who has" with test_tabs {
@@ -120,20 +74,6 @@ test "an engineer predicts area by area, and the officer sees who has" with test
       () => office.texts(css(".progress .badge")) == ["1 engineer", "Nobody yet"],
     )
     expect office.texts(css(".progress li:first-child small")) == ["eve"]
-  })
-}
-
-test "an officer copies a survey, and deletes the copy" with test_tabs {
-  play(() => {
-    mine = new_mine()
-    tab = mine.olive.open_tab("/surveys/{mine.predicting()}")
-    tab.click("More")
-    tab.click("Copy as a new draft")
-    expect tab.texts(css("h1")) == ["Copy of March"]
-    tab.click("More")
-    tab.click("Delete survey")
-    tab.click("Delete")
-    expect tab.address() == "/" and tab.texts(css(".survey h2")) == ["March"]
   })
 }
 

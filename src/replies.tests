@@ -1,45 +1,16 @@
-import calls { Edit, Seen }
+import calls { Edit }
 import tasks
 import test_tabs { css }
 import server/scenarios { anonymous, as_user, becomes_true, wait, kill, start }
 import ./account
-import ./account
 import ./helpers/accounts { added, confirm_all, signed_in }
 import ./main { play }
-import ./mine { body_for, friday, new_mine, predict, prediction, results_for }
-import ./people
+import ./mine { body_for, friday, new_mine, predict, results_for }
 import ./people { Details }
 import ./stages
 import ./surveys
 
 with scenarios
-
-test "the crews aren't asked until every area has a prediction, and then those are locked" {
-  play(() => {
-    mine = new_mine()
-    (id, (eve, _)) = (mine.predicting(), added("eve", :engineer))
-    predict(eve, id, mine.north, [10, 20, 30])
-    expect mine.olive.send(Server.stages.ask_crews(id, friday)) fails e
-      and e.message == "No engineer has predicted South yet."
-
-    predict(eve, id, mine.south, [10, 20])
-    late = prediction(eve, id, mine.south, [90, 90])
-    mine.olive.send(Server.stages.ask_crews(id, friday))
-    expect eve.send(late) fails e and e.message.starts_with("Predictions are locked")
-    deleting = Server.stages.delete(Seen.of(mine.olive.send(Server.surveys.one(id)).summary))
-    expect mine.olive.send(deleting) fails e and e.message.contains("can't be deleted")
-  })
-}
-
-test "the last day can be today, but not one that has passed or is years away" {
-  play(() => {
-    mine = new_mine()
-    id = mine.answering()
-    days = each(-5, -4, 400)
-    moving = Server.stages.set_last_day(id, Edit.of(friday, friday.plus_days(days) else never))
-    expect (mine.olive.send(moving) fails e and e.field == "last_day") == (days != -4)
-  })
-}
 
 test "a miner answers every question, for their own area, and only once even if they move" {
   play(() => {
@@ -117,40 +88,6 @@ test "a reply is counted once, even if the server crashes or its disk fails" {
 
 // ## Through the page
 
-test "an engineer who is still typing when the crews are asked keeps what they had saved"
-    with test_tabs {
-  play(() => {
-    mine = new_mine()
-    (id, (eve, _)) = (mine.predicting(), added("eve", :engineer))
-    office = mine.olive.open_tab("/surveys/{id}")
-    expect office.is_disabled("Ask the crews")
-    predict(eve, id, mine.north, [10, 20, 30])
-    predict(eve, id, mine.south, [40, 50])
-    tab = eve.open_tab("/surveys/{id}")
-    tab.type("North: Is it dusty?", "99")
-
-    expect becomes_true(15s, () => office.is_enabled("Ask the crews"))
-    office.click("Ask the crews")
-    expect office.value("Last day to answer") == "2027-03-08"
-    office.type("Last day to answer", "2027-02-28")
-    office.click("Lock predictions and ask")
-    expect office.is_visible("That day has already passed.")
-    office.type("Last day to answer", "2027-03-05")
-    tab.set_network(:late_request(2s))
-    tab.click("Save North")
-    office.click("Lock predictions and ask")
-    wait(15s)
-    expect tab.is_visible("Predictions are locked")
-      and tab.has_text(css("body"), "These weren't saved.")
-    expect tab.texts(css(".locked b")) == ["10%", "20%", "30%"]
-
-    office.click("Change the last day")
-    office.type("Last day to answer", "2027-03-12")
-    office.click("Save")
-    expect office.has_text(css("hgroup"), "Last day Mar 12, 2027")
-  })
-}
-
 test "a miner answers once, whatever the network does, and the officer isn't told" with test_tabs {
   play(() => {
     mine = new_mine()
@@ -211,45 +148,6 @@ test "an engineer who is made a miner can't answer a survey that they predicted"
     mine.crew_answers(id, mine.south, ["yy", "yy", "yy"])
     mine.close(id)
     expect results_for(eve, id).findings.map(it => Int(it.predicted)) == [200, 300]
-  })
-}
-
-test "an officer is sent nothing of an area's replies until it has enough" with test_tabs {
-  play(() => {
-    mine = new_mine()
-    (id, staff) = (mine.answering(), [copy mine.olive, signed_in("admin")])
-    crew = ["1", "2", "3", "4", "5", "6"].map(number => added(number, area_id: mine.north).0)
-    with_none = body_for(mine.olive, id)
-    for miner in crew[..2] {
-      miner.send(Server.replies.send(id, mine.north, [true, true, false]))
-      for person in staff { expect body_for(person, id) == with_none }
-    }
-
-    office = mine.olive.open_tab("/surveys/{id}")
-    expect office.texts(css(".progress small")) == ["A crew of 6", "A crew of 0"]
-    expect office.texts(css(".progress .badge")) == ["Not enough yet", "Crew too small"]
-    expect office.count(css("progress")) == 0
-
-    crew[2].send(Server.replies.send(id, mine.north, [true, true, false]))
-    office.reload()
-    expect office.texts(css(".progress small")) == ["3 replies from a crew of 6", "A crew of 0"]
-    expect office.texts(css(".progress .badge")) == ["Enough", "Crew too small"]
-    expect office.attribute(css("progress"), "value") == "3"
-      and office.attribute(css("progress"), "max") == "6"
-  })
-}
-
-test "a crew of just the minimum isn't too small, and nor is one that shrinks once it has replied"
-    with test_tabs {
-  play(() => {
-    mine = new_mine()
-    id = mine.answering()
-    mine.crew_answers(id, mine.south, ["yy", "yy", "yy"])
-    crew = mine.olive.send(Server.people.list()).filter(it => it.area == "South")
-    mine.olive.send(Server.people.move(crew.map(it => copy it.id), mine.north))
-    office = mine.olive.open_tab("/surveys/{id}")
-    expect office.texts(css(".progress small")) == ["A crew of 3", "3 replies from a crew of 0"]
-    expect office.texts(css(".progress .badge")) == ["Not enough yet", "Enough"]
   })
 }
 

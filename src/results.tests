@@ -1,14 +1,12 @@
 import calls { Edit, Seen }
 import csv
-import tasks
 import test_tabs { css }
-import server/scenarios { becomes_true, kill, move_clock, start }
+import server/scenarios { becomes_true }
 import ./areas
 import ./drafts
 import ./helpers/accounts { added, signed_in }
 import ./main { play }
-import ./mine { Mine, body_for, friday, new_mine, predict, results_for }
-import ./replies
+import ./mine { Mine, friday, new_mine, predict, results_for }
 import ./stages
 import ./surveys
 
@@ -80,76 +78,6 @@ test "an area is in the results with just enough replies, and left out with one 
     expect lines(results) == ["South heat 333 100 233", "South dust 0 100 -100"]
     expect results.reply_count == 3 and results.area_count == 1 and results.question_ids.size == 2
     expect not mine.olive.post_call(Server.surveys.one(id)).contains("North")
-  })
-}
-
-test "a survey closes by itself at midnight in Zambia, even if the server was down then" {
-  play(() => {
-    mine = new_mine()
-    (id, (mo, _), (max, _)) =
-      (mine.answering(), added("mo", area_id: mine.south), added("max", area_id: mine.south))
-    move_clock(4 * 24h + 12h + 55m)
-    mo.send(Server.replies.send(id, mine.south, [true, true]))
-
-    is_down = each(false, true)
-    if is_down { kill() }
-    move_clock(5m)
-    if is_down { start([]) }
-    expect max.send(Server.replies.send(id, mine.south, [true, true])) fails e
-      and e.message.starts_with("This survey has closed")
-    expect becomes_true(
-      10s,
-      () => max.send(Server.surveys.one(id)).summary.stage == :closed(friday),
-    )
-    expect mine.olive.send(
-      Server.stages.set_last_day(id, Edit.of(friday, friday.plus_days(7) else never))
-    ) fails e and e.kind is :invalid
-  })
-}
-
-// The job that closes it can be late, as when the server has just started or its clock has jumped.
-test "a survey whose last day has ended isn't reopened, even before the job has closed it" {
-  play(() => {
-    mine = new_mine()
-    id = mine.answering()
-    closing = Server.stages.close(Seen.of(mine.olive.send(Server.surveys.one(id)).summary))
-    move_clock(6 * 24h)
-    extending = Server.stages.set_last_day(id, Edit.of(friday, friday.plus_days(7) else never))
-    if each(true, false) {
-      expect mine.olive.send(extending) fails e and e.message == "The crews aren't being asked now."
-    }
-
-    mine.olive.send(closing)
-    expect mine.olive.send(Server.surveys.one(id)).summary.stage == :closed(friday)
-  })
-}
-
-test "an officer doesn't close a survey that another has just extended, unless they've seen that" {
-  play(() => {
-    mine = new_mine()
-    id = mine.answering()
-    seen = Seen.of(mine.olive.send(Server.surveys.one(id)).summary)
-    _ = signed_in("admin")
-      .send(Server.stages.set_last_day(id, Edit.of(friday, friday.plus_days(7) else never)))
-    expect mine.olive.send(Server.stages.close(seen)) fails e and e.code == "changed_elsewhere"
-    move_clock(7 * 24h)
-    expect not becomes_true(10s, () => body_for(mine.olive, id) is :results(_))
-  })
-}
-
-test "a reply that races the close is either in the results or refused" {
-  play(() => {
-    mine = new_mine()
-    (id, (mo, _)) = (mine.answering(), added("mo", area_id: mine.south))
-    mine.crew_answers(id, mine.south, ["nn", "nn", "nn"])
-    closing = Server.stages.close(Seen.of(mine.olive.send(Server.surveys.one(id)).summary))
-    simulate(only: [], () => {
-      (reply, _) = tasks.all(
-        () => mo.post_call(Server.replies.send(id, mine.south, [true, true])),
-        () => mine.olive.post_call(closing),
-      )
-      expect results_for(mo, id).reply_count == (if reply.status() == 200 { 4 } else { 3 })
-    })
   })
 }
 

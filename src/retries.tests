@@ -4,7 +4,7 @@ import calls { Edit }
 import test_tabs { BrowserTab, css }
 import server/http
 import server/saved_state
-import server/scenarios { Reply, TestClient, anonymous, kill, start, wait }
+import server/scenarios { Reply, TestClient, kill, start, wait }
 import ./helpers/accounts { added, confirm_all, id_of, signed_in, taken_over }
 import ./main { play }
 import ./mine { new_mine, prediction, results_for }

@@ -1,7 +1,7 @@
 // A lifelike mine, for looking at the screens with `stet eval`. README.md has an example.
 import calls { Seen }
 import random
-import server/scenarios { TestClient, anonymous }
+import server/scenarios { TestClient }
 import ./areas
 import ./drafts
 import ./fix_list

@@ -2,7 +2,7 @@
 // lose what has been entered in Edit a person.
 import calls { Edit }
 import test_tabs { BrowserTab, css, in_row }
-import server/scenarios { anonymous, wait }
+import server/scenarios { wait }
 import ./account
 import ./areas
 import ./helpers/accounts { added, added_by, person, signed_in, use_slip }

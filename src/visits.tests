@@ -1,6 +1,6 @@
 import tasks
 import test_tabs { css }
-import server/scenarios { becomes_true }
+import server/scenarios
 import ./helpers/accounts { added, signed_in }
 import ./main { play }
 import ./mine { new_mine, results_for }
