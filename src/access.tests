@@ -1,17 +1,17 @@
 import server/access_test { Customer }
 import server/scenarios
 import ./areas
-import ./drafts
 import ./fix_list
 import ./fixes
 import ./helpers/accounts { added, confirm_all, signed_in }
+import ./helpers/steps { close_survey, predict, results_for, send_to_engineers, write_draft }
 import ./main { play }
 import ./mine
 import ./people
 import ./replies
 import ./stages
 import ./state { with_replies }
-import ./surveys
+import ./survey { Setup, Wording }
 import ./visits
 
 // Everyone works on the same mine's data, so this tests the roles. It finds each export by itself,
@@ -44,29 +44,20 @@ fn set_up_users(name: Str) -> Customer {
   _ = officer.send(Server.people.new_slip(added("lost-{name}", area_id: area_id).1))
   confirm_all(admin)
 
-  id = officer.send(Server.drafts.create(survey.Setup {
-    title: "Survey {name}",
-    area_ids: [area_id],
-    min_replies: 3,
-  }))
-
-  officer.send(Server.drafts.add_question(id, survey.Wording {
-    topic: :heat,
-    text: "Hot, {name}?",
-  }))
-
-  officer.send(Server.stages.ask_engineers(id, calls.Seen.of(mine.plan_for(officer, id))))
-  mine.predict(engineer, id, area_id, [30])
+  setup = Setup { title: "Survey {name}", area_ids: [area_id], min_replies: 3 }
+  id = write_draft(officer, setup, [Wording { topic: :heat, text: "Hot, {name}?" }])
+  send_to_engineers(officer, id)
+  predict(engineer, id, area_id, [30])
   officer.send(Server.stages.ask_crews(id, mine.friday))
   miner.send(Server.replies.send(id, area_id, [true]))
   for number in 1..=2 {
     added("{name}-{number}", area_id: area_id).0.send(Server.replies.send(id, area_id, [true]))
   }
 
-  officer.send(Server.stages.close(calls.Seen.of(officer.send(Server.surveys.one(id)).summary)))
+  close_survey(officer, id)
   engineer.send(Server.visits.take_on(id, area_id))
   engineer.send(Server.visits.record(id, area_id, "Seen by {name}"))
-  question_id = mine.results_for(engineer, id).question_ids[0]
+  question_id = results_for(engineer, id).question_ids[0]
   proposal = fixes.Proposal {
     text: "Cool {name}",
     owner_id: engineer_id,

@@ -1,8 +1,8 @@
 // No stray key or click loses what has been entered in a dialog.
 import test_tabs { BrowserTab, css, role }
 import server/scenarios
-import ./drafts
 import ./helpers/accounts { signed_in }
+import ./helpers/steps { write_draft }
 import ./main { play }
 import ./survey { Setup, Wording }
 import ./trial { Trial, air, heat, new_trial }
@@ -61,10 +61,8 @@ fn open_at(trial: Trial, place: Place) -> BrowserTab {
     :results => "/surveys/{trial.february}"
     :draft => {
       setup = Setup { title: "March", area_ids: [trial.north.area_id, trial.south.area_id] }
-      id = trial.grace.send(Server.drafts.create(setup))
       wording = Wording { topic: :heat, text: heat, only_in: [trial.north.area_id] }
-      trial.grace.send(Server.drafts.add_question(id, wording))
-      "/surveys/{id}"
+      "/surveys/{write_draft(trial.grace, setup, [wording])}"
     }
     :predicting => "/surveys/{trial.predicted("March", [trial.north], [air])}"
     :answering => "/surveys/{trial.answered("March", trial.north, 0, 0)}"

@@ -2,8 +2,8 @@ import test_tabs { BrowserTab, css }
 import server/scenarios { TestClient, move_clock, wait }
 import ./fixes { Proposal }
 import ./helpers/accounts { signed_in }
+import ./helpers/steps { plan_for }
 import ./main { play }
-import ./mine { plan_for }
 import ./people
 import ./trial { Trial, air, heat, march, new_trial }
 

@@ -1,20 +1,14 @@
 import calls { Edit }
 import tasks
-import server/scenarios { TestClient, move_clock }
+import server/scenarios { move_clock }
 import ./areas
 import ./helpers/accounts { id_of, person, signed_in }
+import ./helpers/steps { body_for, refusal, results_for }
 import ./main { play }
-import ./mine { results_for }
 import ./people { Details }
 import ./trial { air, heat, march, new_trial }
 
 with scenarios
-
-// Returns the message of the call's refusal, or "" if it works.
-pub fn refusal<T: Owned>(sender: TestClient, call: calls.ExportCall<T>) -> Text {
-  _ = sender.send(call) catch e { return e.message }
-  ""
-}
 
 test "a target is below the reported percentage, whatever the surprise" {
   play(() => {
@@ -68,7 +62,7 @@ test "an area that was left out, one that wasn't asked and an open survey get th
     trial = new_trial()
     (east, open_id) =
       (trial.grace.send(Server.areas.add("East")), trial.answered("March", trial.north, 5, 5))
-    :progress(progress) = mine.body_for(trial.grace, open_id) else never
+    :progress(progress) = body_for(trial.grace, open_id) else never
     for call in [
       trial.raising(trial.february, trial.pump.area_id, air, trial.duct()),
       trial.raising(trial.february, trial.pump.area_id, heat, trial.duct()),

@@ -1,10 +1,9 @@
 import calls { ExportCall }
 import server/scenarios
 import ./areas
-import ./fixes { refusal }
 import ./helpers/accounts { id_of }
+import ./helpers/steps { plan_for, predict, refusal, send_to_engineers }
 import ./main { play }
-import ./mine { plan_for, predict }
 import ./people
 import ./stages
 import ./trial { Crew, Trial, air, march, new_trial }
@@ -44,7 +43,7 @@ test "the draft asks each question once, in its fixes' areas, with the highest m
       == [(air, [north, south]), (dust, [north])]
     expect ids.map(it => trial.fix(it)) == before
 
-    trial.grace.send(Server.stages.ask_engineers(id, Seen.of(plan)))
+    send_to_engineers(trial.grace, id)
     predict(trial.joseph, id, north, [20, 20])
     expect refusal(trial.grace, Server.stages.ask_crews(id, march(12)))
       == "No engineer has predicted South yet."

@@ -3,9 +3,8 @@ import test_tabs { BrowserTab, css }
 import server/private_rows { Private }
 import server/scenarios { TestClient }
 import ../share/figures { percent, points }
-import ./drafts
+import ./helpers/steps { results_for, write_draft }
 import ./main { play }
-import ./mine { results_for }
 import ./ranking { Finding }
 import ./replies
 import ./stages
@@ -173,13 +172,10 @@ test "the longest title fits a phone on every tab, and Full ranking fits a lapto
 fn with_new_question(trial: Trial) -> Text {
   (north, south) = (copy trial.north.area_id, copy trial.south.area_id)
   setup = Setup { title: "March", area_ids: [north, south], min_replies: 3 }
-  id = trial.grace.send(Server.drafts.create(setup))
-  for wording in [
+  id = write_draft(trial.grace, setup, [
     Wording { topic: :airflow, text: air },
     Wording { topic: :airflow, text: "Is the air still?", only_in: [north] },
-  ] {
-    trial.grace.send(Server.drafts.add_question(id, wording))
-  }
+  ])
 
   trial.send_to_joseph(id)
   trial.grace.send(Server.stages.ask_crews(id, march(12)))

@@ -1,16 +1,13 @@
 // A small mine for the scenes to share.
-import calls { Edit, ExportCall, Seen }
 import time
 import server/scenarios { TestClient }
 import ./areas
 import ./drafts
 import ./helpers/accounts { added }
-import ./predictions { Guess, Sheet }
+import ./helpers/steps { close_survey, plan_for, predict, send_to_engineers, write_draft }
 import ./replies
-import ./results { Results }
 import ./stages
-import ./survey { Percent, Setup, Wording }
-import ./surveys { Body }
+import ./survey { Setup, Wording }
 
 // A scene begins on the Monday before.
 pub const friday = time.Date { year: 2027, month: 3, day: 5 }
@@ -28,23 +25,17 @@ pub fn new_mine() -> Mine {
 // Returns the id of a draft that needs three replies. Both areas are asked about heat and dust, and
 // the north about its fan too.
 pub fn Mine.draft(self) -> Text {
-  setup = Setup { title: "March", area_ids: [@north, @south], min_replies: 3 }
-  id = @olive.send(Server.drafts.create(setup))
-  for wording in [
+  write_draft(@olive, Setup { title: "March", area_ids: [@north, @south], min_replies: 3 }, [
     Wording { topic: :airflow, text: "Is the fan off?", only_in: [@north] },
     Wording { topic: :heat, text: "Is it too hot?" },
     Wording { topic: :dust, text: "Is it dusty?" },
-  ] {
-    @olive.send(Server.drafts.add_question(id, wording))
-  }
-
-  id
+  ])
 }
 
 // Returns the id of that survey, once it has gone to the engineers.
 pub fn Mine.predicting(self) -> Text {
   id = @draft()
-  @olive.send(Server.stages.ask_engineers(id, Seen.of(@saved_draft(id))))
+  send_to_engineers(@olive, id)
   id
 }
 
@@ -66,9 +57,7 @@ pub fn Mine.crew_answers(self, id: Str, area_id: Str, replies: [Str]) {
   }
 }
 
-pub fn Mine.close(self, id: Str) {
-  @olive.send(Server.stages.close(Seen.of(@olive.send(Server.surveys.one(id)).summary)))
-}
+pub fn Mine.close(self, id: Str) { close_survey(@olive, id) }
 
 // For the north and the south. This reads the store, since nobody is told a count that's too small.
 pub fn Mine.reply_counts(self, id: Str) -> List<Int> {
@@ -77,37 +66,3 @@ pub fn Mine.reply_counts(self, id: Str) -> List<Int> {
 }
 
 pub fn Mine.saved_draft(self, id: Str) -> drafts.Plan { plan_for(@olive, id) }
-
-pub fn plan_for(officer: TestClient, id: Str) -> drafts.Plan {
-  :editor(editor) = body_for(officer, id) else panic("it isn't a draft")
-  editor.plan
-}
-
-pub fn body_for(person: TestClient, id: Str) -> Body { person.send(Server.surveys.one(id)).body }
-
-pub fn sheet_for(engineer: TestClient, id: Str, area_id: Str) -> Sheet {
-  :sheets(sheets) = body_for(engineer, id) else panic("they aren't being asked to predict")
-  sheets.first_where(sheet => sheet.area_id == area_id) else panic("that area isn't surveyed")
-}
-
-// Returns the call that would save these figures over what the engineer sees now.
-pub fn prediction(
-  engineer: TestClient,
-  id: Str,
-  area_id: Str,
-  percents: [Percent],
-) -> ExportCall<List<Guess>> {
-  seen = sheet_for(engineer, id, area_id).guesses
-  var guesses = copy seen
-  for i, percent in percents { guesses[i].percent = percent }
-  Server.predictions.save(id, area_id, Edit.of(seen, guesses))
-}
-
-pub fn predict(engineer: TestClient, id: Str, area_id: Str, percents: [Percent]) {
-  _ = engineer.send(prediction(engineer, id, area_id, percents))
-}
-
-pub fn results_for(person: TestClient, id: Str) -> Results {
-  :results(results) = body_for(person, id) else panic("it hasn't closed")
-  results
-}

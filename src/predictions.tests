@@ -2,8 +2,9 @@ import calls { Edit }
 import test_tabs { css }
 import server/scenarios { becomes_true }
 import ./helpers/accounts { added, confirm_all, signed_in, taken_over }
+import ./helpers/steps { predict, prediction, results_for, sheet_for }
 import ./main { play }
-import ./mine { new_mine, predict, prediction, results_for, sheet_for }
+import ./mine { new_mine }
 import ./people { Details }
 import ./replies
 import ./stages

@@ -4,8 +4,9 @@ import test_tabs { css }
 import server/scenarios { anonymous, as_user, becomes_true, wait, kill, start }
 import ./account
 import ./helpers/accounts { added, confirm_all, signed_in }
+import ./helpers/steps { body_for, predict, results_for }
 import ./main { play }
-import ./mine { body_for, friday, new_mine, predict, results_for }
+import ./mine { friday, new_mine }
 import ./people { Details }
 import ./stages
 import ./surveys

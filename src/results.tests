@@ -1,12 +1,13 @@
-import calls { Edit, Seen }
+import calls { Edit }
 import csv
 import test_tabs { css }
 import server/scenarios { becomes_true }
 import ./areas
 import ./drafts
 import ./helpers/accounts { added, signed_in }
+import ./helpers/steps { predict, results_for, send_to_engineers }
 import ./main { play }
-import ./mine { Mine, friday, new_mine, predict, results_for }
+import ./mine { Mine, friday, new_mine }
 import ./stages
 import ./surveys
 
@@ -213,7 +214,7 @@ test "a place shows its three biggest surprises, and folds the rest away" with t
       text: "Is it still?",
     }))
 
-    mine.olive.send(Server.stages.ask_engineers(id, Seen.of(mine.saved_draft(id))))
+    send_to_engineers(mine.olive, id)
     predict(eve, id, mine.north, [40, 10, 30, 20])
     predict(eve, id, mine.south, [0, 0, 0])
     mine.olive.send(Server.stages.ask_crews(id, friday))

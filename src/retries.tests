@@ -6,8 +6,9 @@ import server/http
 import server/saved_state
 import server/scenarios { Reply, TestClient, kill, start, wait }
 import ./helpers/accounts { added, confirm_all, id_of, signed_in, taken_over }
+import ./helpers/steps { prediction, results_for }
 import ./main { play }
-import ./mine { new_mine, prediction, results_for }
+import ./mine { new_mine }
 import ./people { Details }
 import ./replies
 import ./roles { Role }

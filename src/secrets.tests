@@ -7,8 +7,9 @@ import ./drafts
 import ./fix_list
 import ./fixes { Proposal }
 import ./helpers/accounts { added, id_of, signed_in }
+import ./helpers/steps { predict, prediction, results_for, sheet_for }
 import ./main { play }
-import ./mine { Mine, friday, new_mine, predict, prediction, results_for, sheet_for }
+import ./mine { Mine, friday, new_mine }
 import ./people
 import ./replies
 import ./stages

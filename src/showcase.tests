@@ -3,16 +3,15 @@ import calls { Seen }
 import random
 import server/scenarios { TestClient }
 import ./areas
-import ./drafts
 import ./fix_list
 import ./fixes { Proposal }
 import ./helpers/accounts { added_by, signed_in }
-import ./mine { friday, plan_for, predict, results_for }
+import ./helpers/steps { close_survey, predict, results_for, send_to_engineers, write_draft }
+import ./mine { friday }
 import ./people { Details }
 import ./replies
 import ./stages
 import ./survey { Percent, Setup, Wording }
-import ./surveys
 
 // `trouble` is how many of every hundred miners say yes to each question.
 data Workplace { name: Text, crew_size: Int, trouble: List<Int> }
@@ -51,16 +50,11 @@ pub fn showcase() -> List<Text> {
 
   area_ids = workplaces.map(it => officer.send(Server.areas.add(it.name)))
   ids = ["February survey", "March survey", "New fans check", "April survey"].map(title => {
-    id = officer.send(Server.drafts.create(Setup { title, area_ids }))
-    for wording in questions { officer.send(Server.drafts.add_question(id, wording)) }
-    id
+    write_draft(officer, Setup { title, area_ids }, questions)
   })
 
   var rng = random.new(7)
-  for id in ids[..3] {
-    officer.send(Server.stages.ask_engineers(id, Seen.of(plan_for(officer, id))))
-  }
-
+  for id in ids[..3] { send_to_engineers(officer, id) }
   for i, id in ids[..3] {
     for area_id in area_ids[..if i == 2 { 2 } else { area_ids.size }] {
       for engineer in engineers {
@@ -84,7 +78,7 @@ pub fn showcase() -> List<Text> {
     }
   }
 
-  officer.send(Server.stages.close(Seen.of(officer.send(Server.surveys.one(ids[0])).summary)))
+  close_survey(officer, ids[0])
   raise_fixes(officer, ids[0])
   ids
 }

@@ -8,10 +8,10 @@ import ../share/text_key
 import ./areas
 import ./drafts
 import ./fix_list
-import ./fixes { refusal }
 import ./follow_ups
+import ./helpers/steps { plan_for, predict, refusal, results_for }
 import ./main { play }
-import ./mine { new_mine, plan_for, predict, results_for }
+import ./mine { new_mine }
 import ./replies
 import ./roles { Role }
 import ./stages

@@ -2,8 +2,9 @@ import tasks
 import test_tabs { css }
 import server/scenarios { becomes_true, kill, move_clock, start, wait }
 import ./helpers/accounts { added, signed_in }
+import ./helpers/steps { body_for, predict, prediction, results_for, seen_by, sheet_for }
 import ./main { play }
-import ./mine { body_for, friday, new_mine, predict, prediction, results_for, sheet_for }
+import ./mine { friday, new_mine }
 import ./people
 
 with scenarios
@@ -43,9 +44,7 @@ test "deleting a survey deletes its predictions, and no other survey's" {
     (first, second, (eve, _)) = (mine.predicting(), mine.predicting(), added("eve", :engineer))
     for id in [copy first, copy second] { predict(eve, id, mine.south, [10, 20]) }
     late = prediction(eve, first, mine.north, [1, 2, 3])
-    mine.olive.send(
-      Server.stages.delete(Seen.of(mine.olive.send(Server.surveys.one(first)).summary))
-    )
+    mine.olive.send(Server.stages.delete(seen_by(mine.olive, first)))
     expect eve.send(late) fails e and e.message.contains("has been deleted")
     expect scenarios.stored_rows("predictions").size == 1
       and sheet_for(eve, second, mine.south).is_saved
@@ -64,7 +63,7 @@ test "the crews aren't asked until every area has a prediction, and then those a
     late = prediction(eve, id, mine.south, [90, 90])
     mine.olive.send(Server.stages.ask_crews(id, friday))
     expect eve.send(late) fails e and e.message.starts_with("Predictions are locked")
-    deleting = Server.stages.delete(Seen.of(mine.olive.send(Server.surveys.one(id)).summary))
+    deleting = Server.stages.delete(seen_by(mine.olive, id))
     expect mine.olive.send(deleting) fails e and e.message.contains("can't be deleted")
   })
 }
@@ -108,7 +107,7 @@ test "a survey whose last day has ended isn't reopened, even before the job has 
   play(() => {
     mine = new_mine()
     id = mine.answering()
-    closing = Server.stages.close(Seen.of(mine.olive.send(Server.surveys.one(id)).summary))
+    closing = Server.stages.close(seen_by(mine.olive, id))
     move_clock(6 * 24h)
     extending = Server.stages.set_last_day(id, Edit.of(friday, friday.plus_days(7) else never))
     if each(true, false) {
@@ -124,7 +123,7 @@ test "an officer doesn't close a survey that another has just extended, unless t
   play(() => {
     mine = new_mine()
     id = mine.answering()
-    seen = Seen.of(mine.olive.send(Server.surveys.one(id)).summary)
+    seen = seen_by(mine.olive, id)
     _ = signed_in("admin")
       .send(Server.stages.set_last_day(id, Edit.of(friday, friday.plus_days(7) else never)))
     expect mine.olive.send(Server.stages.close(seen)) fails e and e.code == "changed_elsewhere"
@@ -138,7 +137,7 @@ test "a reply that races the close is either in the results or refused" {
     mine = new_mine()
     (id, (mo, _)) = (mine.answering(), added("mo", area_id: mine.south))
     mine.crew_answers(id, mine.south, ["nn", "nn", "nn"])
-    closing = Server.stages.close(Seen.of(mine.olive.send(Server.surveys.one(id)).summary))
+    closing = Server.stages.close(seen_by(mine.olive, id))
     simulate(only: [], () => {
       (reply, _) = tasks.all(
         () => mo.post_call(Server.replies.send(id, mine.south, [true, true])),

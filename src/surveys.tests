@@ -1,8 +1,9 @@
 import test_tabs { css }
 import server/scenarios { TestClient }
 import ./helpers/accounts { added, signed_in }
+import ./helpers/steps { predict }
 import ./main { play }
-import ./mine { new_mine, predict }
+import ./mine { new_mine }
 
 fn prompts(person: TestClient) -> List<Text> { person.open_tab("/").texts(css(".prompt")) }
 

@@ -4,15 +4,15 @@ import time
 import server/scenarios { TestClient }
 import ../share/figures { percent }
 import ./areas
-import ./drafts
 import ./fix_list { ListedFix }
 import ./fixes { Proposal, Version }
 import ./helpers/accounts { added }
-import ./mine { plan_for, predict, results_for, sheet_for }
+import ./helpers/steps {
+  close_survey, plan_for, predict, results_for, send_to_engineers, sheet_for, write_draft,
+}
 import ./replies
 import ./stages
 import ./survey { MinReplies, Percent, Setup, Wording }
-import ./surveys
 
 pub const air = "Does the air feel still?"
 pub const heat = "Is it too hot?"
@@ -90,25 +90,21 @@ pub fn Trial.predicted(
   south_only: Str? = none,
 ) -> Text {
   area_ids = crews.map(it => copy it.area_id)
-  id = @grace.send(Server.drafts.create(Setup { title, area_ids, min_replies }))
-  for text in questions {
-    @grace.send(Server.drafts.add_question(id, Wording { topic: :airflow, text }))
-  }
-
+  var wordings = questions.map(text => Wording { topic: :airflow, text })
   if south_only is some(text) {
-    wording = Wording { topic: :airflow, text, only_in: [@south.area_id] }
-    @grace.send(Server.drafts.add_question(id, wording))
+    wordings.push(Wording { topic: :airflow, text, only_in: [@south.area_id] })
   }
 
+  id = write_draft(@grace, Setup { title, area_ids, min_replies }, wordings)
   @send_to_joseph(id)
   id
 }
 
 // Has Joseph predict 20% throughout this draft.
 pub fn Trial.send_to_joseph(self, id: Str) {
-  plan = plan_for(@grace, id)
-  @grace.send(Server.stages.ask_engineers(id, Seen.of(plan)))
-  for area_id in plan.setup.area_ids {
+  area_ids = plan_for(@grace, id).setup.area_ids
+  send_to_engineers(@grace, id)
+  for area_id in area_ids {
     predict(@joseph, id, area_id, sheet_for(@joseph, id, area_id).questions.map(_ => Percent(20)))
   }
 }
@@ -133,9 +129,7 @@ pub fn Trial.answered(
   id
 }
 
-pub fn Trial.close(self, id: Str) {
-  @grace.send(Server.stages.close(Seen.of(@grace.send(Server.surveys.one(id)).summary)))
-}
+pub fn Trial.close(self, id: Str) { close_survey(@grace, id) }
 
 pub fn Trial.duct(self) -> Proposal {
   Proposal { text: "Extend the duct", owner_id: @joseph_id, due: march(10), target: 30 }

@@ -2,8 +2,9 @@
 import test_tabs { BrowserTab, css }
 import server/scenarios { wait }
 import ./helpers/accounts { added, sign_in_by_form, signed_in }
+import ./helpers/steps { results_for, sheet_for }
 import ./main { play }
-import ./mine { new_mine, results_for, sheet_for }
+import ./mine { new_mine }
 import ./results { closed_survey }
 
 with scenarios, test_tabs

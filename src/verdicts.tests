@@ -1,12 +1,10 @@
-import calls { Seen }
 import server/scenarios { becomes_true, kill, move_clock, start, wait }
 import ./fix_list { FixState }
-import ./fixes { Proposal, refusal }
+import ./fixes { Proposal }
+import ./helpers/steps { body_for, refusal, seen_by }
 import ./main { play }
-import ./mine { body_for }
 import ./replies
 import ./stages
-import ./surveys
 import ./trial { Trial, air, heat, march, new_trial }
 
 with scenarios
@@ -181,7 +179,7 @@ test "a survey that ended first judges as of its midnight, however late it's clo
     trial.mark_done(id)
     a = trial.answered("A", trial.north, 0, 3, last_day: march(each(13, 20)))
     b = trial.answered("B", trial.north, 3, 3, last_day: march(12))
-    closing = Server.stages.close(Seen.of(trial.grace.send(Server.surveys.one(a)).summary))
+    closing = Server.stages.close(seen_by(trial.grace, a))
     dropping = Server.fixes.drop(trial.seen(id), "Before they can say")
 
     lateness = Lateness.all[each(0..3)]

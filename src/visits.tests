@@ -2,8 +2,9 @@ import tasks
 import test_tabs { css }
 import server/scenarios
 import ./helpers/accounts { added, signed_in }
+import ./helpers/steps { results_for }
 import ./main { play }
-import ./mine { new_mine, results_for }
+import ./mine { new_mine }
 import ./results { closed_survey }
 
 with scenarios

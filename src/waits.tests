@@ -8,8 +8,9 @@ import ./helpers/accounts {
   added, added_by, confirm_all, confirmation, id_of, person, signed_in, signed_in_by_slip,
   taken_over,
 }
+import ./helpers/steps { body_for, predict, results_for }
 import ./main { play }
-import ./mine { Mine, body_for, new_mine, predict, results_for }
+import ./mine { Mine, new_mine }
 import ./people { Details }
 import ./replies
 import ./roles { Role }
