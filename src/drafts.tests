@@ -30,7 +30,7 @@ test "questions are kept in order of topic, and none is asked twice" {
     texts = mine.saved_draft(id).questions.map(it => Text(it.wording.text))
     expect texts == ["Is it too hot?", "Is it dusty?", "Is the fan off?"]
     again = Server.drafts.add_question(id, Wording { topic: :dust, text: "is it DUSTY? " })
-    expect mine.olive.send(again) fails e and e.message == "This survey already has that question."
+    expect mine.grace.send(again) fails e and e.message == "This survey already has that question."
   })
 }
 
@@ -40,7 +40,7 @@ test "a survey has at most 40 questions" {
     id = mine.draft()
     for number in 4..=41 {
       adding = Server.drafts.add_question(id, Wording { topic: :heat, text: "Question {number}?" })
-      expect (mine.olive.send(adding) fails _) == (number == 41)
+      expect (mine.grace.send(adding) fails _) == (number == 41)
     }
   })
 }
@@ -50,7 +50,7 @@ test "a survey's areas have to be real, and its minimum can't give a miner away"
     mine = new_mine()
     bad_lists: List<List<Text>> = [[], ["nowhere"], [mine.north, mine.north]]
     for area_ids in bad_lists {
-      expect mine.olive.send(Server.drafts.create(Setup { title: "March", area_ids })) fails e
+      expect mine.grace.send(Server.drafts.create(Setup { title: "March", area_ids })) fails e
         and e.kind is :invalid | :not_found
     }
 
@@ -60,7 +60,7 @@ test "a survey's areas have to be real, and its minimum can't give a miner away"
         mine.north,
         minimum,
       )
-      expect (mine.olive.post("/_calls/drafts/create", setup).status() == 200) == (minimum == 3)
+      expect (mine.grace.post("/_calls/drafts/create", setup).status() == 200) == (minimum == 3)
     }
   })
 }
@@ -71,7 +71,7 @@ test "taking an area out never widens a question to the other areas" {
     id = mine.draft()
     setup = mine.saved_draft(id).setup
     without_north = Edit.of(setup, Setup { ..setup, area_ids: [mine.south] })
-    expect mine.olive.send(Server.drafts.update_setup(id, without_north)) fails e
+    expect mine.grace.send(Server.drafts.update_setup(id, without_north)) fails e
       and e.message == "“Is the fan off?” would be asked nowhere. Change or remove it first."
   })
 }
@@ -79,15 +79,15 @@ test "taking an area out never widens a question to the other areas" {
 test "taking an area out of a survey takes it out of its questions too" {
   play(() => {
     mine = new_mine()
-    (id, east) = (mine.draft(), mine.olive.send(Server.areas.add("East")))
+    (id, east) = (mine.draft(), mine.grace.send(Server.areas.add("East")))
     two_areas = mine.saved_draft(id).setup
     three_areas = Setup { ..two_areas, area_ids: [mine.north, mine.south, east] }
-    _ = mine.olive.send(Server.drafts.update_setup(id, Edit.of(two_areas, three_areas)))
+    _ = mine.grace.send(Server.drafts.update_setup(id, Edit.of(two_areas, three_areas)))
     wording = Wording { topic: :airflow, text: "Is it still?", only_in: [east, mine.south] }
-    mine.olive.send(Server.drafts.add_question(id, wording))
-    _ = mine.olive.send(Server.drafts.update_setup(id, Edit.of(three_areas, two_areas)))
+    mine.grace.send(Server.drafts.add_question(id, wording))
+    _ = mine.grace.send(Server.drafts.update_setup(id, Edit.of(three_areas, two_areas)))
     expect mine.saved_draft(id).questions[3].wording.only_in == [mine.south]
-    expect mine.olive.send(Server.drafts.add_question(id, wording)) fails e
+    expect mine.grace.send(Server.drafts.add_question(id, wording)) fails e
       and e.message == "One of those work areas isn't in this survey."
   })
 }
@@ -96,7 +96,7 @@ test "a question can't be padded by naming an area again and again" {
   play(() => {
     mine = new_mine()
     wording = Wording { topic: :heat, text: "Hot?", only_in: List.filled(1_000, copy mine.north) }
-    expect mine.olive.send(Server.drafts.add_question(mine.draft(), wording)) fails e
+    expect mine.grace.send(Server.drafts.add_question(mine.draft(), wording)) fails e
       and e.message == "Choose each work area only once."
   })
 }
@@ -118,26 +118,26 @@ test "any list of areas is saved just if its areas are real, and none comes twic
 
     // This leaves only questions that are asked everywhere, so that any area may be taken out.
     Plan { setup, questions } = mine.saved_draft(id)
-    mine.olive.send(Server.drafts.remove_question(id, Seen.of(questions[2])))
+    mine.grace.send(Server.drafts.remove_question(id, Seen.of(questions[2])))
 
     is_proper = choices.all(it => it is not :nowhere and choices.count(other => other == it) == 1)
     (new_setup, first) = (Setup { ..setup, area_ids: ids }, questions[0])
     for list in AreaList.all {
       reply = match list {
-        :of_new_question => mine.olive.post_call(Server.drafts.add_question(id, Wording {
+        :of_new_question => mine.grace.post_call(Server.drafts.add_question(id, Wording {
           topic: :heat,
           text: "Hot?",
           only_in: ids,
         }))
-        :of_question => mine.olive.post_call(
+        :of_question => mine.grace.post_call(
           Server.drafts.update_question(id, first.id, Edit.of(first.wording, Wording {
             ..first.wording,
             only_in: ids,
           }))
         )
-        :of_new_survey => mine.olive.post_call(Server.drafts.create(new_setup))
+        :of_new_survey => mine.grace.post_call(Server.drafts.create(new_setup))
         :of_survey =>
-          mine.olive.post_call(Server.drafts.update_setup(id, Edit.of(setup, new_setup)))
+          mine.grace.post_call(Server.drafts.update_setup(id, Edit.of(setup, new_setup)))
       }
 
       may_be_empty = list is :of_new_question | :of_question
@@ -154,10 +154,10 @@ test "a question that another officer has reworded isn't removed or overwritten 
     rewording = Edit.of(seen.wording, Wording { topic: :heat, text: "Is it very hot?" })
     _ = oscar.send(Server.drafts.update_question(id, seen.id, rewording))
 
-    expect mine.olive.send(Server.drafts.remove_question(id, Seen.of(seen))) fails e
+    expect mine.grace.send(Server.drafts.remove_question(id, Seen.of(seen))) fails e
       and e.code == "changed_elsewhere"
     stale = Edit.of(seen.wording, Wording { topic: :heat, text: "Is it warm?" })
-    expect mine.olive.send(Server.drafts.update_question(id, seen.id, stale)) fails _
+    expect mine.grace.send(Server.drafts.update_question(id, seen.id, stale)) fails _
     expect mine.saved_draft(id).questions[0].wording.text == "Is it very hot?"
   })
 }
@@ -166,9 +166,9 @@ test "a copy has the same questions, and says if one of its areas has been retir
   play(() => {
     mine = new_mine()
     id = mine.draft()
-    mine.olive.send(Server.areas.set_retired(mine.south, true))
+    mine.grace.send(Server.areas.set_retired(mine.south, true))
     :editor(copied) =
-      body_for(mine.olive, mine.olive.send(Server.drafts.make_copy(id))) else panic("a draft")
+      body_for(mine.grace, mine.grace.send(Server.drafts.make_copy(id))) else panic("a draft")
     expect copied.plan.setup.title == "Copy of March"
     expect copied.plan.questions == mine.saved_draft(id).questions
     expect copied.problem == "South has been retired. Take it out of this survey."
@@ -181,7 +181,7 @@ test "an officer sets up a survey, and writes, edits and removes questions" with
   play(() => {
     mine = new_mine()
     for name in ["mo", "max", "meg"] { _ = added(name, area_id: mine.north) }
-    tab = mine.olive.open_tab("/")
+    tab = mine.grace.open_tab("/")
     tab.click("New survey")
     tab.type("Title", "April")
     expect tab.value("Fewest replies from an area") == "5"

@@ -12,20 +12,31 @@ import ./survey { Setup, Wording }
 // A scene begins on the Monday before.
 pub const friday = time.Date { year: 2027, month: 3, day: 5 }
 
-// Olive is its safety officer, and `north` and `south` are the ids of its work areas.
-pub data Mine { olive: TestClient, north: Text, south: Text }
+// Grace is its safety officer, and Joseph and Natasha are its engineers. `north` and `south` are
+// the ids of its work areas.
+pub data Mine {
+  grace: TestClient,
+  joseph: TestClient,
+  joseph_id: Text,
+  natasha: TestClient,
+  natasha_id: Text,
+  north: Text,
+  south: Text,
+}
 
 pub fn new_mine() -> Mine {
-  (olive, _) = added("olive", :officer)
-  north = olive.send(Server.areas.add("North"))
-  south = olive.send(Server.areas.add("South"))
-  Mine { olive, north, south }
+  (grace, _) = added("Grace", :officer)
+  (joseph, joseph_id) = added("Joseph", :engineer)
+  (natasha, natasha_id) = added("Natasha", :engineer)
+  north = grace.send(Server.areas.add("North"))
+  south = grace.send(Server.areas.add("South"))
+  Mine { grace, joseph, joseph_id, natasha, natasha_id, north, south }
 }
 
 // Returns the id of a draft that needs three replies. Both areas are asked about heat and dust, and
 // the north about its fan too.
 pub fn Mine.draft(self) -> Text {
-  write_draft(@olive, Setup { title: "March", area_ids: [@north, @south], min_replies: 3 }, [
+  write_draft(@grace, Setup { title: "March", area_ids: [@north, @south], min_replies: 3 }, [
     Wording { topic: :airflow, text: "Is the fan off?", only_in: [@north] },
     Wording { topic: :heat, text: "Is it too hot?" },
     Wording { topic: :dust, text: "Is it dusty?" },
@@ -35,17 +46,17 @@ pub fn Mine.draft(self) -> Text {
 // Returns the id of that survey, once it has gone to the engineers.
 pub fn Mine.predicting(self) -> Text {
   id = @draft()
-  send_to_engineers(@olive, id)
+  send_to_engineers(@grace, id)
   id
 }
 
-// Returns the id of that survey once the crews have been asked. Eve has predicted 10% for
+// Returns the id of that survey once the crews have been asked. Joseph has predicted 10% for
 // everything.
 pub fn Mine.answering(self) -> Text {
-  (id, (eve, _)) = (@predicting(), added("eve", :engineer))
-  predict(eve, id, @north, [10, 10, 10])
-  predict(eve, id, @south, [10, 10])
-  @olive.send(Server.stages.ask_crews(id, friday))
+  id = @predicting()
+  predict(@joseph, id, @north, [10, 10, 10])
+  predict(@joseph, id, @south, [10, 10])
+  @grace.send(Server.stages.ask_crews(id, friday))
   id
 }
 
@@ -57,7 +68,7 @@ pub fn Mine.crew_answers(self, id: Str, area_id: Str, replies: [Str]) {
   }
 }
 
-pub fn Mine.close(self, id: Str) { close_survey(@olive, id) }
+pub fn Mine.close(self, id: Str) { close_survey(@grace, id) }
 
 // For the north and the south. This reads the store, since nobody is told a count that's too small.
 pub fn Mine.reply_counts(self, id: Str) -> List<Int> {
@@ -65,4 +76,4 @@ pub fn Mine.reply_counts(self, id: Str) -> List<Int> {
   [@north, @south].map(area_id => receipts.count(row => row.value.contains(area_id)))
 }
 
-pub fn Mine.saved_draft(self, id: Str) -> drafts.Plan { plan_for(@olive, id) }
+pub fn Mine.saved_draft(self, id: Str) -> drafts.Plan { plan_for(@grace, id) }

@@ -15,30 +15,32 @@ with scenarios
 test "an engineer sees and revises their own prediction, and nobody else's" {
   play(() => {
     mine = new_mine()
-    (id, (eve, _), (ed, _)) = (mine.predicting(), added("eve", :engineer), added("ed", :engineer))
-    predict(eve, id, mine.north, [10, 20, 30])
-    predict(eve, id, mine.north, [0, 20, 100])
-    expect sheet_for(eve, id, mine.north).guesses.map(it => it.percent else -1) == [0, 20, 100]
-    expect sheet_for(eve, id, mine.south).guesses.map(it => it.percent else -1) == [-1, -1]
-    expect sheet_for(ed, id, mine.north).guesses.all(it => it.percent is none)
+    id = mine.predicting()
+    predict(mine.joseph, id, mine.north, [10, 20, 30])
+    predict(mine.joseph, id, mine.north, [0, 20, 100])
+    expect sheet_for(mine.joseph, id, mine.north).guesses.map(it => it.percent else -1)
+      == [0, 20, 100]
+    expect sheet_for(mine.joseph, id, mine.south).guesses.map(it => it.percent else -1) == [-1, -1]
+    expect sheet_for(mine.natasha, id, mine.north).guesses.all(it => it.percent is none)
   })
 }
 
 test "a prediction has a figure for each of its area's questions, and no others" {
   play(() => {
     mine = new_mine()
-    (id, (eve, _)) = (mine.predicting(), added("eve", :engineer))
-    expect eve.send(prediction(eve, id, mine.north, [10, 20])) fails e
+    id = mine.predicting()
+    expect mine.joseph.send(prediction(mine.joseph, id, mine.north, [10, 20])) fails e
       and e.message == "Give a percentage for every question."
 
-    seen = sheet_for(eve, id, mine.south).guesses
+    seen = sheet_for(mine.joseph, id, mine.south).guesses
     filled = seen.map(guess => Guess { ..guess, percent: 5 })
     for guesses in [filled + filled, filled.reversed(), []] {
-      expect eve.send(Server.predictions.save(id, mine.south, Edit.of(seen, guesses))) fails e
-        and e.kind is :invalid
+      expect mine.joseph.send(
+        Server.predictions.save(id, mine.south, Edit.of(seen, guesses))
+      ) fails e and e.kind is :invalid
     }
 
-    expect eve.send(Server.predictions.save(id, "nowhere", Edit.of(seen, filled))) fails e
+    expect mine.joseph.send(Server.predictions.save(id, "nowhere", Edit.of(seen, filled))) fails e
       and e.kind is :not_found
   })
 }
@@ -48,13 +50,13 @@ test "a prediction has a figure for each of its area's questions, and no others"
 test "an engineer predicts area by area, and the officer sees who has" with test_tabs {
   play(() => {
     mine = new_mine()
-    (id, (eve, _)) = (mine.draft(), added("eve", :engineer))
-    office = mine.olive.open_tab("/surveys/{id}")
+    id = mine.draft()
+    office = mine.grace.open_tab("/surveys/{id}")
     office.click("Ask the engineers")
     office.click("Ask them")
 
     _ = added("mo", area_id: mine.north)
-    tab = eve.open_tab("/")
+    tab = mine.joseph.open_tab("/")
     tab.click("Open March")
     expect tab.is_visible("A crew of 1")
     tab.type("North: Is it too hot?", "10")
@@ -67,14 +69,15 @@ test "an engineer predicts area by area, and the officer sees who has" with test
     tab.click("North")
     tab.type("North: Is the fan off?", "0")
     tab.click("Save North")
-    expect sheet_for(eve, id, mine.north).guesses.map(it => it.percent else -1) == [10, 35, 0]
+    expect sheet_for(mine.joseph, id, mine.north).guesses.map(it => it.percent else -1)
+      == [10, 35, 0]
     expect tab.is_visible("Save South")
       and tab.has_text(css(".next-step"), "You've predicted 1 of 2 areas.")
     expect becomes_true(
       15s,
       () => office.texts(css(".progress .badge")) == ["1 engineer", "Nobody yet"],
     )
-    expect office.texts(css(".progress li:first-child small")) == ["eve"]
+    expect office.texts(css(".progress li:first-child small")) == ["Joseph"]
   })
 }
 

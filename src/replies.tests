@@ -23,7 +23,7 @@ test "a miner answers every question, for their own area, and only once even if 
       and e.message == "Answer every question."
     mo.send(Server.replies.send(id, mine.north, [true, true, false]))
 
-    mine.olive.send(Server.people.move([mo_id], mine.south))
+    mine.grace.send(Server.people.move([mo_id], mine.south))
     confirm_all(signed_in("admin"))
     expect mo.send(Server.replies.send(id, mine.south, [true, true])) fails e
       and e.message == "You've already answered this survey."
@@ -34,7 +34,7 @@ test "a miner answers every question, for their own area, and only once even if 
 test "a miner who has no area, or whose area isn't surveyed, is told so and can't answer" {
   play(() => {
     mine = new_mine()
-    (id, east) = (mine.answering(), mine.olive.send(Server.areas.add("East")))
+    (id, east) = (mine.answering(), mine.grace.send(Server.areas.add("East")))
     ((mo, _), (max, _)) = (added("mo"), added("max", area_id: east))
     expect body_for(mo, id) is :turn(:no_area) and body_for(max, id) is :turn(:not_surveyed("East"))
     expect mo.send(Server.replies.send(id, mine.south, [true, true])) fails e
@@ -48,9 +48,9 @@ test "an officer who uses a miner's new slip is only told to wait, and locks the
     mine = new_mine()
     (id, (mo, mo_id)) = (mine.answering(), added("mo", area_id: mine.south))
     mo.send(Server.replies.send(id, mine.south, [true, false]))
-    code = mine.olive.send(Server.people.new_slip(mo_id))
-    anonymous().send(Server.account.use_slip(code, "olives-password"))
-    signing_in = anonymous().post_call(Server.account.sign_in("mo", "olives-password"))
+    code = mine.grace.send(Server.people.new_slip(mo_id))
+    anonymous().send(Server.account.use_slip(code, "graces-password"))
+    signing_in = anonymous().post_call(Server.account.sign_in("mo", "graces-password"))
     expect body_for(as_user("mo").with_login(signing_in), id) is :turn(:waiting)
     expect mo.send(Server.surveys.one(id)) fails e and e.kind is :signed_out
     expect anonymous().post_call(Server.account.sign_in("mo", "a-password")).status() != 200
@@ -107,7 +107,7 @@ test "a miner answers once, whatever the network does, and the officer isn't tol
     expect tab.is_visible("Thank you. Your answers are counted.")
     expect mine.reply_counts(id) == [0, 1]
 
-    office = mine.olive.open_tab("/surveys/{id}")
+    office = mine.grace.open_tab("/surveys/{id}")
     expect office.texts(css(".progress small")) == ["A crew of 0", "A crew of 2"]
     expect office.texts(css(".progress .badge")) == ["Crew too small", "Crew too small"]
     expect office.has_text(css(".next-step"), "Areas with enough replies: 0 of 2.")
@@ -118,14 +118,13 @@ test "an engineer who is made a miner can't answer a survey that they predicted"
   play(() => {
     mine = new_mine()
     (id, later_id) = (mine.predicting(), mine.predicting())
-    ((joseph, joseph_id), (eve, _)) = (added("joseph", :engineer), added("eve", :engineer))
     for survey_id in [copy id, copy later_id] {
-      predict(eve, survey_id, mine.north, [10, 10, 10])
-      predict(eve, survey_id, mine.south, [10, 10])
+      predict(mine.natasha, survey_id, mine.north, [10, 10, 10])
+      predict(mine.natasha, survey_id, mine.south, [10, 10])
     }
 
     // He goes to work in the area that he predicted, or in the other.
-    predict(joseph, id, mine.south, [30, 50])
+    predict(mine.joseph, id, mine.south, [30, 50])
     (area_id, answers) = if each(true, false) {
       (copy mine.south, List.filled(2, true))
     } else {
@@ -133,22 +132,22 @@ test "an engineer who is made a miner can't answer a survey that they predicted"
     }
 
     for survey_id in [copy id, copy later_id] {
-      mine.olive.send(Server.stages.ask_crews(survey_id, friday))
+      mine.grace.send(Server.stages.ask_crews(survey_id, friday))
     }
 
-    was = Details { name: "joseph", role: :engineer }
+    was = Details { name: "Joseph", role: :engineer }
     demoting = Edit.of(was, Details { ..was, role: :miner, area_id })
-    _ = signed_in("admin").send(Server.people.update(joseph_id, demoting))
+    _ = signed_in("admin").send(Server.people.update(mine.joseph_id, demoting))
 
     why = "You predicted this survey as an engineer, so you can't answer it."
-    expect joseph.send(Server.replies.send(id, area_id, answers)) fails e and e.message == why
-    tab = joseph.open_tab("/surveys/{id}")
+    expect mine.joseph.send(Server.replies.send(id, area_id, answers)) fails e and e.message == why
+    tab = mine.joseph.open_tab("/surveys/{id}")
     expect tab.has_text(css(".empty"), why) and tab.count(css(".ballot")) == 0
-    expect joseph.send(Server.replies.send(later_id, area_id, answers)) succeeds
+    expect mine.joseph.send(Server.replies.send(later_id, area_id, answers)) succeeds
 
     mine.crew_answers(id, mine.south, ["yy", "yy", "yy"])
     mine.close(id)
-    expect results_for(eve, id).findings.map(it => Int(it.predicted)) == [200, 300]
+    expect results_for(mine.natasha, id).findings.map(it => Int(it.predicted)) == [200, 300]
   })
 }
 

@@ -4,7 +4,7 @@ import test_tabs { css }
 import server/scenarios { becomes_true }
 import ./areas
 import ./drafts
-import ./helpers/accounts { added, signed_in }
+import ./helpers/accounts { added }
 import ./helpers/steps { predict, results_for, send_to_engineers }
 import ./main { play }
 import ./mine { Mine, friday, new_mine }
@@ -13,21 +13,21 @@ import ./surveys
 
 with scenarios
 
-// Returns a closed survey, with these figures.
+// Returns a closed survey. The predictions are Joseph's, Natasha's and Peter's.
 //
-//   North   crew      Eve, Ed, Em   median  surprise     South   crew     Eve, Ed  median  surprise
+//   North   crew      predictions   median  surprise     South   crew   predictions  median  surprise
 //   heat    3/4 75%   10, 90, 20    20      +55          heat    1/3      20, 25   22.5    +10.8
 //   dust    1/4 25%   70, 60, 95    70      -45          dust    3/3      30, 40   35      +65
 //   fan     2/4 50%   50, 50, 0     50      0
 pub fn closed_survey(mine: Mine) -> Text {
   id = mine.predicting()
-  (eve, ed, em) = (added("eve", :engineer).0, added("ed", :engineer).0, added("em", :engineer).0)
-  predict(eve, id, mine.north, [10, 70, 50])
-  predict(ed, id, mine.north, [90, 60, 50])
-  predict(em, id, mine.north, [20, 95, 0])
-  predict(eve, id, mine.south, [20, 30])
-  predict(ed, id, mine.south, [25, 40])
-  mine.olive.send(Server.stages.ask_crews(id, friday))
+  (peter, _) = added("Peter", :engineer)
+  predict(mine.joseph, id, mine.north, [10, 70, 50])
+  predict(mine.natasha, id, mine.north, [90, 60, 50])
+  predict(peter, id, mine.north, [20, 95, 0])
+  predict(mine.joseph, id, mine.south, [20, 30])
+  predict(mine.natasha, id, mine.south, [25, 40])
+  mine.grace.send(Server.stages.ask_crews(id, friday))
   mine.crew_answers(id, mine.north, ["yyy", "yny", "ynn", "nnn"])
   mine.crew_answers(id, mine.south, ["yy", "ny", "ny"])
   mine.close(id)
@@ -41,7 +41,7 @@ fn lines(results: Results) -> List<Text> {
 test "surprises are the crews' percentage minus the engineers' median, biggest first" {
   play(() => {
     mine = new_mine()
-    results = results_for(mine.olive, closed_survey(mine))
+    results = results_for(mine.grace, closed_survey(mine))
     expect lines(results) == [
       "South dust 1000 350 650",
       "North heat 750 200 550",
@@ -62,8 +62,8 @@ test "findings that tie in both figures go by the area's name, and then in the s
     mine.crew_answers(id, mine.north, ["yyn", "yyn", "yyn"])
     mine.crew_answers(id, mine.south, ["yy", "yy", "yy"])
     mine.close(id)
-    _ = mine.olive.send(Server.areas.rename(mine.north, Edit.of("North", "West")))
-    expect results_for(mine.olive, id).findings.map(it => "{it.area} {it.topic.name}")
+    _ = mine.grace.send(Server.areas.rename(mine.north, Edit.of("North", "West")))
+    expect results_for(mine.grace, id).findings.map(it => "{it.area} {it.topic.name}")
       == ["South heat", "South dust", "West heat", "West dust", "West airflow"]
   })
 }
@@ -75,10 +75,10 @@ test "an area is in the results with just enough replies, and left out with one 
     mine.crew_answers(id, mine.north, ["yyy", "yyy"])
     mine.crew_answers(id, mine.south, ["yn", "nn", "nn"])
     mine.close(id)
-    results = results_for(mine.olive, id)
+    results = results_for(mine.grace, id)
     expect lines(results) == ["South heat 333 100 233", "South dust 0 100 -100"]
     expect results.reply_count == 3 and results.area_count == 1 and results.question_ids.size == 2
-    expect not mine.olive.post_call(Server.surveys.one(id)).contains("North")
+    expect not mine.grace.post_call(Server.surveys.one(id)).contains("North")
   })
 }
 
@@ -87,8 +87,9 @@ test "an area is in the results with just enough replies, and left out with one 
 test "the places to visit show each surprise above zero, with its figures and its drawing"
     with test_tabs {
   play(() => {
-    id = closed_survey(new_mine())
-    tab = signed_in("eve").open_tab("/surveys/{id}")
+    mine = new_mine()
+    id = closed_survey(mine)
+    tab = mine.joseph.open_tab("/surveys/{id}")
     expect tab.texts(css(".stats dd")) == ["2", "+65", "points, in South", "7", "2 of 2"]
     expect tab.texts(css(".place h2")) == ["South", "North"]
       and tab.texts(css(".rank")) == ["1", "2"]
@@ -112,7 +113,7 @@ test "the places to visit show each surprise above zero, with its figures and it
 test "the questions, and the full table, are ranked too" with test_tabs {
   play(() => {
     mine = new_mine()
-    tab = mine.olive.open_tab("/surveys/{closed_survey(mine)}")
+    tab = mine.grace.open_tab("/surveys/{closed_survey(mine)}")
     tab.click("By question")
     expect tab.texts(css("article h2")) == ["Is it dusty?", "Is it too hot?", "Is the fan off?"]
     expect tab.texts(css(".finding p")) == ["South", "North", "North", "South", "North"]
@@ -143,7 +144,7 @@ test "what a miner presses is what's counted, and they see their own area's resu
 
     tab.click("Send my answers")
 
-    office = mine.olive.open_tab("/surveys/{id}")
+    office = mine.grace.open_tab("/surveys/{id}")
     expect office.texts(css(".progress .badge")) == ["Crew too small", "Enough"]
     expect office.has_text(css(".next-step"), "Areas with enough replies: 1 of 2.")
     office.click("Close and show results")
@@ -165,7 +166,7 @@ test "a survey with no results, or with no surprises, says so" with test_tabs {
     (id, has_replies) = (mine.answering(), each(false, true))
     if has_replies { mine.crew_answers(id, mine.south, ["nn", "nn", "nn"]) }
     mine.close(id)
-    expect mine.olive.open_tab("/surveys/{id}").texts(css(".empty")) == [
+    expect mine.grace.open_tab("/surveys/{id}").texts(css(".empty")) == [
       if has_replies {
         "No crew reported more trouble than the engineers expected."
       } else {
@@ -182,7 +183,7 @@ test "the spreadsheet has the ranking, and nothing of an area with too few repli
     mine.crew_answers(id, mine.north, ["yyy", "yyy"])
     mine.crew_answers(id, mine.south, ["ny", "ny", "nn"])
     mine.close(id)
-    tab = mine.olive.open_tab("/surveys/{id}")
+    tab = mine.grace.open_tab("/surveys/{id}")
     tab.click("Spreadsheet")
     file = tab.downloads()[0]
     expect file.name == "March.csv"
@@ -208,19 +209,19 @@ test "a miner whose area was left out is told so" with test_tabs {
 test "a place shows its three biggest surprises, and folds the rest away" with test_tabs {
   play(() => {
     mine = new_mine()
-    (id, (eve, _)) = (mine.draft(), added("eve", :engineer))
-    mine.olive.send(Server.drafts.add_question(id, survey.Wording {
+    id = mine.draft()
+    mine.grace.send(Server.drafts.add_question(id, survey.Wording {
       topic: :airflow,
       text: "Is it still?",
     }))
 
-    send_to_engineers(mine.olive, id)
-    predict(eve, id, mine.north, [40, 10, 30, 20])
-    predict(eve, id, mine.south, [0, 0, 0])
-    mine.olive.send(Server.stages.ask_crews(id, friday))
+    send_to_engineers(mine.grace, id)
+    predict(mine.joseph, id, mine.north, [40, 10, 30, 20])
+    predict(mine.joseph, id, mine.south, [0, 0, 0])
+    mine.grace.send(Server.stages.ask_crews(id, friday))
     mine.crew_answers(id, mine.north, ["yyyy", "yyyy", "yyyy"])
     mine.close(id)
-    tab = eve.open_tab("/surveys/{id}")
+    tab = mine.joseph.open_tab("/surveys/{id}")
     expect tab.texts(css(".surprise")) == ["+90", "+80", "+70"]
     tab.click("1 smaller surprise")
     expect tab.texts(css(".surprise")) == ["+90", "+80", "+70", "+60"]

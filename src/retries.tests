@@ -94,9 +94,9 @@ test "whatever happens next, a kept key tells nothing of the answers, nor a wait
 
     for step in steps {
       match step {
-        :officers_move => mine.olive.send(Server.people.move(ids, mine.north))
+        :officers_move => mine.grace.send(Server.people.move(ids, mine.north))
         :admins_move => admin.send(Server.people.move(ids, mine.south))
-        :officers_slip => phones = names.map(name => with_kept_key(taken_over(mine.olive, name)))
+        :officers_slip => phones = names.map(name => with_kept_key(taken_over(mine.grace, name)))
         :confirm => confirm_all(admin)
         :restart => {
           kill()
@@ -123,13 +123,20 @@ test "whatever happens next, a kept key tells nothing of the answers, nor a wait
 test "a kept key confirms no guess at a prediction, once its account isn't an engineer's" {
   play(() => {
     (mine, role) = (new_mine(), each(Role.miner, Role.officer, Role.admin))
-    (id, (eve, eve_id)) = (mine.predicting(), added("eve", :engineer))
-    guesses = [Percent(77), 76].map(percent => prediction(eve, id, mine.south, [percent, percent]))
-    _ = with_kept_key(eve).send(guesses[0])
+    id = mine.predicting()
+    guesses =
+      [Percent(77), 76].map(percent => prediction(mine.joseph, id, mine.south, [percent, percent]))
+    _ = with_kept_key(mine.joseph).send(guesses[0])
 
-    was = Details { name: "eve", role: :engineer }
-    _ = signed_in("admin").send(Server.people.update(eve_id, Edit.of(was, Details { ..was, role })))
-    phone = if role is :miner and each(false, true) { taken_over(mine.olive, "eve") } else { eve }
+    was = Details { name: "Joseph", role: :engineer }
+    _ = signed_in("admin")
+      .send(Server.people.update(mine.joseph_id, Edit.of(was, Details { ..was, role })))
+    phone = if role is :miner and each(false, true) {
+      taken_over(mine.grace, "Joseph")
+    } else {
+      mine.joseph
+    }
+
     for guess in guesses {
       expect with_kept_key(phone).send(guess) fails e
         and e.message == "Only a ventilation engineer can predict."
@@ -202,7 +209,7 @@ test "a page that checks on a waiting miner's reply says the same, whether or no
     ((mo, mo_id), (meg, meg_id)) =
       (added("mo", area_id: mine.south), added("meg", area_id: mine.south))
     tabs = [reply_unheard(mo, id), reply_unheard(meg, id, is_saved: false)]
-    mine.olive.send(Server.people.move([mo_id, meg_id], mine.north))
+    mine.grace.send(Server.people.move([mo_id, meg_id], mine.north))
     for tab in tabs { tab.set_network(:ok) }
     wait(1m)
     expect tabs[0].texts(css("main, #notices")) == tabs[1].texts(css("main, #notices"))
@@ -238,7 +245,7 @@ test "a page that can't find out whether a reply was saved forgets its answers" 
 
     // This ends the session. The screen is then only hidden, and comes back for whoever has the
     // slip.
-    _ = mine.olive.send(Server.people.new_slip(mo_id))
+    _ = mine.grace.send(Server.people.new_slip(mo_id))
     tab.set_network(:ok)
     wait(1m)
     expect tab.is_visible("Your session has ended.")

@@ -43,21 +43,21 @@ test "nobody else can tell what an engineer predicted, beyond the median" {
   two_worlds.run(play, worlds => {
     mine = new_mine()
     id = mine.predicting()
-    (eve, ed, em) = (added("eve", :engineer).0, added("ed", :engineer).0, added("em", :engineer).0)
-    predict(ed, id, mine.north, [10, 10, 10])
-    predict(ed, id, mine.south, [10, 10])
-    predict(em, id, mine.south, [20, 20])
-    outsiders = [copy ed, added("mo", area_id: mine.north).0, signed_in("admin")]
+    (peter, _) = added("Peter", :engineer)
+    predict(mine.natasha, id, mine.north, [10, 10, 10])
+    predict(mine.natasha, id, mine.south, [10, 10])
+    predict(peter, id, mine.south, [20, 20])
+    outsiders = [copy mine.natasha, added("mo", area_id: mine.north).0, signed_in("admin")]
     _ = worlds.secretly_either(
-      owner: eve,
+      owner: mine.joseph,
       outsiders: outsiders,
-      () => eve.post_call(prediction(eve, id, mine.south, [30, 40])),
-      () => eve.post_call(prediction(eve, id, mine.south, [90, 100])),
+      () => mine.joseph.post_call(prediction(mine.joseph, id, mine.south, [30, 40])),
+      () => mine.joseph.post_call(prediction(mine.joseph, id, mine.south, [90, 100])),
     )
 
     try_edits(outsiders, mine, id)
     if is_closed {
-      mine.olive.send(Server.stages.ask_crews(id, friday))
+      mine.grace.send(Server.stages.ask_crews(id, friday))
       mine.crew_answers(id, mine.south, ["yy", "yn", "nn"])
       expect each_tries(outsiders, :set_last_day, mine, id) == 1
     }
@@ -70,20 +70,20 @@ test "deleting a survey tells nothing of its predictions" {
   set_time_limit(5m)
   two_worlds.run(play, worlds => {
     mine = new_mine()
-    (id, kept_id, (eve, _)) = (mine.predicting(), mine.predicting(), added("eve", :engineer))
+    (id, kept_id) = (mine.predicting(), mine.predicting())
     outsiders = [signed_in("admin")]
 
-    // Eve predicts another survey too, or even she couldn't tell the worlds apart in the end.
+    // Joseph predicts another survey too, or even he couldn't tell the worlds apart in the end.
     _ = worlds.secretly_either(
-      owner: eve,
+      owner: mine.joseph,
       outsiders: outsiders,
       () => {
-        predict(eve, id, mine.south, [30, 40])
-        eve.post_call(prediction(eve, kept_id, mine.south, [1, 1]))
+        predict(mine.joseph, id, mine.south, [30, 40])
+        mine.joseph.post_call(prediction(mine.joseph, kept_id, mine.south, [1, 1]))
       },
       () => {
-        predict(eve, id, mine.south, [90, 100])
-        eve.post_call(prediction(eve, kept_id, mine.south, [2, 2]))
+        predict(mine.joseph, id, mine.south, [90, 100])
+        mine.joseph.post_call(prediction(mine.joseph, kept_id, mine.south, [2, 2]))
       },
     )
 
@@ -91,8 +91,8 @@ test "deleting a survey tells nothing of its predictions" {
     expect each_tries(outsiders, :delete, mine, id) == 1
 
     // two_worlds doesn't find an account that can be deleted by itself.
-    _ = mine.olive.send(Server.people.add("ann", people.Details { name: "Ann", role: :miner }))
-    expect outsiders[0].post_call(Server.people.withdraw(id_of(mine.olive, "ann"))).status() == 200
+    _ = mine.grace.send(Server.people.add("ann", people.Details { name: "Ann", role: :miner }))
+    expect outsiders[0].post_call(Server.people.withdraw(id_of(mine.grace, "ann"))).status() == 200
   })
 }
 
@@ -108,7 +108,7 @@ test "nobody can tell what a crew said before the close, or ever if too few repl
         scene.mine.south,
         if is_closed { ["yn"] } else { ["yn", "yn", "yn"] },
       )
-      outsiders = [copy scene.mo, signed_in("eve"), signed_in("admin")]
+      outsiders = [copy scene.mo, scene.mine.joseph, signed_in("admin")]
       _ = worlds.secretly_either(
         owner: scene.witness,
         outsiders: outsiders,
@@ -137,7 +137,7 @@ test "the results don't tell which miner said what" {
   two_worlds.run(play, worlds => {
     scene = new_scene()
     scene.mine.crew_answers(scene.id, scene.mine.south, ["yn"])
-    outsiders = [copy scene.mo, signed_in("eve"), signed_in("admin")]
+    outsiders = [copy scene.mo, scene.mine.joseph, signed_in("admin")]
     _ = worlds.secretly_either(
       owner: scene.witness,
       outsiders: outsiders,
@@ -164,7 +164,7 @@ test "nobody else can tell which miners have replied" {
   two_worlds.run(play, worlds => {
     scene = new_scene()
     replying = Server.replies.send(scene.id, scene.mine.south, [true, true])
-    outsiders = [added("meg", area_id: scene.mine.south).0, signed_in("eve"), signed_in("admin")]
+    outsiders = [added("meg", area_id: scene.mine.south).0, scene.mine.joseph, signed_in("admin")]
     _ = worlds.secretly_either(
       owner: scene.mo,
       outsiders: outsiders,
@@ -182,7 +182,7 @@ test "nobody else can tell how many have replied in an area that has too few" {
   two_worlds.run(play, worlds => {
     scene = new_scene()
     replying = Server.replies.send(scene.id, scene.mine.south, [true, true])
-    outsiders = [added("meg", area_id: scene.mine.south).0, signed_in("eve"), signed_in("admin")]
+    outsiders = [added("meg", area_id: scene.mine.south).0, scene.mine.joseph, signed_in("admin")]
     _ = worlds.secretly(owner: scene.mo, outsiders: outsiders, () => scene.mo.post_call(replying))
     try_edits(outsiders, scene.mine, scene.id)
     expect each_tries(outsiders, :delete, scene.mine, scene.id) == 0
@@ -202,7 +202,7 @@ test "a waiting miner's account can't tell whether that miner has replied" {
       () => scene.max.post_call(replying),
     )
 
-    scene.mine.olive.send(Server.people.move([id_of(scene.mine.olive, "mo")], scene.mine.north))
+    scene.mine.grace.send(Server.people.move([id_of(scene.mine.grace, "mo")], scene.mine.north))
     try_edits(outsiders, scene.mine, scene.id)
     expect each_tries(outsiders, :delete, scene.mine, scene.id) == 0
   })
@@ -218,29 +218,29 @@ test "no fix tells of an open survey's replies, or of a left-out area's, or of h
     play,
     worlds => {
       var scene = new_scene()
-      (mine, eve) = (copy scene.mine, signed_in("eve"))
+      mine = copy scene.mine
       mine.crew_answers(scene.id, mine.south, ["yy", "yy", "yy"])
       mine.close(scene.id)
-      owner_id = id_of(mine.olive, "eve")
+      owner_id = copy mine.joseph_id
       proposal = Proposal { text: "Cool it", owner_id, due: friday, target: 10 }
-      [done_id, open_id] = results_for(eve, scene.id).question_ids.map(question_id => {
-        eve.send(Server.fixes.raise(scene.id, mine.south, question_id, proposal))
+      [done_id, open_id] = results_for(mine.joseph, scene.id).question_ids.map(question_id => {
+        mine.joseph.send(Server.fixes.raise(scene.id, mine.south, question_id, proposal))
       }) else never
 
-      version = eve.send(Server.fix_list.one(done_id)).version
-      eve.send(Server.fixes.mark_done(Seen.of(version), "Done"))
+      version = mine.joseph.send(Server.fix_list.one(done_id)).version
+      mine.joseph.send(Server.fixes.mark_done(Seen.of(version), "Done"))
 
       scene.id = mine.predicting()
-      predict(eve, scene.id, mine.north, [10, 10, 10])
-      predict(eve, scene.id, mine.south, [10, 10])
-      questions = sheet_for(eve, scene.id, mine.south).questions
-      mine.olive.send(Server.stages.ask_crews(scene.id, friday))
+      predict(mine.joseph, scene.id, mine.north, [10, 10, 10])
+      predict(mine.joseph, scene.id, mine.south, [10, 10])
+      questions = sheet_for(mine.joseph, scene.id, mine.south).questions
+      mine.grace.send(Server.stages.ask_crews(scene.id, friday))
       scene.answer(scene.max, false)
       if unsaid is :answers_before_close {
         scene.answer(added("meg", area_id: mine.south).0, false)
       }
 
-      outsiders = [copy scene.max, copy eve, signed_in("admin")]
+      outsiders = [copy scene.max, copy mine.joseph, signed_in("admin")]
       _ = worlds.secretly_either(
         owner: scene.witness,
         outsiders: outsiders,
@@ -269,7 +269,7 @@ test "no fix tells of an open survey's replies, or of a left-out area's, or of h
         _ = outsider.post_call(Server.fixes.reassign(seen, owner_id, friday))
       }
 
-      expect eve.send(Server.fix_list.one(done_id)).history.size == 2
+      expect mine.joseph.send(Server.fix_list.one(done_id)).history.size == 2
     },
     except: ["POST /_calls/stages/close"],
   )
@@ -282,18 +282,17 @@ test "last time tells nothing of an open survey's replies, or of a left-out area
     play,
     worlds => {
       scene = new_scene()
-      (mine, eve, meg) =
-        (copy scene.mine, signed_in("eve"), added("meg", area_id: scene.mine.south).0)
+      (mine, meg) = (copy scene.mine, added("meg", area_id: scene.mine.south).0)
       later_id = mine.predicting()
-      predict(eve, later_id, mine.north, [10, 10, 10])
-      predict(eve, later_id, mine.south, [10, 10])
-      mine.olive.send(Server.stages.ask_crews(later_id, friday))
+      predict(mine.joseph, later_id, mine.north, [10, 10, 10])
+      predict(mine.joseph, later_id, mine.south, [10, 10])
+      mine.grace.send(Server.stages.ask_crews(later_id, friday))
       mine.crew_answers(later_id, mine.south, ["yy", "yn", "nn"])
       mine.close(later_id)
 
       scene.answer(scene.max, false)
       if unsaid is :answers_before_close { scene.answer(meg, false) }
-      outsiders = [copy scene.max, eve, signed_in("admin")]
+      outsiders = [copy scene.max, mine.joseph, signed_in("admin")]
       _ = worlds.secretly_either(
         owner: scene.witness,
         outsiders: outsiders,
@@ -359,7 +358,7 @@ type Write = update_setup | set_last_day | close | delete
 
 // Has each outsider send the write, and returns how many of them it worked for.
 fn each_tries(outsiders: [TestClient], write: Write, mine: Mine, id: Str) -> Int {
-  summary = mine.olive.send(Server.surveys.one(id)).summary
+  summary = mine.grace.send(Server.surveys.one(id)).summary
   setup = Setup { title: "March", area_ids: [mine.north, mine.south], min_replies: 3 }
   last_day = if summary.stage is :answering(day) { day } else { friday }
   next_day = last_day.plus_days(1) else never
@@ -402,7 +401,7 @@ fn try_edits(outsiders: [TestClient], mine: Mine, id: Str) {
   (spare, engineer) = (mine.predicting(), added("spare", :engineer).0)
   predict(engineer, spare, mine.north, [10, 10, 10])
   predict(engineer, spare, mine.south, [10, 10])
-  mine.olive.send(Server.stages.ask_crews(spare, friday))
+  mine.grace.send(Server.stages.ask_crews(spare, friday))
   expect each_tries(outsiders, :set_last_day, mine, spare) == 1
   for outsider in outsiders {
     _ = outsider.post_call(Server.replies.send(spare, mine.north, [true, true, true]))

@@ -86,11 +86,11 @@ test "every slip that's made stays on the screen until Done is pressed" {
 
 // ## With changes in the form
 
-// Olive corrects a south miner's name, chooses the north, and presses New slip.
+// Grace corrects a south miner's name, chooses the north, and presses New slip.
 fn correct_and_move(mine: Mine) -> BrowserTab {
   details = Details { name: "Mutale Bnda", role: :miner, area_id: mine.south }
   _ = added_by(signed_in("admin"), "41001", details)
-  tab = mine.olive.open_tab("/people")
+  tab = mine.grace.open_tab("/people")
   tab.click("Edit Mutale Bnda")
   tab.type("Full name", "Mutale Banda")
   tab.type("Works in", mine.north)
@@ -99,7 +99,7 @@ fn correct_and_move(mine: Mine) -> BrowserTab {
 }
 
 fn expect_nothing_saved(mine: Mine, tab: BrowserTab) {
-  saved = person(mine.olive, "41001")
+  saved = person(mine.grace, "41001")
   expect (saved.details.name, saved.area) == ("Mutale Bnda", "South")
   expect signed_in("41001").send(Server.account.me()) succeeds
   expect tab.count(css(".slip")) == 0 and tab.value("Full name") == "Mutale Banda"
@@ -112,8 +112,8 @@ test "Make a slip first saves the form's changes, and its question says so" {
     expect tab.has_text(css("dialog.confirm"), "Your changes in this form will be saved first.")
     tab.click("Make a slip")
     expect tab.texts(css(".slip strong")) == ["Mutale Banda"]
-    expect mine.olive.send(Server.waits.list()).map(it => "{it.name}: {it.changes.join(", ")}")
-      == ["Mutale Banda: Moved from South to North by olive, New slip made by olive"]
+    expect mine.grace.send(Server.waits.list()).map(it => "{it.name}: {it.changes.join(", ")}")
+      == ["Mutale Banda: Moved from South to North by Grace, New slip made by Grace"]
     tab.click("Done")
     expect tab.count(css("dialog")) == 0
   })
@@ -146,7 +146,7 @@ test "if the area was retired meanwhile, the form says so, and no slip is made" 
       tab.click("Make a slip")
     }
 
-    mine.olive.send(Server.areas.set_retired(mine.north, true))
+    mine.grace.send(Server.areas.set_retired(mine.north, true))
     wait(10s)
     if has_heard { tab.click("Make a slip") }
     expect tab.has_text(css("dialog"), "North has been retired.")
@@ -258,12 +258,12 @@ test "a move that someone else has just made too leaves nothing to save, and the
       mine,
       "mo",
     )
-    mine.olive.send(Server.people.move([person(mine.olive, "mo").id], mine.north))
+    mine.grace.send(Server.people.move([person(mine.grace, "mo").id], mine.north))
     wait(10s)
     tab.click("New slip")
     expect not tab.has_text(css("dialog.confirm"), "changes")
     tab.click("Make a slip")
-    expect tab.count(css(".slip")) == 1 and person(mine.olive, "mo").area == "North"
+    expect tab.count(css(".slip")) == 1 and person(mine.grace, "mo").area == "North"
   })
 }
 

@@ -42,11 +42,11 @@ test "the editor refuses a question again with other spacing, but not with a spa
     id = mine.draft()
     for space in ["  ", "\t", "\n", "\u{a0}"] {
       again = Wording { topic: :heat, text: "Is it{space}too hot?" }
-      expect refusal(mine.olive, Server.drafts.add_question(id, again))
+      expect refusal(mine.grace, Server.drafts.add_question(id, again))
         == "This survey already has that question."
     }
 
-    mine.olive.send(Server.drafts.add_question(id, Wording { topic: :heat, text: "Is it toohot?" }))
+    mine.grace.send(Server.drafts.add_question(id, Wording { topic: :heat, text: "Is it toohot?" }))
   })
 }
 
@@ -55,9 +55,9 @@ const name_is_taken = "There's already a work area with that name."
 test "an area's name with an extra space is refused, for a new area or as another's new name" {
   play(() => {
     mine = new_mine()
-    _ = mine.olive.send(Server.areas.add("North Face"))
-    expect refusal(mine.olive, Server.areas.add("North  Face")) == name_is_taken
-    expect refusal(mine.olive, Server.areas.rename(mine.south, Edit.of("South", "North  Face")))
+    _ = mine.grace.send(Server.areas.add("North Face"))
+    expect refusal(mine.grace, Server.areas.add("North  Face")) == name_is_taken
+    expect refusal(mine.grace, Server.areas.rename(mine.south, Edit.of("South", "North  Face")))
       == name_is_taken
   })
 }
@@ -148,11 +148,11 @@ test "however an area's name is spaced, only that area may have it" (spacings: [
   [first, second] = spacings.map(it => it.of(["880", "North", "Face"])) else never
   play(() => {
     mine = new_mine()
-    id = mine.olive.send(Server.areas.add(first))
-    expect refusal(mine.olive, Server.areas.add(second)) == name_is_taken
-    expect refusal(mine.olive, Server.areas.rename(mine.south, Edit.of("South", second)))
+    id = mine.grace.send(Server.areas.add(first))
+    expect refusal(mine.grace, Server.areas.add(second)) == name_is_taken
+    expect refusal(mine.grace, Server.areas.rename(mine.south, Edit.of("South", second)))
       == name_is_taken
-    expect refusal(mine.olive, Server.areas.rename(id, Edit.of(first, second))) == ""
+    expect refusal(mine.grace, Server.areas.rename(id, Edit.of(first, second))) == ""
   })
 }
 
@@ -160,10 +160,10 @@ test "a suggestion isn't offered once the draft has it, however it's spaced" wit
   play(() => {
     mine = new_mine()
     id = mine.draft()
-    tab = mine.olive.open_tab("/surveys/{id}")
+    tab = mine.grace.open_tab("/surveys/{id}")
     expect tab.is_visible("Add Does the air feel still where you work?")
     text = "Does the air feel  still where you work?"
-    mine.olive.send(Server.drafts.add_question(id, Wording { topic: :airflow, text }))
+    mine.grace.send(Server.drafts.add_question(id, Wording { topic: :airflow, text }))
     tab.reload()
     expect not tab.is_visible("Add Does the air feel still where you work?")
   })

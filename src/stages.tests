@@ -15,12 +15,12 @@ test "a draft only goes to the engineers as it was seen, and if each area has a 
     id = mine.draft()
     seen = mine.saved_draft(id)
     for question in seen.questions[..2] {
-      mine.olive.send(Server.drafts.remove_question(id, Seen.of(question)))
+      mine.grace.send(Server.drafts.remove_question(id, Seen.of(question)))
     }
 
-    expect mine.olive.send(Server.stages.ask_engineers(id, Seen.of(seen))) fails e
+    expect mine.grace.send(Server.stages.ask_engineers(id, Seen.of(seen))) fails e
       and e.code == "changed_elsewhere"
-    expect mine.olive.send(Server.stages.ask_engineers(id, Seen.of(mine.saved_draft(id)))) fails e
+    expect mine.grace.send(Server.stages.ask_engineers(id, Seen.of(mine.saved_draft(id)))) fails e
       and e.message == "South has no questions. Add one, or take it out of this survey."
   })
 }
@@ -29,7 +29,7 @@ test "once the engineers are asked, the questions are fixed, and miners still ca
   play(() => {
     mine = new_mine()
     id = mine.predicting()
-    expect mine.olive.send(Server.drafts.add_question(id, survey.Wording {
+    expect mine.grace.send(Server.drafts.add_question(id, survey.Wording {
       topic: :heat,
       text: "Late?",
     })) fails e and e.message.contains("can't be changed")
@@ -41,30 +41,30 @@ test "once the engineers are asked, the questions are fixed, and miners still ca
 test "deleting a survey deletes its predictions, and no other survey's" {
   play(() => {
     mine = new_mine()
-    (first, second, (eve, _)) = (mine.predicting(), mine.predicting(), added("eve", :engineer))
-    for id in [copy first, copy second] { predict(eve, id, mine.south, [10, 20]) }
-    late = prediction(eve, first, mine.north, [1, 2, 3])
-    mine.olive.send(Server.stages.delete(seen_by(mine.olive, first)))
-    expect eve.send(late) fails e and e.message.contains("has been deleted")
+    (first, second) = (mine.predicting(), mine.predicting())
+    for id in [copy first, copy second] { predict(mine.joseph, id, mine.south, [10, 20]) }
+    late = prediction(mine.joseph, first, mine.north, [1, 2, 3])
+    mine.grace.send(Server.stages.delete(seen_by(mine.grace, first)))
+    expect mine.joseph.send(late) fails e and e.message.contains("has been deleted")
     expect scenarios.stored_rows("predictions").size == 1
-      and sheet_for(eve, second, mine.south).is_saved
+      and sheet_for(mine.joseph, second, mine.south).is_saved
   })
 }
 
 test "the crews aren't asked until every area has a prediction, and then those are locked" {
   play(() => {
     mine = new_mine()
-    (id, (eve, _)) = (mine.predicting(), added("eve", :engineer))
-    predict(eve, id, mine.north, [10, 20, 30])
-    expect mine.olive.send(Server.stages.ask_crews(id, friday)) fails e
+    id = mine.predicting()
+    predict(mine.joseph, id, mine.north, [10, 20, 30])
+    expect mine.grace.send(Server.stages.ask_crews(id, friday)) fails e
       and e.message == "No engineer has predicted South yet."
 
-    predict(eve, id, mine.south, [10, 20])
-    late = prediction(eve, id, mine.south, [90, 90])
-    mine.olive.send(Server.stages.ask_crews(id, friday))
-    expect eve.send(late) fails e and e.message.starts_with("Predictions are locked")
-    deleting = Server.stages.delete(seen_by(mine.olive, id))
-    expect mine.olive.send(deleting) fails e and e.message.contains("can't be deleted")
+    predict(mine.joseph, id, mine.south, [10, 20])
+    late = prediction(mine.joseph, id, mine.south, [90, 90])
+    mine.grace.send(Server.stages.ask_crews(id, friday))
+    expect mine.joseph.send(late) fails e and e.message.starts_with("Predictions are locked")
+    deleting = Server.stages.delete(seen_by(mine.grace, id))
+    expect mine.grace.send(deleting) fails e and e.message.contains("can't be deleted")
   })
 }
 
@@ -74,7 +74,7 @@ test "the last day can be today, but not one that has passed or is years away" {
     id = mine.answering()
     days = each(-5, -4, 400)
     moving = Server.stages.set_last_day(id, Edit.of(friday, friday.plus_days(days) else never))
-    expect (mine.olive.send(moving) fails e and e.field == "last_day") == (days != -4)
+    expect (mine.grace.send(moving) fails e and e.field == "last_day") == (days != -4)
   })
 }
 
@@ -96,7 +96,7 @@ test "a survey closes by itself at midnight in Zambia, even if the server was do
       10s,
       () => max.send(Server.surveys.one(id)).summary.stage == :closed(friday),
     )
-    expect mine.olive.send(
+    expect mine.grace.send(
       Server.stages.set_last_day(id, Edit.of(friday, friday.plus_days(7) else never))
     ) fails e and e.kind is :invalid
   })
@@ -107,15 +107,15 @@ test "a survey whose last day has ended isn't reopened, even before the job has 
   play(() => {
     mine = new_mine()
     id = mine.answering()
-    closing = Server.stages.close(seen_by(mine.olive, id))
+    closing = Server.stages.close(seen_by(mine.grace, id))
     move_clock(6 * 24h)
     extending = Server.stages.set_last_day(id, Edit.of(friday, friday.plus_days(7) else never))
     if each(true, false) {
-      expect mine.olive.send(extending) fails e and e.message == "The crews aren't being asked now."
+      expect mine.grace.send(extending) fails e and e.message == "The crews aren't being asked now."
     }
 
-    mine.olive.send(closing)
-    expect mine.olive.send(Server.surveys.one(id)).summary.stage == :closed(friday)
+    mine.grace.send(closing)
+    expect mine.grace.send(Server.surveys.one(id)).summary.stage == :closed(friday)
   })
 }
 
@@ -123,12 +123,12 @@ test "an officer doesn't close a survey that another has just extended, unless t
   play(() => {
     mine = new_mine()
     id = mine.answering()
-    seen = seen_by(mine.olive, id)
+    seen = seen_by(mine.grace, id)
     _ = signed_in("admin")
       .send(Server.stages.set_last_day(id, Edit.of(friday, friday.plus_days(7) else never)))
-    expect mine.olive.send(Server.stages.close(seen)) fails e and e.code == "changed_elsewhere"
+    expect mine.grace.send(Server.stages.close(seen)) fails e and e.code == "changed_elsewhere"
     move_clock(7 * 24h)
-    expect not becomes_true(10s, () => body_for(mine.olive, id) is :results(_))
+    expect not becomes_true(10s, () => body_for(mine.grace, id) is :results(_))
   })
 }
 
@@ -137,11 +137,11 @@ test "a reply that races the close is either in the results or refused" {
     mine = new_mine()
     (id, (mo, _)) = (mine.answering(), added("mo", area_id: mine.south))
     mine.crew_answers(id, mine.south, ["nn", "nn", "nn"])
-    closing = Server.stages.close(seen_by(mine.olive, id))
+    closing = Server.stages.close(seen_by(mine.grace, id))
     simulate(only: [], () => {
       (reply, _) = tasks.all(
         () => mo.post_call(Server.replies.send(id, mine.south, [true, true])),
-        () => mine.olive.post_call(closing),
+        () => mine.grace.post_call(closing),
       )
       expect results_for(mo, id).reply_count == (if reply.status() == 200 { 4 } else { 3 })
     })
@@ -153,7 +153,7 @@ test "a reply that races the close is either in the results or refused" {
 test "an officer copies a survey, and deletes the copy" with test_tabs {
   play(() => {
     mine = new_mine()
-    tab = mine.olive.open_tab("/surveys/{mine.predicting()}")
+    tab = mine.grace.open_tab("/surveys/{mine.predicting()}")
     tab.click("More")
     tab.click("Copy as a new draft")
     expect tab.texts(css("h1")) == ["Copy of March"]
@@ -168,12 +168,12 @@ test "an engineer who is still typing when the crews are asked keeps what they h
     with test_tabs {
   play(() => {
     mine = new_mine()
-    (id, (eve, _)) = (mine.predicting(), added("eve", :engineer))
-    office = mine.olive.open_tab("/surveys/{id}")
+    id = mine.predicting()
+    office = mine.grace.open_tab("/surveys/{id}")
     expect office.is_disabled("Ask the crews")
-    predict(eve, id, mine.north, [10, 20, 30])
-    predict(eve, id, mine.south, [40, 50])
-    tab = eve.open_tab("/surveys/{id}")
+    predict(mine.joseph, id, mine.north, [10, 20, 30])
+    predict(mine.joseph, id, mine.south, [40, 50])
+    tab = mine.joseph.open_tab("/surveys/{id}")
     tab.type("North: Is it dusty?", "99")
 
     expect becomes_true(15s, () => office.is_enabled("Ask the crews"))
@@ -201,15 +201,15 @@ test "an engineer who is still typing when the crews are asked keeps what they h
 test "an officer is sent nothing of an area's replies until it has enough" with test_tabs {
   play(() => {
     mine = new_mine()
-    (id, staff) = (mine.answering(), [copy mine.olive, signed_in("admin")])
+    (id, staff) = (mine.answering(), [copy mine.grace, signed_in("admin")])
     crew = ["1", "2", "3", "4", "5", "6"].map(number => added(number, area_id: mine.north).0)
-    with_none = body_for(mine.olive, id)
+    with_none = body_for(mine.grace, id)
     for miner in crew[..2] {
       miner.send(Server.replies.send(id, mine.north, [true, true, false]))
       for person in staff { expect body_for(person, id) == with_none }
     }
 
-    office = mine.olive.open_tab("/surveys/{id}")
+    office = mine.grace.open_tab("/surveys/{id}")
     expect office.texts(css(".progress small")) == ["A crew of 6", "A crew of 0"]
     expect office.texts(css(".progress .badge")) == ["Not enough yet", "Crew too small"]
     expect office.count(css("progress")) == 0
@@ -229,9 +229,9 @@ test "a crew of just the minimum isn't too small, and nor is one that shrinks on
     mine = new_mine()
     id = mine.answering()
     mine.crew_answers(id, mine.south, ["yy", "yy", "yy"])
-    crew = mine.olive.send(Server.people.list()).filter(it => it.area == "South")
-    mine.olive.send(Server.people.move(crew.map(it => copy it.id), mine.north))
-    office = mine.olive.open_tab("/surveys/{id}")
+    crew = mine.grace.send(Server.people.list()).filter(it => it.area == "South")
+    mine.grace.send(Server.people.move(crew.map(it => copy it.id), mine.north))
+    office = mine.grace.open_tab("/surveys/{id}")
     expect office.texts(css(".progress small")) == ["A crew of 3", "3 replies from a crew of 0"]
     expect office.texts(css(".progress .badge")) == ["Not enough yet", "Enough"]
   })

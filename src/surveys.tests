@@ -1,6 +1,6 @@
 import test_tabs { css }
 import server/scenarios { TestClient }
-import ./helpers/accounts { added, signed_in }
+import ./helpers/accounts { added }
 import ./helpers/steps { predict }
 import ./main { play }
 import ./mine { new_mine }
@@ -12,12 +12,12 @@ test "the list tells each person what there is for them to do, newest first"
   play(() => {
     mine = new_mine()
     (answering, predicting, _) = (mine.answering(), mine.predicting(), mine.draft())
-    (eve, (mo, _)) = (signed_in("eve"), added("mo", area_id: mine.south))
-    predict(eve, predicting, mine.south, [10, 20])
-    expect prompts(mine.olive) == ["Keep writing", "See progress", "See progress"]
-    expect mine.olive.open_tab("/").texts(css(".stages [aria-current]"))
+    (mo, _) = added("mo", area_id: mine.south)
+    predict(mine.joseph, predicting, mine.south, [10, 20])
+    expect prompts(mine.grace) == ["Keep writing", "See progress", "See progress"]
+    expect mine.grace.open_tab("/").texts(css(".stages [aria-current]"))
       == ["Draft", "Engineers predict", "Crews answer"]
-    expect prompts(eve) == ["Predict 1 area", "View"]
+    expect prompts(mine.joseph) == ["Predict 1 area", "View"]
     expect prompts(mo) == ["Answer now"]
 
     mo.send(Server.replies.send(answering, mine.south, [true, true]))

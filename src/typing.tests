@@ -1,7 +1,7 @@
 // What an engineer has typed and not yet saved.
 import test_tabs { BrowserTab, css }
 import server/scenarios { wait }
-import ./helpers/accounts { added, sign_in_by_form, signed_in }
+import ./helpers/accounts { sign_in_by_form }
 import ./helpers/steps { results_for, sheet_for }
 import ./main { play }
 import ./mine { new_mine }
@@ -11,8 +11,9 @@ with scenarios, test_tabs
 
 test "a note that's being written survives a look at the other results" {
   play(() => {
-    id = closed_survey(new_mine())
-    tab = signed_in("eve").open_tab("/surveys/{id}")
+    mine = new_mine()
+    id = closed_survey(mine)
+    tab = mine.joseph.open_tab("/surveys/{id}")
     tab.click("Record a visit to North")
     tab.type(css("textarea"), "The cooler was off.")
     tab.click("By question")
@@ -39,8 +40,9 @@ fn make_detour(tab: BrowserTab, detour: Detour, other_tab: Str) {
 
 test "after any detour, a note is still there to save, for its own place and only once" {
   play(() => {
-    (id, eve) = (closed_survey(new_mine()), signed_in("eve"))
-    tab = eve.open_tab("/surveys/{id}")
+    mine = new_mine()
+    id = closed_survey(mine)
+    tab = mine.joseph.open_tab("/surveys/{id}")
     tab.click("Record a visit to North")
     tab.type(css("textarea"), "The cooler was off.")
     make_detour(tab, Detour.all[each(0..4)], "By question")
@@ -51,7 +53,7 @@ test "after any detour, a note is still there to save, for its own place and onl
     tab.click("Cancel")
     tab.click("Record a visit to North")
     tab.click("Save note")
-    expect results_for(eve, id).places
+    expect results_for(mine.joseph, id).places
         .map(it => it.visit.notes.map(note => copy note.text).join("|"))
       == ["", "The cooler was off."]
     tab.click("Record a visit to North")
@@ -62,8 +64,8 @@ test "after any detour, a note is still there to save, for its own place and onl
 test "after any detour, an area's figures are still there to save" {
   play(() => {
     mine = new_mine()
-    (id, (eve, _)) = (mine.predicting(), added("eve", :engineer))
-    tab = eve.open_tab("/surveys/{id}")
+    id = mine.predicting()
+    tab = mine.joseph.open_tab("/surveys/{id}")
     tab.type("North: Is it too hot?", "10")
     tab.type("Slider for North: Is it dusty?", "35")
     make_detour(tab, Detour.all[each(0..4)], "South")
@@ -71,20 +73,22 @@ test "after any detour, an area's figures are still there to save" {
     tab.click("North")
     tab.type("North: Is the fan off?", "0")
     tab.click("Save North")
-    expect sheet_for(eve, id, mine.north).guesses.map(it => it.percent else -1) == [10, 35, 0]
+    expect sheet_for(mine.joseph, id, mine.north).guesses.map(it => it.percent else -1)
+      == [10, 35, 0]
     expect tab.value("South: Is it too hot?") == ""
   })
 }
 
 test "signing out takes an engineer's unsaved figures off the device" {
   play(() => {
-    (id, _) = (new_mine().predicting(), added("eve", :engineer))
-    tab = signed_in("eve").open_tab("/surveys/{id}")
+    mine = new_mine()
+    id = mine.predicting()
+    tab = mine.joseph.open_tab("/surveys/{id}")
     tab.type("North: Is it too hot?", "10")
     wait(10s)
     tab.set_allowed(:dialogs, true)
     tab.click("Sign out")
-    sign_in_by_form(tab, "eve", "a-password")
+    sign_in_by_form(tab, "Joseph", "a-password")
     tab.click("Open March")
     expect tab.value("North: Is it too hot?") == ""
   })

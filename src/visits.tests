@@ -12,13 +12,13 @@ with scenarios
 test "only an area on the list can be visited, and the refusal doesn't say why it isn't" {
   play(() => {
     mine = new_mine()
-    (id, eve) = (mine.answering(), signed_in("eve"))
+    id = mine.answering()
     mine.crew_answers(id, mine.north, ["yyy", "yyy"])
     mine.crew_answers(id, mine.south, ["nn", "nn", "nn"])
     if each(false, true) { mine.close(id) }
     for area_id in [copy mine.north, copy mine.south] {
       for call in [Server.visits.take_on(id, area_id), Server.visits.record(id, area_id, "Hot.")] {
-        expect eve.send(call) fails e
+        expect mine.joseph.send(call) fails e
           and e.message == "That area isn't on this survey's list of places to visit."
       }
     }
@@ -29,7 +29,7 @@ test "of three engineers who take on a visit at once, one gets it" {
   play(() => {
     mine = new_mine()
     id = closed_survey(mine)
-    engineers = ["eve", "ed", "em"].map(signed_in)
+    engineers = [mine.joseph, mine.natasha, signed_in("Peter")]
     simulate(only: [], () => {
       sent = tasks.map_index(3, i => engineers[i].post_call(Server.visits.take_on(id, mine.south)))
       expect sent.count(reply => reply.status() == 200) == 1
@@ -40,17 +40,17 @@ test "of three engineers who take on a visit at once, one gets it" {
 test "a visit is released by its engineer or an officer, and not from a screen that's behind" {
   play(() => {
     mine = new_mine()
-    (id, eve, ed) = (closed_survey(mine), signed_in("eve"), signed_in("ed"))
-    eve.send(Server.visits.take_on(id, mine.south))
-    eve_id = results_for(ed, id).places[0].visit.visitor?.id else never
-    releasing = Server.visits.release(id, mine.south, eve_id)
-    expect ed.send(releasing) fails e and e.kind is :forbidden
-    mine.olive.send(releasing)
+    id = closed_survey(mine)
+    mine.joseph.send(Server.visits.take_on(id, mine.south))
+    visitor_id = results_for(mine.natasha, id).places[0].visit.visitor?.id else never
+    releasing = Server.visits.release(id, mine.south, visitor_id)
+    expect mine.natasha.send(releasing) fails e and e.kind is :forbidden
+    mine.grace.send(releasing)
 
-    ed.send(Server.visits.take_on(id, mine.south))
-    eve.send(Server.visits.release(id, mine.south, eve_id))
-    eve.send(Server.visits.record(id, mine.south, "I was passing."))
-    expect results_for(ed, id).places[0].visit.visitor?.name == "ed"
+    mine.natasha.send(Server.visits.take_on(id, mine.south))
+    mine.joseph.send(Server.visits.release(id, mine.south, visitor_id))
+    mine.joseph.send(Server.visits.record(id, mine.south, "I was passing."))
+    expect results_for(mine.natasha, id).places[0].visit.visitor?.name == "Natasha"
   })
 }
 
@@ -59,17 +59,17 @@ test "an engineer writes up to 500 notes for a survey, and uses up nobody else's
   set_time_limit(2m)
   play(() => {
     mine = new_mine()
-    (id, eve) = (closed_survey(mine), signed_in("eve"))
+    id = closed_survey(mine)
     for number in 1..=500 {
       area_id = if number % 2 == 0 { mine.north } else { mine.south }
-      eve.send(Server.visits.record(id, area_id, "Visit {number}"))
+      mine.joseph.send(Server.visits.record(id, area_id, "Visit {number}"))
     }
 
-    expect eve.send(Server.visits.record(id, mine.north, "One more")) fails e
+    expect mine.joseph.send(Server.visits.record(id, mine.north, "One more")) fails e
       and e.message
         == "You've written 500 notes for this survey, which is the most that one engineer can."
-    signed_in("ed").send(Server.visits.record(id, mine.north, "My first"))
-    expect results_for(eve, id).places.map(it => it.visit.notes.size) == [250, 251]
+    mine.natasha.send(Server.visits.record(id, mine.north, "My first"))
+    expect results_for(mine.joseph, id).places.map(it => it.visit.notes.size) == [250, 251]
   })
 }
 
@@ -77,16 +77,16 @@ test "an engineer takes on a visit and records it, and a miner reads that" with 
   play(() => {
     mine = new_mine()
     id = closed_survey(mine)
-    tab = signed_in("eve").open_tab("/surveys/{id}")
+    tab = mine.joseph.open_tab("/surveys/{id}")
     tab.click("I'll go to North")
-    expect tab.texts(css(".place .badge")) == ["Not visited yet", "eve is going"]
+    expect tab.texts(css(".place .badge")) == ["Not visited yet", "Joseph is going"]
     tab.click("Record a visit to North")
     tab.type(css("textarea"), "The cooler was off.")
     tab.click("Save note")
     expect tab.texts(css(".place .badge")) == ["Not visited yet", "Visited"]
 
     phone = added("mo", area_id: mine.north).0.open_tab("/surveys/{id}")
-    expect phone.texts(css(".note > *")) == ["The cooler was off.", "eve · Mar 1, 2027"]
+    expect phone.texts(css(".note > *")) == ["The cooler was off.", "Joseph · Mar 1, 2027"]
     phone.click("Places to visit")
     expect phone.count(css(".place")) == 2 and phone.count(css(".place button")) == 0
   })

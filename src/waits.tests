@@ -18,21 +18,21 @@ import ./surveys
 
 with scenarios
 
-// Grace is a second safety officer. The admin has added miners 41001 to 41006 to the north, the
+// Olive is a second safety officer. The admin has added miners 41001 to 41006 to the north, the
 // south is empty, and the survey `id` is being answered.
-data Scene { mine: Mine, grace: TestClient, id: Text }
+data Scene { mine: Mine, olive: TestClient, id: Text }
 
 fn new_scene() -> Scene {
   mine = new_mine()
   for number in 41_001..=41_006 { _ = added("{number}", area_id: mine.north) }
-  Scene { grace: added("grace", :officer).0, id: mine.answering(), mine }
+  Scene { olive: added("Olive", :officer).0, id: mine.answering(), mine }
 }
 
 fn account_id(number: Str) -> Text { id_of(signed_in("admin"), number) }
 
 // Grace adds a miner to the south, and signs in with their slip.
 fn Scene.make_up(self, number: Str) -> TestClient {
-  added_by(@grace, number, Details { name: number, role: :miner, area_id: @mine.south })
+  added_by(@mine.grace, number, Details { name: number, role: :miner, area_id: @mine.south })
 }
 
 // Returns each waiting miner's number, and what was done to them.
@@ -44,23 +44,24 @@ fn waiting() -> List<Text> {
 test "an officer can't read a miner's answers by putting them in a made-up crew" {
   play(() => {
     scene = new_scene()
-    Scene { mine, grace, id } = scene
-    grace.send(Server.people.move([account_id("41001")], mine.south))
+    Scene { mine, olive, id } = scene
+    mine.grace.send(Server.people.move([account_id("41001")], mine.south))
     for miner in [signed_in("41001"), scene.make_up("90001"), scene.make_up("90002")] {
       expect miner.send(Server.replies.send(id, mine.south, [true, false])) fails e
         and e.kind is :forbidden
     }
 
-    expect grace.send(confirmation(grace)) fails e and e.message.starts_with("You made a change")
-    expect signed_in("eve").send(confirmation(mine.olive)) fails e and e.kind is :forbidden
+    expect mine.grace.send(confirmation(mine.grace)) fails e
+      and e.message.starts_with("You made a change")
+    expect mine.joseph.send(confirmation(olive)) fails e and e.kind is :forbidden
     expect waiting() == [
-      "41001: Moved from North to South by grace",
-      "90001: Added by grace",
-      "90002: Added by grace",
+      "41001: Moved from North to South by Grace",
+      "90001: Added by Grace",
+      "90002: Added by Grace",
     ]
 
     mine.close(id)
-    expect results_for(grace, id).findings.is_empty()
+    expect results_for(mine.grace, id).findings.is_empty()
   })
 }
 
@@ -70,14 +71,15 @@ test "a new slip doesn't tell an officer whether a miner has replied, or let the
     replying = Server.replies.send(scene.id, scene.mine.north, [true, true, false])
     signed_in("41002").send(replying)
 
-    (replied, silent) = (taken_over(scene.grace, "41002"), taken_over(scene.grace, "41003"))
+    (replied, silent) =
+      (taken_over(scene.mine.grace, "41002"), taken_over(scene.mine.grace, "41003"))
     expect replied.send(Server.surveys.list()) == silent.send(Server.surveys.list())
     expect replied.send(Server.surveys.one(scene.id)) == silent.send(Server.surveys.one(scene.id))
     expect replied.send(replying) fails first
       and silent.send(replying) fails second
       and first == second
 
-    confirm_all(scene.mine.olive)
+    confirm_all(scene.olive)
     expect body_for(replied, scene.id) is :turn(:answered)
     expect replied.send(replying) fails e and e.message == "You've already answered this survey."
     expect body_for(silent, scene.id) is :turn(:asked(_))
@@ -91,7 +93,7 @@ test "a waiting miner reads the results, in which their earlier reply still coun
       signed_in(number).send(Server.replies.send(scene.id, scene.mine.north, [true, true, true]))
     }
 
-    miner = taken_over(scene.grace, "41001")
+    miner = taken_over(scene.mine.grace, "41001")
     scene.mine.close(scene.id)
     expect results_for(miner, scene.id).reply_count == 3
   })
@@ -99,16 +101,16 @@ test "a waiting miner reads the results, in which their earlier reply still coun
 
 test "if both officers have changed a miner, only the admin can confirm, and moving them doesn't" {
   play(() => {
-    Scene { mine, grace, id } = new_scene()
+    Scene { mine, olive, id } = new_scene()
     (admin, miner_id) = (signed_in("admin"), account_id("41004"))
-    grace.send(Server.people.move([miner_id], mine.south))
-    miner = taken_over(mine.olive, "41004")
-    for officer in [copy grace, copy mine.olive] {
+    mine.grace.send(Server.people.move([miner_id], mine.south))
+    miner = taken_over(olive, "41004")
+    for officer in [copy mine.grace, copy olive] {
       expect officer.send(confirmation(officer)) fails e and e.kind is :forbidden
     }
 
     admin.send(Server.people.move([miner_id], mine.north))
-    expect waiting() == ["41004: Moved from North to South by grace, New slip made by olive"]
+    expect waiting() == ["41004: Moved from North to South by Grace, New slip made by Olive"]
     expect body_for(miner, id) is :turn(:waiting)
     confirm_all(admin)
     miner.send(Server.replies.send(id, mine.north, [true, true, true]))
@@ -117,9 +119,9 @@ test "if both officers have changed a miner, only the admin can confirm, and mov
 
 test "a miner whose name is corrected can answer at once" {
   play(() => {
-    Scene { mine, grace, id } = new_scene()
-    was = person(grace, "41005")
-    _ = grace.send(Server.people.update(was.id, Edit.of(was.details, Details {
+    Scene { mine, id, .. } = new_scene()
+    was = person(mine.grace, "41005")
+    _ = mine.grace.send(Server.people.update(was.id, Edit.of(was.details, Details {
       ..was.details,
       name: "Lombe Phiri",
     })))
@@ -130,13 +132,13 @@ test "a miner whose name is corrected can answer at once" {
 
 test "nobody is confirmed if one of them has had a new slip since the confirmer looked" {
   play(() => {
-    Scene { mine, grace, .. } = new_scene()
-    grace.send(Server.people.move([account_id("41005"), account_id("41006")], mine.south))
-    as_seen = confirmation(mine.olive)
-    _ = grace.send(Server.people.new_slip(account_id("41006")))
-    expect mine.olive.send(as_seen) fails e and e.code == "changed_elsewhere"
+    Scene { mine, olive, .. } = new_scene()
+    mine.grace.send(Server.people.move([account_id("41005"), account_id("41006")], mine.south))
+    as_seen = confirmation(olive)
+    _ = mine.grace.send(Server.people.new_slip(account_id("41006")))
+    expect olive.send(as_seen) fails e and e.code == "changed_elsewhere"
     expect waiting().size == 2
-    confirm_all(mine.olive)
+    confirm_all(olive)
     expect waiting().is_empty()
   })
 }
@@ -146,8 +148,8 @@ test "nobody is confirmed if one of them has had a new slip since the confirmer 
 test "a second officer confirms a pasted crew at once, and their answers then count"
     with test_tabs {
   play(() => {
-    Scene { mine, grace, id } = new_scene()
-    tab = grace.open_tab("/people")
+    Scene { mine, olive, id } = new_scene()
+    tab = mine.grace.open_tab("/people")
     expect tab.count(css(".waiting")) == 0
     tab.click("Add a crew")
     tab.type("Works in", mine.south)
@@ -158,9 +160,9 @@ test "a second officer confirms a pasted crew at once, and their answers then co
     expect tab.texts(css(".waiting .badge")) == List<Text>.filled(3, "Needs someone else")
     expect tab.count(css(".waiting button")) == 0
 
-    office = mine.olive.open_tab("/people")
+    office = olive.open_tab("/people")
     expect office.texts(css(".waiting h3")) == ["South"]
-    expect office.texts(css(".waiting small")) == List<Text>.filled(3, "Added by grace")
+    expect office.texts(css(".waiting small")) == List<Text>.filled(3, "Added by Grace")
     expect office.has_text(css(".waiting li:first-child"), "Mutale (1)")
     office.click("Confirm 3 miners in South")
     office.click("Yes, confirm")
@@ -171,7 +173,7 @@ test "a second officer confirms a pasted crew at once, and their answers then co
     }
 
     mine.close(id)
-    expect grace.open_tab("/surveys/{id}").texts(css(".figures small"))
+    expect mine.grace.open_tab("/surveys/{id}").texts(css(".figures small"))
       == ["Predicted 10% · Crew 66.7% (2 of 3)"]
   })
 }
@@ -181,11 +183,11 @@ type Timing = unheard | drawn | while_asking
 test "a crew isn't confirmed from a screen that has changed, until it's looked at again"
     with test_tabs {
   play(() => {
-    Scene { mine, grace, .. } = new_scene()
-    grace.send(Server.people.move([account_id("41005"), account_id("41006")], mine.south))
-    (tab, timing) = (mine.olive.open_tab("/people"), Timing.all[each(0..3)])
+    Scene { mine, olive, .. } = new_scene()
+    mine.grace.send(Server.people.move([account_id("41005"), account_id("41006")], mine.south))
+    (tab, timing) = (olive.open_tab("/people"), Timing.all[each(0..3)])
     if timing is :while_asking { tab.click("Confirm 2 miners in South") }
-    _ = grace.send(Server.people.new_slip(account_id("41006")))
+    _ = mine.grace.send(Server.people.new_slip(account_id("41006")))
     if timing is not :unheard { wait(10s) }
     if timing is not :while_asking { tab.click("Confirm 2 miners in South") }
     tab.click("Yes, confirm")
@@ -193,8 +195,8 @@ test "a crew isn't confirmed from a screen that has changed, until it's looked a
 
     wait(10s)
     expect tab.texts(css(".waiting small")) == [
-      "Moved from North to South by grace",
-      "Moved from North to South by grace · New slip made by grace",
+      "Moved from North to South by Grace",
+      "Moved from North to South by Grace · New slip made by Grace",
     ]
     tab.click("Confirm 2 miners in South")
     tab.click("Yes, confirm")
@@ -206,14 +208,14 @@ test "an officer confirms just the miners who are ticked, and never one whom the
     with test_tabs {
   play(() => {
     scene = new_scene()
-    Scene { mine, id, .. } = scene
-    phone = taken_over(scene.grace, "41001").open_tab("/surveys/{id}")
-    for number in ["41002", "41003"] { _ = taken_over(scene.grace, number) }
-    _ = (mine.olive.send(Server.people.new_slip(account_id("41004"))), scene.make_up("90001"))
+    Scene { mine, olive, id } = scene
+    phone = taken_over(scene.mine.grace, "41001").open_tab("/surveys/{id}")
+    for number in ["41002", "41003"] { _ = taken_over(scene.mine.grace, number) }
+    _ = (olive.send(Server.people.new_slip(account_id("41004"))), scene.make_up("90001"))
     expect phone.has_text(css(".empty"), "A second safety officer or an admin must confirm you")
     expect phone.count(css(".ballot")) == 0
 
-    tab = mine.olive.open_tab("/people")
+    tab = olive.open_tab("/people")
     expect tab.texts(css(".waiting h3")) == ["North", "South"]
     tab.click("Include 41003")
     tab.click("Confirm 2 miners in North")
@@ -223,7 +225,7 @@ test "an officer confirms just the miners who are ticked, and never one whom the
     tab.click("Include 41003")
     tab.click("Confirm 1 miner in North")
     tab.click("Yes, confirm")
-    expect waiting() == ["41004: New slip made by olive", "90001: Added by grace"]
+    expect waiting() == ["41004: New slip made by Olive", "90001: Added by Grace"]
     expect scenarios.becomes_true(15s, () => phone.is_visible("How is it in North?"))
   })
 }
@@ -232,18 +234,18 @@ test "an officer is told how many are waiting before asking the crews, meanwhile
     with test_tabs {
   play(() => {
     scene = new_scene()
-    Scene { mine, grace, .. } = scene
-    (id, east) = (mine.predicting(), grace.send(Server.areas.add("East")))
-    predict(signed_in("eve"), id, mine.north, [10, 10, 10])
-    predict(signed_in("eve"), id, mine.south, [10, 10])
-    tab = grace.open_tab("/surveys/{id}")
+    Scene { mine, olive, .. } = scene
+    (id, east) = (mine.predicting(), mine.grace.send(Server.areas.add("East")))
+    predict(mine.joseph, id, mine.north, [10, 10, 10])
+    predict(mine.joseph, id, mine.south, [10, 10])
+    tab = mine.grace.open_tab("/surveys/{id}")
     expect not tab.has_text(css("main"), "waiting")
 
     // The last two aren't counted, since the survey doesn't ask the east, or anyone who has left.
-    grace.send(Server.people.move([account_id("41001")], mine.south))
+    mine.grace.send(Server.people.move([account_id("41001")], mine.south))
     _ = (scene.make_up("90001"), scene.make_up("90002"), scene.make_up("90003"))
-    grace.send(Server.people.set_disabled(account_id("90003"), true))
-    grace.send(Server.people.move([account_id("41002")], east))
+    mine.grace.send(Server.people.set_disabled(account_id("90003"), true))
+    mine.grace.send(Server.people.move([account_id("41002")], east))
 
     notice = "3 miners are waiting to be confirmed in this survey's areas, and can't answer yet."
     tab.reload()
@@ -273,11 +275,12 @@ type Step =
   | give(Role)
   | confirm
 
-// Ann is a miner, whose account is `id`, and `code` is on her latest slip.
-data Office { mine: Mine, grace: TestClient, id: Text, code: Text }
+// Olive is a second safety officer. Ann is a miner, whose account is `id`, and `code` is on her
+// latest slip.
+data Office { mine: Mine, olive: TestClient, id: Text, code: Text }
 
 fn new_office(adder: Staffer) -> Office {
-  var office = Office { mine: new_mine(), grace: added("grace", :officer).0, id: "", code: "" }
+  var office = Office { mine: new_mine(), olive: added("Olive", :officer).0, id: "", code: "" }
   ann = Details { name: "Ann", role: :miner, area_id: office.mine.north }
   office.code = office.client(adder).send(Server.people.add("ann", ann))
   office.id = account_id("ann")
@@ -286,8 +289,8 @@ fn new_office(adder: Staffer) -> Office {
 
 fn Office.client(self, staffer: Staffer) -> TestClient {
   match staffer {
-    :grace => @grace
-    :olive => @mine.olive
+    :grace => @mine.grace
+    :olive => @olive
     :admin => signed_in("admin")
   }
 }
@@ -339,9 +342,9 @@ test "whatever is done to a miner, they can answer just if each officer's change
     // The admin ends by making her a working miner again, which mustn't end a wait.
     ending: List<Step> = [:enable, :give(:miner), :move_to(:north), :make_slip, :use_slip]
     for (staffer, step) in steps[..] + ending.map(it => (Staffer.admin, it)) {
-      was = person(office.grace, "ann")
+      was = person(office.mine.grace, "ann")
       has_worked = office.attempt(staffer, step)
-      now = person(office.grace, "ann")
+      now = person(office.mine.grace, "ann")
       is_moved = now.details.area_id is not none and now.details.area_id != was.details.area_id
       if staffer is not :admin and (is_moved or (has_worked and step is :make_slip)) {
         unconfirmed.add(staffer)
@@ -378,9 +381,9 @@ test "any change since the confirmer looked stops them, apart from a slip's bein
   play(() => {
     var office = new_office(:grace)
     expect office.attempt(:grace, :make_slip)
-    (as_seen, (staffer, step)) = (confirmation(office.mine.olive), later_steps[each(0..9)])
+    (as_seen, (staffer, step)) = (confirmation(office.olive), later_steps[each(0..9)])
     expect office.attempt(staffer, step)
-    expect (office.mine.olive.send(as_seen) fails e and e.code == "changed_elsewhere")
+    expect (office.olive.send(as_seen) fails e and e.code == "changed_elsewhere")
       == (step is not :use_slip)
   })
 }
@@ -389,10 +392,10 @@ test "a confirmation that's sent again doesn't cover a later change that looks t
   play(() => {
     var office = new_office(:admin)
     expect office.attempt(:grace, :make_slip)
-    as_seen = confirmation(office.mine.olive)
-    office.mine.olive.send(as_seen)
+    as_seen = confirmation(office.olive)
+    office.olive.send(as_seen)
     expect office.attempt(:grace, :make_slip)
-    expect office.mine.olive.send(as_seen) fails e and e.code == "changed_elsewhere"
+    expect office.olive.send(as_seen) fails e and e.code == "changed_elsewhere"
   })
 }
 
@@ -400,14 +403,16 @@ test "an officer can't confirm their own change by forging the screen, or once t
   play(() => {
     office = new_office(:grace)
     if each(false, true) {
-      was = person(office.grace, "grace")
+      was = person(office.mine.grace, "Grace")
       promoting = Edit.of(was.details, Details { ..was.details, role: :admin })
       _ = signed_in("admin").send(Server.people.update(was.id, promoting))
     }
 
-    forged = office.grace.send(Server.waits.list()).map(it => WaitingMiner { ..it, changes: [] })
-    for seen in [forged, office.mine.olive.send(Server.waits.list())] {
-      expect office.grace.send(Server.waits.confirm(Seen.of(seen))) fails e and e.kind is :forbidden
+    forged =
+      office.mine.grace.send(Server.waits.list()).map(it => WaitingMiner { ..it, changes: [] })
+    for seen in [forged, office.olive.send(Server.waits.list())] {
+      expect office.mine.grace.send(Server.waits.confirm(Seen.of(seen))) fails e
+        and e.kind is :forbidden
     }
   })
 }
@@ -415,16 +420,16 @@ test "an officer can't confirm their own change by forging the screen, or once t
 test "a new slip that races a confirmation is never confirmed by it, and lasts through a restart" {
   play(() => {
     office = new_office(:grace)
-    as_seen = confirmation(office.mine.olive)
+    as_seen = confirmation(office.olive)
     simulate(only: [], () => {
       (confirmed, slip) = tasks.all(
-        () => office.mine.olive.post_call(as_seen),
-        () => office.grace.post_call(Server.people.new_slip(office.id)),
+        () => office.olive.post_call(as_seen),
+        () => office.mine.grace.post_call(Server.people.new_slip(office.id)),
       )
       scenarios.kill()
       scenarios.start([])
-      earlier = if confirmed.status() == 200 { "" } else { "Added by grace, " }
-      expect slip.status() == 200 and waiting() == ["ann: {earlier}New slip made by grace"]
+      earlier = if confirmed.status() == 200 { "" } else { "Added by Grace, " }
+      expect slip.status() == 200 and waiting() == ["ann: {earlier}New slip made by Grace"]
     })
   })
 }
@@ -439,8 +444,8 @@ test "only an officer's latest change of each kind is listed, and a deleted mine
     }
 
     expect waiting()
-      == ["ann: Added by grace, New slip made by grace, Moved from South to North by grace"]
-    office.grace.send(Server.people.withdraw(office.id))
+      == ["ann: Added by Grace, New slip made by Grace, Moved from South to North by Grace"]
+    office.mine.grace.send(Server.people.withdraw(office.id))
     expect scenarios.stored_rows("waits").is_empty()
   })
 }
