@@ -4,9 +4,9 @@ import ./areas
 import ./fix_list
 import ./fixes
 import ./helpers/accounts { added, confirm_all, signed_in }
+import ./helpers/mine { friday }
 import ./helpers/steps { close_survey, predict, results_for, send_to_engineers, write_draft }
 import ./main { play }
-import ./mine
 import ./people
 import ./replies
 import ./stages
@@ -48,7 +48,7 @@ fn set_up_users(name: Str) -> Customer {
   id = write_draft(officer, setup, [Wording { topic: :heat, text: "Hot, {name}?" }])
   send_to_engineers(officer, id)
   predict(engineer, id, area_id, [30])
-  officer.send(Server.stages.ask_crews(id, mine.friday))
+  officer.send(Server.stages.ask_crews(id, friday))
   miner.send(Server.replies.send(id, area_id, [true]))
   for number in 1..=2 {
     added("{name}-{number}", area_id: area_id).0.send(Server.replies.send(id, area_id, [true]))
@@ -58,16 +58,11 @@ fn set_up_users(name: Str) -> Customer {
   engineer.send(Server.visits.take_on(id, area_id))
   engineer.send(Server.visits.record(id, area_id, "Seen by {name}"))
   question_id = results_for(engineer, id).question_ids[0]
-  proposal = fixes.Proposal {
-    text: "Cool {name}",
-    owner_id: engineer_id,
-    due: mine.friday,
-    target: 30,
-  }
+  proposal = fixes.Proposal { text: "Cool {name}", owner_id: engineer_id, due: friday, target: 30 }
 
   fix_id = engineer.send(Server.fixes.raise(id, area_id, question_id, proposal))
   version = miner.send(Server.fix_list.one(fix_id)).version
-  officer.send(Server.fixes.reassign(calls.Seen.of(version), engineer_id, mine.friday))
+  officer.send(Server.fixes.reassign(calls.Seen.of(version), engineer_id, friday))
   Customer {
     people: [copy miner, copy engineer],
     staff: [admin, copy officer],
@@ -97,5 +92,5 @@ fn set_up_users(name: Str) -> Customer {
 test "an area's median is only given out after the close, and only if it had enough replies" {
   expect published_median(with_replies(), "march", "north", 0) == 500
   expect published_median(with_replies(), "march", "south", 0) is none
-  expect published_median(with_replies(stage: :answering(mine.friday)), "march", "north", 0) is none
+  expect published_median(with_replies(stage: :answering(friday)), "march", "north", 0) is none
 }

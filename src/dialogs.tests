@@ -2,10 +2,10 @@
 import test_tabs { BrowserTab, css, role }
 import server/scenarios
 import ./helpers/accounts { signed_in }
+import ./helpers/mine { Mine, air, heat, mine_after_february }
 import ./helpers/steps { write_draft }
 import ./main { play }
 import ./survey { Setup, Wording }
-import ./trial { Trial, air, heat, new_trial }
 
 with scenarios, test_tabs
 
@@ -24,15 +24,15 @@ fn stray(tab: BrowserTab) {
 
 test "a note in Mark done outlasts Escape and a click beside it, and is then saved" {
   play(() => {
-    trial = new_trial()
-    id = trial.raise_duct()
-    tab = trial.joseph.open_tab("/fixes")
+    mine = mine_after_february()
+    id = mine.raise_duct()
+    tab = mine.joseph.open_tab("/fixes")
     tab.click("Mark done: Extend the duct")
     tab.type("What was done?", "Added 20 m of duct")
     stray(tab)
     expect tab.value("What was done?") == "Added 20 m of duct"
     tab.click("It's done")
-    expect trial.history(id).last() == "Joseph did it: Added 20 m of duct"
+    expect mine.history(id).last() == "Joseph did it: Added 20 m of duct"
   })
 }
 
@@ -54,23 +54,23 @@ fn enter(tab: BrowserTab, entry: Entry) {
 
 type Place = fixes | own_fixes | results | draft | predicting | answering | areas | people
 
-fn open_at(trial: Trial, place: Place) -> BrowserTab {
-  _ = trial.raise_duct()
+fn open_at(mine: Mine, place: Place) -> BrowserTab {
+  _ = mine.raise_duct()
   address = match place {
     :fixes | :own_fixes => "/fixes"
-    :results => "/surveys/{trial.february}"
+    :results => "/surveys/{mine.february}"
     :draft => {
-      setup = Setup { title: "March", area_ids: [trial.north.area_id, trial.south.area_id] }
-      wording = Wording { topic: :heat, text: heat, only_in: [trial.north.area_id] }
-      "/surveys/{write_draft(trial.grace, setup, [wording])}"
+      setup = Setup { title: "March", area_ids: [mine.north, mine.south] }
+      wording = Wording { topic: :heat, text: heat, only_in: [mine.north] }
+      "/surveys/{write_draft(mine.grace, setup, [wording])}"
     }
-    :predicting => "/surveys/{trial.predicted("March", [trial.north], [air])}"
-    :answering => "/surveys/{trial.answered("March", trial.north, 0, 0)}"
+    :predicting => "/surveys/{mine.predicted("March", [mine.north], [air])}"
+    :answering => "/surveys/{mine.answered("March", mine.north, 0, 0)}"
     :areas => "/areas"
     :people => "/people"
   }
 
-  tab = (if place is :own_fixes { trial.joseph } else { signed_in("admin") }).open_tab(address)
+  tab = (if place is :own_fixes { mine.joseph } else { signed_in("admin") }).open_tab(address)
   if place is :results { tab.click("By question") }
   tab
 }
@@ -168,7 +168,7 @@ test "whatever is entered in a dialog, a stray key or click keeps it, and Cancel
   set_time_limit(5m)
   form = forms()[each(0..forms().size)]
   play(() => {
-    tab = open_at(new_trial(), form.place)
+    tab = open_at(mine_after_february(), form.place)
     closed = shown(tab)
     tab.click(form.button)
     untouched = shown(tab)
@@ -198,7 +198,7 @@ test "whatever is entered in a dialog, a stray key or click keeps it, and Cancel
 
 test "a stray key or click keeps a date that's only half typed" {
   play(() => {
-    tab = open_at(new_trial(), :results)
+    tab = open_at(mine_after_february(), :results)
     tab.click("Raise a fix in South: {air}")
     tab.press_in("Due day", "3")
     stray(tab)

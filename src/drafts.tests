@@ -2,9 +2,9 @@ import json
 import test_tabs { css, role }
 import server/scenarios
 import ./helpers/accounts { added }
+import ./helpers/mine { new_mine }
 import ./helpers/steps { body_for }
 import ./main { play }
-import ./mine { new_mine }
 import ./roles { Role }
 import ./surveys
 

@@ -2,10 +2,10 @@ import test_tabs { BrowserTab, css }
 import server/scenarios { TestClient, move_clock, wait }
 import ./fixes { Proposal }
 import ./helpers/accounts { signed_in }
+import ./helpers/mine { air, heat, march, mine_after_february }
 import ./helpers/steps { plan_for }
 import ./main { play }
 import ./people
-import ./trial { Trial, air, heat, march, new_trial }
 
 with scenarios
 
@@ -20,72 +20,66 @@ fn texts(
 
 test "open fixes come by due day, then done ones by longest wait, then finished ones, latest first" {
   play(() => {
-    trial = new_trial()
+    mine = mine_after_february()
     names: [Str] = [
       "late", "soon", "done 2nd", "done 1st", "dropped 1st", "worked", "dropped 2nd", "tied",
     ]
-    survey_id = trial.answered("Long", trial.north, 3, 3, questions: names)
-    trial.close(survey_id)
+    survey_id = mine.answered("Long", mine.north, 3, 3, questions: names)
+    mine.close(survey_id)
     ids = names.map(name => {
       proposal = Proposal {
-        ..trial.duct(),
+        ..mine.duct(),
         text: name,
         due: march(if name == "soon" { 9 } else { 10 }),
       }
 
-      trial.grace.send(trial.raising(survey_id, trial.north.area_id, name, proposal))
+      mine.grace.send(mine.raising(survey_id, mine.north, name, proposal))
     })
 
     for i in [5, 3, 2] {
       wait(1s)
-      trial.mark_done(ids[i])
+      mine.mark_done(ids[i])
     }
 
-    trial.grace.send(Server.fixes.drop(trial.seen(ids[4]), "Sealed"))
+    mine.grace.send(Server.fixes.drop(mine.seen(ids[4]), "Sealed"))
     wait(1s)
-    trial.close(trial.answered("March", trial.north, 0, 3, questions: ["worked"]))
+    mine.close(mine.answered("March", mine.north, 0, 3, questions: ["worked"]))
     wait(1s)
-    trial.grace.send(Server.fixes.drop(trial.seen(ids[6]), "Sealed"))
-    expect texts(trial.joseph)
+    mine.grace.send(Server.fixes.drop(mine.seen(ids[6]), "Sealed"))
+    expect texts(mine.joseph)
       == ["soon", "late", "tied", "done 1st", "done 2nd", "dropped 2nd", "worked", "dropped 1st"]
-    expect texts(trial.joseph, page: Int.max_value(), page_size: 3) == ["worked", "dropped 1st"]
-    expect texts(trial.joseph, page: Int.min_value(), page_size: Int.max_value()).size == 8
-    expect texts(trial.joseph, page: 2, page_size: 3) == ["done 1st", "done 2nd", "dropped 2nd"]
-    expect texts(trial.joseph, filter: Filter { states: [:done, :worked] })
+    expect texts(mine.joseph, page: Int.max_value(), page_size: 3) == ["worked", "dropped 1st"]
+    expect texts(mine.joseph, page: Int.min_value(), page_size: Int.max_value()).size == 8
+    expect texts(mine.joseph, page: 2, page_size: 3) == ["done 1st", "done 2nd", "dropped 2nd"]
+    expect texts(mine.joseph, filter: Filter { states: [:done, :worked] })
       == ["done 1st", "done 2nd", "worked"]
   })
 }
 
-// Returns Natasha's fix in the south, which is due on 5 March.
-pub fn raise_fan(trial: Trial) -> Text {
-  fan = Proposal { text: "Mend the fan", owner_id: trial.natasha_id, due: march(5), target: 50 }
-  trial.natasha.send(trial.raising(trial.february, trial.south.area_id, air, fan))
-}
-
 test "fixes are filtered by area, owner and state, and a miner's start on their own area" {
   play(() => {
-    trial = new_trial()
-    trial.mark_done(trial.raise_duct())
-    _ = raise_fan(trial)
-    (south, miner) = (Filter { area_ids: [trial.south.area_id] }, copy trial.north.miners[0])
-    expect texts(trial.grace) == ["Mend the fan", "Extend the duct"]
-    expect texts(miner) == ["Extend the duct"] and texts(trial.pump.miners[0]).is_empty()
-    expect texts(miner, filter: Filter {}) == texts(trial.grace)
+    mine = mine_after_february()
+    mine.mark_done(mine.raise_duct())
+    _ = mine.raise_fan()
+    (south, miner) = (Filter { area_ids: [mine.south] }, copy mine.crew(mine.north)[0])
+    expect texts(mine.grace) == ["Mend the fan", "Extend the duct"]
+    expect texts(miner) == ["Extend the duct"] and texts(mine.crew(mine.pump)[0]).is_empty()
+    expect texts(miner, filter: Filter {}) == texts(mine.grace)
     expect texts(miner, filter: south) == ["Mend the fan"]
-    expect texts(miner, filter: Filter { owner_ids: [trial.joseph_id] }) == ["Extend the duct"]
+    expect texts(miner, filter: Filter { owner_ids: [mine.joseph_id] }) == ["Extend the duct"]
     expect texts(miner, filter: Filter { ..south, states: [:done] }).is_empty()
   })
 }
 
-pub fn titles(tab: BrowserTab) -> List<Text> { tab.texts(css(".fix h2")) }
+fn titles(tab: BrowserTab) -> List<Text> { tab.texts(css(".fix h2")) }
 
 test "a miner's Fixes starts on their area, and they can look at the others" with test_tabs {
   play(() => {
-    trial = new_trial()
-    tab = trial.north.miners[0].open_tab("/")
+    mine = mine_after_february()
+    tab = mine.crew(mine.north)[0].open_tab("/")
     tab.click("Fixes")
     expect titles(tab).is_empty()
-    _ = (trial.raise_duct(), raise_fan(trial))
+    _ = (mine.raise_duct(), mine.raise_fan())
     move_clock(7 * 24h)
     tab.reload()
     expect titles(tab) == ["Extend the duct"] and tab.count(css(".fix button, .fix input")) == 0
@@ -101,9 +95,9 @@ test "a miner's Fixes starts on their area, and they can look at the others" wit
 test "a miner whose area has no fixes is told so, and one press shows the whole mine's"
     with test_tabs {
   play(() => {
-    (trial, has_fix) = (new_trial(), each(true, false))
-    if has_fix { _ = trial.raise_duct() }
-    tab = trial.south.miners[0].open_tab("/")
+    (mine, has_fix) = (mine_after_february(), each(true, false))
+    if has_fix { _ = mine.raise_duct() }
+    tab = mine.crew(mine.south)[0].open_tab("/")
     tab.resize(390, 800)
     tab.click("Fixes")
     expect tab.is_visible("South has no fixes yet.") and not tab.screen().contains("No results")
@@ -117,9 +111,9 @@ test "a miner whose area has no fixes is told so, and one press shows the whole 
 test "a miner isn't told that their area has no fixes when it's their filter that hides them"
     with test_tabs {
   play(() => {
-    trial = new_trial()
-    _ = trial.raise_duct()
-    tab = trial.north.miners[0].open_tab("/fixes")
+    mine = mine_after_february()
+    _ = mine.raise_duct()
+    tab = mine.crew(mine.north)[0].open_tab("/fixes")
     tab.click(css("button", showing: "State"))
     tab.click(css("label", showing: "Worked"))
     expect tab.screen().contains("No results") and not tab.screen().contains("no fixes yet")
@@ -128,15 +122,15 @@ test "a miner isn't told that their area has no fixes when it's their filter tha
 
 test "a fix shows who did what and when, and each verdict beside the first figures" with test_tabs {
   play(() => {
-    trial = new_trial()
-    id = trial.raise_duct()
-    trial.mark_done(id, "Added 10 m")
-    trial.close(trial.answered("March", trial.north, 1, 3))
-    tab = trial.north.miners[0].open_tab("/fixes/{id}")
+    mine = mine_after_february()
+    id = mine.raise_duct()
+    mine.mark_done(id, "Added 10 m")
+    mine.close(mine.answered("March", mine.north, 1, 3))
+    tab = mine.crew(mine.north)[0].open_tab("/fixes/{id}")
     expect tab.texts(css(".fix .badge")) == ["Open", "Didn't work"]
 
-    trial.mark_done(id, "Added 20 m")
-    trial.close(trial.answered("April", trial.north, 3, 10))
+    mine.mark_done(id, "Added 20 m")
+    mine.close(mine.answered("April", mine.north, 3, 10))
     tab.reload()
     expect tab.texts(css(".fix .badge")) == ["Worked"]
     expect tab.texts(css(".terms dd"))
@@ -154,10 +148,10 @@ test "a fix shows who did what and when, and each verdict beside the first figur
 
 test "its owner marks a fix done on the screen, and an officer drops it" with test_tabs {
   play(() => {
-    trial = new_trial()
-    id = trial.raise_duct()
-    expect trial.natasha.open_tab("/fixes").count(css(".fix button")) == 0
-    tab = trial.joseph.open_tab("/fixes")
+    mine = mine_after_february()
+    id = mine.raise_duct()
+    expect mine.natasha.open_tab("/fixes").count(css(".fix button")) == 0
+    tab = mine.joseph.open_tab("/fixes")
     expect tab.texts(css(".fix button")) == ["Mark done"]
     tab.click("Mark done: Extend the duct")
     tab.type("What was done?", "Added 10 m")
@@ -165,12 +159,12 @@ test "its owner marks a fix done on the screen, and an officer drops it" with te
     expect tab.texts(css(".fix .badge")) == ["Done"]
       and tab.count(css(".fix button, .fix input")) == 0
 
-    office = trial.grace.open_tab("/fixes")
+    office = mine.grace.open_tab("/fixes")
     office.click("Drop: Extend the duct")
     office.type("Why is it being dropped?", "The stope is being sealed")
     office.click("Drop it")
     expect office.texts(css(".fix .badge")) == ["Dropped"] and office.count(css(".fix button")) == 0
-    expect trial.history(id)[1..]
+    expect mine.history(id)[1..]
       == ["Joseph did it: Added 10 m", "Grace dropped it: The stope is being sealed"]
     expect office.is_visible("Grace dropped it: The stope is being sealed")
   })
@@ -179,12 +173,12 @@ test "its owner marks a fix done on the screen, and an officer drops it" with te
 test "a note or a reason of 2,001 characters is refused and stays in the form, and 2,000 are saved"
     with test_tabs {
   play(() => {
-    trial = new_trial()
-    id = trial.raise_duct()
+    mine = mine_after_february()
+    id = mine.raise_duct()
     (longest, too_long) = ("é".repeat(2_000), "e".repeat(2_001))
     for (person, offer, field, button, asking, before, saved) in [
       (
-        trial.joseph,
+        mine.joseph,
         "Mark done",
         "What was done?",
         "It's done",
@@ -193,7 +187,7 @@ test "a note or a reason of 2,001 characters is refused and stays in the form, a
         "Joseph did it",
       ),
       (
-        trial.grace,
+        mine.grace,
         "Drop",
         "Why is it being dropped?",
         "Drop it",
@@ -207,11 +201,11 @@ test "a note or a reason of 2,001 characters is refused and stays in the form, a
       tab.type(field, too_long)
       tab.click(button)
       expect tab.is_visible("{asking}, in up to 2,000 characters.")
-      expect tab.value(field) == too_long and trial.fix(id).outline.state == before
+      expect tab.value(field) == too_long and mine.fix(id).outline.state == before
 
       tab.type(field, longest)
       tab.click(button)
-      expect trial.history(id).last() == "{saved}: {longest}"
+      expect mine.history(id).last() == "{saved}: {longest}"
     }
   })
 }
@@ -225,11 +219,11 @@ test "a note or a reason that was saved before there was a limit is shown whole"
 test "an officer gives a fix a new owner, and a screen from before that can't drop it"
     with test_tabs {
   play(() => {
-    (trial, admin) = (new_trial(), signed_in("admin"))
-    (id, _) = (trial.raise_duct(), raise_fan(trial))
+    (mine, admin) = (mine_after_february(), signed_in("admin"))
+    (id, _) = (mine.raise_duct(), mine.raise_fan())
     move_clock(7 * 24h)
-    admin.send(Server.people.set_disabled(trial.joseph_id, true))
-    (tab, behind) = (trial.grace.open_tab("/fixes"), admin.open_tab("/fixes"))
+    admin.send(Server.people.set_disabled(mine.joseph_id, true))
+    (tab, behind) = (mine.grace.open_tab("/fixes"), admin.open_tab("/fixes"))
     expect tab.texts(css(".fix .badge")) == ["Open", "Overdue", "Open", "Needs an owner"]
     behind.click("Drop: Extend the duct")
     behind.type("Why is it being dropped?", "Nobody has it")
@@ -247,30 +241,30 @@ test "an officer gives a fix a new owner, and a screen from before that can't dr
     // The change may or may not have reached their screen.
     if each(false, true) { wait(10s) }
     behind.click("Drop it")
-    expect trial.fix(id).outline.state is :open and behind.count(css(".form-error")) == 1
+    expect mine.fix(id).outline.state is :open and behind.count(css(".form-error")) == 1
   })
 }
 
 test "an officer ticks done fixes and gets a draft, unless one has changed" with test_tabs {
   play(() => {
-    trial = new_trial()
-    (duct, fan) = (trial.raise_duct(), raise_fan(trial))
-    trial.mark_done(duct)
-    tab = trial.grace.open_tab("/fixes")
+    mine = mine_after_february()
+    (duct, fan) = (mine.raise_duct(), mine.raise_fan())
+    mine.mark_done(duct)
+    tab = mine.grace.open_tab("/fixes")
     expect tab.count(css(".fix input")) == 1
     tab.click("Ask again: Extend the duct")
-    trial.close(trial.answered("March", trial.north, 3, 3))
+    mine.close(mine.answered("March", mine.north, 3, 3))
     tab.click("Ask again about 1 fix")
     expect tab.is_visible("One of those fixes has changed since you looked. Look again.")
 
-    trial.mark_done(duct)
-    trial.natasha.send(Server.fixes.mark_done(trial.seen(fan), "Mended"))
+    mine.mark_done(duct)
+    mine.natasha.send(Server.fixes.mark_done(mine.seen(fan), "Mended"))
     wait(10s)
     for text in ["Extend the duct", "Mend the fan"] { tab.click("Ask again: {text}") }
     tab.click("Ask again about 2 fixes")
     expect tab.texts(css("h1")) == ["Did the fixes work?"]
-    plan = plan_for(trial.grace, tab.address().cut_last('/').1 else "")
-    expect plan.setup.area_ids == [trial.north.area_id, trial.south.area_id]
+    plan = plan_for(mine.grace, tab.address().cut_last('/').1 else "")
+    expect plan.setup.area_ids == [mine.north, mine.south]
   })
 }
 
@@ -283,8 +277,8 @@ fn fixes_beside(reader: TestClient, survey_id: Str, tab_title: Str) -> List<Text
 test "an engineer raises a fix on a finding that's no surprise, and is told of a bad target"
     with test_tabs {
   play(() => {
-    trial = new_trial()
-    tab = trial.natasha.open_tab("/surveys/{trial.february}")
+    mine = mine_after_february()
+    tab = mine.natasha.open_tab("/surveys/{mine.february}")
     tab.click("By question")
     expect tab.count(css("button.raise")) == 2
     tab.click("Raise a fix in South: {air}")
@@ -309,22 +303,22 @@ test "an engineer raises a fix on a finding that's no surprise, and is told of a
 test "a finding shows the fixes that were raised on it or that it judged, and no others"
     with test_tabs {
   play(() => {
-    trial = new_trial()
-    (id, _, miner) = (trial.raise_duct(), raise_fan(trial), copy trial.north.miners[0])
-    expect fixes_beside(miner, trial.february, "My area") == ["Extend the duct", "Open"]
-    expect miner.open_tab("/surveys/{trial.february}").count(css(".raise")) == 0
+    mine = mine_after_february()
+    (id, _, miner) = (mine.raise_duct(), mine.raise_fan(), copy mine.crew(mine.north)[0])
+    expect fixes_beside(miner, mine.february, "My area") == ["Extend the duct", "Open"]
+    expect miner.open_tab("/surveys/{mine.february}").count(css(".raise")) == 0
 
-    earlier = trial.answered("Earlier", trial.north, 3, 3)
-    trial.close(earlier)
-    expect fixes_beside(trial.grace, earlier, "By question").is_empty()
-    expect trial.grace.open_tab("/surveys/{earlier}").texts(css(".raise"))
+    earlier = mine.answered("Earlier", mine.north, 3, 3)
+    mine.close(earlier)
+    expect fixes_beside(mine.grace, earlier, "By question").is_empty()
+    expect mine.grace.open_tab("/surveys/{earlier}").texts(css(".raise"))
       == ["Has a fix from another survey"]
 
-    trial.mark_done(id)
-    judge = trial.answered("March", trial.north, 3, 10, questions: [heat, air])
-    trial.close(judge)
-    again = Proposal { ..trial.duct(), text: "Add a fan", target: 10 }
-    _ = trial.grace.send(trial.raising(judge, trial.north.area_id, air, again))
+    mine.mark_done(id)
+    judge = mine.answered("March", mine.north, 3, 10, questions: [heat, air])
+    mine.close(judge)
+    again = Proposal { ..mine.duct(), text: "Add a fan", target: 10 }
+    _ = mine.grace.send(mine.raising(judge, mine.north, air, again))
     for tab_title in ["My area", "Places to visit", "By question", "Full ranking"] {
       expect fixes_beside(miner, judge, tab_title)
         == ["Extend the duct", "Worked", "Add a fan", "Open"]
@@ -337,16 +331,16 @@ test "a finding shows the fixes that were raised on it or that it judged, and no
 
 test "an engineer's home screen counts their open and overdue fixes" with test_tabs {
   play(() => {
-    trial = new_trial()
-    (duct, _) = (trial.raise_duct(), raise_fan(trial))
+    mine = mine_after_february()
+    (duct, _) = (mine.raise_duct(), mine.raise_fan())
     move_clock(7 * 24h)
-    (josephs, natashas) = (trial.joseph.open_tab("/"), trial.natasha.open_tab("/"))
+    (josephs, natashas) = (mine.joseph.open_tab("/"), mine.natasha.open_tab("/"))
     expect josephs.texts(css(".own-fixes")) == ["You have 1 open fix, of which 0 are overdue."]
     natashas.click("You have 1 open fix, of which 1 is overdue.")
     expect titles(natashas) == ["Mend the fan"]
-    expect trial.grace.open_tab("/").count(css(".own-fixes")) == 0
+    expect mine.grace.open_tab("/").count(css(".own-fixes")) == 0
 
-    trial.mark_done(duct)
+    mine.mark_done(duct)
     josephs.reload()
     expect josephs.texts(css(".own-fixes")) == ["You have no open fixes."]
   })
@@ -355,18 +349,16 @@ test "an engineer's home screen counts their open and overdue fixes" with test_t
 test "the screen turns pages, and a tick lasts from one to the next" with test_tabs {
   set_time_limit(2m)
   play(() => {
-    trial = new_trial()
+    mine = mine_after_february()
     names = List.filled_by(26, i => "Fix {i}")
-    survey_id = trial.answered("Long", trial.north, 3, 3, questions: names.map(it => it[..]))
-    trial.close(survey_id)
+    survey_id = mine.answered("Long", mine.north, 3, 3, questions: names.map(it => it[..]))
+    mine.close(survey_id)
     for name in names {
-      proposal = Proposal { ..trial.duct(), text: name }
-      trial.mark_done(
-        trial.grace.send(trial.raising(survey_id, trial.north.area_id, name, proposal))
-      )
+      proposal = Proposal { ..mine.duct(), text: name }
+      mine.mark_done(mine.grace.send(mine.raising(survey_id, mine.north, name, proposal)))
     }
 
-    tab = trial.grace.open_tab("/fixes")
+    tab = mine.grace.open_tab("/fixes")
     expect titles(tab) == names[..25]
     tab.click("Ask again: Fix 0")
     tab.click("Next page")

@@ -3,39 +3,30 @@ import test_tabs { BrowserTab, css }
 import server/private_rows { Private }
 import server/scenarios { TestClient }
 import ../share/figures { percent, points }
-import ./helpers/steps { results_for, write_draft }
+import ./helpers/mine { Mine, air, march, mine_with_crews, said_yes }
+import ./helpers/steps { results_for }
 import ./main { play }
 import ./ranking { Finding }
-import ./replies
-import ./stages
 import ./survey { Question, Setup, Wording }
 import ./tally { Tally }
-import ./trial { Crew, Trial, air, before_february, march }
 
 with scenarios
 
-// The first `yeses` of `count` miners say yes to the survey's one question.
-fn answer(id: Str, crew: Crew, yeses: Int, count: Int) {
-  for seat in 0..count {
-    crew.miners[seat].send(Server.replies.send(id, crew.area_id, [seat < yeses]))
-  }
-}
-
 // Returns a closed survey that asked both areas about the air. Each has its yeses and its replies.
-fn ask_both(trial: Trial, title: Str, north: (Int, Int), south: (Int, Int)) -> Text {
-  id = trial.predicted(title, [trial.north, trial.south], [air])
-  trial.grace.send(Server.stages.ask_crews(id, march(12)))
-  answer(id, trial.north, north.0, north.1)
-  answer(id, trial.south, south.0, south.1)
-  trial.close(id)
+fn ask_both(mine: Mine, title: Str, north: (Int, Int), south: (Int, Int)) -> Text {
+  id = mine.predicted(title, [mine.north, mine.south], [air])
+  mine.ask_crews(id, march(12))
+  mine.crew_answers(id, mine.north, said_yes(north.0, north.1))
+  mine.crew_answers(id, mine.south, said_yes(south.0, south.1))
+  mine.close(id)
   id
 }
 
 // In February, 8 of 9 said yes in the north, and 1 of 3 in the south.
-fn after_february() -> Trial {
-  var trial = before_february()
-  trial.february = ask_both(trial, "February", (8, 9), (1, 3))
-  trial
+fn mine_with_last_time() -> Mine {
+  var mine = mine_with_crews()
+  mine.february = ask_both(mine, "February", (8, 9), (1, 3))
+  mine
 }
 
 fn describe(finding: Finding) -> Text {
@@ -50,64 +41,64 @@ fn last_times(reader: TestClient, id: Str) -> List<Text> {
 
 test "everyone is sent last time's figure, and the difference of the two that are shown" {
   play(() => {
-    trial = after_february()
-    id = ask_both(trial, "March", (3, 10), (2, 3))
-    for reader in [trial.grace, trial.joseph, trial.north.miners[0]] {
+    mine = mine_with_last_time()
+    id = ask_both(mine, "March", (3, 10), (2, 3))
+    for reader in [mine.grace, mine.joseph, mine.crew(mine.north)[0]] {
       expect last_times(reader, id)
         == ["South: February 33.3% (1 of 3) +33.4", "North: February 88.9% (8 of 9) −58.9"]
-      expect last_times(reader, trial.february) == ["North: none", "South: none"]
+      expect last_times(reader, mine.february) == ["North: none", "South: none"]
     }
   })
 }
 
 test "each area has its own last time, however the question was spelled" {
   play(() => {
-    trial = after_february()
-    second = trial.answered("March", trial.south, 0, 4, questions: ["does the AIR feel still?"])
-    trial.close(second)
-    expect last_times(trial.grace, ask_both(trial, "April", (8, 9), (1, 5)))
+    mine = mine_with_last_time()
+    second = mine.answered("March", mine.south, 0, 4, questions: ["does the AIR feel still?"])
+    mine.close(second)
+    expect last_times(mine.grace, ask_both(mine, "April", (8, 9), (1, 5)))
       == ["North: February 88.9% (8 of 9) 0", "South: March 0% (0 of 4) +20"]
-    expect last_times(trial.grace, second) == ["South: February 33.3% (1 of 3) −33.3"]
+    expect last_times(mine.grace, second) == ["South: February 33.3% (1 of 3) −33.3"]
   })
 }
 
 test "last time goes by when the crews were asked, and not by when a survey was written or closed" {
   play(() => {
-    trial = after_february()
-    b = trial.predicted("B", [trial.north], [air])
-    a = trial.predicted("A", [trial.north], [air])
-    for id in [a, b] { trial.grace.send(Server.stages.ask_crews(id, march(12))) }
-    answer(a, trial.north, 2, 10)
-    answer(b, trial.north, 5, 10)
+    mine = mine_with_last_time()
+    b = mine.predicted("B", [mine.north], [air])
+    a = mine.predicted("A", [mine.north], [air])
+    for id in [a, b] { mine.ask_crews(id, march(12)) }
+    mine.crew_answers(a, mine.north, said_yes(2, 10))
+    mine.crew_answers(b, mine.north, said_yes(5, 10))
 
     // Nothing of A shows while it's open.
-    trial.close(b)
-    expect last_times(trial.grace, b) == ["North: February 88.9% (8 of 9) −38.9"]
+    mine.close(b)
+    expect last_times(mine.grace, b) == ["North: February 88.9% (8 of 9) −38.9"]
 
-    trial.close(a)
-    c = trial.answered("C", trial.north, 6, 10)
-    trial.close(c)
-    expect last_times(trial.grace, c) == ["North: B 50% (5 of 10) +10"]
-    expect last_times(trial.grace, b) == ["North: A 20% (2 of 10) +30"]
-    expect last_times(trial.grace, a) == ["North: February 88.9% (8 of 9) −68.9"]
+    mine.close(a)
+    c = mine.answered("C", mine.north, 6, 10)
+    mine.close(c)
+    expect last_times(mine.grace, c) == ["North: B 50% (5 of 10) +10"]
+    expect last_times(mine.grace, b) == ["North: A 20% (2 of 10) +30"]
+    expect last_times(mine.grace, a) == ["North: February 88.9% (8 of 9) −68.9"]
   })
 }
 
 test "a survey that left an area out is passed over, just like one that didn't ask it" {
   play(() => {
-    trial = after_february()
-    _ = ask_both(trial, "March", (3, 10), (each(0, 2), each(0, 2)))
-    expect last_times(trial.grace, ask_both(trial, "April", (8, 9), (1, 5)))
+    mine = mine_with_last_time()
+    _ = ask_both(mine, "March", (3, 10), (each(0, 2), each(0, 2)))
+    expect last_times(mine.grace, ask_both(mine, "April", (8, 9), (1, 5)))
       == ["North: March 30% (3 of 10) +58.9", "South: February 33.3% (1 of 3) −13.3"]
   })
 }
 
 test "findings that tie go by the area's name, whichever changed more" {
   play(() => {
-    trial = before_february()
+    mine = mine_with_crews()
     north_yeses = each(0, 3)
-    _ = ask_both(trial, "February", (north_yeses, 3), (3 - north_yeses, 3))
-    results = results_for(trial.grace, ask_both(trial, "March", (2, 3), (2, 3)))
+    _ = ask_both(mine, "February", (north_yeses, 3), (3 - north_yeses, 3))
+    results = results_for(mine.grace, ask_both(mine, "March", (2, 3), (2, 3)))
     expect results.findings.map(it => copy it.area) == ["North", "South"]
     expect results.places.map(it => copy it.area) == ["North", "South"]
   })
@@ -120,12 +111,12 @@ fn column(tab: BrowserTab, number: Int) -> List<Text> { tab.texts(css("td:nth-ch
 test "every tab shows last time and the change to everyone, and its link opens that survey"
     with test_tabs {
   play(() => {
-    trial = after_february()
-    id = ask_both(trial, "March", (3, 10), (2, 3))
+    mine = mine_with_last_time()
+    id = ask_both(mine, "March", (3, 10), (2, 3))
     north = "Last time: February 88.9% (8 of 9) Change −58.9"
     south = "Last time: February 33.3% (1 of 3) Change +33.4"
-    expect trial.north.miners[0].open_tab("/surveys/{id}").texts(css(".last-time")) == [north]
-    for reader in [trial.grace, trial.joseph, trial.north.miners[0]] {
+    expect mine.crew(mine.north)[0].open_tab("/surveys/{id}").texts(css(".last-time")) == [north]
+    for reader in [mine.grace, mine.joseph, mine.crew(mine.north)[0]] {
       tab = reader.open_tab("/surveys/{id}")
       for title in ["Places to visit", "By question"] {
         tab.click(title)
@@ -137,7 +128,7 @@ test "every tab shows last time and the change to everyone, and its link opens t
       expect column(tab, 9) == ["+33.4", "−58.9"]
 
       tab.click(css("tr:first-child .last-figure a"))
-      expect tab.address() == "/surveys/{trial.february}" and tab.texts(css("h1")) == ["February"]
+      expect tab.address() == "/surveys/{mine.february}" and tab.texts(css("h1")) == ["February"]
       tab.click("By question")
       expect tab.texts(css(".last-time")) == ["No earlier figure", "No earlier figure"]
       tab.click("Full ranking")
@@ -150,9 +141,9 @@ test "every tab shows last time and the change to everyone, and its link opens t
 test "the longest title fits a phone on every tab, and Full ranking fits a laptop and paper"
     with test_tabs {
   play(() => {
-    (trial, title) = (before_february(), "W".repeat(80))
-    _ = ask_both(trial, title, (8, 9), (1, 3))
-    tab = trial.north.miners[0].open_tab("/surveys/{ask_both(trial, "March", (3, 10), (2, 3))}")
+    (mine, title) = (mine_with_crews(), "W".repeat(80))
+    _ = ask_both(mine, title, (8, 9), (1, 3))
+    tab = mine.crew(mine.north)[0].open_tab("/surveys/{ask_both(mine, "March", (3, 10), (2, 3))}")
     tab.resize(360, 800)
     for tab_title in ["My area", "Places to visit", "By question", "Full ranking"] {
       tab.click(tab_title)
@@ -169,30 +160,21 @@ test "the longest title fits a phone on every tab, and Full ranking fits a lapto
 }
 
 // Returns March, in which 9 of 10 in the north also said yes to a new question.
-fn with_new_question(trial: Trial) -> Text {
-  (north, south) = (copy trial.north.area_id, copy trial.south.area_id)
-  setup = Setup { title: "March", area_ids: [north, south], min_replies: 3 }
-  id = write_draft(trial.grace, setup, [
-    Wording { topic: :airflow, text: air },
-    Wording { topic: :airflow, text: "Is the air still?", only_in: [north] },
-  ])
-
-  trial.send_to_joseph(id)
-  trial.grace.send(Server.stages.ask_crews(id, march(12)))
-  for seat, miner in trial.north.miners {
-    miner.send(Server.replies.send(id, north, [seat < 3, seat < 9]))
-  }
-
-  answer(id, trial.south, 2, 3)
-  trial.close(id)
+fn with_new_question(mine: Mine) -> Text {
+  questions: [Str] = [air, "Is the air still?"]
+  id = mine.predicted("March", [mine.north, mine.south], questions, last_only_in: [mine.north])
+  mine.ask_crews(id, march(12))
+  mine.crew_answers(id, mine.north, ["yy", "yy", "yy", "ny", "ny", "ny", "ny", "ny", "ny", "nn"])
+  mine.crew_answers(id, mine.south, said_yes(2, 3))
+  mine.close(id)
   id
 }
 
 test "Full ranking opens by surprise, and sorts by change with those that have none last"
     with test_tabs {
   play(() => {
-    trial = after_february()
-    tab = trial.grace.open_tab("/surveys/{with_new_question(trial)}")
+    mine = mine_with_last_time()
+    tab = mine.grace.open_tab("/surveys/{with_new_question(mine)}")
     tab.click("Full ranking")
     expect column(tab, 7) == ["+70", "+46.7", "+10"] and column(tab, 8)[0] == "No earlier figure"
     tab.click("Change")
@@ -206,16 +188,16 @@ test "Full ranking opens by surprise, and sorts by change with those that have n
   })
 }
 
-fn spreadsheet(trial: Trial, id: Str) -> List<Text> {
-  tab = trial.grace.open_tab("/surveys/{id}")
+fn spreadsheet(mine: Mine, id: Str) -> List<Text> {
+  tab = mine.grace.open_tab("/surveys/{id}")
   tab.click("Spreadsheet")
   csv.rows(tab.downloads()[0].text(), ',').map(cells => cells.join(","))
 }
 
 test "the spreadsheet ends with last time's survey, its figure and the change" with test_tabs {
   play(() => {
-    trial = after_february()
-    rows = spreadsheet(trial, with_new_question(trial))
+    mine = mine_with_last_time()
+    rows = spreadsheet(mine, with_new_question(mine))
     expect rows[0].ends_with(",Surprise,Last survey,Last time %,Change")
     expect rows[1..] == [
       "North,Airflow,Is the air still?,9,10,90,20,70,,,",
@@ -227,11 +209,11 @@ test "the spreadsheet ends with last time's survey, its figure and the change" w
 
 test "a spreadsheet doesn't take last time's title for a formula or a date" with test_tabs {
   play(() => {
-    (trial, title) = (before_february(), each("=1+1", "3-4"))
-    trial.close(trial.answered(title, trial.north, 0, 3))
-    id = trial.answered("March", trial.north, 0, 3)
-    trial.close(id)
-    expect spreadsheet(trial, id)[1].ends_with(",'{title},0,0")
+    (mine, title) = (mine_with_crews(), each("=1+1", "3-4"))
+    mine.close(mine.answered(title, mine.north, 0, 3))
+    id = mine.answered("March", mine.north, 0, 3)
+    mine.close(id)
+    expect spreadsheet(mine, id)[1].ends_with(",'{title},0,0")
   })
 }
 

@@ -2,13 +2,10 @@ import calls { Edit }
 import test_tabs { css }
 import server/scenarios { becomes_true }
 import ./helpers/accounts { added, confirm_all, signed_in, taken_over }
+import ./helpers/mine { air, mine_with_crews, new_mine, said_yes }
 import ./helpers/steps { predict, prediction, results_for, sheet_for }
 import ./main { play }
-import ./mine { new_mine }
 import ./people { Details }
-import ./replies
-import ./stages
-import ./trial { air, before_february, march }
 
 with scenarios
 
@@ -83,27 +80,26 @@ test "an engineer predicts area by area, and the officer sees who has" with test
 
 test "an officer's slip doesn't show what a former engineer predicted" with test_tabs {
   play(() => {
-    trial = before_february()
-    (admin, north, peter) =
-      (signed_in("admin"), copy trial.north.area_id, added("Peter", :engineer).0)
-    id = trial.predicted("March", [trial.north], [air])
-    predict(trial.natasha, id, north, [77])
+    mine = mine_with_crews()
+    (admin, north, peter) = (signed_in("admin"), copy mine.north, added("Peter", :engineer).0)
+    id = mine.predicted("March", [mine.north], [air])
+    predict(mine.natasha, id, north, [77])
     predict(peter, id, north, [5])
-    trial.grace.send(Server.stages.ask_crews(id, march(5)))
-    for miner in trial.north.miners[..4] { miner.send(Server.replies.send(id, north, [true])) }
-    trial.close(id)
+    mine.ask_crews(id)
+    mine.crew_answers(id, north, said_yes(4, 4))
+    mine.close(id)
 
     was = Details { name: "Natasha", role: :engineer }
     demoting = Edit.of(was, Details { ..was, role: :miner, area_id: north })
-    _ = admin.send(Server.people.update(trial.natasha_id, demoting))
-    grace_as_natasha = taken_over(trial.grace, "Natasha")
+    _ = admin.send(Server.people.update(mine.natasha_id, demoting))
+    grace_as_natasha = taken_over(mine.grace, "Natasha")
     if each(false, true) { confirm_all(admin) }
 
     figures = "Predicted 20% · Crew 100% (4 of 4)"
     tab = grace_as_natasha.open_tab("/surveys/{id}")
     expect tab.has_text(css(".finding"), figures) and not tab.has_text(css("main"), "You said")
-    expect results_for(grace_as_natasha, id) == results_for(trial.north.miners[0], id)
-    expect trial.joseph.open_tab("/surveys/{id}")
+    expect results_for(grace_as_natasha, id) == results_for(mine.crew(mine.north)[0], id)
+    expect mine.joseph.open_tab("/surveys/{id}")
       .has_text(css(".finding"), "{figures} · You said 20%")
   })
 }

@@ -4,11 +4,10 @@ import test_tabs { css }
 import server/scenarios { anonymous, as_user, becomes_true, wait, kill, start }
 import ./account
 import ./helpers/accounts { added, confirm_all, signed_in }
+import ./helpers/mine { new_mine }
 import ./helpers/steps { body_for, predict, results_for }
 import ./main { play }
-import ./mine { friday, new_mine }
 import ./people { Details }
-import ./stages
 import ./surveys
 
 with scenarios
@@ -131,9 +130,7 @@ test "an engineer who is made a miner can't answer a survey that they predicted"
       (copy mine.north, List.filled(3, true))
     }
 
-    for survey_id in [copy id, copy later_id] {
-      mine.grace.send(Server.stages.ask_crews(survey_id, friday))
-    }
+    for survey_id in [copy id, copy later_id] { mine.ask_crews(survey_id) }
 
     was = Details { name: "Joseph", role: :engineer }
     demoting = Edit.of(was, Details { ..was, role: :miner, area_id })

@@ -5,34 +5,12 @@ import server/scenarios { becomes_true }
 import ./areas
 import ./drafts
 import ./helpers/accounts { added }
+import ./helpers/mine { new_mine }
 import ./helpers/steps { predict, results_for, send_to_engineers }
 import ./main { play }
-import ./mine { Mine, friday, new_mine }
-import ./stages
 import ./surveys
 
 with scenarios
-
-// Returns a closed survey. The predictions are Joseph's, Natasha's and Peter's.
-//
-//   North   crew      predictions   median  surprise     South   crew   predictions  median  surprise
-//   heat    3/4 75%   10, 90, 20    20      +55          heat    1/3      20, 25   22.5    +10.8
-//   dust    1/4 25%   70, 60, 95    70      -45          dust    3/3      30, 40   35      +65
-//   fan     2/4 50%   50, 50, 0     50      0
-pub fn closed_survey(mine: Mine) -> Text {
-  id = mine.predicting()
-  (peter, _) = added("Peter", :engineer)
-  predict(mine.joseph, id, mine.north, [10, 70, 50])
-  predict(mine.natasha, id, mine.north, [90, 60, 50])
-  predict(peter, id, mine.north, [20, 95, 0])
-  predict(mine.joseph, id, mine.south, [20, 30])
-  predict(mine.natasha, id, mine.south, [25, 40])
-  mine.grace.send(Server.stages.ask_crews(id, friday))
-  mine.crew_answers(id, mine.north, ["yyy", "yny", "ynn", "nnn"])
-  mine.crew_answers(id, mine.south, ["yy", "ny", "ny"])
-  mine.close(id)
-  id
-}
 
 fn lines(results: Results) -> List<Text> {
   results.findings.map(it => "{it.area} {it.topic.name} {it.reported} {it.predicted} {it.surprise}")
@@ -41,7 +19,7 @@ fn lines(results: Results) -> List<Text> {
 test "surprises are the crews' percentage minus the engineers' median, biggest first" {
   play(() => {
     mine = new_mine()
-    results = results_for(mine.grace, closed_survey(mine))
+    results = results_for(mine.grace, mine.closed())
     expect lines(results) == [
       "South dust 1000 350 650",
       "North heat 750 200 550",
@@ -88,7 +66,7 @@ test "the places to visit show each surprise above zero, with its figures and it
     with test_tabs {
   play(() => {
     mine = new_mine()
-    id = closed_survey(mine)
+    id = mine.closed()
     tab = mine.joseph.open_tab("/surveys/{id}")
     expect tab.texts(css(".stats dd")) == ["2", "+65", "points, in South", "7", "2 of 2"]
     expect tab.texts(css(".place h2")) == ["South", "North"]
@@ -113,7 +91,7 @@ test "the places to visit show each surprise above zero, with its figures and it
 test "the questions, and the full table, are ranked too" with test_tabs {
   play(() => {
     mine = new_mine()
-    tab = mine.grace.open_tab("/surveys/{closed_survey(mine)}")
+    tab = mine.grace.open_tab("/surveys/{mine.closed()}")
     tab.click("By question")
     expect tab.texts(css("article h2")) == ["Is it dusty?", "Is it too hot?", "Is the fan off?"]
     expect tab.texts(css(".finding p")) == ["South", "North", "North", "South", "North"]
@@ -218,7 +196,7 @@ test "a place shows its three biggest surprises, and folds the rest away" with t
     send_to_engineers(mine.grace, id)
     predict(mine.joseph, id, mine.north, [40, 10, 30, 20])
     predict(mine.joseph, id, mine.south, [0, 0, 0])
-    mine.grace.send(Server.stages.ask_crews(id, friday))
+    mine.ask_crews(id)
     mine.crew_answers(id, mine.north, ["yyyy", "yyyy", "yyyy"])
     mine.close(id)
     tab = mine.joseph.open_tab("/surveys/{id}")

@@ -6,16 +6,14 @@ import server/http
 import server/saved_state
 import server/scenarios { Reply, TestClient, kill, start, wait }
 import ./helpers/accounts { added, confirm_all, id_of, signed_in, taken_over }
+import ./helpers/mine { Mine, march, mine_with_crews, new_mine }
 import ./helpers/steps { prediction, results_for }
 import ./main { play }
-import ./mine { new_mine }
 import ./people { Details }
 import ./replies
 import ./roles { Role }
-import ./stages
 import ./state { Wait, database }
 import ./survey { Percent }
-import ./trial { Trial, before_february, march }
 import ./visits
 import ./waits
 
@@ -31,46 +29,45 @@ fn response(reply: Reply) -> Text { "{reply.status()} {reply.body}" }
 fn nine_answers(number: Int) -> List<Bool> { List.filled_by(9, bit => (number >> bit) & 1 == 1) }
 
 // Sends all 512 lists under the kept key, and returns the different responses.
-fn guess_all(trial: Trial, id: Str, phone: TestClient) -> List<Text> {
-  guesses =
-    List.filled_by(512, it => Server.replies.send(id, trial.north.area_id, nine_answers(it)))
+fn guess_all(mine: Mine, id: Str, phone: TestClient) -> List<Text> {
+  guesses = List.filled_by(512, it => Server.replies.send(id, mine.north, nine_answers(it)))
   Set.of(guesses.map(guess => response(with_kept_key(phone).post_call(guess)))).keys()
 }
 
 test "a saved reply can't be found by guessing under its retry key" {
   set_time_limit(3m)
   play(() => {
-    trial = before_february()
-    id = trial.predicted(
+    mine = mine_with_crews()
+    id = mine.predicted(
       "March",
-      [trial.north],
+      [mine.north],
       ["1?", "2?", "3?", "4?", "5?", "6?", "7?", "8?", "9?"],
     )
-    trial.grace.send(Server.stages.ask_crews(id, march(12)))
-    for seat, miner in trial.north.miners[..3] {
+    mine.ask_crews(id, march(12))
+    for seat, miner in mine.crew(mine.north)[..3] {
       answers = nine_answers(if seat < 2 { 0b100110001 } else { 0 })
-      with_kept_key(miner).send(Server.replies.send(id, trial.north.area_id, answers))
+      with_kept_key(miner).send(Server.replies.send(id, mine.north, answers))
     }
 
     // The second miner stays signed in, and the fourth's reply never arrived.
-    still_signed_in = copy trial.north.miners[1]
-    expect guess_all(trial, id, still_signed_in).size == 1
-    (replied, silent) = (taken_over(trial.grace, "North-0"), taken_over(trial.grace, "North-3"))
+    still_signed_in = copy mine.crew(mine.north)[1]
+    expect guess_all(mine, id, still_signed_in).size == 1
+    (replied, silent) = (taken_over(mine.grace, "North-0"), taken_over(mine.grace, "North-3"))
     for round in 0..3 {
       if round == 1 {
         kill()
         start([])
       }
 
-      if round == 2 { trial.close(id) }
-      refusal = with_kept_key(silent)
-        .post_call(Server.replies.send(id, trial.north.area_id, nine_answers(0)))
+      if round == 2 { mine.close(id) }
+      refusal =
+        with_kept_key(silent).post_call(Server.replies.send(id, mine.north, nine_answers(0)))
       expect refusal.status() == (if round < 2 { 403 } else { 400 })
-      expect guess_all(trial, id, replied) == [response(refusal)]
-      if round > 0 { expect guess_all(trial, id, still_signed_in).size == 1 }
+      expect guess_all(mine, id, replied) == [response(refusal)]
+      if round > 0 { expect guess_all(mine, id, still_signed_in).size == 1 }
     }
 
-    findings = results_for(trial.grace, id).findings.sorted_by(it => copy it.question)
+    findings = results_for(mine.grace, id).findings.sorted_by(it => copy it.question)
     expect findings.map(it => Int(it.yes_count)) == [2, 0, 0, 0, 2, 2, 0, 0, 2]
     expect findings.all(it => it.replies == 3)
   })

@@ -7,9 +7,9 @@ import ./drafts
 import ./fix_list
 import ./fixes { Proposal }
 import ./helpers/accounts { added, id_of, signed_in }
+import ./helpers/mine { Mine, friday, new_mine }
 import ./helpers/steps { predict, prediction, results_for, sheet_for }
 import ./main { play }
-import ./mine { Mine, friday, new_mine }
 import ./people
 import ./replies
 import ./stages
@@ -57,7 +57,7 @@ test "nobody else can tell what an engineer predicted, beyond the median" {
 
     try_edits(outsiders, mine, id)
     if is_closed {
-      mine.grace.send(Server.stages.ask_crews(id, friday))
+      mine.ask_crews(id)
       mine.crew_answers(id, mine.south, ["yy", "yn", "nn"])
       expect each_tries(outsiders, :set_last_day, mine, id) == 1
     }
@@ -230,11 +230,8 @@ test "no fix tells of an open survey's replies, or of a left-out area's, or of h
       version = mine.joseph.send(Server.fix_list.one(done_id)).version
       mine.joseph.send(Server.fixes.mark_done(Seen.of(version), "Done"))
 
-      scene.id = mine.predicting()
-      predict(mine.joseph, scene.id, mine.north, [10, 10, 10])
-      predict(mine.joseph, scene.id, mine.south, [10, 10])
+      scene.id = mine.answering()
       questions = sheet_for(mine.joseph, scene.id, mine.south).questions
-      mine.grace.send(Server.stages.ask_crews(scene.id, friday))
       scene.answer(scene.max, false)
       if unsaid is :answers_before_close {
         scene.answer(added("meg", area_id: mine.south).0, false)
@@ -283,10 +280,7 @@ test "last time tells nothing of an open survey's replies, or of a left-out area
     worlds => {
       scene = new_scene()
       (mine, meg) = (copy scene.mine, added("meg", area_id: scene.mine.south).0)
-      later_id = mine.predicting()
-      predict(mine.joseph, later_id, mine.north, [10, 10, 10])
-      predict(mine.joseph, later_id, mine.south, [10, 10])
-      mine.grace.send(Server.stages.ask_crews(later_id, friday))
+      later_id = mine.answering()
       mine.crew_answers(later_id, mine.south, ["yy", "yn", "nn"])
       mine.close(later_id)
 
@@ -401,7 +395,7 @@ fn try_edits(outsiders: [TestClient], mine: Mine, id: Str) {
   (spare, engineer) = (mine.predicting(), added("spare", :engineer).0)
   predict(engineer, spare, mine.north, [10, 10, 10])
   predict(engineer, spare, mine.south, [10, 10])
-  mine.grace.send(Server.stages.ask_crews(spare, friday))
+  mine.ask_crews(spare)
   expect each_tries(outsiders, :set_last_day, mine, spare) == 1
   for outsider in outsiders {
     _ = outsider.post_call(Server.replies.send(spare, mine.north, [true, true, true]))

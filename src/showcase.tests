@@ -6,8 +6,8 @@ import ./areas
 import ./fix_list
 import ./fixes { Proposal }
 import ./helpers/accounts { added_by, signed_in }
+import ./helpers/mine { friday }
 import ./helpers/steps { close_survey, predict, results_for, send_to_engineers, write_draft }
-import ./mine { friday }
 import ./people { Details }
 import ./replies
 import ./stages

@@ -6,8 +6,8 @@ import server/scenarios { wait }
 import ./account
 import ./areas
 import ./helpers/accounts { added, added_by, person, signed_in, use_slip }
+import ./helpers/mine { Mine, new_mine }
 import ./main { play }
-import ./mine { Mine, new_mine }
 import ./people { Details }
 import ./roles { Role }
 import ./waits

@@ -9,30 +9,27 @@ import ./areas
 import ./drafts
 import ./fix_list
 import ./follow_ups
+import ./helpers/mine { heat, mine_after_february, mine_with_crews, new_mine }
 import ./helpers/steps { plan_for, predict, refusal, results_for }
 import ./main { play }
-import ./mine { new_mine }
-import ./replies
 import ./roles { Role }
-import ./stages
 import ./state { database }
 import ./survey { Question, Setup, Survey, Wording }
-import ./trial { before_february, heat, march, new_trial }
 
 with scenarios
 
 test "a question with an extra space has its last time, and judges its fix" {
   play(() => {
-    trial = new_trial()
-    fix_id = trial.raise_duct()
-    trial.mark_done(fix_id)
-    id = trial.answered("March", trial.north, 0, 10, questions: ["Does the air feel  still?"])
-    trial.close(id)
+    mine = mine_after_february()
+    fix_id = mine.raise_duct()
+    mine.mark_done(fix_id)
+    id = mine.answered("March", mine.north, 0, 10, questions: ["Does the air feel  still?"])
+    mine.close(id)
 
-    last = results_for(trial.grace, id).findings[0].last_time else panic("no earlier figure")
+    last = results_for(mine.grace, id).findings[0].last_time else panic("no earlier figure")
     expect last.title == "February" and last.change == -889
     expect (last.reading.reported, last.reading.yes_count, last.reading.replies) == (889, 8, 9)
-    expect trial.fix(fix_id).outline.state is :worked
+    expect mine.fix(fix_id).outline.state is :worked
   })
 }
 
@@ -111,36 +108,36 @@ test "however a question is spaced each time, it's one question from the draft t
   set_time_limit(3m)
   [first, second] = spacings.map(it => it.of(["Is", "it", "hot?"])) else never
   play(() => {
-    trial = before_february()
-    (north, south) = (copy trial.north, copy trial.south)
-    earlier = trial.answered("February", north, 3, 3, questions: [first])
-    later = trial.answered("March", north, 2, 3, questions: [second])
-    souths = trial.answered("March", south, 3, 3, questions: [second])
-    for id in [earlier, later, souths] { trial.close(id) }
-    expect results_for(trial.grace, later).findings[0].last_time?.change == -333
+    mine = mine_with_crews()
+    (north, south) = (copy mine.north, copy mine.south)
+    earlier = mine.answered("February", north, 3, 3, questions: [first])
+    later = mine.answered("March", north, 2, 3, questions: [second])
+    souths = mine.answered("March", south, 3, 3, questions: [second])
+    for id in [earlier, later, souths] { mine.close(id) }
+    expect results_for(mine.grace, later).findings[0].last_time?.change == -333
 
-    fix_id = trial.grace.send(trial.raising(earlier, north.area_id, first, trial.duct()))
-    expect refusal(trial.grace, trial.raising(later, north.area_id, second, trial.duct()))
+    fix_id = mine.grace.send(mine.raising(earlier, north, first, mine.duct()))
+    expect refusal(mine.grace, mine.raising(later, north, second, mine.duct()))
       == "That area already has an unfinished fix for this question."
-    beside = trial.grace.send(Server.fix_list.in_results(later)).by_area
+    beside = mine.grace.send(Server.fix_list.in_results(later)).by_area
       .values()
       .flat_map(it => it.values())
     expect beside.map(it => copy it.unfinished_id) == [some(copy fix_id)]
 
-    ids = [fix_id, trial.grace.send(trial.raising(souths, south.area_id, second, trial.duct()))]
-    for id in ids { trial.mark_done(id) }
+    ids = [fix_id, mine.grace.send(mine.raising(souths, south, second, mine.duct()))]
+    for id in ids { mine.mark_done(id) }
     draft_id =
-      trial.grace.send(Server.follow_ups.ask_again(Seen.of(ids.map(id => trial.fix(id).version))))
-    [asked] = plan_for(trial.grace, draft_id).questions else panic("it's asked twice")
-    expect refusal(trial.grace, Server.drafts.add_question(draft_id, Wording {
+      mine.grace.send(Server.follow_ups.ask_again(Seen.of(ids.map(id => mine.fix(id).version))))
+    [asked] = plan_for(mine.grace, draft_id).questions else panic("it's asked twice")
+    expect refusal(mine.grace, Server.drafts.add_question(draft_id, Wording {
       topic: :heat,
       text: second,
     })) == "This survey already has that question."
 
     expect asked.wording.text == first
 
-    trial.close(trial.answered("April", north, 0, 3, questions: [second]))
-    expect trial.fix(fix_id).outline.state is :worked
+    mine.close(mine.answered("April", north, 0, 3, questions: [second]))
+    expect mine.fix(fix_id).outline.state is :worked
   })
 }
 
@@ -198,22 +195,19 @@ fn save_twins(area_id: Text) {
 test "a fix on one twin starts from its own figures, and the other twin points to it"
     with test_tabs {
   play(() => {
-    trial = before_february()
-    north = copy trial.north.area_id
+    mine = mine_with_crews()
+    north = copy mine.north
     kill()
     scenarios.main_host().run_function(() => save_twins(north))
     start([])
-    predict(trial.joseph, "twins", north, [20, 20])
-    trial.grace.send(Server.stages.ask_crews("twins", march(5)))
-    for seat, miner in trial.north.miners[..4] {
-      miner.send(Server.replies.send("twins", north, [true, seat < 2]))
-    }
-
-    trial.close("twins")
+    predict(mine.joseph, "twins", north, [20, 20])
+    mine.ask_crews("twins")
+    mine.crew_answers("twins", north, ["yy", "yy", "yn", "yn"])
+    mine.close("twins")
     (question, yeses) = each((heat, 4), (heat_twin, 2))
-    id = trial.grace.send(trial.raising("twins", north, question, trial.duct()))
-    expect trial.fix(id).original.yes_count == yeses
-    tab = trial.grace.open_tab("/surveys/twins")
+    id = mine.grace.send(mine.raising("twins", north, question, mine.duct()))
+    expect mine.fix(id).original.yes_count == yeses
+    tab = mine.grace.open_tab("/surveys/twins")
     expect tab.texts(css(".finding-fix > a")) == ["Extend the duct"]
     expect tab.texts(css(".raise")) == ["Asked twice, and the other has a fix"]
   })

@@ -2,9 +2,9 @@ import tasks
 import test_tabs { css }
 import server/scenarios { becomes_true, kill, move_clock, start, wait }
 import ./helpers/accounts { added, signed_in }
+import ./helpers/mine { friday, new_mine }
 import ./helpers/steps { body_for, predict, prediction, results_for, seen_by, sheet_for }
 import ./main { play }
-import ./mine { friday, new_mine }
 import ./people
 
 with scenarios
@@ -61,7 +61,7 @@ test "the crews aren't asked until every area has a prediction, and then those a
 
     predict(mine.joseph, id, mine.south, [10, 20])
     late = prediction(mine.joseph, id, mine.south, [90, 90])
-    mine.grace.send(Server.stages.ask_crews(id, friday))
+    mine.ask_crews(id)
     expect mine.joseph.send(late) fails e and e.message.starts_with("Predictions are locked")
     deleting = Server.stages.delete(seen_by(mine.grace, id))
     expect mine.grace.send(deleting) fails e and e.message.contains("can't be deleted")

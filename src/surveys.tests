@@ -1,9 +1,9 @@
 import test_tabs { css }
 import server/scenarios { TestClient }
 import ./helpers/accounts { added }
+import ./helpers/mine { new_mine }
 import ./helpers/steps { predict }
 import ./main { play }
-import ./mine { new_mine }
 
 fn prompts(person: TestClient) -> List<Text> { person.open_tab("/").texts(css(".prompt")) }
 

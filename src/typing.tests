@@ -2,17 +2,16 @@
 import test_tabs { BrowserTab, css }
 import server/scenarios { wait }
 import ./helpers/accounts { sign_in_by_form }
+import ./helpers/mine { new_mine }
 import ./helpers/steps { results_for, sheet_for }
 import ./main { play }
-import ./mine { new_mine }
-import ./results { closed_survey }
 
 with scenarios, test_tabs
 
 test "a note that's being written survives a look at the other results" {
   play(() => {
     mine = new_mine()
-    id = closed_survey(mine)
+    id = mine.closed()
     tab = mine.joseph.open_tab("/surveys/{id}")
     tab.click("Record a visit to North")
     tab.type(css("textarea"), "The cooler was off.")
@@ -41,7 +40,7 @@ fn make_detour(tab: BrowserTab, detour: Detour, other_tab: Str) {
 test "after any detour, a note is still there to save, for its own place and only once" {
   play(() => {
     mine = new_mine()
-    id = closed_survey(mine)
+    id = mine.closed()
     tab = mine.joseph.open_tab("/surveys/{id}")
     tab.click("Record a visit to North")
     tab.type(css("textarea"), "The cooler was off.")

@@ -1,11 +1,10 @@
 import server/scenarios { becomes_true, kill, move_clock, start, wait }
 import ./fix_list { FixState }
 import ./fixes { Proposal }
+import ./helpers/mine { Mine, air, heat, march, mine_after_february, said_yes }
 import ./helpers/steps { body_for, refusal, seen_by }
 import ./main { play }
-import ./replies
 import ./stages
-import ./trial { Trial, air, heat, march, new_trial }
 
 with scenarios
 
@@ -14,60 +13,60 @@ fn jump_to(day: time.Date, hour: Duration) {
   move_clock(day.start_of_day() + hour - Moment.from_ms(scenarios.checkpoint().at))
 }
 
-fn wait_until_closed(trial: Trial, id: Str) {
-  expect becomes_true(1m, () => body_for(trial.grace, id) is :results(_))
+fn wait_until_closed(mine: Mine, id: Str) {
+  expect becomes_true(1m, () => body_for(mine.grace, id) is :results(_))
 }
 
 test "a fix has worked once a survey closes at its target, and then never changes" {
   play(() => {
-    trial = new_trial()
-    id = trial.raise_duct()
-    trial.mark_done(id)
-    done = trial.fix(id)
+    mine = mine_after_february()
+    id = mine.raise_duct()
+    mine.mark_done(id)
+    done = mine.fix(id)
     wait(1m)
-    survey_id = trial.answered("March", trial.north, 3, 10)
-    expect trial.fix(id) == done
-    trial.close(survey_id)
+    survey_id = mine.answered("March", mine.north, 3, 10)
+    expect mine.fix(id) == done
+    mine.close(survey_id)
 
-    worked = trial.fix(id)
+    worked = mine.fix(id)
     expect worked.outline.state is :worked and worked.outline.target == 30
     expect (worked.original.reported, worked.original.yes_count, worked.original.replies)
       == (889, 8, 9)
-    expect trial.history(id)[2..] == ["March said 30% (3 of 10), so it worked"]
-    expect refusal(trial.grace, Server.fixes.drop(trial.seen(id), "No"))
+    expect mine.history(id)[2..] == ["March said 30% (3 of 10), so it worked"]
+    expect refusal(mine.grace, Server.fixes.drop(mine.seen(id), "No"))
       == "That fix is finished, so it can't be dropped."
 
-    later = trial.answered("April", trial.north, 10, 10)
-    trial.close(later)
-    expect trial.fix(id) == worked
-    _ = trial.natasha.send(trial.raising(later, trial.north.area_id, air, trial.duct()))
+    later = mine.answered("April", mine.north, 10, 10)
+    mine.close(later)
+    expect mine.fix(id) == worked
+    _ = mine.natasha.send(mine.raising(later, mine.north, air, mine.duct()))
   })
 }
 
 test "a fix that didn't work is open again for 14 days, and its history survives a restart" {
   play(() => {
-    trial = new_trial()
-    id = trial.raise_duct()
-    trial.mark_done(id, "Added 10 m")
-    survey_id = trial.answered("March", trial.north, 1, 3)
+    mine = mine_after_february()
+    id = mine.raise_duct()
+    mine.mark_done(id, "Added 10 m")
+    survey_id = mine.answered("March", mine.north, 1, 3)
     jump_to(march(12), 22h)
-    wait_until_closed(trial, survey_id)
-    shown = trial.fix(id).outline
+    wait_until_closed(mine, survey_id)
+    shown = mine.fix(id).outline
     expect shown.state is :open and shown.has_failed
     expect shown.owner == "Joseph" and shown.due == march(26)
 
     jump_to(march(26), 22h - 1s)
-    expect not trial.fix(id).outline.is_overdue
+    expect not mine.fix(id).outline.is_overdue
     wait(1s)
-    expect trial.fix(id).outline.is_overdue
+    expect mine.fix(id).outline.is_overdue
 
-    trial.mark_done(id, "Added 20 m")
-    expect not trial.fix(id).outline.has_failed and not trial.fix(id).outline.is_overdue
-    trial.close(trial.answered("April", trial.north, 0, 4, last_day: march(31)))
+    mine.mark_done(id, "Added 20 m")
+    expect not mine.fix(id).outline.has_failed and not mine.fix(id).outline.is_overdue
+    mine.close(mine.answered("April", mine.north, 0, 4, last_day: march(31)))
     kill()
     start([])
-    expect trial.fix(id).outline.state is :worked
-    expect trial.history(id) == [
+    expect mine.fix(id).outline.state is :worked
+    expect mine.history(id) == [
       "Grace raised it for Joseph 2027-03-10",
       "Joseph did it: Added 10 m",
       "March said 33.3% (1 of 3), so it's due 2027-03-26",
@@ -79,93 +78,89 @@ test "a fix that didn't work is open again for 14 days, and its history survives
 
 test "no trace is left by a survey that began earlier, asked something else or left the area out" {
   play(() => {
-    trial = new_trial()
-    id = trial.raise_duct()
-    earlier = trial.answered("Earlier", trial.north, 0, 10)
+    mine = mine_after_february()
+    id = mine.raise_duct()
+    earlier = mine.answered("Earlier", mine.north, 0, 10)
     wait(1m)
-    trial.mark_done(id)
-    done = trial.fix(id)
+    mine.mark_done(id)
+    done = mine.fix(id)
 
     // The north is in this one's results, for another question.
-    only_south = trial.predicted("Only South", [trial.north, trial.south], [heat], south_only: air)
-    trial.grace.send(Server.stages.ask_crews(only_south, march(12)))
-    for (crew, answers) in [(trial.north, [false][..]), (trial.south, [false, false][..])] {
-      for miner in crew.miners {
-        miner.send(Server.replies.send(only_south, crew.area_id, answers))
-      }
-    }
+    both = [copy mine.north, copy mine.south]
+    only_south = mine.predicted("Only South", both, [heat, air], last_only_in: [mine.south])
+    mine.ask_crews(only_south, march(12))
+    mine.crew_answers(only_south, mine.north, said_yes(0, 10))
+    mine.crew_answers(only_south, mine.south, said_yes(0, 5, question_count: 2))
 
     for survey_id in [
       earlier,
-      trial.answered("Reworded", trial.north, 0, 10, questions: ["Is the air still?"]),
-      trial.answered("South", trial.south, 0, 5),
+      mine.answered("Reworded", mine.north, 0, 10, questions: ["Is the air still?"]),
+      mine.answered("South", mine.south, 0, 5),
       only_south,
-      trial.answered("Too few", trial.north, 0, 2),
+      mine.answered("Too few", mine.north, 0, 2),
     ] {
-      trial.close(survey_id)
-      expect trial.fix(id) == done
+      mine.close(survey_id)
+      expect mine.fix(id) == done
     }
 
-    trial.close(trial.answered("Respelled", trial.north, 0, 3, questions: [
+    mine.close(mine.answered("Respelled", mine.north, 0, 3, questions: [
       heat,
       " does the AIR feel still?",
     ]))
-    expect trial.fix(id).outline.state is :worked
+    expect mine.fix(id).outline.state is :worked
   })
 }
 
 test "which came first doesn't go by the clock, which may be set back" {
   play(() => {
-    trial = new_trial()
-    id = trial.raise_duct()
-    earlier = trial.answered("Earlier", trial.north, 0, 3)
+    mine = mine_after_february()
+    id = mine.raise_duct()
+    earlier = mine.answered("Earlier", mine.north, 0, 3)
     move_clock(-2h)
-    trial.mark_done(id)
-    trial.close(earlier)
-    expect trial.fix(id).outline.state is :done
+    mine.mark_done(id)
+    mine.close(earlier)
+    expect mine.fix(id).outline.state is :done
 
     move_clock(-2h)
-    trial.close(trial.answered("Later", trial.north, 0, 3))
-    expect trial.fix(id).outline.state is :worked
+    mine.close(mine.answered("Later", mine.north, 0, 3))
+    expect mine.fix(id).outline.state is :worked
   })
 }
 
 test "the first survey to close judges, and the other was asked too soon for a second try" {
   play(() => {
-    trial = new_trial()
-    id = trial.raise_duct()
-    trial.mark_done(id)
-    (a, b) = (trial.answered("A", trial.north, 0, 10), trial.answered("B", trial.north, 5, 10))
-    trial.close(b)
-    expect trial.fix(id).outline.state is :open and trial.fix(id).outline.due == march(15)
-    trial.mark_done(id)
-    trial.close(a)
-    expect trial.fix(id).outline.state is :done and trial.history(id).size == 4
+    mine = mine_after_february()
+    id = mine.raise_duct()
+    mine.mark_done(id)
+    (a, b) = (mine.answered("A", mine.north, 0, 10), mine.answered("B", mine.north, 5, 10))
+    mine.close(b)
+    expect mine.fix(id).outline.state is :open and mine.fix(id).outline.due == march(15)
+    mine.mark_done(id)
+    mine.close(a)
+    expect mine.fix(id).outline.state is :done and mine.history(id).size == 4
   })
 }
 
 test "of two that close at one midnight, the one that asked its crews first judges" {
   play(() => {
-    trial = new_trial()
-    id = trial.raise_duct()
-    trial.mark_done(id)
+    mine = mine_after_february()
+    id = mine.raise_duct()
+    mine.mark_done(id)
 
     // Which was written first makes no difference.
     written = [
-      trial.predicted("One", [trial.north], [air]),
-      trial.predicted("Two", [trial.north], [air]),
+      mine.predicted("One", [mine.north], [air]),
+      mine.predicted("Two", [mine.north], [air]),
     ]
     first = each(0, 1)
     for (survey_id, yeses) in [(written[first], 0), (written[1 - first], 5)] {
-      trial.grace.send(Server.stages.ask_crews(survey_id, march(12)))
-      for seat, miner in trial.north.miners {
-        miner.send(Server.replies.send(survey_id, trial.north.area_id, [seat < yeses]))
-      }
+      mine.ask_crews(survey_id, march(12))
+      mine.crew_answers(survey_id, mine.north, said_yes(yeses, 10))
     }
 
     jump_to(march(12), 22h)
-    for survey_id in written { wait_until_closed(trial, survey_id) }
-    expect trial.fix(id).outline.state is :worked and trial.history(id).size == 3
+    for survey_id in written { wait_until_closed(mine, survey_id) }
+    expect mine.fix(id).outline.state is :worked and mine.history(id).size == 3
   })
 }
 
@@ -174,27 +169,27 @@ type Lateness = server_down | closing_another | dropping
 
 test "a survey that ended first judges as of its midnight, however late it's closed" {
   play(() => {
-    trial = new_trial()
-    id = trial.raise_duct()
-    trial.mark_done(id)
-    a = trial.answered("A", trial.north, 0, 3, last_day: march(each(13, 20)))
-    b = trial.answered("B", trial.north, 3, 3, last_day: march(12))
-    closing = Server.stages.close(seen_by(trial.grace, a))
-    dropping = Server.fixes.drop(trial.seen(id), "Before they can say")
+    mine = mine_after_february()
+    id = mine.raise_duct()
+    mine.mark_done(id)
+    a = mine.answered("A", mine.north, 0, 3, last_day: march(each(13, 20)))
+    b = mine.answered("B", mine.north, 3, 3, last_day: march(12))
+    closing = Server.stages.close(seen_by(mine.grace, a))
+    dropping = Server.fixes.drop(mine.seen(id), "Before they can say")
 
     lateness = Lateness.all[each(0..3)]
     if lateness is :server_down { kill() }
     move_clock(14 * 24h)
     match lateness {
       :server_down => start([])
-      :closing_another => trial.grace.send(closing)
-      :dropping => expect refusal(trial.grace, dropping)
+      :closing_another => mine.grace.send(closing)
+      :dropping => expect refusal(mine.grace, dropping)
         == "A survey that may judge that fix has just ended. Look again in a moment."
     }
 
-    wait_until_closed(trial, b)
-    expect trial.history(id)[2..] == ["B said 100% (3 of 3), so it's due 2027-03-26"]
-    expect trial.fix(id).history[2].at == march(12).start_of_day() + 22h
+    wait_until_closed(mine, b)
+    expect mine.history(id)[2..] == ["B said 100% (3 of 3), so it's due 2027-03-26"]
+    expect mine.fix(id).history[2].at == march(12).start_of_day() + 22h
   })
 }
 
@@ -244,32 +239,32 @@ test "whatever the order of work, surveys and midnights, a fix goes as a plain m
 ) {
   set_time_limit(2m)
   play(() => {
-    trial = new_trial()
-    proposal = Proposal { ..trial.duct(), target: 40 }
-    id = trial.grace.send(trial.raising(trial.february, trial.north.area_id, air, proposal))
+    mine = mine_after_february()
+    proposal = Proposal { ..mine.duct(), target: 40 }
+    id = mine.grace.send(mine.raising(mine.february, mine.north, air, proposal))
     var model = Model {}
     for step, move in [Move.mark_done] + moves[..] + List.filled(3, Move.next_day) {
       match move {
         :mark_done => {
-          marking = trial.joseph.post_call(Server.fixes.mark_done(trial.seen(id), "Done"))
+          marking = mine.joseph.post_call(Server.fixes.mark_done(mine.seen(id), "Done"))
           expect (marking.status() == 200) == (model.state is :open)
           if model.state is :open { (model.state, model.done_at_step) = (:done, step) }
         }
         :ask(yeses, days, is_short) => {
           (title, last_day, count) =
             ("Step {step}", model.today + days, if is_short { 2 } else { 3 })
-          survey_id = trial.answered(title, trial.north, yeses, count, last_day: march(last_day))
+          survey_id = mine.answered(title, mine.north, yeses, count, last_day: march(last_day))
           model.open.push(Asked { id: survey_id, title, step, yeses, last_day, is_short })
         }
         :close(pick) => if not model.open.is_empty() {
           survey = copy model.open[pick % model.open.size]
-          trial.close(survey.id)
+          mine.close(survey.id)
           model.close(survey)
         }
         :next_day => {
           move_clock(24h)
           for survey in model.open.filter(it => it.last_day == model.today) {
-            wait_until_closed(trial, survey.id)
+            wait_until_closed(mine, survey.id)
             model.close(survey)
           }
 
@@ -281,7 +276,7 @@ test "whatever the order of work, surveys and midnights, a fix goes as a plain m
         }
       }
 
-      shown = trial.fix(id)
+      shown = mine.fix(id)
       expect (shown.outline.state, shown.outline.due) == (model.state, march(model.due))
       expect model.judges == shown.history.filter_map(line => {
         if line.step is :judged(said, _) { some(copy said.survey) } else { none }

@@ -2,10 +2,9 @@ import tasks
 import test_tabs { css }
 import server/scenarios
 import ./helpers/accounts { added, signed_in }
+import ./helpers/mine { new_mine }
 import ./helpers/steps { results_for }
 import ./main { play }
-import ./mine { new_mine }
-import ./results { closed_survey }
 
 with scenarios
 
@@ -28,7 +27,7 @@ test "only an area on the list can be visited, and the refusal doesn't say why i
 test "of three engineers who take on a visit at once, one gets it" {
   play(() => {
     mine = new_mine()
-    id = closed_survey(mine)
+    id = mine.closed()
     engineers = [mine.joseph, mine.natasha, signed_in("Peter")]
     simulate(only: [], () => {
       sent = tasks.map_index(3, i => engineers[i].post_call(Server.visits.take_on(id, mine.south)))
@@ -40,7 +39,7 @@ test "of three engineers who take on a visit at once, one gets it" {
 test "a visit is released by its engineer or an officer, and not from a screen that's behind" {
   play(() => {
     mine = new_mine()
-    id = closed_survey(mine)
+    id = mine.closed()
     mine.joseph.send(Server.visits.take_on(id, mine.south))
     visitor_id = results_for(mine.natasha, id).places[0].visit.visitor?.id else never
     releasing = Server.visits.release(id, mine.south, visitor_id)
@@ -59,7 +58,7 @@ test "an engineer writes up to 500 notes for a survey, and uses up nobody else's
   set_time_limit(2m)
   play(() => {
     mine = new_mine()
-    id = closed_survey(mine)
+    id = mine.closed()
     for number in 1..=500 {
       area_id = if number % 2 == 0 { mine.north } else { mine.south }
       mine.joseph.send(Server.visits.record(id, area_id, "Visit {number}"))
@@ -76,7 +75,7 @@ test "an engineer writes up to 500 notes for a survey, and uses up nobody else's
 test "an engineer takes on a visit and records it, and a miner reads that" with test_tabs {
   play(() => {
     mine = new_mine()
-    id = closed_survey(mine)
+    id = mine.closed()
     tab = mine.joseph.open_tab("/surveys/{id}")
     tab.click("I'll go to North")
     expect tab.texts(css(".place .badge")) == ["Not visited yet", "Joseph is going"]

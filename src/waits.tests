@@ -8,9 +8,9 @@ import ./helpers/accounts {
   added, added_by, confirm_all, confirmation, id_of, person, signed_in, signed_in_by_slip,
   taken_over,
 }
-import ./helpers/steps { body_for, predict, results_for }
+import ./helpers/mine { Mine, new_mine }
+import ./helpers/steps { body_for, results_for }
 import ./main { play }
-import ./mine { Mine, new_mine }
 import ./people { Details }
 import ./replies
 import ./roles { Role }
@@ -236,8 +236,7 @@ test "an officer is told how many are waiting before asking the crews, meanwhile
     scene = new_scene()
     Scene { mine, olive, .. } = scene
     (id, east) = (mine.predicting(), mine.grace.send(Server.areas.add("East")))
-    predict(mine.joseph, id, mine.north, [10, 10, 10])
-    predict(mine.joseph, id, mine.south, [10, 10])
+    mine.predict_all(id, 10)
     tab = mine.grace.open_tab("/surveys/{id}")
     expect not tab.has_text(css("main"), "waiting")
 
