@@ -1,8 +1,8 @@
 import test_tabs { BrowserTab, css }
 import server/saved_state
-import server/scenarios { Reply, anonymous }
+import server/scenarios { Reply, TestClient, anonymous }
 import ./account
-import ./helpers/accounts { added, id_of, person, signed_in, use_slip }
+import ./helpers/accounts { added, id_of, person, signed_in, use_slip, using_slip }
 import ./main { play }
 import ./roles { Role }
 
@@ -66,33 +66,49 @@ test "a miner isn't given another role while an officer may hold their slip" wit
 
 type AccountStep = officers_slip | admins_slip | use_slip | disable | enable | give(Role)
 
+// Ann is a miner whom an officer has added, and `code` is on her latest slip.
+data Account {
+  admin: TestClient,
+  officer: TestClient,
+  id: Text,
+  code: Text,
+  is_officers_slip: Bool = true,
+}
+
+fn new_account() -> Account {
+  (admin, (officer, _)) = (signed_in("admin"), added("olive", :officer))
+  code = officer.send(Server.people.add("ann", Details { name: "Ann", role: :miner }))
+  Account { id: id_of(admin, "ann"), admin, officer, code }
+}
+
+// Returns whether the step worked, since any may be refused.
+fn Account.attempt(edit self, step: AccountStep) -> Bool {
+  was = person(@admin, "ann").details
+  reply = match step {
+    :officers_slip | :admins_slip => {
+      maker = if step is :officers_slip { @officer } else { @admin }
+      @code = maker.send(Server.people.new_slip(@id)) catch _ { return false }
+      @is_officers_slip = step is :officers_slip
+      return true
+    }
+    :use_slip => anonymous().post_call(using_slip(@code))
+    :disable | :enable => @admin.post_call(Server.people.set_disabled(@id, step is :disable))
+    :give(role) =>
+      @admin.post_call(Server.people.update(@id, Edit.of(was, Details { ..was, role })))
+  }
+
+  reply.status() == 200
+}
+
 test "whatever is done to an account, an officer's slip only ever opens a miner's" (
   steps: [AccountStep; 6],
 ) with scenarios {
   play(() => {
-    (admin, (olive, _)) = (signed_in("admin"), added("olive", :officer))
-    var code = olive.send(Server.people.add("ann", Details { name: "Ann", role: :miner }))
-    var is_officers = true
-    id = id_of(admin, "ann")
-
-    // Any step may be refused.
+    var ann = new_account()
     for step in steps[..] + [AccountStep.use_slip] {
-      was = person(admin, "ann").details
-      match step {
-        :officers_slip | :admins_slip => {
-          maker = if step is :officers_slip { olive } else { admin }
-          code = maker.send(Server.people.new_slip(id)) catch _ { continue }
-          is_officers = step is :officers_slip
-        }
-        :use_slip => {
-          is_opened =
-            anonymous().post_call(Server.account.use_slip(code, "a-password")).status() == 200
-          if is_opened and is_officers { expect was.role is :miner }
-        }
-        :disable | :enable => _ = admin.post_call(Server.people.set_disabled(id, step is :disable))
-        :give(role) =>
-          _ = admin.post_call(Server.people.update(id, Edit.of(was, Details { ..was, role })))
-      }
+      role = person(ann.admin, "ann").details.role
+      has_worked = ann.attempt(step)
+      if step is :use_slip and has_worked and ann.is_officers_slip { expect role is :miner }
     }
   })
 }
@@ -311,23 +327,10 @@ test "whatever is done to an enabled account, Delete account is offered just if 
 ) with scenarios, test_tabs {
   set_time_limit(2m)
   play(() => {
-    (admin, (olive, _)) = (signed_in("admin"), added("olive", :officer))
-    var code = olive.send(Server.people.add("ann", Details { name: "Ann", role: :miner }))
-    id = id_of(admin, "ann")
-    for step in steps[..] + [AccountStep.enable] {
-      was = person(admin, "ann").details
-      match step {
-        :officers_slip => code = olive.send(Server.people.new_slip(id)) catch _ { continue }
-        :admins_slip => code = admin.send(Server.people.new_slip(id)) catch _ { continue }
-        :use_slip => _ = anonymous().post_call(Server.account.use_slip(code, "a-password"))
-        :disable | :enable => _ = admin.post_call(Server.people.set_disabled(id, step is :disable))
-        :give(role) =>
-          _ = admin.post_call(Server.people.update(id, Edit.of(was, Details { ..was, role })))
-      }
-    }
-
-    is_offered = offers_delete(admin.open_tab("/people"), "Ann")
-    expect is_offered == (admin.post_call(Server.people.withdraw(id)).status() == 200)
+    var ann = new_account()
+    for step in steps[..] + [AccountStep.enable] { _ = ann.attempt(step) }
+    is_offered = offers_delete(ann.admin.open_tab("/people"), "Ann")
+    expect is_offered == (ann.admin.post_call(Server.people.withdraw(ann.id)).status() == 200)
   })
 }
 

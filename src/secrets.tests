@@ -211,6 +211,31 @@ test "a waiting miner's account can't tell whether that miner has replied" {
 // What differs between the worlds, in a survey that would judge a fix or be last time if it could.
 type Unsaid = answers_before_close | answers_of_too_few | count_of_too_few
 
+// Makes the worlds differ in the scene's survey, and returns the outsiders once they've tried to
+// edit it. If the south has too few replies, they've also closed it.
+fn Scene.hide(self, unsaid: Unsaid, edit worlds: two_worlds.Worlds) -> List<TestClient> {
+  @answer(@max, false)
+  if unsaid is :answers_before_close { @answer(added("meg", area_id: @mine.south).0, false) }
+  outsiders: List<TestClient> = [@max, @mine.joseph, signed_in("admin")]
+  _ = worlds.secretly_either(
+    owner: @witness,
+    outsiders: outsiders,
+    () => {
+      @answer(@mo, true)
+      @mark(1)
+    },
+    () => {
+      if unsaid is not :count_of_too_few { @answer(@mo, false) }
+      @mark(2)
+    },
+  )
+
+  try_edits(outsiders, @mine, @id)
+  expect each_tries(outsiders, :delete, @mine, @id) == 0
+  if unsaid is not :answers_before_close { expect each_tries(outsiders, :close, @mine, @id) == 1 }
+  outsiders
+}
+
 test "no fix tells of an open survey's replies, or of a left-out area's, or of how many" {
   set_time_limit(10m)
   unsaid = Unsaid.all[each(0..3)]
@@ -232,31 +257,7 @@ test "no fix tells of an open survey's replies, or of a left-out area's, or of h
 
       scene.id = mine.answering()
       questions = sheet_for(mine.joseph, scene.id, mine.south).questions
-      scene.answer(scene.max, false)
-      if unsaid is :answers_before_close {
-        scene.answer(added("meg", area_id: mine.south).0, false)
-      }
-
-      outsiders = [copy scene.max, copy mine.joseph, signed_in("admin")]
-      _ = worlds.secretly_either(
-        owner: scene.witness,
-        outsiders: outsiders,
-        () => {
-          scene.answer(scene.mo, true)
-          scene.mark(1)
-        },
-        () => {
-          if unsaid is not :count_of_too_few { scene.answer(scene.mo, false) }
-          scene.mark(2)
-        },
-      )
-
-      try_edits(outsiders, mine, scene.id)
-      expect each_tries(outsiders, :delete, mine, scene.id) == 0
-      if unsaid is not :answers_before_close {
-        expect each_tries(outsiders, :close, mine, scene.id) == 1
-      }
-
+      outsiders = scene.hide(unsaid, edit worlds)
       for outsider in outsiders {
         for question in questions {
           _ = outsider.post_call(Server.fixes.raise(scene.id, mine.south, question.id, proposal))
@@ -279,33 +280,12 @@ test "last time tells nothing of an open survey's replies, or of a left-out area
     play,
     worlds => {
       scene = new_scene()
-      (mine, meg) = (copy scene.mine, added("meg", area_id: scene.mine.south).0)
+      mine = copy scene.mine
       later_id = mine.answering()
       mine.crew_answers(later_id, mine.south, ["yy", "yn", "nn"])
       mine.close(later_id)
 
-      scene.answer(scene.max, false)
-      if unsaid is :answers_before_close { scene.answer(meg, false) }
-      outsiders = [copy scene.max, mine.joseph, signed_in("admin")]
-      _ = worlds.secretly_either(
-        owner: scene.witness,
-        outsiders: outsiders,
-        () => {
-          scene.answer(scene.mo, true)
-          scene.mark(1)
-        },
-        () => {
-          if unsaid is not :count_of_too_few { scene.answer(scene.mo, false) }
-          scene.mark(2)
-        },
-      )
-
-      try_edits(outsiders, mine, scene.id)
-      expect each_tries(outsiders, :delete, mine, scene.id) == 0
-      if unsaid is not :answers_before_close {
-        expect each_tries(outsiders, :close, mine, scene.id) == 1
-      }
-
+      outsiders = scene.hide(unsaid, edit worlds)
       for outsider in outsiders { expect results_for(outsider, later_id).findings.size == 2 }
     },
     except: ["POST /_calls/stages/close"],

@@ -3,10 +3,9 @@ import calls { Edit, Seen }
 import tasks
 import test_tabs { css }
 import server/scenarios { TestClient, anonymous, wait }
-import ./account
 import ./helpers/accounts {
   added, added_by, confirm_all, confirmation, id_of, person, signed_in, signed_in_by_slip,
-  taken_over,
+  taken_over, using_slip,
 }
 import ./helpers/mine { Mine, new_mine }
 import ./helpers/steps { body_for, results_for }
@@ -319,7 +318,7 @@ fn Office.attempt(edit self, staffer: Staffer, step: Step) -> Bool {
       @code = staff.send(Server.people.new_slip(@id)) catch _ { return false }
       return true
     }
-    :use_slip => anonymous().post_call(Server.account.use_slip(@code, "a-password"))
+    :use_slip => anonymous().post_call(using_slip(@code))
     :disable | :enable => staff.post_call(Server.people.set_disabled(@id, step is :disable))
     :confirm => staff.post_call(confirmation(staff))
   }

@@ -19,9 +19,9 @@ pub fn sign_in_by_form(tab: BrowserTab, username: Str, password: Str) {
   tab.click(css("button", text: "Sign in"))
 }
 
-pub fn use_slip(code: Str) {
-  anonymous().send(Server.account.use_slip(code, "a-password"))
-}
+pub fn using_slip(code: Str) -> ExportCall<()> { Server.account.use_slip(code, "a-password") }
+
+pub fn use_slip(code: Str) { anonymous().send(using_slip(code)) }
 
 pub fn signed_in_by_slip(code: Str, username: Str) -> TestClient {
   use_slip(code)
