@@ -5,12 +5,12 @@ import ./fix_list
 import ./fixes
 import ./helpers/accounts { added, confirm_all, signed_in }
 import ./helpers/mine { friday }
+import ./helpers/rows { with_replies }
 import ./helpers/steps { close_survey, predict, results_for, send_to_engineers, write_draft }
 import ./main { play }
 import ./people
 import ./replies
 import ./stages
-import ./state { with_replies }
 import ./survey { Setup, Wording }
 import ./visits
 

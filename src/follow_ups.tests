@@ -3,6 +3,7 @@ import server/scenarios
 import ./areas
 import ./helpers/accounts { id_of }
 import ./helpers/mine { Mine, air, march, mine_after_february }
+import ./helpers/rows { fix_at }
 import ./helpers/steps { plan_for, predict, refusal, send_to_engineers }
 import ./main { play }
 import ./people
@@ -53,7 +54,7 @@ test "the draft asks each question once, in its fixes' areas, with the highest m
 }
 
 test "a question is asked once however it's spelled or ticked, and in order of topic" {
-  terms = state.fix_at(:worked, 1).terms
+  terms = fix_at(:worked, 1).terms
   wordings = wordings_for([
     Terms { ..terms, question: "Still?", topic: :airflow },
     Terms { ..terms, question: "STILL? ", topic: :dust, area_id: "south" },

@@ -2,7 +2,7 @@
 import server/scenarios
 
 import ./helpers/accounts { signed_in }  // so that stet eval has it
-import ./showcase { showcase }           // so that stet eval has it
+import ./helpers/showcase { showcase }   // so that stet eval has it
 
 // Starts the server and runs a scene.
 pub fn play(scene: fn()) {

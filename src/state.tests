@@ -2,34 +2,15 @@
 // never do, so nothing else would notice if a rule were weakened or removed.
 import time
 import ../share/mine_time
-import ./fix { Assignment, Event, Reading, Status, Terms }
-import ./survey { Percent, Question, Setup, Stage, Wording }
-
-const last_day = time.Date { year: 2027, month: 3, day: 5 }
-const stages: List<Stage> = [:draft, :predicting, :answering(last_day), :closed(last_day)]
-
-fn survey_at(stage: Stage) -> Survey {
-  questions: List<Question> = [
-    Question { id: "hot", wording: Wording { topic: :heat, text: "Hot?" } },
-  ]
-  Survey { setup: Setup { title: "March", area_ids: ["north", "south"] }, questions, stage }
+import ./fix { Assignment, Reading, Status }
+import ./helpers/mine { friday }
+import ./helpers/rows {
+  eves, fix_at, reading_of, sample_rows, save_fix, set_tally, survey_at, with_fix, with_replies,
+  with_second_survey,
 }
+import ./survey { Percent, Question, Stage, Wording }
 
-// Mo is a miner in the north area, and the survey "march" is at this stage. Unless it's a draft, Em
-// has predicted 50% for both areas.
-fn mine(stage: Stage = :draft) -> State {
-  var sample = State {}
-  for id in ["north", "south"] { sample.areas.insert(id, Area { name: id }) }
-  sample.names.insert("mo", "Mo")
-  sample.postings.insert("mo", Posting { area_id: "north" })
-  sample.surveys.insert("march", survey_at(stage))
-  if stage is :draft { return sample }
-  for id in ["north", "south"] {
-    sample.predictions.insert(("march", id, "em"), Private("em", Prediction { percents: [50] }))
-  }
-
-  sample
-}
+const stages: List<Stage> = [:draft, :predicting, :answering(friday), :closed(friday)]
 
 table role_of(user_id: Str) -> Role {
   "admin"            => :admin
@@ -86,7 +67,7 @@ test "only a safety officer changes names, work areas or who works where" {
 }
 
 test "no work area is given another's name, though two that were saved alike may stay" {
-  var before = mine()
+  var before = sample_rows()
   before.areas.put("north", Area { name: "North Face" })
   before.areas.put("south", Area { name: "North  Face" })
   expect not is_allowed(before, "olive", db => db.areas.put(each("east", "south"), Area {
@@ -106,21 +87,21 @@ fn wait_after(officer_ids: [Str]) -> Wait {
 
 // Mo is waiting, after a change by each of these.
 fn with_wait(officer_ids: [Str], stage: Stage = :draft) -> State {
-  var sample = mine(stage: stage)
+  var sample = sample_rows(stage: stage)
   sample.waits.put("mo", wait_after(officer_ids))
   sample
 }
 
 test "a miner whom an officer adds or moves is waiting, in that officer's name" {
   (user, named, is_new) = (each("olive", "admin"), each("", "olive", "grace"), each(false, true))
-  is_kept = is_allowed(mine(), user, db => {
+  is_kept = is_allowed(sample_rows(), user, db => {
     id = if is_new { "max" } else { "mo" }
     if is_new { db.names.put(id, "Max") } else { db.postings.put(id, Posting { area_id: "south" }) }
     if named != "" { db.waits.put(id, wait_after([named])) }
   })
 
   expect is_kept == (user == "admin" or named == "olive")
-  expect is_allowed(mine(), user, db => db.names.put("mo", "Mo Banda"))
+  expect is_allowed(sample_rows(), user, db => db.names.put("mo", "Mo Banda"))
 }
 
 test "only a second person ends a wait" {
@@ -145,20 +126,20 @@ test "a wait goes with a deleted account, but not if the miner could still answe
 }
 
 test "an account that has been used stays marked" {
-  var before = mine()
+  var before = sample_rows()
   before.used_before.put("mo", ())
   expect not is_allowed(before, "olive", db => db.used_before.remove("mo"))
 }
 
 test "a work area is never removed" {
-  expect not is_allowed(mine(), "olive", db => db.areas.remove("south"))
+  expect not is_allowed(sample_rows(), "olive", db => db.areas.remove("south"))
 }
 
 test "only a safety officer writes or runs a survey" {
   user = each("olive", "eve", "mo")
-  expect is_allowed(mine(), user, db => db.surveys.put("april", survey_at(:draft)))
+  expect is_allowed(sample_rows(), user, db => db.surveys.put("april", survey_at(:draft)))
     == (user == "olive")
-  expect is_allowed(mine(), user, db => db.surveys.put("march", survey_at(:predicting)))
+  expect is_allowed(sample_rows(), user, db => db.surveys.put("march", survey_at(:predicting)))
     == (user == "olive")
 }
 
@@ -172,7 +153,7 @@ fn move_on(edit db: State, stage: Stage) {
 
 test "a survey goes through its stages in order, and stays once the crews have been asked" {
   (from, to) = (each(0..4), each(0..4))
-  before = mine(stage: stages[from])
+  before = sample_rows(stage: stages[from])
   expect is_allowed(before, "olive", db => move_on(edit db, stages[to]))
     == (to == from or to == from + 1)
   expect is_allowed(before, "olive", db => db.surveys.put("april", survey_at(stages[to])))
@@ -184,7 +165,7 @@ test "only a draft is edited" {
   stage = stages[each(0..4)]
   var edited = survey_at(stage)
   if each(true, false) { edited.setup.min_replies = 3 } else { edited.questions.clear() }
-  expect is_allowed(mine(stage: stage), "olive", db => db.surveys.put("march", edited))
+  expect is_allowed(sample_rows(stage: stage), "olive", db => db.surveys.put("march", edited))
     == (stage is :draft)
 }
 
@@ -194,7 +175,7 @@ fn predict(edit db: State, engineer_id: Str, percent: Percent, owner: Str? = non
 }
 
 test "only an engineer predicts, and in their own name" {
-  var before = mine(stage: :predicting)
+  var before = sample_rows(stage: :predicting)
   predict(edit before, "eve", 10)
   expect is_allowed(before, "eve", db => predict(edit db, "eve", 20))
   expect not is_allowed(before, "ed", db => predict(edit db, "eve", 20, owner: "ed"))
@@ -205,15 +186,11 @@ test "only an engineer predicts, and in their own name" {
 }
 
 test "predictions lock when the crews are asked" {
-  var before = mine(stage: stages[each(2, 3)])
+  var before = sample_rows(stage: stages[each(2, 3)])
   predict(edit before, "eve", 10)
   engineer = each("eve", "ed")
   expect not is_allowed(before, engineer, db => predict(edit db, engineer, 90))
   expect not is_allowed(before, "eve", db => db.predictions.remove(("march", "north", "eve")))
-}
-
-fn set_tally(edit db: State, area_id: Str, replies: Size, yes: Size) {
-  db.tallies.put(("march", area_id), Private(area_id, Tally { replies, yes_counts: [yes] }))
 }
 
 fn reply(edit db: State, miner_id: Str, area_id: Str, replies: Size = 1, yes: Size = 1) {
@@ -222,13 +199,13 @@ fn reply(edit db: State, miner_id: Str, area_id: Str, replies: Size = 1, yes: Si
 }
 
 test "a miner answers once, in time, for the area where they work" {
-  var open = mine(stage: :answering(last_day))
+  var open = sample_rows(stage: :answering(friday))
   open.postings.put("eve", Posting { area_id: "north" })
-  end = mine_time.end_of(last_day)
+  end = mine_time.end_of(friday)
   expect is_allowed(open, "mo", now: end - 1ms, db => reply(edit db, "mo", "north"))
   expect not is_allowed(open, "mo", now: end, db => reply(edit db, "mo", "north"))
   expect not is_allowed(
-    mine(stage: stages[each(0, 1, 3)]),
+    sample_rows(stage: stages[each(0, 1, 3)]),
     "mo",
     db => reply(edit db, "mo", "north"),
   )
@@ -243,19 +220,19 @@ test "a miner answers once, in time, for the area where they work" {
 }
 
 test "a waiting miner doesn't answer" {
-  open = with_wait(["grace"], stage: :answering(last_day))
+  open = with_wait(["grace"], stage: :answering(friday))
   expect not is_allowed(open, "mo", db => reply(edit db, "mo", "north"))
 }
 
 test "nobody answers a survey that they predicted" {
-  var open = mine(stage: :answering(last_day))
+  var open = sample_rows(stage: :answering(friday))
   (survey_id, area_id) = (each("march", "february"), each("north", "south"))
   open.predictions.put((survey_id, area_id, "mo"), Private("mo", Prediction { percents: [50] }))
   expect is_allowed(open, "mo", db => reply(edit db, "mo", "north")) == (survey_id != "march")
 }
 
 test "each reply is counted exactly once" {
-  var open = mine(stage: :answering(last_day))
+  var open = sample_rows(stage: :answering(friday))
   set_tally(edit open, "north", 4, 2)
   (replies, yes) = (each(4..=6), each(1..=4))
   is_one_more = replies == 5 and yes is 2 | 3
@@ -265,26 +242,18 @@ test "each reply is counted exactly once" {
 }
 
 test "a survey only closes by itself once its last day has ended" {
-  (open, end) = (mine(stage: :answering(last_day)), mine_time.end_of(last_day))
-  closed = survey_at(:closed(last_day))
+  (open, end) = (sample_rows(stage: :answering(friday)), mine_time.end_of(friday))
+  closed = survey_at(:closed(friday))
   expect is_allowed(open, "", now: end, db => db.surveys.put("march", closed))
   expect not is_allowed(open, "", now: end - 1ms, db => db.surveys.put("march", closed))
 }
 
 test "once its last day has ended, a survey only closes, as of that day" {
-  (open, end) = (mine(stage: :answering(last_day)), mine_time.end_of(last_day))
-  later_day = last_day.plus_days(1) else never
+  (open, end) = (sample_rows(stage: :answering(friday)), mine_time.end_of(friday))
+  later_day = friday.plus_days(1) else never
   changed = survey_at(each(Stage.answering(later_day), Stage.closed(later_day)))
   expect is_allowed(open, "olive", now: end - 1ms, db => db.surveys.put("march", changed))
   expect not is_allowed(open, "olive", now: end, db => db.surveys.put("march", changed))
-}
-
-// The north has the five replies that it needs, and the south has one fewer.
-pub fn with_replies(stage: Stage = :closed(last_day)) -> State {
-  var sample = mine(stage: stage)
-  set_tally(edit sample, "north", 5, 5)
-  set_tally(edit sample, "south", 4, 4)
-  sample
 }
 
 test "an engineer only takes on a visit that's free, for themselves" {
@@ -294,7 +263,7 @@ test "an engineer only takes on a visit that's free, for themselves" {
   expect not is_allowed(closed, "eve", db => db.visitors.put(("march", "north"), "ed"))
   expect not is_allowed(closed, "mo", db => db.visitors.put(("march", "north"), "mo"))
   expect not is_allowed(
-    with_replies(stage: :answering(last_day)),
+    with_replies(stage: :answering(friday)),
     "eve",
     db => db.visitors.put(("march", "north"), "eve"),
   )
@@ -315,7 +284,7 @@ test "a visit is only taken on or recorded for a place on the list" {
     closed.predictions.put(("march", "south", id), Private(id, Prediction { percents: [percent] }))
   }
 
-  note = VisitNote { author_id: "eve", day: last_day, text: "The duct is torn." }
+  note = VisitNote { author_id: "eve", day: friday, text: "The duct is torn." }
   expect is_allowed(closed, "eve", db => db.visitors.put(("march", "south"), "eve")) == (yes > 5)
   expect is_allowed(closed, "eve", db => db.visit_notes.put(("march", "south", "1"), note))
     == (yes > 5)
@@ -323,7 +292,7 @@ test "a visit is only taken on or recorded for a place on the list" {
 
 test "a visit's note is an engineer's own, and never changes" {
   var closed = with_replies()
-  note = VisitNote { author_id: "eve", day: last_day, text: "The duct is torn." }
+  note = VisitNote { author_id: "eve", day: friday, text: "The duct is torn." }
   expect is_allowed(closed, "eve", db => db.visit_notes.put(("march", "north", "1"), note))
   expect not is_allowed(closed, "eve", db => db.visit_notes.put(("march", "south", "1"), note))
   expect not is_allowed(closed, "ed", db => db.visit_notes.put(("march", "north", "1"), note))
@@ -336,7 +305,7 @@ test "a visit's note is an engineer's own, and never changes" {
 
 test "an engineer's notes for a survey stay within the limit" {
   var closed = with_replies()
-  (note, written) = (VisitNote { author_id: "eve", day: last_day, text: "Hot." }, each(499, 500))
+  (note, written) = (VisitNote { author_id: "eve", day: friday, text: "Hot." }, each(499, 500))
   for i in 0..written { closed.visit_notes.put(("march", "north", "{i}"), note) }
   closed.visit_notes.put(("february", "north", "0"), note)
   expect is_allowed(closed, "eve", db => db.visit_notes.put(("march", "north", "new"), note))
@@ -345,41 +314,10 @@ test "an engineer's notes for a survey stay within the limit" {
 
 // ## Fixes
 
-const eves = Assignment { owner_id: "eve", owner_name: "Eve", due: last_day }
-
-fn reading_of(survey_id: Str, yes_count: Int) -> Reading {
-  Reading { survey_id, question_id: "hot", yes_count, replies: 5, reported: 200 * yes_count }
-}
-
-// Eve's, on the north's finding in `with_replies`.
-pub fn fix_at(status: Status, revision: Int) -> Fix {
-  terms = Terms {
-    area_id: "north",
-    question: "Hot?",
-    topic: :heat,
-    original: reading_of("march", 5),
-    text: "Mend the cooler",
-    target: 40,
-  }
-
-  Fix { terms, assignment: eves, status, revision, changed_at: Moment.epoch() }
-}
-
-fn save(edit db: State, changed: Fix, event: Event) {
-  db.fixes.put("fix", changed)
-  db.fix_history.put(("fix", changed.revision), Entry { at: changed.changed_at, event })
-}
-
-fn with_fix(status: Status) -> State {
-  var sample = with_replies()
-  save(edit sample, fix_at(status, 1), :raised("eve", eves))
-  sample
-}
-
 test "an engineer or an officer raises a fix, in their own name and with its history" {
   (user, author, raised) =
     (each("olive", "eve", "mo"), each("olive", "eve", "mo"), fix_at(:open(false), 1))
-  expect is_allowed(with_replies(), user, db => save(edit db, raised, :raised(author, eves)))
+  expect is_allowed(with_replies(), user, db => save_fix(edit db, raised, :raised(author, eves)))
     == (user == author and user != "mo")
   expect not is_allowed(with_replies(), user, db => db.fixes.put("fix", raised))
 }
@@ -387,7 +325,7 @@ test "an engineer or an officer raises a fix, in their own name and with its his
 test "a fix is raised on a finding in the results, with a target below it" {
   var (before, raised) = (with_replies(), fix_at(:open(false), 1))
   match each(0..6) {
-    0 => before = with_replies(stage: :answering(last_day))
+    0 => before = with_replies(stage: :answering(friday))
     1 => raised.terms.target = 100
     2 => raised.terms.original = reading_of("march", 4)
     3 => raised.terms.question = "Dusty?"
@@ -398,7 +336,7 @@ test "a fix is raised on a finding in the results, with a target below it" {
     }
   }
 
-  expect not is_allowed(before, "eve", db => save(edit db, raised, :raised("eve", eves)))
+  expect not is_allowed(before, "eve", db => save_fix(edit db, raised, :raised("eve", eves)))
 }
 
 test "a new fix is its area's only unfinished one for that question" {
@@ -408,7 +346,7 @@ test "a new fix is its area's only unfinished one for that question" {
   expect is_allowed(
     before,
     "eve",
-    db => save(edit db, fix_at(:open(false), 1), :raised("eve", eves)),
+    db => save_fix(edit db, fix_at(:open(false), 1), :raised("eve", eves)),
   ) == earlier.is_finished()
 }
 
@@ -427,7 +365,7 @@ test "only its owner marks a fix done, and only an open one" {
   expect is_allowed(
     with_fix(status),
     user,
-    db => save(edit db, fix_at(:done(0), 2), :done(user, "Done")),
+    db => save_fix(edit db, fix_at(:done(0), 2), :done(user, "Done")),
   ) == (user == "eve" and status is :open(_))
 }
 
@@ -435,11 +373,11 @@ test "only an officer reassigns an open fix, or drops an unfinished one" {
   (status, user) = (statuses[each(0..statuses.size)], each("olive", "eve", "mo"))
   eds = Assignment { ..eves, owner_id: "ed" }
   expect is_allowed(with_fix(status), user, db => {
-    save(edit db, Fix { ..fix_at(status, 2), assignment: eds }, :reassigned(user, eves, eds))
+    save_fix(edit db, Fix { ..fix_at(status, 2), assignment: eds }, :reassigned(user, eves, eds))
   }) == (user == "olive" and status is :open(_))
 
   expect is_allowed(with_fix(status), user, db => {
-    save(edit db, fix_at(:dropped, 2), :dropped(user, "Sealed"))
+    save_fix(edit db, fix_at(:dropped, 2), :dropped(user, "Sealed"))
   }) == (user == "olive" and status is :open(_) | :done(_))
 }
 
@@ -455,16 +393,16 @@ test "nothing about a fix changes beyond what its history says" {
   }
 
   expect not is_allowed(with_fix(:open(false)), "olive", db => {
-    save(edit db, changed, :dropped(author, "Sealed"))
+    save_fix(edit db, changed, :dropped(author, "Sealed"))
   })
 }
 
 test "surveys are numbered in the order that they ask their crews" {
-  var before = mine(stage: :predicting)
+  var before = sample_rows(stage: :predicting)
   before.askings.put("february", 1)
   number = each(0..=3)
   expect is_allowed(before, "olive", db => {
-    db.surveys.put("march", survey_at(:answering(last_day)))
+    db.surveys.put("march", survey_at(:answering(friday)))
     if number > 0 { db.askings.put("march", number) }
   }) == (number == 2)
 
@@ -472,49 +410,28 @@ test "surveys are numbered in the order that they ask their crews" {
   expect not is_allowed(before, "olive", db => db.askings.remove("february"))
 }
 
-// The fix was marked done, and April then asked the north.
-pub fn with_second_survey(
-  yes_count: Size,
-  replies: Size,
-  stage: Stage = :closed(last_day),
-  target: Percent = 40,
-) -> State {
-  var (sample, done) = (with_fix(:done(0)), fix_at(:done(0), 1))
-  done.terms.target = target
-  sample.fixes.put("fix", done)
-  sample.surveys.put("april", survey_at(stage))
-  sample.askings.put("april", 1)
-  for id in ["north", "south"] {
-    sample.predictions.put(("april", id, "em"), Private("em", Prediction { percents: [50] }))
-  }
-
-  tally = Tally { replies, yes_counts: [yes_count] }
-  sample.tallies.put(("april", "north"), Private("north", tally))
-  sample
-}
-
 // Closes April, and saves a verdict with these figures.
 fn judge(edit db: State, reading: Reading, due_again: time.Date? = none) {
-  db.surveys.put("april", survey_at(:closed(last_day)))
+  db.surveys.put("april", survey_at(:closed(friday)))
   judged = if due_again is some(due) {
     Fix { ..fix_at(:open(true), 2), assignment: Assignment { ..eves, due } }
   } else {
     fix_at(:worked, 2)
   }
 
-  save(edit db, judged, :judged(reading, due_again))
+  save_fix(edit db, judged, :judged(reading, due_again))
 }
 
 test "a fix works just if its crew reported no more than its target, or is due in 14 days" {
   (yes, told, days) = (each(2, 3), each(2, 3), each(none, some(13), some(14)))
-  before = with_second_survey(yes, 5, stage: :answering(last_day))
-  due_again = days.map(it => last_day.plus_days(it) else never)
+  before = with_second_survey(yes, 5, stage: :answering(friday))
+  due_again = days.map(it => friday.plus_days(it) else never)
   expect is_allowed(before, "olive", db => judge(edit db, reading_of("april", told), due_again))
     == (told == yes and if yes == 2 { days is none } else { days == 14 })
 }
 
 test "a verdict is on a done fix, from a survey that asked afterwards and is closing" {
-  var before = with_second_survey(0, 5, stage: :answering(last_day))
+  var before = with_second_survey(0, 5, stage: :answering(friday))
   var reading = reading_of("april", 0)
   match each(0..5) {
     0 => before.fixes.put("fix", fix_at(:done(1), 1))
@@ -522,7 +439,7 @@ test "a verdict is on a done fix, from a survey that asked afterwards and is clo
     2 => before.askings.remove("april")
     3 => before = with_second_survey(0, 5)
     else => {
-      before = with_second_survey(0, 4, stage: :answering(last_day))
+      before = with_second_survey(0, 4, stage: :answering(friday))
       reading.replies = 4
     }
   }
@@ -531,13 +448,13 @@ test "a verdict is on a done fix, from a survey that asked afterwards and is clo
 }
 
 test "a fix can't be marked done as of before an open survey" {
-  var before = with_second_survey(0, 5, stage: :answering(last_day))
+  var before = with_second_survey(0, 5, stage: :answering(friday))
   before.fixes.put("fix", fix_at(:open(false), 1))
   count = each(0..=2)
   expect is_allowed(
     before,
     "eve",
-    db => save(edit db, fix_at(:done(count), 2), :done("eve", "Done")),
+    db => save_fix(edit db, fix_at(:done(count), 2), :done("eve", "Done")),
   ) == (count == 1)
 }
 
@@ -555,27 +472,27 @@ test "a survey has real areas, nothing twice, and a question for each area" {
     else => flawed.questions[0].wording.only_in = ["north"]
   }
 
-  expect broken_rule(mine(), "olive", db => db.surveys.put("march", flawed)) == complete
+  expect broken_rule(sample_rows(), "olive", db => db.surveys.put("march", flawed)) == complete
 }
 
 test "a draft needn't have its questions yet" {
-  expect is_allowed(mine(), "olive", db => db.surveys.put("march", Survey {
+  expect is_allowed(sample_rows(), "olive", db => db.surveys.put("march", Survey {
     ..survey_at(:draft),
     questions: [],
   }))
 }
 
 test "every area has a prediction once the crews are asked" {
-  var before = mine(stage: :predicting)
+  var before = sample_rows(stage: :predicting)
   before.predictions.remove(("march", each("north", "south"), "em"))
-  expect broken_rule(before, "olive", db => move_on(edit db, :answering(last_day))) == predicted
+  expect broken_rule(before, "olive", db => move_on(edit db, :answering(friday))) == predicted
 }
 
 test "a prediction has one figure for each of its area's questions" {
   (area_id, size) = (each("north", "nowhere"), each(0..=2))
   row = Private("eve", Prediction { percents: List<Percent>.filled(size, 10) })
   is_draft = each(false, true)
-  before = mine(stage: if is_draft { :draft } else { :predicting })
+  before = sample_rows(stage: if is_draft { :draft } else { :predicting })
   broken = broken_rule(before, "eve", db => db.predictions.put(("march", area_id, "eve"), row))
   expect broken
     == if area_id == "north" and size == 1 and not is_draft {
@@ -587,7 +504,7 @@ test "a prediction has one figure for each of its area's questions" {
 
 test "a tally has one figure for each of its area's questions" {
   (owner, size) = (each("north", "mo"), each(0..=2))
-  broken = broken_rule(mine(stage: :answering(last_day)), "mo", db => {
+  broken = broken_rule(sample_rows(stage: :answering(friday)), "mo", db => {
     db.receipts.put(("march", "mo"), Receipt { area_id: "north" })
     db.tallies.put(("march", "north"), Private(owner, Tally {
       replies: 1,

@@ -2,6 +2,7 @@ import server/scenarios { becomes_true, kill, move_clock, start, wait }
 import ./fix_list { FixState }
 import ./fixes { Proposal }
 import ./helpers/mine { Mine, air, heat, march, mine_after_february, said_yes }
+import ./helpers/rows { with_second_survey }
 import ./helpers/steps { body_for, refusal, seen_by }
 import ./main { play }
 import ./stages
@@ -196,7 +197,7 @@ test "a survey that ended first judges as of its midnight, however late it's clo
 test "the verdict goes by the percentage that's shown, and not by the exact one" {
   // 61 of 203 is 30.049%, and 55 of 183 is 30.055%.
   (yeses, replies, has_worked) = each((61, 203, true), (55, 183, false))
-  var db = state.with_second_survey(yeses, replies, target: 30)
+  var db = with_second_survey(yeses, replies, target: 30)
   judge_fixes(edit db, Moment.epoch(), ["april"])
   expect (db.fixes.get("fix")?.status == some(:worked)) == has_worked
 }

@@ -1,17 +1,17 @@
-// A lifelike mine, for looking at the screens with `stet eval`. README.md has an example.
+// A lifelike mine, for looking at the screens with `stet eval`. AGENTS.md has an example.
 import calls { Seen }
 import random
 import server/scenarios { TestClient }
-import ./areas
-import ./fix_list
-import ./fixes { Proposal }
-import ./helpers/accounts { added_by, signed_in }
-import ./helpers/mine { friday }
-import ./helpers/steps { close_survey, predict, results_for, send_to_engineers, write_draft }
-import ./people { Details }
-import ./replies
-import ./stages
-import ./survey { Percent, Setup, Wording }
+import ../areas
+import ../fix_list
+import ../fixes { Proposal }
+import ../people { Details }
+import ../replies
+import ../stages
+import ../survey { Percent, Setup, Wording }
+import ./accounts { added_by, signed_in }
+import ./mine { friday }
+import ./steps { close_survey, predict, results_for, send_to_engineers, write_draft }
 
 // `trouble` is how many of every hundred miners say yes to each question.
 data Workplace { name: Text, crew_size: Int, trouble: List<Int> }
