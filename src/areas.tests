@@ -1,6 +1,7 @@
 import test_tabs { css }
 import server/scenarios
 import ./helpers/accounts { added, signed_in }
+import ./helpers/mine { mine_after_february, mine_with_crews }
 import ./main { play }
 import ./people
 
@@ -43,5 +44,40 @@ test "an area is only retired once nobody works there, and then takes nobody" wi
     admin.send(Server.people.set_disabled(mo_id, false))
     expect admin.send(Server.people.move([mo_id], north)) fails e
       and e.message == "North has been retired."
+  })
+}
+
+test "an area's new name shows in past results and on its fix, and adds nothing to the history"
+    with test_tabs {
+  play(() => {
+    mine = mine_after_february()
+    id = mine.raise_duct()
+    _ = mine.grace.send(Server.areas.rename(mine.north, Edit.of("North", "North Face")))
+    tab = mine.grace.open_tab("/surveys/{mine.february}")
+    expect tab.texts(css(".place h2")) == ["North Face"]
+    tab.visit("/fixes/{id}")
+    expect tab.texts(css("h1")) == ["Fix in North Face"] and tab.count(css(".history li")) == 1
+  })
+}
+
+test "Edit a person and Add a crew don't offer a retired area until it's reopened" with test_tabs {
+  play(() => {
+    mine = mine_with_crews()
+    _ = mine.grace.send(Server.areas.add("East"))
+    tab = mine.grace.open_tab("/areas")
+    others: List<Text> = ["North", "Pump Chamber", "South"]
+    for (press, offered) in [
+      ("Retire East", copy others),
+      ("Reopen East", [Text("East")] + others),
+    ] {
+      tab.click("Work areas")
+      tab.click(press)
+      tab.click("People")
+      for button in ["Edit North-0", "Add a crew"] {
+        tab.click(button)
+        expect tab.texts(css("dialog option"))[1..] == offered
+        tab.click("Cancel")
+      }
+    }
   })
 }

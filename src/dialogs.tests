@@ -186,8 +186,13 @@ test "whatever is entered in a dialog, a stray key or click keeps it, and Cancel
       expect shown(tab) == untouched
     }
 
-    // With nothing to lose, it still closes. Add a crew never has.
-    if form.button == "Add a crew" { return }
+    // With nothing to lose, it still closes, unless it's Add a crew.
+    if form.button == "Add a crew" {
+      stray(tab)
+      expect shown(tab) == untouched
+      return
+    }
+
     tab.press("escape")
     expect shown(tab) == closed
     tab.click(form.button)

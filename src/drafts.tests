@@ -3,7 +3,7 @@ import test_tabs { css, role }
 import server/scenarios
 import ./helpers/accounts { added }
 import ./helpers/mine { new_mine }
-import ./helpers/steps { body_for }
+import ./helpers/steps { body_for, write_draft }
 import ./main { play }
 import ./roles { Role }
 import ./surveys
@@ -172,6 +172,18 @@ test "a copy has the same questions, and says if one of its areas has been retir
     expect copied.plan.setup.title == "Copy of March"
     expect copied.plan.questions == mine.saved_draft(id).questions
     expect copied.problem == "South has been retired. Take it out of this survey."
+  })
+}
+
+test "a copy keeps the original's title if “Copy of” would make it too long" {
+  play(() => {
+    mine = new_mine()
+    for (size, prefix) in [(72, "Copy of "), (73, "")] {
+      title = "é".repeat(size)
+      id = write_draft(mine.grace, Setup { title, area_ids: [mine.north] }, [])
+      copy_id = mine.grace.send(Server.drafts.make_copy(id))
+      expect mine.saved_draft(copy_id).setup.title == "{prefix}{title}"
+    }
   })
 }
 

@@ -1,10 +1,10 @@
 import calls { Edit }
 import tasks
-import test_tabs { css }
+import test_tabs { css, open_tab }
 import server/scenarios { anonymous, as_user, becomes_true, wait, kill, start }
 import ./account
-import ./helpers/accounts { added, confirm_all, signed_in }
-import ./helpers/mine { new_mine }
+import ./helpers/accounts { added, confirm_all, sign_in_by_form, signed_in }
+import ./helpers/mine { air, mine_with_crews, new_mine }
 import ./helpers/steps { body_for, predict, results_for }
 import ./main { play }
 import ./people { Details }
@@ -158,5 +158,25 @@ test "a miner who is moved while answering starts again, with their new area's q
     signed_in("admin").send(Server.people.move([mo_id], mine.north))
     expect becomes_true(15s, () => tab.is_visible("How is it in North?"))
     expect tab.has_text(css(".ballot"), "0 of 3 answered.")
+  })
+}
+
+test "the next miner on a phone that's passed on gets an empty form" with test_tabs {
+  play(() => {
+    mine = mine_with_crews()
+    _ = mine.answered("March", mine.north, 0, 0)
+    phone = open_tab("/")
+    sign_in_by_form(phone, "North-0", "a-password")
+    phone.click("Open March")
+    phone.click("Yes: {air}")
+    phone.click("Send my answers")
+    phone.click("Sign out and pass the phone on")
+
+    sign_in_by_form(phone, "North-1", "a-password")
+    phone.click("Open March")
+    expect phone.has_text(css(".ballot"), "0 of 1 answered")
+    for answer in ["Yes", "No"] {
+      expect phone.attribute("{answer}: {air}", "aria-pressed") == "false"
+    }
   })
 }

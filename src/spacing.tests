@@ -47,6 +47,22 @@ test "the editor refuses a question again with other spacing, but not with a spa
   })
 }
 
+test "how an accent is typed makes no other question, but a missing one or a zero-width space does" {
+  play(() => {
+    mine = new_mine()
+    id = mine.draft()
+    for (cafe, answer) in [
+      ("caf\u{e9}", ""),
+      ("cafe\u{301}", "This survey already has that question."),
+      ("cafe", ""),
+      ("caf\u{e9}\u{200b}", ""),
+    ] {
+      wording = Wording { topic: :heat, text: "Is the {cafe} hot?" }
+      expect refusal(mine.grace, Server.drafts.add_question(id, wording)) == answer
+    }
+  })
+}
+
 const name_is_taken = "There's already a work area with that name."
 
 test "an area's name with an extra space is refused, for a new area or as another's new name" {

@@ -2,7 +2,7 @@ import tasks
 import test_tabs { css }
 import server/scenarios
 import ./helpers/accounts { added, signed_in }
-import ./helpers/mine { new_mine }
+import ./helpers/mine { mine_after_february, new_mine }
 import ./helpers/steps { results_for }
 import ./main { play }
 
@@ -88,5 +88,20 @@ test "an engineer takes on a visit and records it, and a miner reads that" with 
     expect phone.texts(css(".note > *")) == ["The cooler was off.", "Joseph · Mar 1, 2027"]
     phone.click("Places to visit")
     expect phone.count(css(".place")) == 2 and phone.count(css(".place button")) == 0
+  })
+}
+
+test "an officer is offered Release the visit, and another engineer isn't" with test_tabs {
+  play(() => {
+    mine = mine_after_february()
+    (address, release) = ("/surveys/{mine.february}", "Release the visit to North")
+    mine.natasha.open_tab(address).click("I'll go to North")
+    josephs = mine.joseph.open_tab(address)
+    expect josephs.is_visible("Natasha is going") and not josephs.is_visible(release)
+
+    tab = mine.grace.open_tab(address)
+    expect tab.texts(css(".place .badge")) == ["Natasha is going"]
+    tab.click(release)
+    expect tab.texts(css(".place .badge")) == ["Not visited yet"]
   })
 }

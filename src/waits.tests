@@ -177,6 +177,19 @@ test "a second officer confirms a pasted crew at once, and their answers then co
   })
 }
 
+test "a miner who is added with no area waits under that heading, until they're moved"
+    with test_tabs {
+  play(() => {
+    mine = new_mine()
+    _ = mine.grace.send(Server.people.add("41001", Details { name: "Mutale", role: :miner }))
+    (tab, listed) = (signed_in("admin").open_tab("/people"), css(".waiting h3, .waiting small"))
+    expect tab.texts(listed) == ["No work area", "Added by Grace"]
+    mine.grace.send(Server.people.move([account_id("41001")], mine.north))
+    tab.reload()
+    expect tab.texts(listed) == ["North", "Added by Grace · Moved to North by Grace"]
+  })
+}
+
 type Timing = unheard | drawn | while_asking
 
 test "a crew isn't confirmed from a screen that has changed, until it's looked at again"

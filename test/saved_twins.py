@@ -28,8 +28,8 @@ class Mine:
     def body(self, survey):
         return self.admin.call("surveys/one", id=survey)["body"]
 
-    def draft(self, title, *texts):
-        setup = {"title": title, "area_ids": [self.north], "min_replies": 3}
+    def draft(self, title, *texts, area_ids=None):
+        setup = {"title": title, "area_ids": area_ids or [self.north], "min_replies": 3}
         survey = self.admin.call("drafts/create", setup=setup)
         for text in texts:
             self.admin.call("drafts/add_question", id=survey, wording={"topic": "heat", "text": text})
@@ -111,7 +111,16 @@ def check_opens_whole(mine, surveys):
     assert mine.last_time(surveys["March"], AIR_TWIN) == ("February", 8, 9, -889)
     assert mine.states() == {"Cooler": "done", "Ice": "done", "Duct": "done"}
 
-    twin = next(it["id"] for it in areas if it["name"] == "North  Face")
+
+def check_twin_areas(mine):
+    ids = {it["name"]: it["id"] for it in mine.admin.call("areas/list")}
+    twins = [ids["North Face"], ids["North  Face"]]
+    draft = mine.draft("Both faces", HOT, area_ids=twins)
+    mine.admin.call("stages/ask_engineers", id=draft, seen=mine.body(draft)["editor"]["plan"])
+    sheets = mine.joseph.call("surveys/one", id=draft)["body"]["sheets"]
+    assert sorted((it["area"], len(it["questions"])) for it in sheets) == [("North  Face", 1), ("North Face", 1)]
+
+    twin = ids["North  Face"]
     mine.admin.call("areas/set_retired", id=twin, is_retired=True)
     mine.admin.call("areas/rename", id=twin, change={"was": "North  Face", "now": "Old North Face"})
 
@@ -178,6 +187,7 @@ try:
     mine = Mine()
     surveys = {it["summary"]["title"]: it["summary"]["id"] for it in mine.admin.call("surveys/list")}
     check_opens_whole(mine, surveys)
+    check_twin_areas(mine)
     check_first_twin_counts(mine, surveys)
     check_fix_on_second_twin(mine, surveys)
     check_drafts(mine, surveys)
