@@ -13,7 +13,7 @@ import ./fix { Assignment, Event, Fix, Reading, Status }
 import ./fixes { Version }
 import ./ranking { Tenths }
 import ./state { State, database }
-import ./survey { Topic }
+import ./survey { Question, Survey, Topic }
 
 pub type FixState = open | done | worked | dropped
 
@@ -146,53 +146,73 @@ export query one(user: User, now: Now, id: Text) -> ListedFix {
   describe(db, database.members(), user, now, id, fixes.find(db, id))
 }
 
-// `fixes` were raised on the finding or judged by it. `unfinished_id` is the one that keeps another
-// from being raised there, whichever survey it's from.
-pub data FindingFixes { fixes: List<Outline> = [], unfinished_id: Text? = none }
+// The unfinished fix that keeps another from being raised on a finding, by where it's shown.
+pub type Obstacle = here | beside_twin(fix_id: Text) | in_other_survey(fix_id: Text)
 
-// `by_area` goes by the area's id and then the question's.
+// `fixes` were raised on the finding or judged by it.
+pub data FindingFixes { fixes: List<Outline> = [], obstacle: Obstacle? = none }
+
+// `by_area` goes by the area's id and then the question's, and leaves out a finding with neither a
+// fix nor an obstacle.
 pub data SurveyFixes {
   survey_id: Text,
   may_raise: Bool,
-  by_area: Map<Text, Map<Text, FindingFixes>>,
+  by_area: Map<Text, Map<Text, FindingFixes>> = Map(),
+}
+
+fn SurveyFixes.finding(edit self, area_id: Str, question_id: Str) -> edit FindingFixes {
+  @by_area.get_or_insert(area_id, Map()).get_or_insert(question_id, FindingFixes {})
 }
 
 export query in_results(user: User, now: Now, survey_id: Text) -> SurveyFixes {
   (db, members) = (database.state(), database.members())
   survey = access.survey(db, user, survey_id)
+  shown = shown_in(db, survey_id)
+  var found = SurveyFixes { survey_id, may_raise: access.allows(user.role, :raise_fix) }
+  for id, question_id in shown {
+    fix = fixes.find(db, id)
+    found.finding(fix.terms.area_id, question_id).fixes.push(outline(db, members, now, id, fix))
+  }
 
-  // The ids of a fix and of a question. A fix that this survey judged is older than any raised on
-  // it.
-  var ties = List<(Text, Text)>()
-  for (key, entry) in db.fix_history.all_with_key(it => it.judge, survey_id).to_list() {
-    if entry.event is :judged(reading, _) { ties.push((key.0, reading.question_id)) }
+  for question in survey.questions { add_obstacles(edit found, db, survey, question, shown) }
+  found
+}
+
+// Maps each fix that the survey's results show to the question that it's beside. Those that the
+// survey judged come first, since they're older than any that was raised on it.
+fn shown_in(db: State, survey_id: Str) -> Map<Text, Text> {
+  var shown = Map<Text, Text>()
+  for ((id, _), entry) in db.fix_history.all_with_key(it => it.judge, survey_id).to_list() {
+    if entry.event is :judged(reading, _) { shown[id] = reading.question_id }
   }
 
   for (id, fix) in db.fixes.all_with_key(it => it.survey, survey_id).to_list() {
-    ties.push((id, fix.terms.original.question_id))
+    shown[id] = fix.terms.original.question_id
   }
 
-  var by_area = Map<Text, Map<Text, FindingFixes>>()
-  for (id, question_id) in ties {
-    fix = fixes.find(db, id)
-    edit here =
-      by_area.get_or_insert(fix.terms.area_id, Map()).get_or_insert(question_id, FindingFixes {})
-    here.fixes.push(outline(db, members, now, id, fix))
-  }
+  shown
+}
 
-  for question in survey.questions {
-    key = text_key.of(question.wording.text)
-    for area_id in survey.setup.area_ids {
-      ids = db.fixes.all_with_key(it => it.unfinished, (area_id, key)).keys()
-      if ids.is_empty() { continue }
-      edit here = by_area.get_or_insert(area_id, Map()).get_or_insert(question.id, FindingFixes {})
-
-      // Older data may have two, and then the finding's own is the one to point to.
-      here.unfinished_id = ids.first_where(id => here.fixes.any(it => it.id == id)) else ids[0]
+fn add_obstacles(
+  edit found: SurveyFixes,
+  db: State,
+  survey: Survey,
+  question: Question,
+  shown: Map<Text, Text>,
+) {
+  key = text_key.of(question.wording.text)
+  for area_id in survey.setup.area_ids {
+    // Only twins can have more than one.
+    ids = db.fixes.all_with_key(it => it.unfinished, (area_id, key)).keys()
+    first = ids.first() else continue
+    found.finding(area_id, question.id).obstacle = if ids.any(id => shown.get(id) == question.id) {
+      :here
+    } else if shown.has(first) {
+      :beside_twin(first)
+    } else {
+      :in_other_survey(first)
     }
   }
-
-  SurveyFixes { survey_id, may_raise: access.allows(user.role, :raise_fix), by_area }
 }
 
 // `overdue` counts some of those that are `open`.

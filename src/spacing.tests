@@ -138,7 +138,7 @@ test "however a question is spaced each time, it's one question from the draft t
     beside = mine.grace.send(Server.fix_list.in_results(later)).by_area
       .values()
       .flat_map(it => it.values())
-    expect beside.map(it => copy it.unfinished_id) == [some(copy fix_id)]
+    expect beside.map(it => copy it.obstacle) == [some(:in_other_survey(fix_id))]
 
     ids = [fix_id, mine.grace.send(mine.raising(souths, south, second, mine.duct()))]
     for id in ids { mine.mark_done(id) }
@@ -226,5 +226,6 @@ test "a fix on one twin starts from its own figures, and the other twin points t
     tab = mine.grace.open_tab("/surveys/twins")
     expect tab.texts(css(".finding-fix > a")) == ["Extend the duct"]
     expect tab.texts(css(".raise")) == ["Asked twice, and the other has a fix"]
+    expect tab.attribute(css(".raise"), "href") == "/fixes/{id}"
   })
 }

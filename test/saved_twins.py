@@ -105,7 +105,7 @@ def check_opens_whole(mine, surveys):
     beside = mine.admin.call("fix_list/in_results", survey_id=surveys["February"])["by_area"]
     for question, text in [(HOT, "Cooler"), (HOT_TWIN, "Ice")]:
         here = beside[mine.north][mine.findings(surveys["February"])[question]["question_id"]]
-        assert [(it["text"], it["id"]) for it in here["fixes"]] == [(text, here["unfinished_id"])]
+        assert [it["text"] for it in here["fixes"]] == [text] and here["obstacle"] == "here"
 
     # March gains its last time, but it has closed, so it gives no verdict.
     assert mine.last_time(surveys["March"], AIR_TWIN) == ("February", 8, 9, -889)

@@ -1,7 +1,7 @@
 // The fixes beside a finding in the results, and the form that raises one.
 import locale
 import ../../share/figures { percent }
-import ../../src/fix_list { SurveyFixes }
+import ../../src/fix_list { Outline, SurveyFixes }
 import ../../src/ranking { Finding }
 import ./fix_card { FixBadges }
 import ./fix_forms { Remark }
@@ -16,36 +16,20 @@ pub view FindingFixes(finding: Finding, all_fixes: read SurveyFixes?) {
   var is_raising = false
 
   if @here is some(found) {
-    for outline in found.fixes {
-      <div class="finding-fix">
-        <a href="/fixes/{outline.id}">{outline.text}</a>
-        <FixBadges outline={outline}/>
-        <small class="muted">
-          "{outline.owner} · target {outline.target}%"
-          if outline.state is :open { " · due {locale.date(outline.due)}" }
-        </small>
-      </div>
-    }
+    for outline in found.fixes { <FixBeside outline={outline}/> }
   }
   if @may_raise {
-    if @here?.unfinished_id is some(id) {
-      if @here?.fixes.any(it => it.id == id) != true {
-        <a class="raise not-printed" href="/fixes/{id}">
-          if is_in_area(all_fixes, finding.area_id, id) {
-            "Asked twice, and the other has a fix"
-          } else {
-            "Has a fix from another survey"
-          }
-        </a>
-      }
-    } else {
-      <button
+    match @here?.obstacle {
+      none => <button
         class="raise small not-printed"
         aria-label="Raise a fix in {finding.area}: {finding.question}"
         on.click={@is_raising = true}
       >
         "Raise a fix"
       </button>
+      some(:here) => {}
+      some(:beside_twin(id)) => <FixLink id={id}>"Asked twice, and the other has a fix"</FixLink>
+      some(:in_other_survey(id)) => <FixLink id={id}>"Has a fix from another survey"</FixLink>
     }
   }
   if @is_raising and all_fixes is some(survey) {
@@ -53,9 +37,19 @@ pub view FindingFixes(finding: Finding, all_fixes: read SurveyFixes?) {
   }
 }
 
-// Whether the fix is shown beside any of this area's findings.
-fn is_in_area(all_fixes: read SurveyFixes?, area_id: Str, id: Str) -> Bool {
-  all_fixes?.by_area.get(area_id)?.any((_, beside) => beside.fixes.any(it => it.id == id)) == true
+view FixBeside(outline: Outline) {
+  <div class="finding-fix">
+    <a href="/fixes/{outline.id}">{outline.text}</a>
+    <FixBadges outline={outline}/>
+    <small class="muted">
+      "{outline.owner} · target {outline.target}%"
+      if outline.state is :open { " · due {locale.date(outline.due)}" }
+    </small>
+  </div>
+}
+
+view FixLink(id: Str, children: view()) {
+  <a class="raise not-printed" href="/fixes/{id}">children()</a>
 }
 
 view RaiseDialog(survey_id: Str, finding: Finding, on.close) {
