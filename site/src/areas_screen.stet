@@ -3,7 +3,7 @@ import editing { Draft }
 import extra/data_table
 import ../../src/areas { ListedArea }
 import ./layout { Field, Shell }
-import ./parts { FormDialog }
+import ./parts { FormDialog, FormFooter }
 
 view AreasScreen() at "/areas" in Shell {
   live listed = await Server.areas.list()
@@ -90,10 +90,7 @@ view RenameDialog(area: ListedArea, on.close) {
       <h2>"Rename a work area"</h2>
       <Field label="Name" value={edit @draft} required autofocus/>
       <small class="muted">"Past surveys will show the new name too."</small>
-      <footer>
-        <button type="button" on.click={on.close()}>"Cancel"</button>
-        <button class="primary">"Save"</button>
-      </footer>
+      <FormFooter on.cancel={on.close()}>"Save"</FormFooter>
     </form>
   </FormDialog>
 }

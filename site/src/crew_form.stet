@@ -3,12 +3,15 @@ import calls
 import widgets/dialog
 import ../../src/areas { ListedArea }
 import ../../src/people { Details, FullName }
+import ./parts { FormFooter }
 import ./slips { Batch, Slip }
 
 data Recruit { username: Text, name: FullName }
 
 pub view NewCrewDialog(work_areas: List<ListedArea>, usernames: List<Text>, on.close) {
-  // A stray click or key mustn't lose a long list, so only its buttons close this.
+  // Only its buttons close this, even while it's empty. It behaved so before there was a
+  // FormDialog, which would let Escape close it until something had been entered, and NOTES.md
+  // keeps it as the one exception.
   <dialog.AlertDialog aria-label="Add a crew" on.close={}>
     <form
       on.submit={
@@ -41,10 +44,7 @@ pub view NewCrewDialog(work_areas: List<ListedArea>, usernames: List<Text>, on.c
       <small class="muted">
         "Put one on each line: their mine number, a comma and their name. You can paste two columns from a spreadsheet, without their headings."
       </small>
-      <footer>
-        <button type="button" on.click={on.close()}>"Cancel"</button>
-        <button class="primary">"Add and make slips"</button>
-      </footer>
+      <FormFooter on.cancel={on.close()}>"Add and make slips"</FormFooter>
     </form>
   </dialog.AlertDialog>
 }

@@ -7,7 +7,7 @@ import ../../share/text_key
 import ../../src/areas { ListedArea }
 import ../../src/drafts { Editor }
 import ../../src/survey { Question, Topic, Wording }
-import ./parts { FormDialog, QuestionText, TopicTag }
+import ./parts { FormDialog, FormFooter, QuestionText, TopicTag }
 import ./setup_forms { AreaPicker, SetupDialog }
 import ./suggestions { suggestions }
 import ./words { topic_title }
@@ -205,8 +205,5 @@ view WordingFields(edit wording: Draft<Wording>, survey_areas: List<ListedArea>,
   </label>
   <AreaPicker label="Only ask in" ids={edit @wording.only_in} all_areas={survey_areas}/>
   <small class="muted">"Leave that empty to ask in every area."</small>
-  <footer>
-    <button type="button" on.click={on.cancel()}>"Cancel"</button>
-    <button class="primary">"Save question"</button>
-  </footer>
+  <FormFooter on.cancel={on.cancel()}>"Save question"</FormFooter>
 }

@@ -4,9 +4,8 @@ import ../../share/figures { percent }
 import ../../src/fix_list { Outline, SurveyFixes }
 import ../../src/ranking { Finding }
 import ./fix_card { FixBadges }
-import ./fix_forms { Remark }
 import ./layout { Field }
-import ./parts { FormDialog }
+import ./parts { FormDialog, FormFooter, Remark }
 import ../../src/fixes
 
 // `all_fixes` is none until it has come.
@@ -83,10 +82,7 @@ view RaiseDialog(survey_id: Str, finding: Finding, on.close) {
       <small class="muted">
         "It has worked once no more than this share of the crew says yes."
       </small>
-      <footer>
-        <button type="button" on.click={on.close()}>"Cancel"</button>
-        <button class="primary">"Raise it"</button>
-      </footer>
+      <FormFooter on.cancel={on.close()}>"Raise it"</FormFooter>
     </form>
   </FormDialog>
 }

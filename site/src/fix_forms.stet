@@ -3,7 +3,7 @@ import calls { Seen }
 import ../../src/fix_list { ListedFix, Offer }
 import ../../src/fixes { Version }
 import ./layout { Field }
-import ./parts { FormDialog }
+import ./parts { FormDialog, FormFooter, Remark }
 
 table offer_title(offer: Offer) -> Str {
   :mark_done => "Mark done"
@@ -49,10 +49,7 @@ view DoneForm(fix: ListedFix, seen: Seen<Version>, on.close) {
   >
     <hgroup><h2>"Mark this fix done"</h2><p>{fix.outline.text}</p></hgroup>
     <Remark label="What was done?" name="note"/>
-    <footer>
-      <button type="button" on.click={on.close()}>"Cancel"</button>
-      <button class="primary">"It's done"</button>
-    </footer>
+    <FormFooter on.cancel={on.close()}>"It's done"</FormFooter>
   </form>
 }
 
@@ -77,10 +74,7 @@ view ReassignForm(fix: ListedFix, seen: Seen<Version>, on.close) {
       </select>
     </label>
     <Field label="Due day" name="due" type="date" value="{@outline.due}" required/>
-    <footer>
-      <button type="button" on.click={on.close()}>"Cancel"</button>
-      <button class="primary">"Save"</button>
-    </footer>
+    <FormFooter on.cancel={on.close()}>"Save"</FormFooter>
   </form>
 }
 
@@ -93,16 +87,6 @@ view DropForm(fix: ListedFix, seen: Seen<Version>, on.close) {
   >
     <hgroup><h2>"Drop this fix for good"</h2><p>{fix.outline.text}</p></hgroup>
     <Remark label="Why is it being dropped?" name="reason"/>
-    <footer>
-      <button type="button" on.click={on.close()}>"Cancel"</button>
-      <button class="danger">"Drop it"</button>
-    </footer>
+    <FormFooter on.cancel={on.close()} is_destructive={true}>"Drop it"</FormFooter>
   </form>
-}
-
-pub view Remark(label: Str, ...textarea) {
-  <div><label>{label} <textarea required autofocus ...></textarea></label></div>
-  <small class="muted">
-    "Everyone can read this, and it can't be changed. Don't name any miner."
-  </small>
 }

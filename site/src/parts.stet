@@ -50,3 +50,21 @@ pub view FormDialog(label: Str, on.close, children: view()) {
     children()
   </dialog.Dialog>
 }
+
+// Goes at the end of a form. `children` are the words on the button that sends it.
+pub view FormFooter(on.cancel, is_destructive: Bool = false, children: view()) {
+  <footer>
+    <button type="button" on.click={on.cancel()}>"Cancel"</button>
+    <button class={if is_destructive { "danger" } else { "primary" }}>
+      children()
+    </button>
+  </footer>
+}
+
+// A field for text that's published as it's written.
+pub view Remark(label: Str, ...textarea) {
+  <div><label>{label} <textarea required autofocus ...></textarea></label></div>
+  <small class="muted">
+    "Everyone can read this, and it can't be changed. Don't name any miner."
+  </small>
+}

@@ -5,7 +5,7 @@ import ../../src/areas { ListedArea }
 import ../../src/people { Details, Person }
 import ../../src/roles { Role }
 import ./layout { Field }
-import ./parts { FormDialog }
+import ./parts { FormDialog, FormFooter }
 import ./slips { Batch, Slip }
 import ./words { role_title }
 
@@ -28,10 +28,7 @@ pub view NewPersonDialog(choices: Choices, on.close) {
       <h2>"Add a person"</h2>
       <Field label="Mine number or username" name="username" required autocomplete="off"/>
       <DetailFields details={edit @draft} choices={choices}/>
-      <footer>
-        <button type="button" on.click={on.close()}>"Cancel"</button>
-        <button class="primary">"Add and make a slip"</button>
-      </footer>
+      <FormFooter on.cancel={on.close()}>"Add and make a slip"</FormFooter>
     </form>
   </FormDialog>
 }
@@ -76,10 +73,7 @@ pub view PersonDialog(person: Person, choices: Choices, on.close) {
         }
         <AccountButtons person={person}/>
       </div>
-      <footer>
-        <button type="button" on.click={on.close()}>"Cancel"</button>
-        <button class="primary">"Save"</button>
-      </footer>
+      <FormFooter on.cancel={on.close()}>"Save"</FormFooter>
     </form>
   </FormDialog>
 }

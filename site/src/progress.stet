@@ -8,7 +8,7 @@ import ../../share/mine_time
 import ../../src/stages { AreaProgress, Progress }
 import ../../src/surveys { Summary }
 import ./layout { Field }
-import ./parts { FormDialog, QuestionText, TopicTag }
+import ./parts { FormDialog, FormFooter, QuestionText, TopicTag }
 
 pub view SurveyProgress(summary: Summary, progress: Progress) {
   stage = summary.stage
@@ -95,10 +95,7 @@ view AskCrewsDialog(id: Str, waiting_miners: Int, on.close) {
       </p>
       <WaitingNotice count={waiting_miners}/>
       <Field label="Last day to answer" name="last_day" type="date" value="{@in_a_week}" required/>
-      <footer>
-        <button type="button" on.click={on.close()}>"Cancel"</button>
-        <button class="primary">"Lock predictions and ask"</button>
-      </footer>
+      <FormFooter on.cancel={on.close()}>"Lock predictions and ask"</FormFooter>
     </form>
   </FormDialog>
 }
@@ -159,10 +156,7 @@ view LastDayDialog(id: Str, last_day: time.Date, on.close) {
     >
       <h2>"Change the last day"</h2>
       <Field label="Last day to answer" type="date" value={edit @draft} required/>
-      <footer>
-        <button type="button" on.click={on.close()}>"Cancel"</button>
-        <button class="primary">"Save"</button>
-      </footer>
+      <FormFooter on.cancel={on.close()}>"Save"</FormFooter>
     </form>
   </FormDialog>
 }

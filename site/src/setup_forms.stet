@@ -7,7 +7,7 @@ import ../../src/areas { ListedArea }
 import ../../src/drafts
 import ../../src/survey { Setup }
 import ./layout { Field, Shell }
-import ./parts { FormDialog }
+import ./parts { FormDialog, FormFooter }
 
 view NewSurveyScreen() at "/new-survey" in Shell {
   live all_areas = await Server.areas.list()
@@ -31,10 +31,7 @@ view NewSurveyScreen() at "/new-survey" in Shell {
       }
     >
       <SetupFields setup={edit @draft} all_areas={@all_areas}/>
-      <footer>
-        <button type="button" on.click={router.push("/")}>"Cancel"</button>
-        <button class="primary">"Write the questions"</button>
-      </footer>
+      <FormFooter on.cancel={router.push("/")}>"Write the questions"</FormFooter>
     </form>
   }
 }
@@ -54,10 +51,7 @@ pub view SetupDialog(id: Str, setup: Setup, on.close) {
     >
       <h2>"Survey settings"</h2>
       <SetupFields setup={edit @draft} all_areas={@all_areas else []}/>
-      <footer>
-        <button type="button" on.click={on.close()}>"Cancel"</button>
-        <button class="primary">"Save"</button>
-      </footer>
+      <FormFooter on.cancel={on.close()}>"Save"</FormFooter>
     </form>
   </FormDialog>
 }

@@ -5,6 +5,7 @@ import locale
 import ../../src/results { Place }
 import ../../src/survey { NoteText }
 import ../../src/visits { Visit }
+import ./parts { Remark }
 
 pub view VisitStatus(visit: Visit) {
   if visit.visitor is some(visitor) {
@@ -68,15 +69,7 @@ view NoteForm(id: Str, place: Place, on.close) {
       on.close()
     }
   >
-    <div>
-      <label>
-        "What did you find, and what will be done?"
-        <textarea value={edit @draft} required autofocus></textarea>
-      </label>
-    </div>
-    <small class="muted">
-      "Everyone can read this, and it can't be changed. Don't name any miner."
-    </small>
+    <Remark label="What did you find, and what will be done?" value={edit @draft}/>
     <drafts.Autosave name="note {place.area_id}"/>
     <div class="row">
       <button class="primary">"Save note"</button>
