@@ -1,4 +1,5 @@
 // The dialogs that add a person and change their account.
+import calls { Edit }
 import editing { Draft }
 import widgets/dialog
 import ../../src/areas { ListedArea }
@@ -42,6 +43,19 @@ pub view PersonDialog(person: Person, choices: Choices, on.close) {
   var draft = Draft.of(person.details)
   live has_changes = @draft.value() != person.details
 
+  fn make_slip(name: Text) {
+    code = await Server.people.new_slip(person.id)
+    slips.show(Batch { slips: [Slip { name, username: person.username, code }] })
+    on.close()
+  }
+
+  // If the changes are refused, this ends there, and the form shows why.
+  fn save_and_make_slip(change: Edit<Details>) {
+    name = Text(@draft.name.text())
+    _ = await Server.people.update(person.id, change)
+    await make_slip(name)
+  }
+
   <FormDialog label="Edit a person" on.close={on.close()}>
     <form
       edits={edit @draft}
@@ -60,11 +74,11 @@ pub view PersonDialog(person: Person, choices: Choices, on.close) {
             class="small"
             on.click={
               if await confirm_slip(person, @has_changes) {
-                name = Text(@draft.name.text())
-                if @has_changes { await Server.people.update(person.id, form) }
-                code = await Server.people.new_slip(person.id)
-                slips.show(Batch { slips: [Slip { name, username: person.username, code }] })
-                on.close()
+                if @has_changes {
+                  await save_and_make_slip(form)
+                } else {
+                  await make_slip(person.details.name)
+                }
               }
             }
           >
