@@ -6,6 +6,7 @@ import widgets/toasts
 import ../../src/areas { ListedArea }
 import ../../src/people { Person, Status }
 import ../../src/roles { Role }
+import ./area_choices { offered_areas }
 import ./crew_form { NewCrewDialog }
 import ./layout { Shell }
 import ./person_forms { Choices, NewPersonDialog, PersonDialog }
@@ -40,8 +41,8 @@ view PeopleScreen() at "/people" in Shell {
   live waiting = await Server.waits.list()
   live all_areas = await Server.areas.list()
   live me = await Server.account.me()
-  live areas_in_use = @all_areas.filter(area => not area.is_retired)
-  live choices = Choices { areas: @all_areas, may_give_roles: @me.allowed.has(:give_roles) }
+  live areas_in_use = offered_areas(@all_areas)
+  live choices = Choices { all_areas: @all_areas, may_give_roles: @me.allowed.has(:give_roles) }
 
   live table = data_table.table(
     @everyone,

@@ -5,13 +5,13 @@ import widgets/dialog
 import ../../src/areas { ListedArea }
 import ../../src/people { Details, Person }
 import ../../src/roles { Role }
+import ./area_choices { offered_areas }
 import ./layout { Field }
 import ./parts { FormDialog, FormFooter }
 import ./slips { Batch, Slip }
 import ./words { role_title }
 
-// What the forms may offer. `areas` includes those that are retired.
-pub data Choices { areas: List<ListedArea>, may_give_roles: Bool }
+pub data Choices { all_areas: List<ListedArea>, may_give_roles: Bool }
 
 pub view NewPersonDialog(choices: Choices, on.close) {
   var draft = Draft<Details>.blank().preset((edit new) => new.role.set(:miner))
@@ -117,8 +117,7 @@ view DetailFields(edit details: Draft<Details>, choices: Choices) {
       "Works in"
       <select value={edit @details.area_id}>
         <option value="">"No area yet"</option>
-        // One that's retired after it was chosen stays, so that saving says why it's refused.
-        for area in choices.areas if not area.is_retired or area.id == @details.area_id.text() {
+        for area in offered_areas(choices.all_areas, chosen_id: @details.area_id.text()) {
           <option value={area.id}>{area.name}</option>
         }
       </select>

@@ -6,12 +6,13 @@ import widgets/combobox
 import ../../src/areas { ListedArea }
 import ../../src/drafts
 import ../../src/survey { Setup }
+import ./area_choices { offered_areas }
 import ./layout { Field, Shell }
 import ./parts { FormDialog, FormFooter }
 
 view NewSurveyScreen() at "/new-survey" in Shell {
   live all_areas = await Server.areas.list()
-  live ids_in_use = @all_areas.filter(area => not area.is_retired).map(area => copy area.id)
+  live ids_in_use = offered_areas(@all_areas).map(area => copy area.id)
   var draft = Draft<Setup>.blank().preset((edit new) => new.area_ids.set(@ids_in_use))
 
   <title>"New survey"</title>
@@ -80,8 +81,7 @@ view SetupFields(edit setup: Draft<Setup>, all_areas: List<ListedArea>) {
 pub view AreaPicker(label: Str, edit ids: Draft<List<Text>>, all_areas: List<ListedArea>) {
   var search = ""
   live chosen_ids = @ids.value() else []
-  live offered =
-    all_areas.filter(it => not it.is_retired and text_search.contains(it.name, @search))
+  live offered = offered_areas(all_areas).filter(it => text_search.contains(it.name, @search))
 
   <div class="stack" style.gap=".35rem" form-part={edit @ids}>
     <label for="area-picker">{label}</label>
