@@ -3,8 +3,9 @@
 // function has a claim of its own, or one slip would change both. `text_key.of` has only tests.
 import server/private_rows
 import ../share/text_key
-import ./fix { Fix, Reading }
-import ./ranking { Finding, LastTime }
+import ./fix { Fix }
+import ./ranking { Finding }
+import ./reading { LastTime, Reading }
 import ./state { State }
 import ./survey { Percent, Prediction }
 import ./tally { Tally }
@@ -186,14 +187,14 @@ pub spec fn is_last_time(
 ) -> Bool {
   opaque
   (if shown is some(last) {
-    asked_before(db, last.reading.survey_id, id)
-      and is_first_reading(db, area_id, question, last.reading)
-      and db.surveys.row(last.reading.survey_id)?.setup.title == last.title
-      and last.change == reported - last.reading.reported
+    asked_before(db, last.said.reading.survey_id, id)
+      and is_first_reading(db, area_id, question, last.said.reading)
+      and db.surveys.row(last.said.reading.survey_id)?.setup.title == last.said.title
+      and last.change == reported - last.said.reading.reported
   })
     and every other_id: Text {
       if asked_before(db, other_id, id) and has_finding(db, other_id, area_id, question) {
-        shown is some(last) and not asked_before(db, last.reading.survey_id, other_id)
+        shown is some(last) and not asked_before(db, last.said.reading.survey_id, other_id)
       }
     }
 }

@@ -1,6 +1,6 @@
 // A fix as it's saved.
 import time
-import ./ranking { Tenths }
+import ./reading { Reading }
 import ./survey { Percent, QuestionText, Topic }
 
 // A form shows the message that follows each `where`.
@@ -11,15 +11,6 @@ pub type FixText = Text
 // These have no limit, since some were saved before there was one. fixes.stet limits new ones.
 pub type DoneNote = Text where not it.is_blank(), "Say what was done."
 pub type Reason = Text where not it.is_blank(), "Say why it's being dropped."
-
-// What one area's crew said to one question of a closed survey.
-pub data Reading {
-  survey_id: Text,
-  question_id: Text,
-  yes_count: Int,
-  replies: Int,
-  reported: Tenths,
-}
 
 // All that never changes once a fix is raised.
 pub data Terms {

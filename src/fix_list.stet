@@ -9,9 +9,9 @@ import ../share/text_key
 import ./access
 import ./account
 import ./areas
-import ./fix { Assignment, Event, Fix, Reading, Status }
+import ./fix { Assignment, Event, Fix, Status }
 import ./fixes { Version }
-import ./ranking { Tenths }
+import ./reading { Reading, Said }
 import ./state { State, database }
 import ./survey { Question, Survey, Topic }
 
@@ -30,9 +30,6 @@ pub data Outline {
   is_overdue: Bool,
   needs_owner: Bool,
 }
-
-// What a crew said in one survey.
-pub data Said { survey_id: Text, survey: Text, yes_count: Int, replies: Int, reported: Tenths }
 
 pub data Charge { owner: Text, due: time.Date }
 
@@ -283,9 +280,8 @@ fn is_offered(user: User, fix: Fix, offer: Offer) -> Bool {
 }
 
 fn said(db: State, reading: Reading) -> Said {
-  Reading { survey_id, yes_count, replies, reported, .. } = reading
-  survey = db.surveys.get(survey_id) else panic("a closed survey is never deleted")
-  Said { survey_id, survey: survey.setup.title, yes_count, replies, reported }
+  survey = db.surveys.get(reading.survey_id) else panic("a closed survey is never deleted")
+  Said { title: survey.setup.title, reading }
 }
 
 fn charge(db: State, assignment: Assignment) -> Charge {

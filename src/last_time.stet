@@ -1,7 +1,8 @@
 // What each crew said the last time that it was asked a question.
 import ../share/text_key
 import ./facts
-import ./ranking { LastTime, Tenths }
+import ./ranking { Tenths }
+import ./reading { LastTime, Said }
 import ./readings
 import ./state { State }
 import ./survey { Survey }
@@ -75,9 +76,8 @@ pub fn find(
     if not it.question_keys.has(key) or not it.survey.setup.area_ids.has(area_id) { continue }
     reading = readings.find(db, it.id, it.survey, area_id, question) else continue
     return LastTime {
-      title: it.survey.setup.title,
       change: Int(reported) - reading.reported,
-      reading,
+      said: Said { title: it.survey.setup.title, reading },
     }
   }
 

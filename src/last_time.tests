@@ -2,9 +2,9 @@ import csv
 import test_tabs { BrowserTab, css }
 import server/private_rows { Private }
 import server/scenarios { TestClient }
-import ../share/figures { percent, points }
+import ../share/figures { points }
 import ./helpers/mine { Mine, air, march, mine_with_crews, said_yes }
-import ./helpers/steps { results_for }
+import ./helpers/steps { figures_of, results_for }
 import ./main { play }
 import ./ranking { Finding }
 import ./survey { Question, Setup, Wording }
@@ -31,8 +31,7 @@ fn mine_with_last_time() -> Mine {
 
 fn describe(finding: Finding) -> Text {
   last = finding.last_time else return "{finding.area}: none"
-  said = "{percent(last.reading.reported)} ({last.reading.yes_count} of {last.reading.replies})"
-  "{finding.area}: {last.title} {said} {points(last.change)}"
+  "{finding.area}: {last.said.title} {figures_of(last.said)} {points(last.change)}"
 }
 
 fn last_times(reader: TestClient, id: Str) -> List<Text> {
@@ -284,7 +283,7 @@ test "whatever the earlier surveys were, last time is as a plain model says" (su
     }
 
     found = find(db, surveys_before(db, "{position}"), "north", air, 500)
-    expect found.map(it => (copy it.title, Int(it.reading.yes_count), it.change))
+    expect found.map(it => (copy it.said.title, Int(it.said.reading.yes_count), it.change))
       == latest.map(it => ("Survey {it}", Int(surveys[it].yeses), 500 - 250 * surveys[it].yeses))
   }
 }

@@ -1,14 +1,10 @@
 // The arithmetic of surprises. Figures are in tenths of a percent, so that a median such as 22.5%
 // is exact, and a surprise is exactly the difference of the two figures that are shown beside it.
 import fields
-import ./fix { Reading }
+import ./reading { LastTime }
 import ./survey { Percent, Topic }
 
 pub type Tenths = Int where 0 <= it <= 1000
-
-// What the same crew said to the same question in an earlier survey, which has this title. `change`
-// is the finding's percentage minus that one, in tenths.
-pub data LastTime { title: Text, reading: Reading, change: Int }
 
 // One question in one area. `own` is the viewer's prediction, if they made one.
 pub data Finding {

@@ -2,8 +2,8 @@
 import ../share/text_key
 import ./access
 import ./facts
-import ./fix { Reading }
 import ./ranking
+import ./reading { Reading }
 import ./state { State }
 import ./survey { Question, Survey }
 

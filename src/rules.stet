@@ -5,8 +5,9 @@ import server/saved_state { Tx }
 import ../share/mine_time
 import ../share/text_key
 import ./facts
-import ./fix { Assignment, Event, Fix, Reading, Terms }
+import ./fix { Assignment, Event, Fix, Terms }
 import ./ranking
+import ./reading { Reading }
 import ./roles { Role }
 import ./state { State, Wait }
 import ./survey { Stage, max_notes }

@@ -10,7 +10,7 @@ import ./drafts
 import ./fix_list
 import ./follow_ups
 import ./helpers/mine { heat, mine_after_february, mine_with_crews, new_mine }
-import ./helpers/steps { plan_for, predict, refusal, results_for }
+import ./helpers/steps { figures_of, plan_for, predict, refusal, results_for }
 import ./main { play }
 import ./roles { Role }
 import ./state { database }
@@ -27,8 +27,8 @@ test "a question with an extra space has its last time, and judges its fix" {
     mine.close(id)
 
     last = results_for(mine.grace, id).findings[0].last_time else panic("no earlier figure")
-    expect last.title == "February" and last.change == -889
-    expect (last.reading.reported, last.reading.yes_count, last.reading.replies) == (889, 8, 9)
+    expect last.said.title == "February" and last.change == -889
+    expect figures_of(last.said) == "88.9% (8 of 9)"
     expect mine.fix(fix_id).outline.state is :worked
   })
 }
@@ -222,7 +222,7 @@ test "a fix on one twin starts from its own figures, and the other twin points t
     mine.close("twins")
     (question, yeses) = each((heat, 4), (heat_twin, 2))
     id = mine.grace.send(mine.raising("twins", north, question, mine.duct()))
-    expect mine.fix(id).original.yes_count == yeses
+    expect mine.fix(id).original.reading.yes_count == yeses
     tab = mine.grace.open_tab("/surveys/twins")
     expect tab.texts(css(".finding-fix > a")) == ["Extend the duct"]
     expect tab.texts(css(".raise")) == ["Asked twice, and the other has a fix"]

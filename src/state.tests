@@ -2,12 +2,13 @@
 // never do, so nothing else would notice if a rule were weakened or removed.
 import time
 import ../share/mine_time
-import ./fix { Assignment, Reading, Status }
+import ./fix { Assignment, Status }
 import ./helpers/mine { friday }
 import ./helpers/rows {
   eves, fix_at, reading_of, sample_rows, save_fix, set_tally, survey_at, with_fix, with_replies,
   with_second_survey,
 }
+import ./reading { Reading }
 import ./survey { Percent, Question, Stage, Wording }
 
 const stages: List<Stage> = [:draft, :predicting, :answering(friday), :closed(friday)]

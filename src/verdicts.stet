@@ -2,8 +2,9 @@
 import time
 import ../share/mine_time
 import ./facts
-import ./fix { Assignment, Entry, Fix, Reading }
+import ./fix { Assignment, Entry, Fix }
 import ./fixes
+import ./reading { Reading }
 import ./readings
 import ./stages
 import ./state { State }

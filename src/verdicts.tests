@@ -3,7 +3,7 @@ import ./fix_list { FixState }
 import ./fixes { Proposal }
 import ./helpers/mine { Mine, air, heat, march, mine_after_february, said_yes }
 import ./helpers/rows { with_second_survey }
-import ./helpers/steps { body_for, refusal, seen_by }
+import ./helpers/steps { body_for, figures_of, refusal, seen_by }
 import ./main { play }
 import ./stages
 
@@ -31,8 +31,7 @@ test "a fix has worked once a survey closes at its target, and then never change
 
     worked = mine.fix(id)
     expect worked.outline.state is :worked and worked.outline.target == 30
-    expect (worked.original.reported, worked.original.yes_count, worked.original.replies)
-      == (889, 8, 9)
+    expect figures_of(worked.original) == "88.9% (8 of 9)"
     expect mine.history(id)[2..] == ["March said 30% (3 of 10), so it worked"]
     expect refusal(mine.grace, Server.fixes.drop(mine.seen(id), "No"))
       == "That fix is finished, so it can't be dropped."
@@ -280,7 +279,7 @@ test "whatever the order of work, surveys and midnights, a fix goes as a plain m
       shown = mine.fix(id)
       expect (shown.outline.state, shown.outline.due) == (model.state, march(model.due))
       expect model.judges == shown.history.filter_map(line => {
-        if line.step is :judged(said, _) { some(copy said.survey) } else { none }
+        if line.step is :judged(said, _) { some(copy said.title) } else { none }
       })
     }
   })

@@ -164,8 +164,7 @@ def check_last_time(admin, survey, again):
         was = said[finding["area_id"], finding["question"]]
         figures = {name: was[name] for name in ["question_id", "yes_count", "replies", "reported"]}
         assert finding["last_time"] == {
-            "title": "Whole mine",
-            "reading": {"survey_id": survey, **figures},
+            "said": {"title": "Whole mine", "reading": {"survey_id": survey, **figures}},
             "change": finding["reported"] - was["reported"],
         }
 

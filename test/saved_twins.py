@@ -74,7 +74,8 @@ class Mine:
 
     def last_time(self, survey, question):
         last = self.findings(survey)[question]["last_time"]
-        return last["title"], last["reading"]["yes_count"], last["reading"]["replies"], last["change"]
+        title, reading = last["said"]["title"], last["said"]["reading"]
+        return title, reading["yes_count"], reading["replies"], last["change"]
 
 
 def save_twins():
@@ -137,7 +138,8 @@ def check_first_twin_counts(mine, surveys):
 
 def check_fix_on_second_twin(mine, surveys):
     fix = mine.admin.call("fix_list/one", id=mine.raise_fix(surveys["February"], DUST_TWIN, "Spray", 50))
-    assert (fix["original"]["yes_count"], fix["original"]["replies"]) == (6, 9)
+    original = fix["original"]["reading"]
+    assert (original["yes_count"], original["replies"]) == (6, 9)
     refused = refusal(lambda: mine.raise_fix(surveys["February"], DUST, "Hose", 10))
     assert "already has an unfinished fix" in refused
 

@@ -1,7 +1,7 @@
 // One fix, with its history.
 import locale
-import ../../share/figures { percent }
-import ../../src/fix_list { Charge, Line, ListedFix, Outline, Said }
+import ../../src/fix_list { Charge, Line, ListedFix, Outline }
+import ./crew_figures { SaidFigure, SurveyLink }
 import ./fix_forms { FixButtons }
 import ./parts { TopicTag }
 import ./words { fix_state_title }
@@ -18,8 +18,8 @@ pub view FixCard(fix: ListedFix, children: view()) {
       <div><dt>"Owner"</dt><dd>{@outline.owner}</dd></div>
       <div><dt>"Due"</dt><dd>{locale.date(@outline.due)}</dd></div>
       <div>
-        <dt><a href="/surveys/{fix.original.survey_id}">{fix.original.survey}</a></dt>
-        <dd>{figures(fix.original)}</dd>
+        <dt><SurveyLink said={fix.original}/></dt>
+        <dd><SaidFigure said={fix.original}/></dd>
       </div>
       <div><dt>"Target"</dt><dd>"{@outline.target}% or less"</dd></div>
     </dl>
@@ -56,18 +56,18 @@ view HistoryLine(fix: ListedFix, line: Line) {
             if due_again is none { "It worked." } else { "It didn't work." }
           </b>
           " In "
-          <a href="/surveys/{said.survey_id}">{said.survey}</a>
-          " the crew reported {figures(said)}, against {figures(fix.original)} at first and a target of {fix.outline.target}%."
+          <SurveyLink said={said}/>
+          " the crew reported "
+          <SaidFigure said={said}/>
+          ", against "
+          <SaidFigure said={fix.original}/>
+          " at first and a target of {fix.outline.target}%."
           if due_again is some(due) { " Open again, due {locale.date(due)}." }
         }
       }
     </p>
     <small class="muted">{locale.date_time(line.at, zone: "Africa/Lusaka")}</small>
   </li>
-}
-
-fn figures(said: Said) -> Text {
-  "{percent(said.reported)} ({said.yes_count} of {said.replies})"
 }
 
 fn describe(charge: Charge) -> Text { "{charge.owner}, due {locale.date(charge.due)}" }

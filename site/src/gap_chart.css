@@ -39,7 +39,7 @@
 
 .finding .surprise { font-size: 1.35rem }
 .figures small { color: var(--muted-foreground); margin-inline: .5rem }
-.figures b { color: var(--foreground) }
+.figures :global(b) { color: var(--foreground) }
 .last-time { margin-inline: .5rem; color: var(--muted-foreground); font-size: .8125rem }
 
 /* A survey's title can break anywhere, but its figure stays whole. */

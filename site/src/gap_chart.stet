@@ -2,6 +2,7 @@
 import ../../share/figures { percent, points }
 import ../../src/fix_list { SurveyFixes }
 import ../../src/ranking { Finding }
+import ./crew_figures { CrewFigure, SaidFigure, SurveyLink }
 import ./finding_fixes { FindingFixes }
 
 // A line from 0 to 100%, with a ring at the engineers' median and a dot at the crew's answer.
@@ -38,12 +39,9 @@ pub view Surprise(finding: Finding) {
 pub view LastFigure(finding: Finding) {
   if finding.last_time is some(last) {
     <span class="last-figure">
-      <a href="/surveys/{last.reading.survey_id}">{last.title}</a>
+      <SurveyLink said={last.said}/>
       " "
-      <span>
-        <b>{percent(last.reading.reported)}</b>
-        " ({last.reading.yes_count} of {last.reading.replies})"
-      </span>
+      <span><SaidFigure said={last.said} is_bold={true}/></span>
     </span>
   } else {
     <span class="muted">"No earlier figure"</span>
@@ -60,8 +58,12 @@ pub view FindingRow(finding: Finding, fixes: read SurveyFixes?, children: view()
         "Predicted "
         <b>{percent(finding.predicted)}</b>
         " · Crew "
-        <b>{percent(finding.reported)}</b>
-        " ({finding.yes_count} of {finding.replies})"
+        <CrewFigure
+          reported={finding.reported}
+          yes_count={finding.yes_count}
+          replies={finding.replies}
+          is_bold={true}
+        />
         if finding.own is some(own) { " · You said {own}%" }
       </small>
       <div class="last-time">

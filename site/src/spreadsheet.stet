@@ -24,7 +24,7 @@ pub fn download(title: Str, findings: [Finding]) {
   ])
   for finding in findings {
     last_cells: List<Text> = if finding.last_time is some(last) {
-      [last.title, number(last.reading.reported), number(last.change)]
+      [last.said.title, number(last.said.reading.reported), number(last.change)]
     } else {
       ["", "", ""]
     }

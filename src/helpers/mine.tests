@@ -2,7 +2,6 @@
 import calls { ExportCall, Seen }
 import time
 import server/scenarios { TestClient }
-import ../../share/figures { percent }
 import ../areas
 import ../drafts { Plan }
 import ../fix_list { ListedFix }
@@ -12,7 +11,8 @@ import ../stages
 import ../survey { MinReplies, Percent, Setup, Wording }
 import ./accounts { added }
 import ./steps {
-  body_for, close_survey, plan_for, predict, results_for, send_to_engineers, write_draft,
+  body_for, close_survey, figures_of, plan_for, predict, results_for, send_to_engineers,
+  write_draft,
 }
 
 pub fn march(day: Int) -> time.Date { time.Date { year: 2027, month: 3, day } }
@@ -251,7 +251,7 @@ pub fn Mine.history(self, id: Str) -> List<Text> {
     :dropped(author, reason) => "{author} dropped it: {reason}"
     :judged(said, due_again) => {
       outcome = if due_again is some(due) { "it's due {due}" } else { "it worked" }
-      "{said.survey} said {percent(said.reported)} ({said.yes_count} of {said.replies}), so {outcome}"
+      "{said.title} said {figures_of(said)}, so {outcome}"
     }
   })
 }

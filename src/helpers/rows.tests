@@ -1,6 +1,7 @@
 // Rows that are written straight into a State, for tests that run no server.
 import server/private_rows { Private }
-import ../fix { Assignment, Entry, Event, Fix, Reading, Status, Terms }
+import ../fix { Assignment, Entry, Event, Fix, Status, Terms }
+import ../reading { Reading }
 import ../state { Area, Posting, State }
 import ../survey { Percent, Prediction, Question, Setup, Stage, Survey, Wording }
 import ../tally { Tally }

@@ -1,8 +1,10 @@
 // The steps of a survey, as the page would send them, for any scene.
 import calls { Edit, ExportCall, Seen }
 import server/scenarios { TestClient }
+import ../../share/figures { percent }
 import ../drafts { Plan }
 import ../predictions { Guess, Sheet }
+import ../reading { Reading, Said }
 import ../results { Results }
 import ../stages
 import ../survey { Percent, Setup, Wording }
@@ -33,6 +35,11 @@ pub fn results_for(person: TestClient, id: Str) -> Results {
   results
 }
 
+pub fn figures_of(said: Said) -> Text {
+  Reading { reported, yes_count, replies, .. } = said.reading
+  "{percent(reported)} ({yes_count} of {replies})"
+}
+
 // The survey as it is now, for Close or Delete to send.
 pub fn seen_by(officer: TestClient, id: Str) -> Seen<Summary> {
   Seen.of(officer.send(Server.surveys.one(id)).summary)
@@ -60,7 +67,7 @@ pub fn prediction(
 ) -> ExportCall<List<Guess>> {
   seen = sheet_for(engineer, id, area_id).guesses
   var guesses = copy seen
-  for i, percent in percents { guesses[i].percent = percent }
+  for i, figure in percents { guesses[i].percent = figure }
   Server.predictions.save(id, area_id, Edit.of(seen, guesses))
 }
 
