@@ -5,7 +5,8 @@ import ../../src/fix_list { SurveyFixes }
 import ../../src/ranking { Finding }
 import ../../src/survey { Topic }
 import ./finding_fixes { FindingFixes }
-import ./gap_chart { GapChart, LastFigure, Surprise }
+import ./finding_row { LastFigure }
+import ./gap_chart { GapChart, Surprise }
 import ./parts { TopicTag }
 import ./words { topic_title }
 

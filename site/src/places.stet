@@ -2,7 +2,7 @@
 import ../../src/fix_list { SurveyFixes }
 import ../../src/ranking { Finding }
 import ../../src/results { Place, Results }
-import ./gap_chart { FindingRow }
+import ./finding_row { FindingRow }
 import ./parts { QuestionText }
 import ./visit { VisitLog, VisitStatus }
 

@@ -4,8 +4,9 @@ import ../../share/figures { points }
 import ../../src/fix_list { SurveyFixes }
 import ../../src/ranking { Finding }
 import ../../src/results { Place, Results }
+import ./finding_row { FindingRow }
 import ./findings_table { FindingsTable }
-import ./gap_chart { FindingRow, Legend }
+import ./gap_chart { Legend }
 import ./parts { QuestionText, TopicTag }
 import ./places { Places }
 import ./visit { VisitLog, VisitStatus }
