@@ -36,7 +36,7 @@ pub fn problem(db: State, survey: Survey) -> Text? {
 
   if survey.questions.is_empty() { return "Add a question first." }
 
-  // An older draft, or a copy of an older survey, may have two that differ only in their spacing.
+  // A draft may have been saved with twins, or copied from a survey that was (older_data.stet).
   keys = survey.questions.map(it => text_key.of(it.wording.text))
   for i, key in keys {
     if keys[..i].has(key) {

@@ -8,7 +8,15 @@ pub type FixText = Text
   where not it.is_blank() and it.char_count() <= 500,
     "Say what will be done, in up to 500 characters."
 
-// These have no limit, since some were saved before there was one. fixes.stet limits new ones.
+pub type NewNote = Text
+  where not it.is_blank() and it.char_count() <= 2_000,
+    "Say what was done, in up to 2,000 characters."
+
+pub type NewReason = Text
+  where not it.is_blank() and it.char_count() <= 2_000,
+    "Say why it's being dropped, in up to 2,000 characters."
+
+// The same, as they're saved. These have no limit, so that long notes still open (older_data.stet).
 pub type DoneNote = Text where not it.is_blank(), "Say what was done."
 pub type Reason = Text where not it.is_blank(), "Say why it's being dropped."
 

@@ -199,7 +199,7 @@ fn add_obstacles(
 ) {
   key = text_key.of(question.wording.text)
   for area_id in survey.setup.area_ids {
-    // Only twins can have more than one.
+    // Only twins can have more than one (older_data.stet).
     ids = db.fixes.all_with_key(it => it.unfinished, (area_id, key)).keys()
     first = ids.first() else continue
     found.finding(area_id, question.id).obstacle = if ids.any(id => shown.get(id) == question.id) {

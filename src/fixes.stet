@@ -8,7 +8,7 @@ import ../share/text_key
 import ./access
 import ./account
 import ./facts
-import ./fix { Assignment, Entry, Fix, FixText, Terms }
+import ./fix { Assignment, Entry, Fix, FixText, NewNote, NewReason, Terms }
 import ./readings
 import ./stages
 import ./state { State, database }
@@ -16,15 +16,6 @@ import ./survey { Percent }
 import ./verdicts
 
 pub data Proposal { text: FixText, owner_id: Text, due: time.Date, target: Percent }
-
-// A form shows the message that follows each `where`.
-pub type NewNote = Text
-  where not it.is_blank() and it.char_count() <= 2_000,
-    "Say what was done, in up to 2,000 characters."
-
-pub type NewReason = Text
-  where not it.is_blank() and it.char_count() <= 2_000,
-    "Say why it's being dropped, in up to 2,000 characters."
 
 pub data Engineer { key id: Text, name: Text }
 

@@ -7,7 +7,7 @@ import ./readings
 import ./state { State }
 import ./survey { Survey }
 
-// Surveys with no number come first, by closing day, and then the rest by their numbers.
+// Unnumbered surveys (older_data.stet) come first, by closing day, and then the rest by number.
 type Turn = (Bool, Int)
 
 // A closed survey. `question_keys` saves looking in it for a question that it didn't ask.

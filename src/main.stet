@@ -17,13 +17,13 @@ import server/private_rows
 import server/saved_state
 import ../share/text_key
 import ./access
+import ./older_data
 import ./people
 import ./predictions
 import ./privacy
 import ./replies
 import ./routes
 import ./state { database }
-import ./waits
 
 // Only these can look inside a private row, and each claims when it does.
 claim never uses private_rows.read_as except [
@@ -59,8 +59,7 @@ fn main() {
     // After a deploy, a returning visitor then downloads only what has changed in the scripts.
     earlier_pages.remember(edit page, database.upload_folder().path)
     people.add_first_admin()
-    people.mark_used_accounts()
-    waits.forget_earlier_saves()
+    older_data.upgrade()
 
     // Up to four cores serve requests. They share what's provided above, and each has its own
     // copy of anything that's created inside this call (stet doc SERVICE.cores).

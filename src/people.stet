@@ -8,7 +8,6 @@ import fields
 import server/backend { ShownOnce, Staff, Tx }
 import server/members { Member }
 import server/password_reset
-import server/rules as server_rules
 import ./access
 import ./account
 import ./areas
@@ -33,28 +32,6 @@ pub fn add_first_admin() {
       draft.state.names.insert(admin.id, "Admin")
     },
   )
-}
-
-// An earlier release didn't keep `used_before`. Stet only tells whether such an account has been
-// used by refusing to delete it, so this tries that in a change that's never saved.
-pub fn mark_used_accounts() {
-  used_ids = database.change(server_rules.no_caller(), (db, tx) => {
-    tx.rollback()
-    var refused = List<Text>()
-    for member in tx.members.list().items.filter(it => is_unused(db, it)) {
-      members.withdraw_invitation(edit tx, member.id, members.allowed_by_app(), database) catch e {
-        if e.code != "in_use" { fail e }
-        refused.push(member.id)
-      }
-    }
-
-    refused
-  })
-
-  if used_ids.is_empty() { return }
-  database.change(server_rules.no_caller(), (db, _) => {
-    for id in used_ids { db.used_before.put(id, ()) }
-  })
 }
 
 // Only a miner has an area.
@@ -82,7 +59,7 @@ fn details_of(db: State, member: Member) -> Details {
   }
 }
 
-fn is_unused(db: State, member: Member) -> Bool {
+pub fn is_unused(db: State, member: Member) -> Bool {
   member.invited and not db.used_before.has(member.id)
 }
 

@@ -1,5 +1,4 @@
 import test_tabs { BrowserTab, css }
-import server/saved_state
 import server/scenarios { Reply, TestClient, anonymous }
 import ./account
 import ./helpers/accounts { added, id_of, person, signed_in, use_slip, using_slip }
@@ -331,29 +330,5 @@ test "whatever is done to an enabled account, Delete account is offered just if 
     for step in steps[..] + [AccountStep.enable] { _ = ann.attempt(step) }
     is_offered = offers_delete(ann.admin.open_tab("/people"), "Ann")
     expect is_offered == (ann.admin.post_call(Server.people.withdraw(ann.id)).status() == 200)
-  })
-}
-
-// Clears a password as an earlier release did for a new slip, which left no mark.
-fn clear_password_unmarked(id: Text) {
-  with saved_state.Store = database.open(state.store_options) {
-    database.change(server_rules.no_caller(), (_, tx) => {
-      members.set_password(edit tx, id, members.no_password(), members.allowed_by_app(), database)
-    })
-  }
-}
-
-test "a start finds the used accounts in an earlier release's data, and deletes no other"
-    with scenarios {
-  play(() => {
-    (admin, (_, used_id)) = (signed_in("admin"), added("used"))
-    code = admin.send(Server.people.add("new", Details { name: "new", role: :miner }))
-    scenarios.kill()
-    scenarios.main_host().run_function(() => clear_password_unmarked(used_id))
-    scenarios.start([])
-
-    (used, new) = (person(admin, "used"), person(admin, "new"))
-    expect used.status is :invited and not used.is_unused and new.is_unused
-    expect use_slip(code) succeeds
   })
 }

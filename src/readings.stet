@@ -8,7 +8,7 @@ import ./state { State }
 import ./survey { Question, Survey }
 
 // Returns what the area's crew said to this question, or to one that repeats it, if that's in the
-// survey's results. If an older survey asked them twice, the first counts.
+// survey's results. Of twins, the first counts (older_data.stet).
 pub fn find(db: State, id: Str, survey: Survey, area_id: Str, question: Str) -> Reading? {
   claim if db.surveys.row(id) == survey and result is some(found) {
     found.survey_id == id and facts.is_first_reading(db, area_id, question, found)

@@ -2,26 +2,19 @@
 // try what someone could learn with that key.
 import calls { Edit }
 import test_tabs { BrowserTab, css }
-import server/http
-import server/saved_state
 import server/scenarios { Reply, TestClient, kill, start, wait }
-import ./helpers/accounts { added, confirm_all, id_of, signed_in, taken_over }
+import ./helpers/accounts { added, confirm_all, id_of, signed_in, taken_over, with_kept_key }
 import ./helpers/mine { Mine, march, mine_with_crews, new_mine }
 import ./helpers/steps { prediction, results_for }
 import ./main { play }
 import ./people { Details }
 import ./replies
 import ./roles { Role }
-import ./state { Wait, database }
 import ./survey { Percent }
 import ./visits
 import ./waits
 
 with scenarios
-
-fn with_kept_key(phone: TestClient) -> TestClient {
-  phone.with_header("idempotency-key", "5e8f4e39-7a1d-4e1b-b705-048544fc53fe")
-}
 
 fn response(reply: Reply) -> Text { "{reply.status()} {reply.body}" }
 
@@ -138,31 +131,6 @@ test "a kept key confirms no guess at a prediction, once its account isn't an en
       expect with_kept_key(phone).send(guess) fails e
         and e.message == "Only a ventilation engineer can predict."
     }
-  })
-}
-
-// Leaves a miner waiting as an earlier release did.
-fn wait_with_keys_kept(miner_id: Text) {
-  with saved_state.Store = database.open(state.store_options) {
-    http.as_staff(Role.officer.rank(), officer => {
-      database.change(officer, (db, _) => db.waits.put(miner_id, Wait {
-        changes: [],
-        revision: "1",
-      }))
-    })
-  }
-}
-
-test "a start forgets the key of a reply whose miner an earlier release left waiting" {
-  play(() => {
-    mine = new_mine()
-    (id, (mo, mo_id)) = (mine.answering(), added("mo", area_id: mine.south))
-    with_kept_key(mo).send(Server.replies.send(id, mine.south, [true, false]))
-    kill()
-    scenarios.main_host().run_function(() => wait_with_keys_kept(mo_id))
-    start([])
-    expect with_kept_key(mo).send(Server.replies.send(id, mine.south, [true, false])) fails e
-      and e.message.starts_with("A second safety officer")
   })
 }
 

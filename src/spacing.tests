@@ -1,20 +1,16 @@
 // A space that nobody can see doesn't make another question, or another work area.
 import calls { Edit, Seen }
-import test_tabs { css }
-import server/http
-import server/saved_state
-import server/scenarios { kill, start }
+import test_tabs
+import server/scenarios
 import ../share/text_key
 import ./areas
 import ./drafts
 import ./fix_list
 import ./follow_ups
-import ./helpers/mine { heat, mine_after_february, mine_with_crews, new_mine }
-import ./helpers/steps { figures_of, plan_for, predict, refusal, results_for }
+import ./helpers/mine { mine_after_february, mine_with_crews, new_mine }
+import ./helpers/steps { figures_of, plan_for, refusal, results_for }
 import ./main { play }
-import ./roles { Role }
-import ./state { database }
-import ./survey { Question, Setup, Survey, Wording }
+import ./survey { Wording }
 
 with scenarios
 
@@ -179,53 +175,5 @@ test "a suggestion isn't offered once the draft has it, however it's spaced" wit
     mine.grace.send(Server.drafts.add_question(id, Wording { topic: :airflow, text }))
     tab.reload()
     expect not tab.is_visible("Add Does the air feel still where you work?")
-  })
-}
-
-// ## Twins that are already saved
-// test/saved_twins.py has the rest, on an earlier release's own data.
-
-const heat_twin = "Is it  too hot?"
-
-// Sends the engineers the survey "twins", as an earlier release could.
-fn save_twins(area_id: Text) {
-  survey = Survey {
-    setup: Setup { title: "February", area_ids: [area_id], min_replies: 3 },
-    questions: [heat, heat_twin].map(text => Question {
-      id: text,
-      wording: Wording { topic: :heat, text },
-    }),
-  }
-
-  with saved_state.Store = database.open(state.store_options) {
-    http.as_staff(Role.officer.rank(), officer => {
-      database.change(officer, (db, _) => db.surveys.put("twins", survey))
-      database.change(officer, (db, _) => db.surveys.put("twins", Survey {
-        ..survey,
-        stage: :predicting,
-      }))
-    })
-  }
-}
-
-test "a fix on one twin starts from its own figures, and the other twin points to it"
-    with test_tabs {
-  play(() => {
-    mine = mine_with_crews()
-    north = copy mine.north
-    kill()
-    scenarios.main_host().run_function(() => save_twins(north))
-    start([])
-    predict(mine.joseph, "twins", north, [20, 20])
-    mine.ask_crews("twins")
-    mine.crew_answers("twins", north, ["yy", "yy", "yn", "yn"])
-    mine.close("twins")
-    (question, yeses) = each((heat, 4), (heat_twin, 2))
-    id = mine.grace.send(mine.raising("twins", north, question, mine.duct()))
-    expect mine.fix(id).original.reading.yes_count == yeses
-    tab = mine.grace.open_tab("/surveys/twins")
-    expect tab.texts(css(".finding-fix > a")) == ["Extend the duct"]
-    expect tab.texts(css(".raise")) == ["Asked twice, and the other has a fix"]
-    expect tab.attribute(css(".raise"), "href") == "/fixes/{id}"
   })
 }

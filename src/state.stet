@@ -24,7 +24,7 @@ pub type AreaName = Text
 // An area is retired and never removed, since past surveys name it.
 pub data Area { name: AreaName, is_retired: Bool = false }
 
-// Two areas may share a key, if they were saved while spacing told names apart.
+// The key isn't unique, since twins share one (older_data.stet).
 pub data AreaIndexes { name: store.Index<Text> }
 
 pub AreaIndexes is store.Indexes<Text, Area> {
@@ -76,8 +76,7 @@ pub VisitNoteIndexes is store.Indexes<(Text, Text, Text), VisitNote> {
   }
 }
 
-// `unfinished` is by area and question. Two fixes may share that key, if they were raised while
-// spacing told questions apart.
+// `unfinished` is by area and question. It isn't unique, since twins share one (older_data.stet).
 pub data FixIndexes {
   survey: store.Index<Text>,
   open_for: store.Index<Text>,
@@ -132,7 +131,7 @@ pub type State {
     store.Table(),
 
   // The order in which surveys asked their crews, from 1, by survey. Times wouldn't do, since a
-  // clock can stand still or go back. A survey that asked before there were fixes has no number.
+  // clock can stand still or go back. It lacks the unnumbered surveys (older_data.stet).
   pub askings: store.Table<Text, Int> = store.Table(),
 
   // By their own ids.

@@ -3,7 +3,6 @@
 import calls { Seen }
 import server/backend { Staff, Tx }
 import server/members { Member }
-import server/rules as server_rules
 import ./access
 import ./account
 import ./areas
@@ -44,13 +43,6 @@ pub fn record(edit db: State, edit tx: Tx, miner_id: Str, deed: Deed) {
     db.waits.put(miner_id, Wait { changes, revision: tx.new_id() })
     account.forget_saves(edit tx, miner_id)
   }
-}
-
-// For those whom an earlier release left waiting, since it kept their retry keys.
-pub fn forget_earlier_saves() {
-  database.change(server_rules.no_caller(), (db, tx) => {
-    for miner_id in db.waits.all().keys() { account.forget_saves(edit tx, miner_id) }
-  })
 }
 
 fn is_same_kind(first: Deed, second: Deed) -> Bool {

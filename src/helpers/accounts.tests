@@ -57,3 +57,8 @@ pub fn confirmation(staff: TestClient) -> ExportCall<()> {
 }
 
 pub fn confirm_all(staff: TestClient) { staff.send(confirmation(staff)) }
+
+// A phone that sends every call under one retry key, as if it had never heard back.
+pub fn with_kept_key(phone: TestClient) -> TestClient {
+  phone.with_header("idempotency-key", "5e8f4e39-7a1d-4e1b-b705-048544fc53fe")
+}
