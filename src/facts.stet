@@ -215,7 +215,7 @@ pub proof fn new_state_is_valid() { claim is_valid(State {}) }
 pub spec fn surveys_are_complete(db: State) -> Bool {
   every id: Text {
     if db.surveys.row(id) is some(survey) {
-      survey.has_nothing_twice() and every area_id in survey.setup.area_ids {
+      survey.has_no_id_twice() and every area_id in survey.setup.area_ids {
         db.areas.row(area_id) is not none
           and (survey.stage is :draft or survey.question_count_in(area_id) > 0)
       }

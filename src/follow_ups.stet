@@ -39,7 +39,7 @@ export mutation ask_again(
     questions: wordings.map(wording => Question { id: tx.new_id(), wording }),
   }
 
-  if not draft.has_nothing_twice() { panic("a new id is never in use") }
+  if not draft.has_no_id_twice() { panic("a new id is never in use") }
   id = tx.new_id()
   db.surveys.insert(id, draft)
   id

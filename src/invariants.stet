@@ -17,7 +17,7 @@ pub fn all_rows_are_valid(db: State) -> Bool {
 }
 
 pub fn is_complete(db: State, survey: Survey) -> Bool {
-  survey.has_nothing_twice() and survey.setup.area_ids.all(area_id => {
+  survey.has_no_id_twice() and survey.setup.area_ids.all(area_id => {
     db.areas.has(area_id) and (survey.stage is :draft or survey.question_count_in(area_id) > 0)
   })
 }

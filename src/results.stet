@@ -102,7 +102,9 @@ pub fn is_place_to_visit(db: State, user: User, id: Str, survey: Survey, area_id
   }
 
   if access.published_tally(db, id, area_id) is none { return false }
-  findings = ranked_findings(db, user, id, survey, [])
+
+  // Last time plays no part in a surprise, so this saves looking through the earlier surveys.
+  findings = ranked_findings(db, user, id, survey, past: [])
   proof if db.surveys.row(id) == survey { surprises_need_visits(db, user, id, survey, findings) }
   prove if facts.is_valid(db) and db.surveys.row(id) == survey {
     survey.setup.area_ids.has(area_id)
@@ -147,7 +149,7 @@ fn ranked_findings(
       }
     }
 
-    invariant if survey.has_nothing_twice() {
+    invariant if survey.has_no_id_twice() {
       findings.all_distinct(finding => (finding.area_id, finding.question_id))
     }
 
@@ -177,7 +179,7 @@ inline fn findings_in(
     covers(result, survey, area_id)
   }
 
-  claim if survey.has_nothing_twice() { result.all_distinct(finding => finding.question_id) }
+  claim if survey.has_no_id_twice() { result.all_distinct(finding => finding.question_id) }
   claim if facts.is_valid(db) and last_time.is_past_of(db, id, past) {
     have_last_times(db, id, result)
   }

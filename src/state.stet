@@ -163,7 +163,8 @@ pub State is saved_state.Stored {
   staff_role = Role.officer.rank()  // The lowest rank for an export that takes `Staff`.
 
   // This runs after every change, whichever mutation or job made it. If a rule is broken,
-  // nothing is saved. `stet prove` also shows that no mutation can break one.
+  // nothing is saved. `stet prove` also shows that no mutation can break a `keeps_rule`. The two
+  // that say `guard_rule` aren't proved, and are only checked here.
   fn rules(before: State, after: State, edit tx: saved_state.Tx) {
     // A new table won't compile until it's listed here. Give it a rule in rules.stet.
     State {
@@ -341,7 +342,7 @@ pub State is saved_state.Stored {
     // These test each change as it's made too.
     State { surveys, predictions, tallies, .. } = after
     checks.guard_rule(
-      "a survey has real areas, nothing twice, and a question for each area once it leaves the draft",
+      "a survey has real areas, no id twice, and a question for each area once it leaves the draft",
       surveys.all_changes(before.surveys, (_, _, row) => {
         invariants.is_complete(after, row else return true)
       }),

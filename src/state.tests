@@ -35,7 +35,7 @@ fn broken_rule(
 }
 
 const complete =
-  "a survey has real areas, nothing twice, and a question for each area once it leaves the draft"
+  "a survey has real areas, no id twice, and a question for each area once it leaves the draft"
 
 const predicted = "every area has a prediction once the crews are asked"
 const prediction_fits = "a prediction has one figure for each of its area's questions"
@@ -461,7 +461,7 @@ test "a fix can't be marked done as of before an open survey" {
 
 // ## Invariants
 
-test "a survey has real areas, nothing twice, and a question for each area" {
+test "a survey has real areas, no id twice, and a question for each area" {
   var flawed = survey_at(:predicting)
   match each(0..4) {
     0 => flawed.setup.area_ids.push("nowhere")

@@ -42,7 +42,8 @@ pub fn Survey.question_count_in(self, area_id: Str) -> Int {
   @questions.count(it => it.is_asked_in(area_id))
 }
 
-pub fn Survey.has_nothing_twice(self) -> Bool {
+// That's of an area or of a question. It doesn't compare their words, so it's true of twins.
+pub fn Survey.has_no_id_twice(self) -> Bool {
   claim result == (@setup.area_ids.all_distinct(id => id) and @questions.all_distinct(it => it.id))
 
   for i, id in @setup.area_ids {

@@ -1,27 +1,28 @@
 // The results as a file, for a report or a meeting.
 import browser
-import csv
+import csv { ColumnFormat }
 import ../../share/figures { number }
 import ../../src/ranking { Finding }
 import ./words { topic_title }
 
+// A spreadsheet would take a name such as "3-4" for a date, unless its column is of :words.
+table Column    | heading: Str          | format: ColumnFormat {
+  area          | "Work area"           | :words
+  topic         | "Topic"               | :words
+  question      | "Question"            | :words
+  yes_count     | "Said yes"            | :general
+  replies       | "Replies"             | :general
+  reported      | "Crew %"              | :general
+  predicted     | "Median prediction %" | :general
+  surprise      | "Surprise"            | :general
+  last_survey   | "Last survey"         | :words
+  last_reported | "Last time %"         | :general
+  change        | "Change"              | :general
+}
+
 pub fn download(title: Str, findings: [Finding]) {
-  var sheet = csv.Writer.for_people(',', [
-    :words, :words, :words, :general, :general, :general, :general, :general, :words,
-  ])
-  sheet.write_row([
-    "Work area",
-    "Topic",
-    "Question",
-    "Said yes",
-    "Replies",
-    "Crew %",
-    "Median prediction %",
-    "Surprise",
-    "Last survey",
-    "Last time %",
-    "Change",
-  ])
+  var sheet = csv.Writer.for_people(',', Column.all.map(column => column.format))
+  sheet.write_row(Column.all.map(column => Text(column.heading)))
   for finding in findings {
     last_cells: List<Text> = if finding.last_time is some(last) {
       [last.said.title, number(last.said.reading.reported), number(last.change)]

@@ -34,7 +34,7 @@ proof fn visits_have_surprises(
     }
   }
 
-  prove survey.has_nothing_twice()
+  prove survey.has_no_id_twice()
   prove every area_id in survey.setup.area_ids {
     if facts.is_published(db, id, area_id) {
       every position in 0..survey.question_count_in(area_id) {
@@ -64,7 +64,7 @@ proof fn has_finding_at(
   area_id: Str,
   position: Int,
 ) {
-  require survey.has_nothing_twice(), 0 <= position < survey.question_count_in(area_id)
+  require survey.has_no_id_twice(), 0 <= position < survey.question_count_in(area_id)
   require covers(findings, survey, area_id),
     every finding in findings { is_true(db, user, id, survey, finding) }
 
