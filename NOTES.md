@@ -54,7 +54,7 @@ Each account has one role. Nobody can create their own, and a visitor can only s
 ## Other rules
 
 ### People and work areas
-- A slip works once, within a week. A new one ends the old slip, the old password and any sessions. New slips stay on the screen until Done is pressed, and the browser asks before the page is left.
+- A slip lasts a week. A new one ends the old slip, the old password and any sessions. New slips stay on the screen until Done is pressed, and the browser asks before the page is left.
 - In Edit a person, Make a slip first saves the form's changes, as Save does, and its question says so if there are any. If they're refused, no slip is made, and the form stays open with the reason. Declining saves nothing.
 - Add a crew splits a line at its tabs if it has any, and otherwise at its commas, and ignores empty cells at its end. That has to leave a mine number with a digit in it, and a name. Otherwise nobody is added, the text stays, and the first bad line is named. A blank line is skipped.
 - A miner can't be given another role until they've used their latest slip, since an officer may have a copy of it.
@@ -78,12 +78,12 @@ Each account has one role. Nobody can create their own, and a visitor can only s
 - Before asking the crews, while they answer and before closing early, officers are told how many miners are waiting in the survey's areas, if any are. That includes those who have replied.
 
 ### Results and visits
-- Figures are worked out, shown and ranked to a tenth of a percent. Findings that tie in both figures go by the area's name, and then in the survey's order.
+- Figures are worked out, shown and ranked to a tenth of a percent. Findings with the same surprise and the same reported figure go by the area's name, and then in the survey's order.
 - The results say how many areas were left out, and don't name them. A miner is told if theirs isn't there.
 - A reply stays with the area where the miner worked when they sent it. "My area" in the results is where they work now.
 - On every tab of the results, a finding shows last time's survey as a link, its percentage and counts, and the *change*, or else "No earlier figure". The change is this percentage minus that one, both as shown. Full ranking can be sorted by it, and those with none are last either way. The spreadsheet ends with "Last survey", "Last time %" and "Change", which are empty where there's no figure.
 - An earlier survey that's still open takes its place in the order when it closes, so a closed survey's last time can change.
-- Recording a visit releases it, so that someone can go again. Its engineer or an officer can also release it. An engineer can write up to 500 notes for one survey.
+- Recording a visit releases it, so that someone can go again. Its engineer or an officer can also release it.
 
 ### Fixes
 - A fix says what will be done in up to 500 characters, and a note or a reason has up to 2,000. Its owner is an engineer who isn't disabled, even one who hasn't used their slip. Its due day is from today to 365 days on, and it's overdue if it's open once that day has ended in Zambia.
