@@ -3,7 +3,7 @@ import tasks
 import test_tabs { css, open_tab }
 import server/scenarios { anonymous, as_user, becomes_true, wait, kill, start }
 import ./account
-import ./helpers/accounts { added, confirm_all, sign_in_by_form, signed_in }
+import ./helpers/accounts { added, added_by, confirm_all, sign_in_by_form, signed_in }
 import ./helpers/mine { air, mine_with_crews, new_mine }
 import ./helpers/steps { body_for, predict, results_for }
 import ./main { play }
@@ -60,8 +60,10 @@ test "a crew that answers all at once, each from two phones, is counted once eac
   play(() => {
     mine = new_mine()
     id = mine.answering()
-    names = ["mo", "max", "meg"]
-    phones = names.map(name => added(name, area_id: mine.south).0) + names.map(signed_in)
+    (admin, names) = (signed_in("admin"), ["mo", "max", "meg"])
+    crew =
+      names.map(name => added_by(admin, name, Details { name, role: :miner, area_id: mine.south }))
+    phones = crew + names.map(signed_in)
     simulate(only: [], () => {
       sent = tasks.map_index(6, i => phones[i].post_call(Server.replies.send(id, mine.south, [
         true, false,

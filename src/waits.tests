@@ -291,10 +291,11 @@ type Step =
 data Office { mine: Mine, olive: TestClient, id: Text, code: Text }
 
 fn new_office(adder: Staffer) -> Office {
-  var office = Office { mine: new_mine(), olive: added("Olive", :officer).0, id: "", code: "" }
+  olive = added_by(signed_in("admin"), "Olive", Details { name: "Olive", role: :officer })
+  var office = Office { mine: new_mine(), olive, id: "", code: "" }
   ann = Details { name: "Ann", role: :miner, area_id: office.mine.north }
   office.code = office.client(adder).send(Server.people.add("ann", ann))
-  office.id = account_id("ann")
+  office.id = id_of(office.olive, "ann")
   office
 }
 

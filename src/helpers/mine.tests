@@ -6,10 +6,11 @@ import ../areas
 import ../drafts { Plan }
 import ../fix_list { ListedFix }
 import ../fixes { Proposal, Version }
+import ../people { Details }
 import ../replies
 import ../stages
 import ../survey { MinReplies, Percent, Setup, Wording }
-import ./accounts { added }
+import ./accounts { added, added_by, signed_in }
 import ./steps {
   body_for, close_survey, figures_of, plan_for, predict, results_for, send_to_engineers,
   write_draft,
@@ -39,9 +40,12 @@ pub data Mine {
 
 // It has North and South, but no miners and no surveys.
 pub fn new_mine() -> Mine {
-  (grace, _) = added("Grace", :officer)
-  (joseph, joseph_id) = added("Joseph", :engineer)
-  (natasha, natasha_id) = added("Natasha", :engineer)
+  // This makes fewer calls than `added`, since a race in a shorter scene is run in more orders.
+  admin = signed_in("admin")
+  grace = added_by(admin, "Grace", Details { name: "Grace", role: :officer })
+  joseph = added_by(admin, "Joseph", Details { name: "Joseph", role: :engineer })
+  natasha = added_by(admin, "Natasha", Details { name: "Natasha", role: :engineer })
+  [joseph_id, natasha_id] = grace.send(Server.fixes.owners()).map(it => copy it.id) else never
   north = grace.send(Server.areas.add("North"))
   south = grace.send(Server.areas.add("South"))
   Mine { grace, joseph, joseph_id, natasha, natasha_id, north, south }
