@@ -34,6 +34,10 @@ test "only a safety officer can tell what someone's username is" {
     mine = new_mine()
     id = mine.answering()
     for write in Write.all { expect each_tries(outsiders, write, mine, id) == 0 }
+
+    // two_worlds doesn't find a reply's arguments by itself.
+    replying = Server.replies.send(id, mine.south, [true, true])
+    for outsider in outsiders { _ = outsider.post_call(replying) }
   })
 }
 
